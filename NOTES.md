@@ -1,0 +1,39 @@
+# Notes
+
+## Open questions
+- **Which is the "last outing" of a grid that is reported while it's still out?** That's the usual case, since the wrong thing is found under the beam. We take the outing that is under way, up to the moment of the report. But the swap may well have happened the time before, so a doubt's page says so, and can step back through the earlier outings. Should the outing before be highlighted too?
+- **Can a grid ever be thrown away?** The brief says that a grid is always in a slot or with a person, so here it can't. A spent grid keeps its slot, and can be given a note.
+- **Does "anyone" include strangers?** We take it to mean anyone who is signed in. What's written in the history stays for good, so people get an account only by the manager's invitation.
+
+## Rules that must always hold
+Who may see and do what:
+- A visitor sees only the forms for signing in, and changes nothing.
+- A member sees every box, grid, doubt and line of history, with people's names but not their email addresses. They register grids, take them out, put them back, add notes and raise doubts.
+- A manager can do all that. Only a manager adds and edits boxes, records what an inspection found, clears doubts, loads the sample and manages people.
+
+The register:
+- A grid is always in exactly one slot, of a box that exists, or with one person.
+- No slot holds two grids. A move into an occupied slot is refused, and changes nothing.
+- People record only their own moves: a grid is taken by the person who then has it, and put back by the person who had it.
+- No grid moves or is relabeled without a line in the history that says who did it and when.
+- History is added to at its end, and is never rewritten, even by a manager.
+- Nobody writes history in another's name, or backdates it. The one exception is the sample, whose people are made up, and which only a manager can load, into an empty register.
+
+Doubts:
+- Anyone who is signed in may raise a doubt, about any grid.
+- A doubt's short list has every other grid that was out during the suspect's last outing, and no more. It never changes afterward.
+- Only a manager clears a doubt, and never without a note. A cleared doubt stays on record, and stays cleared.
+
+## Other rules that a user would notice
+- An outing runs from when a grid leaves a slot until it's next in one. Passing it to someone else doesn't end it.
+- A new grid is in the hands of whoever registers it, so that begins its first outing, even if it goes straight into a slot.
+- Whether two grids were out together goes by the order of the history's lines, and not by the clock. One that was put back just before the other came out isn't listed, even in the same second.
+- A grid that came out only after a report isn't on that short list, since it can't explain what had already been seen.
+- Anyone can take over a grid that someone else has out, as when it's handed to them or its holder has left. The history names both.
+- A grid can go back into any empty slot of any box. The slot that it came from isn't reserved.
+- A suspect or short-listed grid can still be moved, since it has to be to inspect it.
+- A grid that the manager has inspected and found right is no longer highlighted for that doubt. One that she has found wrong stays marked until the doubt is cleared. Her latest finding counts.
+- A grid can have several open doubts, and each is cleared by itself.
+- A grid's label can be corrected by whoever registered it, or by a manager. The history keeps the old one.
+- A box's code and kind never change, and a box is never removed.
+- The sample can't be removed once it's loaded, since it's history too.
