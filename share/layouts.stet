@@ -1,0 +1,12 @@
+// The kinds of box that a facility keeps grids in.
+
+pub table BoxKind | slot_count: Int | title: Str {
+  tray_24         | 24              | "24-slot tray"
+  tray_12         | 12              | "12-slot tray"
+  cryo_4          | 4               | "4-slot cryo box"
+}
+
+// The letters on a box's lid, which begin the name of each of its slots.
+pub type BoxCode = Text
+  where 1 <= it.size <= 3 and it.bytes.all(byte => byte is 'A'..='Z'),
+    "Use one to three capital letters."
