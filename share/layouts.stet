@@ -10,3 +10,13 @@ pub table BoxKind | slot_count: Int | title: Str {
 pub type BoxCode = Text
   where 1 <= it.size <= 3 and it.bytes.all(byte => byte is 'A'..='Z'),
     "Use one to three capital letters."
+
+// Slots are numbered from 1.
+pub data Slot { box: Text, number: Int }
+
+pub fn Slot.name(self) -> Text { "{@box}{@number}" }
+
+pub fn BoxKind.has_slot(self, number: Int) -> Bool { 1 <= number <= @slot_count }
+
+// What a grid is called. It's never written on the grid, which is why there's a register.
+pub fn grid_name(number: Int) -> Text { "G-{number.zero_pad(3)}" }

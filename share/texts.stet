@@ -7,3 +7,6 @@ pub type Title = Text
   where not it.is_blank() and it.char_count() <= 80, "Enter a name of up to 80 characters."
 
 pub type Detail = Text where it.char_count() <= 160, "Keep this to 160 characters."
+
+// What a grid is said to carry.
+pub data Label { specimen: Title, preparation: Detail = "" }

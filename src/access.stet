@@ -1,8 +1,10 @@
 // Who may do what. The register is shared, so everyone who is signed in may read all of it. Queries
 // and mutations get their rows from these functions, and don't test the user themselves.
 import calls
-import server/backend { User }
-import ./records { GridBox }
+import server/backend { Tx, User }
+import ./account
+import ./ledger { Stamp }
+import ./records { GridBox, Person }
 import ./roles
 import ./state { State }
 
@@ -17,4 +19,13 @@ pub fn check_manager(user: User, deed: Str) {
 
 pub fn box(db: State, code: Str) -> GridBox {
   db.boxes.get(code) else fail calls.not_found("There's no box with that code.")
+}
+
+pub fn person(db: State, user_id: Str) -> Person {
+  Person { id: Text(user_id), name: account.name_of(db, user_id) }
+}
+
+// Whatever a mutation writes is in its caller's name, at the server's time.
+pub fn stamp(db: State, tx: Tx) -> Stamp {
+  Stamp { by: person(db, tx.user_id), at: tx.now }
 }

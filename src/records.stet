@@ -1,5 +1,33 @@
 // The rows that the server saves.
-import ../share/layouts { BoxKind }
-import ../share/texts { Detail, Title }
+import ../share/layouts { BoxKind, Slot }
+import ../share/texts { Detail, Label, Title }
 
 pub data GridBox { kind: BoxKind, name: Title, location: Detail }
+
+// The history's lines are numbered from 1, in the order that they were written. That order says
+// what came first, since clocks tie and can be set back.
+pub type Line = Int
+
+// The name is a copy, so nothing that happens to an account can change the history. The sample's
+// people have no id.
+pub data Person { id: Text?, name: Text }
+
+// A grid has just one Place, so it's in one slot or with one person. `since` is the line at which
+// its outing began.
+pub type Place = in_slot(slot: Slot) | out(holder: Person, since: Line)
+
+// `first_line` registered it, and `last_line` is the latest to have moved or relabeled it.
+pub data Grid { label: Label, place: Place, first_line: Line, last_line: Line }
+
+pub type Deed =
+  | registered(label: Label)
+  | moved(from: Place, to: Place)
+
+// One line of the history.
+pub data Entry { at: Moment, by: Person, grid: Int, deed: Deed }
+
+pub fn Place.slot(self) -> Slot? { if self is :in_slot(slot) { slot } else { none } }
+
+pub fn Place.is_with(self, person: Person) -> Bool {
+  self is :out(holder, _) and holder == person
+}

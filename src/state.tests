@@ -1,11 +1,30 @@
 // These tests break each rule on purpose. The mutations never do, so nothing else would notice if a
 // rule were weakened or removed.
+import ../share/texts { Label }
+import ./ledger { Stamp }
+import ./records { Person, Place }
 
 const tray = GridBox { kind: :tray_12, name: "Tray", location: "" }
 
+const label = Label { specimen: "Liver" }
+
+fn stamp(id: Str) -> Stamp {
+  Stamp { by: Person { id: Text(id), name: id }, at: Moment.epoch() }
+}
+
+fn slot(number: Int) -> Slot { Slot { box: "A", number } }
+
+// Grid 1 is in slot A1, and grid 2 has been with Ann since line 3.
 fn starting_state() -> State {
   var start = State {}
   start.boxes.insert("A", tray)
+  ledger.put_back(
+    edit start,
+    stamp("ann"),
+    ledger.register(edit start, stamp("ann"), label),
+    slot(1),
+  )
+  _ = ledger.register(edit start, stamp("ann"), label)
   start
 }
 
@@ -32,4 +51,66 @@ test "only a manager changes a box, and none is removed or resized" {
   smaller = GridBox { ..tray, kind: :cryo_4 }
   expect broken_by("maren", db => db.boxes.put("A", smaller)).contains("resized")
   expect broken_by("maren", db => db.boxes.remove("A")).contains("removed")
+}
+
+// Moves a grid and writes its line, without any of the ledger's checks.
+fn force_move(edit db: State, by: Stamp, number: Int, to: Place) {
+  saved = ledger.grid(db, number)
+  line = ledger.write(edit db, by, number, :moved(saved.place, to))
+  db.grids.put(number, Grid { ..saved, place: to, last_line: line })
+}
+
+test "a grid never leaves the register" {
+  expect broken_by("maren", db => db.grids.remove(1)).contains("never leaves")
+}
+
+test "a grid goes only into a slot that exists and is empty" {
+  expect broken_by("ann", db => force_move(edit db, stamp("ann"), 2, :in_slot(slot(each(2, 12)))))
+    == ""
+  bad = each(slot(1), slot(0), slot(13), Slot { box: "B", number: 1 })
+  expect broken_by("ann", db => force_move(edit db, stamp("ann"), 2, :in_slot(bad)))
+    .contains("exists and is empty")
+}
+
+test "every change to a grid has its line of history" {
+  start = ledger.grid(starting_state(), 1)
+  (number, changed) = each(
+    (1, Grid { ..start, place: :in_slot(slot(2)) }),
+    (1, Grid { ..start, label: Label { specimen: "Lung" } }),
+    (3, Grid { ..start, place: :in_slot(slot(2)) }),
+  )
+
+  expect broken_by("maren", db => db.grids.put(number, changed)).contains("has its line")
+}
+
+test "history is only added to, at its end" {
+  first = Entry { ..starting_state().entry(1), by: stamp("maren").by }
+  expect broken_by("maren", db => db.history.put(each(0, 1, 5), first)).contains("only added to")
+  expect broken_by("maren", db => db.history.remove(each(1, 3))).contains("only added to")
+}
+
+test "nobody writes history in another's name, or backdates it" {
+  expect broken_by("bo", db => ledger.take_out(edit db, stamp("bo"), 1)) == ""
+  forged = each(stamp("ann"), Stamp { ..stamp("maren"), at: Moment.epoch() - 1h })
+  expect broken_by("maren", db => ledger.take_out(edit db, forged, 1)).contains("another's name")
+}
+
+test "people record only their own moves, as they happen" {
+  (ann, bo) = (stamp("ann").by, stamp("bo").by)
+  expect broken_by("bo", db => force_move(edit db, stamp("bo"), 2, :out(bo, 3))) == ""
+  (number, to) = each(
+    (1, Place.out(ann, 4)),       // handing it to someone else
+    (1, Place.out(bo, 1)),        // starting its outing early
+    (1, Place.in_slot(slot(2))),  // skipping the outing
+    (2, Place.out(bo, 4)),        // cutting its outing short
+    (2, Place.in_slot(slot(2))),  // putting back what Ann has
+  )
+
+  expect broken_by("bo", db => force_move(edit db, stamp("bo"), number, to)).contains("own moves")
+}
+
+test "the history can't tell of a move that didn't happen" {
+  taking = records.Deed.moved(:in_slot(slot(1)), :out(stamp("bo").by, 4))
+  expect broken_by("bo", db => { _ = ledger.write(edit db, stamp("bo"), 1, taking) })
+    .contains("as they happen")
 }

@@ -1,0 +1,68 @@
+// Changes to grids, each of which writes its own line of history.
+import calls
+import ../share/layouts { grid_name, Slot }
+import ../share/texts { Label }
+import ./records { Deed, Entry, Grid, Line, Person, Place }
+import ./state { State }
+
+// Who is acting, and when.
+pub data Stamp { by: Person, at: Moment }
+
+pub fn next_line(db: State) -> Line { db.history.size() + 1 }
+
+pub fn write(edit db: State, stamp: Stamp, grid: Int, take deed: Deed) -> Line {
+  line = next_line(db)
+  db.history.insert(line, Entry { at: stamp.at, by: stamp.by, grid, deed })
+  line
+}
+
+pub fn grid(db: State, number: Int) -> Grid {
+  db.grids.get(number) else fail calls.not_found("There's no grid with that number.")
+}
+
+// Returns the new grid's number. It's in the hands of whoever registers it.
+pub fn register(edit db: State, stamp: Stamp, label: Label) -> Int {
+  number = db.grids.size() + 1
+  line = write(edit db, stamp, number, :registered(label))
+  place = Place.out(stamp.by, line)
+  db.grids.insert(number, Grid { label, place, first_line: line, last_line: line })
+  number
+}
+
+// Takes a grid out of its slot, or over from whoever has it, which doesn't end its outing.
+pub fn take_out(edit db: State, stamp: Stamp, number: Int) {
+  saved = grid(db, number)
+  if saved.place.is_with(stamp.by) {
+    fail calls.invalid("You already have {grid_name(number)}.")
+  }
+
+  since = if saved.place is :out(_, began) { began } else { next_line(db) }
+  move(edit db, stamp, number, saved, :out(stamp.by, since))
+}
+
+pub fn put_back(edit db: State, stamp: Stamp, number: Int, slot: Slot) {
+  saved = grid(db, number)
+  if not saved.place.is_with(stamp.by) {
+    fail calls.invalid("You don't have {grid_name(number)}. {whereabouts(saved.place)}")
+  }
+
+  if not db.has_slot(slot) { fail calls.invalid("There's no such slot.") }
+  if db.occupant(slot) is some(other) {
+    fail calls.invalid("{slot.name()} already holds {grid_name(other)}, so nothing was changed.")
+  }
+
+  move(edit db, stamp, number, saved, :in_slot(slot))
+}
+
+fn move(edit db: State, stamp: Stamp, number: Int, saved: Grid, to: Place) {
+  line = write(edit db, stamp, number, :moved(saved.place, to))
+  db.grids.put(number, Grid { ..saved, place: to, last_line: line })
+}
+
+// A sentence for a refusal.
+pub fn whereabouts(place: Place) -> Text {
+  match place {
+    :in_slot(slot) => "It's in {slot.name()}."
+    :out(holder, _) => "It's with {holder.name}."
+  }
+}
