@@ -26,6 +26,4 @@ pub fn person(db: State, user_id: Str) -> Person {
 }
 
 // Whatever a mutation writes is in its caller's name, at the server's time.
-pub fn stamp(db: State, tx: Tx) -> Stamp {
-  Stamp { by: person(db, tx.user_id), at: tx.now }
-}
+pub fn stamp(db: State, tx: Tx) -> Stamp { Stamp { by: person(db, tx.user_id), at: tx.now } }

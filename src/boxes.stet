@@ -1,22 +1,34 @@
 // The boxes, which the manager sets up.
 import calls { Edit }
 import server/backend { User }
-import ../share/layouts { BoxCode, BoxKind }
+import ../share/layouts { BoxCode, BoxKind, Slot }
 import ../share/texts { Detail, Title }
 import ./access
+import ./cards { GridCard }
 import ./records { GridBox }
 import ./state { State }
 
 pub data Lid { name: Title, location: Detail }
-pub data BoxSummary { key code: Text, kind: BoxKind, lid: Lid }
+pub data BoxSummary { key code: Text, kind: BoxKind, lid: Lid, grids: List<Int> }
 
 fn lid_of(box: GridBox) -> Lid { Lid { name: box.name, location: box.location } }
 
 export query list(_: User, db: State) -> List<BoxSummary> {
   db.boxes.all().map(row => {
-    box = row.value()
-    BoxSummary { code: row.key(), kind: box.kind, lid: lid_of(box) }
+    (code, box) = (row.key(), row.value())
+    BoxSummary { code, kind: box.kind, lid: lid_of(box), grids: grids_in(db, code, box.kind) }
   })
+}
+
+// The grids that are in a box, in the order of their slots.
+export query contents(user: User, db: State, code: Text) -> List<GridCard> {
+  cards.for_grids(db, user, grids_in(db, code, access.box(db, code).kind))
+}
+
+fn grids_in(db: State, box: Str, kind: BoxKind) -> List<Int> {
+  List
+    .filled_by(kind.slot_count, i => i + 1)
+    .filter_map(number => db.occupant(Slot { box, number }))
 }
 
 export mutation add(user: User, edit db: State, code: BoxCode, kind: BoxKind, lid: Lid) {

@@ -32,9 +32,7 @@ pub fn register(edit db: State, stamp: Stamp, label: Label) -> Int {
 // Takes a grid out of its slot, or over from whoever has it, which doesn't end its outing.
 pub fn take_out(edit db: State, stamp: Stamp, number: Int) {
   saved = grid(db, number)
-  if saved.place.is_with(stamp.by) {
-    fail calls.invalid("You already have {grid_name(number)}.")
-  }
+  if saved.place.is_with(stamp.by) { fail calls.invalid("You already have {grid_name(number)}.") }
 
   since = if saved.place is :out(_, began) { began } else { next_line(db) }
   move(edit db, stamp, number, saved, :out(stamp.by, since))

@@ -19,15 +19,19 @@ pub type Place = in_slot(slot: Slot) | out(holder: Person, since: Line)
 // `first_line` registered it, and `last_line` is the latest to have moved or relabeled it.
 pub data Grid { label: Label, place: Place, first_line: Line, last_line: Line }
 
-pub type Deed =
-  | registered(label: Label)
-  | moved(from: Place, to: Place)
+pub type Deed = registered(label: Label) | moved(from: Place, to: Place)
 
 // One line of the history.
 pub data Entry { at: Moment, by: Person, grid: Int, deed: Deed }
 
-pub fn Place.slot(self) -> Slot? { if self is :in_slot(slot) { slot } else { none } }
+pub fn Place.slot(self) -> Slot? {
+  if self is :in_slot(slot) { slot } else { none }
+}
 
-pub fn Place.is_with(self, person: Person) -> Bool {
-  self is :out(holder, _) and holder == person
+pub fn Place.is_with(self, person: Person) -> Bool { self is :out(holder, _) and holder == person }
+
+// The slot that a move emptied or filled.
+pub fn Deed.slot(self) -> Slot? {
+  :moved(from, to) = self else return none
+  from.slot() else to.slot()
 }

@@ -14,11 +14,10 @@ pub fn is_recorded(before: State, after: State, number: Int, old_grid: Grid?, gr
 // A grid may be registered and put away in one change, so this looks at its first and last lines.
 fn is_newcomer_recorded(before: State, after: State, number: Int, grid: Grid, last: Entry) -> Bool {
   first = new_entry(before, after, number, grid.first_line) else return false
-  first.deed == :registered(grid.label)
-    and match last.deed {
-      :moved(_, to) => grid.place == to
-      else => grid.place == :out(first.by, grid.first_line)
-    }
+  first.deed == :registered(grid.label) and match last.deed {
+    :moved(_, to) => grid.place == to
+    else => grid.place == :out(first.by, grid.first_line)
+  }
 }
 
 fn new_entry(before: State, after: State, number: Int, line: Line) -> Entry? {

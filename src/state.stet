@@ -26,9 +26,7 @@ pub data HistoryIndexes { grid: store.Index<Int>, slot: store.Index<(Text, Int)>
 pub HistoryIndexes is store.Indexes<Line, Entry> {
   fn add_keys(edit self, _line: Line, entry: Entry) {
     @grid.add(entry.grid)
-    if entry.deed is :moved(from, to) and (from.slot() else to.slot()) is some(slot) {
-      @slot.add((slot.box, slot.number))
-    }
+    if entry.deed.slot() is some(slot) { @slot.add((slot.box, slot.number)) }
   }
 }
 

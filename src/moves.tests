@@ -1,0 +1,120 @@
+import calls { ExportCall }
+import tasks
+import server/scenarios { anonymous, kill, start, TestClient }
+import ./account { joined, manager }
+import ./boxes { add_box }
+import ./main { play }
+
+with scenarios
+
+pub fn slot(number: Int, box: Str = "A") -> Slot { Slot { box, number } }
+
+// Sets up box A, with G-001 "Liver" in A1, G-002 "Lung" in A2, and so on. Returns the manager.
+pub fn stocked() -> TestClient {
+  maren = manager()
+  add_box(maren, "A")
+  for i, specimen in ["Liver", "Lung", "Kidney", "Heart", "Spleen"] {
+    _ = maren.send(Server.moves.register(slot(i + 1), Label { specimen }))
+  }
+
+  maren
+}
+
+// Every grid in box A or with a person.
+fn all_cards(who: TestClient) -> List<GridCard> {
+  who.send(Server.boxes.contents("A")) + who.send(Server.moves.grids_out())
+}
+
+// The call that takes a grid from where it is now.
+pub fn taking(who: TestClient, number: Int) -> ExportCall<()> {
+  card = all_cards(who).first_where(it => it.number == number) else panic("there's no such grid")
+  Server.moves.take_out(Seen.of(Sighting { number, whereabouts: card.whereabouts }))
+}
+
+pub fn takes(who: TestClient, number: Int) { who.send(taking(who, number)) }
+
+pub fn puts(who: TestClient, number: Int, to: Int) {
+  who.send(Server.moves.put_back(number, slot(to)))
+}
+
+// Each grid's slot or holder, in order of their numbers.
+pub fn places(who: TestClient) -> List<Text> {
+  all_cards(who).sorted_by(card => card.number).map(card => match card.whereabouts {
+    :in_slot(at) => at.name()
+    :out(loan) => loan.holder
+  })
+}
+
+test "a grid goes from its slot to a person, on to another, and into any empty slot" {
+  play(() => {
+    (_, ann, bo) = (stocked(), joined("Ann"), joined("Bo"))
+    takes(ann, 2)
+    expect places(bo) == ["A1", "Ann", "A3", "A4", "A5"]
+    expect takes(ann, 2) fails e and e.message == "You already have G-002."
+    takes(bo, 2)
+    expect puts(ann, 2, 2) fails e and e.message == "You don't have G-002. It's with Bo."
+    puts(bo, 2, 12)
+    expect places(ann) == ["A1", "A12", "A3", "A4", "A5"]
+  })
+}
+
+test "a move into a slot that's occupied or isn't there is refused, and changes nothing" {
+  play(() => {
+    (_, ann) = (stocked(), joined("Ann"))
+    takes(ann, 2)
+    expect puts(ann, 2, 3) fails e
+      and e.message == "A3 already holds G-003, so nothing was changed."
+    expect puts(ann, 2, each(0, 13)) fails e and e.message == "There's no such slot."
+    expect puts(ann, 9, 2) fails e and e.kind is :not_found
+    expect ann.send(Server.moves.register(slot(3), Label { specimen: "Skin" })) fails _
+    expect places(ann) == ["A1", "Ann", "A3", "A4", "A5"]
+    expect ann.send(Server.moves.register(none, Label { specimen: "Skin" })) == 6
+  })
+}
+
+test "a grid can't be taken from where it no longer is" {
+  play(() => {
+    (_, ann, bo) = (stocked(), joined("Ann"), joined("Bo"))
+    from_old_screen = taking(bo, 1)
+    takes(ann, 1)
+    puts(ann, 1, 7)
+    expect bo.send(from_old_screen) fails e
+      and e.message == "G-001 has moved since you looked. It's in A7."
+  })
+}
+
+test "of four people who reach for one grid, or for one empty slot, just one gets it" {
+  play(() => {
+    (maren, people) = (stocked(), ["Ann", "Bo", "Cy", "Di"].map(name => joined(name)))
+    for i, person in people { takes(person, i + 1) }
+    reach = taking(maren, 5)
+    simulate(only: [], () => {
+      grabs = tasks.map_index(4, i => people[i].post_call(reach))
+      drops = tasks.map_index(4, i => people[i].post_call(Server.moves.put_back(i + 1, slot(9))))
+      expect grabs.count(reply => reply.status() == 200) == 1
+      expect drops.count(reply => reply.status() == 200) == 1
+    })
+
+    expect places(maren).size == 5 and places(maren).filter(it => it == "A9").size == 1
+  })
+}
+
+test "a grid is registered once, even if the call is sent again after a crash" {
+  play(() => {
+    same_call = stocked().with_header("idempotency-key", "skin")
+    registering = Server.moves.register(slot(6), Label { specimen: "Skin" })
+    _ = simulate(() => same_call.post_call(registering))
+    expect same_call.send(registering) == 6
+    kill()
+    start([])
+    expect places(manager()) == ["A1", "A2", "A3", "A4", "A5", "A6"]
+  })
+}
+
+test "a visitor can't see or move a grid" {
+  play(() => {
+    reach = taking(stocked(), 1)
+    expect anonymous().send(reach) fails e and e.kind is :signed_out
+    expect places(anonymous()) fails e and e.kind is :signed_out
+  })
+}
