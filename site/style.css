@@ -7,6 +7,14 @@
   --radius: 4px;
   --font-heading: "Iowan Old Style", "Palatino Linotype", Palatino, Georgia, "Liberation Serif", serif;
   --font-code: ui-monospace, "SF Mono", Menlo, Consolas, "Liberation Mono", monospace;
+
+  /* The drawings are ink on paper, or a blueprint in the dark. */
+  --paper: light-dark(#fdfaf1, #14263a);
+  --plastic: light-dark(#ece5d1, #1e3852);
+  --ink: light-dark(#26221c, #dbe7f3);
+  --soft-ink: light-dark(#6b6355, #9fb4c9);
+  --faint-ink: light-dark(#a59c88, #5b7690);
+  --copper: #dd9a62;
 }
 
 .me { display: flex; align-items: center; gap: .5rem; color: inherit; text-decoration: none }

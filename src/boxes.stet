@@ -10,19 +10,23 @@ import ./state { State }
 
 pub data Lid { name: Title, location: Detail }
 pub data BoxSummary { key code: Text, kind: BoxKind, lid: Lid, grids: List<Int> }
+pub data OpenBox { box: BoxSummary, contents: List<GridCard> }
 
 fn lid_of(box: GridBox) -> Lid { Lid { name: box.name, location: box.location } }
 
-export query list(_: User, db: State) -> List<BoxSummary> {
-  db.boxes.all().map(row => {
-    (code, box) = (row.key(), row.value())
-    BoxSummary { code, kind: box.kind, lid: lid_of(box), grids: grids_in(db, code, box.kind) }
-  })
+fn summary(db: State, code: Str, box: GridBox) -> BoxSummary {
+  BoxSummary { code, kind: box.kind, lid: lid_of(box), grids: grids_in(db, code, box.kind) }
 }
 
-// The grids that are in a box, in the order of their slots.
-export query contents(user: User, db: State, code: Text) -> List<GridCard> {
-  cards.for_grids(db, user, grids_in(db, code, access.box(db, code).kind))
+export query list(_: User, db: State) -> List<BoxSummary> {
+  db.boxes.all().map(row => summary(db, row.key(), row.value()))
+}
+
+// Gives the first box if `code` is blank, or none if there are no boxes yet.
+export query open(user: User, db: State, code: Text) -> OpenBox? {
+  chosen = if code.is_empty() { try db.boxes.all().limit(1).keys().first() } else { code }
+  box = summary(db, chosen, access.box(db, chosen))
+  OpenBox { box, contents: cards.for_grids(db, user, box.grids) }
 }
 
 fn grids_in(db: State, box: Str, kind: BoxKind) -> List<Int> {

@@ -1,7 +1,9 @@
 import test_tabs { css }
+import test_tabs { css }
 import server/scenarios { TestClient }
 import ./account { joined, manager }
 import ./main { play }
+import ./moves { puts, stocked, takes }
 
 with scenarios
 
@@ -45,5 +47,32 @@ test "a member isn't offered boxes to add or edit, and the server refuses them t
     lid = ann.send(Server.boxes.list())[0].lid
     expect ann.send(Server.boxes.describe("A", Edit.of(lid, Lid { ..lid, name: "Mine" }))) fails e
       and e.kind is :forbidden
+  })
+}
+
+test "the plate shows what's in each slot, what's out of it, and how many are occupied"
+    with test_tabs {
+  play(() => {
+    (maren, ann) = (stocked(), joined("Ann"))
+    add_box(maren, "B", :cryo_4)
+    takes(ann, 2)
+    takes(maren, 3)
+    takes(ann, 4)
+    puts(ann, 4, 6)
+    tab = ann.open_tab("/")
+    expect tab.texts(css(".callout .specimen"))[..7]
+      == ["Liver", "Lung", "Kidney", "empty", "Spleen", "Heart", "empty"]
+    expect tab.texts(css(".callout .particulars"))
+      == ["G-001", "G-002 out with you", "G-003 out with Maren", "G-005", "G-004"]
+    expect (
+      tab.count(css(".slot")),
+      tab.count(css(".slot .disc")),
+      tab.count(css(".slot .missing")),
+    ) == (12, 3, 2)
+    expect tab.is_visible("Slot A6: G-004 Heart") and tab.has_text(css("figcaption"), "3 of 12")
+
+    tab.click(css("[role=tab]", showing: "Tray B"))
+    expect tab.texts(css(".callout .specimen")) == ["empty", "empty", "empty", "empty"]
+    expect tab.has_text(css("figcaption"), "0 of 4")
   })
 }

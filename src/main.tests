@@ -1,6 +1,8 @@
 // Scenes run the real main on a simulated network, disk and clock.
 import server/scenarios
-import ./account { joined, manager }  // so that stet eval has them
+import ./account { joined, manager }     // so that stet eval has these
+import ./boxes { add_box }               // so that stet eval has it
+import ./moves { puts, stocked, takes }  // so that stet eval has these
 
 // Starts the server and runs a scene.
 pub fn play(scene: fn()) {

@@ -22,7 +22,7 @@ pub fn stocked() -> TestClient {
 
 // Every grid in box A or with a person.
 fn all_cards(who: TestClient) -> List<GridCard> {
-  who.send(Server.boxes.contents("A")) + who.send(Server.moves.grids_out())
+  (who.send(Server.boxes.open("A"))?.contents else []) + who.send(Server.moves.grids_out())
 }
 
 // The call that takes a grid from where it is now.

@@ -3,25 +3,29 @@ import icons { Icon }
 import widgets/tabs
 import ../../src/account
 import ../../src/boxes { BoxSummary }
+import ../../src/moves
 import ./box_forms { EditBoxDialog, NewBoxDialog }
 import ./layout { Shell }
+import ./plate { Plate }
 
-view BoxesScreen(edit box: Text = "") at "/" in Shell {
+view BoxesScreen(edit box: Text = "", edit slot: Int? = none) at "/" in Shell {
   live me = await Server.account.me()
   live shelf = await Server.boxes.list()
-  live shown = @shelf.first_where(it => it.code == @box) else @shelf.first()
+  live open = await Server.boxes.open(@box)
+  live grids_out = await Server.moves.grids_out()
   var is_adding = false
 
   <title>"Boxes · Grid Box Register"</title>
   <h1 class="sr-only">"Boxes"</h1>
-  if @shown is some(shown) {
+  if @open is some(open) {
+    shown = open.box
     <div class="row">
       <tabs.Tabs
         id="boxes"
         aria-label="Boxes"
         items={@shelf}
         selected={shown}
-        on.select={@box = value.code}
+        on.select={(@box, @slot) = (value.code, none)}
       >
         view label(it) { "{it.code} {it.lid.name}" }
       </tabs.Tabs>
@@ -33,7 +37,15 @@ view BoxesScreen(edit box: Text = "") at "/" in Shell {
         </button>
       }
     </div>
-    <tabs.Panel id="boxes"><p>"{shown.kind.title}, {shown.lid.location}"</p></tabs.Panel>
+    <tabs.Panel id="boxes">
+      <Plate
+        box={shown}
+        contents={open.contents}
+        grids_out={@grids_out}
+        selected={@slot}
+        on.select={@slot = value}
+      />
+    </tabs.Panel>
   } else {
     <div class="empty">
       <h2>"There are no boxes yet"</h2>
@@ -45,7 +57,10 @@ view BoxesScreen(edit box: Text = "") at "/" in Shell {
     </div>
   }
   if @is_adding {
-    <NewBoxDialog on.add={(@box, @is_adding) = (value, false)} on.close={@is_adding = false}/>
+    <NewBoxDialog
+      on.add={(@box, @slot, @is_adding) = (value, none, false)}
+      on.close={@is_adding = false}
+    />
   }
 }
 

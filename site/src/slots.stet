@@ -1,0 +1,54 @@
+// What's known about each slot of a box, and the words for it.
+import ../../share/layouts { grid_name, Slot }
+import ../../src/cards { GridCard, Whereabouts }
+
+// A slot is `vacated` while a grid that came out of it is still with someone.
+pub type Filling = empty | holds(card: GridCard) | vacated(card: GridCard)
+
+// `grids_out` has the latest to come out at its end.
+pub fn filling(slot: Slot, contents: [GridCard], grids_out: [GridCard]) -> Filling {
+  if contents.first_where(card => card.whereabouts == :in_slot(slot)) is some(card) {
+    return :holds(card)
+  }
+
+  away = grids_out.last_where(card => card.whereabouts is :out(loan) and loan.from == slot)
+  if away is some(card) { :vacated(card) } else { :empty }
+}
+
+pub fn Filling.card(self) -> GridCard? {
+  match self {
+    :empty => none
+    :holds(card) | :vacated(card) => card
+  }
+}
+
+pub fn Filling.describe(self) -> Text {
+  match self {
+    :empty => "empty"
+    :holds(card) => full_name(card)
+    :vacated(card) => "empty, {grid_name(card.number)} is {place_words(card.whereabouts)}"
+  }
+}
+
+pub fn full_name(card: GridCard) -> Text { "{grid_name(card.number)} {card.label.specimen}" }
+
+pub fn place_words(whereabouts: Whereabouts) -> Text {
+  match whereabouts {
+    :in_slot(slot) => "in {slot.name()}"
+    :out(loan) => if loan.is_mine { "with you" } else { "with {loan.holder}" }
+  }
+}
+
+// Text in a drawing can't wrap, so the end of a long one is left off.
+pub fn shorten(text: Str, most: Int) -> Text {
+  if text.char_count() <= most { return Text(text) }
+  var start = ""
+  for letter in text.chars {
+    if start.char_count() < most - 1 { start.push_char(letter) }
+  }
+
+  "{start.trim()}…"
+}
+
+expect shorten("Aβ fibrils", 10) == "Aβ fibrils"
+expect shorten("Aβ fibrils", 6) == "Aβ fi…"
