@@ -19,6 +19,33 @@
 
 .me { display: flex; align-items: center; gap: .5rem; color: inherit; text-decoration: none }
 
+.hint { margin: 0; font-size: .875rem; color: var(--muted-foreground) }
+code { padding: 0; background: none; font: 600 .875em var(--font-code); white-space: nowrap }
+.grid-link { color: inherit; text-decoration: none; overflow-wrap: anywhere }
+.grid-link code { color: var(--primary-text) }
+.grid-link:hover { text-decoration: underline }
+
+/* The boxes screen */
+.shell > main { padding-top: 1.25rem }
+.shelf > [role=tablist] { flex: 1 1 24rem; min-width: 0 }
+.box-code { display: inline-grid; place-items: center; min-width: 1.5em; padding-inline: .25em; border: 1px solid; font: 700 .875em/1.4 var(--font-heading) }
+.bench { display: grid; grid-template-columns: minmax(0, 1fr) 19.5rem; gap: 1.75rem; align-items: start; padding: 5px 0 5px 5px }
+.bench > aside { --gap: 1.5rem }
+.slot-panel { --gap: .75rem; padding: .75rem 1rem 1rem; border-top: 3px solid var(--primary-text) }
+.slot-panel :is(h2, p) { margin: 0 }
+.loans { display: grid; gap: .375rem }
+.loans h2 { margin: 0; font-size: 1.0625rem }
+.loans li { flex-wrap: nowrap }
+.loans button { flex: none }
+
+@media (max-width: 62rem) {
+  .bench { grid-template-columns: minmax(0, 1fr); padding: 5px }
+
+  /* There's no room beside the plate, so the slot rises from the bottom of the window. */
+  .slot-panel { position: fixed; z-index: 20; inset: auto 0 0; max-height: 45dvh; overflow-y: auto; box-shadow: 0 -4px 24px #0004 }
+  .bench:has(.slot-panel) { padding-bottom: 45dvh }
+}
+
 /* Signing in */
 .sign-in { width: 100%; max-width: 24rem; margin-inline: auto }
 .signed-out { visibility: hidden }

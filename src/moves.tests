@@ -1,6 +1,7 @@
 import calls { ExportCall }
 import tasks
-import server/scenarios { anonymous, kill, start, TestClient }
+import test_tabs { css }
+import server/scenarios { anonymous, becomes_true, kill, start, wait, TestClient }
 import ./account { joined, manager }
 import ./boxes { add_box }
 import ./main { play }
@@ -116,5 +117,75 @@ test "a visitor can't see or move a grid" {
     reach = taking(stocked(), 1)
     expect anonymous().send(reach) fails e and e.kind is :signed_out
     expect places(anonymous()) fails e and e.kind is :signed_out
+  })
+}
+
+// ## Through the page
+
+test "a member takes a grid out on the plate, and puts it in another slot" with test_tabs {
+  play(() => {
+    (maren, tab) = (stocked(), joined("Ann").open_tab("/"))
+    watching = maren.open_tab("/", browser: "office")
+    tab.click("Slot A2: G-002 Lung")
+    tab.click("Take out G-002")
+    expect tab.has_text(css(".slot-panel"), "G-002 came out of here, and is with you.")
+    expect becomes_true(15s, () => watching.is_visible("Slot A2: empty, G-002 is with Ann"))
+
+    tab.click("Slot A3: G-003 Kidney")
+    expect not tab.is_visible("Put G-002 in A3")
+    tab.press_in("Slot A9: empty", "enter")
+    tab.click("Put G-002 in A9")
+    expect tab.is_visible("Slot A9: G-002 Lung") and tab.is_visible("Slot A2: empty")
+    expect places(maren) == ["A1", "A9", "A3", "A4", "A5"]
+  })
+}
+
+test "the grids that are out are listed by who has them, to put back or take over" with test_tabs {
+  play(() => {
+    (maren, ann) = (stocked(), joined("Ann"))
+    takes(ann, 3)
+    takes(maren, 1)
+    wait(2h)
+    tab = ann.open_tab("/")
+    expect tab.texts(css("[aria-label='With you'] li > div"))
+      == ["G-003 Kidney left A3 2 hours ago"]
+    expect tab.texts(css("[aria-label='With others'] li > div"))
+      == ["G-001 Liver Maren · left A1 2 hours ago"]
+
+    tab.click("Take over G-001")
+    tab.click("I have it")
+    expect tab.has_text(css(".loans"), "You have 2 grids out")
+    tab.click("Put G-001 back in A1")
+    expect places(ann) == ["A1", "A2", "Ann", "A4", "A5"]
+  })
+}
+
+test "a member whose slot has just been filled is told so, and keeps their grid" with test_tabs {
+  play(() => {
+    (maren, ann) = (stocked(), joined("Ann"))
+    takes(ann, 1)
+    takes(maren, 2)
+    tab = ann.open_tab("/?slot=8")
+    tab.set_network(:late_request(2s))
+    tab.click("Put G-001 in A8")
+    puts(maren, 2, 8)
+    wait(10s)
+    expect tab.has_text(css("body"), "A8 already holds G-002, so nothing was changed.")
+    expect places(ann) == ["Ann", "A8", "A3", "A4", "A5"]
+  })
+}
+
+test "a grid is registered once, into the chosen slot, whatever the network does" with test_tabs {
+  play(() => {
+    tab = stocked().open_tab("/?slot=7")
+    tab.click("Register a new grid here")
+    tab.type("Specimen", " ")
+    tab.click("Register")
+    expect tab.is_visible("Enter a name of up to 80 characters.")
+    tab.type("Specimen", "Skin")
+    tab.set_network(each(:lost_request(1), :lost_reply(1), :repeat(5s)))
+    tab.click("Register")
+    wait(45s)
+    expect tab.is_visible("Slot A7: G-006 Skin") and places(manager()).size == 6
   })
 }

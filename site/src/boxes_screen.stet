@@ -1,13 +1,19 @@
 // The first screen, which shows one box at a time.
 import icons { Icon }
 import widgets/tabs
+import ../../share/layouts { Slot }
 import ../../src/account
-import ../../src/boxes { BoxSummary }
+import ../../src/boxes { BoxSummary, OpenBox }
+import ../../src/cards { GridCard }
 import ../../src/moves
 import ./box_forms { EditBoxDialog, NewBoxDialog }
+import ./grids_out { GridsOut }
 import ./layout { Shell }
 import ./plate { Plate }
+import ./slot_panel { SlotPanel }
+import ./slots
 
+// The box and the slot are kept in the address, so other screens can link to a slot.
 view BoxesScreen(edit box: Text = "", edit slot: Int? = none) at "/" in Shell {
   live me = await Server.account.me()
   live shelf = await Server.boxes.list()
@@ -18,19 +24,10 @@ view BoxesScreen(edit box: Text = "", edit slot: Int? = none) at "/" in Shell {
   <title>"Boxes · Grid Box Register"</title>
   <h1 class="sr-only">"Boxes"</h1>
   if @open is some(open) {
-    shown = open.box
-    <div class="row">
-      <tabs.Tabs
-        id="boxes"
-        aria-label="Boxes"
-        items={@shelf}
-        selected={shown}
-        on.select={(@box, @slot) = (value.code, none)}
-      >
-        view label(it) { "{it.code} {it.lid.name}" }
-      </tabs.Tabs>
+    <div class="row shelf">
+      <BoxTabs shelf={@shelf} shown={open.box} on.select={(@box, @slot) = (value, none)}/>
       if @me.is_manager {
-        <EditBoxButton box={shown}/>
+        <EditBoxButton box={open.box}/>
         <button class="ghost small" on.click={@is_adding = true}>
           <Icon name={icons.plus}/>
           "Add a box"
@@ -38,23 +35,15 @@ view BoxesScreen(edit box: Text = "", edit slot: Int? = none) at "/" in Shell {
       }
     </div>
     <tabs.Panel id="boxes">
-      <Plate
-        box={shown}
-        contents={open.contents}
+      <Bench
+        open={open}
         grids_out={@grids_out}
         selected={@slot}
-        on.select={@slot = value}
+        on.select={(@box, @slot) = (open.box.code, value)}
       />
     </tabs.Panel>
   } else {
-    <div class="empty">
-      <h2>"There are no boxes yet"</h2>
-      if @me.is_manager {
-        <button class="primary" on.click={@is_adding = true}>"Add a box"</button>
-      } else {
-        <p>"They'll appear here once the facility manager has set them up."</p>
-      }
-    </div>
+    <NoBoxes is_manager={@me.is_manager} on.add={@is_adding = true}/>
   }
   if @is_adding {
     <NewBoxDialog
@@ -62,6 +51,51 @@ view BoxesScreen(edit box: Text = "", edit slot: Int? = none) at "/" in Shell {
       on.close={@is_adding = false}
     />
   }
+}
+
+view BoxTabs(shelf: List<BoxSummary>, shown: BoxSummary, on.select: Text) {
+  <tabs.Tabs
+    id="boxes"
+    aria-label="Boxes"
+    items={shelf.map(box => box.code)}
+    selected={shown.code}
+    on.select={on.select(value)}
+  >
+    view label(code) {
+      box = shelf.first_where(it => it.code == code) else return
+      <span class="box-code">{code}</span>
+      " {box.lid.name}"
+    }
+  </tabs.Tabs>
+}
+
+// The plate, with the selected slot and the grids that are out beside it.
+view Bench(open: OpenBox, grids_out: List<GridCard>, selected: Int?, on.select: Int?) {
+  live mine = grids_out.filter(card => card.whereabouts is :out(loan) and loan.is_mine)
+  live theirs = grids_out.filter(card => not @mine.has(card))
+
+  <div class="bench">
+    <Plate
+      box={open.box}
+      contents={open.contents}
+      grids_out={grids_out}
+      selected={selected}
+      on.select={on.select(value)}
+    />
+    <aside class="stack">
+      if selected is some(number) and open.box.kind.has_slot(number) {
+        slot = Slot { box: open.box.code, number }
+        <SlotPanel
+          key={slot.name()}
+          slot={slot}
+          filling={slots.filling(slot, open.contents, grids_out)}
+          mine={@mine}
+          on.close={on.select(none)}
+        />
+      }
+      <GridsOut mine={@mine} theirs={@theirs}/>
+    </aside>
+  </div>
 }
 
 view EditBoxButton(box: BoxSummary) {
@@ -74,4 +108,15 @@ view EditBoxButton(box: BoxSummary) {
   if @is_editing {
     <EditBoxDialog box={box} on.close={@is_editing = false}/>
   }
+}
+
+view NoBoxes(is_manager: Bool, on.add) {
+  <div class="empty">
+    <h2>"There are no boxes yet"</h2>
+    if is_manager {
+      <button class="primary" on.click={on.add()}>"Add a box"</button>
+    } else {
+      <p>"They'll appear here once the facility manager has set them up."</p>
+    }
+  </div>
 }

@@ -1,0 +1,74 @@
+// The pieces that stand for a grid, and the buttons that move one, on any screen.
+import calls
+import icons { Icon }
+import widgets/dialog
+import widgets/toasts
+import ../../share/layouts { grid_name, Slot }
+import ../../src/cards { GridCard }
+import ../../src/moves { Sighting }
+
+pub view GridLink(number: Int, specimen: Str) {
+  <span class="grid-link"><code>{grid_name(number)}</code>" {specimen}"</span>
+}
+
+pub view TakeButton(card: GridCard) {
+  live name = grid_name(card.number)
+  live decision = calls.deciding_on(Sighting { number: card.number, whereabouts: card.whereabouts })
+
+  fn record_taking() {
+    taken = @name
+    await Server.moves.take_out(@decision.seen)
+    toasts.show("{taken} is with you.", kind: :success)
+  }
+
+  match card.whereabouts {
+    :in_slot(_) => <button class="primary" on.click={await record_taking()}>
+      <Icon name={icons.arrow_up_from_line}/>
+      "Take out {@name}"
+    </button>
+    :out(loan) => <button
+      class="small"
+      aria-label="Take over {@name}"
+      on.click={
+        detail =
+          "The register has it with {loan.holder}. Take it over only if it's in your hands now."
+        if await dialog.confirm("Do you have {@name}?", detail, accept: "I have it") {
+          await record_taking()
+        }
+      }
+    >
+      "Take over"
+    </button>
+  }
+}
+
+pub view PutButton(number: Int, slot: Slot, children: view(), ...button) {
+  <button
+    on.click={
+      done = "{grid_name(number)} is in {slot.name()}."
+      await Server.moves.put_back(number, slot)
+      toasts.show(done, kind: :success)
+    }
+    ...
+  >
+    children()
+  </button>
+}
+
+// The likeliest next move for a grid that's out.
+pub view LoanButton(card: GridCard) {
+  :out(loan) = card.whereabouts else return
+
+  if not loan.is_mine {
+    <TakeButton card={card}/>
+  } else if loan.from is some(slot) {
+    <PutButton
+      number={card.number}
+      slot={slot}
+      class="small"
+      aria-label="Put {grid_name(card.number)} back in {slot.name()}"
+    >
+      "Put back in {slot.name()}"
+    </PutButton>
+  }
+}
