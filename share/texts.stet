@@ -10,3 +10,7 @@ pub type Detail = Text where it.char_count() <= 160, "Keep this to 160 character
 
 // What a grid is said to carry.
 pub data Label { specimen: Title, preparation: Detail = "" }
+
+pub fn Label.in_full(self) -> Text {
+  if @preparation.is_blank() { @specimen } else { "{@specimen} ({@preparation})" }
+}

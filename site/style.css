@@ -25,6 +25,16 @@ code { padding: 0; background: none; font: 600 .875em var(--font-code); white-sp
 .grid-link code { color: var(--primary-text) }
 .grid-link:hover { text-decoration: underline }
 
+/* Lines of history */
+.sentence, .remark { margin: 0; overflow-wrap: anywhere }
+.sentence b { font-weight: 600 }
+.remark { font: italic 1rem/1.35 var(--font-heading); white-space: pre-line }
+.happenings { display: grid; margin: 0; padding: 0; list-style: none; font-size: .875rem }
+.happenings li { position: relative; margin: 0 0 0 .3rem; padding: 0 0 .625rem 1rem; border-inline-start: 1px solid var(--faint-ink) }
+.happenings li:last-child { padding-bottom: 0; border-color: transparent }
+.happenings li::before { content: ""; position: absolute; top: .35em; left: -5px; width: 9px; height: 9px; border: 1px solid var(--ink); border-radius: 50%; background: var(--paper) }
+.happenings small { color: var(--muted-foreground) }
+
 /* The boxes screen */
 .shell > main { padding-top: 1.25rem }
 .shelf > [role=tablist] { flex: 1 1 24rem; min-width: 0 }
@@ -33,6 +43,7 @@ code { padding: 0; background: none; font: 600 .875em var(--font-code); white-sp
 .bench > aside { --gap: 1.5rem }
 .slot-panel { --gap: .75rem; padding: .75rem 1rem 1rem; border-top: 3px solid var(--primary-text) }
 .slot-panel :is(h2, p) { margin: 0 }
+.slot-panel h3 { margin: .25rem 0 0; padding-top: .75rem; border-top: 1px solid var(--border); font-size: 1rem }
 .loans { display: grid; gap: .375rem }
 .loans h2 { margin: 0; font-size: 1.0625rem }
 .loans li { flex-wrap: nowrap }

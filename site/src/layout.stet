@@ -33,10 +33,12 @@ pub view Shell(children: view()) in Layout {
       <a class="brand" href="/"><Icon name={icons.microscope}/>"Grid Box Register"</a>
       <nav>
         <a href="/" aria-current={current_if("")}><Icon name={icons.layout_grid}/>"Boxes"</a>
+        <a href="/history" aria-current={current_if("history")}>
+          <Icon name={icons.scroll_text}/>"History"
+        </a>
         if @me.is_manager {
           <a href="/people" aria-current={current_if("people")}>
-            <Icon name={icons.users}/>
-            "People"
+            <Icon name={icons.users}/>"People"
           </a>
         }
       </nav>

@@ -2,8 +2,10 @@
 import icons { Icon }
 import ../../share/layouts { grid_name, Slot }
 import ../../src/cards { GridCard }
+import ../../src/history
 import ./grid_forms { NewGridDialog }
 import ./grid_parts { GridLink, PutButton, TakeButton }
+import ./happenings { Happenings }
 import ./slots { Filling, place_words }
 
 // `mine` is the grids that the person has out.
@@ -29,6 +31,7 @@ pub view SlotPanel(slot: Slot, filling: Filling, mine: List<GridCard>, on.close)
         "Register a new grid here"
       </button>
     }
+    <SlotHistory slot={slot}/>
     if @is_registering {
       <NewGridDialog slot={slot} on.close={@is_registering = false}/>
     }
@@ -60,5 +63,18 @@ view Vacancy(slot: Slot, filling: Filling, mine: List<GridCard>) {
       <Icon name={icons.arrow_down_to_line}/>
       "Put {grid_name(card.number)} in {slot.name()}"
     </PutButton>
+  }
+}
+
+view SlotHistory(slot: Slot) {
+  live latest = Server.history.of_slot(slot)
+
+  if @latest is some(latest) {
+    <h3>"History of this slot"</h3>
+    if latest.total == 0 { <p class="hint">"No grid has ever been in this slot."</p> }
+    <Happenings happenings={latest.happenings}/>
+    if latest.total > latest.happenings.size {
+      <a href="/history?box={slot.box}&slot={slot.number}">"See all {latest.total} moves"</a>
+    }
   }
 }

@@ -1,0 +1,64 @@
+// The whole history, or one slot's, to page through and search.
+import locale
+import extra/data_table { Query }
+import ../../share/layouts { Slot }
+import ../../src/history
+import ./grid_parts { GridLink }
+import ./happenings { Sentence }
+import ./layout { Shell }
+
+view HistoryScreen(
+  box: Text = "",
+  slot: Int? = none,
+  edit search: Text = "",
+  edit sort: Text = "",
+  edit page: Int = 1,
+  edit page_size: Int = 25,
+) at "/history" in Shell {
+  live only = slot.map(number => Slot { box, number })
+  live query = Query { search: @search, sort: @sort, page: @page, page_size: @page_size }
+  live found = await Server.history.search(slot.map(number => Slot { box, number }), Query {
+    search: @search,
+    sort: @sort,
+    page: @page,
+    page_size: @page_size,
+  })
+
+  live columns = [
+    data_table.column("line", "Line", cell_class: "wide-only"),
+    data_table.column("at", "When", sortable: false),
+    data_table.column("deed", "What happened", sortable: false, cell_class: "wrap"),
+    data_table.column("specimen", "Grid", sortable: false, cell_class: "wrap"),
+  ]
+  live table = data_table.table(
+    @found.rows,
+    happening => "{happening.line}",
+    @columns,
+    @query,
+    default_sort: "-line",
+    server_total: @found.total,
+    is_loading: @found.query != @query,
+    on.query: (@search, _, @sort, @page, @page_size) = value.parts(),
+  )
+  live heading = if @only is some(one) { "History of slot {one.name()}" } else { "History" }
+
+  <title>"{@heading} · Grid Box Register"</title>
+  <header>
+    <hgroup>
+      <h1>{@heading}</h1>
+      <p>"Lines are added at the end, and nobody can change one or take it out."</p>
+    </hgroup>
+    <data_table.Search table={@table} label="Search the history"/>
+  </header>
+  <data_table.Table table={@table} label={@heading} empty="Nothing has happened here yet.">
+    view cell(happening, field) {
+      match field {
+        "line" => "{happening.line}"
+        "at" => "{locale.date_time(happening.at)}"
+        "deed" => <div><Sentence happening={happening}/></div>
+        else => <GridLink number={happening.grid} specimen={happening.specimen}/>
+      }
+    }
+  </data_table.Table>
+  <data_table.Footer table={@table}/>
+}

@@ -1,0 +1,72 @@
+import test_tabs { css }
+import server/scenarios { TestClient, wait }
+import ./account { joined }
+import ./main { play }
+import ./moves { puts, stocked, takes }
+
+with scenarios
+
+// After `stocked` has written lines 1 to 10, Lung goes from A2 by way of Ann and Bo to A9, and then
+// Ann moves Liver into A2. Each move is an hour after the last.
+fn busy_morning() -> TestClient {
+  (_, ann, bo) = (stocked(), joined("Ann"), joined("Bo"))
+  wait(1h)
+  takes(ann, 2)
+  wait(1h)
+  takes(bo, 2)
+  wait(1h)
+  puts(bo, 2, 9)
+  takes(ann, 1)
+  puts(ann, 1, 2)
+  ann
+}
+
+test "the history says who moved what and when, newest first, and can be searched" with test_tabs {
+  play(() => {
+    tab = busy_morning().open_tab("/history")
+    expect tab.count(css("tbody tr")) == 15
+    expect tab.texts(css("tbody tr"))[2..5] == [
+      "13 Mar 1, 2027, 12:00 PM Bo put G-002 in A9 G-002 Lung",
+      "12 Mar 1, 2027, 11:00 AM Bo took G-002 over from Ann G-002 Lung",
+      "11 Mar 1, 2027, 10:00 AM Ann took G-002 out of A2 G-002 Lung",
+    ]
+
+    tab.type("Search the history", "LIVER ann")
+    wait(2s)
+    expect tab.texts(css(".sentence")) == ["Ann put G-001 in A2", "Ann took G-001 out of A1"]
+  })
+}
+
+test "a slot's history has each grid that has been in it, and nothing else" with test_tabs {
+  play(() => {
+    tab = busy_morning().open_tab("/?slot=2")
+    in_a2: List<Text> = ["Ann put G-001 in A2", "Ann took G-002 out of A2", "Maren put G-002 in A2"]
+    expect tab.texts(css(".slot-panel .sentence")) == in_a2
+    tab.click("Slot A12: empty")
+    expect tab.is_visible("No grid has ever been in this slot.")
+    tab.visit("/history?box=A&slot=2")
+    expect tab.texts(css(".sentence")) == in_a2
+  })
+}
+
+test "a busy slot shows its latest moves, and links to the rest" with test_tabs {
+  play(() => {
+    maren = stocked()
+    for _ in 0..2 {
+      takes(maren, 1)
+      puts(maren, 1, 1)
+    }
+
+    tab = maren.open_tab("/?slot=1")
+    expect tab.count(css(".slot-panel .sentence")) == 4
+    tab.click("See all 5 moves")
+    expect tab.is_visible("History of slot A1") and tab.count(css("tbody tr")) == 5
+  })
+}
+
+test "the second page starts where the first one ends" {
+  play(() => {
+    found = busy_morning().send(Server.history.search(none, Query { page: 2, page_size: 10 }))
+    expect found.total == 15 and found.rows.map(row => row.line) == [5, 4, 3, 2, 1]
+  })
+}
