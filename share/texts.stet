@@ -8,6 +8,9 @@ pub type Title = Text
 
 pub type Detail = Text where it.char_count() <= 160, "Keep this to 160 characters."
 
+pub type Note = Text
+  where not it.is_blank() and it.char_count() <= 1_000, "Write a note of up to 1,000 characters."
+
 // What a grid is said to carry.
 pub data Label { specimen: Title, preparation: Detail = "" }
 

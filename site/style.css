@@ -57,6 +57,16 @@ code { padding: 0; background: none; font: 600 .875em var(--font-code); white-sp
   .bench:has(.slot-panel) { padding-bottom: 45dvh }
 }
 
+/* A grid's screen */
+h1 { overflow-wrap: anywhere }
+h1 code { font-size: .75em; color: var(--primary-text) }
+.portrait { flex: none; width: 3.5rem }
+.position h2 { margin: 0 }
+
+@media (max-width: 40rem) {
+  .leading { order: -1 }
+}
+
 /* Signing in */
 .sign-in { width: 100%; max-width: 24rem; margin-inline: auto }
 .signed-out { visibility: hidden }

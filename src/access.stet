@@ -4,7 +4,7 @@ import calls
 import server/backend { Tx, User }
 import ./account
 import ./ledger { Stamp }
-import ./records { GridBox, Person }
+import ./records { Grid, GridBox, Person }
 import ./roles
 import ./state { State }
 
@@ -19,6 +19,20 @@ pub fn check_manager(user: User, deed: Str) {
 
 pub fn box(db: State, code: Str) -> GridBox {
   db.boxes.get(code) else fail calls.not_found("There's no box with that code.")
+}
+
+pub fn may_relabel(db: State, user: User, number: Int) -> Bool {
+  is_manager(user) or db.entry(ledger.grid(db, number).first_line).by.id == some(user.id)
+}
+
+pub fn grid_to_relabel(db: State, user: User, number: Int) -> Grid {
+  if not may_relabel(db, user, number) {
+    fail calls.forbidden(
+      "Only whoever registered this grid, or the manager, can correct its label."
+    )
+  }
+
+  ledger.grid(db, number)
 }
 
 pub fn person(db: State, user_id: Str) -> Person {

@@ -47,6 +47,11 @@ export query search(_: User, db: State, slot: Slot?, query: Query) -> ServerPage
   }
 }
 
+// Newest first.
+pub fn of_grid(db: State, number: Int) -> List<Happening> {
+  db.history.all_with_key(it => it.grid, number).reversed().keys().map(line => happening(db, line))
+}
+
 fn lines_of_slot(db: State, slot: Slot) -> List<Line> {
   db.history.all_with_key(it => it.slot, (slot.box, slot.number)).keys()
 }
@@ -69,6 +74,8 @@ fn in_words(entry: Entry) -> (Text, Text) {
   match entry.deed {
     :registered(label) => ("registered {grid}", label.in_full())
     :moved(from, to) => (move_in_words(grid, from, to), "")
+    :relabeled(from, to) => ("relabeled {grid}", "From “{from.in_full()}” to “{to.in_full()}”")
+    :noted(note) => ("added a note to {grid}", note)
   }
 }
 

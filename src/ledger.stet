@@ -1,7 +1,7 @@
 // Changes to grids, each of which writes its own line of history.
 import calls
 import ../share/layouts { grid_name, Slot }
-import ../share/texts { Label }
+import ../share/texts { Label, Note }
 import ./records { Deed, Entry, Grid, Line, Person, Place }
 import ./state { State }
 
@@ -55,6 +55,18 @@ pub fn put_back(edit db: State, stamp: Stamp, number: Int, slot: Slot) {
 fn move(edit db: State, stamp: Stamp, number: Int, saved: Grid, to: Place) {
   line = write(edit db, stamp, number, :moved(saved.place, to))
   db.grids.put(number, Grid { ..saved, place: to, last_line: line })
+}
+
+pub fn relabel(edit db: State, stamp: Stamp, number: Int, label: Label) {
+  saved = grid(db, number)
+  if label == saved.label { return }
+  line = write(edit db, stamp, number, :relabeled(saved.label, label))
+  db.grids.put(number, Grid { ..saved, label, last_line: line })
+}
+
+pub fn add_note(edit db: State, stamp: Stamp, number: Int, note: Note) {
+  _ = grid(db, number)
+  _ = write(edit db, stamp, number, :noted(note))
 }
 
 // A sentence for a refusal.

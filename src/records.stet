@@ -1,6 +1,6 @@
 // The rows that the server saves.
 import ../share/layouts { BoxKind, Slot }
-import ../share/texts { Detail, Label, Title }
+import ../share/texts { Detail, Label, Note, Title }
 
 pub data GridBox { kind: BoxKind, name: Title, location: Detail }
 
@@ -19,7 +19,11 @@ pub type Place = in_slot(slot: Slot) | out(holder: Person, since: Line)
 // `first_line` registered it, and `last_line` is the latest to have moved or relabeled it.
 pub data Grid { label: Label, place: Place, first_line: Line, last_line: Line }
 
-pub type Deed = registered(label: Label) | moved(from: Place, to: Place)
+pub type Deed =
+  | registered(label: Label)
+  | moved(from: Place, to: Place)
+  | relabeled(from: Label, to: Label)
+  | noted(note: Note)
 
 // One line of the history.
 pub data Entry { at: Moment, by: Person, grid: Int, deed: Deed }

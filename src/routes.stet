@@ -4,6 +4,7 @@ import server/http
 import ./account
 import ./account_mail
 import ./boxes
+import ./grids
 import ./history
 import ./moves
 import ./people
@@ -21,6 +22,7 @@ pub fn config() -> http.Config {
 pub fn add(edit router: backend.Router) {
   account.add_routes(edit router)
   boxes.add_routes(edit router)
+  grids.add_routes(edit router)
   history.add_routes(edit router)
   moves.add_routes(edit router)
   people.add_routes(edit router)

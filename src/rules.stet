@@ -8,7 +8,8 @@ pub fn is_recorded(before: State, after: State, number: Int, old_grid: Grid?, gr
   entry = new_entry(before, after, number, grid.last_line) else return false
   was = old_grid else return is_newcomer_recorded(before, after, number, grid, entry)
   if grid.first_line != was.first_line { return false }
-  entry.deed == :moved(was.place, grid.place) and grid.label == was.label
+  (entry.deed == :moved(was.place, grid.place) and grid.label == was.label)
+    or (entry.deed == :relabeled(was.label, grid.label) and grid.place == was.place)
 }
 
 // A grid may be registered and put away in one change, so this looks at its first and last lines.
@@ -37,13 +38,15 @@ pub fn is_own_move(line: Line, entry: Entry) -> Bool {
   }
 }
 
-// Whether a line is about a real grid, which made the move that it tells of. A grid that's new in
-// this change may have made several.
+// Whether a line is about a real grid, and any move or new label that it tells of is real too. A
+// grid that's new in this change may have made several moves.
 pub fn has_happened(before: State, after: State, entry: Entry) -> Bool {
   grid = after.grids.get(entry.grid) else return false
   was = before.grids.get(entry.grid) else return true
   match entry.deed {
     :registered(_) => false
     :moved(from, to) => from == was.place and to == grid.place
+    :relabeled(from, to) => from == was.label and to == grid.label
+    else => true
   }
 }

@@ -5,6 +5,8 @@ import site
 import ./layout { Doorway }
 import ./account_screen
 import ./boxes_screen
+import ./grid_screen
+import ./grids_screen
 import ./history_screen
 import ./people_screen
 import ./reset_screens

@@ -1,7 +1,10 @@
 // The dialogs about a grid.
+import editing { Draft }
 import widgets/dialog
 import widgets/toasts
 import ../../share/layouts { grid_name, Slot }
+import ../../src/cards { GridCard }
+import ../../src/grids
 import ../../src/moves
 import ./layout { Field, FormButtons }
 
@@ -24,6 +27,27 @@ pub view NewGridDialog(slot: Slot?, on.close) {
       <Field label="Specimen" name="specimen" required placeholder="Mouse liver, control"/>
       <Field label="Preparation" name="preparation" placeholder="70 nm section, Cu 200 mesh"/>
       <FormButtons accept="Register" on.cancel={on.close()}/>
+    </form>
+  </dialog.Dialog>
+}
+
+pub view RelabelDialog(card: GridCard, on.close) {
+  var draft = Draft.of(card.label)
+
+  <dialog.Dialog aria-label="Label of {grid_name(card.number)}" on.close={on.close()}>
+    <form
+      edits={edit @draft}
+      key={card.number}
+      on.submit={
+        await Server.grids.relabel(card.number, form)
+        on.close()
+      }
+    >
+      <h2>"Label of {grid_name(card.number)}"</h2>
+      <p class="muted">"The history keeps the old label, and says who changed it."</p>
+      <Field label="Specimen" value={edit @draft.specimen} required/>
+      <Field label="Preparation" value={edit @draft.preparation}/>
+      <FormButtons accept="Save" on.cancel={on.close()}/>
     </form>
   </dialog.Dialog>
 }

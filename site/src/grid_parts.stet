@@ -4,11 +4,20 @@ import icons { Icon }
 import widgets/dialog
 import widgets/toasts
 import ../../share/layouts { grid_name, Slot }
-import ../../src/cards { GridCard }
+import ../../src/cards { GridCard, Whereabouts }
 import ../../src/moves { Sighting }
+import ./slots { place_words }
 
 pub view GridLink(number: Int, specimen: Str) {
-  <span class="grid-link"><code>{grid_name(number)}</code>" {specimen}"</span>
+  <a class="grid-link" href="/grids/{number}"><code>{grid_name(number)}</code>" {specimen}"</a>
+}
+
+pub view PlaceLink(whereabouts: Whereabouts) {
+  if whereabouts is :in_slot(slot) {
+    <a href="/?box={slot.box}&slot={slot.number}">{place_words(whereabouts)}</a>
+  } else {
+    <span>{place_words(whereabouts)}</span>
+  }
 }
 
 pub view TakeButton(card: GridCard) {

@@ -33,6 +33,9 @@ pub view Shell(children: view()) in Layout {
       <a class="brand" href="/"><Icon name={icons.microscope}/>"Grid Box Register"</a>
       <nav>
         <a href="/" aria-current={current_if("")}><Icon name={icons.layout_grid}/>"Boxes"</a>
+        <a href="/grids" aria-current={current_if("grids")}>
+          <Icon name={icons.circle_dot}/>"Grids"
+        </a>
         <a href="/history" aria-current={current_if("history")}>
           <Icon name={icons.scroll_text}/>"History"
         </a>
@@ -63,6 +66,10 @@ fn current_if(section: Str) -> Literal? {
 // An input and its label. If what's typed is refused, Stet puts the reason after the label, inside
 // the div.
 pub view Field(label: Str, ...input) {<div><label>{label} <input .../></label></div>}
+
+pub view NoteField(label: Str, ...textarea) {
+  <div><label>{label} <textarea required ...></textarea></label></div>
+}
 
 // The buttons at the end of a dialog's form.
 pub view FormButtons(accept: Str, on.cancel) {

@@ -1,0 +1,74 @@
+// One grid's record: what it carries, where it is, and all that has happened to it.
+import icons { Icon }
+import ../../share/layouts { grid_name }
+import ../../src/cards { GridCard }
+import ../../src/grids
+import ./drawings { Disc }
+import ./grid_forms { RelabelDialog }
+import ./grid_parts { LoanButton, PlaceLink, TakeButton }
+import ./happenings { Happenings }
+import ./layout { NoteField, Shell }
+
+view GridScreen(number: Int) at "/grids/{number}" in Shell {
+  live record = await Server.grids.one(number)
+  live card = @record.card
+  var is_relabeling = false
+
+  <title>"{grid_name(number)} · Grid Box Register"</title>
+  <header>
+    <svg class="portrait" viewBox="-14 -14 28 28" aria-hidden="true"><Disc/></svg>
+    <hgroup>
+      <h1><code>{grid_name(number)}</code>" {@card.label.specimen}"</h1>
+      <p>{@card.label.preparation}</p>
+    </hgroup>
+    if @record.may_relabel {
+      <button class="ghost" on.click={@is_relabeling = true}>
+        <Icon name={icons.pencil}/>
+        "Correct the label"
+      </button>
+    }
+  </header>
+  <div class="columns">
+    <section class="wide">
+      <h2>"History"</h2>
+      <Happenings happenings={@record.happenings}/>
+    </section>
+    <div class="stack leading">
+      <Position card={@card}/>
+      <NoteForm number={number}/>
+    </div>
+  </div>
+  if @is_relabeling {
+    <RelabelDialog card={@card} on.close={@is_relabeling = false}/>
+  }
+}
+
+view Position(card: GridCard) {
+  <div class="card stack position" tabindex="-1">
+    <h2>"It's " <PlaceLink whereabouts={card.whereabouts}/></h2>
+    match card.whereabouts {
+      :in_slot(_) => <TakeButton card={card}/>
+      :out(loan) => {
+        <LoanButton card={card}/>
+        if loan.is_mine { <a href="/">"Choose a slot for it on the plate"</a> }
+      }
+    }
+  </div>
+}
+
+view NoteForm(number: Int) {
+  <form
+    class="card"
+    on.submit={
+      await Server.grids.add_note(number, form)
+      form.reset()
+    }
+  >
+    <NoteField
+      label="Note"
+      name="note"
+      placeholder="What you saw, or a correction to an earlier line"
+    />
+    <button>"Add note"</button>
+  </form>
+}

@@ -1,0 +1,40 @@
+// The catalog of grids, and what people add to one's record apart from moving it.
+import calls { Edit }
+import server/backend { Tx, User }
+import ../share/texts { Label, Note }
+import ./access
+import ./cards { GridCard }
+import ./history { Happening }
+import ./ledger
+import ./state { State }
+
+pub data GridRecord { card: GridCard, may_relabel: Bool, happenings: List<Happening> }
+
+export query list(user: User, db: State) -> List<GridCard> {
+  cards.for_grids(db, user, db.grids.all().keys())
+}
+
+export query one(user: User, db: State, number: Int) -> GridRecord {
+  GridRecord {
+    card: cards.for_grid(db, user, number),
+    may_relabel: access.may_relabel(db, user, number),
+    happenings: history.of_grid(db, number),
+  }
+}
+
+// A note is how a mistake in the history gets put right, since the line itself has to stay.
+export mutation add_note(edit db: State, edit tx: Tx, number: Int, note: Note) {
+  ledger.add_note(edit db, access.stamp(db, tx), number, note)
+}
+
+export mutation relabel(
+  user: User,
+  edit db: State,
+  edit tx: Tx,
+  number: Int,
+  change: Edit<Label>,
+) -> Label {
+  label = change.over(access.grid_to_relabel(db, user, number).label)
+  ledger.relabel(edit db, access.stamp(db, tx), number, label)
+  label
+}
