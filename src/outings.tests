@@ -1,0 +1,101 @@
+import ../share/layouts { Slot }
+import ../share/texts { Label }
+import ./ledger { Stamp }
+import ./records { GridBox, Person }
+
+type GridNumber = Int where 1 <= it <= 5
+
+// `shift` takes a grid out if it's in its slot, and otherwise puts it back.
+type Step = shift(GridNumber) | hand_over(GridNumber) | note(GridNumber)
+
+// Every line has the same time, so only their order can tell what came first.
+fn stamp(name: Str) -> Stamp {
+  Stamp { by: Person { id: Text(name), name }, at: Moment.epoch() }
+}
+
+// Grids 1 to 5 are registered one at a time, each into the slot that has its number.
+fn stocked() -> State {
+  var db = State {}
+  db.boxes.insert("A", GridBox { kind: :tray_12, name: "Tray", location: "" })
+  for number in 1..=5 {
+    _ = ledger.register(edit db, stamp("ann"), Label { specimen: "Liver" })
+    ledger.put_back(edit db, stamp("ann"), number, Slot { box: "A", number })
+  }
+
+  db
+}
+
+fn take_step(edit db: State, step: Step) {
+  match step {
+    :note(number) => ledger.add_note(edit db, stamp("ann"), number, "Seen")
+    :hand_over(number) => {
+      if ledger.grid(db, number).place is :out(holder, _) {
+        ledger.take_out(edit db, stamp(if holder.name == "ann" { "bo" } else { "ann" }), number)
+      }
+    }
+    :shift(number) => match ledger.grid(db, number).place {
+      :in_slot(_) => ledger.take_out(edit db, stamp("ann"), number)
+      :out(holder, _) =>
+        ledger.put_back(edit db, stamp(holder.name), number, Slot { box: "A", number })
+    }
+  }
+}
+
+// Grid 1's short list, after these grids have each been taken out or put back.
+fn short_list_after(shifts: [GridNumber]) -> List<Int> {
+  var db = stocked()
+  for number in shifts { take_step(edit db, :shift(number)) }
+  short_list(db, 1, ledger.next_line(db))
+}
+
+test "a grid is listed if it was out at either end of the outing, within it or all through it" {
+  expect short_list_after([2, 3, 1, 2, 4, 4, 5, 1, 3]) == [2, 3, 4, 5]
+}
+
+test "a grid isn't listed if it went back just before the outing, or came out just after" {
+  expect short_list_after([2, 2, 1, 1, 3]) == []
+}
+
+test "only the last outing counts, even if it's still going on" {
+  expect short_list_after([1, 2, 2, 1, 1, 3, 3, 1]) == [3]
+  expect short_list_after([1, 2, 2, 1, 1, 4]) == [4]
+}
+
+test "a grid that was out twice is listed once" {
+  expect short_list_after([1, 3, 3, 2, 3, 3, 1]) == [2, 3]
+}
+
+test "a grid that's registered during an outing was out at the time, and so was the other" {
+  var db = stocked()
+  take_step(edit db, :shift(1))
+  newcomer = ledger.register(edit db, stamp("bo"), Label { specimen: "Skin" })
+  ledger.put_back(edit db, stamp("bo"), newcomer, Slot { box: "A", number: 6 })
+  expect short_list(db, 1, ledger.next_line(db)) == [6]
+  expect short_list(db, 6, ledger.next_line(db)) == [1]
+}
+
+// The model knows nothing of lines. It watches the bench, and notes who each grid meets there.
+test "the short list is what an onlooker would have noted, and later moves don't change it" (
+  steps: List<Step>,
+  later: List<Step>,
+) {
+  var db = stocked(), is_out = [false; 6], met = List.filled(6, Set<Int>())
+  for step in steps {
+    take_step(edit db, step)
+    :shift(number) = step else continue
+    is_out[number] = not is_out[number]
+    if not is_out[number] { continue }
+    met[number] = Set()
+    for other in 1..=5 {
+      if other == number or not is_out[other] { continue }
+      met[number].add(other)
+      met[other].add(number)
+    }
+  }
+
+  line = ledger.next_line(db)
+  for step in later { take_step(edit db, step) }
+  for suspect in 1..=5 {
+    expect short_list(db, suspect, line) == [1, 2, 3, 4, 5].filter(it => met[suspect].has(it))
+  }
+}
