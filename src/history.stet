@@ -76,6 +76,10 @@ fn in_words(entry: Entry) -> (Text, Text) {
     :moved(from, to) => (move_in_words(grid, from, to), "")
     :relabeled(from, to) => ("relabeled {grid}", "From “{from.in_full()}” to “{to.in_full()}”")
     :noted(note) => ("added a note to {grid}", note)
+    :doubted(doubt, reason) => ("reported {grid} as suspect, in doubt {doubt}", reason)
+    :inspected(doubt, finding) =>
+      ("found the {finding.name} specimen on {grid}, in doubt {doubt}", "")
+    :cleared(doubt, note) => ("cleared doubt {doubt}, about {grid}", note)
   }
 }
 

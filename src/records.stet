@@ -1,4 +1,5 @@
 // The rows that the server saves.
+import ../share/findings { Finding }
 import ../share/layouts { BoxKind, Slot }
 import ../share/texts { Detail, Label, Note, Title }
 
@@ -24,9 +25,21 @@ pub type Deed =
   | moved(from: Place, to: Place)
   | relabeled(from: Label, to: Label)
   | noted(note: Note)
+  | doubted(doubt: Int, reason: Note)
+  | inspected(doubt: Int, finding: Finding)
+  | cleared(doubt: Int, note: Note)
 
 // One line of the history.
 pub data Entry { at: Moment, by: Person, grid: Int, deed: Deed }
+
+// The reason and the manager's note are in the history, at the lines `raised` and `cleared`.
+pub data Doubt {
+  grid: Int,
+  raised: Line,
+  short_list: List<Int>,
+  findings: Map<Int, Finding> = Map(),  // by grid
+  cleared: Line? = none,
+}
 
 pub fn Place.slot(self) -> Slot? {
   if self is :in_slot(slot) { slot } else { none }

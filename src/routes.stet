@@ -4,6 +4,7 @@ import server/http
 import ./account
 import ./account_mail
 import ./boxes
+import ./doubts
 import ./grids
 import ./history
 import ./moves
@@ -22,6 +23,7 @@ pub fn config() -> http.Config {
 pub fn add(edit router: backend.Router) {
   account.add_routes(edit router)
   boxes.add_routes(edit router)
+  doubts.add_routes(edit router)
   grids.add_routes(edit router)
   history.add_routes(edit router)
   moves.add_routes(edit router)

@@ -1,6 +1,6 @@
 // The longer tests that `State.rules` makes of each row that has changed. They share no code with
 // ledger.stet, so that a slip there is caught here.
-import ./records { Entry, Grid, Line, Place }
+import ./records { Doubt, Entry, Grid, Line, Place }
 import ./state { State }
 
 // Whether a new line of history says just what has happened to this grid.
@@ -49,4 +49,8 @@ pub fn has_happened(before: State, after: State, entry: Entry) -> Bool {
     :relabeled(from, to) => from == was.label and to == grid.label
     else => true
   }
+}
+
+pub fn is_same_report(was: Doubt, doubt: Doubt) -> Bool {
+  doubt.grid == was.grid and doubt.raised == was.raised and doubt.short_list == was.short_list
 }

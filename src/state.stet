@@ -5,7 +5,7 @@ import server/saved_state
 import server/store
 import ../share/layouts { Slot }
 import ../share/texts { UserName }
-import ./records { Entry, Grid, GridBox, Line }
+import ./records { Doubt, Entry, Grid, GridBox, Line }
 import ./roles { Role }
 import ./rules
 
@@ -30,12 +30,21 @@ pub HistoryIndexes is store.Indexes<Line, Entry> {
   }
 }
 
+pub data DoubtIndexes { open: store.Index<Int> }
+
+pub DoubtIndexes is store.Indexes<Int, Doubt> {
+  fn add_keys(edit self, number: Int, doubt: Doubt) {
+    if doubt.cleared is none { @open.add(number) }
+  }
+}
+
 // Everyone who is signed in may see all of these rows, so none is private.
 pub type State {
   pub names: store.Table<Text, UserName> = store.Table(),                          // by account id
   pub boxes: store.Table<Text, GridBox> = store.Table(),                           // by code
   pub grids: store.Table<Int, Grid, store.InMemory, GridIndexes> = store.Table(),  // by number
   pub history: store.Table<Line, Entry, store.InMemory, HistoryIndexes> = store.Table(),
+  pub doubts: store.Table<Int, Doubt, store.InMemory, DoubtIndexes> = store.Table(),  // by number
 }
 
 pub State is store.Tables
@@ -48,6 +57,8 @@ pub fn State.has_slot(self, slot: Slot) -> Bool {
 pub fn State.occupant(self, slot: Slot) -> Int? {
   @grids.find(it => it.slot, (slot.box, slot.number))?.0
 }
+
+pub fn State.open_doubts(self) -> List<Int> { @doubts.all_by(it => it.open).keys() }
 
 pub fn State.entry(self, line: Line) -> Entry {
   @history.get(line) else panic("rows only refer to lines that have been written")
@@ -72,7 +83,7 @@ pub State is saved_state.Stored {
   // This runs after every change, whichever mutation made it. If a rule is broken, nothing is
   // saved.
   fn rules(before: State, after: State, edit tx: saved_state.Tx) {
-    State { names, boxes, grids, history } = after
+    State { names, boxes, grids, history, doubts } = after
     is_manager = roles.is_manager(tx.role)
 
     only_own_name = names.all_changes(before.names, (id, _, _) => is_manager or id == tx.user_id)
@@ -123,5 +134,30 @@ pub State is saved_state.Stored {
     })
 
     tx.guard_rule("people record only their own moves, as they happen", moves_are_true)
+
+    doubts_stay = doubts.all_changes(before.doubts, (_, old_doubt, new_doubt) => {
+      was = old_doubt else return true
+      was.cleared is none and new_doubt is some(doubt) and rules.is_same_report(was, doubt)
+    })
+
+    tx.guard_rule("a doubt is never removed, narrowed or reopened", doubts_stay)
+
+    only_raises = doubts.all_changes(before.doubts, (_, _, new_doubt) => {
+      new_doubt is some(doubt) and doubt.cleared is none and doubt.findings.is_empty()
+    })
+      and doubts.all_old_rows(before.doubts, _ => false)
+      and history.all_new_values(
+        before.history,
+        entry => entry.deed is :inspected(_, _) | :cleared(_, _),
+        is_verdict => not is_verdict,
+      )
+    tx.guard_rule("only a manager clears a doubt, or lets a grid off", is_manager or only_raises)
+
+    has_note = doubts.all_changes(before.doubts, (number, _, new_doubt) => {
+      line = new_doubt?.cleared else return true
+      history.get(line)?.deed is some(:cleared(cleared, _)) and cleared == number
+    })
+
+    tx.guard_rule("a doubt is only cleared with a note", has_note)
   }
 }

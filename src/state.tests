@@ -1,6 +1,7 @@
 // These tests break each rule on purpose. The mutations never do, so nothing else would notice if a
 // rule were weakened or removed.
 import ../share/texts { Label }
+import ./doubt_ledger
 import ./ledger { Stamp }
 import ./records { Person, Place }
 
@@ -30,8 +31,11 @@ fn starting_state() -> State {
 
 // Returns the name of the rule that this edit breaks, or "" if there's none. Maren is the manager.
 fn broken_by(user_id: Str, make_edit: fn(edit State)) -> Text {
+  broken_from(starting_state(), user_id, make_edit)
+}
+
+fn broken_from(before: State, user_id: Str, make_edit: fn(edit State)) -> Text {
   role = if user_id == "maren" { Role.manager } else { Role.member }
-  before = starting_state()
   var after = copy before, tx = saved_state.fake_tx(user_id, Moment.epoch(), role.rank())
   make_edit(edit after)
   saved_state.run_rules(before, after, edit tx)
@@ -113,4 +117,51 @@ test "the history can't tell of a move that didn't happen" {
   taking = records.Deed.moved(:in_slot(slot(1)), :out(stamp("bo").by, 4))
   expect broken_by("bo", db => { _ = ledger.write(edit db, stamp("bo"), 1, taking) })
     .contains("as they happen")
+}
+
+// Doubt 1 has been cleared, and doubt 2 is open. Both are about grid 1, and list grid 2.
+fn with_doubts() -> State {
+  var start = starting_state()
+  ledger.take_out(edit start, stamp("bo"), 1)
+  for _ in 0..2 {
+    _ = doubt_ledger.raise(edit start, stamp("bo"), 1, "Not liver")
+  }
+
+  doubt_ledger.clear(edit start, stamp("maren"), 1, "It was liver")
+  start
+}
+
+test "a doubt is never removed, narrowed or reopened" {
+  start = with_doubts()
+  open = doubt_ledger.doubt(start, 2)
+  (number, changed) = each(
+    (1, Doubt { ..doubt_ledger.doubt(start, 1), cleared: none }),
+    (2, Doubt { ..open, short_list: [] }),
+    (2, Doubt { ..open, grid: 2 }),
+  )
+
+  expect broken_from(start, "maren", db => db.doubts.put(number, changed)).contains("narrowed")
+  expect broken_from(start, "maren", db => db.doubts.remove(number)).contains("never removed")
+}
+
+test "only a manager clears a doubt, or lets a grid off" {
+  start = with_doubts()
+  (id, rule) = each(("maren", ""), ("bo", "only a manager clears a doubt, or lets a grid off"))
+  expect broken_from(start, id, db => doubt_ledger.clear(edit db, stamp(id), 2, "Fine")) == rule
+  expect broken_from(start, id, db => doubt_ledger.inspect(edit db, stamp(id), 2, 2, :right))
+    == rule
+  expect broken_from(start, id, db => {
+    _ = ledger.write(edit db, stamp(id), 1, :cleared(2, "Fine"))
+  }) == rule
+
+  expect broken_from(start, id, db => { _ = doubt_ledger.raise(edit db, stamp(id), 1, "Odd") })
+    == ""
+}
+
+test "a doubt is only cleared with a note" {
+  start = with_doubts()
+
+  // Line 1 is no note, line 99 isn't there, and the last line cleared the other doubt.
+  cleared = Doubt { ..doubt_ledger.doubt(start, 2), cleared: each(1, 99, start.history.size()) }
+  expect broken_from(start, "maren", db => db.doubts.put(2, cleared)).contains("with a note")
 }

@@ -1,0 +1,51 @@
+// Changes to doubts, each of which writes its own line of history.
+import calls
+import ../share/findings { Finding }
+import ../share/texts { Note }
+import ./ledger { Stamp }
+import ./outings
+import ./records { Doubt }
+import ./state { State }
+
+pub fn doubt(db: State, number: Int) -> Doubt {
+  db.doubts.get(number) else fail calls.not_found("There's no doubt with that number.")
+}
+
+pub fn open_doubt(db: State, number: Int) -> Doubt {
+  saved = doubt(db, number)
+  if saved.cleared is some(line) {
+    fail calls.invalid("{db.entry(line).by.name} has already cleared this doubt.")
+  }
+
+  saved
+}
+
+// Returns the new doubt's number.
+pub fn raise(edit db: State, stamp: Stamp, grid: Int, reason: Note) -> Int {
+  _ = ledger.grid(db, grid)
+  number = db.doubts.size() + 1
+  short_list = outings.short_list(db, grid, ledger.next_line(db))
+  raised = ledger.write(edit db, stamp, grid, :doubted(number, reason))
+  db.doubts.insert(number, Doubt { grid, raised, short_list })
+  number
+}
+
+// The grid needn't be on the short list, since the search may lead to an earlier outing.
+pub fn inspect(edit db: State, stamp: Stamp, number: Int, grid: Int, finding: Finding) {
+  var saved = open_doubt(db, number)
+  _ = ledger.grid(db, grid)
+  if grid == saved.grid {
+    fail calls.invalid("That's the suspect. To let it off, clear the doubt.")
+  }
+
+  if saved.findings.get(grid) == finding { return }
+  _ = ledger.write(edit db, stamp, grid, :inspected(number, finding))
+  saved.findings[grid] = finding
+  db.doubts.put(number, saved)
+}
+
+pub fn clear(edit db: State, stamp: Stamp, number: Int, note: Note) {
+  var saved = open_doubt(db, number)
+  saved.cleared = ledger.write(edit db, stamp, saved.grid, :cleared(number, note))
+  db.doubts.put(number, saved)
+}

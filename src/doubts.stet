@@ -1,0 +1,88 @@
+// Raising doubts, and what the manager does about them.
+import calls { Seen }
+import server/backend { Tx, User }
+import ../share/findings { Finding }
+import ../share/texts { Note }
+import ./access
+import ./cards { GridCard }
+import ./doubt_ledger
+import ./records { Doubt, Line }
+import ./state { State }
+
+// What someone wrote to raise a doubt, or to clear it.
+pub data Statement { by: Text, at: Moment, text: Text }
+
+pub data Lead { card: GridCard, finding: Finding? }
+
+// What had been found when the manager chose to clear a doubt.
+pub data Progress { number: Int, findings: List<(Int, Finding)> }
+
+pub data DoubtSummary {
+  key number: Int,
+  suspect: GridCard,
+  report: Statement,
+  short_list: List<Lead>,
+  progress: Progress,
+  clearance: Statement?,
+}
+
+// Newest first.
+export query list(user: User, db: State) -> List<DoubtSummary> {
+  db.doubts.all().reversed().keys().map(number => summary(db, user, number))
+}
+
+// Newest first.
+export query open(user: User, db: State) -> List<DoubtSummary> {
+  db.open_doubts().reversed().map(number => summary(db, user, number))
+}
+
+// Returns the new doubt's number.
+export mutation raise(edit db: State, edit tx: Tx, grid: Int, reason: Note) -> Int {
+  doubt_ledger.raise(edit db, access.stamp(db, tx), grid, reason)
+}
+
+export mutation inspect(
+  user: User,
+  edit db: State,
+  edit tx: Tx,
+  number: Int,
+  grid: Int,
+  finding: Finding,
+) {
+  access.check_manager(user, "record an inspection")
+  doubt_ledger.inspect(edit db, access.stamp(db, tx), number, grid, finding)
+}
+
+export mutation clear(user: User, edit db: State, edit tx: Tx, seen: Seen<Progress>, note: Note) {
+  access.check_manager(user, "clear a doubt")
+  number = seen.value.number
+  seen.check_unchanged(
+    progress(number, doubt_ledger.open_doubt(db, number)),
+    message: "An inspection has been recorded since you looked. Check it, and then try again.",
+  )
+
+  doubt_ledger.clear(edit db, access.stamp(db, tx), number, note)
+}
+
+pub fn summary(db: State, user: User, number: Int) -> DoubtSummary {
+  doubt = doubt_ledger.doubt(db, number)
+  listed = cards.for_grids(db, user, doubt.short_list)
+  DoubtSummary {
+    number,
+    suspect: cards.for_grid(db, user, doubt.grid),
+    report: statement(db, doubt.raised),
+    short_list: listed.map(card => Lead { card, finding: doubt.findings.get(card.number) }),
+    progress: progress(number, doubt),
+    clearance: doubt.cleared.map(line => statement(db, line)),
+  }
+}
+
+fn progress(number: Int, doubt: Doubt) -> Progress {
+  Progress { number, findings: doubt.findings.map((grid, finding) => (grid, finding)) }
+}
+
+fn statement(db: State, line: Line) -> Statement {
+  entry = db.entry(line)
+  (:doubted(_, text) | :cleared(_, text)) = entry.deed else panic("a doubt's lines are about it")
+  Statement { by: entry.by.name, at: entry.at, text }
+}

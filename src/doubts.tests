@@ -1,0 +1,111 @@
+import calls { ExportCall }
+import tasks
+import server/scenarios { kill, start, TestClient, wait }
+import ./account { joined, manager }
+import ./main { play }
+import ./moves { puts, stocked, takes }
+import ./people { invited }
+import ./grids
+
+with scenarios
+
+// Ann has Liver (1) out from 10:00 to 12:00, and Lung (2) from 11:00, and puts each in the other's
+// slot. Bo takes Kidney (3) at 9:00 and keeps it. Heart (4) is back before Liver comes out. At
+// 13:00 Bo raises doubt 1, about Liver. Returns the manager, Ann and Bo.
+pub fn tangled() -> (TestClient, TestClient, TestClient) {
+  (maren, ann, bo) = (stocked(), joined("Ann"), joined("Bo"))
+  takes(bo, 3)
+  takes(bo, 4)
+  wait(1h)
+  puts(bo, 4, 4)
+  takes(ann, 1)
+  wait(1h)
+  takes(ann, 2)
+  wait(1h)
+  puts(ann, 2, 1)
+  puts(ann, 1, 2)
+  wait(1h)
+  expect bo.send(Server.doubts.raise(1, "This isn't liver.")) == 1
+  (maren, ann, bo)
+}
+
+fn newest(who: TestClient) -> DoubtSummary { copy who.send(Server.doubts.list())[0] }
+
+fn clearing(who: TestClient) -> ExportCall<()> {
+  Server.doubts.clear(Seen.of(newest(who).progress), "Swapped back.")
+}
+
+fn marks(who: TestClient) -> List<Text> {
+  who.send(Server.grids.list()).map(card => Text(card.mark.words))
+}
+
+test "a doubt marks the suspect and its short list, whatever moves or restarts come after" {
+  play(() => {
+    (_, ann, _) = tangled()
+    takes(ann, 5)
+    takes(ann, 1)
+    kill()
+    start([])
+    expect newest(ann).short_list.map(lead => lead.card.number) == [2, 3]
+    expect marks(ann) == ["suspect", "to inspect", "to inspect", "", ""]
+  })
+}
+
+test "the manager's latest finding decides a grid's mark, until she clears the doubt" {
+  play(() => {
+    (maren, _, _) = tangled()
+    maren.send(Server.doubts.inspect(1, 2, :right))
+    maren.send(Server.doubts.inspect(1, 2, :wrong))
+    maren.send(Server.doubts.inspect(1, 3, :right))
+    maren.send(Server.doubts.inspect(1, 4, :wrong))
+    expect maren.send(Server.doubts.inspect(1, each(1, 99), :right)) fails _
+    expect marks(maren) == ["suspect", "wrong specimen", "", "wrong specimen", ""]
+
+    maren.send(clearing(maren))
+    expect marks(maren) == ["", "", "", "", ""] and maren.send(Server.doubts.open()).is_empty()
+    expect newest(maren).clearance?.text == "Swapped back."
+    expect maren.send(Server.doubts.inspect(1, 3, :wrong)) fails e
+      and e.message == "Maren has already cleared this doubt."
+  })
+}
+
+test "a grid that's in two doubts stays marked until both have let it off" {
+  play(() => {
+    (maren, ann, _) = tangled()
+    _ = ann.send(Server.doubts.raise(2, "Nor is this lung."))
+    maren.send(Server.doubts.inspect(2, 3, :right))
+    expect marks(ann) == ["suspect", "suspect", "to inspect", "", ""]
+    maren.send(clearing(maren))
+    expect marks(ann) == ["suspect", "to inspect", "to inspect", "", ""]
+  })
+}
+
+test "a member can't clear a doubt or let a grid off, even if they raised it" {
+  play(() => {
+    (_, _, bo) = tangled()
+    expect bo.send(clearing(bo)) fails e
+      and e.message == "Only the facility manager can clear a doubt."
+    expect bo.send(Server.doubts.inspect(1, 2, :right)) fails e and e.kind is :forbidden
+    expect marks(bo) == ["suspect", "to inspect", "to inspect", "", ""]
+  })
+}
+
+test "a doubt isn't cleared over a finding that the manager hasn't seen" {
+  play(() => {
+    ((maren, _, _), (deputy, _)) = (tangled(), invited("Di", :manager))
+    from_old_screen = clearing(maren)
+    deputy.send(Server.doubts.inspect(1, 2, :wrong))
+    expect maren.send(from_old_screen) fails e and e.message.contains("since you looked")
+  })
+}
+
+test "of two managers who clear a doubt at once, just one is recorded" {
+  play(() => {
+    managers = [tangled().0, invited("Di", :manager).0]
+    call = clearing(manager())
+    simulate(only: [], () => {
+      replies = tasks.map_index(2, i => managers[i].post_call(call))
+      expect replies.count(reply => reply.status() == 200) == 1
+    })
+  })
+}
