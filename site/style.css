@@ -39,6 +39,8 @@ code { padding: 0; background: none; font: 600 .875em var(--font-code); white-sp
 .shell > main { padding-top: 1.25rem }
 .shelf > [role=tablist] { flex: 1 1 24rem; min-width: 0 }
 .box-code { display: inline-grid; place-items: center; min-width: 1.5em; padding-inline: .25em; border: 1px solid; font: 700 .875em/1.4 var(--font-heading) }
+.no-boxes svg { width: 10rem; height: auto }
+.no-boxes .row { justify-content: center }
 .bench { display: grid; grid-template-columns: minmax(0, 1fr) 19.5rem; gap: 1.75rem; align-items: start; padding: 5px 0 5px 5px }
 .bench > aside { --gap: 1.5rem }
 .slot-panel { --gap: .75rem; padding: .75rem 1rem 1rem; border-top: 3px solid var(--primary-text) }

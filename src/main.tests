@@ -1,8 +1,7 @@
 // Scenes run the real main on a simulated network, disk and clock.
 import server/scenarios
-import ./account { joined, manager }     // so that stet eval has these
-import ./boxes { add_box }               // so that stet eval has it
-import ./moves { puts, stocked, takes }  // so that stet eval has these
+import ./account { joined, manager }  // so that stet eval has these
+import ./sample { with_sample }       // so that stet eval has it
 
 // Starts the server and runs a scene.
 pub fn play(scene: fn()) {

@@ -121,9 +121,11 @@ pub State is saved_state.Stored {
 
     tx.guard_rule("history is only added to, at its end", only_grows)
 
+    may_load_sample = is_manager and before.history.size() == 0
     is_signed = history.all_changes(before.history, (_, _, new_entry) => {
       entry = new_entry else return true
-      entry.by.id == some(tx.user_id) and entry.at == tx.now
+      author = entry.by.id else return may_load_sample
+      author == tx.user_id and entry.at == tx.now
     })
 
     tx.guard_rule("nobody writes history in another's name, or backdates it", is_signed)

@@ -99,6 +99,13 @@ test "nobody writes history in another's name, or backdates it" {
   expect broken_by("maren", db => ledger.take_out(edit db, forged, 1)).contains("another's name")
 }
 
+test "made-up people appear only when a manager loads them into an empty register" {
+  made_up = Stamp { by: Person { id: none, name: "Priya" }, at: Moment.epoch() - 1h }
+  (start, id) = each((State {}, "maren"), (State {}, "ann"), (starting_state(), "maren"))
+  broken = broken_from(start, id, db => { _ = ledger.register(edit db, made_up, label) })
+  expect broken.is_empty() == (id == "maren" and start.history.size() == 0)
+}
+
 test "people record only their own moves, as they happen" {
   (ann, bo) = (stamp("ann").by, stamp("bo").by)
   expect broken_by("bo", db => force_move(edit db, stamp("bo"), 2, :out(bo, 3))) == ""

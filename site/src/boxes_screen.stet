@@ -9,6 +9,7 @@ import ../../src/moves
 import ./box_forms { EditBoxDialog, NewBoxDialog }
 import ./grids_out { GridsOut }
 import ./layout { Shell }
+import ./no_boxes { NoBoxes }
 import ./plate { Plate }
 import ./slot_panel { SlotPanel }
 import ./slots
@@ -108,15 +109,4 @@ view EditBoxButton(box: BoxSummary) {
   if @is_editing {
     <EditBoxDialog box={box} on.close={@is_editing = false}/>
   }
-}
-
-view NoBoxes(is_manager: Bool, on.add) {
-  <div class="empty">
-    <h2>"There are no boxes yet"</h2>
-    if is_manager {
-      <button class="primary" on.click={on.add()}>"Add a box"</button>
-    } else {
-      <p>"They'll appear here once the facility manager has set them up."</p>
-    }
-  </div>
 }

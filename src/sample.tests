@@ -1,0 +1,43 @@
+import test_tabs { css }
+import server/scenarios { TestClient }
+import ./account { joined, manager }
+import ./boxes { add_box }
+import ./doubts
+import ./main { play }
+
+with scenarios
+
+// Returns the manager.
+pub fn with_sample() -> TestClient {
+  maren = manager()
+  maren.send(Server.sample.load())
+  maren
+}
+
+test "the manager loads the sample, which has one tangle to unpick" with test_tabs {
+  play(() => {
+    tab = manager().open_tab("/")
+    tab.click("Load the sample")
+    tab.click("Load it")
+    expect tab.has_text(css("figcaption"), "12 of 24")
+
+    [tangle] = manager().send(Server.doubts.open()) else panic("there should be one")
+    expect tangle.suspect.number == 5
+    expect tangle.short_list.map(lead => lead.card.number) == [6, 9, 14, 20]
+  })
+}
+
+test "a member can't load the sample, and nor can the manager once there's a box" with test_tabs {
+  play(() => {
+    (maren, ann) = (manager(), joined("Ann"))
+    expect not ann.open_tab("/").is_visible("Load the sample")
+    expect ann.send(Server.sample.load()) fails e and e.kind is :forbidden
+    add_box(maren, "Z")
+    expect maren.send(Server.sample.load()) fails e and e.message.contains("an empty register")
+  })
+}
+
+test "the diary is in order" {
+  diary = sample_data.diary
+  for i in 1..diary.size { expect diary[i].0 < diary[i - 1].0 }
+}
