@@ -15,6 +15,10 @@
   --soft-ink: light-dark(#6b6355, #9fb4c9);
   --faint-ink: light-dark(#a59c88, #5b7690);
   --copper: #dd9a62;
+  --red: light-dark(#b3261e, #ff8a7a);
+  --red-wash: light-dark(#f9d5cd, #5a2630);
+  --amber: #eeb200;
+  --amber-wash: light-dark(#fdeca6, #4d4417);
 }
 
 .me { display: flex; align-items: center; gap: .5rem; color: inherit; text-decoration: none }
@@ -35,6 +39,17 @@ code { padding: 0; background: none; font: 600 .875em var(--font-code); white-sp
 .happenings li::before { content: ""; position: absolute; top: .35em; left: -5px; width: 9px; height: 9px; border: 1px solid var(--ink); border-radius: 50%; background: var(--paper) }
 .happenings small { color: var(--muted-foreground) }
 
+/* An open doubt's notice */
+.notice { display: grid; gap: .375rem; padding: .625rem .875rem; border: 1px solid var(--border); border-inline-start: 4px solid var(--red); border-radius: var(--radius); background: var(--card) }
+.notice p { margin: 0; max-width: none }
+.notice strong { color: var(--red) }
+.notice ul { display: flex; flex-wrap: wrap; align-items: center; gap: .375rem; margin: 0; padding: 0; list-style: none }
+.notice li { margin: 0 }
+.lead { padding: .0625rem .5rem; border-radius: var(--radius); background: var(--amber-wash); font-size: .875rem }
+.lead a { color: inherit }
+.lead-right { background: var(--muted); color: var(--muted-foreground) }
+.lead-wrong { background: var(--red-wash) }
+
 /* The boxes screen */
 .shell > main { padding-top: 1.25rem }
 .shelf > [role=tablist] { flex: 1 1 24rem; min-width: 0 }
@@ -42,14 +57,16 @@ code { padding: 0; background: none; font: 600 .875em var(--font-code); white-sp
 .no-boxes svg { width: 10rem; height: auto }
 .no-boxes .row { justify-content: center }
 .bench { display: grid; grid-template-columns: minmax(0, 1fr) 19.5rem; gap: 1.75rem; align-items: start; padding: 5px 0 5px 5px }
+.legend { display: flex; flex-wrap: wrap; gap: 0 1.25rem; margin: .75rem 0 0; padding: 0; list-style: none; font-size: .8125rem; color: var(--muted-foreground) }
+.legend li { display: flex; align-items: center; gap: .25rem; margin: 0 }
+.legend svg { width: 1.75rem; height: 1.75rem }
 .bench > aside { --gap: 1.5rem }
 .slot-panel { --gap: .75rem; padding: .75rem 1rem 1rem; border-top: 3px solid var(--primary-text) }
 .slot-panel :is(h2, p) { margin: 0 }
 .slot-panel h3 { margin: .25rem 0 0; padding-top: .75rem; border-top: 1px solid var(--border); font-size: 1rem }
 .loans { display: grid; gap: .375rem }
 .loans h2 { margin: 0; font-size: 1.0625rem }
-.loans li { flex-wrap: nowrap }
-.loans button { flex: none }
+.loans li { display: grid; gap: .375rem }
 
 @media (max-width: 62rem) {
   .bench { grid-template-columns: minmax(0, 1fr); padding: 5px }
@@ -62,7 +79,7 @@ code { padding: 0; background: none; font: 600 .875em var(--font-code); white-sp
 /* A grid's screen */
 h1 { overflow-wrap: anywhere }
 h1 code { font-size: .75em; color: var(--primary-text) }
-.portrait { flex: none; width: 3.5rem }
+.portrait { flex: none; width: 5rem; margin: -.75rem }
 .position h2 { margin: 0 }
 
 @media (max-width: 40rem) {

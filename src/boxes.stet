@@ -1,6 +1,7 @@
 // The boxes, which the manager sets up.
 import calls { Edit }
 import server/backend { User }
+import ../share/findings { Mark }
 import ../share/layouts { BoxCode, BoxKind, Slot }
 import ../share/texts { Detail, Title }
 import ./access
@@ -9,23 +10,31 @@ import ./records { GridBox }
 import ./state { State }
 
 pub data Lid { name: Title, location: Detail }
-pub data BoxSummary { key code: Text, kind: BoxKind, lid: Lid, grids: List<Int> }
+pub data BoxSummary { key code: Text, kind: BoxKind, lid: Lid, grids: List<Int>, in_doubt: Int }
 pub data OpenBox { box: BoxSummary, contents: List<GridCard> }
 
 fn lid_of(box: GridBox) -> Lid { Lid { name: box.name, location: box.location } }
 
-fn summary(db: State, code: Str, box: GridBox) -> BoxSummary {
-  BoxSummary { code, kind: box.kind, lid: lid_of(box), grids: grids_in(db, code, box.kind) }
+fn summary(db: State, code: Str, box: GridBox, marks: Map<Int, Mark>) -> BoxSummary {
+  grids = grids_in(db, code, box.kind)
+  BoxSummary {
+    code,
+    kind: box.kind,
+    lid: lid_of(box),
+    grids,
+    in_doubt: grids.count(it => marks.has(it)),
+  }
 }
 
 export query list(_: User, db: State) -> List<BoxSummary> {
-  db.boxes.all().map(row => summary(db, row.key(), row.value()))
+  marks = cards.marks(db)
+  db.boxes.all().map(row => summary(db, row.key(), row.value(), marks))
 }
 
 // Gives the first box if `code` is blank, or none if there are no boxes yet.
 export query open(user: User, db: State, code: Text) -> OpenBox? {
   chosen = if code.is_empty() { try db.boxes.all().limit(1).keys().first() } else { code }
-  box = summary(db, chosen, access.box(db, chosen))
+  box = summary(db, chosen, access.box(db, chosen), cards.marks(db))
   OpenBox { box, contents: cards.for_grids(db, user, box.grids) }
 }
 

@@ -63,7 +63,7 @@ test "the plate shows what's in each slot, what's out of it, and how many are oc
     expect tab.texts(css(".callout .specimen"))[..7]
       == ["Liver", "Lung", "Kidney", "empty", "Spleen", "Heart", "empty"]
     expect tab.texts(css(".callout .particulars"))
-      == ["G-001", "G-002 out with you", "G-003 out with Maren", "G-005", "G-004"]
+      == ["G-001", "G-002 with you", "G-003 with Maren", "G-005", "G-004"]
     expect (
       tab.count(css(".slot")),
       tab.count(css(".slot .disc")),

@@ -48,7 +48,7 @@ pub fn whereabouts(db: State, viewer: Person, place: Place) -> Whereabouts {
 }
 
 // The most serious mark that the open doubts give to each grid.
-fn marks(db: State) -> Map<Int, Mark> {
+pub fn marks(db: State) -> Map<Int, Mark> {
   var marked = Map<Int, Mark>()
   for number in db.open_doubts() {
     doubt = doubt_ledger.doubt(db, number)

@@ -1,6 +1,7 @@
 import calls { ExportCall }
 import tasks
-import server/scenarios { kill, start, TestClient, wait }
+import test_tabs { css }
+import server/scenarios { becomes_true, kill, start, TestClient, wait }
 import ./account { joined, manager }
 import ./main { play }
 import ./moves { puts, stocked, takes }
@@ -107,5 +108,65 @@ test "of two managers who clear a doubt at once, just one is recorded" {
       replies = tasks.map_index(2, i => managers[i].post_call(call))
       expect replies.count(reply => reply.status() == 200) == 1
     })
+  })
+}
+
+// ## Through the page
+
+test "reporting a grid highlights the others that were out with it, for everyone" with test_tabs {
+  play(() => {
+    (maren, ann, bo) = (stocked(), joined("Ann"), joined("Bo"))
+    takes(bo, 4)
+    puts(bo, 4, 4)
+    takes(bo, 3)
+    takes(ann, 1)
+    puts(bo, 3, 8)
+    takes(bo, 2)
+    (tab, office) = (ann.open_tab("/"), maren.open_tab("/", browser: "office"))
+    tab.click("Report G-001 as suspect")
+    tab.type("What did you see?", "Cilia, on a liver grid.")
+    tab.click("Report as suspect")
+
+    expect becomes_true(15s, () => office.count(css(".notice")) == 1)
+    expect office.texts(css(".callout .particulars")) == [
+      "G-001 SUSPECT with Ann",
+      "G-002 TO INSPECT with Bo",
+      "G-004",
+      "G-005",
+      "G-003 TO INSPECT",
+    ]
+    expect office.count(css(".slot .flag")) == 3 and office.count(css(".slot .alarm")) == 1
+    expect office.is_visible("Slot A8: G-003 Kidney, to inspect")
+    expect office.texts(css("[role=tab] .badge")) == ["1 in doubt"]
+    expect tab.texts(css(".lead")) == ["G-002 with Bo", "G-003 in A8"]
+  })
+}
+
+test "a doubt shows on the pages of its own grids, and in the list of grids" with test_tabs {
+  play(() => {
+    (maren, ann, _) = tangled()
+    maren.send(Server.doubts.inspect(1, 2, :wrong))
+    tab = ann.open_tab("/grids/3")
+    expect tab.texts(css(".lead")) == ["G-002 in A1 · found wrong", "G-003 with Bo"]
+    tab.visit("/grids/4")
+    expect tab.count(css(".notice")) == 0
+    tab.click("Grids")
+    expect tab.texts(css("td .badge")) == ["suspect", "wrong specimen", "to inspect"]
+  })
+}
+
+test "a report stays about its grid, even if another takes that slot meanwhile" with test_tabs {
+  play(() => {
+    (maren, tab) = (stocked(), joined("Ann").open_tab("/?slot=1"))
+    tab.click("Report G-001 as suspect")
+    takes(maren, 1)
+    puts(maren, 1, 9)
+    takes(maren, 2)
+    puts(maren, 2, 1)
+    wait(20s)
+    tab.type("What did you see?", "Cilia.")
+    tab.click("Report as suspect")
+    expect newest(maren).suspect.number == 1
+    expect tab.is_visible("No other grid was out during its last outing.")
   })
 }

@@ -147,10 +147,10 @@ test "the grids that are out are listed by who has them, to put back or take ove
     takes(maren, 1)
     wait(2h)
     tab = ann.open_tab("/")
-    expect tab.texts(css("[aria-label='With you'] li > div"))
-      == ["G-003 Kidney left A3 2 hours ago"]
-    expect tab.texts(css("[aria-label='With others'] li > div"))
-      == ["G-001 Liver Maren · left A1 2 hours ago"]
+    expect tab.texts(css("[aria-label='With you'] li > :first-child"))
+      == ["G-003 Kidney out of A3 · 2 hours ago"]
+    expect tab.texts(css("[aria-label='With others'] li > :first-child"))
+      == ["G-001 Liver Maren · out of A1 · 2 hours ago"]
 
     tab.click("Take over G-001")
     tab.click("I have it")

@@ -5,10 +5,13 @@ import ../../share/layouts { Slot }
 import ../../src/account
 import ../../src/boxes { BoxSummary, OpenBox }
 import ../../src/cards { GridCard }
+import ../../src/doubts
 import ../../src/moves
 import ./box_forms { EditBoxDialog, NewBoxDialog }
+import ./doubt_parts { DoubtNotice }
 import ./grids_out { GridsOut }
 import ./layout { Shell }
+import ./legend { Legend }
 import ./no_boxes { NoBoxes }
 import ./plate { Plate }
 import ./slot_panel { SlotPanel }
@@ -20,10 +23,12 @@ view BoxesScreen(edit box: Text = "", edit slot: Int? = none) at "/" in Shell {
   live shelf = await Server.boxes.list()
   live open = await Server.boxes.open(@box)
   live grids_out = await Server.moves.grids_out()
+  live open_doubts = await Server.doubts.open()
   var is_adding = false
 
   <title>"Boxes · Grid Box Register"</title>
   <h1 class="sr-only">"Boxes"</h1>
+  for doubt in @open_doubts { <DoubtNotice doubt={doubt}/> }
   if @open is some(open) {
     <div class="row shelf">
       <BoxTabs shelf={@shelf} shown={open.box} on.select={(@box, @slot) = (value, none)}/>
@@ -65,7 +70,8 @@ view BoxTabs(shelf: List<BoxSummary>, shown: BoxSummary, on.select: Text) {
     view label(code) {
       box = shelf.first_where(it => it.code == code) else return
       <span class="box-code">{code}</span>
-      " {box.lid.name}"
+      " {box.lid.name} "
+      if box.in_doubt > 0 { <span class="badge warning">"{box.in_doubt} in doubt"</span> }
     }
   </tabs.Tabs>
 }
@@ -76,13 +82,16 @@ view Bench(open: OpenBox, grids_out: List<GridCard>, selected: Int?, on.select: 
   live theirs = grids_out.filter(card => not @mine.has(card))
 
   <div class="bench">
-    <Plate
-      box={open.box}
-      contents={open.contents}
-      grids_out={grids_out}
-      selected={selected}
-      on.select={on.select(value)}
-    />
+    <div>
+      <Plate
+        box={open.box}
+        contents={open.contents}
+        grids_out={grids_out}
+        selected={selected}
+        on.select={on.select(value)}
+      />
+      <Legend/>
+    </div>
     <aside class="stack">
       if selected is some(number) and open.box.kind.has_slot(number) {
         slot = Slot { box: open.box.code, number }

@@ -8,3 +8,9 @@
 .disc { fill: var(--copper); stroke: var(--ink); stroke-width: 1.1 }
 .mesh { fill: none; stroke: #5c2c0c; stroke-width: .6 }
 .missing { fill: none; stroke: var(--ink); stroke-width: 1.1; stroke-dasharray: 3 2.8 }
+
+.flag { --mark: var(--amber); --sign: #26221c }
+.flag.alarm { --mark: var(--red); --sign: var(--paper) }
+.ring { fill: none; stroke: var(--mark); stroke-width: 4.5 }
+.tag { fill: var(--mark); stroke: var(--paper); stroke-width: 1.2 }
+.sign { fill: var(--sign); font: 700 13px var(--font-sans); text-anchor: middle }

@@ -1,4 +1,5 @@
 // The line drawings: each kind of box seen from above, and a grid.
+import ../../share/findings { Mark }
 import ../../share/layouts { BoxKind }
 import ./plate_layout { box_top, cryo_radius, middle, tray_half_width }
 
@@ -47,3 +48,15 @@ pub view Disc() {
 
 // The dashed outline that a manual gives to a part that has been removed.
 pub view MissingDisc() { <circle class="missing" r="13"/> }
+
+// The ring round a grid that's in doubt. Its sign tells the marks apart without color.
+pub view Flag(mark: Mark) {
+  if mark is :unmarked { return }
+  <g class="flag" class.alarm={mark is not :to_inspect}>
+    <circle class="ring" r="17.5"/>
+    <circle class="tag" cx="15" cy="14" r="8.5"/>
+    <text class="sign" x="15" y="18.5">
+      if mark is :to_inspect { "?" } else { "!" }
+    </text>
+  </g>
+}

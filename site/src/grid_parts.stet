@@ -3,6 +3,7 @@ import calls
 import icons { Icon }
 import widgets/dialog
 import widgets/toasts
+import ../../share/findings { Mark }
 import ../../share/layouts { grid_name, Slot }
 import ../../src/cards { GridCard, Whereabouts }
 import ../../src/moves { Sighting }
@@ -10,6 +11,13 @@ import ./slots { place_words }
 
 pub view GridLink(number: Int, specimen: Str) {
   <a class="grid-link" href="/grids/{number}"><code>{grid_name(number)}</code>" {specimen}"</a>
+}
+
+pub view MarkBadge(mark: Mark) {
+  if mark is :unmarked { return }
+  <span class="badge" class.warning={mark is :to_inspect} class.danger={mark is not :to_inspect}>
+    {mark.words}
+  </span>
 }
 
 pub view PlaceLink(whereabouts: Whereabouts) {

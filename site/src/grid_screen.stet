@@ -2,8 +2,10 @@
 import icons { Icon }
 import ../../share/layouts { grid_name }
 import ../../src/cards { GridCard }
+import ../../src/doubts
 import ../../src/grids
-import ./drawings { Disc }
+import ./doubt_parts { DoubtNotice, ReportButton }
+import ./drawings { Disc, Flag }
 import ./grid_forms { RelabelDialog }
 import ./grid_parts { LoanButton, PlaceLink, TakeButton }
 import ./happenings { Happenings }
@@ -11,12 +13,15 @@ import ./layout { NoteField, Shell }
 
 view GridScreen(number: Int) at "/grids/{number}" in Shell {
   live record = await Server.grids.one(number)
+  live open_doubts = await Server.doubts.open()
   live card = @record.card
   var is_relabeling = false
 
   <title>"{grid_name(number)} · Grid Box Register"</title>
   <header>
-    <svg class="portrait" viewBox="-14 -14 28 28" aria-hidden="true"><Disc/></svg>
+    <svg class="portrait" viewBox="-24 -24 48 48" aria-hidden="true">
+      <Disc/><Flag mark={@card.mark}/>
+    </svg>
     <hgroup>
       <h1><code>{grid_name(number)}</code>" {@card.label.specimen}"</h1>
       <p>{@card.label.preparation}</p>
@@ -28,6 +33,7 @@ view GridScreen(number: Int) at "/grids/{number}" in Shell {
       </button>
     }
   </header>
+  for doubt in @open_doubts if involves(doubt, number) { <DoubtNotice doubt={doubt}/> }
   <div class="columns">
     <section class="wide">
       <h2>"History"</h2>
@@ -43,6 +49,12 @@ view GridScreen(number: Int) at "/grids/{number}" in Shell {
   }
 }
 
+fn involves(doubt: doubts.DoubtSummary, number: Int) -> Bool {
+  doubt.suspect.number == number
+    or doubt.short_list.any(lead => lead.card.number == number)
+    or doubt.progress.findings.any(((grid, _)) => grid == number)
+}
+
 view Position(card: GridCard) {
   <div class="card stack position" tabindex="-1">
     <h2>"It's " <PlaceLink whereabouts={card.whereabouts}/></h2>
@@ -53,6 +65,7 @@ view Position(card: GridCard) {
         if loan.is_mine { <a href="/">"Choose a slot for it on the plate"</a> }
       }
     }
+    <ReportButton card={card}>"Report as suspect"</ReportButton>
   </div>
 }
 

@@ -1,7 +1,8 @@
 // The grids that are out of their boxes, and who has them.
 import widgets/relative_time { RelativeTime }
 import ../../src/cards { GridCard }
-import ./grid_parts { GridLink, LoanButton }
+import ./doubt_parts { ReportButton }
+import ./grid_parts { GridLink, LoanButton, MarkBadge }
 
 pub view GridsOut(mine: List<GridCard>, theirs: List<GridCard>) {
   <section class="loans" aria-label="With you" tabindex="-1">
@@ -33,13 +34,20 @@ view Loans(cards: List<GridCard>) {
       <li>
         <div>
           <GridLink number={card.number} specimen={card.label.specimen}/>
+          " "
+          <MarkBadge mark={card.mark}/>
           <small>
             if not loan.is_mine { "{loan.holder} · " }
-            if loan.from is some(slot) { "left {slot.name()} " } else { "registered " }
+            if loan.from is some(slot) { "out of {slot.name()} · " } else { "registered · " }
             <RelativeTime at={loan.since} is_past={true}/>
           </small>
         </div>
-        <LoanButton card={card}/>
+        <div class="row">
+          <LoanButton card={card}/>
+          if loan.is_mine {
+            <ReportButton card={card} class="small">"Report"</ReportButton>
+          }
+        </div>
       </li>
     }
   </ul>

@@ -6,11 +6,11 @@ import ../../share/layouts { grid_name }
 import ../../src/cards { GridCard }
 import ../../src/grids
 import ./grid_forms { NewGridDialog }
-import ./grid_parts { PlaceLink }
+import ./grid_parts { MarkBadge, PlaceLink }
 import ./layout { Shell }
 
 // The table sorts and searches these texts.
-data GridRow { number: Int, name: Text, specimen: Text, preparation: Text, place: Text }
+data GridRow { number: Int, name: Text, specimen: Text, preparation: Text, place: Text, mark: Text }
 
 GridRow is fields.Fields
 
@@ -20,6 +20,7 @@ fn row_for(card: GridCard) -> GridRow {
     name: grid_name(card.number),
     specimen: card.label.specimen,
     preparation: card.label.preparation,
+    mark: card.mark.words,
     place: match card.whereabouts {
       :in_slot(slot) => slot.name()
       :out(loan) => "with {loan.holder}"
@@ -36,6 +37,7 @@ view GridsScreen() at "/grids" in Shell {
     data_table.column("specimen", "Specimen", cell_class: "wrap"),
     data_table.column("preparation", "Preparation", cell_class: "wrap"),
     data_table.column("place", "Where"),
+    data_table.column("mark", "In doubt"),
   ]
   live table = data_table.table(@cards.map(row_for), row => row.name, @columns)
   var is_registering = false
@@ -56,6 +58,7 @@ view GridsScreen() at "/grids" in Shell {
         "name" => <a class="grid-link" href="/grids/{row.number}"><code>{row.name}</code></a>
         "specimen" => <a class="grid-link" href="/grids/{row.number}">{row.specimen}</a>
         "place" => <PlaceLink whereabouts={card.whereabouts}/>
+        "mark" => <MarkBadge mark={card.mark}/>
         else => <span class="muted">{row.preparation}</span>
       }
     }

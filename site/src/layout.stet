@@ -5,6 +5,7 @@ import router
 import widgets/dialog
 import widgets/toasts
 import ../../src/account
+import ./doubt_parts { ReportDialog }
 import ./sign_in { SignInAgain }
 
 // Goes around every screen.
@@ -55,6 +56,7 @@ pub view Shell(children: view()) in Layout {
     </header>
     <main class="flow">children()</main>
   </div>
+  <ReportDialog/>
   <toasts.ToastList/>
   <dialog.ConfirmDialog/>
 }

@@ -27,6 +27,10 @@ text { fill: var(--ink) }
 .unfilled .specimen { font-style: italic; fill: var(--soft-ink) }
 .unfilled :is(.leader, .balloon) { stroke: var(--faint-ink) }
 
+.mark-to_inspect .wash { fill: var(--amber-wash) }
+:is(.mark-suspect, .mark-wrong) .wash { fill: var(--red-wash) }
+.part:not(.mark-unmarked) .particulars { fill: var(--ink); font-weight: 700 }
+
 .part:is(:hover, .selected) :is(.leader, .balloon, .recess) { stroke: var(--primary-text); stroke-width: 2 }
 .selected .balloon { fill: var(--primary-text) }
 .selected .balloon-number { fill: var(--paper) }

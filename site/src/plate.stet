@@ -2,7 +2,7 @@
 import ../../share/layouts { grid_name, Slot }
 import ../../src/boxes { BoxSummary }
 import ../../src/cards { GridCard }
-import ./drawings { BoxOutline, Disc, MissingDisc }
+import ./drawings { BoxOutline, Disc, Flag, MissingDisc }
 import ./plate_layout { Spot }
 import ./slots { Filling, place_words, shorten }
 
@@ -39,8 +39,10 @@ pub view Plate(
 
 // One slot, with its leader and its callout. A click on any of them selects it.
 view Part(slot: Slot, spot: Spot, filling: Filling, is_selected: Bool, on.select) {
+  live mark = filling.card()?.mark else :unmarked
+
   <g
-    class="part"
+    class="part mark-{@mark.name}"
     role="presentation"
     class.selected={is_selected}
     class.unfilled={filling is not :holds(_)}
@@ -68,7 +70,8 @@ view Part(slot: Slot, spot: Spot, filling: Filling, is_selected: Bool, on.select
         :vacated(_) => <MissingDisc/>
         :empty => {}
       }
-      <text class="slot-number" x="-13" y="-15">"{slot.number}"</text>
+      <Flag mark={@mark}/>
+      <text class="slot-number" x="-14" y="-16">"{slot.number}"</text>
     </g>
     <Callout number={slot.number} spot={spot} filling={filling}/>
   </g>
@@ -105,8 +108,10 @@ view Callout(number: Int, spot: Spot, filling: Filling) {
 }
 
 fn particulars(card: GridCard) -> Text {
-  name = grid_name(card.number)
-  if card.whereabouts is :out(_) { "{name} out {place_words(card.whereabouts)}" } else { name }
+  var text = grid_name(card.number)
+  if card.mark is not :unmarked { text.add(" {card.mark.words.upper_ascii()}") }
+  if card.whereabouts is :out(_) { text.add(" {place_words(card.whereabouts)}") }
+  text
 }
 
 view TitleBlock(box: BoxSummary) {

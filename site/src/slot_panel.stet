@@ -3,8 +3,9 @@ import icons { Icon }
 import ../../share/layouts { grid_name, Slot }
 import ../../src/cards { GridCard }
 import ../../src/history
+import ./doubt_parts { ReportButton }
 import ./grid_forms { NewGridDialog }
-import ./grid_parts { GridLink, PutButton, TakeButton }
+import ./grid_parts { GridLink, MarkBadge, PutButton, TakeButton }
 import ./happenings { Happenings }
 import ./slots { Filling, place_words }
 
@@ -41,9 +42,14 @@ pub view SlotPanel(slot: Slot, filling: Filling, mine: List<GridCard>, on.close)
 view Occupant(card: GridCard) {
   <div>
     <GridLink number={card.number} specimen={card.label.specimen}/>
+    " "
+    <MarkBadge mark={card.mark}/>
     <p class="hint">{card.label.preparation}</p>
   </div>
-  <TakeButton card={card}/>
+  <div class="row">
+    <TakeButton card={card}/>
+    <ReportButton card={card}>"Report"</ReportButton>
+  </div>
 }
 
 view Vacancy(slot: Slot, filling: Filling, mine: List<GridCard>) {

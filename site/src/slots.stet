@@ -23,11 +23,10 @@ pub fn Filling.card(self) -> GridCard? {
 }
 
 pub fn Filling.describe(self) -> Text {
-  match self {
-    :empty => "empty"
-    :holds(card) => full_name(card)
-    :vacated(card) => "empty, {grid_name(card.number)} is {place_words(card.whereabouts)}"
-  }
+  card = @card() else return "empty"
+  away = "empty, {grid_name(card.number)} is {place_words(card.whereabouts)}"
+  state = if self is :holds(_) { full_name(card) } else { away }
+  if card.mark is :unmarked { state } else { "{state}, {card.mark.words}" }
 }
 
 pub fn full_name(card: GridCard) -> Text { "{grid_name(card.number)} {card.label.specimen}" }

@@ -1,0 +1,78 @@
+// Reporting a grid, and the notice that an open doubt puts on the other screens.
+import icons { Icon }
+import widgets/dialog
+import widgets/relative_time { RelativeTime }
+import widgets/toasts
+import ../../share/layouts { grid_name }
+import ../../src/cards { GridCard }
+import ../../src/doubts { DoubtSummary, Lead }
+import ./grid_parts { GridLink, PlaceLink }
+import ./layout { FormButtons, NoteField }
+import ./slots { full_name }
+
+// The dialog keeps the grid that it was opened for, even if another then takes its slot.
+var reporting: GridCard? = none
+
+pub view ReportButton(card: GridCard, children: view(), ...button) {
+  <button aria-label="Report {grid_name(card.number)} as suspect" on.click={@reporting = card} ...>
+    <Icon name={icons.flag}/>
+    children()
+  </button>
+}
+
+// The shell draws this once.
+pub view ReportDialog() {
+  card = @reporting else return
+
+  <dialog.Dialog aria-label="Report a suspect grid" on.close={@reporting = none}>
+    <form
+      key={card.number}
+      on.submit={
+        number = await Server.doubts.raise(card.number, form)
+        toasts.show("Doubt {number} is open, and its grids are marked for everyone.")
+        @reporting = none
+      }
+    >
+      <h2>"Report {full_name(card)}"</h2>
+      <p class="muted">
+        "The other grids that were out during its last outing will be highlighted, until the facility manager has looked into it."
+      </p>
+      <NoteField label="What did you see?" name="reason" autofocus/>
+      <FormButtons accept="Report as suspect" on.cancel={@reporting = none}/>
+    </form>
+  </dialog.Dialog>
+}
+
+pub view DoubtNotice(doubt: DoubtSummary) {
+  <article class="notice" aria-label="Doubt {doubt.number}">
+    <p>
+      <strong>"Doubt {doubt.number}: "</strong>
+      <GridLink number={doubt.suspect.number} specimen={doubt.suspect.label.specimen}/>
+      ", "
+      <PlaceLink whereabouts={doubt.suspect.whereabouts}/>
+      ", is suspect. "
+      <span class="hint">
+        "{doubt.report.by} reported it "
+        <RelativeTime at={doubt.report.at} is_past={true}/>
+        "."
+      </span>
+    </p>
+    if doubt.short_list.is_empty() {
+      <p class="hint">"No other grid was out during its last outing."</p>
+    } else {
+      <ul aria-label="Short list">
+        <li class="hint">"Out at the same time:"</li>
+        for lead in doubt.short_list key lead.card.number { <LeadChip lead={lead}/> }
+      </ul>
+    }
+  </article>
+}
+
+view LeadChip(lead: Lead) {
+  <li class="lead lead-{lead.finding?.name else "unseen"}" title={lead.card.label.specimen}>
+    <code>{grid_name(lead.card.number)}</code>
+    " "
+    <PlaceLink whereabouts={lead.card.whereabouts}/>
+    if lead.finding is some(finding) { " · found {finding.name}" }
+  </li>
+}
