@@ -16,6 +16,7 @@ test "each route keeps users apart" with scenarios {
     :shared("/_calls/reset/*"),
     :shared("/_calls/boxes/*"),
     :shared("/_calls/doubts/*"),
+    :shared("/_calls/evidence/*"),
     :shared("/_calls/grids/*"),
     :shared("/_calls/history/*"),
     :shared("/_calls/moves/*"),

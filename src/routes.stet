@@ -5,6 +5,7 @@ import ./account
 import ./account_mail
 import ./boxes
 import ./doubts
+import ./evidence
 import ./grids
 import ./history
 import ./moves
@@ -25,6 +26,7 @@ pub fn add(edit router: backend.Router) {
   account.add_routes(edit router)
   boxes.add_routes(edit router)
   doubts.add_routes(edit router)
+  evidence.add_routes(edit router)
   grids.add_routes(edit router)
   history.add_routes(edit router)
   moves.add_routes(edit router)

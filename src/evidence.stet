@@ -1,0 +1,138 @@
+// What the history has to say about a doubt: who had which grid when, and what points to a swap.
+import calls
+import time
+import server/backend { User }
+import ../share/findings { Finding }
+import ../share/layouts { Slot }
+import ./cards { GridCard }
+import ./doubt_ledger
+import ./outings { Outing, Span }
+import ./records { Person }
+import ./state { State }
+
+// The part of an outing that one person had the grid for. `until` is none if they still do.
+pub data Spell { holder: Text, from: Moment, until: Moment? }
+
+// An outing in full. It has no `from` if it began with registering, and no `to` until it's over.
+pub data Trip { from: Slot?, to: Slot?, spells: List<Spell> }
+
+// Reasons to look at one grid before the others.
+pub type Clue =
+  | same_hands(name: Text)
+  | took_suspects_slot(slot: Slot)
+  | lost_slot_to_suspect(slot: Slot)
+
+// Another grid that was out, and for how long it and the suspect were out together.
+pub data Companion {
+  card: GridCard,
+  finding: Finding?,
+  trips: List<Trip>,
+  together: time.Milliseconds,
+  clues: List<Clue>,
+}
+
+// One of the suspect's outings, from `began` until it ended or was cut short by the report. The
+// likeliest companions come first.
+pub data Evidence {
+  outing_count: Int,
+  began: Moment,
+  ended: Moment,
+  is_cut_short: Bool,
+  trip: Trip,
+  companions: List<Companion>,
+}
+
+// `back` is 0 for the suspect's last outing before the report, 1 for the one before, and so on.
+export query of_doubt(user: User, db: State, number: Int, back: Int) -> Evidence {
+  doubt = doubt_ledger.doubt(db, number)
+  earlier = outings.of_grid(db, doubt.grid, doubt.raised)
+  outing = earlier.get(back) else fail calls.not_found("The grid had no such outing.")
+  span = outing.as_of(doubt.raised)
+  overlapping = outings.during(db, span)
+
+  others = cards.for_grids(db, user, outings.others_out(db, doubt.grid, span))
+  var companions = others.map(card => {
+    theirs = overlapping.filter(it => it.grid == card.number)
+    Companion {
+      card,
+      finding: doubt.findings.get(card.number),
+      trips: theirs.map(it => trip(db, it)),
+      together: time_within(db, theirs, span),
+      clues: clues(db, outing, theirs, span),
+    }
+  })
+
+  companions.sort_by(it => (-it.clues.size, -it.together.ms()))
+
+  Evidence {
+    outing_count: earlier.size,
+    began: db.entry(span.from).at,
+    ended: db.entry(span.until).at,
+    is_cut_short: span.until == doubt.raised,
+    trip: trip(db, outing),
+    companions,
+  }
+}
+
+// Each time that the grid came into someone's hands during an outing, with its line.
+fn pickups(db: State, outing: Outing) -> List<(Int, Person)> {
+  var found = List<(Int, Person)>()
+  for row in db.history.all_with_key(it => it.grid, outing.grid) {
+    (line, entry) = (row.key(), row.value())
+    is_handover = entry.deed is :moved(:out(_, began), :out(_, _)) and began == outing.began
+    if line == outing.began or is_handover { found.push((line, entry.by)) }
+  }
+
+  found
+}
+
+fn trip(db: State, outing: Outing) -> Trip {
+  hands = pickups(db, outing)
+  spells = List.filled_by(hands.size, i => {
+    end = hands.get(i + 1)?.0 else outing.ended
+    Spell {
+      holder: hands[i].1.name,
+      from: db.entry(hands[i].0).at,
+      until: end.map(line => db.entry(line).at),
+    }
+  })
+
+  Trip { from: slot_at(db, outing.began), to: slot_at(db, outing.ended), spells }
+}
+
+fn slot_at(db: State, line: Int?) -> Slot? { db.entry(try line).deed.slot() }
+
+fn time_within(db: State, theirs: [Outing], span: Span) -> Duration {
+  var total = 0s
+  for outing in theirs {
+    (from, until) = (max(outing.began, span.from), outing.as_of(span.until).until)
+    total += max(db.entry(until).at - db.entry(from).at, 0s)  // The clock may have been set back.
+  }
+
+  total
+}
+
+// Who had the grid at some point in the span.
+fn holders(db: State, outing: Outing, span: Span) -> List<Person> {
+  hands = pickups(db, outing).filter(pickup => pickup.0 < span.until)
+  first = hands.find_last_where(pickup => pickup.0 <= span.from) else 0
+  hands[first..].map(pickup => pickup.1)
+}
+
+fn clues(db: State, suspect: Outing, theirs: [Outing], span: Span) -> List<Clue> {
+  var found = List<Clue>()
+  their_holders = theirs.flat_map(outing => holders(db, outing, span))
+  if holders(db, suspect, span).first_where(it => their_holders.has(it)) is some(person) {
+    found.push(:same_hands(person.name))
+  }
+
+  if slot_at(db, suspect.began) is some(home) and theirs.any(it => slot_at(db, it.ended) == home) {
+    found.push(:took_suspects_slot(home))
+  }
+
+  if slot_at(db, suspect.ended) is some(end) and theirs.any(it => slot_at(db, it.began) == end) {
+    found.push(:lost_slot_to_suspect(end))
+  }
+
+  found
+}
