@@ -40,11 +40,12 @@ code { padding: 0; background: none; font: 600 .875em var(--font-code); white-sp
 .happenings small { color: var(--muted-foreground) }
 
 /* An open doubt's notice */
-.notice { display: grid; gap: .375rem; padding: .625rem .875rem; border: 1px solid var(--border); border-inline-start: 4px solid var(--red); border-radius: var(--radius); background: var(--card) }
+.notice { display: grid; grid-template-columns: minmax(0, 1fr) auto; align-items: center; gap: .375rem 1rem; padding: .625rem .875rem; border: 1px solid var(--border); border-inline-start: 4px solid var(--red); border-radius: var(--radius); background: var(--card) }
 .notice p { margin: 0; max-width: none }
 .notice strong { color: var(--red) }
 .notice ul { display: flex; flex-wrap: wrap; align-items: center; gap: .375rem; margin: 0; padding: 0; list-style: none }
 .notice li { margin: 0 }
+.notice > .button { grid-area: 1 / 2 / span 2 }
 .lead { padding: .0625rem .5rem; border-radius: var(--radius); background: var(--amber-wash); font-size: .875rem }
 .lead a { color: inherit }
 .lead-right { background: var(--muted); color: var(--muted-foreground) }
@@ -84,6 +85,26 @@ h1 code { font-size: .75em; color: var(--primary-text) }
 
 @media (max-width: 40rem) {
   .leading { order: -1 }
+  .notice { grid-template-columns: minmax(0, 1fr) }
+  .notice > .button { grid-area: auto }
+}
+
+/* A doubt's screen */
+.inquiry { display: grid; grid-template-columns: minmax(0, 1fr) 19.5rem; gap: 2rem; align-items: start }
+.inquiry :is(h2, p) { margin: 0 }
+.inquiry hgroup { margin-top: .75rem }
+.inquiry blockquote { display: grid; gap: .375rem; margin: 0; padding: .25rem 0 .25rem 1rem; border-inline-start: 4px solid var(--red); color: inherit }
+.inquiry blockquote.cleared { border-color: var(--success) }
+.inquiry blockquote .remark { font-size: 1.125rem }
+.short-list > li { flex-wrap: wrap; align-items: start }
+.short-list > li > div:first-child { flex: 1 1 16rem }
+.clue { font-size: .875rem }
+.clue::before { content: "▸ "; color: var(--red) }
+.finding-right[aria-pressed=true] { color: var(--success) }
+.finding-wrong[aria-pressed=true] { color: var(--red) }
+
+@media (max-width: 62rem) {
+  .inquiry { grid-template-columns: minmax(0, 1fr) }
 }
 
 /* Signing in */

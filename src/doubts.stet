@@ -36,6 +36,8 @@ export query open(user: User, db: State) -> List<DoubtSummary> {
   db.open_doubts().reversed().map(number => summary(db, user, number))
 }
 
+export query one(user: User, db: State, number: Int) -> DoubtSummary { summary(db, user, number) }
+
 // Returns the new doubt's number.
 export mutation raise(edit db: State, edit tx: Tx, grid: Int, reason: Note) -> Int {
   doubt_ledger.raise(edit db, access.stamp(db, tx), grid, reason)
@@ -64,7 +66,7 @@ export mutation clear(user: User, edit db: State, edit tx: Tx, seen: Seen<Progre
   doubt_ledger.clear(edit db, access.stamp(db, tx), number, note)
 }
 
-pub fn summary(db: State, user: User, number: Int) -> DoubtSummary {
+fn summary(db: State, user: User, number: Int) -> DoubtSummary {
   doubt = doubt_ledger.doubt(db, number)
   listed = cards.for_grids(db, user, doubt.short_list)
   DoubtSummary {

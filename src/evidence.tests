@@ -1,8 +1,10 @@
-import server/scenarios { TestClient, wait }
+import test_tabs { css }
+import server/scenarios { becomes_true, TestClient, wait }
 import ./account { joined }
 import ./doubts { tangled }
 import ./main { play }
 import ./moves { puts, slot, stocked, takes }
+import ./sample { with_sample }
 
 with scenarios
 
@@ -63,5 +65,76 @@ test "someone who had a grid only before or after the suspect's outing is no clu
     lung = copy about(ann, 0).companions[0]
     expect lung.trips[0].spells.map(spell => spell.holder) == ["Ann", "Maren", "Ann"]
     expect lung.clues.is_empty()
+  })
+}
+
+// ## Through the page
+
+test "the sample's tangle is listed and charted as its diary has it" with test_tabs {
+  play(() => {
+    tab = with_sample().open_tab("/")
+    tab.click("Look into doubt 2")
+    expect tab.texts(css(".short-list p, .short-list small")) == [
+      "G-009 Mouse kidney, cortex, now in A5",
+      "Out together for 2h 15m",
+      "Priya Nair handled both.",
+      "It went into A5, which the suspect came out of.",
+      "It came out of A10, which the suspect went into.",
+      "G-006 Mouse liver, fasted, now in A6",
+      "Out together for 50m",
+      "Priya Nair handled both.",
+      "G-020 70S ribosome, now with Wen Li",
+      "Out together for 2h 55m",
+      "G-014 Bacteriophage T4, now in B1",
+      "Out together for 25m",
+    ]
+    expect tab.texts(css(".bar"))
+      == ["Priya Nair", "Tomás Ferreira", "Priya Nair", "Priya Nair", "Wen Li", "Oskar Lind"]
+    expect tab.texts(css(".timeline b")) == ["Feb 28, 2027, 6:30 AM", "Feb 28, 2027, 9:25 AM"]
+
+    // Tomás had the kidney from 35 to 90 minutes into an outing of 175, which is 70% of the chart.
+    style = tab.attribute(css(".bar", text: "Tomás Ferreira"), "style") else ""
+    expect style.contains("left: 29%") and style.contains("width: 22%")
+
+    tab.click("Earlier outing")
+    expect tab.texts(css(".short-list .grid-link")) == ["G-003 Zebrafish retina, 5 days"]
+    tab.click("Earlier outing")
+    expect tab.is_visible("No other grid was out during this outing.")
+    expect tab.is_disabled("Earlier outing")
+  })
+}
+
+test "the manager inspects the short list, and can clear the doubt only with a note"
+    with test_tabs {
+  play(() => {
+    (maren, ann, _) = tangled()
+    (office, bench) = (maren.open_tab("/doubts/1"), ann.open_tab("/doubts/1", browser: "bench"))
+    expect not bench.is_visible("Clear the doubt")
+    expect not bench.is_visible("G-002 has the wrong specimen")
+    office.click("G-002 has the wrong specimen")
+    expect office.is_visible("Not yet inspected: 1 of 2 on the short list.")
+    expect becomes_true(
+      15s,
+      () => bench.texts(css(".short-list .badge")) == ["found wrong", "not inspected"],
+    )
+
+    office.type("Your note", "  ")
+    office.click("Clear the doubt")
+    expect office.is_visible("Write a note of up to 1,000 characters.")
+    office.type("Your note", "Swapped them back.")
+    office.click("Clear the doubt")
+    expect office.texts(css("blockquote")) == [
+      "This isn't liver. Reported by Bo, Mar 1, 2027, 1:00 PM",
+      "Swapped them back. Cleared by Maren, Mar 1, 2027, 1:00 PM",
+    ]
+
+    office.click("Boxes")
+    expect office.count(css(".notice, .slot .flag")) == 0
+    office.click("History")
+    expect office.texts(css(".sentence"))[..3] == [
+      "Maren cleared doubt 1, about G-001",
+      "Maren found the wrong specimen on G-002, in doubt 1",
+      "Bo reported G-001 as suspect, in doubt 1",
+    ]
   })
 }

@@ -5,6 +5,7 @@ import site
 import ./layout { Doorway }
 import ./account_screen
 import ./boxes_screen
+import ./doubt_screen
 import ./grid_screen
 import ./grids_screen
 import ./history_screen

@@ -65,6 +65,7 @@ pub view DoubtNotice(doubt: DoubtSummary) {
         for lead in doubt.short_list key lead.card.number { <LeadChip lead={lead}/> }
       </ul>
     }
+    <a class="button small" href="/doubts/{doubt.number}">"Look into doubt {doubt.number}"</a>
   </article>
 }
 

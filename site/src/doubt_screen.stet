@@ -1,0 +1,134 @@
+// One doubt: what was reported, how far it spreads, and the manager's note that clears it.
+import calls
+import icons { Icon }
+import locale
+import widgets/toasts
+import ../../src/account
+import ../../src/doubts { DoubtSummary, Statement }
+import ../../src/evidence { Evidence }
+import ./grid_parts { GridLink, PlaceLink }
+import ./layout { NoteField, Shell }
+import ./short_list { ShortList }
+import ./timeline { Timeline }
+
+// `back` counts outings back from the last one.
+view DoubtScreen(number: Int, edit back: Int = 0) at "/doubts/{number}" in Shell {
+  live me = await Server.account.me()
+  live doubt = await Server.doubts.one(number)
+  live evidence = await Server.evidence.of_doubt(number, @back)
+  live may_decide = @me.is_manager and @doubt.clearance is none
+
+  <title>"Doubt {number} · Grid Box Register"</title>
+  <header>
+    <hgroup>
+      <h1>"Doubt {number}"</h1>
+      <p>
+        "About "
+        <GridLink number={@doubt.suspect.number} specimen={@doubt.suspect.label.specimen}/>
+        ", now "
+        <PlaceLink whereabouts={@doubt.suspect.whereabouts}/>
+      </p>
+    </hgroup>
+  </header>
+  <div class="inquiry">
+    <div class="stack">
+      <OutingHeader outing_count={@evidence.outing_count} back={edit @back}/>
+      if @evidence.is_cut_short and @evidence.outing_count > 1 {
+        <p class="alert warning">
+          "It was still out when it was reported. If it was already wrong when it left its slot, the swap happened on an earlier outing."
+        </p>
+      }
+      <Timeline suspect={@doubt.suspect} evidence={@evidence}/>
+      <Companions
+        number={number}
+        evidence={@evidence}
+        is_last={@back == 0}
+        may_inspect={@may_decide}
+      />
+    </div>
+    <aside class="stack" tabindex="-1">
+      <Quotation verb="Reported" statement={@doubt.report}/>
+      if @doubt.clearance is some(clearance) {
+        <Quotation verb="Cleared" statement={clearance} class="cleared"/>
+      } else if @may_decide {
+        <ClearForm doubt={@doubt}/>
+      } else {
+        <p class="hint">"This doubt is open. Only the facility manager can clear it."</p>
+      }
+    </aside>
+  </div>
+}
+
+view OutingHeader(outing_count: Int, edit back: Int) {
+  <div class="row">
+    <h2>
+      match @back {
+        0 => "Its last outing"
+        1 => "The outing before last"
+        else => "{@back} outings before the last"
+      }
+    </h2>
+    <button class="ghost small end" disabled={@back + 1 >= outing_count} on.click={@back += 1}>
+      <Icon name={icons.chevron_left}/>
+      "Earlier outing"
+    </button>
+    <button class="ghost small" disabled={@back == 0} on.click={@back -= 1}>
+      "Later outing"
+      <Icon name={icons.chevron_right}/>
+    </button>
+  </div>
+}
+
+view Companions(number: Int, evidence: Evidence, is_last: Bool, may_inspect: Bool) {
+  live count = evidence.companions.size.with_noun("grid", "grids")
+
+  if evidence.companions.is_empty() {
+    <p class="empty">"No other grid was out during this outing."</p>
+  } else {
+    <hgroup>
+      <h2>
+        if is_last { "Short list: {@count}" } else { "Also out then: {@count}" }
+      </h2>
+      <p class="hint">
+        "Those with the most to link them to the suspect come first. "
+        if not is_last {
+          "Being out this far back doesn't highlight a grid on the plates."
+        }
+      </p>
+    </hgroup>
+    <ShortList doubt={number} companions={evidence.companions} may_inspect={may_inspect}/>
+  }
+}
+
+view Quotation(verb: Str, statement: Statement, ...blockquote) {
+  <blockquote ...>
+    <p class="remark">{statement.text}</p>
+    <p class="hint">"{verb} by {statement.by}, {locale.date_time(statement.at)}"</p>
+  </blockquote>
+}
+
+view ClearForm(doubt: DoubtSummary) {
+  live decision = calls.deciding_on(doubt.progress)
+  live unseen = doubt.short_list.count(lead => lead.finding is none)
+
+  <form
+    class="card"
+    on.submit={
+      await Server.doubts.clear(@decision.seen, form)
+      toasts.show("The doubt is cleared.", kind: :success)
+    }
+  >
+    <h2>"Clear this doubt"</h2>
+    if @unseen > 0 {
+      <p class="hint">
+        "Not yet inspected: {@unseen} of {doubt.short_list.size} on the short list."
+      </p>
+    }
+    <NoteField
+      label="Your note"
+      name="note"
+      placeholder="What you found, and what you did about it"
+    />
+    <button class="primary">"Clear the doubt"</button>
+  </form>
+}
