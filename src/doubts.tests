@@ -155,6 +155,21 @@ test "a doubt shows on the pages of its own grids, and in the list of grids" wit
   })
 }
 
+test "open doubts are counted and listed, and a cleared one stays on record" with test_tabs {
+  play(() => {
+    (maren, ann, _) = tangled()
+    maren.send(clearing(maren))
+    for grid in 3..=5 { _ = ann.send(Server.doubts.raise(grid, "Odd.")) }
+    tab = ann.open_tab("/")
+    expect tab.texts(css("nav .badge")) == ["3"]
+    expect tab.texts(css(".notice strong")) == ["Doubt 4:", "Doubt 3:"]
+    tab.click("See all 3 open doubts")
+    expect tab.texts(css(".notice strong")) == ["Doubt 4:", "Doubt 3:", "Doubt 2:"]
+    expect tab.texts(css("tbody tr"))
+      == ["Doubt 1 G-001 Liver This isn't liver. Swapped back. Mar 1, 2027 Maren"]
+  })
+}
+
 test "a report stays about its grid, even if another takes that slot meanwhile" with test_tabs {
   play(() => {
     (maren, tab) = (stocked(), joined("Ann").open_tab("/?slot=1"))

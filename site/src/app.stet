@@ -6,6 +6,7 @@ import ./layout { Doorway }
 import ./account_screen
 import ./boxes_screen
 import ./doubt_screen
+import ./doubts_screen
 import ./grid_screen
 import ./grids_screen
 import ./history_screen

@@ -17,6 +17,9 @@ import ./plate { Plate }
 import ./slot_panel { SlotPanel }
 import ./slots
 
+// Any more would push the plate off the screen.
+const most_notices = 2
+
 // The box and the slot are kept in the address, so other screens can link to a slot.
 view BoxesScreen(edit box: Text = "", edit slot: Int? = none) at "/" in Shell {
   live me = await Server.account.me()
@@ -28,7 +31,10 @@ view BoxesScreen(edit box: Text = "", edit slot: Int? = none) at "/" in Shell {
 
   <title>"Boxes · Grid Box Register"</title>
   <h1 class="sr-only">"Boxes"</h1>
-  for doubt in @open_doubts { <DoubtNotice doubt={doubt}/> }
+  for i, doubt in @open_doubts if i < most_notices { <DoubtNotice doubt={doubt}/> }
+  if @open_doubts.size > most_notices {
+    <a href="/doubts">"See all {@open_doubts.size} open doubts"</a>
+  }
   if @open is some(open) {
     <div class="row shelf">
       <BoxTabs shelf={@shelf} shown={open.box} on.select={(@box, @slot) = (value, none)}/>

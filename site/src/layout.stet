@@ -5,6 +5,7 @@ import router
 import widgets/dialog
 import widgets/toasts
 import ../../src/account
+import ../../src/doubts
 import ./doubt_parts { ReportDialog }
 import ./sign_in { SignInAgain }
 
@@ -26,6 +27,7 @@ pub view Doorway(children: view()) in Layout { <main class="flow narrow">childre
 // Goes around the screens that need an account.
 pub view Shell(children: view()) in Layout {
   live me = await Server.account.me()
+  live open_doubts = await Server.doubts.open()
 
   task live { await Server.follow_changes() }
 
@@ -36,6 +38,10 @@ pub view Shell(children: view()) in Layout {
         <a href="/" aria-current={current_if("")}><Icon name={icons.layout_grid}/>"Boxes"</a>
         <a href="/grids" aria-current={current_if("grids")}>
           <Icon name={icons.circle_dot}/>"Grids"
+        </a>
+        <a href="/doubts" aria-current={current_if("doubts")}>
+          <Icon name={icons.flag}/>"Doubts"
+          if not @open_doubts.is_empty() { <span class="badge danger">"{@open_doubts.size}"</span> }
         </a>
         <a href="/history" aria-current={current_if("history")}>
           <Icon name={icons.scroll_text}/>"History"
