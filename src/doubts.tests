@@ -182,6 +182,6 @@ test "a report stays about its grid, even if another takes that slot meanwhile" 
     tab.type("What did you see?", "Cilia.")
     tab.click("Report as suspect")
     expect newest(maren).suspect.number == 1
-    expect tab.is_visible("No other grid was out during its last outing.")
+    expect tab.has_text(css(".notice"), "No other grid was out during its last outing")
   })
 }

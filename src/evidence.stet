@@ -7,14 +7,11 @@ import ../share/layouts { Slot }
 import ./cards { GridCard }
 import ./doubt_ledger
 import ./outings { Outing, Span }
-import ./records { Person }
+import ./records { Line, Person }
 import ./state { State }
 
 // The part of an outing that one person had the grid for. `until` is none if they still do.
 pub data Spell { holder: Text, from: Moment, until: Moment? }
-
-// An outing in full. It has no `from` if it began with registering, and no `to` until it's over.
-pub data Trip { from: Slot?, to: Slot?, spells: List<Spell> }
 
 // Reasons to look at one grid before the others.
 pub type Clue =
@@ -26,7 +23,7 @@ pub type Clue =
 pub data Companion {
   card: GridCard,
   finding: Finding?,
-  trips: List<Trip>,
+  spells: List<Spell>,
   together: time.Milliseconds,
   clues: List<Clue>,
 }
@@ -38,7 +35,7 @@ pub data Evidence {
   began: Moment,
   ended: Moment,
   is_cut_short: Bool,
-  trip: Trip,
+  spells: List<Spell>,
   companions: List<Companion>,
 }
 
@@ -56,9 +53,9 @@ export query of_doubt(user: User, db: State, number: Int, back: Int) -> Evidence
     Companion {
       card,
       finding: doubt.findings.get(card.number),
-      trips: theirs.map(it => trip(db, it)),
+      spells: theirs.flat_map(it => spells(db, it)),
       together: time_within(db, theirs, span),
-      clues: clues(db, outing, theirs, span),
+      clues: hand_clue(db, outing, theirs, span) + slot_clues(db, outing, theirs, doubt.raised),
     }
   })
 
@@ -69,14 +66,14 @@ export query of_doubt(user: User, db: State, number: Int, back: Int) -> Evidence
     began: db.entry(span.from).at,
     ended: db.entry(span.until).at,
     is_cut_short: span.until == doubt.raised,
-    trip: trip(db, outing),
+    spells: spells(db, outing),
     companions,
   }
 }
 
 // Each time that the grid came into someone's hands during an outing, with its line.
-fn pickups(db: State, outing: Outing) -> List<(Int, Person)> {
-  var found = List<(Int, Person)>()
+fn pickups(db: State, outing: Outing) -> List<(Line, Person)> {
+  var found = List<(Line, Person)>()
   for row in db.history.all_with_key(it => it.grid, outing.grid) {
     (line, entry) = (row.key(), row.value())
     is_handover = entry.deed is :moved(:out(_, began), :out(_, _)) and began == outing.began
@@ -86,9 +83,9 @@ fn pickups(db: State, outing: Outing) -> List<(Int, Person)> {
   found
 }
 
-fn trip(db: State, outing: Outing) -> Trip {
+fn spells(db: State, outing: Outing) -> List<Spell> {
   hands = pickups(db, outing)
-  spells = List.filled_by(hands.size, i => {
+  List.filled_by(hands.size, i => {
     end = hands.get(i + 1)?.0 else outing.ended
     Spell {
       holder: hands[i].1.name,
@@ -96,11 +93,9 @@ fn trip(db: State, outing: Outing) -> Trip {
       until: end.map(line => db.entry(line).at),
     }
   })
-
-  Trip { from: slot_at(db, outing.began), to: slot_at(db, outing.ended), spells }
 }
 
-fn slot_at(db: State, line: Int?) -> Slot? { db.entry(try line).deed.slot() }
+fn slot_at(db: State, line: Line?) -> Slot? { db.entry(try line).deed.slot() }
 
 fn time_within(db: State, theirs: [Outing], span: Span) -> Duration {
   var total = 0s
@@ -119,20 +114,29 @@ fn holders(db: State, outing: Outing, span: Span) -> List<Person> {
   hands[first..].map(pickup => pickup.1)
 }
 
-fn clues(db: State, suspect: Outing, theirs: [Outing], span: Span) -> List<Clue> {
-  var found = List<Clue>()
+fn hand_clue(db: State, suspect: Outing, theirs: [Outing], span: Span) -> List<Clue> {
   their_holders = theirs.flat_map(outing => holders(db, outing, span))
-  if holders(db, suspect, span).first_where(it => their_holders.has(it)) is some(person) {
-    found.push(:same_hands(person.name))
-  }
+  person = holders(db, suspect, span).first_where(it => their_holders.has(it)) else return []
+  [:same_hands(person.name)]
+}
 
-  if slot_at(db, suspect.began) is some(home) and theirs.any(it => slot_at(db, it.ended) == home) {
+fn slot_clues(db: State, suspect: Outing, theirs: [Outing], report: Line) -> List<Clue> {
+  var found = List<Clue>()
+  if slot_at(db, suspect.began) is some(home)
+      and theirs.any(it => went_into(db, it, report) == home) {
     found.push(:took_suspects_slot(home))
   }
 
-  if slot_at(db, suspect.ended) is some(end) and theirs.any(it => slot_at(db, it.began) == end) {
+  if went_into(db, suspect, report) is some(end)
+      and theirs.any(it => slot_at(db, it.began) == end) {
     found.push(:lost_slot_to_suspect(end))
   }
 
   found
+}
+
+// Where a grid went after the report can't explain what had been seen by then.
+fn went_into(db: State, outing: Outing, report: Line) -> Slot? {
+  line = try outing.ended
+  if line < report { slot_at(db, line) } else { none }
 }

@@ -22,7 +22,7 @@ test "a grid that shared hands and slots with the suspect comes before one that 
     expect found.companions[0].clues
       == [:same_hands("Ann"), :took_suspects_slot(slot(1)), :lost_slot_to_suspect(slot(2))]
     expect found.companions[1].clues.is_empty()
-    expect found.trip.from == slot(1) and found.trip.to == slot(2) and not found.is_cut_short
+    expect not found.is_cut_short
   })
 }
 
@@ -63,8 +63,20 @@ test "someone who had a grid only before or after the suspect's outing is no clu
     takes(ann, 2)
     _ = ann.send(Server.doubts.raise(1, "Cilia."))
     lung = copy about(ann, 0).companions[0]
-    expect lung.trips[0].spells.map(spell => spell.holder) == ["Ann", "Maren", "Ann"]
+    expect lung.spells.map(spell => spell.holder) == ["Ann", "Maren", "Ann"]
     expect lung.clues.is_empty()
+  })
+}
+
+test "slots that were exchanged only after the report are no clue" {
+  play(() => {
+    (maren, ann) = (stocked(), joined("Ann"))
+    takes(ann, 1)
+    takes(maren, 2)
+    _ = ann.send(Server.doubts.raise(1, "Cilia."))
+    puts(ann, 1, 2)
+    puts(maren, 2, 1)
+    expect about(ann, 0).companions[0].clues.is_empty()
   })
 }
 

@@ -58,7 +58,9 @@ pub view DoubtNotice(doubt: DoubtSummary) {
       </span>
     </p>
     if doubt.short_list.is_empty() {
-      <p class="hint">"No other grid was out during its last outing."</p>
+      <p class="hint">
+        "No other grid was out during its last outing, but an earlier one may show more."
+      </p>
     } else {
       <ul aria-label="Short list">
         <li class="hint">"Out at the same time:"</li>

@@ -33,9 +33,10 @@ view DoubtScreen(number: Int, edit back: Int = 0) at "/doubts/{number}" in Shell
   <div class="inquiry">
     <div class="stack">
       <OutingHeader outing_count={@evidence.outing_count} back={edit @back}/>
-      if @evidence.is_cut_short and @evidence.outing_count > 1 {
-        <p class="alert warning">
-          "It was still out when it was reported. If it was already wrong when it left its slot, the swap happened on an earlier outing."
+      if @back == 0 and @evidence.outing_count > 1 {
+        <p class={if @evidence.is_cut_short { "alert warning" } else { "hint" }}>
+          if @evidence.is_cut_short { "It was still out when it was reported. " }
+          "If it was already wrong when it left its slot, look at the earlier outing too."
         </p>
       }
       <Timeline suspect={@doubt.suspect} evidence={@evidence}/>

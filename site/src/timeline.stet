@@ -2,7 +2,7 @@
 import locale
 import ../../share/layouts { grid_name }
 import ../../src/cards { GridCard }
-import ../../src/evidence { Evidence, Spell, Trip }
+import ../../src/evidence { Evidence, Spell }
 
 // The outing takes up the middle of the chart, with this percentage on either side.
 const margin = 15
@@ -22,9 +22,9 @@ test "an outing fills the middle of the chart, even if it took no time" {
 
 pub view Timeline(suspect: GridCard, evidence: Evidence) {
   <figure class="timeline">
-    <Row card={suspect} trips={[evidence.trip]} evidence={evidence} is_suspect={true}/>
+    <Row card={suspect} spells={evidence.spells} evidence={evidence} is_suspect={true}/>
     for companion in evidence.companions key companion.card.number {
-      <Row card={companion.card} trips={companion.trips} evidence={evidence} is_suspect={false}/>
+      <Row card={companion.card} spells={companion.spells} evidence={evidence} is_suspect={false}/>
     }
     <figcaption>
       <span>"Came out" <b>{locale.date_time(evidence.began)}</b></span>
@@ -36,13 +36,13 @@ pub view Timeline(suspect: GridCard, evidence: Evidence) {
   </figure>
 }
 
-view Row(card: GridCard, trips: List<Trip>, evidence: Evidence, is_suspect: Bool) {
+view Row(card: GridCard, spells: List<Spell>, evidence: Evidence, is_suspect: Bool) {
   <div class="lane" class.suspect={is_suspect}>
     <div class="name">
       <code>{grid_name(card.number)}</code>" " <span>{card.label.specimen}</span>
     </div>
     <div class="track" style.--margin="{margin}%">
-      for i, spell in trips.flat_map(trip => trip.spells) key i {
+      for i, spell in spells key i {
         <Bar spell={spell} began={evidence.began} ended={evidence.ended}/>
       }
     </div>
