@@ -23,11 +23,21 @@
 
 .me { display: flex; align-items: center; gap: .5rem; color: inherit; text-decoration: none }
 
+.with-aside { display: grid; grid-template-columns: minmax(0, 1fr) 19.5rem; gap: 2rem; align-items: start }
+.framed { margin: 5px; color: var(--ink); background: var(--paper); border: 1px solid var(--ink); outline: 2px solid var(--ink); outline-offset: 3px }
+nav .badge { padding-inline: .4rem; border-radius: 1rem; background: var(--red); color: var(--background) }
+.search { flex: 0 1 18rem }
+h2 { font-family: var(--font-heading); font-size: 1.25rem }
 .hint { margin: 0; font-size: .875rem; color: var(--muted-foreground) }
 code { padding: 0; background: none; font: 600 .875em var(--font-code); white-space: nowrap }
 .grid-link { color: inherit; text-decoration: none; overflow-wrap: anywhere }
 .grid-link code { color: var(--primary-text) }
 .grid-link:hover { text-decoration: underline }
+
+@media (max-width: 62rem) {
+  .with-aside { grid-template-columns: minmax(0, 1fr) }
+  .leading { order: -1 }
+}
 
 /* Lines of history */
 .sentence, .remark { margin: 0; overflow-wrap: anywhere }
@@ -53,24 +63,25 @@ code { padding: 0; background: none; font: 600 .875em var(--font-code); white-sp
 
 /* The boxes screen */
 .shell > main { padding-top: 1.25rem }
-.shelf > [role=tablist] { flex: 1 1 24rem; min-width: 0 }
+.shelf > [role=tablist] { flex: 1 1 24rem; flex-wrap: wrap; row-gap: 0; min-width: 0 }
 .box-code { display: inline-grid; place-items: center; min-width: 1.5em; padding-inline: .25em; border: 1px solid; font: 700 .875em/1.4 var(--font-heading) }
 .no-boxes svg { width: 10rem; height: auto }
-.no-boxes .row { justify-content: center }
-.bench { display: grid; grid-template-columns: minmax(0, 1fr) 19.5rem; gap: 1.75rem; align-items: start; padding: 5px 0 5px 5px }
+.no-boxes .row { justify-content: center; margin-top: .75rem }
+.bench { display: grid; grid-template-columns: minmax(0, 1fr) 19.5rem; gap: 1.75rem; align-items: start }
 .legend { display: flex; flex-wrap: wrap; gap: 0 1.25rem; margin: .75rem 0 0; padding: 0; list-style: none; font-size: .8125rem; color: var(--muted-foreground) }
 .legend li { display: flex; align-items: center; gap: .25rem; margin: 0 }
 .legend svg { width: 1.75rem; height: 1.75rem }
+.parts-list b { min-width: 1.5rem; font-family: var(--font-heading) }
 .bench > aside { --gap: 1.5rem }
 .slot-panel { --gap: .75rem; padding: .75rem 1rem 1rem; border-top: 3px solid var(--primary-text) }
 .slot-panel :is(h2, p) { margin: 0 }
 .slot-panel h3 { margin: .25rem 0 0; padding-top: .75rem; border-top: 1px solid var(--border); font-size: 1rem }
 .loans { display: grid; gap: .375rem }
-.loans h2 { margin: 0; font-size: 1.0625rem }
+.loans h2 { margin: 0 }
 .loans li { display: grid; gap: .375rem }
 
 @media (max-width: 62rem) {
-  .bench { grid-template-columns: minmax(0, 1fr); padding: 5px }
+  .bench { grid-template-columns: minmax(0, 1fr) }
 
   /* There's no room beside the plate, so the slot rises from the bottom of the window. */
   .slot-panel { position: fixed; z-index: 20; inset: auto 0 0; max-height: 45dvh; overflow-y: auto; box-shadow: 0 -4px 24px #0004 }
@@ -80,17 +91,18 @@ code { padding: 0; background: none; font: 600 .875em var(--font-code); white-sp
 /* A grid's screen */
 h1 { overflow-wrap: anywhere }
 h1 code { font-size: .75em; color: var(--primary-text) }
-.portrait { flex: none; width: 5rem; margin: -.75rem }
+.portrait { flex: none; width: 4rem }
 .position h2 { margin: 0 }
 
 @media (max-width: 40rem) {
-  .leading { order: -1 }
+  .portrait { display: none }
+  .search { flex-grow: 1 }
   .notice { grid-template-columns: minmax(0, 1fr) }
   .notice > .button { grid-area: auto }
 }
 
 /* A doubt's screen */
-.inquiry { display: grid; grid-template-columns: minmax(0, 1fr) 19.5rem; gap: 2rem; align-items: start }
+.inquiry > .stack { min-width: 0; grid-template-columns: minmax(0, 1fr) }
 .inquiry :is(h2, p) { margin: 0 }
 .inquiry hgroup { margin-top: .75rem }
 .inquiry blockquote { display: grid; gap: .375rem; margin: 0; padding: .25rem 0 .25rem 1rem; border-inline-start: 4px solid var(--red); color: inherit }
@@ -98,17 +110,15 @@ h1 code { font-size: .75em; color: var(--primary-text) }
 .inquiry blockquote .remark { font-size: 1.125rem }
 .short-list > li { flex-wrap: wrap; align-items: start }
 .short-list > li > div:first-child { flex: 1 1 16rem }
+.short-list > li > .segmented { flex: none; margin: 0 }
 .clue { font-size: .875rem }
 .clue::before { content: "▸ "; color: var(--red) }
 .finding-right[aria-pressed=true] { color: var(--success) }
 .finding-wrong[aria-pressed=true] { color: var(--red) }
 
-@media (max-width: 62rem) {
-  .inquiry { grid-template-columns: minmax(0, 1fr) }
-}
-
 /* Signing in */
 .sign-in { width: 100%; max-width: 24rem; margin-inline: auto }
+.password { max-width: 24rem }
 .signed-out { visibility: hidden }
 .sign-in-again { width: 26rem; border: 0; background: none; box-shadow: none }
 .sign-in-again[open] { display: grid; gap: 1rem }

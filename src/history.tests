@@ -26,9 +26,9 @@ test "the history says who moved what and when, newest first, and can be searche
     tab = busy_morning().open_tab("/history")
     expect tab.count(css("tbody tr")) == 15
     expect tab.texts(css("tbody tr"))[2..5] == [
-      "13 Mar 1, 2027, 12:00 PM Bo put G-002 in A9 G-002 Lung",
-      "12 Mar 1, 2027, 11:00 AM Bo took G-002 over from Ann G-002 Lung",
-      "11 Mar 1, 2027, 10:00 AM Ann took G-002 out of A2 G-002 Lung",
+      "Bo put G-002 in A9 G-002 Lung Mar 1, 2027, 12:00 PM 13",
+      "Bo took G-002 over from Ann G-002 Lung Mar 1, 2027, 11:00 AM 12",
+      "Ann took G-002 out of A2 G-002 Lung Mar 1, 2027, 10:00 AM 11",
     ]
 
     tab.type("Search the history", "LIVER ann")

@@ -37,6 +37,20 @@ test "a member can't load the sample, and nor can the manager once there's a box
   })
 }
 
+test "every screen fits a phone, where a list stands in for the callouts" with test_tabs {
+  play(() => {
+    tab = with_sample().open_tab("/?box=C")
+    tab.resize(390, 800)
+    expect tab.texts(css(".parts-list li")) == ["1 G-019 Apoferritin", "3 G-021 GroEL"]
+    for address in [
+      "/?slot=5", "/grids", "/grids/5", "/doubts", "/doubts/2", "/history", "/people",
+    ] {
+      tab.visit(address)
+      expect not tab.overflows_horizontally(css("html"))
+    }
+  })
+}
+
 test "the diary is in order" {
   diary = sample_data.diary
   for i in 1..diary.size { expect diary[i].0 < diary[i - 1].0 }

@@ -5,10 +5,10 @@ import ./layout { Field, Shell }
 view AccountScreen() at "/account" in Shell {
   var is_changed = false
 
-  <title>"Your account"</title>
+  <title>"Your account · Grid Box Register"</title>
   <h1>"Your account"</h1>
   <form
-    class="card"
+    class="card password"
     on.submit={
       @is_changed = false
       await Server.account.change_password(form)

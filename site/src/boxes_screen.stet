@@ -11,7 +11,7 @@ import ./box_forms { EditBoxDialog, NewBoxDialog }
 import ./doubt_parts { DoubtNotice }
 import ./grids_out { GridsOut }
 import ./layout { Shell }
-import ./legend { Legend }
+import ./legend { Legend, PartsList }
 import ./no_boxes { NoBoxes }
 import ./plate { Plate }
 import ./slot_panel { SlotPanel }
@@ -110,6 +110,7 @@ view Bench(open: OpenBox, grids_out: List<GridCard>, selected: Int?, on.select: 
         />
       }
       <GridsOut mine={@mine} theirs={@theirs}/>
+      <PartsList contents={open.contents}/>
     </aside>
   </div>
 }

@@ -52,9 +52,8 @@ pub view DoubtNotice(doubt: DoubtSummary) {
       <PlaceLink whereabouts={doubt.suspect.whereabouts}/>
       ", is suspect. "
       <span class="hint">
-        "{doubt.report.by} reported it "
+        "Reported by {doubt.report.by} · "
         <RelativeTime at={doubt.report.at} is_past={true}/>
-        "."
       </span>
     </p>
     if doubt.short_list.is_empty() {

@@ -30,7 +30,7 @@ view DoubtScreen(number: Int, edit back: Int = 0) at "/doubts/{number}" in Shell
       </p>
     </hgroup>
   </header>
-  <div class="inquiry">
+  <div class="with-aside inquiry">
     <div class="stack">
       <OutingHeader outing_count={@evidence.outing_count} back={edit @back}/>
       if @back == 0 and @evidence.outing_count > 1 {

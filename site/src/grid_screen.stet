@@ -34,8 +34,8 @@ view GridScreen(number: Int) at "/grids/{number}" in Shell {
     }
   </header>
   for doubt in @open_doubts if involves(doubt, number) { <DoubtNotice doubt={doubt}/> }
-  <div class="columns">
-    <section class="wide">
+  <div class="with-aside">
+    <section class="stack">
       <h2>"History"</h2>
       <Happenings happenings={@record.happenings}/>
     </section>

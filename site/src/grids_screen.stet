@@ -48,7 +48,7 @@ view GridsScreen() at "/grids" in Shell {
       <h1>"Grids"</h1>
       <p>"{@cards.size - @out_count} in slots, and {@out_count} out"</p>
     </hgroup>
-    <data_table.Search table={@table} label="Search the grids"/>
+    <div class="search"><data_table.Search table={@table} label="Search the grids"/></div>
     <button on.click={@is_registering = true}><Icon name={icons.plus}/>"Register a grid"</button>
   </header>
   <data_table.Table table={@table} label="Grids" empty="No grids have been registered yet.">

@@ -25,10 +25,10 @@ view HistoryScreen(
   })
 
   live columns = [
-    data_table.column("line", "Line", cell_class: "wide-only"),
-    data_table.column("at", "When", sortable: false),
     data_table.column("deed", "What happened", sortable: false, cell_class: "wrap"),
     data_table.column("specimen", "Grid", sortable: false, cell_class: "wrap"),
+    data_table.column("at", "When", sortable: false),
+    data_table.column("line", "Line", cell_class: "wide-only"),
   ]
   live table = data_table.table(
     @found.rows,
@@ -48,7 +48,7 @@ view HistoryScreen(
       <h1>{@heading}</h1>
       <p>"Lines are added at the end, and nobody can change one or take it out."</p>
     </hgroup>
-    <data_table.Search table={@table} label="Search the history"/>
+    <div class="search"><data_table.Search table={@table} label="Search the history"/></div>
   </header>
   <data_table.Table table={@table} label={@heading} empty="Nothing has happened here yet.">
     view cell(happening, field) {

@@ -1,12 +1,3 @@
-.plate {
-  margin: 0;
-  color: var(--ink);
-  background: var(--paper);
-  border: 1px solid var(--ink);
-  outline: 2px solid var(--ink);
-  outline-offset: 3px;
-}
-
 .drawing { overflow: hidden }
 svg { display: block; width: 100%; height: auto }
 text { fill: var(--ink) }
@@ -32,6 +23,7 @@ text { fill: var(--ink) }
 .part:not(.mark-unmarked) .particulars { fill: var(--ink); font-weight: 700 }
 
 .part:is(:hover, .selected) :is(.leader, .balloon, .recess) { stroke: var(--primary-text); stroke-width: 2 }
+.selected .recess { fill: color-mix(in srgb, var(--primary-text) 28%, var(--paper)) }
 .selected .balloon { fill: var(--primary-text) }
 .selected .balloon-number { fill: var(--paper) }
 .selected .wash { stroke: var(--primary-text) }

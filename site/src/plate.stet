@@ -13,7 +13,7 @@ pub view Plate(
   selected: Int?,
   on.select: Int,
 ) {
-  <figure class="plate">
+  <figure class="framed">
     <div class="drawing">
       <svg
         viewBox="0 0 {plate_layout.width} {plate_layout.height(box.kind)}"

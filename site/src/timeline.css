@@ -1,13 +1,4 @@
-.timeline {
-  --names: 15rem;
-  margin: 5px;
-  padding: .75rem 1rem;
-  color: var(--ink);
-  background: var(--paper);
-  border: 1px solid var(--ink);
-  outline: 2px solid var(--ink);
-  outline-offset: 3px;
-}
+.timeline { --names: 15rem; padding: .75rem 1rem }
 
 .lane { display: grid; grid-template-columns: var(--names) minmax(0, 1fr); align-items: center }
 .name { padding-inline-end: .75rem; overflow: hidden; font-family: var(--font-heading); text-overflow: ellipsis; white-space: nowrap }

@@ -21,7 +21,7 @@ test "an outing fills the middle of the chart, even if it took no time" {
 }
 
 pub view Timeline(suspect: GridCard, evidence: Evidence) {
-  <figure class="timeline">
+  <figure class="timeline framed">
     <Row card={suspect} spells={evidence.spells} evidence={evidence} is_suspect={true}/>
     for companion in evidence.companions key companion.card.number {
       <Row card={companion.card} spells={companion.spells} evidence={evidence} is_suspect={false}/>
