@@ -1,17 +1,22 @@
+import calls { Edit, Seen }
 import server/access_test { Customer }
-import server/scenarios { anonymous }
+import server/scenarios { anonymous, TestClient }
 import server/two_worlds
-import ../share/layouts { BoxCode }
+import ../share/texts { Label }
 import ./account { joined, manager }
 import ./boxes { add_box }
+import ./doubts { Progress }
 import ./main { play }
+import ./moves { puts, slot, takes }
 import ./people { invited }
+import ./sample { with_sample }
+import ./grids
 
 // This fails if a member can use what's only for managers, or if someone who has signed out or left
 // can use anything. It finds each export by itself. The register is meant to be shared.
 test "each route keeps users apart" with scenarios {
   set_time_limit(5m)
-  access_test.run(play, set_up_users, [
+  access_test.run(play_with_sample, set_up_users, [
     :shared("/_calls/account/join"),
     :shared("/_calls/reset/*"),
     :shared("/_calls/boxes/*"),
@@ -20,6 +25,8 @@ test "each route keeps users apart" with scenarios {
     :shared("/_calls/grids/*"),
     :shared("/_calls/history/*"),
     :shared("/_calls/moves/*"),
+    // This works only on an empty register. sample.tests checks who may call it.
+    :untested("POST /_calls/sample/load"),
   ])
 }
 
@@ -36,7 +43,37 @@ test "only a manager can tell what a member's email address is" with scenarios {
       () => maren.post_call(Server.people.invite("Ann", "amy@example.com", :member)),
     )
 
-    expect add_box(bo, "A") fails _
+    _ = with_sample()
+    try_the_rest(bo)
+  })
+}
+
+// two_worlds can't make up arguments for these calls.
+fn try_the_rest(member: TestClient) {
+  (skin, scalp) = (Label { specimen: "Skin" }, Label { specimen: "Scalp" })
+  number = member.send(Server.moves.register(slot(22), skin))
+  _ = member.send(Server.grids.relabel(number, Edit.of(skin, scalp)))
+  takes(member, number)
+  puts(member, number, 23)
+
+  progress = Seen.of(Progress { number: 2, findings: [] })
+  expect member.send(Server.doubts.clear(progress, "Fine")) fails _
+  expect member.send(Server.sample.load()) fails _
+  expect add_box(member, "Z") fails _
+}
+
+const only_for_managers: List<Text> = [
+  "/_calls/boxes/add",
+  "/_calls/boxes/describe",
+  "/_calls/doubts/clear",
+  "/_calls/doubts/inspect",
+  "/_calls/people/*",
+]
+
+fn play_with_sample(scene: fn()) {
+  play(() => {
+    _ = with_sample()
+    scene()
   })
 }
 
@@ -45,17 +82,15 @@ test "only a manager can tell what a member's email address is" with scenarios {
 fn set_up_users(name: Str) -> Customer {
   (user, signed_out, maren) = (joined(name), joined("old-{name}"), manager())
   expect signed_out.post("/_calls/sign_out", "").status() == 204
-  add_box(maren, box_of(name))
   (leaver, leaver_id) = invited("left-{name}", :manager)
+  add_box(maren, if name == access_test.names[0] { "Y" } else { "Z" })
   Customer {
     people: [user],
     staff: [copy maren],
-    staff_only: ["/_calls/people/*", "/_calls/boxes/add", "/_calls/boxes/describe"],
-    refused: [(signed_out, "/_calls/account/me")],
+    staff_only: only_for_managers,
+    refused: [
+      (signed_out, "/_calls/* except /_calls/account/join /_calls/account/sign_in /_calls/reset/*"),
+    ],
     leavers: [(leaver, maren.new_call(Server.people.set_disabled(leaver_id, true)))],
   }
-}
-
-fn box_of(name: Str) -> BoxCode {
-  if name == access_test.names[0] { "A" } else { "B" }
 }
