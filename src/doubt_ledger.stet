@@ -22,18 +22,15 @@ pub fn open_doubt(db: State, number: Int) -> Doubt {
 
 // Returns the new doubt's number.
 pub fn raise(edit db: State, stamp: Stamp, grid: Int, reason: Note) -> Int {
-  _ = ledger.grid(db, grid)
   number = db.doubts.size() + 1
-  short_list = outings.short_list(db, grid, ledger.next_line(db))
   raised = ledger.write(edit db, stamp, grid, :doubted(number, reason))
-  db.doubts.insert(number, Doubt { grid, raised, short_list })
+  db.doubts.insert(number, Doubt { grid, raised, short_list: outings.short_list(db, grid, raised) })
   number
 }
 
 // The grid needn't be on the short list, since the search may lead to an earlier outing.
 pub fn inspect(edit db: State, stamp: Stamp, number: Int, grid: Int, finding: Finding) {
   var saved = open_doubt(db, number)
-  _ = ledger.grid(db, grid)
   if grid == saved.grid {
     fail calls.invalid("That's the suspect. To let it off, clear the doubt.")
   }

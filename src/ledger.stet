@@ -10,22 +10,23 @@ pub data Stamp { by: Person, at: Moment }
 
 pub fn next_line(db: State) -> Line { db.history.size() + 1 }
 
-pub fn write(edit db: State, stamp: Stamp, grid: Int, take deed: Deed) -> Line {
+pub fn write(edit db: State, stamp: Stamp, number: Int, take deed: Deed) -> Line {
+  if not db.grids.has(number) { fail no_such_grid() }
   line = next_line(db)
-  db.history.insert(line, Entry { at: stamp.at, by: stamp.by, grid, deed })
+  db.history.insert(line, Entry { at: stamp.at, by: stamp.by, grid: number, deed })
   line
 }
 
-pub fn grid(db: State, number: Int) -> Grid {
-  db.grids.get(number) else fail calls.not_found("There's no grid with that number.")
-}
+pub fn grid(db: State, number: Int) -> Grid { db.grids.get(number) else fail no_such_grid() }
+
+fn no_such_grid() -> calls.CallError { calls.not_found("There's no grid with that number.") }
 
 // Returns the new grid's number. It's in the hands of whoever registers it.
 pub fn register(edit db: State, stamp: Stamp, label: Label) -> Int {
-  number = db.grids.size() + 1
-  line = write(edit db, stamp, number, :registered(label))
+  (number, line) = (db.grids.size() + 1, next_line(db))
   place = Place.out(stamp.by, line)
   db.grids.insert(number, Grid { label, place, first_line: line, last_line: line })
+  _ = write(edit db, stamp, number, :registered(label))
   number
 }
 
@@ -65,7 +66,6 @@ pub fn relabel(edit db: State, stamp: Stamp, number: Int, label: Label) {
 }
 
 pub fn add_note(edit db: State, stamp: Stamp, number: Int, note: Note) {
-  _ = grid(db, number)
   _ = write(edit db, stamp, number, :noted(note))
 }
 

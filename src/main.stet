@@ -13,7 +13,11 @@ import server/http
 import server/saved_state
 import ./people
 import ./routes
+import ./sample
 import ./state { database }
+
+// The rules are proved for every change but the one that loads the sample.
+claim never uses saved_state.Tx.skip_proof except [sample.load]
 
 fn main() {
   system.private_file_modes()  // so that this machine's other users can't read what it saves

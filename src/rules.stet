@@ -1,24 +1,58 @@
-// The longer tests that `State.rules` makes of each row that has changed. They share no code with
-// ledger.stet, so that a slip there is caught here.
-import ./records { Doubt, Entry, Grid, Line, Place }
+// The tests behind `State.rules`, each of which looks at the rows that a change has touched. They
+// share no code with the ledgers, so that a slip there is caught here.
+import server/saved_state { Tx }
+import ./records { Entry, Grid, Line }
+import ./roles
 import ./state { State }
 
-// Whether a new line of history says just what has happened to this grid.
-pub fn is_recorded(before: State, after: State, number: Int, old_grid: Grid?, grid: Grid) -> Bool {
-  entry = new_entry(before, after, number, grid.last_line) else return false
-  was = old_grid else return is_newcomer_recorded(before, after, number, grid, entry)
-  if grid.first_line != was.first_line { return false }
-  (entry.deed == :moved(was.place, grid.place) and grid.label == was.label)
-    or (entry.deed == :relabeled(was.label, grid.label) and grid.place == was.place)
+// ## People and boxes
+
+pub fn names_are_own(before: State, after: State, tx: Tx) -> Bool {
+  roles.is_manager(tx.role) or after.names.all_changes(before.names, (id, _, _) => id == tx.user_id)
+}
+
+pub fn boxes_stay(before: State, after: State, tx: Tx) -> Bool {
+  after.boxes.all_changes(before.boxes, (_, old_box, new_box) => {
+    roles.is_manager(tx.role) and (old_box is none or old_box?.kind == new_box?.kind)
+  })
+}
+
+// ## Grids
+
+pub fn grids_stay(before: State, after: State) -> Bool {
+  after.grids.all_changes(before.grids, (_, _, grid) => grid is not none)
+}
+
+pub fn slots_fit(before: State, after: State) -> Bool {
+  after.grids.all_new_values(
+    before.grids,
+    grid => grid.place,
+    place => {
+      :in_slot(slot) = place else return true
+      after.boxes.get(slot.box) is some(box)
+        and 1 <= slot.number <= box.kind.slot_count
+        and after.grids.count_by(it => it.slot, (slot.box, slot.number)) <= 1
+    },
+  )
+}
+
+// Each grid that has changed has a new line of history, which says just how.
+pub fn changes_are_recorded(before: State, after: State) -> Bool {
+  after.grids.all_changes(before.grids, (number, old_grid, new_grid) => {
+    grid = new_grid else return true
+    last = new_entry(before, after, number, grid.last_line) else return false
+    was = old_grid else return is_newcomer_recorded(before, after, number, grid, last)
+    is_move = last.deed == :moved(was.place, grid.place) and grid.label == was.label
+    is_relabeling = last.deed == :relabeled(was.label, grid.label) and grid.place == was.place
+    grid.first_line == was.first_line and (is_move or is_relabeling)
+  })
 }
 
 // A grid may be registered and put away in one change, so this looks at its first and last lines.
 fn is_newcomer_recorded(before: State, after: State, number: Int, grid: Grid, last: Entry) -> Bool {
   first = new_entry(before, after, number, grid.first_line) else return false
-  first.deed == :registered(grid.label) and match last.deed {
-    :moved(_, to) => grid.place == to
-    else => grid.place == :out(first.by, grid.first_line)
-  }
+  place = if last.deed is :moved(_, to) { to } else { :out(first.by, grid.first_line) }
+  first.deed == :registered(grid.label) and grid.place == place
 }
 
 fn new_entry(before: State, after: State, number: Int, line: Line) -> Entry? {
@@ -26,9 +60,33 @@ fn new_entry(before: State, after: State, number: Int, line: Line) -> Entry? {
   if entry.grid == number and not before.history.has(line) { entry } else { none }
 }
 
+// ## History
+
+pub fn history_only_grows(before: State, after: State) -> Bool {
+  after.history.all_changes(before.history, (line, old_entry, _) => {
+    old_entry is none and before.history.size() < line <= after.history.size()
+  })
+}
+
+pub fn lines_are_signed(before: State, after: State, tx: Tx) -> Bool {
+  may_load_sample = roles.is_manager(tx.role) and before.history.size() == 0
+  after.history.all_changes(before.history, (_, _, added) => {
+    entry = added else return true
+    author = entry.by.id else return may_load_sample
+    author == tx.user_id and entry.at == tx.now
+  })
+}
+
+pub fn moves_are_true(before: State, after: State) -> Bool {
+  after.history.all_changes(before.history, (line, _, added) => {
+    entry = added else return true
+    is_own_move(line, entry) and has_happened(before, after, entry)
+  })
+}
+
 // A grid is taken by the person who then has it, and put back by the person who had it. Its outing
 // begins when it leaves a slot, and goes on if it changes hands.
-pub fn is_own_move(line: Line, entry: Entry) -> Bool {
+fn is_own_move(line: Line, entry: Entry) -> Bool {
   :moved(from, to) = entry.deed else return true
   match (from, to) {
     (:in_slot(_), :in_slot(_)) => false
@@ -40,7 +98,7 @@ pub fn is_own_move(line: Line, entry: Entry) -> Bool {
 
 // Whether a line is about a real grid, and any move or new label that it tells of is real too. A
 // grid that's new in this change may have made several moves.
-pub fn has_happened(before: State, after: State, entry: Entry) -> Bool {
+fn has_happened(before: State, after: State, entry: Entry) -> Bool {
   grid = after.grids.get(entry.grid) else return false
   was = before.grids.get(entry.grid) else return true
   match entry.deed {
@@ -51,6 +109,37 @@ pub fn has_happened(before: State, after: State, entry: Entry) -> Bool {
   }
 }
 
-pub fn is_same_report(was: Doubt, doubt: Doubt) -> Bool {
-  doubt.grid == was.grid and doubt.raised == was.raised and doubt.short_list == was.short_list
+// ## Doubts
+
+pub fn doubts_stay(before: State, after: State) -> Bool {
+  after.doubts.all_changes(before.doubts, (_, old_doubt, new_doubt) => {
+    was = old_doubt else return true
+    now = new_doubt else return false
+    was.cleared is none
+      and now.grid == was.grid
+      and now.raised == was.raised
+      and now.short_list == was.short_list
+  })
+}
+
+// All that a member can do about doubts is to raise one.
+pub fn verdicts_are_managers(before: State, after: State, tx: Tx) -> Bool {
+  only_raises = after.doubts.all_changes(before.doubts, (_, old_doubt, new_doubt) => {
+    doubt = new_doubt else return false
+    old_doubt is none and doubt.cleared is none and doubt.findings.is_empty()
+  })
+
+  writes_no_verdict = after.history.all_changes(before.history, (_, _, added) => {
+    added?.deed is not some(:inspected(_, _) | :cleared(_, _))
+  })
+
+  roles.is_manager(tx.role) or (only_raises and writes_no_verdict)
+}
+
+// The line's type doesn't let its note be blank.
+pub fn clearing_has_note(before: State, after: State) -> Bool {
+  after.doubts.all_changes(before.doubts, (number, _, doubt) => {
+    line = doubt?.cleared else return true
+    after.history.get(line)?.deed is some(:cleared(cleared, _)) and cleared == number
+  })
 }

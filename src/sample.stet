@@ -15,6 +15,10 @@ export mutation load(user: User, edit db: State, edit tx: Tx) {
     fail calls.invalid("The sample can only be loaded into an empty register.")
   }
 
+  // The sample is one fixed script, which its test runs in full, so it's left out of the proofs.
+  // The rules still guard it as it runs.
+  tx.skip_proof()
+
   for (code, box) in sample_data.boxes { db.boxes.insert(code, box) }
   for i, stock in sample_data.grids {
     stamp = made_up(stock.by, tx.now - 240h + 4m * i)

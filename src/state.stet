@@ -81,85 +81,68 @@ pub State is saved_state.Stored {
   staff_role = Role.manager.rank()
 
   // This runs after every change, whichever mutation made it. If a rule is broken, nothing is
-  // saved.
+  // saved. `stet prove` also shows that no mutation can break one.
   fn rules(before: State, after: State, edit tx: saved_state.Tx) {
-    State { names, boxes, grids, history, doubts } = after
-    is_manager = roles.is_manager(tx.role)
+    // A new table won't compile until it's listed here, as a reminder to give it rules.
+    State { names: _, boxes: _, grids: _, history: _, doubts: _ } = after
 
-    only_own_name = names.all_changes(before.names, (id, _, _) => is_manager or id == tx.user_id)
-    tx.guard_rule("only a manager can set someone else's name", only_own_name)
-
-    boxes_stay = boxes.all_changes(before.boxes, (_, old_box, new_box) => {
-      is_manager and (old_box is none or old_box?.kind == new_box?.kind)
-    })
-
-    tx.guard_rule("only a manager changes a box, and none is removed or resized", boxes_stay)
-
-    grids_stay = grids.all_changes(before.grids, (_, _, grid) => grid is not none)
-    tx.guard_rule("a grid never leaves the register", grids_stay)
-
-    slots_fit = grids.all_new_values(
-      before.grids,
-      grid => grid.place.slot(),
-      given => {
-        slot = given else return true
-        after.has_slot(slot) and grids.count_by(it => it.slot, (slot.box, slot.number)) <= 1
-      },
+    kept_names = tx.keeps_rule(
+      "only a manager can set someone else's name",
+      rules.names_are_own(before, after, tx),
     )
-    tx.guard_rule("a grid goes only into a slot that exists and is empty", slots_fit)
+    proved require kept_names
 
-    is_recorded = grids.all_changes(before.grids, (number, old_grid, new_grid) => {
-      grid = new_grid else return true
-      rules.is_recorded(before, after, number, old_grid, grid)
-    })
+    kept_boxes = tx.keeps_rule(
+      "only a manager changes a box, and none is removed or resized",
+      rules.boxes_stay(before, after, tx),
+    )
+    proved require kept_boxes
 
-    tx.guard_rule("every change to a grid has its line of history", is_recorded)
+    kept_grids = tx.keeps_rule("a grid never leaves the register", rules.grids_stay(before, after))
+    proved require kept_grids
 
-    only_grows = history.all_changes(before.history, (line, old_entry, _) => {
-      old_entry is none and before.history.size() < line <= history.size()
-    })
+    kept_slots = tx.keeps_rule(
+      "a grid goes only into a slot that exists and is empty",
+      rules.slots_fit(before, after),
+    )
+    proved require kept_slots
 
-    tx.guard_rule("history is only added to, at its end", only_grows)
+    kept_record = tx.keeps_rule(
+      "every change to a grid has its line of history",
+      rules.changes_are_recorded(before, after),
+    )
+    proved require kept_record
 
-    may_load_sample = is_manager and before.history.size() == 0
-    is_signed = history.all_changes(before.history, (_, _, new_entry) => {
-      entry = new_entry else return true
-      author = entry.by.id else return may_load_sample
-      author == tx.user_id and entry.at == tx.now
-    })
+    kept_history =
+      tx.keeps_rule("history is only added to, at its end", rules.history_only_grows(before, after))
+    proved require kept_history
 
-    tx.guard_rule("nobody writes history in another's name, or backdates it", is_signed)
+    kept_authors = tx.keeps_rule(
+      "nobody writes history in another's name, or backdates it",
+      rules.lines_are_signed(before, after, tx),
+    )
+    proved require kept_authors
 
-    moves_are_true = history.all_changes(before.history, (line, _, new_entry) => {
-      entry = new_entry else return true
-      rules.is_own_move(line, entry) and rules.has_happened(before, after, entry)
-    })
+    kept_moves = tx.keeps_rule(
+      "people record only their own moves, as they happen",
+      rules.moves_are_true(before, after),
+    )
+    proved require kept_moves
 
-    tx.guard_rule("people record only their own moves, as they happen", moves_are_true)
+    kept_doubts = tx.keeps_rule(
+      "a doubt is never removed, narrowed or reopened",
+      rules.doubts_stay(before, after),
+    )
+    proved require kept_doubts
 
-    doubts_stay = doubts.all_changes(before.doubts, (_, old_doubt, new_doubt) => {
-      was = old_doubt else return true
-      was.cleared is none and new_doubt is some(doubt) and rules.is_same_report(was, doubt)
-    })
+    kept_verdicts = tx.keeps_rule(
+      "only a manager clears a doubt, or lets a grid off",
+      rules.verdicts_are_managers(before, after, tx),
+    )
+    proved require kept_verdicts
 
-    tx.guard_rule("a doubt is never removed, narrowed or reopened", doubts_stay)
-
-    only_raises = doubts.all_changes(before.doubts, (_, _, new_doubt) => {
-      new_doubt is some(doubt) and doubt.cleared is none and doubt.findings.is_empty()
-    })
-      and doubts.all_old_rows(before.doubts, _ => false)
-      and history.all_new_values(
-        before.history,
-        entry => entry.deed is :inspected(_, _) | :cleared(_, _),
-        is_verdict => not is_verdict,
-      )
-    tx.guard_rule("only a manager clears a doubt, or lets a grid off", is_manager or only_raises)
-
-    has_note = doubts.all_changes(before.doubts, (number, _, new_doubt) => {
-      line = new_doubt?.cleared else return true
-      history.get(line)?.deed is some(:cleared(cleared, _)) and cleared == number
-    })
-
-    tx.guard_rule("a doubt is only cleared with a note", has_note)
+    kept_notes =
+      tx.keeps_rule("a doubt is only cleared with a note", rules.clearing_has_note(before, after))
+    proved require kept_notes
   }
 }
