@@ -22,6 +22,12 @@ pub fn open_doubt(db: State, number: Int) -> Doubt {
 
 // Returns the new doubt's number.
 pub fn raise(edit db: State, stamp: Stamp, grid: Int, reason: Note) -> Int {
+  // Whoever asks, and wherever the grid is, a doubt about it isn't refused.
+  claim succeeds == ((old db).grids.row(grid) is not none)
+  claim if succeeds {
+    db.doubts.row(result) is some(added) and added.grid == grid and added.cleared is none
+  }
+
   number = db.doubts.size() + 1
   raised = ledger.write(edit db, stamp, grid, :doubted(number, reason))
   db.doubts.insert(number, Doubt { grid, raised, short_list: outings.short_list(db, grid, raised) })

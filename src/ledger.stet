@@ -32,6 +32,13 @@ pub fn register(edit db: State, stamp: Stamp, label: Label) -> Int {
 
 // Takes a grid out of its slot, or over from whoever has it, which doesn't end its outing.
 pub fn take_out(edit db: State, stamp: Stamp, number: Int) {
+  claim succeeds == ((old db).grids.row(number) is some(was) and not was.place.is_with(stamp.by))
+  claim if succeeds {
+    db.grids.row(number)?.place is some(:out(holder, _)) and holder == stamp.by
+  }
+
+  claim db.grids.differs_only_at((old db).grids, number)
+
   saved = grid(db, number)
   if saved.place.is_with(stamp.by) { fail calls.invalid("You already have {grid_name(number)}.") }
 
@@ -40,6 +47,21 @@ pub fn take_out(edit db: State, stamp: Stamp, number: Int) {
 }
 
 pub fn put_back(edit db: State, stamp: Stamp, number: Int, slot: Slot) {
+  // The rules would all hold if every move were refused, so this says exactly when one isn't.
+  spec is_held = (old db).grids.row(number)?.place is some(:out(holder, _)) and holder == stamp.by
+  spec exists =
+    (old db).boxes.row(slot.box) is some(box) and 1 <= slot.number <= box.kind.slot_count
+  spec is_empty = every other: Int { (old db).grids.row(other)?.place != some(:in_slot(slot)) }
+  claim succeeds == (is_held and exists and is_empty)
+  claim if fails {
+    identical(db, old db)
+  } else {
+    db.grids.row(number)?.place == some(:in_slot(slot))
+  }
+
+  // Putting one grid away never displaces another.
+  claim db.grids.differs_only_at((old db).grids, number)
+
   saved = grid(db, number)
   if not saved.place.is_with(stamp.by) {
     fail calls.invalid("You don't have {grid_name(number)}. {whereabouts(saved.place)}")

@@ -1,6 +1,6 @@
 // When grids were out of their boxes, and which were out together. All of it is read from the
 // history and from where the grids are now, so there's no second record to fall out of step.
-import ./records { Entry, Line }
+import ./records { Entry, Grid, Line }
 import ./state { State }
 
 // `ended` is none while the grid is still out.
@@ -20,42 +20,89 @@ fn ended_by(line: Line, entry: Entry) -> Outing? {
   Outing { grid: entry.grid, began, ended: line }
 }
 
+fn under_way(number: Int, grid: Grid) -> Outing? {
+  :out(_, began) = grid.place else return none
+  Outing { grid: number, began, ended: none }
+}
+
 // A grid's outings that began before `line`, latest first. Its registration began one.
 pub fn of_grid(db: State, number: Int, line: Line) -> List<Outing> {
-  var outings = List<Outing>()
-  if db.grids.get(number)?.place is some(:out(_, began)) {
-    outings.push(Outing { grid: number, began, ended: none })
-  }
-
-  for row in db.history.all_with_key(it => it.grid, number).reversed() {
-    if ended_by(row.key(), row.value()) is some(outing) { outings.push(outing) }
+  lines = db.history.all_with_key(it => it.grid, number).reversed().to_list()
+  var outings = lines.filter_map(((at, entry)) => ended_by(at, entry))
+  if db.grids.get(number) is some(grid) and under_way(number, grid) is some(current) {
+    outings.insert(0, current)
   }
 
   outings.filter(outing => outing.began < line)
 }
 
 // Every outing that overlaps the span.
-pub fn during(db: State, span: Span) -> List<Outing> {
-  var outings = List<Outing>()
-  for row in db.history.all().after(span.from) {
-    if ended_by(row.key(), row.value()) is some(outing) and outing.began < span.until {
-      outings.push(outing)
+pub fn during(db: State, span: Span) -> List<Outing> { finished(db, span) + unfinished(db, span) }
+
+// Whether a grid came out before the span's end, and was put back after its start.
+spec fn came_back(db: State, number: Int, span: Span) -> Bool {
+  any line: Int {
+    line > span.from
+      and db.history.row(line) is some(entry)
+      and entry.grid == number
+      and entry.deed is :moved(:out(_, began), :in_slot(_))
+      and began < span.until
+  }
+}
+
+fn finished(db: State, span: Span) -> List<Outing> {
+  claim every outing in result { came_back(db, outing.grid, span) }
+  claim every number: Int {
+    if came_back(db, number, span) { result.any(it => it.grid == number) }
+  }
+
+  since_start = db.history.all().after(span.from).to_list()
+  prove every pair in since_start {
+    pair.0 > span.from and db.history.row(pair.0) is some(entry) and identical(entry, pair.1)
+  }
+
+  prove every line: Int {
+    if line > span.from and db.history.row(line) is some(entry) {
+      since_start.any(pair => pair.0 == line and identical(pair.1, entry))
     }
   }
 
-  for row in db.grids.all() {
-    if row.value().place is :out(_, began) and began < span.until {
-      outings.push(Outing { grid: row.key(), began, ended: none })
-    }
+  since_start
+    .filter_map(((line, entry)) => ended_by(line, entry))
+    .filter(it => it.began < span.until)
+}
+
+// Whether a grid came out before the span's end, and hasn't been put back.
+spec fn is_still_out(db: State, number: Int, span: Span) -> Bool {
+  db.grids.row(number)?.place is some(:out(_, since)) and since < span.until
+}
+
+fn unfinished(db: State, span: Span) -> List<Outing> {
+  claim every outing in result { is_still_out(db, outing.grid, span) }
+  claim every number: Int {
+    if is_still_out(db, number, span) { result.any(it => it.grid == number) }
   }
 
-  outings
+  grids = db.grids.all().to_list()
+  grids.filter_map(((number, grid)) => under_way(number, grid)).filter(it => it.began < span.until)
 }
 
 // The numbers of the other grids that were out at any point in the span, each once and in order.
 pub fn others_out(db: State, suspect: Int, span: Span) -> List<Int> {
+  // No grid that could have been swapped with the suspect is missed, and none is listed for
+  // nothing.
+  claim every number: Int {
+    result.has(number)
+      == (number != suspect and (came_back(db, number, span) or is_still_out(db, number, span)))
+  }
+
   var others = List<Int>()
-  for outing in during(db, span) {
+  outings = during(db, span)
+  for done, outing in outings {
+    invariant every number: Int {
+      others.has(number) == (number != suspect and outings[..done].any(it => it.grid == number))
+    }
+
     if outing.grid != suspect and not others.has(outing.grid) { others.push(outing.grid) }
   }
 
@@ -64,6 +111,14 @@ pub fn others_out(db: State, suspect: Int, span: Span) -> List<Int> {
 
 // The other grids that were out during a grid's last outing, for a doubt that's raised at `line`.
 pub fn short_list(db: State, suspect: Int, line: Line) -> List<Int> {
+  // Someone who reports the grid under the beam is never left unwarned of another on the bench.
+  spec now = Span { from: line, until: line }
+  claim if is_still_out(db, suspect, now) {
+    every other: Int {
+      if other != suspect and is_still_out(db, other, now) { result.has(other) }
+    }
+  }
+
   last = of_grid(db, suspect, line).first() else panic("registering a grid begins an outing")
   others_out(db, suspect, last.as_of(line))
 }
