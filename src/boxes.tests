@@ -1,6 +1,6 @@
 import test_tabs { css }
 import test_tabs { css }
-import server/scenarios { TestClient }
+import server/scenarios { becomes_true, TestClient }
 import ./account { joined, manager }
 import ./main { play }
 import ./moves { puts, stocked, takes }
@@ -70,6 +70,9 @@ test "the plate shows what's in each slot, what's out of it, and how many are oc
       tab.count(css(".slot .missing")),
     ) == (12, 3, 2)
     expect tab.is_visible("Slot A6: G-004 Heart") and tab.has_text(css("figcaption"), "3 of 12")
+
+    tab.hover(css(".callout .specimen", text: "Heart"))
+    expect becomes_true(2s, () => tab.texts(css("[role=tooltip]")) == ["Heart"])
 
     tab.click(css("[role=tab]", showing: "Tray B"))
     expect tab.texts(css(".callout .specimen")) == ["empty", "empty", "empty", "empty"]

@@ -71,7 +71,7 @@ pub view DoubtNotice(doubt: DoubtSummary) {
 }
 
 view LeadChip(lead: Lead) {
-  <li class="lead lead-{lead.finding?.name else "unseen"}" title={lead.card.label.specimen}>
+  <li class="lead lead-{lead.finding?.name else "unseen"}" data-tip={lead.card.label.specimen}>
     <code>{grid_name(lead.card.number)}</code>
     " "
     <PlaceLink whereabouts={lead.card.whereabouts}/>

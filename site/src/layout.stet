@@ -4,6 +4,7 @@ import icons { Icon }
 import router
 import widgets/dialog
 import widgets/toasts
+import widgets/tooltips
 import ../../src/account
 import ../../src/doubts
 import ./doubt_parts { ReportDialog }
@@ -64,6 +65,7 @@ pub view Shell(children: view()) in Layout {
   </div>
   <ReportDialog/>
   <toasts.ToastList/>
+  <tooltips.Tooltips/>
   <dialog.ConfirmDialog/>
 }
 

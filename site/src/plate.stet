@@ -86,6 +86,7 @@ view Callout(number: Int, spot: Spot, filling: Filling) {
     class.left={spot.is_left()}
     transform="translate({spot.balloon.x} {spot.balloon.y})"
     aria-hidden="true"
+    data-tip={filling.card()?.label.in_full()}
   >
     <rect
       class="wash"
@@ -98,7 +99,6 @@ view Callout(number: Int, spot: Spot, filling: Filling) {
     <circle class="balloon" r="12"/>
     <text class="balloon-number" y="4.5">"{number}"</text>
     if filling.card() is some(card) {
-      <title>{card.label.specimen}</title>
       <text class="specimen" x={@x} y="-2">{shorten(card.label.specimen, 32)}</text>
       <text class="particulars" x={@x} y="12">{shorten(particulars(card), 34)}</text>
     } else {

@@ -61,7 +61,7 @@ view Bar(spell: Spell, began: Moment, ended: Moment) {
     class.goes-on={@right == 100}
     style.left="{@left}%"
     style.width="{@right - @left}%"
-    title="{spell.holder}, {locale.date_time(spell.from)} to {@end}"
+    data-tip="{spell.holder}, {locale.date_time(spell.from)} to {@end}"
   >
     {spell.holder}
   </span>
