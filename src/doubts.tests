@@ -70,6 +70,14 @@ test "the manager's latest finding decides a grid's mark, until she clears the d
   })
 }
 
+test "recording the same finding again adds nothing to the history" {
+  play(() => {
+    (maren, _, _) = tangled()
+    for _ in 0..2 { maren.send(Server.doubts.inspect(1, 2, :wrong)) }
+    expect maren.send(Server.grids.one(2)).happenings.count(it => it.deed.contains("found")) == 1
+  })
+}
+
 test "a grid that's in two doubts stays marked until both have let it off" {
   play(() => {
     (maren, ann, _) = tangled()
@@ -150,6 +158,8 @@ test "a doubt shows on the pages of its own grids, and in the list of grids" wit
     expect tab.texts(css(".lead")) == ["G-002 in A1 · found wrong", "G-003 with Bo"]
     tab.visit("/grids/4")
     expect tab.count(css(".notice")) == 0
+    maren.send(Server.doubts.inspect(1, 4, :right))
+    expect becomes_true(15s, () => tab.count(css(".notice")) == 1)
     tab.click("Grids")
     expect tab.texts(css("td .badge")) == ["suspect", "wrong specimen", "to inspect"]
   })

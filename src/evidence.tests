@@ -140,6 +140,7 @@ test "the manager inspects the short list, and can clear the doubt only with a n
       "Swapped them back. Cleared by Maren, Mar 1, 2027, 1:00 PM",
     ]
 
+    expect not office.is_visible("G-003 has the right specimen")
     office.click("Boxes")
     expect office.count(css(".notice, .slot .flag")) == 0
     office.click("History")
@@ -148,5 +149,20 @@ test "the manager inspects the short list, and can clear the doubt only with a n
       "Maren found the wrong specimen on G-002, in doubt 1",
       "Bo reported G-001 as suspect, in doubt 1",
     ]
+  })
+}
+
+test "a grid that's reported under the beam points the manager to its outing before"
+    with test_tabs {
+  play(() => {
+    (maren, ann, _) = tangled()
+    takes(ann, 2)
+    tab = maren.open_tab("/doubts/{ann.send(Server.doubts.raise(2, "Hepatocytes."))}")
+    expect tab.has_text(css(".alert"), "It was still out when it was reported.")
+    expect tab.has_text(css(".timeline figcaption"), "Reported")
+    expect tab.texts(css(".short-list .grid-link")) == ["G-003 Kidney"]
+    tab.click("Earlier outing")
+    expect tab.has_text(css(".timeline figcaption"), "Put back")
+    expect tab.texts(css(".short-list .grid-link")) == ["G-001 Liver", "G-003 Kidney"]
   })
 }

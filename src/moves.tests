@@ -160,6 +160,36 @@ test "the grids that are out are listed by who has them, to put back or take ove
   })
 }
 
+test "a slot that two absent grids came out of shows the later one" with test_tabs {
+  play(() => {
+    maren = stocked()
+    takes(maren, 2)
+    takes(maren, 1)
+    puts(maren, 1, 2)
+    takes(maren, 1)
+    expect maren.open_tab("/").is_visible("Slot A2: empty, G-001 is with you")
+  })
+}
+
+test "a grid isn't taken over if it moves while the question is on the screen" with test_tabs {
+  play(() => {
+    (maren, ann, bo) = (stocked(), joined("Ann"), joined("Bo"))
+    takes(maren, 1)
+    tab = ann.open_tab(each("/", "/grids/1"))
+    tab.click("Take over G-001")
+    takes(bo, 1)
+    wait(20s)
+    tab.click("I have it")
+    expect tab.has_text(css("body"), "That wasn't saved, because this has changed")
+    expect places(ann)[0] == "Bo"
+
+    tab.click("Take over G-001")
+    puts(bo, 1, 7)
+    wait(20s)
+    expect not tab.is_visible("I have it") and places(ann)[0] == "A7"
+  })
+}
+
 test "a member whose slot has just been filled is told so, and keeps their grid" with test_tabs {
   play(() => {
     (maren, ann) = (stocked(), joined("Ann"))

@@ -68,3 +68,10 @@ test "slots are inside the plate, and neither they nor their callouts overlap" (
     }
   }
 }
+
+test "a tray is numbered along its rows, and a cryo box clockwise from the top right" {
+  expect [1, 2, 4, 5].map(number => spot(:tray_12, number).slot).map(at => (at.x - middle, at.y))
+    == [(-90, 84), (-30, 84), (90, 84), (-90, 156)]
+  expect [1, 2, 3, 4].map(number => spot(:cryo_4, number).slot).map(at => (at.x - middle, at.y))
+    == [(52, 102), (52, 206), (-52, 206), (-52, 102)]
+}
