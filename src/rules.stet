@@ -73,7 +73,9 @@ pub fn lines_are_signed(before: State, after: State, tx: Tx) -> Bool {
   after.history.all_changes(before.history, (_, _, added) => {
     entry = added else return true
     author = entry.by.id else return may_load_sample
-    author == tx.user_id and entry.at == tx.now
+    author == tx.user_id
+      and entry.by.name == (before.names.get(author) else "")
+      and entry.at == tx.now
   })
 }
 

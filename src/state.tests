@@ -18,6 +18,7 @@ fn slot(number: Int) -> Slot { Slot { box: "A", number } }
 // Grid 1 is in slot A1, and grid 2 has been with Ann since line 3.
 fn starting_state() -> State {
   var start = State {}
+  for id in ["ann", "bo", "maren"] { start.names.insert(id, id) }
   start.boxes.insert("A", tray)
   ledger.put_back(
     edit start,
@@ -95,7 +96,11 @@ test "history is only added to, at its end" {
 
 test "nobody writes history in another's name, or backdates it" {
   expect broken_by("bo", db => ledger.take_out(edit db, stamp("bo"), 1)) == ""
-  forged = each(stamp("ann"), Stamp { ..stamp("maren"), at: Moment.epoch() - 1h })
+  forged = each(
+    stamp("ann"),
+    Stamp { ..stamp("maren"), by: Person { id: some("maren"), name: "ann" } },
+    Stamp { ..stamp("maren"), at: Moment.epoch() - 1h },
+  )
   expect broken_by("maren", db => ledger.take_out(edit db, forged, 1)).contains("another's name")
 }
 
