@@ -1,6 +1,7 @@
 // The tests behind `State.rules`, each of which looks at the rows that a change has touched. They
 // share no code with the ledgers, so that a slip there is caught here.
 import server/saved_state { Tx }
+import ../share/findings { Finding }
 import ./records { Entry, Grid, Line }
 import ./roles
 import ./state { State }
@@ -143,5 +144,61 @@ pub fn clearing_has_note(before: State, after: State) -> Bool {
   after.doubts.all_changes(before.doubts, (number, _, doubt) => {
     line = doubt?.cleared else return true
     after.history.get(line)?.deed is some(:cleared(cleared, _)) and cleared == number
+  })
+}
+
+// A new doubt, each change to its findings and its clearing all have a new line that says so.
+// `clearing_has_note` reads what the clearing's line says.
+pub fn doubts_are_recorded(before: State, after: State) -> Bool {
+  after.doubts.all_changes(before.doubts, (number, old_doubt, new_doubt) => {
+    doubt = new_doubt else return true
+    if old_doubt is some(was) {
+      if was.findings.any((grid, _) => not doubt.findings.has(grid)) { return false }
+    } else {
+      report = new_entry(before, after, doubt.grid, doubt.raised) else return false
+      if not (report.deed is :doubted(told, _) and told == number) { return false }
+    }
+
+    if doubt.cleared is some(line) and new_entry(before, after, doubt.grid, line) is none {
+      return false
+    }
+
+    doubt.findings.all((grid, finding) => {
+      finding_of(before, number, grid) == finding
+        or has_new_finding(before, after, number, grid, finding)
+    })
+  })
+}
+
+fn finding_of(db: State, number: Int, grid: Int) -> Finding? {
+  doubt = try db.doubts.get(number)
+  doubt.findings.get(grid)
+}
+
+fn has_new_finding(before: State, after: State, number: Int, grid: Int, finding: Finding) -> Bool {
+  for line in before.history.size() + 1..=after.history.size() {
+    if new_entry(before, after, grid, line)?.deed == some(:inspected(number, finding)) {
+      return true
+    }
+  }
+
+  false
+}
+
+// A line that tells of a report, a finding or a clearing is written by the change that makes it.
+pub fn doubt_lines_are_true(before: State, after: State) -> Bool {
+  after.history.all_changes(before.history, (line, _, added) => {
+    entry = added else return true
+    (:doubted(number, _) | :inspected(number, _) | :cleared(number, _)) =
+      entry.deed else return true
+    doubt = after.doubts.get(number) else return false
+    was = before.doubts.get(number)
+    match entry.deed {
+      :inspected(_, finding) => entry.grid != doubt.grid
+        and doubt.findings.get(entry.grid) == finding
+        and finding_of(before, number, entry.grid) != finding
+      :doubted(_, _) => was is none and doubt.raised == line and doubt.grid == entry.grid
+      else => was?.cleared is none and doubt.cleared == line and doubt.grid == entry.grid
+    }
   })
 }

@@ -144,5 +144,17 @@ pub State is saved_state.Stored {
     kept_notes =
       tx.keeps_rule("a doubt is only cleared with a note", rules.clearing_has_note(before, after))
     proved require kept_notes
+
+    kept_doubt_record = tx.keeps_rule(
+      "every report, finding and clearing has its line of history",
+      rules.doubts_are_recorded(before, after),
+    )
+    proved require kept_doubt_record
+
+    kept_doubt_lines = tx.keeps_rule(
+      "no line tells of a report, a finding or a clearing that didn't happen",
+      rules.doubt_lines_are_true(before, after),
+    )
+    proved require kept_doubt_lines
   }
 }

@@ -1,9 +1,10 @@
 // These tests break each rule on purpose. The mutations never do, so nothing else would notice if a
 // rule were weakened or removed.
+import ../share/findings { Finding }
 import ../share/texts { Label }
 import ./doubt_ledger
 import ./ledger { Stamp }
-import ./records { Person, Place }
+import ./records { Deed, Person, Place }
 
 const tray = GridBox { kind: :tray_12, name: "Tray", location: "" }
 
@@ -126,7 +127,7 @@ test "people record only their own moves, as they happen" {
 }
 
 test "the history can't tell of a move that didn't happen" {
-  taking = records.Deed.moved(:in_slot(slot(1)), :out(stamp("bo").by, 4))
+  taking = Deed.moved(:in_slot(slot(1)), :out(stamp("bo").by, 4))
   expect broken_by("bo", db => { _ = ledger.write(edit db, stamp("bo"), 1, taking) })
     .contains("as they happen")
 }
@@ -156,15 +157,20 @@ test "a doubt is never removed, narrowed or reopened" {
   expect broken_from(start, "maren", db => db.doubts.remove(number)).contains("never removed")
 }
 
+const missing_line = "every report, finding and clearing has its line of history"
+const untrue_line = "no line tells of a report, a finding or a clearing that didn't happen"
+
 test "only a manager clears a doubt, or lets a grid off" {
   start = with_doubts()
   (id, rule) = each(("maren", ""), ("bo", "only a manager clears a doubt, or lets a grid off"))
   expect broken_from(start, id, db => doubt_ledger.clear(edit db, stamp(id), 2, "Fine")) == rule
   expect broken_from(start, id, db => doubt_ledger.inspect(edit db, stamp(id), 2, 2, :right))
     == rule
+
+  // A manager may write such a line, but not without clearing the doubt.
   expect broken_from(start, id, db => {
     _ = ledger.write(edit db, stamp(id), 1, :cleared(2, "Fine"))
-  }) == rule
+  }) == if id == "maren" { untrue_line } else { rule }
 
   expect broken_from(start, id, db => { _ = doubt_ledger.raise(edit db, stamp(id), 1, "Odd") })
     == ""
@@ -176,4 +182,108 @@ test "a doubt is only cleared with a note" {
   // Line 1 is no note, line 99 isn't there, and the last line cleared the other doubt.
   cleared = Doubt { ..doubt_ledger.doubt(start, 2), cleared: each(1, 99, start.history.size()) }
   expect broken_from(start, "maren", db => db.doubts.put(2, cleared)).contains("with a note")
+}
+
+// Writes a line in the manager's name, and does nothing else.
+fn tell(edit db: State, grid: Int, deed: Deed) {
+  _ = ledger.write(edit db, stamp("maren"), grid, deed)
+}
+
+test "a new doubt has its own line of history" {
+  start = with_doubts()
+  open = doubt_ledger.doubt(start, 2)
+  added = Doubt { ..open, raised: ledger.next_line(start) }
+  expect broken_from(start, "maren", db => {
+    tell(edit db, 1, :doubted(3, "Odd"))
+    db.doubts.insert(3, added)
+  }) == ""
+
+  // It has no line, or borrows another doubt's.
+  expect broken_from(start, "maren", db => db.doubts.insert(3, each(added, open))) == missing_line
+
+  // Its line is about another grid or another doubt, or is no report.
+  (grid, deed) =
+    each((2, Deed.doubted(3, "Odd")), (1, Deed.doubted(4, "Odd")), (1, Deed.noted("Odd")))
+  expect broken_from(start, "maren", db => {
+    tell(edit db, grid, deed)
+    db.doubts.insert(3, added)
+  }) == missing_line
+}
+
+fn force_finding(edit db: State, number: Int, grid: Int, finding: Finding) {
+  _ = db.doubts.update(number, doubt => { doubt.findings[grid] = finding })
+}
+
+test "a finding has its own line of history" {
+  (grid, deed, broken) = each(
+    (2, Deed.inspected(2, :right), ""),
+    (2, Deed.inspected(2, :wrong), missing_line),
+    (2, Deed.inspected(1, :right), missing_line),
+    (1, Deed.inspected(2, :right), missing_line),
+    (2, Deed.noted("Right"), missing_line),
+  )
+
+  expect broken_from(with_doubts(), "maren", db => {
+    tell(edit db, grid, deed)
+    force_finding(edit db, 2, 2, :right)
+  }) == broken
+}
+
+test "a finding isn't withdrawn, or changed back on the strength of an old line" {
+  var start = with_doubts()
+  doubt_ledger.inspect(edit start, stamp("maren"), 2, 2, :right)
+  doubt_ledger.inspect(edit start, stamp("maren"), 2, 2, :wrong)
+  expect broken_from(start, "maren", db => force_finding(edit db, 2, 2, :right)) == missing_line
+
+  withdrawn = Doubt { ..doubt_ledger.doubt(start, 2), findings: Map() }
+  expect broken_from(start, "maren", db => db.doubts.put(2, withdrawn)) == missing_line
+}
+
+test "a clearing's line is in the suspect's history" {
+  start = with_doubts()
+  cleared = Doubt { ..doubt_ledger.doubt(start, 2), cleared: ledger.next_line(start) }
+  (grid, broken) = each((1, ""), (2, missing_line))
+  expect broken_from(start, "maren", db => {
+    tell(edit db, grid, :cleared(2, "Fine"))
+    db.doubts.put(2, cleared)
+  }) == broken
+}
+
+test "the history can't tell of a report, a finding or a clearing that didn't happen" {
+  var start = with_doubts()
+  doubt_ledger.inspect(edit start, stamp("maren"), 2, 2, :wrong)
+  number = each(1, 2, 3)  // cleared, open and not there
+  (grid, deed) = each(
+    (1, Deed.doubted(number, "Odd")),
+    (2, Deed.inspected(number, :right)),
+    (2, Deed.inspected(number, :wrong)),
+    (1, Deed.cleared(number, "Fine")),
+  )
+
+  expect broken_from(start, "maren", db => tell(edit db, grid, deed)) == untrue_line
+}
+
+test "a true line about a doubt doesn't let a false one in beside it" {
+  start = with_doubts()
+  expect broken_from(start, "maren", db => {
+    _ = doubt_ledger.raise(edit db, stamp("maren"), 1, "Odd")
+    tell(edit db, 1, :doubted(3, "Odder"))
+  }) == untrue_line
+
+  expect broken_from(start, "maren", db => {
+    doubt_ledger.inspect(edit db, stamp("maren"), 2, 2, :wrong)
+    tell(edit db, 2, :inspected(2, :right))
+  }) == untrue_line
+
+  expect broken_from(start, "maren", db => {
+    doubt_ledger.clear(edit db, stamp("maren"), 2, "Fine")
+    tell(edit db, 1, :cleared(2, "Not fine"))
+  }) == untrue_line
+}
+
+test "a suspect isn't let off by a finding" {
+  expect broken_from(with_doubts(), "maren", db => {
+    tell(edit db, 1, :inspected(2, :right))
+    force_finding(edit db, 2, 1, :right)
+  }) == untrue_line
 }
