@@ -33,6 +33,8 @@ export query list(_: User, db: State) -> List<BoxSummary> {
 
 // Gives the first box if `code` is blank, or none if there are no boxes yet.
 export query open(user: User, db: State, code: Text) -> OpenBox? {
+  claim if succeeds and result is some(opened) { cards.are_marked_right(db, opened.contents) }
+
   chosen = if code.is_empty() { try db.boxes.all().limit(1).keys().first() } else { code }
   box = summary(db, chosen, access.box(db, chosen), cards.marks(db))
   OpenBox { box, contents: cards.for_grids(db, user, box.grids) }

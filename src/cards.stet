@@ -4,9 +4,9 @@ import ../share/findings { Mark }
 import ../share/layouts { Slot }
 import ../share/texts { Label }
 import ./access
-import ./doubt_ledger
+import ./highlights
 import ./ledger
-import ./records { Line, Person, Place }
+import ./records { Doubt, Line, Person, Place }
 import ./state { State }
 
 // `from` is the slot that it came out of, which a newly registered grid doesn't have.
@@ -16,7 +16,15 @@ pub type Whereabouts = in_slot(slot: Slot) | out(loan: Loan)
 
 pub data GridCard { key number: Int, label: Label, whereabouts: Whereabouts, mark: Mark }
 
+pub spec fn are_marked_right(db: State, cards: [GridCard]) -> Bool {
+  every card in cards { card.mark == highlights.mark_of(db, card.number) }
+}
+
 pub fn for_grids(db: State, user: User, numbers: [Int]) -> List<GridCard> {
+  claim if succeeds {
+    result.map(card => card.number) == numbers and are_marked_right(db, result)
+  }
+
   viewer = access.person(db, user.id)
   marked = marks(db)
   numbers.map(number => {
@@ -49,20 +57,90 @@ pub fn whereabouts(db: State, viewer: Person, place: Place) -> Whereabouts {
 
 // The most serious mark that the open doubts give to each grid.
 pub fn marks(db: State) -> Map<Int, Mark> {
-  var marked = Map<Int, Mark>()
-  for number in db.open_doubts() {
-    doubt = doubt_ledger.doubt(db, number)
-    add_mark(edit marked, doubt.grid, :suspect)
-    for grid in doubt.short_list {
-      if not doubt.findings.has(grid) { add_mark(edit marked, grid, :to_inspect) }
-    }
+  claim every grid: Int {
+    (result.get(grid) else :unmarked) == highlights.mark_of(db, grid)
+  }
 
-    for grid, finding in doubt.findings {
-      if finding is :wrong { add_mark(edit marked, grid, :wrong) }
+  claim every _, mark in result { mark != :unmarked }
+
+  // A grid that may hold the wrong specimen never looks safe, whatever other doubts have found.
+  claim every number: Int {
+    if db.doubts.row(number) is some(doubt) and doubt.cleared is none {
+      result.get(doubt.grid) == some(:suspect) and every grid in doubt.short_list {
+        result.has(grid) or doubt.findings.get(grid) == some(:right)
+      }
     }
   }
 
+  // Nobody's grid is marked without an open doubt that says why.
+  claim every grid, _ in result {
+    any number: Int {
+      db.doubts.row(number) is some(doubt)
+        and doubt.cleared is none
+        and (doubt.grid == grid
+          or doubt.findings.get(grid) == some(:wrong)
+          or (doubt.short_list.has(grid) and doubt.findings.get(grid) != some(:right)))
+    }
+  }
+
+  var marked = Map<Int, Mark>()
+  open = db.open_doubts()
+  for done, number in open {
+    invariant every grid, mark in marked { highlights.is_given(db, grid, mark) }
+    invariant every earlier in open[..done] {
+      db.doubts.row(earlier) is some(seen) and shows(marked, seen)
+    }
+
+    doubt = db.doubts.get(number) else panic("the index only has rows that exist")
+    add_marks(edit marked, doubt)
+  }
+
   marked
+}
+
+spec fn seriousness(marked: Map<Int, Mark>, grid: Int) -> Int {
+  Int(marked.get(grid) else :unmarked)
+}
+
+// Whether each grid has the mark that this doubt gives it, or a more serious one.
+spec fn shows(marked: Map<Int, Mark>, doubt: Doubt) -> Bool {
+  every grid: Int {
+    every mark: Mark {
+      if highlights.gives(doubt, grid, mark) { seriousness(marked, grid) >= Int(mark) }
+    }
+  }
+}
+
+fn add_marks(edit marked: Map<Int, Mark>, doubt: Doubt) {
+  proved require doubt.cleared is none
+  claim shows(marked, doubt)
+  claim every grid: Int { seriousness(marked, grid) >= seriousness(old marked, grid) }
+  claim every grid, mark in marked {
+    (old marked).get(grid) == mark or highlights.gives(doubt, grid, mark)
+  }
+
+  add_mark(edit marked, doubt.grid, :suspect)
+  for done, grid in doubt.short_list {
+    invariant marked.get(doubt.grid) == some(:suspect)
+    invariant every earlier in doubt.short_list[..done] {
+      doubt.findings.has(earlier) or seriousness(marked, earlier) >= Int(Mark.to_inspect)
+    }
+
+    if not doubt.findings.has(grid) { add_mark(edit marked, grid, :to_inspect) }
+  }
+
+  for grid, finding in doubt.findings {
+    invariant every earlier, found in doubt.findings {
+      _rest.has(earlier) or found is :right or seriousness(marked, earlier) >= Int(Mark.wrong)
+    }
+
+    invariant marked.get(doubt.grid) == some(:suspect)
+    invariant every listed in doubt.short_list {
+      doubt.findings.has(listed) or seriousness(marked, listed) >= Int(Mark.to_inspect)
+    }
+
+    if finding is :wrong { add_mark(edit marked, grid, :wrong) }
+  }
 }
 
 fn add_mark(edit marked: Map<Int, Mark>, grid: Int, mark: Mark) {

@@ -4,6 +4,7 @@ import server/backend { Tx, User }
 import ../share/texts { Label, Note }
 import ./access
 import ./cards { GridCard }
+import ./highlights
 import ./history { Happening }
 import ./ledger
 import ./state { State }
@@ -11,10 +12,14 @@ import ./state { State }
 pub data GridRecord { card: GridCard, may_relabel: Bool, happenings: List<Happening> }
 
 export query list(user: User, db: State) -> List<GridCard> {
+  claim if succeeds { cards.are_marked_right(db, result) }
+
   cards.for_grids(db, user, db.grids.all().keys())
 }
 
 export query one(user: User, db: State, number: Int) -> GridRecord {
+  claim if succeeds { result.card.mark == highlights.mark_of(db, number) }
+
   GridRecord {
     card: cards.for_grid(db, user, number),
     may_relabel: access.may_relabel(db, user, number),

@@ -13,6 +13,8 @@ pub data Sighting { number: Int, whereabouts: Whereabouts }
 
 // The grids that are with people, beginning with the one that has been out longest.
 export query grids_out(user: User, db: State) -> List<GridCard> {
+  claim if succeeds { cards.are_marked_right(db, result) }
+
   cards.for_grids(db, user, db.grids.all_by(it => it.out).keys())
 }
 
