@@ -3,18 +3,18 @@ import ../share/texts { Label }
 import ./ledger { Stamp }
 import ./records { GridBox, Person }
 
-type GridNumber = Int where 1 <= it <= 5
+pub type GridNumber = Int where 1 <= it <= 5
 
 // `shift` takes a grid out if it's in its slot, and otherwise puts it back.
-type Step = shift(GridNumber) | hand_over(GridNumber) | note(GridNumber)
+pub type Step = shift(GridNumber) | hand_over(GridNumber) | note(GridNumber)
 
 // Every line has the same time, so only their order can tell what came first.
-fn stamp(name: Str) -> Stamp {
+pub fn stamp(name: Str) -> Stamp {
   Stamp { by: Person { id: Text(name), name }, at: Moment.epoch() }
 }
 
 // Grids 1 to 5 are registered one at a time, each into the slot that has its number.
-fn stocked() -> State {
+pub fn stocked() -> State {
   var db = State {}
   db.boxes.insert("A", GridBox { kind: :tray_12, name: "Tray", location: "" })
   for number in 1..=5 {
@@ -25,7 +25,7 @@ fn stocked() -> State {
   db
 }
 
-fn take_step(edit db: State, step: Step) {
+pub fn take_step(edit db: State, step: Step) {
   match step {
     :note(number) => ledger.add_note(edit db, stamp("ann"), number, "Seen")
     :hand_over(number) => {

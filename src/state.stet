@@ -5,7 +5,9 @@ import server/saved_state
 import server/store
 import ../share/layouts { Slot }
 import ../share/texts { UserName }
+import ./bench
 import ./records { Doubt, Entry, Grid, GridBox, Line }
+import ./replay
 import ./roles { Role }
 import ./rules
 
@@ -156,5 +158,16 @@ pub State is saved_state.Stored {
       rules.doubt_lines_are_true(before, after),
     )
     proved require kept_doubt_lines
+  }
+
+  // These are true of all the rows. A release tests them on the rows that it starts with.
+  fn invariants(before: State, after: State, edit checks: saved_state.Checks) {
+    // The whole history is only read at a start, or by the change that writes its first lines, as
+    // loading the sample does. Every other change is proved to keep it sound.
+    checks.guard_rule(
+      "the history agrees with which grids are out, and since when",
+      before.history.size() > 0 or replay.adds_up(after),
+    )
+    proved require if bench.is_sound(before) and checks.have_passed() { bench.is_sound(after) }
   }
 }

@@ -1,0 +1,78 @@
+// When grids were out on the bench, going only by the order of the history's lines. This is only
+// for proofs. It says what NOTES.md does, and shares nothing with the code that's held to it.
+import ./records { Line }
+import ./state { State }
+
+// Whether this line registers the grid, or takes it out of a slot.
+pub spec fn comes_out(db: State, grid: Int, line: Line) -> Bool {
+  db.history.row(line) is some(entry)
+    and entry.grid == grid
+    and entry.deed is (:registered(_) | :moved(:in_slot(_), :out(_, _)))
+}
+
+pub spec fn goes_back(db: State, grid: Int, line: Line) -> Bool {
+  db.history.row(line) is some(entry)
+    and entry.grid == grid
+    and entry.deed is :moved(:out(_, _), :in_slot(_))
+}
+
+// ## What the rows say of outings
+// A grid that's out, and each line that puts one back, say when that outing began. The code goes by
+// those, so that it needn't read the whole history.
+
+pub spec fn is_said_out(db: State, grid: Int, began: Line) -> Bool {
+  db.grids.row(grid)?.place is some(:out(_, since)) and since == began
+}
+
+pub spec fn is_said_back(db: State, grid: Int, began: Line, ended: Line) -> Bool {
+  db.history.row(ended) is some(entry)
+    and entry.grid == grid
+    and entry.deed is :moved(:out(_, since), :in_slot(_))
+    and since == began
+}
+
+// Whether a grid came out at `began`, and didn't come out again or go back before `until`.
+pub spec fn stays_out(db: State, grid: Int, began: Line, until: Int) -> Bool {
+  comes_out(db, grid, began) and began < until and every line: Line {
+    if began < line < until {
+      not comes_out(db, grid, line) and not goes_back(db, grid, line)
+    }
+  }
+}
+
+// Whether the rows tell of just the outings that there were. `State.invariants` proves that they
+// do.
+pub spec fn is_sound(db: State) -> Bool {
+  lines_are_in_place(db) and said_outings_are_real(db) and real_outings_are_said(db)
+}
+
+pub spec fn lines_are_in_place(db: State) -> Bool {
+  every line: Line {
+    if db.history.row(line) is some(entry) {
+      1 <= line <= db.history.size() and db.grids.row(entry.grid) is not none
+    }
+  }
+}
+
+pub spec fn said_outings_are_real(db: State) -> Bool {
+  every grid: Int {
+    every began: Line {
+      (if is_said_out(db, grid, began) { stays_out(db, grid, began, db.history.size() + 1) })
+        and every ended: Line {
+          if is_said_back(db, grid, began, ended) { stays_out(db, grid, began, ended) }
+        }
+    }
+  }
+}
+
+pub spec fn real_outings_are_said(db: State) -> Bool {
+  every grid: Int {
+    every began: Line {
+      if comes_out(db, grid, began) {
+        is_said_out(db, grid, began) or any ended: Line { is_said_back(db, grid, began, ended) }
+      }
+    }
+  }
+}
+
+pub proof fn a_new_register_is_sound() { claim is_sound(State {}) }
