@@ -16,6 +16,29 @@ pub spec fn goes_back(db: State, grid: Int, line: Line) -> Bool {
     and entry.deed is :moved(:out(_, _), :in_slot(_))
 }
 
+// Whether the grid was out once this line had been written.
+pub spec fn is_out(db: State, grid: Int, line: Line) -> Bool {
+  any began: Line {
+    began <= line and comes_out(db, grid, began) and every later: Line {
+      if began < later <= line { not goes_back(db, grid, later) }
+    }
+  }
+}
+
+// Whether, at this line, the grid was on the last outing that it began before the report.
+pub spec fn is_on_last_outing(db: State, grid: Int, line: Line, report: Line) -> Bool {
+  line < report and is_out(db, grid, line) and every later: Line {
+    if line < later < report { not comes_out(db, grid, later) }
+  }
+}
+
+// Whether a grid belongs on the short list of a suspect that's reported at this line.
+pub spec fn belongs_on_list(db: State, grid: Int, suspect: Int, report: Line) -> Bool {
+  grid != suspect and any line: Line {
+    is_on_last_outing(db, suspect, line, report) and is_out(db, grid, line)
+  }
+}
+
 // ## What the rows say of outings
 // A grid that's out, and each line that puts one back, say when that outing began. The code goes by
 // those, so that it needn't read the whole history.

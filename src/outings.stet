@@ -1,5 +1,8 @@
 // When grids were out of their boxes, and which were out together. All of it is read from the
 // history and from where the grids are now, so there's no second record to fall out of step.
+part proofs/outings
+
+import ./bench
 import ./records { Entry, Grid, Line }
 import ./state { State }
 
@@ -25,15 +28,95 @@ fn under_way(number: Int, grid: Grid) -> Outing? {
   Outing { grid: number, began, ended: none }
 }
 
+// Whether the rows tell of this outing.
+spec fn is_said(db: State, outing: Outing) -> Bool {
+  if outing.ended is some(ended) {
+    bench.is_said_back(db, outing.grid, outing.began, ended)
+  } else {
+    bench.is_said_out(db, outing.grid, outing.began)
+  }
+}
+
+spec fn are_all_before(db: State, outings: [Outing], number: Int, line: Line) -> Bool {
+  (every outing in outings {
+    outing.grid == number and outing.began < line and is_said(db, outing)
+  })
+    and every outing: Outing {
+      if outing.grid == number and outing.began < line and is_said(db, outing) {
+        outings.has(outing)
+      }
+    }
+}
+
+spec fn is_latest_first(outings: [Outing]) -> Bool {
+  every j in 0..outings.size {
+    every i in 0..j { outings[i].began > outings[j].began }
+  }
+}
+
 // A grid's outings that began before `line`, latest first. Its registration began one.
 pub fn of_grid(db: State, number: Int, line: Line) -> List<Outing> {
-  lines = db.history.all_with_key(it => it.grid, number).reversed().to_list()
-  var outings = lines.filter_map(((at, entry)) => ended_by(at, entry))
+  claim are_all_before(db, result, number, line)
+  claim if bench.is_sound(db) { is_latest_first(result) }
+
+  var outings = finished_by(db, number)
+  prove every outing in outings {
+    if bench.is_sound(db) {
+      bench.stays_out(db, number, outing.began, outing.ended else 0)
+        and bench.goes_back(db, number, outing.ended else 0)
+    }
+  }
+
+  prove if bench.is_sound(db) { is_latest_first(outings) }
   if db.grids.get(number) is some(grid) and under_way(number, grid) is some(current) {
+    prove if bench.is_sound(db) {
+      bench.stays_out(db, number, current.began, db.history.size() + 1)
+    }
+
+    prove every outing in outings {
+      if bench.is_sound(db) { outing.began < current.began }
+    }
+
     outings.insert(0, current)
   }
 
+  prove if bench.is_sound(db) { is_latest_first(outings) }
   outings.filter(outing => outing.began < line)
+}
+
+// The outings that a grid has come back from, latest first.
+fn finished_by(db: State, number: Int) -> List<Outing> {
+  claim every outing in result {
+    outing.grid == number and outing.ended is not none and is_said(db, outing)
+  }
+
+  claim every outing: Outing {
+    if outing.grid == number and outing.ended is not none and is_said(db, outing) {
+      result.has(outing)
+    }
+  }
+
+  claim every j in 0..result.size {
+    every i in 0..j { (result[i].ended else 0) > (result[j].ended else 0) }
+  }
+
+  lines = db.history.all_with_key(it => it.grid, number).reversed().to_list()
+  prove every pair in lines {
+    db.history.row(pair.0) is some(entry) and identical(entry, pair.1)
+  }
+
+  prove every pair in lines { pair.1.grid == number }
+  prove every line: Int {
+    if db.history.row(line) is some(entry) and entry.grid == number {
+      lines.any(pair => pair.0 == line and identical(pair.1, entry))
+    }
+  }
+
+  prove every j in 0..lines.size {
+    every i in 0..j { lines[i].0 > lines[j].0 }
+  }
+
+  lines.filter_map(((at, entry)) => ended_by(at, entry))
 }
 
 // Every outing that overlaps the span.
@@ -96,11 +179,17 @@ pub fn others_out(db: State, suspect: Int, span: Span) -> List<Int> {
       == (number != suspect and (came_back(db, number, span) or is_still_out(db, number, span)))
   }
 
+  claim every i in 1..result.size { result[i - 1] < result[i] }
+
   var others = List<Int>()
   outings = during(db, span)
   for done, outing in outings {
     invariant every number: Int {
       others.has(number) == (number != suspect and outings[..done].any(it => it.grid == number))
+    }
+
+    invariant every j in 0..others.size {
+      every i in 0..j { others[i] != others[j] }
     }
 
     if outing.grid != suspect and not others.has(outing.grid) { others.push(outing.grid) }
@@ -111,6 +200,12 @@ pub fn others_out(db: State, suspect: Int, span: Span) -> List<Int> {
 
 // The other grids that were out during a grid's last outing, for a doubt that's raised at `line`.
 pub fn short_list(db: State, suspect: Int, line: Line) -> List<Int> {
+  claim if bench.is_sound(db) {
+    every grid: Int {
+      result.has(grid) == bench.belongs_on_list(db, grid, suspect, line)
+    }
+  }
+
   // Someone who reports the grid under the beam is never left unwarned of another on the bench.
   spec now = Span { from: line, until: line }
   claim if is_still_out(db, suspect, now) {
@@ -119,6 +214,22 @@ pub fn short_list(db: State, suspect: Int, line: Line) -> List<Int> {
     }
   }
 
-  last = of_grid(db, suspect, line).first() else panic("registering a grid begins an outing")
-  others_out(db, suspect, last.as_of(line))
+  outings = of_grid(db, suspect, line)
+  last = outings.first() else panic("registering a grid begins an outing")
+  span = last.as_of(line)
+  prove if bench.is_sound(db) { is_last_outing(db, suspect, span, line) } by {
+    none_began_later(db, suspect, outings, line)
+    latest_is_last(db, last, line)
+  }
+
+  prove every grid: Int {
+    if bench.is_sound(db) {
+      bench.belongs_on_list(db, grid, suspect, line)
+        == (grid != suspect and (came_back(db, grid, span) or is_still_out(db, grid, span)))
+    }
+  } by {
+    overlaps_if_out(db, grid, span)
+  }
+
+  others_out(db, suspect, span)
 }

@@ -1,0 +1,83 @@
+// The lemmas that lead from what the rows say of outings to when grids were really out.
+part of outings
+
+spec fn is_last_outing(db: State, grid: Int, span: Span, report: Line) -> Bool {
+  span.from < span.until and every line: Line {
+    bench.is_on_last_outing(db, grid, line, report) == (span.from <= line < span.until)
+  }
+}
+
+// A grid didn't come out again between the start of its latest outing and the report.
+proof fn none_began_later(db: State, grid: Int, outings: [Outing], report: Line) {
+  require bench.is_sound(db) and outings.size > 0
+  require are_all_before(db, outings, grid, report) and is_latest_first(outings)
+  claim every line: Line {
+    if outings[0].began < line < report { not bench.comes_out(db, grid, line) }
+  }
+
+  prove every outing in outings { outing.began <= outings[0].began }
+  prove every began: Line {
+    if began < report and bench.is_said_out(db, grid, began) {
+      outings.has(Outing { grid, began, ended: none })
+    }
+  }
+
+  prove every began: Line {
+    every ended: Line {
+      if began < report and bench.is_said_back(db, grid, began, ended) {
+        outings.has(Outing { grid, began, ended })
+      }
+    }
+  }
+}
+
+// So that outing, cut short by the report, is just the lines of its last.
+proof fn latest_is_last(db: State, last: Outing, report: Line) {
+  require bench.is_sound(db) and is_said(db, last) and last.began < report
+  require every line: Line {
+    if last.began < line < report { not bench.comes_out(db, last.grid, line) }
+  }
+
+  claim is_last_outing(db, last.grid, last.as_of(report), report)
+}
+
+// The rows say that a grid's outing overlaps a span just if it was out at some line of that span.
+proof fn overlaps_if_out(db: State, grid: Int, span: Span) {
+  require bench.is_sound(db) and span.from < span.until
+  claim (came_back(db, grid, span) or is_still_out(db, grid, span)) == is_out_in(db, grid, span)
+
+  prove every ended: Line {
+    if ended > span.from
+        and db.history.row(ended) is some(entry)
+        and entry.grid == grid
+        and entry.deed is :moved(:out(_, began), :in_slot(_))
+        and began < span.until {
+      is_out_in(db, grid, span)
+    }
+  } by {
+    if db.history.row(ended)?.deed is some(:moved(:out(_, since), _)) {
+      prove bench.is_said_back(db, grid, since, ended)
+      out_at_later_start(db, grid, since, ended, span)
+    }
+  }
+
+  if db.grids.row(grid)?.place is some(:out(_, since)) and since < span.until {
+    prove bench.is_said_out(db, grid, since)
+    prove bench.is_out(db, grid, max(since, span.from))
+  }
+}
+
+spec fn is_out_in(db: State, grid: Int, span: Span) -> Bool {
+  any line: Line {
+    span.from <= line < span.until and bench.is_out(db, grid, line)
+  }
+}
+
+// If an outing overlaps a span, it does at the later of their starts.
+proof fn out_at_later_start(db: State, grid: Int, began: Line, ended: Line, span: Span) {
+  require bench.stays_out(db, grid, began, ended)
+  require span.from < span.until and began < span.until and ended > span.from
+  claim is_out_in(db, grid, span)
+
+  prove bench.is_out(db, grid, max(began, span.from))
+}
