@@ -99,3 +99,20 @@ pub spec fn real_outings_are_said(db: State) -> Bool {
 }
 
 pub proof fn a_new_register_is_sound() { claim is_sound(State {}) }
+
+// Whatever happens after a report, the same grids belong on its list.
+pub proof fn later_lines_change_no_list(then: State, now: State, suspect: Int, report: Line) {
+  require every line: Line {
+    if line < report { identical(now.history.row(line), then.history.row(line)) }
+  }
+
+  claim every grid: Int {
+    belongs_on_list(now, grid, suspect, report) == belongs_on_list(then, grid, suspect, report)
+  }
+
+  prove every grid: Int {
+    every line: Line {
+      if line < report { is_out(now, grid, line) == is_out(then, grid, line) }
+    }
+  }
+}

@@ -2,6 +2,7 @@
 import calls
 import ../share/findings { Finding }
 import ../share/texts { Note }
+import ./bench
 import ./ledger { Stamp }
 import ./outings
 import ./records { Doubt }
@@ -28,9 +29,20 @@ pub fn raise(edit db: State, stamp: Stamp, grid: Int, reason: Note) -> Int {
     db.doubts.row(result) is some(added) and added.grid == grid and added.cleared is none
   }
 
+  claim if succeeds and bench.is_sound(old db) {
+    db.doubts.row(result) is some(added)
+      and added.raised == db.history.size()
+      and every other: Int {
+        added.short_list.has(other) == bench.belongs_on_list(db, other, grid, added.raised)
+      }
+  }
+
   number = db.doubts.size() + 1
   raised = ledger.write(edit db, stamp, grid, :doubted(number, reason))
+  prove if bench.is_sound(old db) { bench.is_sound(db) }
+  spec reported = db
   db.doubts.insert(number, Doubt { grid, raised, short_list: outings.short_list(db, grid, raised) })
+  proof bench.later_lines_change_no_list(reported, db, grid, raised)
   number
 }
 

@@ -55,3 +55,42 @@ pub fn adds_up(db: State) -> Bool {
     :in_slot(_) => not out.has(number)
   })
 }
+
+// The grids that a suspect had met on its last outing, when it was reported at this line.
+pub fn companions(db: State, suspect: Int, report: Line) -> Set<Int> {
+  claim if bench.lines_are_in_place(db) {
+    every grid: Int {
+      result.has(grid) == bench.belongs_on_list(db, grid, suspect, report)
+    }
+  }
+
+  var out = Set<Int>(), met = Set<Int>()
+  for line in 1..report {
+    invariant if bench.lines_are_in_place(db) {
+      every grid: Int { out.has(grid) == bench.is_out(db, grid, line - 1) }
+    }
+
+    invariant if bench.lines_are_in_place(db) {
+      every grid: Int {
+        met.has(grid) == bench.belongs_on_list(db, grid, suspect, line)
+      }
+    }
+
+    entry = db.history.get(line) else continue
+    match entry.deed {
+      :registered(_) | :moved(:in_slot(_), :out(_, _)) => {
+        out.add(entry.grid)
+        if entry.grid == suspect {
+          met = out
+          _ = met.swap_remove(suspect)
+        } else if out.has(suspect) {
+          met.add(entry.grid)
+        }
+      }
+      :moved(:out(_, _), :in_slot(_)) => _ = out.swap_remove(entry.grid)
+      else => {}
+    }
+  }
+
+  met
+}

@@ -3,6 +3,7 @@
 import server/saved_state { Tx }
 import ../share/findings { Finding }
 import ./records { Entry, Grid, Line }
+import ./replay
 import ./roles
 import ./state { State }
 
@@ -113,6 +114,16 @@ fn has_happened(before: State, after: State, entry: Entry) -> Bool {
 }
 
 // ## Doubts
+
+// A new doubt lists every other grid that was out during its suspect's last outing, and no more.
+pub fn short_lists_are_right(before: State, after: State) -> Bool {
+  after.doubts.all_changes(before.doubts, (_, old_doubt, new_doubt) => {
+    doubt = new_doubt else return true
+    if old_doubt is not none { return true }
+    met = replay.companions(after, doubt.grid, doubt.raised)
+    doubt.short_list.all(grid => met.has(grid)) and met.all(grid => doubt.short_list.has(grid))
+  })
+}
 
 pub fn doubts_stay(before: State, after: State) -> Bool {
   after.doubts.all_changes(before.doubts, (_, old_doubt, new_doubt) => {

@@ -158,6 +158,16 @@ pub State is saved_state.Stored {
       rules.doubt_lines_are_true(before, after),
     )
     proved require kept_doubt_lines
+
+    // This one's proof rests on the invariant below.
+    lists_are_right = rules.short_lists_are_right(before, after)
+    tx.guard_rule(
+      "a short list has just the grids that were out during the last outing",
+      lists_are_right,
+    )
+    if not tx.skips_proof {
+      proved require if bench.is_sound(before) { lists_are_right }
+    }
   }
 
   // These are true of all the rows. A release tests them on the rows that it starts with.

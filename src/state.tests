@@ -287,3 +287,20 @@ test "a suspect isn't let off by a finding" {
     force_finding(edit db, 2, 1, :right)
   }) == untrue_line
 }
+
+test "a new doubt can't have just any short list" {
+  // Grid 2 is out with the suspect. Grid 3 was put away just before the suspect came out.
+  var start = starting_state()
+  ledger.put_back(edit start, stamp("bo"), ledger.register(edit start, stamp("bo"), label), slot(3))
+  ledger.take_out(edit start, stamp("bo"), 1)
+
+  lists: List<List<Int>> = [[2], [], [3], [2, 3], [1, 2], [2, 99]]
+  short_list = lists[each(0..6)]
+  broken = broken_from(start, "maren", db => {
+    raised = ledger.write(edit db, stamp("maren"), 1, :doubted(1, "Odd"))
+    db.doubts.insert(1, Doubt { grid: 1, raised, short_list })
+  })
+
+  rule = "a short list has just the grids that were out during the last outing"
+  expect broken == if short_list == [2] { "" } else { rule }
+}
