@@ -67,6 +67,12 @@ export mutation clear(user: User, edit db: State, edit tx: Tx, seen: Seen<Progre
 }
 
 fn summary(db: State, user: User, number: Int) -> DoubtSummary {
+  claim if succeeds {
+    db.doubts.row(number) is some(saved)
+      and result.suspect.number == saved.grid
+      and result.short_list.map(lead => lead.card.number) == saved.short_list
+  }
+
   doubt = doubt_ledger.doubt(db, number)
   listed = cards.for_grids(db, user, doubt.short_list)
   DoubtSummary {

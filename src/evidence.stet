@@ -4,6 +4,7 @@ import time
 import server/backend { User }
 import ../share/findings { Finding }
 import ../share/layouts { Slot }
+import ./bench
 import ./cards { GridCard }
 import ./doubt_ledger
 import ./outings { Outing, Span }
@@ -41,13 +42,23 @@ pub data Evidence {
 
 // `back` is 0 for the suspect's last outing before the report, 1 for the one before, and so on.
 export query of_doubt(user: User, db: State, number: Int, back: Int) -> Evidence {
+  // The page works the short list out again, so it's held to the same words as the saved one.
+  claim if succeeds and back == 0 and bench.is_sound(db) {
+    db.doubts.row(number) is some(saved) and every grid: Int {
+      result.companions.any(it => it.card.number == grid)
+        == bench.belongs_on_list(db, grid, saved.grid, saved.raised)
+    }
+  }
+
   doubt = doubt_ledger.doubt(db, number)
   earlier = outings.of_grid(db, doubt.grid, doubt.raised)
   outing = earlier.get(back) else fail calls.not_found("The grid had no such outing.")
+  proof outings.latest_gives_short_list(db, doubt.grid, earlier, doubt.raised)
   span = outing.as_of(doubt.raised)
   overlapping = outings.during(db, span)
 
-  others = cards.for_grids(db, user, outings.others_out(db, doubt.grid, span))
+  numbers = outings.others_out(db, doubt.grid, span)
+  others = cards.for_grids(db, user, numbers)
   var companions = others.map(card => {
     theirs = overlapping.filter(it => it.grid == card.number)
     Companion {
@@ -59,7 +70,11 @@ export query of_doubt(user: User, db: State, number: Int, back: Int) -> Evidence
     }
   })
 
+  prove companions.size == numbers.size
+  prove every i in 0..numbers.size { companions[i].card.number == numbers[i] }
+  prove every grid in numbers { companions.any(it => it.card.number == grid) }
   companions.sort_by(it => (-it.clues.size, -it.together.ms()))
+  prove every grid in numbers { companions.any(it => it.card.number == grid) }
 
   Evidence {
     outing_count: earlier.size,

@@ -216,20 +216,6 @@ pub fn short_list(db: State, suspect: Int, line: Line) -> List<Int> {
 
   outings = of_grid(db, suspect, line)
   last = outings.first() else panic("registering a grid begins an outing")
-  span = last.as_of(line)
-  prove if bench.is_sound(db) { is_last_outing(db, suspect, span, line) } by {
-    none_began_later(db, suspect, outings, line)
-    latest_is_last(db, last, line)
-  }
-
-  prove every grid: Int {
-    if bench.is_sound(db) {
-      bench.belongs_on_list(db, grid, suspect, line)
-        == (grid != suspect and (came_back(db, grid, span) or is_still_out(db, grid, span)))
-    }
-  } by {
-    overlaps_if_out(db, grid, span)
-  }
-
-  others_out(db, suspect, span)
+  proof latest_gives_short_list(db, suspect, outings, line)
+  others_out(db, suspect, last.as_of(line))
 }

@@ -1,6 +1,24 @@
 // The lemmas that lead from what the rows say of outings to when grids were really out.
 part of outings
 
+// The grids that overlap a suspect's latest outing are those that belong on its short list.
+pub proof fn latest_gives_short_list(db: State, suspect: Int, outings: [Outing], report: Line) {
+  require outings.size > 0 and are_all_before(db, outings, suspect, report)
+  require if bench.is_sound(db) { is_latest_first(outings) }
+
+  spec span = outings[0].as_of(report)
+  claim every grid: Int {
+    if bench.is_sound(db) {
+      bench.belongs_on_list(db, grid, suspect, report)
+        == (grid != suspect and (came_back(db, grid, span) or is_still_out(db, grid, span)))
+    }
+  } by {
+    none_began_later(db, suspect, outings, report)
+    latest_is_last(db, outings[0], report)
+    overlaps_if_out(db, grid, span)
+  }
+}
+
 spec fn is_last_outing(db: State, grid: Int, span: Span, report: Line) -> Bool {
   span.from < span.until and every line: Line {
     bench.is_on_last_outing(db, grid, line, report) == (span.from <= line < span.until)
