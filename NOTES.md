@@ -24,7 +24,7 @@ Doubts:
 - Anyone who is signed in may raise a doubt, about any grid.
 - A doubt's short list has every other grid that was out during the suspect's last outing, and no more. It never changes afterward.
 - Every report, finding and clearing has its line in the history, and no line tells of one that didn't happen. A finding can be changed, but not withdrawn.
-- Only a manager clears a doubt, and never without a note. A cleared doubt stays on record, and stays cleared.
+- Only a manager clears a doubt, and never without a note. With one, she can clear any open doubt, once she has seen its latest findings. A cleared doubt stays on record, and stays cleared.
 
 ## Other rules that a user would notice
 - An outing runs from when a grid leaves a slot until it's next in one. Passing it to someone else doesn't end it.

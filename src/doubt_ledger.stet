@@ -1,18 +1,19 @@
 // Changes to doubts, each of which writes its own line of history.
 import calls
+import server/store
 import ../share/findings { Finding }
 import ../share/texts { Note }
 import ./bench
 import ./ledger { Stamp }
 import ./outings
-import ./records { Doubt }
+import ./records { Doubt, Entry }
 import ./state { State }
 
 pub fn doubt(db: State, number: Int) -> Doubt {
   db.doubts.get(number) else fail calls.not_found("There's no doubt with that number.")
 }
 
-pub fn open_doubt(db: State, number: Int) -> Doubt {
+pub inline fn open_doubt(db: State, number: Int) -> Doubt {
   saved = doubt(db, number)
   if saved.cleared is some(line) {
     fail calls.invalid("{db.entry(line).by.name} has already cleared this doubt.")
@@ -48,6 +49,17 @@ pub fn raise(edit db: State, stamp: Stamp, grid: Int, reason: Note) -> Int {
 
 // The grid needn't be on the short list, since the search may lead to an earlier outing.
 pub fn inspect(edit db: State, stamp: Stamp, number: Int, grid: Int, finding: Finding) {
+  claim succeeds
+    == ((old db).doubts.row(number) is some(was)
+      and was.cleared is none
+      and grid != was.grid
+      and ((old db).grids.row(grid) is not none or was.findings.get(grid) == finding))
+  claim if succeeds {
+    db.doubts.row(number) is some(doubt) and doubt.findings.get(grid) == finding
+  }
+
+  claim db.doubts.differs_only_at((old db).doubts, number)
+
   var saved = open_doubt(db, number)
   if grid == saved.grid {
     fail calls.invalid("That's the suspect. To let it off, clear the doubt.")
@@ -59,8 +71,37 @@ pub fn inspect(edit db: State, stamp: Stamp, number: Int, grid: Int, finding: Fi
   db.doubts.put(number, saved)
 }
 
-pub fn clear(edit db: State, stamp: Stamp, number: Int, note: Note) {
+pub inline fn clear(edit db: State, stamp: Stamp, number: Int, note: Note) {
+  spec is_open = (old db).doubts.row(number) is some(was) and was.cleared is none
+  claim if (old db).doubts_have_grids() { succeeds == is_open }
+  claim if fails {
+    identical(db, old db)
+  } else {
+    db.doubts.row(number) is some(doubt)
+      and doubt.cleared is some(line)
+      and db.history.row(line) == some(Entry {
+        at: stamp.at,
+        by: stamp.by,
+        grid: doubt.grid,
+        deed: :cleared(number, note),
+      })
+  }
+
+  // Each doubt is cleared by itself.
+  claim db.doubts.differs_only_at((old db).doubts, number)
+
   var saved = open_doubt(db, number)
   saved.cleared = ledger.write(edit db, stamp, saved.grid, :cleared(number, note))
   db.doubts.put(number, saved)
+}
+
+// `clear`'s claims say nothing of a call that panics. This shows that it doesn't on an open doubt,
+// but for the store's own check of a key's type. Nothing calls it.
+pub fn can_always_clear(edit db: State, stamp: Stamp, number: Int, note: Note) {
+  proved require bench.is_sound(db) and db.doubts_have_grids()
+  proved require db.doubts.row(number) is some(open) and open.cleared is none
+  claim never panics except [store.panic_key_has_wrong_type]
+  claim succeeds
+
+  clear(edit db, stamp, number, note)
 }

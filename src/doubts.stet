@@ -7,6 +7,7 @@ import ./access
 import ./cards { GridCard }
 import ./doubt_ledger
 import ./records { Doubt, Line }
+import ./roles { Role }
 import ./state { State }
 
 // What someone wrote to raise a doubt, or to clear it.
@@ -56,6 +57,19 @@ export mutation inspect(
 }
 
 export mutation clear(user: User, edit db: State, edit tx: Tx, seen: Seen<Progress>, note: Note) {
+  // The rules would all hold if no doubt were ever cleared, so this says exactly when one is.
+  spec is_up_to_date = (old db).doubts.row(seen.value.number) is some(was)
+    and was.cleared is none
+    and is_current(seen.value, was)
+  claim if (old db).doubts_have_grids() {
+    succeeds == (user.role >= Role.manager.rank() and is_up_to_date)
+  }
+
+  claim if succeeds {
+    db.doubts.row(seen.value.number)?.cleared is some(line)
+      and db.history.row(line)?.deed == some(:cleared(seen.value.number, note))
+  }
+
   access.check_manager(user, "clear a doubt")
   number = seen.value.number
   seen.check_unchanged(
@@ -71,6 +85,8 @@ fn summary(db: State, user: User, number: Int) -> DoubtSummary {
     db.doubts.row(number) is some(saved)
       and result.suspect.number == saved.grid
       and result.short_list.map(lead => lead.card.number) == saved.short_list
+      and result.progress.number == number
+      and is_current(result.progress, saved)
   }
 
   doubt = doubt_ledger.doubt(db, number)
@@ -83,6 +99,11 @@ fn summary(db: State, user: User, number: Int) -> DoubtSummary {
     progress: progress(number, doubt),
     clearance: doubt.cleared.map(line => statement(db, line)),
   }
+}
+
+// Whether the manager has seen all that has been found.
+spec fn is_current(seen: Progress, doubt: Doubt) -> Bool {
+  seen.findings == doubt.findings.entry_list().map(it => (it.key, it.value))
 }
 
 fn progress(number: Int, doubt: Doubt) -> Progress {

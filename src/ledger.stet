@@ -10,7 +10,7 @@ pub data Stamp { by: Person, at: Moment }
 
 pub fn next_line(db: State) -> Line { db.history.size() + 1 }
 
-pub fn write(edit db: State, stamp: Stamp, number: Int, take deed: Deed) -> Line {
+pub inline fn write(edit db: State, stamp: Stamp, number: Int, take deed: Deed) -> Line {
   if not db.grids.has(number) { fail no_such_grid() }
   line = next_line(db)
   db.history.insert(line, Entry { at: stamp.at, by: stamp.by, grid: number, deed })

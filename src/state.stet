@@ -62,6 +62,14 @@ pub fn State.occupant(self, slot: Slot) -> Int? {
 
 pub fn State.open_doubts(self) -> List<Int> { @doubts.all_by(it => it.open).keys() }
 
+pub spec fn State.doubts_have_grids(self) -> Bool {
+  every number: Int {
+    if @doubts.row(number) is some(doubt) { @grids.row(doubt.grid) is not none }
+  }
+}
+
+pub proof fn a_new_register_has_no_stray_doubts() { claim State {}.doubts_have_grids() }
+
 pub fn State.entry(self, line: Line) -> Entry {
   @history.get(line) else panic("rows only refer to lines that have been written")
 }
@@ -179,5 +187,19 @@ pub State is saved_state.Stored {
       before.history.size() > 0 or replay.adds_up(after),
     )
     proved require if bench.is_sound(before) and checks.have_passed() { bench.is_sound(after) }
+
+    // A doubt about no grid could never be cleared, since the clearing goes in its grid's history.
+    kept_suspects = checks.keeps_rule(
+      "a doubt is about a grid that exists",
+      after.doubts.all_new_values(
+        before.doubts,
+        doubt => doubt.grid,
+        grid => after.grids.has(grid),
+      ),
+    )
+    proved require kept_suspects
+    proved require if before.doubts_have_grids() and checks.have_passed() {
+      after.doubts_have_grids()
+    }
   }
 }
