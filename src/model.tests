@@ -1,0 +1,127 @@
+// A plain model of the register, written from NOTES.md, for src/register.tests to compare the server
+// with. It knows nothing of lines or outings. It watches the bench, and notes who meets there.
+import ../share/findings { Finding, Mark }
+import ../share/layouts { Slot }
+
+pub table Who | title: Str {
+  maren   | "Maren"
+  ann     | "Ann"
+  bo      | "Bo"
+}
+
+pub type Call =
+  | register(slot: Slot?)
+  | take_out(grid: Int)
+  | put_back(grid: Int, slot: Slot)
+  | add_note(grid: Int)
+  | report(grid: Int)
+  | inspect(doubt: Int, grid: Int, finding: Finding)
+  | clear(doubt: Int)
+
+pub type Answer = accepted | invalid | not_found | forbidden
+
+pub type Spot = in_slot(Slot) | held_by(Who)
+
+// `met` has the others that have been out with it since it last came out.
+pub data Disc { spot: Spot, met: Set<Int> }
+
+pub data Case { suspect: Int, short_list: List<Int>, found: Map<Int, Finding>, is_open: Bool }
+
+// Something that was done to a grid. `step` says when, and `slot` is the one that it emptied or
+// filled.
+pub data Event { step: Int, grid: Int, slot: Slot?, sentence: Text }
+
+pub data Model {
+  grids: Map<Int, Disc> = Map(),
+  doubts: Map<Int, Case> = Map(),
+  events: List<Event> = [],
+  step: Int = 0,
+}
+
+// There are two boxes, A and B, of four slots each.
+pub const slots = List.filled_by(8, i => Slot { box: if i < 4 { "A" } else { "B" }, number: i % 4 + 1 })
+
+pub fn Model.is_free(self, slot: Slot) -> Bool {
+  slots.has(slot) and @grids.all((_, disc) => disc.spot != :in_slot(slot))
+}
+
+pub fn Model.answer(edit self, who: Who, call: Call) -> Answer {
+  match call {
+    :register(slot) => {
+      if slot is some(to) and not @is_free(to) { return :invalid }
+      grid = @grids.size + 1
+      @bring_out(who, grid)
+      @tell(who, grid, "registered {name(grid)}")
+      if slot is some(to) { @put_away(who, grid, to) }
+    }
+    :take_out(grid) => match copy (@grids.get(grid) else return :not_found).spot {
+      :in_slot(from) => {
+        @bring_out(who, grid)
+        @tell(who, grid, "took {name(grid)} out of {from.box}{from.number}", slot: from)
+      }
+      :held_by(holder) => {
+        if holder == who { return :invalid }
+        @grids[grid].spot = :held_by(who)
+        @tell(who, grid, "took {name(grid)} over from {holder.title}")
+      }
+    }
+    :put_back(grid, to) => {
+      disc = @grids.get(grid) else return :not_found
+      if disc.spot != :held_by(who) or not @is_free(to) { return :invalid }
+      @put_away(who, grid, to)
+    }
+    :add_note(grid) => {
+      if not @grids.has(grid) { return :not_found }
+      @tell(who, grid, "added a note to {name(grid)}")
+    }
+    :report(grid) => {
+      disc = @grids.get(grid) else return :not_found
+      (number, short_list) = (@doubts.size + 1, @grids.keys().filter(it => disc.met.has(it)))
+      @doubts[number] = Case { suspect: grid, short_list, found: Map(), is_open: true }
+      @tell(who, grid, "reported {name(grid)} as suspect, in doubt {number}")
+    }
+    :inspect(number, grid, finding) => {
+      if who != :maren { return :forbidden }
+      doubt = @doubts.get(number) else return :not_found
+      if not doubt.is_open or grid == doubt.suspect { return :invalid }
+      if not @grids.has(grid) { return :not_found }
+      if doubt.found.get(grid) == finding { return :accepted }
+      @doubts[number].found[grid] = finding
+      @tell(who, grid, "found the {finding.name} specimen on {name(grid)}, in doubt {number}")
+    }
+    :clear(number) => {
+      if who != :maren { return :forbidden }
+      doubt = copy (@doubts.get(number) else return :not_found)
+      if not doubt.is_open { return :invalid }
+      @doubts[number].is_open = false
+      @tell(who, doubt.suspect, "cleared doubt {number}, about {name(doubt.suspect)}")
+    }
+  }
+
+  :accepted
+}
+
+fn name(grid: Int) -> Text { "G-{grid.zero_pad(3)}" }
+
+fn Model.tell(edit self, who: Who, grid: Int, deed: Str, slot: Slot? = none) {
+  @events.push(Event { step: @step, grid, slot, sentence: "{who.title} {deed}" })
+}
+
+fn Model.bring_out(edit self, who: Who, grid: Int) {
+  others = @grids.keys().filter(other => @grids[other].spot is :held_by(_))
+  for other in others { @grids[other].met.add(grid) }
+  @grids[grid] = Disc { spot: :held_by(who), met: Set.of(others) }
+}
+
+fn Model.put_away(edit self, who: Who, grid: Int, slot: Slot) {
+  @grids[grid].spot = :in_slot(slot)
+  @tell(who, grid, "put {name(grid)} in {slot.box}{slot.number}", slot: slot)
+}
+
+pub fn Model.mark(self, grid: Int) -> Mark {
+  open = @doubts.values().filter(doubt => doubt.is_open)
+  if open.any(doubt => doubt.suspect == grid) { return :suspect }
+  if open.any(doubt => doubt.found.get(grid) == some(:wrong)) { return :wrong }
+  is_listed = open.any(doubt => doubt.short_list.has(grid) and doubt.found.get(grid) != some(:right))
+  if is_listed { :to_inspect } else { :unmarked }
+}

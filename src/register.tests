@@ -1,0 +1,197 @@
+// Three people make generated calls to the real server, which has to agree with src/model.tests
+// about every answer, place, mark, short list and history.
+import calls { Seen }
+import random
+import extra/data_table { Query }
+import server/scenarios { kill, start, TestClient, wait }
+import ../share/layouts { Slot }
+import ../share/texts { Label }
+import ./account { joined, manager }
+import ./boxes { add_box }
+import ./cards { GridCard }
+import ./doubts { Progress }
+import ./evidence
+import ./grids
+import ./history { Happening }
+import ./main { play }
+import ./model { Answer, Call, Model, slots, Who }
+import ./moves { Sighting }
+
+with scenarios
+
+const step_count = 80
+
+test "the server agrees with a plain model, through a long day's work" (seed: u32) {
+  set_time_limit(5m)
+  play(() => {
+    people = [manager(), joined("Ann"), joined("Bo")]
+    for code in ["A", "B"] { add_box(people[0], code, :cryo_4) }
+
+    var rng = random.new(seed), model = Model {}, times = List<Moment>()
+    for step in 0..step_count {
+      if rng.below(40) == 0 {
+        kill()
+        start([])
+      }
+
+      wait(1s)
+      (who, call) = next_call(edit rng, model)
+      model.step = step
+      times.push(Clock.now())
+      expect answer(people[Int(who)], call) == model.answer(who, call)
+      compare_grids(people[step % 3], model)
+    }
+
+    compare_doubts(people[1], model)
+    compare_histories(people[2], model, times)
+  })
+}
+
+// Mostly a call that could work, and sometimes one by the wrong person or about nothing.
+fn next_call(edit rng: random.Rng, model: Model) -> (Who, Call) {
+  anyone = Who.all[rng.below(3)]
+  grid = one_up_to(edit rng, model.grids.size)
+  doubt = model.doubts.size + 1 - one_up_to(edit rng, min(model.doubts.size, 3))
+  slot = if rng.below(12) == 0 { Slot { box: "A", number: 5 } } else { copy slots[rng.below(8)] }
+  decider = if rng.below(6) == 0 { anyone } else { :maren }
+  if model.grids.size < 3 { return (anyone, :register(slot)) }
+
+  match rng.below(20) {
+    0 => (anyone, :register(if rng.below(2) == 0 { slot } else { none }))
+    1..=2 => (anyone, :take_out(grid))
+    3 => (anyone, :put_back(grid, slot))
+    4 => (anyone, :add_note(grid))
+    5..=6 => (anyone, :report(grid))
+    7..=9 => (decider, :inspect(doubt, grid, if rng.below(2) == 0 { :right } else { :wrong }))
+    10 => (decider, :clear(doubt))
+    else => match model.grids.get(grid)?.spot {
+      some(:held_by(holder)) => (holder, :put_back(grid, slot))
+      else => (anyone, :take_out(grid))
+    }
+  }
+}
+
+// Now and then it's one too many.
+fn one_up_to(edit rng: random.Rng, count: Int) -> Int {
+  if count == 0 or rng.below(20) == 0 { count + 1 } else { rng.below(count) + 1 }
+}
+
+fn answer(client: TestClient, call: Call) -> Answer {
+  send(client, call) catch e {
+    return match e.kind {
+      :invalid => :invalid
+      :not_found => :not_found
+      :forbidden => :forbidden
+      else => panic("{e.message}")
+    }
+  }
+
+  :accepted
+}
+
+// Each call is made from a screen that has just been drawn.
+fn send(client: TestClient, call: Call) {
+  match call {
+    :register(slot) => _ = client.send(Server.moves.register(slot, Label { specimen: "Liver" }))
+    :take_out(number) => {
+      card = client.send(Server.grids.list()).first_where(it => it.number == number)
+      whereabouts = card?.whereabouts else :in_slot(slots[0])
+      client.send(Server.moves.take_out(Seen.of(Sighting { number, whereabouts })))
+    }
+    :put_back(grid, slot) => client.send(Server.moves.put_back(grid, slot))
+    :add_note(grid) => client.send(Server.grids.add_note(grid, "Seen"))
+    :report(grid) => _ = client.send(Server.doubts.raise(grid, "Odd"))
+    :inspect(doubt, grid, finding) => client.send(Server.doubts.inspect(doubt, grid, finding))
+    :clear(number) => {
+      shown = client.send(Server.doubts.list()).first_where(it => it.number == number)
+      progress = shown?.progress else Progress { number, findings: [] }
+      client.send(Server.doubts.clear(Seen.of(progress), "Fine"))
+    }
+  }
+}
+
+fn in_words(card: GridCard) -> Text {
+  place = match card.whereabouts {
+    :in_slot(slot) => slot.name()
+    :out(loan) => loan.holder
+  }
+
+  "{card.number} {place} {card.mark.name}"
+}
+
+fn expected_words(model: Model, grid: Int) -> Text {
+  place = match model.grids[grid].spot {
+    :in_slot(slot) => slot.name()
+    :held_by(who) => Text(who.title)
+  }
+
+  "{grid} {place} {model.mark(grid).name}"
+}
+
+fn compare_grids(client: TestClient, model: Model) {
+  expect client.send(Server.grids.list()).map(in_words)
+    == model.grids.keys().map(grid => expected_words(model, grid))
+
+  for box in client.send(Server.boxes.list()) {
+    inside = model.grids.keys().filter(grid => {
+      model.grids[grid].spot is :in_slot(slot) and slot.box == box.code
+    })
+
+    expect box.grids.sorted() == inside
+    expect box.in_doubt == inside.count(grid => model.mark(grid) != :unmarked)
+  }
+}
+
+// A list is compared long after it was saved, so this also shows that later moves don't change it.
+fn compare_doubts(client: TestClient, model: Model) {
+  expect client.send(Server.doubts.open()).map(it => it.number).reversed()
+    == model.doubts.keys().filter(number => model.doubts[number].is_open)
+
+  summaries = client.send(Server.doubts.list()).reversed()
+  expect summaries.map(it => it.number) == model.doubts.keys()
+  for summary in summaries {
+    doubt = model.doubts[summary.number]
+    leads = doubt.short_list.map(grid => (expected_words(model, grid), doubt.found.get(grid)))
+    expect in_words(summary.suspect) == expected_words(model, doubt.suspect)
+    expect summary.short_list.map(it => (in_words(it.card), it.finding)) == leads
+    expect (summary.clearance is none) == doubt.is_open
+
+    ranked = client.send(Server.evidence.of_doubt(summary.number, 0)).companions
+    expect ranked.sorted_by(it => it.card.number).map(it => (in_words(it.card), it.finding))
+      == leads
+  }
+}
+
+// Each line's step, going by its time, and its words. `times` has when each step began, and the
+// server's times are in whole milliseconds.
+fn told(happenings: [Happening], times: [Moment]) -> List<(Int, Text)> {
+  happenings.map(it => (times.count(time => time.ms() <= it.at.ms()) - 1, "{it.by} {it.deed}"))
+}
+
+fn compare_histories(client: TestClient, model: Model, times: [Moment]) {
+  events = model.events.reversed()
+  expect told(whole_history(client, none), times) == events.map(it => (it.step, it.sentence))
+
+  for slot in slots {
+    here = events.filter(it => it.slot == slot).map(it => (it.step, it.sentence))
+    expect told(whole_history(client, slot), times) == here
+
+    latest = client.send(Server.history.of_slot(slot))
+    expect latest.total == here.size and told(latest.happenings, times) == here[..min(here.size, 4)]
+  }
+
+  for grid, _ in model.grids {
+    expect told(client.send(Server.grids.one(grid)).happenings, times)
+      == events.filter(it => it.grid == grid).map(it => (it.step, it.sentence))
+  }
+}
+
+fn whole_history(client: TestClient, slot: Slot?) -> List<Happening> {
+  var rows = List<Happening>(), page = 1
+  loop {
+    found = client.send(Server.history.search(slot, Query { page, page_size: 25 }))
+    rows.append(found.rows)
+    if rows.size >= found.total { return rows }
+    page += 1
+  }
+}
