@@ -53,6 +53,18 @@ pub fn of_grid(db: State, number: Int) -> List<Happening> {
 }
 
 fn lines_of_slot(db: State, slot: Slot) -> List<Line> {
+  // A slot's history misses no move into it or out of it, and has nothing else. The rules let no
+  // grid go straight from one slot to another.
+  claim every line: Line {
+    match db.history.row(line)?.deed {
+      some(:moved(:in_slot(_), :in_slot(_))) => true
+      some(:moved(from, to)) => result.has(line) == (from == :in_slot(slot) or to == :in_slot(slot))
+      else => not result.has(line)
+    }
+  }
+
+  claim every i in 1..result.size { result[i - 1] < result[i] }
+
   db.history.all_with_key(it => it.slot, (slot.box, slot.number)).keys()
 }
 

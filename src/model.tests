@@ -1,12 +1,13 @@
-// A plain model of the register, written from NOTES.md, for src/register.tests to compare the server
-// with. It knows nothing of lines or outings. It watches the bench, and notes who meets there.
+// A plain model of the register, written from NOTES.md, for src/register.tests to compare the
+// server with. It knows nothing of lines or outings. It watches the bench, and notes who meets
+// there.
 import ../share/findings { Finding, Mark }
 import ../share/layouts { Slot }
 
 pub table Who | title: Str {
-  maren   | "Maren"
-  ann     | "Ann"
-  bo      | "Bo"
+  maren       | "Maren"
+  ann         | "Ann"
+  bo          | "Bo"
 }
 
 pub type Call =
@@ -39,7 +40,8 @@ pub data Model {
 }
 
 // There are two boxes, A and B, of four slots each.
-pub const slots = List.filled_by(8, i => Slot { box: if i < 4 { "A" } else { "B" }, number: i % 4 + 1 })
+pub const slots =
+  List.filled_by(8, i => Slot { box: if i < 4 { "A" } else { "B" }, number: i % 4 + 1 })
 
 pub fn Model.is_free(self, slot: Slot) -> Bool {
   slots.has(slot) and @grids.all((_, disc) => disc.spot != :in_slot(slot))
@@ -122,6 +124,7 @@ pub fn Model.mark(self, grid: Int) -> Mark {
   open = @doubts.values().filter(doubt => doubt.is_open)
   if open.any(doubt => doubt.suspect == grid) { return :suspect }
   if open.any(doubt => doubt.found.get(grid) == some(:wrong)) { return :wrong }
-  is_listed = open.any(doubt => doubt.short_list.has(grid) and doubt.found.get(grid) != some(:right))
+  is_listed =
+    open.any(doubt => doubt.short_list.has(grid) and doubt.found.get(grid) != some(:right))
   if is_listed { :to_inspect } else { :unmarked }
 }
