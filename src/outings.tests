@@ -3,10 +3,19 @@ import ../share/texts { Label }
 import ./ledger { Stamp }
 import ./records { GridBox, Person }
 
-pub type GridNumber = Int where 1 <= it <= 5
+const max_grids = 8
 
-// `shift` takes a grid out if it's in its slot, and otherwise puts it back.
-pub type Step = shift(GridNumber) | hand_over(GridNumber) | note(GridNumber)
+pub type GridNumber = Int where 1 <= it <= max_grids
+pub type SlotNumber = Int where 1 <= it <= 12
+
+// `shift` takes a grid out if it's in a slot, and otherwise puts it in the one that has its
+// number. `shift_to` names the slot.
+pub type Step =
+  | register
+  | shift(GridNumber)
+  | shift_to(GridNumber, SlotNumber)
+  | hand_over(GridNumber)
+  | note(GridNumber)
 
 // Every line has the same time, so only their order can tell what came first.
 pub fn stamp(name: Str) -> Stamp {
@@ -25,18 +34,33 @@ pub fn stocked() -> State {
   db
 }
 
+// A step that names a grid before it's registered does nothing.
 pub fn take_step(edit db: State, step: Step) {
   match step {
-    :note(number) => ledger.add_note(edit db, stamp("ann"), number, "Seen")
+    :register => if db.grids.size() < max_grids {
+      _ = ledger.register(edit db, stamp("bo"), Label { specimen: "Skin" })
+    }
+    :note(number) => if db.grids.has(number) {
+      ledger.add_note(edit db, stamp("ann"), number, "Seen")
+    }
     :hand_over(number) => {
-      if ledger.grid(db, number).place is :out(holder, _) {
+      if db.grids.get(number)?.place is some(:out(holder, _)) {
         ledger.take_out(edit db, stamp(if holder.name == "ann" { "bo" } else { "ann" }), number)
       }
     }
-    :shift(number) => match ledger.grid(db, number).place {
-      :in_slot(_) => ledger.take_out(edit db, stamp("ann"), number)
-      :out(holder, _) =>
-        ledger.put_back(edit db, stamp(holder.name), number, Slot { box: "A", number })
+    :shift(number) => shift(edit db, number, number)
+    :shift_to(number, slot) => shift(edit db, number, slot)
+  }
+}
+
+// If the slot is taken, it goes in the next empty one.
+fn shift(edit db: State, number: Int, wanted: Int) {
+  match (db.grids.get(number) else return).place {
+    :in_slot(_) => ledger.take_out(edit db, stamp("ann"), number)
+    :out(holder, _) => {
+      var slot = Slot { box: "A", number: wanted }
+      while db.occupant(slot) is not none { slot.number = slot.number % 12 + 1 }
+      ledger.put_back(edit db, stamp(holder.name), number, slot)
     }
   }
 }
@@ -79,14 +103,21 @@ test "the short list is what an onlooker would have noted, and later moves don't
   steps: List<Step>,
   later: List<Step>,
 ) {
-  var db = stocked(), is_out = [false; 6], met = List.filled(6, Set<Int>())
+  var db = stocked(), count = 5, is_out = [false; 9], met = List.filled(9, Set<Int>())
   for step in steps {
     take_step(edit db, step)
-    :shift(number) = step else continue
+    if step is :register and count == max_grids { continue }
+    if step is :register { count += 1 }
+    number = match step {
+      :register => count
+      :shift(grid) | :shift_to(grid, _) if grid <= count => grid
+      else => continue
+    }
+
     is_out[number] = not is_out[number]
     if not is_out[number] { continue }
     met[number] = Set()
-    for other in 1..=5 {
+    for other in 1..=count {
       if other == number or not is_out[other] { continue }
       met[number].add(other)
       met[other].add(number)
@@ -95,7 +126,8 @@ test "the short list is what an onlooker would have noted, and later moves don't
 
   line = ledger.next_line(db)
   for step in later { take_step(edit db, step) }
-  for suspect in 1..=5 {
-    expect short_list(db, suspect, line) == [1, 2, 3, 4, 5].filter(it => met[suspect].has(it))
+  for suspect in 1..=count {
+    expect short_list(db, suspect, line)
+      == [1, 2, 3, 4, 5, 6, 7, 8].filter(it => met[suspect].has(it))
   }
 }
