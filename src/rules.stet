@@ -62,6 +62,13 @@ fn new_entry(before: State, after: State, number: Int, line: Line) -> Entry? {
   if entry.grid == number and not before.history.has(line) { entry } else { none }
 }
 
+pub fn labels_are_owners(before: State, after: State, tx: Tx) -> Bool {
+  roles.is_manager(tx.role) or after.grids.all_changes(before.grids, (_, old_grid, new_grid) => {
+    was = old_grid else return true
+    new_grid?.label == was.label or before.history.get(was.first_line)?.by.id == some(tx.user_id)
+  })
+}
+
 // ## History
 
 pub fn history_only_grows(before: State, after: State) -> Bool {

@@ -139,6 +139,12 @@ pub State is saved_state.Stored {
     )
     proved require kept_moves
 
+    kept_labels = tx.keeps_rule(
+      "only whoever registered a grid, or a manager, corrects its label",
+      rules.labels_are_owners(before, after, tx),
+    )
+    proved require kept_labels
+
     kept_doubts = tx.keeps_rule(
       "a doubt is never removed, narrowed or reopened",
       rules.doubts_stay(before, after),

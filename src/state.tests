@@ -132,6 +132,17 @@ test "the history can't tell of a move that didn't happen" {
     .contains("as they happen")
 }
 
+test "only whoever registered a grid, or a manager, corrects its label" {
+  rule = "only whoever registered a grid, or a manager, corrects its label"
+  (id, broken) = each(("ann", ""), ("maren", ""), ("bo", rule))
+
+  // Having the grid in hand doesn't make it Bo's.
+  var start = starting_state()
+  ledger.take_out(edit start, stamp("bo"), 1)
+  lung = Label { specimen: "Lung" }
+  expect broken_from(start, id, db => ledger.relabel(edit db, stamp(id), 1, lung)) == broken
+}
+
 // Doubt 1 has been cleared, and doubt 2 is open. Both are about grid 1, and list grid 2.
 fn with_doubts() -> State {
   var start = starting_state()
