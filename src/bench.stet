@@ -109,10 +109,4 @@ pub proof fn later_lines_change_no_list(then: State, now: State, suspect: Int, r
   claim every grid: Int {
     belongs_on_list(now, grid, suspect, report) == belongs_on_list(then, grid, suspect, report)
   }
-
-  prove every grid: Int {
-    every line: Line {
-      if line < report { is_out(now, grid, line) == is_out(then, grid, line) }
-    }
-  }
 }

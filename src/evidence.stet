@@ -72,7 +72,6 @@ export query of_doubt(user: User, db: State, number: Int, back: Int) -> Evidence
 
   prove companions.size == numbers.size
   prove every i in 0..numbers.size { companions[i].card.number == numbers[i] }
-  prove every grid in numbers { companions.any(it => it.card.number == grid) }
   companions.sort_by(it => (-it.clues.size, -it.together.ms()))
   prove every grid in numbers { companions.any(it => it.card.number == grid) }
 

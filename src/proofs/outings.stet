@@ -74,7 +74,6 @@ proof fn overlaps_if_out(db: State, grid: Int, span: Span) {
     }
   } by {
     if db.history.row(ended)?.deed is some(:moved(:out(_, since), _)) {
-      prove bench.is_said_back(db, grid, since, ended)
       out_at_later_start(db, grid, since, ended, span)
     }
   }
