@@ -1,9 +1,10 @@
 import calls { Edit, Seen }
+import extra/data_table { Query }
 import server/access_test { Customer }
-import server/scenarios { anonymous, TestClient }
+import server/scenarios { anonymous, checkpoint, Reply, TestClient }
 import server/two_worlds
 import ../share/texts { Label }
-import ./account { joined, manager }
+import ./account { joined, mailed_code, manager, signed_in }
 import ./boxes { add_box }
 import ./doubts { Progress }
 import ./main { play }
@@ -11,6 +12,9 @@ import ./moves { puts, slot, takes }
 import ./people { invited }
 import ./sample { with_sample }
 import ./grids
+import ./reset
+import ./history
+import ./evidence
 
 // This fails if a member can use what's only for managers, or if someone who has signed out or left
 // can use anything. It finds each export by itself. The register is meant to be shared.
@@ -46,6 +50,52 @@ test "only a manager can tell what a member's email address is" with scenarios {
     _ = with_sample()
     try_the_rest(bo)
   })
+}
+
+// The same, once she has joined and used the register. two_worlds would send Bo her own sign-in,
+// password and all, so that route is left to the test above.
+test "a member's email address doesn't show through what she does" with scenarios {
+  set_time_limit(5m)
+  two_worlds.run(
+    play,
+    worlds => {
+      (maren, (bo, _)) = (with_sample(), invited("bo"))
+      _ = worlds.secretly_either(
+        owner: maren,
+        outsiders: [bo, anonymous()],
+        () => ann_joins_and_works(maren, "ann"),
+        () => ann_joins_and_works(maren, "amy"),
+      )
+
+      look_for_her_address(bo)
+      try_the_rest(bo)
+    },
+    except: ["POST /_calls/account/sign_in"],
+  )
+}
+
+// She leaves her name on a grid, a slot's history and a doubt, where an address could leak with it.
+fn ann_joins_and_works(maren: TestClient, mailbox: Str) -> Reply {
+  since = checkpoint()
+  invitation = maren.post_call(Server.people.invite("Ann", "{mailbox}@example.com", :member))
+  anonymous().send(Server.reset.set_password(mailed_code(mailbox, since), "a-password"))
+  ann = signed_in(mailbox)
+  takes(ann, 1)
+  expect ann.send(Server.doubts.raise(1, "Odd")) == 3
+  invitation
+}
+
+// These have too many inputs for two_worlds to try every combination, or are refusals that name
+// her.
+fn look_for_her_address(member: TestClient) {
+  expect member.send(Server.history.of_slot(slot(1))).happenings[0].by == "Ann"
+  expect member.send(Server.evidence.of_doubt(3, 0)).spells[0].holder == "Ann"
+  for search in ["", "ann@", "amy@"] {
+    _ = member.send(Server.history.search(none, Query { search }))
+    _ = member.send(Server.history.search(slot(1), Query { search }))
+  }
+
+  expect puts(member, 1, 1) fails e and e.message.contains("with Ann")
 }
 
 // two_worlds can't make up arguments for these calls.
