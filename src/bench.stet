@@ -98,6 +98,8 @@ pub spec fn real_outings_are_said(db: State) -> Bool {
   }
 }
 
+// ## Lemmas
+
 pub proof fn a_new_register_is_sound() { claim is_sound(State {}) }
 
 // Whatever happens after a report, the same grids belong on its list.
@@ -108,5 +110,54 @@ pub proof fn later_lines_change_no_list(then: State, now: State, suspect: Int, r
 
   claim every grid: Int {
     belongs_on_list(now, grid, suspect, report) == belongs_on_list(then, grid, suspect, report)
+  }
+}
+
+// A grid is with a person just if the history last had it coming out.
+pub proof fn places_agree(db: State, grid: Int) {
+  claim if is_sound(db) {
+    is_out(db, grid, db.history.size()) == (db.grids.row(grid)?.place is some(:out(_, _)))
+  }
+
+  if db.grids.row(grid)?.place is some(:out(_, since)) { prove is_said_out(db, grid, since) }
+}
+
+pub proof fn comes_and_goes_by_turns(db: State, grid: Int, line: Line) {
+  require line >= 1
+  claim if is_sound(db) and comes_out(db, grid, line) { not is_out(db, grid, line - 1) }
+  claim if is_sound(db) and goes_back(db, grid, line) { is_out(db, grid, line - 1) }
+
+  if goes_back(db, grid, line) and db.history.row(line)?.deed is some(:moved(:out(_, since), _)) {
+    prove is_said_back(db, grid, since, line)
+  }
+}
+
+// Whether a grid was out at `began`, or came out before `until`.
+pub spec fn is_or_comes_out(db: State, grid: Int, began: Line, until: Line) -> Bool {
+  is_out(db, grid, began) or any line: Line { began < line < until and comes_out(db, grid, line) }
+}
+
+// On its last outing, a suspect meets the grids that were already out, and those that come out.
+pub proof fn who_is_met(db: State, suspect: Int, began: Line, until: Line, report: Line) {
+  require stays_out(db, suspect, began, until)
+  require until == report or (until < report and goes_back(db, suspect, until))
+  require every line: Line {
+    if began < line < report { not comes_out(db, suspect, line) }
+  }
+
+  claim every grid: Int {
+    belongs_on_list(db, grid, suspect, report)
+      == (grid != suspect and is_or_comes_out(db, grid, began, until))
+  }
+
+  prove every line: Line {
+    is_on_last_outing(db, suspect, line, report) == (began <= line < until)
+  }
+
+  prove is_on_last_outing(db, suspect, began, report)
+  prove every grid: Int {
+    every line: Line {
+      if comes_out(db, grid, line) { is_out(db, grid, line) }
+    }
   }
 }

@@ -31,7 +31,8 @@ pub fn raise(edit db: State, stamp: Stamp, grid: Int, reason: Note) -> Int {
   }
 
   claim if succeeds and bench.is_sound(old db) {
-    db.doubts.row(result) is some(added)
+    bench.is_sound(db)
+      and db.doubts.row(result) is some(added)
       and added.raised == db.history.size()
       and every other: Int {
         added.short_list.has(other) == bench.belongs_on_list(db, other, grid, added.raised)

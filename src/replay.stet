@@ -1,4 +1,4 @@
-// Checks that read the history from its first line, as an onlooker would have seen it. Like
+// Checks that play the history through, as an onlooker would have seen it. Like
 // src/rules.stet, they share no code with the ledgers.
 import ./bench
 import ./records { Line }
@@ -56,41 +56,92 @@ pub fn adds_up(db: State) -> Bool {
   })
 }
 
-// The grids that a suspect had met on its last outing, when it was reported at this line.
+// The grids that a suspect had met on its last outing, when it was reported at this line. So that a
+// report stays quick however long the history grows, this replays it only from that outing's start.
 pub fn companions(db: State, suspect: Int, report: Line) -> Set<Int> {
-  claim if bench.lines_are_in_place(db) {
+  claim if bench.is_sound(db) {
     every grid: Int {
       result.has(grid) == bench.belongs_on_list(db, grid, suspect, report)
     }
   }
 
-  var out = Set<Int>(), met = Set<Int>()
-  for line in 1..report {
-    invariant if bench.lines_are_in_place(db) {
-      every grid: Int { out.has(grid) == bench.is_out(db, grid, line - 1) }
+  (began, out_then) = rewind(db, suspect, report) else return Set()
+  var met = out_then, until = began + 1
+  _ = met.swap_remove(suspect)
+  while until < report {
+    invariant if bench.is_sound(db) {
+      until <= report and bench.stays_out(db, suspect, began, until) and every grid: Int {
+        met.has(grid) == (grid != suspect and bench.is_or_comes_out(db, grid, began, until))
+      }
     }
 
-    invariant if bench.lines_are_in_place(db) {
-      every grid: Int {
-        met.has(grid) == bench.belongs_on_list(db, grid, suspect, line)
+    if db.history.get(until) is some(entry) {
+      if entry.grid == suspect and entry.deed is :moved(:out(_, _), :in_slot(_)) { break }
+      if entry.deed is (:registered(_) | :moved(:in_slot(_), :out(_, _))) { met.add(entry.grid) }
+    }
+
+    until += 1
+  }
+
+  prove if bench.is_sound(db) {
+    every grid: Int {
+      met.has(grid) == bench.belongs_on_list(db, grid, suspect, report)
+    }
+  } by {
+    bench.who_is_met(db, suspect, began, until, report)
+  }
+
+  met
+}
+
+// Undoes the moves, back to the line at which the suspect last came out before the report. Returns
+// that line, and the grids that were out then.
+fn rewind(db: State, suspect: Int, report: Line) -> (Line, Set<Int>)? {
+  claim if bench.is_sound(db) {
+    if result is some((began, out)) {
+      began < report
+        and bench.comes_out(db, suspect, began)
+        and (every line: Line {
+          if began < line < report { not bench.comes_out(db, suspect, line) }
+        })
+        and every grid: Int { out.has(grid) == bench.is_out(db, grid, began) }
+    } else {
+      every line: Line {
+        if line < report { not bench.comes_out(db, suspect, line) }
       }
+    }
+  }
+
+  var out = Set.of(db.grids.all_by(it => it.out).keys())
+  prove every grid: Int {
+    out.has(grid) == (db.grids.row(grid)?.place is some(:out(_, _)))
+  }
+
+  prove every grid: Int {
+    if bench.is_sound(db) { out.has(grid) == bench.is_out(db, grid, db.history.size()) }
+  } by {
+    bench.places_agree(db, grid)
+  }
+
+  for line in reverse 1..db.history.size() + 1 {
+    invariant if bench.is_sound(db) {
+      (every grid: Int { out.has(grid) == bench.is_out(db, grid, line - 1) })
+        and every later: Line {
+          if line <= later < report { not bench.comes_out(db, suspect, later) }
+        }
     }
 
     entry = db.history.get(line) else continue
+    proof bench.comes_and_goes_by_turns(db, entry.grid, line)
     match entry.deed {
       :registered(_) | :moved(:in_slot(_), :out(_, _)) => {
-        out.add(entry.grid)
-        if entry.grid == suspect {
-          met = out
-          _ = met.swap_remove(suspect)
-        } else if out.has(suspect) {
-          met.add(entry.grid)
-        }
+        if entry.grid == suspect and line < report { return (line, out) }
+        _ = out.swap_remove(entry.grid)
       }
-      :moved(:out(_, _), :in_slot(_)) => _ = out.swap_remove(entry.grid)
+      :moved(:out(_, _), :in_slot(_)) => out.add(entry.grid)
       else => {}
     }
   }
 
-  met
+  none
 }
