@@ -149,15 +149,4 @@ pub proof fn who_is_met(db: State, suspect: Int, began: Line, until: Line, repor
     belongs_on_list(db, grid, suspect, report)
       == (grid != suspect and is_or_comes_out(db, grid, began, until))
   }
-
-  prove every line: Line {
-    is_on_last_outing(db, suspect, line, report) == (began <= line < until)
-  }
-
-  prove is_on_last_outing(db, suspect, began, report)
-  prove every grid: Int {
-    every line: Line {
-      if comes_out(db, grid, line) { is_out(db, grid, line) }
-    }
-  }
 }
