@@ -23,6 +23,7 @@ The register:
 Doubts:
 - Anyone who is signed in may raise a doubt, about any grid.
 - A doubt's short list has every other grid that was out during the suspect's last outing, and no more. It never changes afterward.
+- An open doubt marks its suspect, and each listed grid that hasn't been found right. Nothing else marks a grid but a finding of wrong in an open doubt.
 - Every report, finding and clearing has its line in the history, and no line tells of one that didn't happen. A finding can be changed, but not withdrawn.
 - Only a manager clears a doubt, and never without a note. With one, she can clear any open doubt, once she has seen its latest findings. A cleared doubt stays on record, and stays cleared.
 
@@ -35,7 +36,7 @@ Doubts:
 - A grid can go back into any empty slot of any box. The slot that it came from isn't reserved.
 - A suspect or short-listed grid can still be moved, since it has to be to inspect it.
 - A grid that the manager has inspected and found right is no longer highlighted for that doubt. One that she has found wrong stays marked until the doubt is cleared. Her latest finding counts.
-- A grid can have several open doubts, and each is cleared by itself.
+- A grid can have several open doubts, and each is cleared by itself. It has the most serious of their marks: suspect, then wrong, then to inspect.
 - A grid's label can be corrected by whoever registered it, or by a manager. The history keeps the old one.
 - A box's code and kind never change, and a box is never removed.
 - The sample can't be removed once it's loaded, since it's history too.

@@ -14,26 +14,40 @@ Everyone else joins by invitation, from **People**. `stet run` prints the mail w
 
 ## What's proved, and what's only tested
 
-`stet prove --thorough` proves these of every mutation but the one that loads the sample. They're also checked as each change is saved, including that one, which alone may write backdated lines by made-up people.
+The proofs take the store's own code on trust. Unless it says otherwise, each is about calls that don't panic, and a call that panics saves nothing.
+
+### Proved of every change
+`stet prove --thorough` proves these of every mutation but the one that loads the sample, which calls `skip_proof`. They're also checked as each change is saved, including that one, which alone may write backdated lines by made-up people. Rows that an earlier release saved aren't checked again.
 - A grid never leaves the register, and goes only into a slot that exists and holds no other. That it has just one place is part of its type.
 - No grid moves or is relabeled without a line of history that says so. A new line is in its author's name, at the server's time, and people record only their own moves.
+- Only whoever registered a grid, or a manager, corrects its label.
 - History is only added to, at its end.
+- The short list that's saved with a new doubt has every other grid that was out during the suspect's last outing before the report, and no more. src/bench.stet says what that means, by the order of the history's lines alone.
+- Every report, finding and clearing has its line of history, and no line tells of one that didn't happen. A finding is never withdrawn.
 - Only a manager clears a doubt or records a finding, and a cleared doubt has its note. A doubt is never removed or reopened, and its short list never changes.
 - Only a manager changes a box, and none is removed or resized.
 
-These are proved of the functions that do the work. That the page's calls reach them with the right arguments is only tested.
+The proofs about short lists and clearing rest on two facts about all the rows: that the history agrees with which grids are out and since when, and that each doubt's grid exists. Every mutation but the sample's is proved to keep them true. They're checked at run time when the sample is loaded, and when a release first starts on data that was saved without those checks. It won't start if they're false.
+
+### Proved of the server's functions
+That the page calls them with the right arguments, and draws what they return, is only tested.
 - Putting a grid back succeeds exactly when the person has it and the slot exists and is empty. A refusal changes nothing, and a success moves no other grid.
-- Taking a grid succeeds unless it doesn't exist or the person already has it, and a doubt can be raised about any grid. Refusing a take from an out-of-date screen is only tested.
-- Given a stretch of history, the grids that are listed are exactly the others that the record has out at some point in it. Finding the stretch that is the suspect's last outing is only tested, against a model on generated moves, and so is saving the list with its doubt. It's proved only that a suspect which is still out lists every other grid that's still out.
+- Taking a grid succeeds unless it doesn't exist or the person already has it, and a doubt can be raised about any grid. A finding is accepted for any grid but the suspect, while the doubt is open. These claims, and the one above, are on the ledgers. That each mutation passes its arguments on to them is only tested, and so is refusing a take from an out-of-date screen.
+- The call that clears a doubt succeeds exactly when a manager makes it, the doubt is open and she has seen its latest findings. It saves her note, and changes no other doubt. The ledger's part is also proved not to panic on an open doubt, apart from the store's own check of a key's type.
+- An open doubt marks its suspect, each listed grid that has no finding, and each grid that was found wrong. Nothing else marks a grid, and it has the most serious of its marks. That's proved of the cards for a box, the list of grids, one grid and the grids that are out. The cards in a doubt come from the same function, but that's only tested, as is a box's count of grids in doubt.
+- A doubt's summary has its saved short list. Its page works the last outing's list out again, and that has just the right grids too, whatever has moved since. For an earlier outing, it's proved that the outings are found latest first, and which grids overlap a stretch of history. Putting those two together is only tested.
+- The lines that are found for a slot are just the moves into it and out of it, in order. Turning them into pages of sentences is only tested.
 
-The rest is only tested, by `stet test --thorough --scripts`: which grids are highlighted, the order of a short list and its clues, the wording of the history, who may correct a label, that visitors see nothing and members see no email addresses, and everything on the page. The tests include people acting at once, stale screens, lost replies and restarts. Nothing can tell whether people record what they really did.
+### Only tested
+`stet test --thorough --scripts` covers the rest: the order of a short list and its clues, a grid's own history, the wording and searching of the history, that visitors see nothing and members see no email addresses, and everything on the page. src/register.tests has three people make generated calls to the real server, and compares every answer, place, mark, short list and history with a plain model. Other tests have people acting at once, stale screens, lost replies and restarts. Nothing can tell whether people record what they really did.
 
-By hand, with 1,900 grids and 50,000 lines of history, the server used under 80 MB, and the slowest call that was timed, a search of the history, took 40 ms.
+By hand, with 1,900 grids and 50,000 lines of history, the server used under 80 MB, and started in half a second with its check of the rows. Raising a doubt took 5 ms, and the slowest call that was timed, a search of the history, took 40 to 60 ms.
 
 ## Finding your way round
 
-- src/records.stet has the saved rows, and src/state.stet lists the rules, which src/rules.stet spells out. src/access.stet says who may do what.
+- src/records.stet has the saved rows, and src/state.stet lists the rules, which src/rules.stet and src/replay.stet spell out. src/access.stet says who may do what.
 - src/ledger.stet and src/doubt_ledger.stet make the changes. src/outings.stet works out a short list, and src/evidence.stet ranks it.
+- src/bench.stet and src/highlights.stet say what a short list and a mark should be, for the proofs. src/model.tests says it again for the tests.
 - site/ is the page, which starts in site/src/app.stet. The box is drawn by site/src/plate.stet. share/ is what both sides use.
 - After changing a saved type, run `stet accept`. `stet release` writes a release to out/.
 
