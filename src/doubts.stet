@@ -70,6 +70,8 @@ export mutation clear(user: User, edit db: State, edit tx: Tx, seen: Seen<Progre
       and db.history.row(line)?.deed == some(:cleared(seen.value.number, note))
   }
 
+  claim db.doubts.differs_only_at((old db).doubts, seen.value.number)
+
   access.check_manager(user, "clear a doubt")
   number = seen.value.number
   seen.check_unchanged(
