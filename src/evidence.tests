@@ -166,3 +166,18 @@ test "a grid that's reported under the beam points the manager to its outing bef
     expect tab.texts(css(".short-list .grid-link")) == ["G-001 Liver", "G-003 Kidney"]
   })
 }
+
+// Liver and Lung changed places one outing before Liver was reported, so its short list is empty.
+test "a grid from an earlier outing that was found wrong is named with the doubt" with test_tabs {
+  play(() => {
+    (maren, ann) = (stocked(), joined("Ann"))
+    for grid in 1..=2 { takes(ann, grid) }
+    for grid in 1..=2 { puts(ann, grid, grid) }
+    takes(ann, 1)
+    _ = ann.send(Server.doubts.raise(1, "Cilia."))
+    maren.send(Server.doubts.inspect(1, 2, :wrong))
+
+    tab = maren.open_tab(each("/doubts/1", "/doubts", "/"))
+    expect tab.texts(css(".lead")) == ["G-002 in A2 · found wrong"]
+  })
+}
