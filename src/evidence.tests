@@ -1,4 +1,5 @@
-import test_tabs { css }
+import random
+import test_tabs { BrowserTab, css }
 import server/scenarios { becomes_true, TestClient, wait }
 import ./account { joined }
 import ./doubts { tangled }
@@ -180,4 +181,33 @@ test "a grid from an earlier outing that was found wrong is named with the doubt
     tab = maren.open_tab(each("/doubts/1", "/doubts", "/"))
     expect tab.texts(css(".lead")) == ["G-002 in A2 · found wrong"]
   })
+}
+
+// Clearing a doubt tells the server that she has seen every finding, so they all have to be there.
+test "whichever outing is shown, a doubt's page has all its findings, and keeps them once cleared" (
+  seed: u32,
+) with test_tabs {
+  set_time_limit(2m)
+  play(() => {
+    maren = with_sample()
+    var rng = random.new(seed), found = Map<Int, Finding>()
+    for _ in 0..6 {
+      (grid, finding) = (rng.below(21) + 1, Finding.all[rng.below(2)])
+      if grid == 5 { continue }  // the suspect
+      maren.send(Server.doubts.inspect(2, grid, finding))
+      found[grid] = finding
+    }
+
+    expected = found.map((grid, finding) => "G-{grid.zero_pad(3)} {finding.name}")
+    tab = maren.open_tab("/doubts/2?back={rng.below(3)}")
+    expect findings_shown(tab) == expected
+    tab.type("Your note", "Swapped back.")
+    tab.click("Clear the doubt")
+    expect tab.count(css(".cleared")) == 1 and findings_shown(tab) == expected
+  })
+}
+
+// Each grid that the page names with a finding, as in "G-002 wrong".
+fn findings_shown(tab: BrowserTab) -> List<Text> {
+  tab.texts(css(".lead")).map(text => "{text.cut(' ').0} {text.cut_last(' ').1 else ""}")
 }
