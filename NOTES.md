@@ -41,5 +41,5 @@ Doubts:
 - A box's code and kind never change, and a box is never removed.
 - The sample can't be removed once it's loaded, since it's history too.
 - A doubt's page puts first the grids with the most clues: someone handled both, or one went into the slot that the other came out of, before the report. Ties go to the grid that was out with the suspect longest.
-- The manager can record a finding for a grid from an earlier outing too, and one that's wrong is then marked.
+- The manager can record a finding for a grid from an earlier outing too, and one that's wrong is then marked. A doubt's notice and its page show all of its findings, whichever outing they came from.
 - The boxes screen shows the two newest open doubts, and links to the rest. The plates are marked for all of them.

@@ -53,9 +53,10 @@ code { padding: 0; background: none; font: 600 .875em var(--font-code); white-sp
 .notice { display: grid; grid-template-columns: minmax(0, 1fr) auto; align-items: center; gap: .375rem 1rem; padding: .625rem .875rem; border: 1px solid var(--border); border-inline-start: 4px solid var(--red); border-radius: var(--radius); background: var(--card) }
 .notice p { margin: 0; max-width: none }
 .notice strong { color: var(--red) }
-.notice ul { display: flex; flex-wrap: wrap; align-items: center; gap: .375rem; margin: 0; padding: 0; list-style: none }
-.notice li { margin: 0 }
 .notice > .button { grid-area: 1 / 2 / span 2 }
+.notice > .leads { grid-column: 1 }
+.leads { display: flex; flex-wrap: wrap; align-items: center; gap: .375rem; margin: 0; padding: 0; list-style: none }
+.leads li { margin: 0 }
 .lead { padding: .0625rem .5rem; border-radius: var(--radius); background: var(--amber-wash); font-size: .875rem }
 .lead a { color: inherit }
 .lead-right { background: var(--muted); color: var(--muted-foreground) }

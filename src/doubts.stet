@@ -18,11 +18,13 @@ pub data Lead { card: GridCard, finding: Finding? }
 // What had been found when the manager chose to clear a doubt.
 pub data Progress { number: Int, findings: List<(Int, Finding)> }
 
+// `inspected` has each grid that has a finding, whether or not it's on the short list.
 pub data DoubtSummary {
   key number: Int,
   suspect: GridCard,
   report: Statement,
   short_list: List<Lead>,
+  inspected: List<Lead>,
   progress: Progress,
   clearance: Statement?,
 }
@@ -91,16 +93,29 @@ fn summary(db: State, user: User, number: Int) -> DoubtSummary {
       and is_current(result.progress, saved)
   }
 
+  // The page is sent something to draw for each finding that it will say has been seen.
+  claim if succeeds {
+    result.inspected.size == result.progress.findings.size and every i in 0..result.inspected.size {
+      (grid, finding) = result.progress.findings[i]
+      result.inspected[i].card.number == grid and result.inspected[i].finding == finding
+    }
+  }
+
   doubt = doubt_ledger.doubt(db, number)
-  listed = cards.for_grids(db, user, doubt.short_list)
   DoubtSummary {
     number,
     suspect: cards.for_grid(db, user, doubt.grid),
     report: statement(db, doubt.raised),
-    short_list: listed.map(card => Lead { card, finding: doubt.findings.get(card.number) }),
+    short_list: leads(db, user, doubt, doubt.short_list),
+    inspected: leads(db, user, doubt, doubt.findings.keys()),
     progress: progress(number, doubt),
     clearance: doubt.cleared.map(line => statement(db, line)),
   }
+}
+
+fn leads(db: State, user: User, doubt: Doubt, grids: [Int]) -> List<Lead> {
+  cards.for_grids(db, user, grids)
+    .map(card => Lead { card, finding: doubt.findings.get(card.number) })
 }
 
 // Whether the manager has seen all that has been found.

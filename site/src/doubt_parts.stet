@@ -44,6 +44,8 @@ pub view ReportDialog() {
 }
 
 pub view DoubtNotice(doubt: DoubtSummary) {
+  live unlisted = doubt.inspected.filter(lead => not doubt.short_list.has(lead))
+
   <article class="notice" aria-label="Doubt {doubt.number}">
     <p>
       <strong>"Doubt {doubt.number}: "</strong>
@@ -61,13 +63,19 @@ pub view DoubtNotice(doubt: DoubtSummary) {
         "No other grid was out during its last outing, but an earlier one may show more."
       </p>
     } else {
-      <ul aria-label="Short list">
-        <li class="hint">"Out at the same time:"</li>
-        for lead in doubt.short_list key lead.card.number { <LeadChip lead={lead}/> }
-      </ul>
+      <Leads aria-label="Short list" heading="Out at the same time:" leads={doubt.short_list}/>
     }
+    <Leads aria-label="Also inspected" heading="Also inspected:" leads={@unlisted}/>
     <a class="button small" href="/doubts/{doubt.number}">"Look into doubt {doubt.number}"</a>
   </article>
+}
+
+pub view Leads(heading: Str, leads: List<Lead>, ...ul) {
+  if leads.is_empty() { return }
+  <ul class="leads" ...>
+    <li class="hint">{heading}</li>
+    for lead in leads key lead.card.number { <LeadChip lead={lead}/> }
+  </ul>
 }
 
 view LeadChip(lead: Lead) {

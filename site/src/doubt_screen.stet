@@ -6,6 +6,7 @@ import widgets/toasts
 import ../../src/account
 import ../../src/doubts { DoubtSummary, Statement }
 import ../../src/evidence { Evidence }
+import ./doubt_parts { Leads }
 import ./grid_parts { GridLink, PlaceLink }
 import ./layout { NoteField, Shell }
 import ./short_list { ShortList }
@@ -49,6 +50,7 @@ view DoubtScreen(number: Int, edit back: Int = 0) at "/doubts/{number}" in Shell
     </div>
     <aside class="stack" tabindex="-1">
       <Quotation verb="Reported" statement={@doubt.report}/>
+      <Leads aria-label="Findings" heading="Inspected, from any outing:" leads={@doubt.inspected}/>
       if @doubt.clearance is some(clearance) {
         <Quotation verb="Cleared" statement={clearance} class="cleared"/>
       } else if @may_decide {

@@ -52,7 +52,7 @@ view GridScreen(number: Int) at "/grids/{number}" in Shell {
 fn involves(doubt: doubts.DoubtSummary, number: Int) -> Bool {
   doubt.suspect.number == number
     or doubt.short_list.any(lead => lead.card.number == number)
-    or doubt.progress.findings.any(((grid, _)) => grid == number)
+    or doubt.inspected.any(lead => lead.card.number == number)
 }
 
 view Position(card: GridCard) {
