@@ -195,3 +195,17 @@ test "a report stays about its grid, even if another takes that slot meanwhile" 
     expect tab.has_text(css(".notice"), "No other grid was out during its last outing")
   })
 }
+
+test "a finding that arrives late doesn't let off a grid that another has found wrong"
+    with test_tabs {
+  play(() => {
+    ((maren, _, _), (deputy, _)) = (tangled(), invited("Di", :manager))
+    tab = maren.open_tab("/doubts/1")
+    tab.set_network(:late_request(5s))
+    tab.click("G-002 has the right specimen")
+    deputy.send(Server.doubts.inspect(1, 2, :wrong))
+    wait(20s)
+    expect marks(maren)[1] == "wrong specimen"
+    expect tab.has_text(css("body"), "G-002 has been inspected since you looked.")
+  })
+}
