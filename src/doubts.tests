@@ -209,3 +209,23 @@ test "a finding that arrives late doesn't let off a grid that another has found 
     expect tab.has_text(css("body"), "G-002 has been inspected since you looked.")
   })
 }
+
+test "a finding is saved just if that grid's is still the one that the manager saw" with test_tabs {
+  set_time_limit(2m)
+  play(() => {
+    ((maren, _, _), (deputy, _)) = (tangled(), invited("Di", :manager))
+    shown: Finding? = each(none, some(:right), some(:wrong))
+    (other_grid, theirs, hers) =
+      (each(2, 3), each(Finding.right, :wrong), each(Finding.right, :wrong))
+    if shown is some(finding) { deputy.send(Server.doubts.inspect(1, 2, finding)) }
+    tab = maren.open_tab("/doubts/1")
+    tab.set_network(:late_request(5s))
+    tab.click("G-002 has the {hers.name} specimen")
+    deputy.send(Server.doubts.inspect(1, other_grid, theirs))
+    wait(20s)
+
+    is_stale = other_grid == 2 and shown != theirs
+    expect newest(maren).short_list[0].finding == if is_stale { theirs } else { hers }
+    expect tab.has_text(css("body"), "since you looked") == is_stale
+  })
+}
