@@ -35,7 +35,7 @@ Doubts:
 - Anyone can take over a grid that someone else has out, as when it's handed to them or its holder has left. The history names both.
 - A grid can go back into any empty slot of any box. The slot that it came from isn't reserved.
 - A suspect or short-listed grid can still be moved, since it has to be to inspect it.
-- A grid that the manager has inspected and found right is no longer highlighted for that doubt. One that she has found wrong stays marked until the doubt is cleared. Her latest finding counts.
+- A grid that the manager has inspected and found right is no longer highlighted for that doubt. One that she has found wrong stays marked until the doubt is cleared. Her latest finding counts, but one is refused if her screen didn't show that grid's current finding.
 - A grid can have several open doubts, and each is cleared by itself. It has the most serious of their marks: suspect, then wrong, then to inspect.
 - A grid's label can be corrected by whoever registered it, or by a manager. The history keeps the old one.
 - A box's code and kind never change, and a box is never removed.

@@ -2,6 +2,7 @@
 import calls { Seen }
 import server/backend { Tx, User }
 import ../share/findings { Finding }
+import ../share/layouts { grid_name }
 import ../share/texts { Note }
 import ./access
 import ./cards { GridCard }
@@ -14,6 +15,9 @@ import ./state { State }
 pub data Statement { by: Text, at: Moment, text: Text }
 
 pub data Lead { card: GridCard, finding: Finding? }
+
+// What had been found on one grid when the manager chose to record a finding for it.
+pub data Standing { doubt: Int, grid: Int, finding: Finding? }
 
 // What had been found when the manager chose to clear a doubt.
 pub data Progress { number: Int, findings: List<(Int, Finding)> }
@@ -50,11 +54,28 @@ export mutation inspect(
   user: User,
   edit db: State,
   edit tx: Tx,
-  number: Int,
-  grid: Int,
+  seen: Seen<Standing>,
   finding: Finding,
 ) {
+  // Nobody overrules a finding that they haven't seen.
+  claim if succeeds {
+    (old db).doubts.row(seen.value.doubt) is some(was)
+      and was.findings.get(seen.value.grid) == seen.value.finding
+      and db.doubts.row(seen.value.doubt) is some(now)
+      and now.findings.get(seen.value.grid) == finding
+  }
+
   access.check_manager(user, "record an inspection")
+  (number, grid) = (seen.value.doubt, seen.value.grid)
+  seen.check_unchanged(
+    Standing {
+      doubt: number,
+      grid,
+      finding: doubt_ledger.open_doubt(db, number).findings.get(grid),
+    },
+    message: "{grid_name(grid)} has been inspected since you looked. Check it, and then try again.",
+  )
+
   doubt_ledger.inspect(edit db, access.stamp(db, tx), number, grid, finding)
 }
 

@@ -30,6 +30,15 @@ pub fn tangled() -> (TestClient, TestClient, TestClient) {
   (maren, ann, bo)
 }
 
+// Records a finding from a screen that has just been drawn.
+pub fn inspects(who: TestClient, doubt: Int, grid: Int, finding: Finding) {
+  shown = who.send(Server.doubts.list()).first_where(it => it.number == doubt)
+  lead = (shown?.inspected else []).first_where(it => it.card.number == grid)
+  who.send(
+    Server.doubts.inspect(Seen.of(Standing { doubt, grid, finding: lead?.finding }), finding)
+  )
+}
+
 fn newest(who: TestClient) -> DoubtSummary { copy who.send(Server.doubts.list())[0] }
 
 fn clearing(who: TestClient) -> ExportCall<()> {
@@ -55,17 +64,17 @@ test "a doubt marks the suspect and its short list, whatever moves or restarts c
 test "the manager's latest finding decides a grid's mark, until she clears the doubt" {
   play(() => {
     (maren, _, _) = tangled()
-    maren.send(Server.doubts.inspect(1, 2, :right))
-    maren.send(Server.doubts.inspect(1, 2, :wrong))
-    maren.send(Server.doubts.inspect(1, 3, :right))
-    maren.send(Server.doubts.inspect(1, 4, :wrong))
-    expect maren.send(Server.doubts.inspect(1, each(1, 99), :right)) fails _
+    inspects(maren, 1, 2, :right)
+    inspects(maren, 1, 2, :wrong)
+    inspects(maren, 1, 3, :right)
+    inspects(maren, 1, 4, :wrong)
+    expect inspects(maren, 1, each(1, 99), :right) fails _
     expect marks(maren) == ["suspect", "wrong specimen", "", "wrong specimen", ""]
 
     maren.send(clearing(maren))
     expect marks(maren) == ["", "", "", "", ""] and maren.send(Server.doubts.open()).is_empty()
     expect newest(maren).clearance?.text == "Swapped back."
-    expect maren.send(Server.doubts.inspect(1, 3, :wrong)) fails e
+    expect inspects(maren, 1, 3, :wrong) fails e
       and e.message == "Maren has already cleared this doubt."
   })
 }
@@ -73,7 +82,7 @@ test "the manager's latest finding decides a grid's mark, until she clears the d
 test "recording the same finding again adds nothing to the history" {
   play(() => {
     (maren, _, _) = tangled()
-    for _ in 0..2 { maren.send(Server.doubts.inspect(1, 2, :wrong)) }
+    for _ in 0..2 { inspects(maren, 1, 2, :wrong) }
     expect maren.send(Server.grids.one(2)).happenings.count(it => it.deed.contains("found")) == 1
   })
 }
@@ -82,7 +91,7 @@ test "a grid that's in two doubts stays marked until both have let it off" {
   play(() => {
     (maren, ann, _) = tangled()
     _ = ann.send(Server.doubts.raise(2, "Nor is this lung."))
-    maren.send(Server.doubts.inspect(2, 3, :right))
+    inspects(maren, 2, 3, :right)
     expect marks(ann) == ["suspect", "suspect", "to inspect", "", ""]
     maren.send(clearing(maren))
     expect marks(ann) == ["suspect", "to inspect", "to inspect", "", ""]
@@ -94,7 +103,7 @@ test "a member can't clear a doubt or let a grid off, even if they raised it" {
     (_, _, bo) = tangled()
     expect bo.send(clearing(bo)) fails e
       and e.message == "Only the facility manager can clear a doubt."
-    expect bo.send(Server.doubts.inspect(1, 2, :right)) fails e and e.kind is :forbidden
+    expect inspects(bo, 1, 2, :right) fails e and e.kind is :forbidden
     expect marks(bo) == ["suspect", "to inspect", "to inspect", "", ""]
   })
 }
@@ -103,7 +112,7 @@ test "a doubt isn't cleared over a finding that the manager hasn't seen" {
   play(() => {
     ((maren, _, _), (deputy, _)) = (tangled(), invited("Di", :manager))
     from_old_screen = clearing(maren)
-    deputy.send(Server.doubts.inspect(1, 2, :wrong))
+    inspects(deputy, 1, 2, :wrong)
     expect maren.send(from_old_screen) fails e and e.message.contains("since you looked")
   })
 }
@@ -153,12 +162,12 @@ test "reporting a grid highlights the others that were out with it, for everyone
 test "a doubt shows on the pages of its own grids, and in the list of grids" with test_tabs {
   play(() => {
     (maren, ann, _) = tangled()
-    maren.send(Server.doubts.inspect(1, 2, :wrong))
+    inspects(maren, 1, 2, :wrong)
     tab = ann.open_tab("/grids/3")
     expect tab.texts(css(".lead")) == ["G-002 in A1 · found wrong", "G-003 with Bo"]
     tab.visit("/grids/4")
     expect tab.count(css(".notice")) == 0
-    maren.send(Server.doubts.inspect(1, 4, :right))
+    inspects(maren, 1, 4, :right)
     expect becomes_true(15s, () => tab.count(css(".notice")) == 1)
     tab.click("Grids")
     expect tab.texts(css("td .badge")) == ["suspect", "wrong specimen", "to inspect"]
@@ -203,7 +212,7 @@ test "a finding that arrives late doesn't let off a grid that another has found 
     tab = maren.open_tab("/doubts/1")
     tab.set_network(:late_request(5s))
     tab.click("G-002 has the right specimen")
-    deputy.send(Server.doubts.inspect(1, 2, :wrong))
+    inspects(deputy, 1, 2, :wrong)
     wait(20s)
     expect marks(maren)[1] == "wrong specimen"
     expect tab.has_text(css("body"), "G-002 has been inspected since you looked.")
@@ -217,11 +226,11 @@ test "a finding is saved just if that grid's is still the one that the manager s
     shown: Finding? = each(none, some(:right), some(:wrong))
     (other_grid, theirs, hers) =
       (each(2, 3), each(Finding.right, :wrong), each(Finding.right, :wrong))
-    if shown is some(finding) { deputy.send(Server.doubts.inspect(1, 2, finding)) }
+    if shown is some(finding) { inspects(deputy, 1, 2, finding) }
     tab = maren.open_tab("/doubts/1")
     tab.set_network(:late_request(5s))
     tab.click("G-002 has the {hers.name} specimen")
-    deputy.send(Server.doubts.inspect(1, other_grid, theirs))
+    inspects(deputy, 1, other_grid, theirs)
     wait(20s)
 
     is_stale = other_grid == 2 and shown != theirs

@@ -2,7 +2,7 @@ import random
 import test_tabs { BrowserTab, css }
 import server/scenarios { becomes_true, TestClient, wait }
 import ./account { joined }
-import ./doubts { tangled }
+import ./doubts { inspects, tangled }
 import ./main { play }
 import ./moves { puts, slot, stocked, takes }
 import ./sample { with_sample }
@@ -176,7 +176,7 @@ test "a grid from an earlier outing that was found wrong is named with the doubt
     for grid in 1..=2 { puts(ann, grid, grid) }
     takes(ann, 1)
     _ = ann.send(Server.doubts.raise(1, "Cilia."))
-    maren.send(Server.doubts.inspect(1, 2, :wrong))
+    inspects(maren, 1, 2, :wrong)
 
     tab = maren.open_tab(each("/doubts/1", "/doubts", "/"))
     expect tab.texts(css(".lead")) == ["G-002 in A2 · found wrong"]
@@ -194,7 +194,7 @@ test "whichever outing is shown, a doubt's page has all its findings, and keeps 
     for _ in 0..6 {
       (grid, finding) = (rng.below(21) + 1, Finding.all[rng.below(2)])
       if grid == 5 { continue }  // the suspect
-      maren.send(Server.doubts.inspect(2, grid, finding))
+      inspects(maren, 2, grid, finding)
       found[grid] = finding
     }
 

@@ -9,7 +9,7 @@ import ../share/texts { Label }
 import ./account { joined, manager }
 import ./boxes { add_box }
 import ./cards { GridCard }
-import ./doubts { Progress }
+import ./doubts { inspects, Progress }
 import ./evidence
 import ./grids
 import ./history { Happening }
@@ -101,7 +101,7 @@ fn send(client: TestClient, call: Call) {
     :put_back(grid, slot) => client.send(Server.moves.put_back(grid, slot))
     :add_note(grid) => client.send(Server.grids.add_note(grid, "Seen"))
     :report(grid) => _ = client.send(Server.doubts.raise(grid, "Odd"))
-    :inspect(doubt, grid, finding) => client.send(Server.doubts.inspect(doubt, grid, finding))
+    :inspect(doubt, grid, finding) => inspects(client, doubt, grid, finding)
     :clear(number) => {
       shown = client.send(Server.doubts.list()).first_where(it => it.number == number)
       progress = shown?.progress else Progress { number, findings: [] }

@@ -1,8 +1,9 @@
 // The grids to inspect for a doubt, with what points to each and what the manager has found.
+import calls
 import locale
 import ../../share/findings { Finding }
 import ../../share/layouts { grid_name }
-import ../../src/doubts
+import ../../src/doubts { Standing }
 import ../../src/evidence { Clue, Companion }
 import ./grid_parts { GridLink, PlaceLink }
 
@@ -31,13 +32,15 @@ pub view ShortList(doubt: Int, companions: List<Companion>, may_inspect: Bool) {
 }
 
 view FindingButtons(doubt: Int, grid: Int, current: Finding?) {
+  live decision = calls.deciding_on(Standing { doubt, grid, finding: current })
+
   <div class="segmented" role="group" aria-label="What's on {grid_name(grid)}">
     for finding in Finding.all {
       <button
         class="finding-{finding.name}"
         aria-label="{grid_name(grid)} has the {finding.name} specimen"
         aria-pressed={current == finding}
-        on.click={await Server.doubts.inspect(doubt, grid, finding)}
+        on.click={await Server.doubts.inspect(@decision.seen, finding)}
       >
         if finding is :right { "Right specimen" } else { "Wrong specimen" }
       </button>
