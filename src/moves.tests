@@ -219,3 +219,20 @@ test "a grid is registered once, into the chosen slot, whatever the network does
     expect tab.is_visible("Slot A7: G-006 Skin") and places(manager()).size == 6
   })
 }
+
+test "a put that arrives late doesn't put away a grid that has been taken out again"
+    with test_tabs {
+  play(() => {
+    maren = stocked()
+    takes(maren, 1)
+    tab = maren.open_tab("/")
+    tab.set_network(:late_request(20s))
+    tab.click("Put G-001 back in A1")
+
+    // That seems stuck, so she records it on another device, and then takes the grid out again.
+    puts(maren, 1, 1)
+    takes(maren, 1)
+    wait(30s)
+    expect places(maren)[0] == "Maren"
+  })
+}
