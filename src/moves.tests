@@ -236,3 +236,29 @@ test "a put that arrives late doesn't put away a grid that has been taken out ag
     expect places(maren)[0] == "Maren"
   })
 }
+
+// The moves that overtake it may leave the grid just as it was on her screen.
+test "a late move is saved only if the grid hasn't moved since it was pressed" with test_tabs {
+  set_time_limit(2m)
+  play(() => {
+    (maren, before, meanwhile) = (stocked(), each(0..2), each(0..4))
+    for _ in 0..before { takes_or_puts(maren, 1) }
+    tab = maren.open_tab("/grids/1")
+    tab.set_network(:late_request(20s))
+    tab.click(if before == 0 { "Take out G-001" } else { "Put G-001 back in A1" })
+    for _ in 0..meanwhile { takes_or_puts(maren, 1) }
+    wait(30s)
+
+    moves = before + max(meanwhile, 1)
+    expect places(maren)[0] == if moves % 2 == 0 { "A1" } else { "Maren" }
+    expect tab.has_text(css("body"), "since you looked") == (meanwhile > 0)
+  })
+}
+
+fn takes_or_puts(who: TestClient, number: Int) {
+  if places(who)[number - 1] == "A{number}" {
+    takes(who, number)
+  } else {
+    puts(who, number, number)
+  }
+}
