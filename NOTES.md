@@ -33,6 +33,7 @@ Doubts:
 - Whether two grids were out together goes by the order of the history's lines, and not by the clock. One that was put back just before the other came out isn't listed, even in the same second.
 - A grid that came out only after a report isn't on that short list, since it can't explain what had already been seen.
 - Anyone can take over a grid that someone else has out, as when it's handed to them or its holder has left. The history names both.
+- A take or a put is refused if the grid has been moved or relabeled since the person's screen was drawn, even if it's back where it was.
 - A grid can go back into any empty slot of any box. The slot that it came from isn't reserved.
 - A suspect or short-listed grid can still be moved, since it has to be to inspect it.
 - A grid that the manager has inspected and found right is no longer highlighted for that doubt. One that she has found wrong stays marked until the doubt is cleared. Her latest finding counts, but one is refused if her screen didn't show that grid's current finding.

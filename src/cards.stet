@@ -14,7 +14,17 @@ pub data Loan { holder: Text, is_mine: Bool, since: Moment, from: Slot? }
 
 pub type Whereabouts = in_slot(slot: Slot) | out(loan: Loan)
 
-pub data GridCard { key number: Int, label: Label, whereabouts: Whereabouts, mark: Mark }
+// A grid as someone saw it, which they send with a move. Its place wouldn't do, since it may have
+// left that and come back.
+pub data Sighting { number: Int, last_line: Line }
+
+pub data GridCard {
+  key number: Int,
+  label: Label,
+  whereabouts: Whereabouts,
+  mark: Mark,
+  sighting: Sighting,
+}
 
 pub spec fn are_marked_right(db: State, cards: [GridCard]) -> Bool {
   every card in cards { card.mark == highlights.mark_of(db, card.number) }
@@ -34,13 +44,14 @@ pub fn for_grids(db: State, user: User, numbers: [Int]) -> List<GridCard> {
       label: grid.label,
       whereabouts: whereabouts(db, viewer, grid.place),
       mark: marked.get(number) else :unmarked,
+      sighting: Sighting { number, last_line: grid.last_line },
     }
   })
 }
 
 pub fn for_grid(db: State, user: User, number: Int) -> GridCard { for_grids(db, user, [number])[0] }
 
-pub fn whereabouts(db: State, viewer: Person, place: Place) -> Whereabouts {
+fn whereabouts(db: State, viewer: Person, place: Place) -> Whereabouts {
   match place {
     :in_slot(slot) => :in_slot(slot)
     :out(holder, since) => {

@@ -4,12 +4,9 @@ import server/backend { Tx, User }
 import ../share/layouts { grid_name, Slot }
 import ../share/texts { Label }
 import ./access
-import ./cards { GridCard, Whereabouts }
+import ./cards { GridCard, Sighting }
 import ./ledger
 import ./state { State }
-
-// Where someone saw a grid when they chose to take it.
-pub data Sighting { number: Int, whereabouts: Whereabouts }
 
 // The grids that are with people, beginning with the one that has been out longest.
 export query grids_out(user: User, db: State) -> List<GridCard> {
@@ -26,19 +23,35 @@ export mutation register(edit db: State, edit tx: Tx, slot: Slot?, label: Label)
   number
 }
 
-// People pick a grid by where it is. If it has moved since their screen was drawn, then the disc in
-// their tweezers isn't the one that they'd be recording.
 export mutation take_out(edit db: State, edit tx: Tx, seen: Seen<Sighting>) {
-  (stamp, number) = (access.stamp(db, tx), seen.value.number)
-  place = ledger.grid(db, number).place
-  seen.check_unchanged(
-    Sighting { number, whereabouts: cards.whereabouts(db, stamp.by, place) },
-    message: "{grid_name(number)} has moved since you looked. {ledger.whereabouts(place)}",
-  )
+  claim if succeeds { is_current(old db, seen.value) }
 
-  ledger.take_out(edit db, stamp, number)
+  ledger.take_out(edit db, access.stamp(db, tx), unchanged_grid(db, seen))
 }
 
-export mutation put_back(edit db: State, edit tx: Tx, number: Int, slot: Slot) {
-  ledger.put_back(edit db, access.stamp(db, tx), number, slot)
+export mutation put_back(edit db: State, edit tx: Tx, seen: Seen<Sighting>, slot: Slot) {
+  claim if succeeds {
+    is_current(old db, seen.value)
+      and db.grids.row(seen.value.number)?.place == some(:in_slot(slot))
+  }
+
+  ledger.put_back(edit db, access.stamp(db, tx), unchanged_grid(db, seen), slot)
+}
+
+spec fn is_current(db: State, seen: Sighting) -> Bool {
+  db.grids.row(seen.number)?.last_line == some(seen.last_line)
+}
+
+// People pick a grid by where it is. If it has moved since their screen was drawn, then the disc in
+// their tweezers may not be the one that they'd be recording, or their call has been overtaken.
+fn unchanged_grid(db: State, seen: Seen<Sighting>) -> Int {
+  number = seen.value.number
+  grid = ledger.grid(db, number)
+  change = "{grid_name(number)} has been moved or relabeled since you looked."
+  seen.check_unchanged(
+    Sighting { number, last_line: grid.last_line },
+    message: "{change} {ledger.whereabouts(grid.place)}",
+  )
+
+  number
 }

@@ -4,6 +4,7 @@ import test_tabs { css }
 import server/scenarios { anonymous, becomes_true, kill, start, wait, TestClient }
 import ./account { joined, manager }
 import ./boxes { add_box }
+import ./grids
 import ./main { play }
 
 with scenarios
@@ -26,16 +27,21 @@ fn all_cards(who: TestClient) -> List<GridCard> {
   (who.send(Server.boxes.open("A"))?.contents else []) + who.send(Server.moves.grids_out())
 }
 
+// A grid as it is now, if there is one.
+pub fn sighting(who: TestClient, number: Int) -> Seen<Sighting> {
+  card = who.send(Server.grids.list()).first_where(it => it.number == number)
+  Seen.of(card?.sighting else Sighting { number, last_line: 0 })
+}
+
 // The call that takes a grid from where it is now.
 pub fn taking(who: TestClient, number: Int) -> ExportCall<()> {
-  card = all_cards(who).first_where(it => it.number == number) else panic("there's no such grid")
-  Server.moves.take_out(Seen.of(Sighting { number, whereabouts: card.whereabouts }))
+  Server.moves.take_out(sighting(who, number))
 }
 
 pub fn takes(who: TestClient, number: Int) { who.send(taking(who, number)) }
 
 pub fn puts(who: TestClient, number: Int, to: Int) {
-  who.send(Server.moves.put_back(number, slot(to)))
+  who.send(Server.moves.put_back(sighting(who, number), slot(to)))
 }
 
 // Each grid's slot or holder, in order of their numbers.
@@ -80,7 +86,7 @@ test "a grid can't be taken from where it no longer is" {
     takes(ann, 1)
     puts(ann, 1, 7)
     expect bo.send(from_old_screen) fails e
-      and e.message == "G-001 has moved since you looked. It's in A7."
+      and e.message == "G-001 has been moved or relabeled since you looked. It's in A7."
   })
 }
 
@@ -89,9 +95,10 @@ test "of four people who reach for one grid, or for one empty slot, just one get
     (maren, people) = (stocked(), ["Ann", "Bo", "Cy", "Di"].map(name => joined(name)))
     for i, person in people { takes(person, i + 1) }
     reach = taking(maren, 5)
+    fills = [1, 2, 3, 4].map(number => Server.moves.put_back(sighting(maren, number), slot(9)))
     simulate(only: [], () => {
       grabs = tasks.map_index(4, i => people[i].post_call(reach))
-      drops = tasks.map_index(4, i => people[i].post_call(Server.moves.put_back(i + 1, slot(9))))
+      drops = tasks.map_index(4, i => people[i].post_call(fills[i]))
       expect grabs.count(reply => reply.status() == 200) == 1
       expect drops.count(reply => reply.status() == 200) == 1
     })

@@ -15,7 +15,7 @@ import ./grids
 import ./history { Happening }
 import ./main { play }
 import ./model { Answer, Call, Model, slots, Who }
-import ./moves { Sighting }
+import ./moves { sighting, takes }
 
 with scenarios
 
@@ -93,12 +93,8 @@ fn answer(client: TestClient, call: Call) -> Answer {
 fn send(client: TestClient, call: Call) {
   match call {
     :register(slot) => _ = client.send(Server.moves.register(slot, Label { specimen: "Liver" }))
-    :take_out(number) => {
-      card = client.send(Server.grids.list()).first_where(it => it.number == number)
-      whereabouts = card?.whereabouts else :in_slot(slots[0])
-      client.send(Server.moves.take_out(Seen.of(Sighting { number, whereabouts })))
-    }
-    :put_back(grid, slot) => client.send(Server.moves.put_back(grid, slot))
+    :take_out(grid) => takes(client, grid)
+    :put_back(grid, slot) => client.send(Server.moves.put_back(sighting(client, grid), slot))
     :add_note(grid) => client.send(Server.grids.add_note(grid, "Seen"))
     :report(grid) => _ = client.send(Server.doubts.raise(grid, "Odd"))
     :inspect(doubt, grid, finding) => inspects(client, doubt, grid, finding)

@@ -6,7 +6,7 @@ import widgets/toasts
 import ../../share/findings { Mark }
 import ../../share/layouts { grid_name, Slot }
 import ../../src/cards { GridCard, Whereabouts }
-import ../../src/moves { Sighting }
+import ../../src/moves
 import ./slots { place_words }
 
 pub view GridLink(number: Int, specimen: Str) {
@@ -30,7 +30,7 @@ pub view PlaceLink(whereabouts: Whereabouts) {
 
 pub view TakeButton(card: GridCard) {
   live name = grid_name(card.number)
-  live decision = calls.deciding_on(Sighting { number: card.number, whereabouts: card.whereabouts })
+  live decision = calls.deciding_on(card.sighting)
 
   fn record_taking() {
     taken = @name
@@ -59,11 +59,13 @@ pub view TakeButton(card: GridCard) {
   }
 }
 
-pub view PutButton(number: Int, slot: Slot, children: view(), ...button) {
+pub view PutButton(card: GridCard, slot: Slot, children: view(), ...button) {
+  live decision = calls.deciding_on(card.sighting)
+
   <button
     on.click={
-      done = "{grid_name(number)} is in {slot.name()}."
-      await Server.moves.put_back(number, slot)
+      done = "{grid_name(card.number)} is in {slot.name()}."
+      await Server.moves.put_back(@decision.seen, slot)
       toasts.show(done, kind: :success)
     }
     ...
@@ -80,7 +82,7 @@ pub view LoanButton(card: GridCard) {
     <TakeButton card={card}/>
   } else if loan.from is some(slot) {
     <PutButton
-      number={card.number}
+      card={card}
       slot={slot}
       class="small"
       aria-label="Put {grid_name(card.number)} back in {slot.name()}"

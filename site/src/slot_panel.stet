@@ -62,7 +62,7 @@ view Vacancy(slot: Slot, filling: Filling, mine: List<GridCard>) {
   for card in mine {
     is_home = card.whereabouts is :out(loan) and loan.from == slot
     <PutButton
-      number={card.number}
+      card={card}
       slot={slot}
       class={if is_home or mine.size == 1 { "primary" } else { "" }}
     >
