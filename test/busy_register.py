@@ -1,10 +1,11 @@
 #!/usr/bin/env python3
-# Gives the built server years of history, and checks that it still answers quickly.
+# Gives the built server years of history, and checks that every screen still loads quickly.
 import http.client, json, os, subprocess, time, uuid
 
 # Each answer should take a few hundredths of a second, so this leaves room for a slow machine.
 MOST_SECONDS = 2
-OUTINGS = 3_000
+OUTINGS, BYSTANDERS = 3_000, 1_900
+SLOT = {"box": "A", "number": 1}
 EMAIL, PASSWORD = "maren@example.com", "a-long-password"
 
 
@@ -45,27 +46,52 @@ class Manager:
         return self.call("moves/register", slot=slot, label={"specimen": "Liver", "preparation": ""})
 
 
-# One grid stays in the microscope while the calibration grid goes out and back thousands of times.
-def check(maren):
-    slot = {"box": "A", "number": 1}
+# One grid stays out while the calibration grid goes out and back thousands of times. Then many more
+# come out, and so does that one again.
+def fill(maren):
     maren.call("boxes/add", code="A", kind="cryo_4", lid={"name": "Standards", "location": ""})
-    resident, standard = maren.register(None), maren.register(slot)
+    resident, standard = maren.register(None), maren.register(SLOT)
     for _ in range(OUTINGS):
         card = maren.call("boxes/open", code="A")["contents"][0]
         maren.call("moves/take_out", seen=card["sighting"])
         card = maren.call("moves/grids_out")[-1]
-        maren.call("moves/put_back", seen=card["sighting"], slot=slot)
+        maren.call("moves/put_back", seen=card["sighting"], slot=SLOT)
 
-    doubt = maren.quickly("doubts/raise", grid=resident, reason="Odd.")
-    [companion] = maren.quickly("evidence/of_doubt", number=doubt, back=0)["companions"]
-    assert companion["card"]["number"] == standard and len(companion["spells"]) == OUTINGS + 1
+    for _ in range(BYSTANDERS):
+        maren.register(None)
+    maren.call("moves/take_out", seen=maren.call("grids/one", number=standard)["card"]["sighting"])
+    return resident, standard
+
+
+# The busy grid is a companion in one doubt and the suspect in the other.
+def check_doubts(maren, resident, standard):
+    for grid, other, spells in [(resident, standard, OUTINGS + 2), (standard, resident, 1)]:
+        doubt = maren.quickly("doubts/raise", grid=grid, reason="Odd.")
+        companions = maren.quickly("evidence/of_doubt", number=doubt, back=0)["companions"]
+        assert len(companions) == BYSTANDERS + 1
+        assert [len(it["spells"]) for it in companions if it["card"]["number"] == other] == [spells]
+        maren.quickly("doubts/one", number=doubt)
+        maren.quickly("grids/one", number=grid)
+    maren.quickly("evidence/of_doubt", number=doubt, back=OUTINGS)
+
+
+def check_other_screens(maren):
+    for path in ["boxes/list", "doubts/list", "doubts/open", "grids/list", "moves/grids_out"]:
+        maren.quickly(path)
+    maren.quickly("boxes/open", code="A")
+    maren.quickly("history/of_slot", slot=SLOT)
+    query = {"search": "took liver", "filter": "", "sort": "", "page": 2, "page_size": 25}
+    for slot in [None, SLOT]:
+        assert maren.quickly("history/search", slot=slot, query=query)["total"] == OUTINGS + 1
 
 
 settings = dict(os.environ, ADMIN_EMAIL=EMAIL, ADMIN_PASSWORD=PASSWORD)
 with open("server.log", "w") as log:
     server = subprocess.Popen([os.environ["PROGRAM"]], env=settings, stderr=log)
     try:
-        check(Manager())
+        maren = Manager()
+        check_doubts(maren, *fill(maren))
+        check_other_screens(maren)
     finally:
         server.terminate()
         server.wait()
