@@ -56,6 +56,7 @@ export query of_doubt(user: User, db: State, number: Int, back: Int) -> Evidence
   proof outings.latest_gives_short_list(db, doubt.grid, earlier, doubt.raised)
   span = outing.as_of(doubt.raised)
   overlapping = outings.during(db, span)
+  suspects_holders = holders(db, outing, span)
 
   numbers = outings.others_out(db, doubt.grid, span)
   others = cards.for_grids(db, user, numbers)
@@ -66,7 +67,8 @@ export query of_doubt(user: User, db: State, number: Int, back: Int) -> Evidence
       finding: doubt.findings.get(card.number),
       spells: theirs.flat_map(it => spells(db, it)),
       together: time_within(db, theirs, span),
-      clues: hand_clue(db, outing, theirs, span) + slot_clues(db, outing, theirs, doubt.raised),
+      clues: hand_clue(db, suspects_holders, theirs, span)
+        + slot_clues(db, outing, theirs, doubt.raised),
     }
   })
 
@@ -88,9 +90,11 @@ export query of_doubt(user: User, db: State, number: Int, back: Int) -> Evidence
 // Each time that the grid came into someone's hands during an outing, with its line.
 fn pickups(db: State, outing: Outing) -> List<(Line, Person)> {
   var found = List<(Line, Person)>()
-  for row in db.history.all_with_key(it => it.grid, outing.grid) {
+  lines =
+    db.history.all_with_key(it => it.grid, outing.grid).from(outing.began).before(outing.ended)
+  for row in lines {
     (line, entry) = (row.key(), row.value())
-    is_handover = entry.deed is :moved(:out(_, began), :out(_, _)) and began == outing.began
+    is_handover = entry.deed is :moved(:out(_, _), :out(_, _))
     if line == outing.began or is_handover { found.push((line, entry.by)) }
   }
 
@@ -128,9 +132,9 @@ fn holders(db: State, outing: Outing, span: Span) -> List<Person> {
   hands[first..].map(pickup => pickup.1)
 }
 
-fn hand_clue(db: State, suspect: Outing, theirs: [Outing], span: Span) -> List<Clue> {
+fn hand_clue(db: State, suspects_holders: [Person], theirs: [Outing], span: Span) -> List<Clue> {
   their_holders = theirs.flat_map(outing => holders(db, outing, span))
-  person = holders(db, suspect, span).first_where(it => their_holders.has(it)) else return []
+  person = suspects_holders.first_where(it => their_holders.has(it)) else return []
   [:same_hands(person.name)]
 }
 
