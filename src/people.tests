@@ -1,5 +1,5 @@
 import test_tabs { open_tab }
-import server/scenarios { TestClient, anonymous, checkpoint }
+import server/scenarios { TestClient, anonymous, checkpoint, start }
 import ./account { mailed_code, manager, signed_in }
 import ./main { play }
 import ./people
@@ -56,5 +56,27 @@ test "a manager can disable another, even the first, but not themselves" with sc
     ann.send(Server.people.set_disabled(id_of(ann, "Maren"), true))
     expect first.send(Server.people.list()) fails e and e.kind is :signed_out
     expect ann.send(Server.people.set_disabled(ann_id, true)) fails e and e.kind is :forbidden
+  })
+}
+
+test "a manager can't invite a second Ann, whose lines would read as the first one's"
+    with scenarios, test_tabs {
+  play(() => {
+    _ = invited("Ann")
+    office = manager().open_tab("/people")
+    office.type("Their name", "Ann")
+    office.type("Their email", "other@example.com")
+    office.click("Invite")
+    expect manager().send(Server.people.list()).map(it => it.name) == ["Maren", "Ann"]
+    expect office.is_visible("Someone already has that name. Add something to tell them apart.")
+  })
+}
+
+test "a new ADMIN_EMAIL still adds a manager, but not under the old one's name" with scenarios {
+  play(() => {
+    start(["ADMIN_EMAIL=di@example.com"])
+    start(["ADMIN_EMAIL=ed@example.com"])
+    expect signed_in("ed").send(Server.people.list()).map(it => it.name)
+      == ["Maren", "Maren (2)", "Maren (3)"]
   })
 }
