@@ -2,6 +2,7 @@
 // share no code with the ledgers, so that a slip there is caught here.
 import server/saved_state { Tx }
 import ../share/findings { Finding }
+import ./names
 import ./records { Entry, Grid, Line }
 import ./replay
 import ./roles
@@ -11,6 +12,14 @@ import ./state { State }
 
 pub fn names_are_own(before: State, after: State, tx: Tx) -> Bool {
   roles.is_manager(tx.role) or after.names.all_changes(before.names, (id, _, _) => id == tx.user_id)
+}
+
+pub fn names_are_distinct(before: State, after: State) -> Bool {
+  after.names.all_new_values(
+    before.names,
+    name => name,
+    name => after.names.all().values().count(it => names.key_of(it) == names.key_of(name)) == 1,
+  )
 }
 
 pub fn boxes_stay(before: State, after: State, tx: Tx) -> Bool {

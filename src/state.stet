@@ -91,7 +91,7 @@ pub State is saved_state.Stored {
   staff_role = Role.manager.rank()
 
   // This runs after every change, whichever mutation made it. If a rule is broken, nothing is
-  // saved. `stet prove` also shows that no mutation can break one.
+  // saved. Where a `proved require` follows, `stet prove` shows that no mutation can break it.
   fn rules(before: State, after: State, edit tx: saved_state.Tx) {
     // A new table won't compile until it's listed here, as a reminder to give it rules.
     State { names: _, boxes: _, grids: _, history: _, doubts: _ } = after
@@ -101,6 +101,12 @@ pub State is saved_state.Stored {
       rules.names_are_own(before, after, tx),
     )
     proved require kept_names
+
+    // This one is only checked, and not proved.
+    tx.guard_rule(
+      "nobody is given a name that's already in use",
+      rules.names_are_distinct(before, after),
+    )
 
     kept_boxes = tx.keeps_rule(
       "only a manager changes a box, and none is removed or resized",

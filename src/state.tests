@@ -49,6 +49,21 @@ test "only a manager can set someone else's name" {
   expect broken_by("bo", db => db.names.put("ann", "Ann")).contains("someone else's name")
 }
 
+test "nobody is given a name that reads as someone else's" {
+  var before = starting_state()
+  before.names.put("ann", "Zoë Li")
+  twin: Text = each("Zoë Li", "ZOË LI", " Zoë\u{a0} Li\n", "Zoe\u{308} Li", "Zo\u{200b}ë Li")
+  expect broken_from(before, "maren", db => db.names.put(each("bo", "cy"), twin)).contains("in use")
+  expect broken_from(before, "maren", db => db.names.put("ann", twin)) == ""
+  expect broken_from(before, "maren", db => db.names.put("cy", each("Zoe Li", "Zoë Li (2)"))) == ""
+}
+
+test "two people who already share a name don't stop other changes" {
+  var before = starting_state()
+  before.names.put("bo", "ann")
+  expect broken_from(before, "maren", db => db.names.put("cy", "Cy")) == ""
+}
+
 test "only a manager changes a box, and none is removed or resized" {
   renamed = GridBox { ..tray, name: "Spares" }
   expect broken_by("maren", db => db.boxes.put(each("A", "B"), renamed)) == ""
