@@ -18,6 +18,7 @@ The register:
 - No grid moves or is relabeled without a line in the history that says who did it and when.
 - History is added to at its end, and is never rewritten, even by a manager.
 - The history agrees with which grids are out, and since when. A new release doesn't start on saved data where it doesn't.
+- The history knows people by name, so nobody is given one that another account has, even a disabled one. Case, spacing and invisible characters don't make a name different.
 - Nobody writes history in another's name, or backdates it. The one exception is the sample, whose people are made up, and which only a manager can load, into an empty register.
 
 Doubts:

@@ -5,6 +5,7 @@ import ../share/joining { anyone_may_join }
 import ../share/texts { UserName }
 import ./access
 import ./account_mail
+import ./names
 import ./state { database, State }
 
 pub fn name_of(db: State, user_id: Str) -> Text { db.names.get(user_id) else "" }
@@ -31,7 +32,7 @@ export mutation join(
   if not anyone_may_join { fail calls.forbidden("You need an invitation to join.") }
   account_mail.check_can_send()
   backend.sign_up_with_code(edit session, email, password, code, database, (draft, user) => {
-    draft.state.names.insert(user.id, name)
+    names.give_or_number(edit draft.state, user.id, name)
   })
 }
 

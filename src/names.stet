@@ -1,5 +1,8 @@
 // The history knows people by name alone, so no two accounts may have one that reads the same.
+import calls
 import unicode
+import ../share/texts { UserName }
+import ./state { State }
 
 // Names that differ only in case, spacing or invisible characters have the same key.
 pub fn key_of(name: Str) -> Text {
@@ -9,4 +12,30 @@ pub fn key_of(name: Str) -> Text {
   }
 
   unicode.name_key(unicode.words(visible).join(" "))
+}
+
+fn is_free_for(db: State, id: Str, name: Str) -> Bool {
+  db.names.all().to_list().all(((owner, theirs)) => owner == id or key_of(theirs) != key_of(name))
+}
+
+pub fn give_or_refuse(edit db: State, id: Str, name: UserName) {
+  if not is_free_for(db, id, name) {
+    fail calls.invalid(
+      "Someone already has that name. Add something to tell them apart.",
+      field: "name",
+    )
+  }
+
+  db.names.put(id, name)
+}
+
+// If the name is in use, they get one such as "Maren (2)".
+pub fn give_or_number(edit db: State, id: Str, name: UserName) {
+  var choice = name, count = 1
+  while not is_free_for(db, id, choice) {
+    count += 1
+    choice = UserName.of("{name.first_bytes(90)} ({count})") else panic("the number has room")
+  }
+
+  db.names.put(id, choice)
 }

@@ -11,12 +11,14 @@ import server/password_reset
 import ../share/texts { UserName }
 import ./account
 import ./account_mail
+import ./names
 import ./roles
 import ./roles { Role }
 import ./state { database, State }
 
 // If the role went to whoever joined first, a stranger could take over a new server. If no manager
-// can sign in, a new ADMIN_EMAIL adds another, who can then disable the old ones.
+// can sign in, a new ADMIN_EMAIL adds another, who can then disable the old ones. That has to work
+// even if ADMIN_NAME is left as it was.
 pub fn add_first_manager() {
   name = UserName.of("{settings.text("ADMIN_NAME") else "Facility manager"}")
     else fail config.invalid("ADMIN_NAME", "set it to a name of up to 100 characters")
@@ -26,7 +28,7 @@ pub fn add_first_manager() {
     "ADMIN_PASSWORD",
     database,
     Role.manager.rank(),
-    (draft, manager) => { draft.state.names.insert(manager.id, name) },
+    (draft, manager) => { names.give_or_number(edit draft.state, manager.id, name) },
   )
 }
 
@@ -66,7 +68,7 @@ Invitation is backend.Change {
   fn save(self, staff: Staff, edit db: State, edit tx: Tx) {
     member = password_reset.invite(edit tx, @email, members.as_staff(staff), database)
     members.set_role(edit tx, member.id, @role.rank(), members.as_staff(staff), database)
-    db.names.put(member.id, @name)
+    names.give_or_refuse(edit db, member.id, @name)
   }
 }
 

@@ -80,3 +80,19 @@ test "a new ADMIN_EMAIL still adds a manager, but not under the old one's name" 
       == ["Maren", "Maren (2)", "Maren (3)"]
   })
 }
+
+test "someone can be invited again under their name, which is freed if they're deleted"
+    with scenarios {
+  play(() => {
+    maren = manager()
+    for _ in 0..2 {
+      maren.send(Server.people.invite("Ann", "ann@example.com", :member))
+    }
+
+    inviting_another = Server.people.invite("ann", "other@example.com", :member)
+    expect maren.send(inviting_another) fails e and e.kind is :invalid
+    maren.send(Server.people.withdraw(id_of(maren, "Ann")))
+    maren.send(inviting_another)
+    expect maren.send(Server.people.list()).map(it => it.name) == ["Maren", "ann"]
+  })
+}
