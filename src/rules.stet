@@ -87,7 +87,8 @@ pub fn history_only_grows(before: State, after: State) -> Bool {
 }
 
 pub fn lines_are_signed(before: State, after: State, tx: Tx) -> Bool {
-  may_load_sample = roles.is_manager(tx.role) and before.history.size() == 0
+  // Only the sample may skip the proofs, as src/main.stet claims.
+  may_load_sample = tx.skips_proof and roles.is_manager(tx.role) and before.history.size() == 0
   after.history.all_changes(before.history, (_, _, added) => {
     entry = added else return true
     author = entry.by.id else return may_load_sample

@@ -127,6 +127,19 @@ test "made-up people appear only when a manager loads them into an empty registe
   expect broken.is_empty() == (id == "maren" and start.history.size() == 0)
 }
 
+// `run_rules` always skips the proofs, as the sample does, so this calls the rule itself.
+test "no change but the sample's writes made-up lines, even into an empty register" {
+  var after = State {}, tx = saved_state.fake_tx("maren", Moment.epoch(), Role.manager.rank())
+  _ = ledger.register(
+    edit after,
+    Stamp { by: Person { id: none, name: "Priya" }, at: tx.now },
+    label,
+  )
+  expect not rules.lines_are_signed(State {}, after, tx)
+  tx.skip_proof()
+  expect rules.lines_are_signed(State {}, after, tx)
+}
+
 test "people record only their own moves, as they happen" {
   (ann, bo) = (stamp("ann").by, stamp("bo").by)
   expect broken_by("bo", db => force_move(edit db, stamp("bo"), 2, :out(bo, 3))) == ""
