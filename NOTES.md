@@ -1,8 +1,10 @@
 # Notes
 
 ## Open questions
-- **Which is the "last outing" of a grid that is reported while it's still out?** That's the usual case, since the wrong thing is found under the beam. We take the outing that is under way, up to the moment of the report. But the swap may well have happened the time before, so a doubt's page says so, and can step back through the earlier outings. Should the outing before be highlighted too?
-- **Can a grid ever be thrown away?** The brief says that a grid is always in a slot or with a person, so here it can't. A spent grid keeps its slot, and can be given a note.
+- **Which is the "last outing" of a grid that is reported while it's still out?** That's the usual case, since the wrong thing is found under the beam. We take the outing that is under way, up to the moment of the report. But the swap may well have happened the time before, and then the grid that it was swapped with isn't highlighted and the short list may be empty. A doubt's page says so, and can step back through the earlier outings. Should the outing before be highlighted too?
+- **Can a grid ever be thrown away?** The brief says that a grid is always in a slot or with a person, so here it can't. A spent grid keeps its slot, and can be given a note. If people free the slot by taking it out for good, it's on every later short list. With 300 such grids and 300 doubts, the Doubts screen also downloads 20 MB. Should a manager be able to retire a grid?
+- **Should a doubt be cleared while a grid is still known to be wrong?** Here it can be, and that grid then loses its mark and keeps its label, so it looks safe unless the manager has corrected that. Should the mark stay until she has?
+- **Should a finding be withdrawable?** Here it isn't. If the manager presses "Right specimen" on a grid that she hasn't inspected, she can only change that to wrong, or raise a new doubt to have it marked again.
 - **Does "anyone" include strangers?** We take it to mean anyone who is signed in. What's written in the history stays for good, so people get an account only by the manager's invitation.
 
 ## Rules that must always hold
@@ -42,6 +44,7 @@ Doubts:
 - A grid's label can be corrected by whoever registered it, or by a manager. The history keeps the old one.
 - A box's code and kind never change, and a box is never removed.
 - The sample can't be removed once it's loaded, since it's history too.
+- A person's name can't be changed once they've joined. Two accounts that already share a name keep it, and a name that's spelled with lookalike letters of another alphabet counts as different.
 - A doubt's page puts first the grids with the most clues: someone handled both, or one went into the slot that the other came out of, before the report. Ties go to the grid that was out with the suspect longest.
 - The manager can record a finding for a grid from an earlier outing too, and one that's wrong is then marked. A doubt's notice and its page show all of its findings, whichever outing they came from.
 - The boxes screen shows the two newest open doubts, and links to the rest. The plates are marked for all of them.

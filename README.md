@@ -32,14 +32,17 @@ The proofs about short lists and clearing rest on two facts about all the rows: 
 ### Proved of the server's functions
 That the page calls them with the right arguments, and draws what they return, is only tested.
 - Putting a grid back succeeds exactly when the person has it and the slot exists and is empty. A refusal changes nothing, and a success moves no other grid.
-- Taking a grid succeeds unless it doesn't exist or the person already has it, and a doubt can be raised about any grid. A finding is accepted for any grid but the suspect, while the doubt is open. These claims, and the one above, are on the ledgers. That each mutation passes its arguments on to them is only tested, and so is refusing a take from an out-of-date screen.
-- The call that clears a doubt succeeds exactly when a manager makes it, the doubt is open and she has seen its latest findings. It saves her note, and changes no other doubt. The ledger's part is also proved not to panic on an open doubt, apart from the store's own check of a key's type.
-- An open doubt marks its suspect, each listed grid that has no finding, and each grid that was found wrong. Nothing else marks a grid, and it has the most serious of its marks. That's proved of the cards for a box, the list of grids, one grid and the grids that are out. The cards in a doubt come from the same function, but that's only tested, as is a box's count of grids in doubt.
+- Taking a grid succeeds unless it doesn't exist or the person already has it, and a doubt can be raised about any grid. A finding is accepted for any grid but the suspect, while the doubt is open. These claims, and the one above, are on the ledgers. That the page's calls succeed in just those cases, when its screen is up to date, is only tested.
+- A take or a put is refused if the grid has been moved or relabeled since the screen was drawn. A finding is refused unless the screen had that grid's current one.
+- The call that clears a doubt succeeds exactly when a manager makes it, the doubt is open and her screen had its latest findings. The page is sent a card for each of those. The call saves her note, and changes no other doubt. The ledger's part is also proved not to panic on an open doubt, apart from the store's own check of a key's type.
+- An open doubt marks its suspect, each listed grid that has no finding, and each grid that was found wrong. Nothing else marks a grid, and it has the most serious of its marks. That's proved of the cards for a box, the list of grids, one grid and the grids that are out. The cards in a doubt come from the same function, but that's only tested, as is a box's count of grids in doubt. So are which grids and doubts each list has, and where a card says that its grid is.
 - A doubt's summary has its saved short list. Its page works the last outing's list out again, and that has just the right grids too, whatever has moved since. For an earlier outing, it's proved that the outings are found latest first, and which grids overlap a stretch of history. Putting those two together is only tested.
 - The lines that are found for a slot are just the moves into it and out of it, in order. Turning them into pages of sentences is only tested.
 
 ### Only tested
-`stet test --thorough --scripts` covers the rest: the order of a short list and its clues, a grid's own history, the wording and searching of the history, that visitors see nothing and members see no email addresses, and everything on the page. src/register.tests has three people make generated calls to the real server, and compares every answer, place, mark, short list and history with a plain model. Other tests have people acting at once, stale screens, lost replies and restarts. Nothing can tell whether people record what they really did.
+That nobody is given a name that's in use is checked as each change is saved, but isn't proved.
+
+`stet test --thorough --scripts` covers the rest: the order of a short list and its clues, a grid's own history, the wording and searching of the history, that visitors see nothing and members see no email addresses, and everything on the page. src/register.tests has three people make generated calls to the real server, and compares every answer, place, mark, short list and history with a plain model. Other tests have people acting at once, stale screens, lost replies and restarts. test/busy_register.py times the screens' queries on a long history. Nothing can tell whether people record what they really did.
 
 By hand, with 1,900 grids and 50,000 lines of history, the server used under 80 MB, and started in half a second with its check of the rows. Raising a doubt took 5 ms, and the slowest call that was timed, a search of the history, took 40 to 60 ms.
 
