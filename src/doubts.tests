@@ -108,6 +108,24 @@ test "a member can't clear a doubt or let a grid off, even if they raised it" {
   })
 }
 
+test "a note that can't be seen doesn't clear a doubt" with test_tabs {
+  play(() => {
+    (maren, ann) = (stocked(), joined("Ann"))
+    tab = maren.open_tab("/doubts/{ann.send(Server.doubts.raise(1, "Odd."))}")
+    lines = maren.send(Server.grids.one(1)).happenings
+    for note in ["\u{200b}", "\u{2800}", "\u{3164}", "\u{ad}", "\u{0}", "\u{200b} \u{200b}"] {
+      tab.type("Your note", note)
+      tab.click("Clear the doubt")
+      expect maren.send(Server.grids.one(1)).happenings == lines
+      expect tab.is_visible("Write a note of up to 1,000 characters.")
+    }
+
+    tab.type("Your note", "正常")
+    tab.click("Clear the doubt")
+    expect newest(maren).clearance?.text == "正常"
+  })
+}
+
 test "a doubt isn't cleared over a finding that the manager hasn't seen" {
   play(() => {
     ((maren, _, _), (deputy, _)) = (tangled(), invited("Di", :manager))
