@@ -1,19 +1,29 @@
 // What people type. A form shows the message that follows each `where`.
 import unicode
 
-// Spaces of any kind don't count, such as the no-break space that comes with pasted text.
-fn has_words(text: Str) -> Bool { not unicode.trim(text).is_empty() }
+const blank_braille = '\u{2800}'
+
+fn is_invisible(letter: Char) -> Bool {
+  letter.is_space()
+    or unicode.category(letter) is :control
+    or unicode.is_default_ignorable(letter)
+    or letter == blank_braille
+}
+
+pub fn has_words(text: Str) -> Bool { not unicode.trim_where(text, is_invisible).is_empty() }
+
+fn is_filled(text: Str) -> Bool { not unicode.trim(text).is_empty() }
 
 pub type UserName = Text
-  where has_words(it) and it.char_count() <= 100, "Enter a name of up to 100 characters."
+  where is_filled(it) and it.char_count() <= 100, "Enter a name of up to 100 characters."
 
 pub type Title = Text
-  where has_words(it) and it.char_count() <= 80, "Enter a name of up to 80 characters."
+  where is_filled(it) and it.char_count() <= 80, "Enter a name of up to 80 characters."
 
 pub type Detail = Text where it.char_count() <= 160, "Keep this to 160 characters."
 
 pub type Note = Text
-  where has_words(it) and it.char_count() <= 1_000, "Write a note of up to 1,000 characters."
+  where is_filled(it) and it.char_count() <= 1_000, "Write a note of up to 1,000 characters."
 
 // What a grid is said to carry.
 pub data Label { specimen: Title, preparation: Detail = "" }

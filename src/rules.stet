@@ -2,6 +2,7 @@
 // share no code with the ledgers, so that a slip there is caught here.
 import server/saved_state { Tx }
 import ../share/findings { Finding }
+import ../share/texts { has_words }
 import ./names
 import ./records { Entry, Grid, Line }
 import ./replay
@@ -26,6 +27,21 @@ pub fn boxes_stay(before: State, after: State, tx: Tx) -> Bool {
   after.boxes.all_changes(before.boxes, (_, old_box, new_box) => {
     roles.is_manager(tx.role) and (old_box is none or old_box?.kind == new_box?.kind)
   })
+}
+
+// ## Words
+
+pub fn new_texts_have_words(before: State, after: State) -> Bool {
+  after.names.all_new_values(before.names, name => name, name => has_words(name))
+    and after.boxes.all_new_values(before.boxes, box => box.name, name => has_words(name))
+    and after.history.all_changes(before.history, (_, _, added) => {
+      entry = added else return true
+      match entry.deed {
+        :registered(label) | :relabeled(_, label) => has_words(label.specimen)
+        :noted(text) | :doubted(_, text) | :cleared(_, text) => has_words(text)
+        :moved(_, _) | :inspected(_, _) => true
+      }
+    })
 }
 
 // ## Grids
@@ -167,7 +183,7 @@ pub fn verdicts_are_managers(before: State, after: State, tx: Tx) -> Bool {
   roles.is_manager(tx.role) or (only_raises and writes_no_verdict)
 }
 
-// The line's type doesn't let its note be blank.
+// `new_texts_have_words` doesn't let the note be blank.
 pub fn clearing_has_note(before: State, after: State) -> Bool {
   after.doubts.all_changes(before.doubts, (number, _, doubt) => {
     line = doubt?.cleared else return true

@@ -108,6 +108,12 @@ pub State is saved_state.Stored {
       rules.names_are_distinct(before, after),
     )
 
+    kept_words = tx.keeps_rule(
+      "a new name, reason or note has words that can be seen",
+      rules.new_texts_have_words(before, after),
+    )
+    proved require kept_words
+
     kept_boxes = tx.keeps_rule(
       "only a manager changes a box, and none is removed or resized",
       rules.boxes_stay(before, after, tx),

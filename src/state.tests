@@ -74,6 +74,19 @@ test "only a manager changes a box, and none is removed or resized" {
   expect broken_by("maren", db => db.boxes.remove("A")).contains("removed")
 }
 
+test "a new name, reason or note has words that can be seen" {
+  (blank, maren) = ("\u{200b}", stamp("maren"))
+  expect broken_from(with_doubts(), "maren", db => match each(0..7) {
+    0 => db.names.put("cy", blank)
+    1 => db.boxes.put("A", GridBox { ..tray, name: blank })
+    2 => _ = ledger.register(edit db, maren, Label { specimen: blank })
+    3 => ledger.relabel(edit db, maren, 1, Label { specimen: blank })
+    4 => tell(edit db, 1, :noted(blank))
+    5 => tell(edit db, 1, :doubted(3, blank))
+    else => tell(edit db, 1, :cleared(2, blank))
+  }).contains("has words")
+}
+
 // Moves a grid and writes its line, without any of the ledger's checks.
 fn force_move(edit db: State, by: Stamp, number: Int, to: Place) {
   saved = ledger.grid(db, number)
