@@ -20,6 +20,7 @@ The register:
 - The history agrees with which grids are out, and since when. A new release doesn't start on saved data where it doesn't.
 - The history knows people by name, so nobody is given one that another account has, even a disabled one. Case, spacing and invisible characters don't make a name different.
 - Nobody writes history in another's name, or backdates it. The one exception is the sample, whose people are made up, and which only a manager can load, into an empty register.
+- A new name, specimen, reason or note has words. Spaces, control characters, Unicode's default-ignorable characters and U+2800 don't count. Such text that's already saved still opens, and such a specimen or box name has to be replaced when it's next edited.
 
 Doubts:
 - Anyone who is signed in may raise a doubt, about any grid.

@@ -8,6 +8,7 @@ import ./access
 import ./cards { GridCard }
 import ./records { GridBox }
 import ./state { State }
+import ./words
 
 pub data Lid { name: Title, location: Detail }
 pub data BoxSummary { key code: Text, kind: BoxKind, lid: Lid, grids: List<Int>, in_doubt: Int }
@@ -48,6 +49,7 @@ fn grids_in(db: State, box: Str, kind: BoxKind) -> List<Int> {
 
 export mutation add(user: User, edit db: State, code: BoxCode, kind: BoxKind, lid: Lid) {
   access.check_manager(user, "add a box")
+  words.check_title(lid.name, "name")
   if db.boxes.has(code) {
     fail calls.invalid("There's already a box {code}.", field: "code")
   }
@@ -59,6 +61,7 @@ export mutation describe(user: User, edit db: State, code: Text, change: Edit<Li
   access.check_manager(user, "edit a box")
   box = access.box(db, code)
   lid = change.over(lid_of(box))
+  words.check_title(lid.name, "name")
   db.boxes.put(code, GridBox { kind: box.kind, name: lid.name, location: lid.location })
   lid
 }

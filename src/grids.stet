@@ -8,6 +8,7 @@ import ./highlights
 import ./history { Happening }
 import ./ledger
 import ./state { State }
+import ./words
 
 pub data GridRecord { card: GridCard, may_relabel: Bool, happenings: List<Happening> }
 
@@ -40,6 +41,7 @@ export mutation relabel(
   change: Edit<Label>,
 ) -> Label {
   label = change.over(access.grid_to_relabel(db, user, number).label)
+  words.check_title(label.specimen, "specimen")
   ledger.relabel(edit db, access.stamp(db, tx), number, label)
   label
 }

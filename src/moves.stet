@@ -7,6 +7,7 @@ import ./access
 import ./cards { GridCard, Sighting }
 import ./ledger
 import ./state { State }
+import ./words
 
 // The grids that are with people, beginning with the one that has been out longest.
 export query grids_out(user: User, db: State) -> List<GridCard> {
@@ -17,6 +18,7 @@ export query grids_out(user: User, db: State) -> List<GridCard> {
 
 // Returns the new grid's number. Without a slot, it stays with the caller.
 export mutation register(edit db: State, edit tx: Tx, slot: Slot?, label: Label) -> Int {
+  words.check_title(label.specimen, "specimen")
   stamp = access.stamp(db, tx)
   number = ledger.register(edit db, stamp, label)
   if slot is some(empty) { ledger.put_back(edit db, stamp, number, empty) }

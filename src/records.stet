@@ -1,7 +1,7 @@
 // The rows that the server saves.
 import ../share/findings { Finding }
 import ../share/layouts { BoxKind, Slot }
-import ../share/texts { Detail, Label, Note, Title }
+import ../share/texts { Detail, Label, SavedNote, Title }
 
 pub data GridBox { kind: BoxKind, name: Title, location: Detail }
 
@@ -24,10 +24,10 @@ pub type Deed =
   | registered(label: Label)
   | moved(from: Place, to: Place)
   | relabeled(from: Label, to: Label)
-  | noted(note: Note)
-  | doubted(doubt: Int, reason: Note)
+  | noted(note: SavedNote)
+  | doubted(doubt: Int, reason: SavedNote)
   | inspected(doubt: Int, finding: Finding)
-  | cleared(doubt: Int, note: Note)
+  | cleared(doubt: Int, note: SavedNote)
 
 // One line of the history.
 pub data Entry { at: Moment, by: Person, grid: Int, deed: Deed }

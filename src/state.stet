@@ -4,7 +4,7 @@ import server/members
 import server/saved_state
 import server/store
 import ../share/layouts { Slot }
-import ../share/texts { UserName }
+import ../share/texts { SavedName }
 import ./bench
 import ./records { Doubt, Entry, Grid, GridBox, Line }
 import ./replay
@@ -42,7 +42,7 @@ pub DoubtIndexes is store.Indexes<Int, Doubt> {
 
 // Everyone who is signed in may see all of these rows, so none is private.
 pub type State {
-  pub names: store.Table<Text, UserName> = store.Table(),                          // by account id
+  pub names: store.Table<Text, SavedName> = store.Table(),                         // by account id
   pub boxes: store.Table<Text, GridBox> = store.Table(),                           // by code
   pub grids: store.Table<Int, Grid, store.InMemory, GridIndexes> = store.Table(),  // by number
   pub history: store.Table<Line, Entry, store.InMemory, HistoryIndexes> = store.Table(),

@@ -1,5 +1,6 @@
 // Wherever words are required, text that can't be seen is refused just as empty text is.
 import json
+import test_tabs { css }
 import server/scenarios { TestClient }
 import ./main { play }
 import ./moves { stocked }
@@ -57,5 +58,29 @@ test "words in any script are accepted, even among blanks" {
   play(() => {
     (maren, words) = (stocked(), each("正常", "می\u{200c}شود", "⠁", "✔\u{fe0f}", "\u{200b}? "))
     for (path, body) in requests { expect answer(maren, path, body, words) == (200, "") }
+  })
+}
+
+test "a blank specimen is refused at its field, in a new label or a corrected one" with test_tabs {
+  play(() => {
+    (address, opener, sender) =
+      each(("/grids", "Register a grid", "Register"), ("/grids/1", "Correct the label", "Save"))
+    tab = stocked().open_tab(address)
+    tab.click(opener)
+    tab.type("Specimen", "\u{200b}")
+    tab.click(sender)
+    expect tab.has_text(css("dialog"), "Enter a name of up to 80 characters.")
+    expect tab.attribute("Specimen", "aria-invalid") == "true"
+  })
+}
+
+// Only an earlier release could save such a name, so here the edit gets as far as comparing it.
+test "an edit isn't refused because the name that it replaces is blank" {
+  play(() => {
+    maren = stocked()
+    for (path, body) in requests.filter(it => it.1.contains("was")) {
+      from_blank = body.replace("Liver", "\u{200b}").replace("Tray A", "\u{200b}")
+      expect answer(maren, path, from_blank, "Lung").1.contains("changed")
+    }
   })
 }
