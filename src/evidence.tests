@@ -117,6 +117,21 @@ test "the sample's tangle is listed and charted as its diary has it" with test_t
   })
 }
 
+test "with no connection, the last outing's grids aren't shown as the one before's" with test_tabs {
+  play(() => {
+    tab = with_sample().open_tab("/doubts/2")
+    tab.set_network(:offline)
+    tab.click("Earlier outing")
+    wait(each(1s, 2m))
+    expect tab.texts(css(".short-list code")) == ["G-009", "G-006", "G-020", "G-014"]
+    expect tab.is_visible("Its last outing") and not tab.is_visible("The outing before last")
+
+    tab.set_network(:ok)
+    expect becomes_true(1m, () => tab.is_visible("The outing before last"))
+    expect tab.texts(css(".short-list code")) == ["G-003"]
+  })
+}
+
 test "the manager inspects the short list, and can clear the doubt only with a note"
     with test_tabs {
   play(() => {
