@@ -132,6 +132,37 @@ test "with no connection, the last outing's grids aren't shown as the one before
   })
 }
 
+// The headings, hints, chart and list.
+fn inquiry(tab: BrowserTab) -> List<Text> { tab.texts(css(".inquiry > div")) }
+
+test "whatever the network does, a doubt's page shows one outing's words and grids together" (
+  seed: u32,
+) with test_tabs {
+  set_time_limit(2m)
+  play(() => {
+    tab = with_sample().open_tab("/doubts/2?back=2")
+    var settled: List<List<Text>> = [inquiry(tab)], rng = random.new(seed)
+    for _ in 0..2 {
+      tab.click("Later outing")
+      settled.push(inquiry(tab))
+    }
+
+    for _ in 0..8 {
+      match rng.below(4) {
+        0 => tab.set_network(:ok)
+        1 => tab.set_network(:offline, optional: true)
+        2 => tab.set_network(:late_request(5s), optional: true)
+        else => tab.set_network(:lost_reply(1), optional: true)
+      }
+
+      button = if rng.below(2) == 0 { "Earlier outing" } else { "Later outing" }
+      if tab.is_enabled(button) { tab.click(button) }
+      wait(1s * rng.below(8))
+      expect settled.has(inquiry(tab))
+    }
+  })
+}
+
 test "the manager inspects the short list, and can clear the doubt only with a note"
     with test_tabs {
   play(() => {
