@@ -30,8 +30,9 @@ pub data Companion {
 }
 
 // One of the suspect's outings, from `began` until it ended or was cut short by the report. The
-// likeliest companions come first.
+// likeliest companions come first. `back` says which outing it is, as in `of_doubt`.
 pub data Evidence {
+  back: Int,
   outing_count: Int,
   began: Moment,
   ended: Moment,
@@ -78,6 +79,7 @@ export query of_doubt(user: User, db: State, number: Int, back: Int) -> Evidence
   prove every grid in numbers { companions.any(it => it.card.number == grid) }
 
   Evidence {
+    back,
     outing_count: earlier.size,
     began: db.entry(span.from).at,
     ended: db.entry(span.until).at,

@@ -32,22 +32,7 @@ view DoubtScreen(number: Int, edit back: Int = 0) at "/doubts/{number}" in Shell
     </hgroup>
   </header>
   <div class="with-aside inquiry">
-    <div class="stack">
-      <OutingHeader outing_count={@evidence.outing_count} back={edit @back}/>
-      if @back == 0 and @evidence.outing_count > 1 {
-        <p class={if @evidence.is_cut_short { "alert warning" } else { "hint" }}>
-          if @evidence.is_cut_short { "It was still out when it was reported. " }
-          "If it was already wrong when it left its slot, look at the earlier outing too."
-        </p>
-      }
-      <Timeline suspect={@doubt.suspect} evidence={@evidence}/>
-      <Companions
-        number={number}
-        evidence={@evidence}
-        is_last={@back == 0}
-        may_inspect={@may_decide}
-      />
-    </div>
+    <Inquiry doubt={@doubt} evidence={@evidence} may_inspect={@may_decide} on.step={@back = value}/>
     <aside class="stack" tabindex="-1">
       <Quotation verb="Reported" statement={@doubt.report}/>
       <Leads aria-label="Findings" heading="Inspected, from any outing:" leads={@doubt.inspected}/>
@@ -62,7 +47,24 @@ view DoubtScreen(number: Int, edit back: Int = 0) at "/doubts/{number}" in Shell
   </div>
 }
 
-view OutingHeader(outing_count: Int, edit back: Int) {
+// This isn't told which outing was asked for, since that one's evidence may not have come yet.
+view Inquiry(doubt: DoubtSummary, evidence: Evidence, may_inspect: Bool, on.step: Int) {
+  <div class="stack">
+    <OutingHeader evidence={evidence} on.step={on.step(value)}/>
+    if evidence.back == 0 and evidence.outing_count > 1 {
+      <p class={if evidence.is_cut_short { "alert warning" } else { "hint" }}>
+        if evidence.is_cut_short { "It was still out when it was reported. " }
+        "If it was already wrong when it left its slot, look at the earlier outing too."
+      </p>
+    }
+    <Timeline suspect={doubt.suspect} evidence={evidence}/>
+    <Companions number={doubt.number} evidence={evidence} may_inspect={may_inspect}/>
+  </div>
+}
+
+view OutingHeader(evidence: Evidence, on.step: Int) {
+  live back = evidence.back
+
   <div class="row">
     <h2>
       match @back {
@@ -71,18 +73,23 @@ view OutingHeader(outing_count: Int, edit back: Int) {
         else => "{@back} outings before the last"
       }
     </h2>
-    <button class="ghost small end" disabled={@back + 1 >= outing_count} on.click={@back += 1}>
+    <button
+      class="ghost small end"
+      disabled={@back + 1 >= evidence.outing_count}
+      on.click={on.step(@back + 1)}
+    >
       <Icon name={icons.chevron_left}/>
       "Earlier outing"
     </button>
-    <button class="ghost small" disabled={@back == 0} on.click={@back -= 1}>
+    <button class="ghost small" disabled={@back == 0} on.click={on.step(@back - 1)}>
       "Later outing"
       <Icon name={icons.chevron_right}/>
     </button>
   </div>
 }
 
-view Companions(number: Int, evidence: Evidence, is_last: Bool, may_inspect: Bool) {
+view Companions(number: Int, evidence: Evidence, may_inspect: Bool) {
+  live is_last = evidence.back == 0
   live count = evidence.companions.size.with_noun("grid", "grids")
 
   if evidence.companions.is_empty() {
@@ -90,11 +97,11 @@ view Companions(number: Int, evidence: Evidence, is_last: Bool, may_inspect: Boo
   } else {
     <hgroup>
       <h2>
-        if is_last { "Short list: {@count}" } else { "Also out then: {@count}" }
+        if @is_last { "Short list: {@count}" } else { "Also out then: {@count}" }
       </h2>
       <p class="hint">
         "Those with the most to link them to the suspect come first. "
-        if not is_last {
+        if not @is_last {
           "Being out this far back doesn't highlight a grid on the plates."
         }
       </p>
