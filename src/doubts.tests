@@ -2,6 +2,7 @@ import calls { ExportCall }
 import tasks
 import test_tabs { css }
 import server/scenarios { becomes_true, kill, start, TestClient, wait }
+import ../share/texts { Label }
 import ./account { joined, manager }
 import ./main { play }
 import ./moves { puts, stocked, takes }
@@ -204,6 +205,28 @@ test "open doubts are counted and listed, and a cleared one stays on record" wit
     expect tab.texts(css(".notice strong")) == ["Doubt 4:", "Doubt 3:", "Doubt 2:"]
     expect tab.texts(css("tbody tr"))
       == ["Doubt 1 G-001 Liver This isn't liver. Swapped back. Mar 1, 2027 Maren"]
+  })
+}
+
+test "the doubts screen is light, with 300 grids out and 280 of their doubts cleared"
+    with test_tabs {
+  set_time_limit(5m)
+  play(() => {
+    maren = manager()
+    for _ in 0..300 {
+      _ = maren.send(Server.moves.register(none, Label { specimen: "Liver" }))
+    }
+
+    for grid in 1..=300 { _ = maren.send(Server.doubts.raise(grid, "Odd.")) }
+    for number in 1..=280 {
+      maren.send(Server.doubts.clear(Seen.of(Progress { number, findings: [] }), "Fine."))
+    }
+
+    tab = maren.open_tab("/doubts")
+    wait(30s)
+    expect tab.received_text().size < 2_000_000
+    expect tab.count(css(".notice")) == 20 and tab.count(css(".lead")) == 20 * 299
+    expect tab.is_visible("1–25 of 280")
   })
 }
 
