@@ -1,9 +1,11 @@
 #!/usr/bin/env python3
-# Gives the built server years of history, and checks that every screen still loads quickly.
-import http.client, json, os, subprocess, time, uuid
+# Gives the built server years of history, and checks that every screen still loads quickly. Then
+# gives it hundreds of doubts, and weighs what the Doubts screen downloads.
+import contextlib, http.client, json, os, subprocess, time, uuid
 
 # Each answer should take a few hundredths of a second, so this leaves room for a slow machine.
 MOST_SECONDS = 2
+MOST_BYTES = 2_000_000
 OUTINGS, BYSTANDERS = 3_000, 1_900
 SLOT = {"box": "A", "number": 1}
 EMAIL, PASSWORD = "maren@example.com", "a-long-password"
@@ -32,7 +34,7 @@ class Manager:
         self.connection.request("POST", f"/_calls/{path}", json.dumps(arguments), headers)
         reply = self.connection.getresponse()
         body = reply.read()
-        self.seconds = time.monotonic() - began
+        self.seconds, self.bytes = time.monotonic() - began, len(body)
         assert reply.status < 300, f"{path} got {reply.status}: {body}"
         self.cookie = reply.getheader("set-cookie", self.cookie).split(";")[0]
         return json.loads(body) if body else None
@@ -85,13 +87,37 @@ def check_other_screens(maren):
         assert maren.quickly("history/search", slot=slot, query=query)["total"] == OUTINGS + 1
 
 
-settings = dict(os.environ, ADMIN_EMAIL=EMAIL, ADMIN_PASSWORD=PASSWORD)
-with open("server.log", "w") as log:
-    server = subprocess.Popen([os.environ["PROGRAM"]], env=settings, stderr=log)
-    try:
-        maren = Manager()
-        check_doubts(maren, *fill(maren))
-        check_other_screens(maren)
-    finally:
-        server.terminate()
-        server.wait()
+# Every grid is on every short list, and each text is as long as it may be.
+def check_weight(maren):
+    label = {"specimen": "腎" * 80, "preparation": "腎" * 160}
+    grids = [maren.call("moves/register", slot=None, label=label) for _ in range(300)]
+    doubts = [maren.call("doubts/raise", grid=grid, reason="W" * 1_000) for grid in grids]
+    for number in doubts[:280]:
+        maren.call("doubts/clear", seen={"number": number, "findings": []}, note="W" * 1_000)
+
+    total = 0
+    for path in ["account/me", "doubts/open", "doubts/list"]:
+        maren.quickly(path)
+        total += maren.bytes
+    assert total < MOST_BYTES, f"the Doubts screen downloads {total:,} bytes"
+
+
+@contextlib.contextmanager
+def new_register(folder):
+    settings = dict(os.environ, DATA=folder, ADMIN_EMAIL=EMAIL, ADMIN_PASSWORD=PASSWORD)
+    settings["ADMIN_NAME"] = "W" * 100
+    with open(f"{folder}.log", "w") as log:
+        server = subprocess.Popen([os.environ["PROGRAM"]], env=settings, stderr=log)
+        try:
+            yield Manager()
+        finally:
+            server.terminate()
+            server.wait()
+
+
+with new_register("long-history") as maren:
+    check_doubts(maren, *fill(maren))
+    check_other_screens(maren)
+
+with new_register("many-doubts") as maren:
+    check_weight(maren)
