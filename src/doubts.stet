@@ -7,6 +7,7 @@ import ../share/texts { Note }
 import ./access
 import ./cards { GridCard }
 import ./doubt_ledger
+import ./ledger
 import ./records { Doubt, Line }
 import ./roles { Role }
 import ./state { State }
@@ -33,14 +34,40 @@ pub data DoubtSummary {
   clearance: Statement?,
 }
 
-// Newest first.
-export query list(user: User, db: State) -> List<DoubtSummary> {
-  db.doubts.all().reversed().keys().map(number => summary(db, user, number))
+// An open doubt, with its grids by number.
+pub data Notice {
+  key number: Int,
+  suspect: Int,
+  report: Statement,
+  short_list: List<Int>,
+  findings: List<(Int, Finding)>,
+}
+
+// The newest doubt is first. `cards` has each grid once, however many of the doubts name it.
+pub data Notices { doubts: List<Notice>, cards: Map<Int, GridCard> }
+
+pub data ClearedDoubt { number: Int, grid: Int, specimen: Text, reason: Text, clearance: Statement }
+
+export query open(user: User, db: State) -> Notices {
+  doubts = db.open_doubts().reversed().map(number => notice(db, number))
+  named =
+    Set.of(doubts.flat_map(it => it.short_list + [it.suspect] + it.findings.map(found => found.0)))
+  grids = db.grids.all().keys().filter(grid => named.has(grid))
+  Notices { doubts, cards: Map.of(cards.for_grids(db, user, grids), card => (card.number, card)) }
 }
 
 // Newest first.
-export query open(user: User, db: State) -> List<DoubtSummary> {
-  db.open_doubts().reversed().map(number => summary(db, user, number))
+export query cleared(_: User, db: State) -> List<ClearedDoubt> {
+  db.doubts.all().reversed().to_list().filter_map(((number, doubt)) => {
+    line = try doubt.cleared
+    ClearedDoubt {
+      number,
+      grid: doubt.grid,
+      specimen: ledger.grid(db, doubt.grid).label.specimen,
+      reason: statement(db, doubt.raised).text,
+      clearance: statement(db, line),
+    }
+  })
 }
 
 export query one(user: User, db: State, number: Int) -> DoubtSummary { summary(db, user, number) }
@@ -103,6 +130,24 @@ export mutation clear(user: User, edit db: State, edit tx: Tx, seen: Seen<Progre
   )
 
   doubt_ledger.clear(edit db, access.stamp(db, tx), number, note)
+}
+
+fn notice(db: State, number: Int) -> Notice {
+  claim if succeeds {
+    db.doubts.row(number) is some(saved)
+      and result.suspect == saved.grid
+      and result.short_list == saved.short_list
+      and is_current(Progress { number, findings: result.findings }, saved)
+  }
+
+  doubt = doubt_ledger.doubt(db, number)
+  Notice {
+    number,
+    suspect: doubt.grid,
+    report: statement(db, doubt.raised),
+    short_list: doubt.short_list,
+    findings: progress(number, doubt).findings,
+  }
 }
 
 fn summary(db: State, user: User, number: Int) -> DoubtSummary {

@@ -31,16 +31,27 @@ pub fn tangled() -> (TestClient, TestClient, TestClient) {
   (maren, ann, bo)
 }
 
+// A doubt as it is now, if there is one.
+pub fn on_screen(who: TestClient, number: Int) -> DoubtSummary? {
+  who.send(Server.doubts.one(number)) catch e {
+    expect e.kind is :not_found
+    return none
+  }
+}
+
 // Records a finding from a screen that has just been drawn.
 pub fn inspects(who: TestClient, doubt: Int, grid: Int, finding: Finding) {
-  shown = who.send(Server.doubts.list()).first_where(it => it.number == doubt)
+  shown = on_screen(who, doubt)
   lead = (shown?.inspected else []).first_where(it => it.card.number == grid)
   who.send(
     Server.doubts.inspect(Seen.of(Standing { doubt, grid, finding: lead?.finding }), finding)
   )
 }
 
-fn newest(who: TestClient) -> DoubtSummary { copy who.send(Server.doubts.list())[0] }
+fn newest(who: TestClient) -> DoubtSummary {
+  count = who.send(Server.doubts.open()).doubts.size + who.send(Server.doubts.cleared()).size
+  who.send(Server.doubts.one(count))
+}
 
 fn clearing(who: TestClient) -> ExportCall<()> {
   Server.doubts.clear(Seen.of(newest(who).progress), "Swapped back.")
@@ -73,7 +84,8 @@ test "the manager's latest finding decides a grid's mark, until she clears the d
     expect marks(maren) == ["suspect", "wrong specimen", "", "wrong specimen", ""]
 
     maren.send(clearing(maren))
-    expect marks(maren) == ["", "", "", "", ""] and maren.send(Server.doubts.open()).is_empty()
+    expect marks(maren) == ["", "", "", "", ""]
+      and maren.send(Server.doubts.open()).doubts.is_empty()
     expect newest(maren).clearance?.text == "Swapped back."
     expect inspects(maren, 1, 3, :wrong) fails e
       and e.message == "Maren has already cleared this doubt."

@@ -9,7 +9,7 @@ import ../share/texts { Label }
 import ./account { joined, manager }
 import ./boxes { add_box }
 import ./cards { GridCard }
-import ./doubts { inspects, Progress }
+import ./doubts { inspects, on_screen, Progress }
 import ./evidence
 import ./grids
 import ./history { Happening }
@@ -99,7 +99,7 @@ fn send(client: TestClient, call: Call) {
     :report(grid) => _ = client.send(Server.doubts.raise(grid, "Odd"))
     :inspect(doubt, grid, finding) => inspects(client, doubt, grid, finding)
     :clear(number) => {
-      shown = client.send(Server.doubts.list()).first_where(it => it.number == number)
+      shown = on_screen(client, number)
       progress = shown?.progress else Progress { number, findings: [] }
       client.send(Server.doubts.clear(Seen.of(progress), "Fine"))
     }
@@ -140,13 +140,22 @@ fn compare_grids(client: TestClient, model: Model) {
 
 // A list is compared long after it was saved, so this also shows that later moves don't change it.
 fn compare_doubts(client: TestClient, model: Model) {
-  expect client.send(Server.doubts.open()).map(it => it.number).reversed()
-    == model.doubts.keys().filter(number => model.doubts[number].is_open)
+  (open, cleared) = (client.send(Server.doubts.open()), client.send(Server.doubts.cleared()))
+  newest_first = model.doubts.keys().reversed()
+  expect open.doubts.map(it => it.number) == newest_first.filter(it => model.doubts[it].is_open)
+  expect cleared.map(it => it.number) == newest_first.filter(it => not model.doubts[it].is_open)
+  for row in cleared { expect row.grid == model.doubts[row.number].suspect }
+  for notice in open.doubts {
+    doubt = model.doubts[notice.number]
+    expect notice.suspect == doubt.suspect and notice.short_list == doubt.short_list
+    expect Map.of_pairs(notice.findings) == doubt.found
+    for grid in doubt.short_list + doubt.found.keys() + [doubt.suspect] {
+      expect in_words(open.cards[grid]) == expected_words(model, grid)
+    }
+  }
 
-  summaries = client.send(Server.doubts.list()).reversed()
-  expect summaries.map(it => it.number) == model.doubts.keys()
-  for summary in summaries {
-    doubt = model.doubts[summary.number]
+  for number, doubt in model.doubts {
+    summary = client.send(Server.doubts.one(number))
     leads = doubt.short_list.map(grid => (expected_words(model, grid), doubt.found.get(grid)))
     expect in_words(summary.suspect) == expected_words(model, doubt.suspect)
     expect summary.short_list.map(it => (in_words(it.card), it.finding)) == leads

@@ -21,9 +21,9 @@ test "the manager loads the sample, which has one tangle to unpick" with test_ta
     tab.click("Load it")
     expect tab.has_text(css("figcaption"), "12 of 24")
 
-    [tangle] = manager().send(Server.doubts.open()) else panic("there should be one")
-    expect tangle.suspect.number == 5
-    expect tangle.short_list.map(lead => lead.card.number) == [6, 9, 14, 20]
+    [tangle] = manager().send(Server.doubts.open()).doubts else panic("there should be one")
+    expect tangle.suspect == 5
+    expect tangle.short_list == [6, 9, 14, 20]
   })
 }
 

@@ -78,7 +78,7 @@ def check_doubts(maren, resident, standard):
 
 
 def check_other_screens(maren):
-    for path in ["boxes/list", "doubts/list", "doubts/open", "grids/list", "moves/grids_out"]:
+    for path in ["boxes/list", "doubts/cleared", "doubts/open", "grids/list", "moves/grids_out"]:
         maren.quickly(path)
     maren.quickly("boxes/open", code="A")
     maren.quickly("history/of_slot", slot=SLOT)
@@ -96,7 +96,7 @@ def check_weight(maren):
         maren.call("doubts/clear", seen={"number": number, "findings": []}, note="W" * 1_000)
 
     total = 0
-    for path in ["account/me", "doubts/open", "doubts/list"]:
+    for path in ["account/me", "doubts/open", "doubts/cleared"]:
         maren.quickly(path)
         total += maren.bytes
     assert total < MOST_BYTES, f"the Doubts screen downloads {total:,} bytes"

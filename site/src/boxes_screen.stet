@@ -26,12 +26,15 @@ view BoxesScreen(edit box: Text = "", edit slot: Int? = none) at "/" in Shell {
   live shelf = await Server.boxes.list()
   live open = await Server.boxes.open(@box)
   live grids_out = await Server.moves.grids_out()
-  live open_doubts = await Server.doubts.open()
+  live notices = await Server.doubts.open()
+  live open_doubts = @notices.doubts
   var is_adding = false
 
   <title>"Boxes · Grid Box Register"</title>
   <h1 class="sr-only">"Boxes"</h1>
-  for i, doubt in @open_doubts if i < most_notices { <DoubtNotice doubt={doubt}/> }
+  for i, doubt in @open_doubts if i < most_notices {
+    <DoubtNotice doubt={doubt} cards={@notices.cards}/>
+  }
   if @open_doubts.size > most_notices {
     <a href="/doubts">"See all {@open_doubts.size} open doubts"</a>
   }

@@ -5,7 +5,7 @@ import widgets/relative_time { RelativeTime }
 import widgets/toasts
 import ../../share/layouts { grid_name }
 import ../../src/cards { GridCard }
-import ../../src/doubts { DoubtSummary, Lead }
+import ../../src/doubts { Lead, Notice }
 import ./grid_parts { GridLink, PlaceLink }
 import ./layout { FormButtons, NoteField }
 import ./slots { full_name }
@@ -43,15 +43,23 @@ pub view ReportDialog() {
   </dialog.Dialog>
 }
 
-pub view DoubtNotice(doubt: DoubtSummary) {
-  live unlisted = doubt.inspected.filter(lead => not doubt.short_list.has(lead))
+fn leads_of(grids: [Int], doubt: Notice, cards: Map<Int, GridCard>) -> List<Lead> {
+  findings = Map.of_pairs(doubt.findings)
+  grids.map(grid => Lead { card: cards[grid], finding: findings.get(grid) })
+}
+
+pub view DoubtNotice(doubt: Notice, cards: Map<Int, GridCard>) {
+  live suspect = cards[doubt.suspect]
+  live listed = leads_of(doubt.short_list, doubt, cards)
+  live others = doubt.findings.map(found => found.0).filter(grid => not doubt.short_list.has(grid))
+  live unlisted = leads_of(@others, doubt, cards)
 
   <article class="notice" aria-label="Doubt {doubt.number}">
     <p>
       <strong>"Doubt {doubt.number}: "</strong>
-      <GridLink number={doubt.suspect.number} specimen={doubt.suspect.label.specimen}/>
+      <GridLink number={@suspect.number} specimen={@suspect.label.specimen}/>
       ", "
-      <PlaceLink whereabouts={doubt.suspect.whereabouts}/>
+      <PlaceLink whereabouts={@suspect.whereabouts}/>
       ", is suspect. "
       <span class="hint">
         "Reported by {doubt.report.by} · "
@@ -63,7 +71,7 @@ pub view DoubtNotice(doubt: DoubtSummary) {
         "No other grid was out during its last outing, but an earlier one may show more."
       </p>
     } else {
-      <Leads aria-label="Short list" heading="Out at the same time:" leads={doubt.short_list}/>
+      <Leads aria-label="Short list" heading="Out at the same time:" leads={@listed}/>
     }
     <Leads aria-label="Also inspected" heading="Also inspected:" leads={@unlisted}/>
     <a class="button small" href="/doubts/{doubt.number}">"Look into doubt {doubt.number}"</a>

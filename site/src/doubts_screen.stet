@@ -2,37 +2,36 @@
 import fields
 import locale
 import extra/data_table
-import ../../src/doubts { DoubtSummary }
+import ../../share/layouts { grid_name }
+import ../../src/doubts { ClearedDoubt }
 import ./doubt_parts { DoubtNotice }
 import ./layout { Shell }
-import ./slots { full_name }
 
 data ClearedRow { number: Int, suspect: Text, reason: Text, note: Text, by: Text, at: Moment }
 
 ClearedRow is fields.Fields
 
-fn row_for(doubt: DoubtSummary) -> ClearedRow? {
-  clearance = try doubt.clearance
+fn row_for(doubt: ClearedDoubt) -> ClearedRow {
   ClearedRow {
     number: doubt.number,
-    suspect: full_name(doubt.suspect),
-    reason: doubt.report.text,
-    note: clearance.text,
-    by: clearance.by,
-    at: clearance.at,
+    suspect: "{grid_name(doubt.grid)} {doubt.specimen}",
+    reason: doubt.reason,
+    note: doubt.clearance.text,
+    by: doubt.clearance.by,
+    at: doubt.clearance.at,
   }
 }
 
 view DoubtsScreen() at "/doubts" in Shell {
-  live all = await Server.doubts.list()
-  live open = @all.filter(doubt => doubt.clearance is none)
+  live open = await Server.doubts.open()
+  live cleared = await Server.doubts.cleared()
   live columns = [
     data_table.column("suspect", "Doubt", cell_class: "wrap"),
     data_table.column("reason", "What was seen", sortable: false, cell_class: "wrap"),
     data_table.column("note", "The manager's note", sortable: false, cell_class: "wrap"),
     data_table.column("at", "Cleared"),
   ]
-  live table = data_table.table(@all.filter_map(row_for), row => "{row.number}", @columns)
+  live table = data_table.table(@cleared.map(row_for), row => "{row.number}", @columns)
 
   <title>"Doubts · Grid Box Register"</title>
   <header>
@@ -43,8 +42,8 @@ view DoubtsScreen() at "/doubts" in Shell {
       </p>
     </hgroup>
   </header>
-  if @open.is_empty() { <p class="empty">"No grid is in doubt."</p> }
-  for doubt in @open { <DoubtNotice doubt={doubt}/> }
+  if @open.doubts.is_empty() { <p class="empty">"No grid is in doubt."</p> }
+  for doubt in @open.doubts { <DoubtNotice doubt={doubt} cards={@open.cards}/> }
   <section>
     <h2>"Cleared"</h2>
     <data_table.Table table={@table} label="Cleared doubts" empty="No doubt has been cleared yet.">

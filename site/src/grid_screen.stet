@@ -13,7 +13,7 @@ import ./layout { NoteField, Shell }
 
 view GridScreen(number: Int) at "/grids/{number}" in Shell {
   live record = await Server.grids.one(number)
-  live open_doubts = await Server.doubts.open()
+  live notices = await Server.doubts.open()
   live card = @record.card
   var is_relabeling = false
 
@@ -33,7 +33,9 @@ view GridScreen(number: Int) at "/grids/{number}" in Shell {
       </button>
     }
   </header>
-  for doubt in @open_doubts if involves(doubt, number) { <DoubtNotice doubt={doubt}/> }
+  for doubt in @notices.doubts if involves(doubt, number) {
+    <DoubtNotice doubt={doubt} cards={@notices.cards}/>
+  }
   <div class="with-aside">
     <section class="stack">
       <h2>"History"</h2>
@@ -49,10 +51,10 @@ view GridScreen(number: Int) at "/grids/{number}" in Shell {
   }
 }
 
-fn involves(doubt: doubts.DoubtSummary, number: Int) -> Bool {
-  doubt.suspect.number == number
-    or doubt.short_list.any(lead => lead.card.number == number)
-    or doubt.inspected.any(lead => lead.card.number == number)
+fn involves(doubt: doubts.Notice, number: Int) -> Bool {
+  doubt.suspect == number
+    or doubt.short_list.has(number)
+    or doubt.findings.any(it => it.0 == number)
 }
 
 view Position(card: GridCard) {

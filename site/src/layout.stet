@@ -28,7 +28,8 @@ pub view Doorway(children: view()) in Layout { <main class="flow narrow">childre
 // Goes around the screens that need an account.
 pub view Shell(children: view()) in Layout {
   live me = await Server.account.me()
-  live open_doubts = await Server.doubts.open()
+  live notices = await Server.doubts.open()
+  live open_doubts = @notices.doubts
 
   task live { await Server.follow_changes() }
 
