@@ -32,10 +32,17 @@ pub spec fn is_on_last_outing(db: State, grid: Int, line: Line, report: Line) ->
   }
 }
 
-// Whether a grid belongs on the short list of a suspect that's reported at this line.
-pub spec fn belongs_on_list(db: State, grid: Int, suspect: Int, report: Line) -> Bool {
+pub spec fn shares_last_outing(db: State, grid: Int, suspect: Int, report: Line) -> Bool {
   grid != suspect and any line: Line {
     is_on_last_outing(db, suspect, line, report) and is_out(db, grid, line)
+  }
+}
+
+// Whether a grid belongs on the short list of a suspect that's reported at this line. If that's
+// still out, the outing before is the one that was its last when it came out.
+pub spec fn belongs_on_list(db: State, grid: Int, suspect: Int, report: Line) -> Bool {
+  shares_last_outing(db, grid, suspect, report) or any began: Line {
+    stays_out(db, suspect, began, report) and shares_last_outing(db, grid, suspect, began)
   }
 }
 
@@ -146,7 +153,7 @@ pub proof fn who_is_met(db: State, suspect: Int, began: Line, until: Line, repor
   }
 
   claim every grid: Int {
-    belongs_on_list(db, grid, suspect, report)
+    shares_last_outing(db, grid, suspect, report)
       == (grid != suspect and is_or_comes_out(db, grid, began, until))
   }
 }

@@ -43,7 +43,13 @@ pub fn raise(edit db: State, stamp: Stamp, grid: Int, reason: Note) -> Int {
   raised = ledger.write(edit db, stamp, grid, :doubted(number, reason))
   prove if bench.is_sound(old db) { bench.is_sound(db) }
   spec reported = db
-  db.doubts.insert(number, Doubt { grid, raised, short_list: outings.short_list(db, grid, raised) })
+  db.doubts.insert(number, Doubt {
+    grid,
+    raised,
+    short_list: outings.short_list(db, grid, raised),
+    covers_two_outings: outings.covers_two(db, grid, raised),
+  })
+
   proof bench.later_lines_change_no_list(reported, db, grid, raised)
   number
 }

@@ -31,6 +31,22 @@ pub fn tangled() -> (TestClient, TestClient, TestClient) {
   (maren, ann, bo)
 }
 
+// Ann has Liver (1) and Lung (2) out for ten minutes, and then Kidney (3) by itself. She takes
+// Liver and Heart (4), and after five minutes raises doubt 1, about Liver. Returns the manager and
+// Ann.
+pub fn under_the_beam() -> (TestClient, TestClient) {
+  (maren, ann) = (stocked(), joined("Ann"))
+  for grid in [1, 2] { takes(ann, grid) }
+  wait(10m)
+  for grid in [1, 2] { puts(ann, grid, grid) }
+  takes(ann, 3)
+  puts(ann, 3, 3)
+  for grid in [1, 4] { takes(ann, grid) }
+  wait(5m)
+  expect ann.send(Server.doubts.raise(1, "Cilia.")) == 1
+  (maren, ann)
+}
+
 // A doubt as it is now, if there is one.
 pub fn on_screen(who: TestClient, number: Int) -> DoubtSummary? {
   who.send(Server.doubts.one(number)) catch e {
@@ -70,6 +86,27 @@ test "a doubt marks the suspect and its short list, whatever moves or restarts c
     start([])
     expect newest(ann).short_list.map(lead => lead.card.number) == [2, 3]
     expect marks(ann) == ["suspect", "to inspect", "to inspect", "", ""]
+  })
+}
+
+test "a report from under the beam marks the grids of that outing and the one before" {
+  play(() => {
+    expect marks(under_the_beam().1) == ["suspect", "to inspect", "", "to inspect", ""]
+  })
+}
+
+test "taking a grid over doesn't begin another outing for its short list" {
+  play(() => {
+    (maren, ann) = (stocked(), joined("Ann"))
+    for other in [2, 3] {
+      for grid in [1, other] { takes(ann, grid) }
+      for grid in [1, other] { puts(ann, grid, grid) }
+    }
+
+    takes(ann, 1)
+    takes(maren, 1)
+    _ = maren.send(Server.doubts.raise(1, "Cilia."))
+    expect newest(ann).short_list.map(lead => lead.card.number) == [3]
   })
 }
 

@@ -4,7 +4,6 @@ import time
 import server/backend { User }
 import ../share/findings { Finding }
 import ../share/layouts { Slot }
-import ./bench
 import ./cards { GridCard }
 import ./doubt_ledger
 import ./outings { Outing, Span }
@@ -43,23 +42,23 @@ pub data Evidence {
 
 // `back` is 0 for the suspect's last outing before the report, 1 for the one before, and so on.
 export query of_doubt(user: User, db: State, number: Int, back: Int) -> Evidence {
-  // The page works the short list out again, so it's held to the same words as the saved one.
-  claim if succeeds and back == 0 and bench.is_sound(db) {
-    db.doubts.row(number) is some(saved) and every grid: Int {
-      result.companions.any(it => it.card.number == grid)
-        == bench.belongs_on_list(db, grid, saved.grid, saved.raised)
-    }
+  // The page opens with just the list that was saved, whichever release saved it.
+  claim if succeeds and back == 0 {
+    db.doubts.row(number) is some(saved)
+      and result.companions.size == saved.short_list.size
+      and every grid: Int {
+        result.companions.any(it => it.card.number == grid) == saved.short_list.has(grid)
+      }
   }
 
   doubt = doubt_ledger.doubt(db, number)
   earlier = outings.of_grid(db, doubt.grid, doubt.raised)
   outing = earlier.get(back) else fail calls.not_found("The grid had no such outing.")
-  proof outings.latest_gives_short_list(db, doubt.grid, earlier, doubt.raised)
   span = outing.as_of(doubt.raised)
   overlapping = outings.during(db, span)
   suspects_holders = holders(db, outing, span)
 
-  numbers = outings.others_out(db, doubt.grid, span)
+  numbers = if back == 0 { doubt.short_list } else { outings.others_out(db, doubt.grid, span) }
   others = cards.for_grids(db, user, numbers)
   var companions = others.map(card => {
     theirs = overlapping.filter(it => it.grid == card.number)

@@ -23,8 +23,9 @@ pub type Answer = accepted | invalid | not_found | forbidden
 
 pub type Spot = in_slot(Slot) | held_by(Who)
 
-// `met` has the others that have been out with it since it last came out.
-pub data Disc { spot: Spot, met: Set<Int> }
+// `met` has the others that have been out with it since it last came out, and `met_before` has
+// those from the time before.
+pub data Disc { spot: Spot, met: Set<Int>, met_before: Set<Int> }
 
 pub data Case { suspect: Int, short_list: List<Int>, found: Map<Int, Finding>, is_open: Bool }
 
@@ -78,7 +79,9 @@ pub fn Model.answer(edit self, who: Who, call: Call) -> Answer {
     }
     :report(grid) => {
       disc = @grids.get(grid) else return :not_found
-      (number, short_list) = (@doubts.size + 1, @grids.keys().filter(it => disc.met.has(it)))
+      (number, is_out) = (@doubts.size + 1, disc.spot is :held_by(_))
+      short_list =
+        @grids.keys().filter(it => disc.met.has(it) or (is_out and disc.met_before.has(it)))
       @doubts[number] = Case { suspect: grid, short_list, found: Map(), is_open: true }
       @tell(who, grid, "reported {name(grid)} as suspect, in doubt {number}")
     }
@@ -112,7 +115,8 @@ fn Model.tell(edit self, who: Who, grid: Int, deed: Str, slot: Slot? = none) {
 fn Model.bring_out(edit self, who: Who, grid: Int) {
   others = @grids.keys().filter(other => @grids[other].spot is :held_by(_))
   for other in others { @grids[other].met.add(grid) }
-  @grids[grid] = Disc { spot: :held_by(who), met: Set.of(others) }
+  met_before = @grids.get(grid)?.met else Set<Int>()
+  @grids[grid] = Disc { spot: :held_by(who), met: Set.of(others), met_before }
 }
 
 fn Model.put_away(edit self, who: Who, grid: Int, slot: Slot) {

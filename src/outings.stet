@@ -17,6 +17,8 @@ pub fn Outing.as_of(self, line: Line) -> Span {
   Span { from: @began, until: min(@ended else line, line) }
 }
 
+fn Outing.is_cut_short(self, line: Line) -> Bool { @as_of(line).until == line }
+
 // The outing that a line ends, if it puts a grid in a slot.
 fn ended_by(line: Line, entry: Entry) -> Outing? {
   :moved(:out(_, began), :in_slot(_)) = entry.deed else return none
@@ -198,7 +200,8 @@ pub fn others_out(db: State, suspect: Int, span: Span) -> List<Int> {
   others.sorted()
 }
 
-// The other grids that were out during a grid's last outing, for a doubt that's raised at `line`.
+// For a doubt that's raised at `line`, the other grids that were out during the suspect's last
+// outing, and during the one before if the last is still under way.
 pub fn short_list(db: State, suspect: Int, line: Line) -> List<Int> {
   claim if bench.is_sound(db) {
     every grid: Int {
@@ -216,6 +219,26 @@ pub fn short_list(db: State, suspect: Int, line: Line) -> List<Int> {
 
   outings = of_grid(db, suspect, line)
   last = outings.first() else panic("registering a grid begins an outing")
-  proof latest_gives_short_list(db, suspect, outings, line)
+  met = last_companions(db, suspect, line)
+  if not last.is_cut_short(line) { return met }
+  (met + last_companions(db, suspect, last.began).filter(grid => not met.has(grid))).sorted()
+}
+
+// Whether that list is from two outings.
+pub fn covers_two(db: State, suspect: Int, line: Line) -> Bool {
+  of_grid(db, suspect, line) is [last, _, ..] and last.is_cut_short(line)
+}
+
+// The other grids that were out during the last outing that the suspect began before `line`.
+fn last_companions(db: State, suspect: Int, line: Line) -> List<Int> {
+  claim if bench.is_sound(db) {
+    every grid: Int {
+      result.has(grid) == bench.shares_last_outing(db, grid, suspect, line)
+    }
+  }
+
+  outings = of_grid(db, suspect, line)
+  last = outings.first() else return []
+  proof latest_gives_companions(db, suspect, outings, line)
   others_out(db, suspect, last.as_of(line))
 }

@@ -80,9 +80,25 @@ test "a grid isn't listed if it went back just before the outing, or came out ju
   expect short_list_after([2, 2, 1, 1, 3]) == []
 }
 
-test "only the last outing counts, even if it's still going on" {
+test "only the last outing counts, if the suspect is back in a slot" {
   expect short_list_after([1, 2, 2, 1, 1, 3, 3, 1]) == [3]
-  expect short_list_after([1, 2, 2, 1, 1, 4]) == [4]
+  expect short_list_after([1, 2, 1, 2, 3, 3, 1, 4, 1]) == [4]
+}
+
+test "if it's still out, the outing before counts too, but not the time between or any earlier" {
+  expect short_list_after([1, 2, 2, 1, 1, 4]) == [2, 4]
+  expect short_list_after([1, 2, 1, 2, 3, 3, 1, 4]) == [2, 4]
+  expect short_list_after([1, 2, 1, 2, 1, 3, 1, 3, 1]) == [3]
+  expect short_list_after([5, 1, 2, 1, 2, 1, 2]) == [2, 5]
+}
+
+test "a grid that has never been put away has no outing before" {
+  var db = stocked()
+  take_step(edit db, :shift(2))
+  take_step(edit db, :register)
+  line = ledger.next_line(db)
+  expect short_list(db, 6, line) == [2]
+  expect covers_two(db, 2, line) and not covers_two(db, each(1, 6), line)
 }
 
 test "a grid that was out twice is listed once" {
@@ -104,6 +120,7 @@ test "the short list is what an onlooker would have noted, and later moves don't
   later: List<Step>,
 ) {
   var db = stocked(), count = 5, is_out = [false; 9], met = List.filled(9, Set<Int>())
+  var met_before = copy met
   for step in steps {
     take_step(edit db, step)
     if step is :register and count == max_grids { continue }
@@ -116,7 +133,7 @@ test "the short list is what an onlooker would have noted, and later moves don't
 
     is_out[number] = not is_out[number]
     if not is_out[number] { continue }
-    met[number] = Set()
+    met_before[number] = replace(edit met[number], Set())
     for other in 1..=count {
       if other == number or not is_out[other] { continue }
       met[number].add(other)
@@ -127,7 +144,8 @@ test "the short list is what an onlooker would have noted, and later moves don't
   line = ledger.next_line(db)
   for step in later { take_step(edit db, step) }
   for suspect in 1..=count {
-    expect short_list(db, suspect, line)
-      == [1, 2, 3, 4, 5, 6, 7, 8].filter(it => met[suspect].has(it))
+    expect short_list(db, suspect, line) == [1, 2, 3, 4, 5, 6, 7, 8].filter(
+      it => met[suspect].has(it) or (is_out[suspect] and met_before[suspect].has(it))
+    )
   }
 }

@@ -39,6 +39,9 @@ pub data Doubt {
   short_list: List<Int>,
   findings: Map<Int, Finding> = Map(),  // by grid
   cleared: Line? = none,
+
+  // Whether the short list takes in the outing before the last. No earlier release's does.
+  covers_two_outings: Bool = false,
 }
 
 pub fn Place.slot(self) -> Slot? {

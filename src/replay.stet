@@ -56,8 +56,7 @@ pub fn adds_up(db: State) -> Bool {
   })
 }
 
-// The grids that a suspect had met on its last outing, when it was reported at this line. So that a
-// report stays quick however long the history grows, this replays it only from that outing's start.
+// The grids that belong on the list of a suspect that's reported at this line.
 pub fn companions(db: State, suspect: Int, report: Line) -> Set<Int> {
   claim if bench.is_sound(db) {
     every grid: Int {
@@ -65,7 +64,27 @@ pub fn companions(db: State, suspect: Int, report: Line) -> Set<Int> {
     }
   }
 
-  (began, out_then) = rewind(db, suspect, report) else return Set()
+  (met, still_out_since) = last_outing(db, suspect, report)
+  began = still_out_since else return met
+  met.union(last_outing(db, suspect, began).0)
+}
+
+// The grids that a suspect had met on its last outing before this line, and when that began if it
+// hadn't ended. So that a report stays quick, this replays the history only from that start.
+fn last_outing(db: State, suspect: Int, report: Line) -> (Set<Int>, Line?) {
+  claim if bench.is_sound(db) {
+    every grid: Int {
+      result.0.has(grid) == bench.shares_last_outing(db, grid, suspect, report)
+    }
+  }
+
+  claim if bench.is_sound(db) {
+    every since: Line {
+      (result.1 == since) == bench.stays_out(db, suspect, since, report)
+    }
+  }
+
+  (began, out_then) = rewind(db, suspect, report) else return (Set(), none)
   var met = out_then, until = began + 1
   _ = met.swap_remove(suspect)
   while until < report {
@@ -85,13 +104,13 @@ pub fn companions(db: State, suspect: Int, report: Line) -> Set<Int> {
 
   prove if bench.is_sound(db) {
     every grid: Int {
-      met.has(grid) == bench.belongs_on_list(db, grid, suspect, report)
+      met.has(grid) == bench.shares_last_outing(db, grid, suspect, report)
     }
   } by {
     bench.who_is_met(db, suspect, began, until, report)
   }
 
-  met
+  (met, if until == report { began } else { none })
 }
 
 // Undoes the moves, back to the line at which the suspect last came out before the report. Returns

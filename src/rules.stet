@@ -148,7 +148,8 @@ fn has_happened(before: State, after: State, entry: Entry) -> Bool {
 
 // ## Doubts
 
-// A new doubt lists every other grid that was out during its suspect's last outing, and no more.
+// A new doubt lists every other grid that was out during its suspect's last outing, or during the
+// one before if the suspect is still out, and no more.
 pub fn short_lists_are_right(before: State, after: State) -> Bool {
   after.doubts.all_changes(before.doubts, (_, old_doubt, new_doubt) => {
     doubt = new_doubt else return true
@@ -166,6 +167,7 @@ pub fn doubts_stay(before: State, after: State) -> Bool {
       and now.grid == was.grid
       and now.raised == was.raised
       and now.short_list == was.short_list
+      and now.covers_two_outings == was.covers_two_outings
   })
 }
 

@@ -187,10 +187,7 @@ pub State is saved_state.Stored {
 
     // This one's proof rests on the invariant below.
     lists_are_right = rules.short_lists_are_right(before, after)
-    tx.guard_rule(
-      "a short list has just the grids that were out during the last outing",
-      lists_are_right,
-    )
+    tx.guard_rule("a short list has just the grids that were out with the suspect", lists_are_right)
     if not tx.skips_proof {
       proved require if bench.is_sound(before) { lists_are_right }
     }

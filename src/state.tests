@@ -203,6 +203,7 @@ test "a doubt is never removed, narrowed or reopened" {
     (1, Doubt { ..doubt_ledger.doubt(start, 1), cleared: none }),
     (2, Doubt { ..open, short_list: [] }),
     (2, Doubt { ..open, grid: 2 }),
+    (2, Doubt { ..open, covers_two_outings: false }),
   )
 
   expect broken_from(start, "maren", db => db.doubts.put(number, changed)).contains("narrowed")
@@ -353,6 +354,19 @@ test "a new doubt can't have just any short list" {
     db.doubts.insert(1, Doubt { grid: 1, raised, short_list })
   })
 
-  rule = "a short list has just the grids that were out during the last outing"
+  rule = "a short list has just the grids that were out with the suspect"
   expect broken == if short_list == [2] { "" } else { rule }
+}
+
+test "a doubt about a grid that's out can't leave out the outing before" {
+  // Grid 2 is out with the suspect, and is put away before that comes out again.
+  var start = starting_state()
+  ledger.take_out(edit start, stamp("ann"), 1)
+  for grid in 1..=2 { ledger.put_back(edit start, stamp("ann"), grid, slot(grid)) }
+  ledger.take_out(edit start, stamp("ann"), 1)
+
+  expect broken_from(start, "maren", db => {
+    raised = ledger.write(edit db, stamp("maren"), 1, :doubted(1, "Odd"))
+    db.doubts.insert(1, Doubt { grid: 1, raised, short_list: [] })
+  }).contains("a short list has just")
 }

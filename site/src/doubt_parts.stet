@@ -35,7 +35,8 @@ pub view ReportDialog() {
     >
       <h2>"Report {full_name(card)}"</h2>
       <p class="muted">
-        "The other grids that were out during its last outing will be highlighted, until the facility manager has looked into it."
+        "The other grids that were out during its last outing will be highlighted, until the facility manager has looked into it. "
+        "If it's out now, so will those from the outing before."
       </p>
       <NoteField label="What did you see?" name="reason" autofocus/>
       <FormButtons accept="Report as suspect" on.cancel={@reporting = none}/>

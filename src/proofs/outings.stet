@@ -1,15 +1,15 @@
 // The lemmas that lead from what the rows say of outings to when grids were really out.
 part of outings
 
-// The grids that overlap a suspect's latest outing are those that belong on its short list.
-pub proof fn latest_gives_short_list(db: State, suspect: Int, outings: [Outing], report: Line) {
+// The grids that overlap a suspect's latest outing are those that were really out with it.
+pub proof fn latest_gives_companions(db: State, suspect: Int, outings: [Outing], report: Line) {
   require outings.size > 0 and are_all_before(db, outings, suspect, report)
   require if bench.is_sound(db) { is_latest_first(outings) }
 
   spec span = outings[0].as_of(report)
   claim every grid: Int {
     if bench.is_sound(db) {
-      bench.belongs_on_list(db, grid, suspect, report)
+      bench.shares_last_outing(db, grid, suspect, report)
         == (grid != suspect and (came_back(db, grid, span) or is_still_out(db, grid, span)))
     }
   } by {
