@@ -104,7 +104,8 @@ h1 code { font-size: .75em; color: var(--primary-text) }
 
 /* A doubt's screen */
 .inquiry > .stack { min-width: 0; grid-template-columns: minmax(0, 1fr) }
-.inquiry :is(h2, p) { margin: 0 }
+.inquiry :is(h2, h3, p) { margin: 0 }
+.inquiry h3 { font-size: 1rem }
 .inquiry hgroup { margin-top: .75rem }
 .inquiry blockquote { display: grid; gap: .375rem; margin: 0; padding: .25rem 0 .25rem 1rem; border-inline-start: 4px solid var(--red); color: inherit }
 .inquiry blockquote.cleared { border-color: var(--success) }

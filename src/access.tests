@@ -89,7 +89,7 @@ fn ann_joins_and_works(maren: TestClient, mailbox: Str) -> Reply {
 // her.
 fn look_for_her_address(member: TestClient) {
   expect member.send(Server.history.of_slot(slot(1))).happenings[0].by == "Ann"
-  expect member.send(Server.evidence.of_doubt(3, 0)).spells[0].holder == "Ann"
+  expect member.send(Server.evidence.of_doubt(3, 0)).charts[0].spells[0].holder == "Ann"
   for search in ["", "ann@", "amy@"] {
     _ = member.send(Server.history.search(none, Query { search }))
     _ = member.send(Server.history.search(slot(1), Query { search }))

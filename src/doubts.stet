@@ -29,6 +29,7 @@ pub data DoubtSummary {
   suspect: GridCard,
   report: Statement,
   short_list: List<Lead>,
+  covers_two_outings: Bool,
   inspected: List<Lead>,
   progress: Progress,
   clearance: Statement?,
@@ -40,6 +41,7 @@ pub data Notice {
   suspect: Int,
   report: Statement,
   short_list: List<Int>,
+  covers_two_outings: Bool,
   findings: List<(Int, Finding)>,
 }
 
@@ -146,6 +148,7 @@ fn notice(db: State, number: Int) -> Notice {
     suspect: doubt.grid,
     report: statement(db, doubt.raised),
     short_list: doubt.short_list,
+    covers_two_outings: doubt.covers_two_outings,
     findings: progress(number, doubt).findings,
   }
 }
@@ -173,6 +176,7 @@ fn summary(db: State, user: User, number: Int) -> DoubtSummary {
     suspect: cards.for_grid(db, user, doubt.grid),
     report: statement(db, doubt.raised),
     short_list: leads(db, user, doubt, doubt.short_list),
+    covers_two_outings: doubt.covers_two_outings,
     inspected: leads(db, user, doubt, doubt.findings.keys()),
     progress: progress(number, doubt),
     clearance: doubt.cleared.map(line => statement(db, line)),

@@ -7,7 +7,7 @@ import ../share/layouts { Slot }
 import ./cards { GridCard }
 import ./doubt_ledger
 import ./outings { Outing, Span }
-import ./records { Line, Person }
+import ./records { Doubt, Line, Person }
 import ./state { State }
 
 // The part of an outing that one person had the grid for. `until` is none if they still do.
@@ -19,26 +19,34 @@ pub type Clue =
   | took_suspects_slot(slot: Slot)
   | lost_slot_to_suspect(slot: Slot)
 
-// Another grid that was out, and for how long it and the suspect were out together.
+// Who had another grid, round one of the suspect's outings.
+pub data Lane { back: Int, spells: List<Spell> }
+
+// Another grid that was out, and for how long it and the suspect were out together. It has a lane
+// for each charted outing that it shared.
 pub data Companion {
   card: GridCard,
   finding: Finding?,
-  spells: List<Spell>,
+  lanes: List<Lane>,
   together: time.Milliseconds,
   clues: List<Clue>,
 }
 
-// One of the suspect's outings, from `began` until it ended or was cut short by the report. The
-// likeliest companions come first. `back` says which outing it is, as in `of_doubt`.
-pub data Evidence {
-  back: Int,
-  outing_count: Int,
+// One of the suspect's outings, from `began` until it ended or was cut short by the report.
+pub data Chart {
+  key back: Int,
   began: Moment,
   ended: Moment,
   is_cut_short: Bool,
   spells: List<Spell>,
-  companions: List<Companion>,
 }
+
+// `back` is what was asked for. If that's 0, there's a chart for each outing that the short list
+// covers, latest first, and otherwise just one. The likeliest companions come first.
+pub data Evidence { back: Int, outing_count: Int, charts: List<Chart>, companions: List<Companion> }
+
+// One of the suspect's outings, with who had it and what else was out.
+data Occasion { back: Int, outing: Outing, span: Span, holders: List<Person>, others: List<Outing> }
 
 // `back` is 0 for the suspect's last outing before the report, 1 for the one before, and so on.
 export query of_doubt(user: User, db: State, number: Int, back: Int) -> Evidence {
@@ -53,39 +61,60 @@ export query of_doubt(user: User, db: State, number: Int, back: Int) -> Evidence
 
   doubt = doubt_ledger.doubt(db, number)
   earlier = outings.of_grid(db, doubt.grid, doubt.raised)
-  outing = earlier.get(back) else fail calls.not_found("The grid had no such outing.")
-  span = outing.as_of(doubt.raised)
-  overlapping = outings.during(db, span)
-  suspects_holders = holders(db, outing, span)
+  if not (0 <= back < earlier.size) { fail calls.not_found("The grid had no such outing.") }
+  count = if back == 0 and doubt.covers_two_outings { 2 } else { 1 }
+  occasions = List.filled_by(count, i => occasion(db, back + i, earlier[back + i], doubt.raised))
 
-  numbers = if back == 0 { doubt.short_list } else { outings.others_out(db, doubt.grid, span) }
-  others = cards.for_grids(db, user, numbers)
-  var companions = others.map(card => {
-    theirs = overlapping.filter(it => it.grid == card.number)
-    Companion {
-      card,
-      finding: doubt.findings.get(card.number),
-      spells: theirs.flat_map(it => spells(db, it)),
-      together: time_within(db, theirs, span),
-      clues: hand_clue(db, suspects_holders, theirs, span)
-        + slot_clues(db, outing, theirs, doubt.raised),
-    }
-  })
+  numbers = if back == 0 {
+    copy doubt.short_list
+  } else {
+    outings.others_out(db, doubt.grid, occasions[0].span)
+  }
+
+  var companions =
+    cards.for_grids(db, user, numbers).map(card => companion(db, doubt, occasions, card))
 
   prove companions.size == numbers.size
   prove every i in 0..numbers.size { companions[i].card.number == numbers[i] }
   companions.sort_by(it => (-it.clues.size, -it.together.ms()))
   prove every grid in numbers { companions.any(it => it.card.number == grid) }
 
-  Evidence {
+  charts = occasions.map(it => Chart {
+    back: it.back,
+    began: db.entry(it.span.from).at,
+    ended: db.entry(it.span.until).at,
+    is_cut_short: it.outing.is_cut_short(doubt.raised),
+    spells: spells(db, it.outing),
+  })
+
+  Evidence { back, outing_count: earlier.size, charts, companions }
+}
+
+fn occasion(db: State, back: Int, outing: Outing, report: Line) -> Occasion {
+  span = outing.as_of(report)
+  Occasion {
     back,
-    outing_count: earlier.size,
-    began: db.entry(span.from).at,
-    ended: db.entry(span.until).at,
-    is_cut_short: span.until == doubt.raised,
-    spells: spells(db, outing),
-    companions,
+    outing,
+    span,
+    holders: holders(db, outing, span),
+    others: outings.during(db, span),
   }
+}
+
+fn companion(db: State, doubt: Doubt, occasions: [Occasion], card: GridCard) -> Companion {
+  var lanes = List<Lane>(), together = 0s, clues = List<Clue>()
+  for shared in occasions {
+    theirs = shared.others.filter(it => it.grid == card.number)
+    if theirs.is_empty() { continue }
+
+    lanes.push(Lane { back: shared.back, spells: theirs.flat_map(it => spells(db, it)) })
+    together += time_within(db, theirs, shared.span)
+    found = hand_clue(db, shared.holders, theirs, shared.span)
+      + slot_clues(db, shared.outing, theirs, doubt.raised)
+    clues.append(found.filter(clue => not clues.has(clue)))
+  }
+
+  Companion { card, finding: doubt.findings.get(card.number), lanes, together, clues }
 }
 
 // Each time that the grid came into someone's hands during an outing, with its line.

@@ -1,10 +1,12 @@
 import random
 import test_tabs { BrowserTab, css }
+import server/backend
 import server/scenarios { becomes_true, TestClient, wait }
 import ./account { joined }
-import ./doubts { inspects, tangled }
+import ./doubts { inspects, tangled, under_the_beam }
 import ./main { play }
 import ./moves { puts, slot, stocked, takes }
+import ./outings { stamp, take_step }
 import ./sample { with_sample }
 
 with scenarios
@@ -23,7 +25,7 @@ test "a grid that shared hands and slots with the suspect comes before one that 
     expect found.companions[0].clues
       == [:same_hands("Ann"), :took_suspects_slot(slot(1)), :lost_slot_to_suspect(slot(2))]
     expect found.companions[1].clues.is_empty()
-    expect not found.is_cut_short
+    expect found.charts.map(it => it.is_cut_short) == [false]
   })
 }
 
@@ -46,7 +48,8 @@ test "a report cuts an outing short, and the one before can still be looked at" 
     takes(maren, 4)
     puts(ann, 1, 1)
     takes(ann, 1)
-    expect about(ann, 0).is_cut_short and about(ann, 0).outing_count == 3
+    expect about(ann, 0).charts.map(it => it.is_cut_short) == [true, false]
+    expect about(ann, 0).outing_count == 3
     expect minutes_together(about(ann, 0)) == [(3, 20), (2, 0)]
     expect minutes_together(about(ann, 1)) == [(2, 0)]
     expect minutes_together(about(ann, 2)) == []
@@ -64,7 +67,7 @@ test "someone who had a grid only before or after the suspect's outing is no clu
     takes(ann, 2)
     _ = ann.send(Server.doubts.raise(1, "Cilia."))
     lung = copy about(ann, 0).companions[0]
-    expect lung.spells.map(spell => spell.holder) == ["Ann", "Maren", "Ann"]
+    expect lung.lanes[0].spells.map(spell => spell.holder) == ["Ann", "Maren", "Ann"]
     expect lung.clues.is_empty()
   })
 }
@@ -79,6 +82,17 @@ test "slots that were exchanged only after the report are no clue" {
     puts(maren, 2, 1)
     expect about(ann, 0).companions[0].clues.is_empty()
   })
+}
+
+test "a doubt that was saved when only the last outing counted opens with just its own list" {
+  var db = outings.stocked()
+  for grid in [1, 2, 1, 2, 1, 4] { take_step(edit db, :shift(grid)) }
+  number = doubt_ledger.raise(edit db, stamp("ann"), 1, "Cilia.")
+  db.doubts.put(number, Doubt { grid: 1, raised: db.history.size(), short_list: [4] })
+
+  (back, grid) = each((0, 4), (1, 2))
+  found = of_doubt(backend.fake_user("ann"), db, number, back)
+  expect found.charts.size == 1 and minutes_together(found) == [(grid, 0)]
 }
 
 // ## Through the page
@@ -199,18 +213,68 @@ test "the manager inspects the short list, and can clear the doubt only with a n
   })
 }
 
-test "a grid that's reported under the beam points the manager to its outing before"
+test "a report from under the beam opens with both outings, and says which each grid shared"
+    with test_tabs {
+  play(() => {
+    tab = under_the_beam().1.open_tab("/doubts/1")
+    expect tab.texts(css(".inquiry h2, .inquiry h3, .lane code")) == [
+      "Its last two outings",
+      "The outing under way",
+      "G-001",
+      "G-004",
+      "The outing before",
+      "G-001",
+      "G-002",
+      "Short list: 2 grids",
+    ]
+    expect tab.texts(css(".short-list p, .short-list small")) == [
+      "G-002 Lung, now in A2",
+      "Out together for 10m, on the outing before",
+      "Ann handled both.",
+      "G-004 Heart, now with you",
+      "Out together for 5m, on the outing under way",
+      "Ann handled both.",
+    ]
+  })
+}
+
+test "a grid from both outings is listed once, and the one before has its clues and its own page"
     with test_tabs {
   play(() => {
     (maren, ann, _) = tangled()
     takes(ann, 2)
+    wait(7m)
     tab = maren.open_tab("/doubts/{ann.send(Server.doubts.raise(2, "Hepatocytes."))}")
     expect tab.has_text(css(".alert"), "It was still out when it was reported.")
-    expect tab.has_text(css(".timeline figcaption"), "Reported")
-    expect tab.texts(css(".short-list .grid-link")).sorted() == ["G-001 Liver", "G-003 Kidney"]
+    expect tab.texts(css(".timeline figcaption")).map(it => it.contains("Reported"))
+      == [true, false]
+    expect tab.texts(css(".short-list p, .short-list small")) == [
+      "G-001 Liver, now in A2",
+      "Out together for 1h, on the outing before",
+      "Ann handled both.",
+      "It went into A2, which the suspect came out of.",
+      "It came out of A1, which the suspect went into.",
+      "G-003 Kidney, now with Bo",
+      "Out together for 1h 7m, on both outings",
+    ]
+
     tab.click("Earlier outing")
     expect tab.has_text(css(".timeline figcaption"), "Put back")
     expect tab.texts(css(".short-list .grid-link")) == ["G-001 Liver", "G-003 Kidney"]
+    expect tab.has_text(css(".inquiry hgroup"), "They're all on the short list.")
+    tab.click("Earlier outing")
+    expect tab.is_visible("2 outings before the last")
+  })
+}
+
+test "a clue that both outings give is counted once" {
+  play(() => {
+    (_, ann) = (stocked(), joined("Ann"))
+    for grid in [1, 2] { takes(ann, grid) }
+    puts(ann, 1, 1)
+    takes(ann, 1)
+    _ = ann.send(Server.doubts.raise(1, "Cilia."))
+    expect about(ann, 0).companions[0].clues == [:same_hands("Ann")]
   })
 }
 

@@ -27,7 +27,14 @@ pub type Spot = in_slot(Slot) | held_by(Who)
 // those from the time before.
 pub data Disc { spot: Spot, met: Set<Int>, met_before: Set<Int> }
 
-pub data Case { suspect: Int, short_list: List<Int>, found: Map<Int, Finding>, is_open: Bool }
+// `met` has the grids from each outing that counts, latest first.
+pub data Case {
+  suspect: Int,
+  met: List<Set<Int>>,
+  short_list: List<Int>,
+  found: Map<Int, Finding>,
+  is_open: Bool,
+}
 
 // Something that was done to a grid. `step` says when, and `slot` is the one that it emptied or
 // filled.
@@ -79,10 +86,11 @@ pub fn Model.answer(edit self, who: Who, call: Call) -> Answer {
     }
     :report(grid) => {
       disc = @grids.get(grid) else return :not_found
-      (number, is_out) = (@doubts.size + 1, disc.spot is :held_by(_))
-      short_list =
-        @grids.keys().filter(it => disc.met.has(it) or (is_out and disc.met_before.has(it)))
-      @doubts[number] = Case { suspect: grid, short_list, found: Map(), is_open: true }
+      var met: List<Set<Int>> = [disc.met]
+      if disc.spot is :held_by(_) { met.push(disc.met_before) }
+      number = @doubts.size + 1
+      short_list = @grids.keys().filter(other => met.any(it => it.has(other)))
+      @doubts[number] = Case { suspect: grid, met, short_list, found: Map(), is_open: true }
       @tell(who, grid, "reported {name(grid)} as suspect, in doubt {number}")
     }
     :inspect(number, grid, finding) => {

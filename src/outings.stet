@@ -17,7 +17,7 @@ pub fn Outing.as_of(self, line: Line) -> Span {
   Span { from: @began, until: min(@ended else line, line) }
 }
 
-fn Outing.is_cut_short(self, line: Line) -> Bool { @as_of(line).until == line }
+pub fn Outing.is_cut_short(self, line: Line) -> Bool { @as_of(line).until == line }
 
 // The outing that a line ends, if it puts a grid in a slot.
 fn ended_by(line: Line, entry: Entry) -> Outing? {

@@ -164,6 +164,10 @@ fn compare_doubts(client: TestClient, model: Model) {
     ranked = client.send(Server.evidence.of_doubt(summary.number, 0)).companions
     expect ranked.sorted_by(it => it.card.number).map(it => (in_words(it.card), it.finding))
       == leads
+    for companion in ranked {
+      expect companion.lanes.map(lane => lane.back)
+        == [0, 1].filter(back => doubt.met.get(back)?.has(companion.card.number) == true)
+    }
   }
 }
 

@@ -67,11 +67,12 @@ def fill(maren):
 
 # The busy grid is a companion in one doubt and the suspect in the other.
 def check_doubts(maren, resident, standard):
-    for grid, other, spells in [(resident, standard, OUTINGS + 2), (standard, resident, 1)]:
+    for grid, other, spells in [(resident, standard, [OUTINGS + 2]), (standard, resident, [1, 1])]:
         doubt = maren.quickly("doubts/raise", grid=grid, reason="Odd.")
         companions = maren.quickly("evidence/of_doubt", number=doubt, back=0)["companions"]
         assert len(companions) == BYSTANDERS + 1
-        assert [len(it["spells"]) for it in companions if it["card"]["number"] == other] == [spells]
+        [lanes] = [it["lanes"] for it in companions if it["card"]["number"] == other]
+        assert [len(lane["spells"]) for lane in lanes] == spells
         maren.quickly("doubts/one", number=doubt)
         maren.quickly("grids/one", number=grid)
     maren.quickly("evidence/of_doubt", number=doubt, back=OUTINGS)

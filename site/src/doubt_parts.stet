@@ -68,8 +68,9 @@ pub view DoubtNotice(doubt: Notice, cards: Map<Int, GridCard>) {
       </span>
     </p>
     if doubt.short_list.is_empty() {
+      outings = if doubt.covers_two_outings { "two outings" } else { "outing" }
       <p class="hint">
-        "No other grid was out during its last outing, but an earlier one may show more."
+        "No other grid was out during its last {outings}, but an earlier one may show more."
       </p>
     } else {
       <Leads aria-label="Short list" heading="Out at the same time:" leads={@listed}/>

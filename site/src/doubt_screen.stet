@@ -9,7 +9,7 @@ import ../../src/evidence { Evidence }
 import ./doubt_parts { Leads }
 import ./grid_parts { GridLink, PlaceLink }
 import ./layout { NoteField, Shell }
-import ./short_list { ShortList }
+import ./short_list { outing_name, ShortList }
 import ./timeline { Timeline }
 
 // `back` counts outings back from the last one.
@@ -49,18 +49,30 @@ view DoubtScreen(number: Int, edit back: Int = 0) at "/doubts/{number}" in Shell
 
 // This isn't told which outing was asked for, since that one's evidence may not have come yet.
 view Inquiry(doubt: DoubtSummary, evidence: Evidence, may_inspect: Bool, on.step: Int) {
+  live was_out = evidence.charts.any(chart => chart.is_cut_short)
+
   <div class="stack">
     <OutingHeader evidence={evidence} on.step={on.step(value)}/>
-    if evidence.back == 0 and evidence.outing_count > 1 {
-      <p class={if evidence.is_cut_short { "alert warning" } else { "hint" }}>
-        if evidence.is_cut_short { "It was still out when it was reported. " }
+    if shows_two(evidence) {
+      <p class="alert warning">
+        "It was still out when it was reported. "
+        "It may have been swapped the time before, so the short list covers both outings."
+      </p>
+    } else if evidence.back == 0 and evidence.outing_count > 1 {
+      <p class={if @was_out { "alert warning" } else { "hint" }}>
+        if @was_out { "It was still out when it was reported. " }
         "If it was already wrong when it left its slot, look at the earlier outing too."
       </p>
     }
-    <Timeline suspect={doubt.suspect} evidence={evidence}/>
-    <Companions number={doubt.number} evidence={evidence} may_inspect={may_inspect}/>
+    for chart in evidence.charts {
+      if shows_two(evidence) { <h3>"The {outing_name(chart.back)}"</h3> }
+      <Timeline suspect={doubt.suspect} chart={chart} companions={evidence.companions}/>
+    }
+    <Companions doubt={doubt} evidence={evidence} may_inspect={may_inspect}/>
   </div>
 }
+
+fn shows_two(evidence: Evidence) -> Bool { evidence.charts.size == 2 }
 
 view OutingHeader(evidence: Evidence, on.step: Int) {
   live back = evidence.back
@@ -68,6 +80,7 @@ view OutingHeader(evidence: Evidence, on.step: Int) {
   <div class="row">
     <h2>
       match @back {
+        0 if shows_two(evidence) => "Its last two outings"
         0 => "Its last outing"
         1 => "The outing before last"
         else => "{@back} outings before the last"
@@ -88,12 +101,13 @@ view OutingHeader(evidence: Evidence, on.step: Int) {
   </div>
 }
 
-view Companions(number: Int, evidence: Evidence, may_inspect: Bool) {
+view Companions(doubt: DoubtSummary, evidence: Evidence, may_inspect: Bool) {
   live is_last = evidence.back == 0
   live count = evidence.companions.size.with_noun("grid", "grids")
 
   if evidence.companions.is_empty() {
-    <p class="empty">"No other grid was out during this outing."</p>
+    which = if shows_two(evidence) { "either" } else { "this" }
+    <p class="empty">"No other grid was out during {which} outing."</p>
   } else {
     <hgroup>
       <h2>
@@ -101,12 +115,19 @@ view Companions(number: Int, evidence: Evidence, may_inspect: Bool) {
       </h2>
       <p class="hint">
         "Those with the most to link them to the suspect come first. "
-        if not @is_last {
+        if evidence.back == 1 and doubt.covers_two_outings {
+          "They're all on the short list."
+        } else if not @is_last {
           "Being out this far back doesn't highlight a grid on the plates."
         }
       </p>
     </hgroup>
-    <ShortList doubt={number} companions={evidence.companions} may_inspect={may_inspect}/>
+    <ShortList
+      doubt={doubt.number}
+      companions={evidence.companions}
+      names_outings={shows_two(evidence)}
+      may_inspect={may_inspect}
+    />
   }
 }
 

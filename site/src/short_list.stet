@@ -4,10 +4,15 @@ import locale
 import ../../share/findings { Finding }
 import ../../share/layouts { grid_name }
 import ../../src/doubts { Standing }
-import ../../src/evidence { Clue, Companion }
+import ../../src/evidence { Clue, Companion, Lane }
 import ./grid_parts { GridLink, PlaceLink }
 
-pub view ShortList(doubt: Int, companions: List<Companion>, may_inspect: Bool) {
+pub view ShortList(
+  doubt: Int,
+  companions: List<Companion>,
+  names_outings: Bool,
+  may_inspect: Bool,
+) {
   <ol class="list short-list">
     for companion in companions key companion.card.number {
       card = companion.card
@@ -18,7 +23,10 @@ pub view ShortList(doubt: Int, companions: List<Companion>, may_inspect: Bool) {
             ", now "
             <PlaceLink whereabouts={card.whereabouts}/>
           </p>
-          <small>"Out together for {time_in_words(companion.together)}"</small>
+          <small>
+            "Out together for {time_in_words(companion.together)}"
+            if names_outings { ", on {outings_in_words(companion.lanes)}" }
+          </small>
           for i, clue in companion.clues key i { <p class="clue">{clue_in_words(clue)}</p> }
         </div>
         if may_inspect {
@@ -54,6 +62,15 @@ view FindingBadge(finding: Finding?) {
     some(:wrong) => <span class="badge danger">"found wrong"</span>
     none => <span class="badge">"not inspected"</span>
   }
+}
+
+// One of the two that a short list covers.
+pub fn outing_name(back: Int) -> Text {
+  if back == 0 { "outing under way" } else { "outing before" }
+}
+
+fn outings_in_words(lanes: [Lane]) -> Text {
+  if lanes is [only] { "the {outing_name(only.back)}" } else { "both outings" }
 }
 
 fn time_in_words(time: Duration) -> Text {

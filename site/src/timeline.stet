@@ -2,7 +2,7 @@
 import locale
 import ../../share/layouts { grid_name }
 import ../../src/cards { GridCard }
-import ../../src/evidence { Evidence, Spell }
+import ../../src/evidence { Chart, Companion, Spell }
 
 // The outing takes up the middle of the chart, with this percentage on either side.
 const margin = 15
@@ -20,30 +20,31 @@ test "an outing fills the middle of the chart, even if it took no time" {
   expect across(nine, nine, nine) == 15
 }
 
-pub view Timeline(suspect: GridCard, evidence: Evidence) {
+pub view Timeline(suspect: GridCard, chart: Chart, companions: List<Companion>) {
   <figure class="timeline framed">
-    <Row card={suspect} spells={evidence.spells} evidence={evidence} is_suspect={true}/>
-    for companion in evidence.companions key companion.card.number {
-      <Row card={companion.card} spells={companion.spells} evidence={evidence} is_suspect={false}/>
+    <Row card={suspect} spells={chart.spells} chart={chart} is_suspect={true}/>
+    for companion in companions key companion.card.number {
+      lane = companion.lanes.first_where(it => it.back == chart.back) else continue
+      <Row card={companion.card} spells={lane.spells} chart={chart} is_suspect={false}/>
     }
     <figcaption>
-      <span>"Came out" <b>{locale.date_time(evidence.began)}</b></span>
+      <span>"Came out" <b>{locale.date_time(chart.began)}</b></span>
       <span>
-        if evidence.is_cut_short { "Reported" } else { "Put back" }
-        <b>{locale.date_time(evidence.ended)}</b>
+        if chart.is_cut_short { "Reported" } else { "Put back" }
+        <b>{locale.date_time(chart.ended)}</b>
       </span>
     </figcaption>
   </figure>
 }
 
-view Row(card: GridCard, spells: List<Spell>, evidence: Evidence, is_suspect: Bool) {
+view Row(card: GridCard, spells: List<Spell>, chart: Chart, is_suspect: Bool) {
   <div class="lane" class.suspect={is_suspect}>
     <div class="name">
       <code>{grid_name(card.number)}</code>" " <span>{card.label.specimen}</span>
     </div>
     <div class="track" style.--margin="{margin}%">
       for i, spell in spells key i {
-        <Bar spell={spell} began={evidence.began} ended={evidence.ended}/>
+        <Bar spell={spell} began={chart.began} ended={chart.ended}/>
       }
     </div>
   </div>
