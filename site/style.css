@@ -112,7 +112,7 @@ h1 code { font-size: .75em; color: var(--primary-text) }
 .inquiry blockquote .remark { font-size: 1.125rem }
 .short-list > li { flex-wrap: wrap; align-items: start }
 .short-list > li > div:first-child { flex: 1 1 16rem }
-.short-list > li > .segmented { flex: none; margin: 0 }
+.short-list > li > .verdict { display: grid; flex: none; justify-items: end; gap: .25rem }
 .clue { font-size: .875rem }
 .clue::before { content: "▸ "; color: var(--red) }
 .finding-right[aria-pressed=true] { color: var(--success) }

@@ -117,6 +117,7 @@ const only_for_managers: List<Text> = [
   "/_calls/boxes/describe",
   "/_calls/doubts/clear",
   "/_calls/doubts/inspect",
+  "/_calls/doubts/withdraw",
   "/_calls/people/*",
 ]
 

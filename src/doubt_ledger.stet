@@ -2,6 +2,7 @@
 import calls
 import server/store
 import ../share/findings { Finding }
+import ../share/layouts { grid_name }
 import ../share/texts { Note }
 import ./bench
 import ./ledger { Stamp }
@@ -75,6 +76,32 @@ pub fn inspect(edit db: State, stamp: Stamp, number: Int, grid: Int, finding: Fi
   if saved.findings.get(grid) == finding { return }
   _ = ledger.write(edit db, stamp, grid, :inspected(number, finding))
   saved.findings[grid] = finding
+  db.doubts.put(number, saved)
+}
+
+pub fn withdraw(edit db: State, stamp: Stamp, number: Int, grid: Int) {
+  claim succeeds
+    == ((old db).doubts.row(number) is some(was)
+      and was.cleared is none
+      and was.findings.has(grid)
+      and (old db).grids.row(grid) is not none)
+
+  // The grid is left with no finding, and no other grid loses its own.
+  claim if succeeds {
+    (old db).doubts.row(number) is some(was)
+      and db.doubts.row(number) is some(now)
+      and not now.findings.has(grid)
+      and every other: Int {
+        other == grid or now.findings.get(other) == was.findings.get(other)
+      }
+  }
+
+  claim db.doubts.differs_only_at((old db).doubts, number)
+
+  var saved = open_doubt(db, number)
+  finding = saved.findings.swap_remove(grid)
+    else fail calls.invalid("{grid_name(grid)} has no finding to withdraw.")
+  _ = ledger.write(edit db, stamp, grid, :withdrew(number, finding))
   db.doubts.put(number, saved)
 }
 

@@ -7,6 +7,7 @@ import ../share/texts { Note }
 import ./access
 import ./cards { GridCard }
 import ./doubt_ledger
+import ./inspections
 import ./ledger
 import ./records { Doubt, Line }
 import ./roles { Role }
@@ -19,6 +20,10 @@ pub data Lead { card: GridCard, finding: Finding? }
 
 // What had been found on one grid when the manager chose to record a finding for it.
 pub data Standing { doubt: Int, grid: Int, finding: Finding? }
+
+// The finding that the manager chose to withdraw. "Wrong" wouldn't say which, since hers may have
+// been withdrawn already, and someone else may have found the same since.
+pub data Recorded { doubt: Int, grid: Int, line: Line? }
 
 // What had been found when the manager chose to clear a doubt.
 pub data Progress { number: Int, findings: List<(Int, Finding)> }
@@ -96,16 +101,41 @@ export mutation inspect(
 
   access.check_manager(user, "record an inspection")
   (number, grid) = (seen.value.doubt, seen.value.grid)
+  doubt = doubt_ledger.open_doubt(db, number)
   seen.check_unchanged(
-    Standing {
-      doubt: number,
-      grid,
-      finding: doubt_ledger.open_doubt(db, number).findings.get(grid),
-    },
-    message: "{grid_name(grid)} has been inspected since you looked. Check it, and then try again.",
+    Standing { doubt: number, grid, finding: doubt.findings.get(grid) },
+    message: finding_changed(doubt, grid),
   )
 
   doubt_ledger.inspect(edit db, access.stamp(db, tx), number, grid, finding)
+}
+
+export mutation withdraw(user: User, edit db: State, edit tx: Tx, seen: Seen<Recorded>) {
+  claim if succeeds {
+    user.role >= Role.manager.rank()
+      and db.doubts.row(seen.value.doubt) is some(now)
+      and not now.findings.has(seen.value.grid)
+  }
+
+  // Nobody withdraws a finding that they haven't seen.
+  claim if succeeds {
+    seen.value.line == inspections.latest_line(old db, seen.value.doubt, seen.value.grid)
+  }
+
+  access.check_manager(user, "withdraw a finding")
+  (number, grid) = (seen.value.doubt, seen.value.grid)
+  doubt = doubt_ledger.open_doubt(db, number)
+  seen.check_unchanged(
+    Recorded { doubt: number, grid, line: inspections.latest_line(db, number, grid) },
+    message: finding_changed(doubt, grid),
+  )
+
+  doubt_ledger.withdraw(edit db, access.stamp(db, tx), number, grid)
+}
+
+fn finding_changed(doubt: Doubt, grid: Int) -> Text {
+  change = if doubt.findings.has(grid) { "been inspected" } else { "had its finding withdrawn" }
+  "{grid_name(grid)} has {change} since you looked. Check it, and then try again."
 }
 
 export mutation clear(user: User, edit db: State, edit tx: Tx, seen: Seen<Progress>, note: Note) {
@@ -128,7 +158,7 @@ export mutation clear(user: User, edit db: State, edit tx: Tx, seen: Seen<Progre
   number = seen.value.number
   seen.check_unchanged(
     progress(number, doubt_ledger.open_doubt(db, number)),
-    message: "An inspection has been recorded since you looked. Check it, and then try again.",
+    message: "A finding has been made or withdrawn since you looked. Check it, and then try again.",
   )
 
   doubt_ledger.clear(edit db, access.stamp(db, tx), number, note)

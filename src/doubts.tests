@@ -64,6 +64,14 @@ pub fn inspects(who: TestClient, doubt: Int, grid: Int, finding: Finding) {
   )
 }
 
+// The call that withdraws a grid's latest finding, whether or not the grid is on a list.
+pub fn withdrawal(who: TestClient, doubt: Int, grid: Int) -> ExportCall<()> {
+  exists = who.send(Server.grids.list()).any(it => it.number == grid)
+  lines = if exists { who.send(Server.grids.one(grid)).happenings } else { [] }
+  latest = lines.first_where(it => it.deed.starts_with("found") and it.deed.ends_with(" {doubt}"))
+  Server.doubts.withdraw(Seen.of(Recorded { doubt, grid, line: latest?.line }))
+}
+
 fn newest(who: TestClient) -> DoubtSummary {
   count = who.send(Server.doubts.open()).doubts.size + who.send(Server.doubts.cleared()).size
   who.send(Server.doubts.one(count))
@@ -134,6 +142,51 @@ test "recording the same finding again adds nothing to the history" {
     (maren, _, _) = tangled()
     for _ in 0..2 { inspects(maren, 1, 2, :wrong) }
     expect maren.send(Server.grids.one(2)).happenings.count(it => it.deed.contains("found")) == 1
+  })
+}
+
+test "only a manager withdraws a finding, while its doubt is open, and both lines stay" {
+  play(() => {
+    ((maren, ann), finding) = (under_the_beam(), each(Finding.right, :wrong))
+    inspects(maren, 1, 4, finding)
+    expect marks(ann)[3] == if finding is :right { "" } else { "wrong specimen" }
+    expect ann.send(withdrawal(ann, 1, 4)) fails e and e.kind is :forbidden
+
+    maren.send(withdrawal(maren, 1, 4))
+    expect maren.send(withdrawal(maren, 1, 4)) fails e and e.message.contains("no finding")
+    expect marks(ann)[3] == "to inspect"
+    expect ann.send(Server.grids.one(4)).happenings[..2].map(it => it.deed) == [
+      "withdrew the finding of the {finding.name} specimen on G-004, in doubt 1",
+      "found the {finding.name} specimen on G-004, in doubt 1",
+    ]
+
+    inspects(maren, 1, 4, finding)
+    maren.send(clearing(maren))
+    expect maren.send(withdrawal(maren, 1, 4)) fails e and e.message.contains("already cleared")
+  })
+}
+
+test "a late withdrawal doesn't take away a newer finding, even one that says the same" {
+  play(() => {
+    ((maren, _, _), (deputy, _)) = (tangled(), invited("Di", :manager))
+    inspects(maren, 1, 2, each(Finding.right, :wrong))
+    from_old_screen = withdrawal(maren, 1, 2)
+    deputy.send(from_old_screen)
+    inspects(deputy, 1, 2, :wrong)
+    expect maren.send(from_old_screen) fails e and e.message.contains("since you looked")
+    expect marks(maren)[1] == "wrong specimen"
+  })
+}
+
+test "a withdrawal and a clearing that are sent at once don't both succeed" {
+  play(() => {
+    managers = [tangled().0, invited("Di", :manager).0]
+    inspects(managers[0], 1, 2, :right)
+    rivals = [withdrawal(managers[0], 1, 2), clearing(managers[1])]
+    simulate(only: [], () => {
+      replies = tasks.map_index(2, i => managers[i].post_call(rivals[i]))
+      expect replies.count(reply => reply.status() == 200) == 1
+    })
   })
 }
 
@@ -292,6 +345,23 @@ test "a report stays about its grid, even if another takes that slot meanwhile" 
     tab.click("Report as suspect")
     expect newest(maren).suspect.number == 1
     expect tab.has_text(css(".notice"), "No other grid was out during its last outing")
+  })
+}
+
+test "the manager withdraws a finding that she pressed by mistake" with test_tabs {
+  play(() => {
+    (maren, ann) = under_the_beam()
+    (tab, button) = (maren.open_tab("/doubts/1"), "Withdraw the finding on G-004")
+    expect not tab.is_visible(button)
+    tab.click("G-004 has the wrong specimen")
+    tab.click("G-004 has the right specimen")
+    expect not ann.open_tab("/doubts/1", browser: "bench").is_visible(button)
+
+    tab.click(button)
+    expect tab.is_visible("Not yet inspected: 2 of 2 on the short list.")
+    expect tab.count(css("[aria-pressed=true], .lead")) == 0 and not tab.is_visible(button)
+    tab.click("G-004 has the right specimen")
+    expect tab.texts(css(".lead")) == ["G-004 with Ann · found right"]
   })
 }
 

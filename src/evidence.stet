@@ -6,6 +6,8 @@ import ../share/findings { Finding }
 import ../share/layouts { Slot }
 import ./cards { GridCard }
 import ./doubt_ledger
+import ./doubts { Recorded }
+import ./inspections
 import ./outings { Outing, Span }
 import ./records { Doubt, Line, Person }
 import ./state { State }
@@ -27,6 +29,7 @@ pub data Lane { back: Int, spells: List<Spell> }
 pub data Companion {
   card: GridCard,
   finding: Finding?,
+  recorded: Recorded,
   lanes: List<Lane>,
   together: time.Milliseconds,
   clues: List<Clue>,
@@ -72,7 +75,7 @@ export query of_doubt(user: User, db: State, number: Int, back: Int) -> Evidence
   }
 
   var companions =
-    cards.for_grids(db, user, numbers).map(card => companion(db, doubt, occasions, card))
+    cards.for_grids(db, user, numbers).map(card => companion(db, number, doubt, occasions, card))
 
   prove companions.size == numbers.size
   prove every i in 0..numbers.size { companions[i].card.number == numbers[i] }
@@ -101,7 +104,13 @@ fn occasion(db: State, back: Int, outing: Outing, report: Line) -> Occasion {
   }
 }
 
-fn companion(db: State, doubt: Doubt, occasions: [Occasion], card: GridCard) -> Companion {
+fn companion(
+  db: State,
+  number: Int,
+  doubt: Doubt,
+  occasions: [Occasion],
+  card: GridCard,
+) -> Companion {
   var lanes = List<Lane>(), together = 0s, clues = List<Clue>()
   for shared in occasions {
     theirs = shared.others.filter(it => it.grid == card.number)
@@ -114,7 +123,9 @@ fn companion(db: State, doubt: Doubt, occasions: [Occasion], card: GridCard) -> 
     clues.append(found.filter(clue => not clues.has(clue)))
   }
 
-  Companion { card, finding: doubt.findings.get(card.number), lanes, together, clues }
+  grid = card.number
+  recorded = Recorded { doubt: number, grid, line: inspections.latest_line(db, number, grid) }
+  Companion { card, finding: doubt.findings.get(grid), recorded, lanes, together, clues }
 }
 
 // Each time that the grid came into someone's hands during an outing, with its line.

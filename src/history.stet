@@ -91,6 +91,8 @@ fn in_words(entry: Entry) -> (Text, Text) {
     :doubted(doubt, reason) => ("reported {grid} as suspect, in doubt {doubt}", reason)
     :inspected(doubt, finding) =>
       ("found the {finding.name} specimen on {grid}, in doubt {doubt}", "")
+    :withdrew(doubt, finding) =>
+      ("withdrew the finding of the {finding.name} specimen on {grid}, in doubt {doubt}", "")
     :cleared(doubt, note) => ("cleared doubt {doubt}, about {grid}", note)
   }
 }

@@ -17,6 +17,7 @@ pub type Call =
   | add_note(grid: Int)
   | report(grid: Int)
   | inspect(doubt: Int, grid: Int, finding: Finding)
+  | withdraw(doubt: Int, grid: Int)
   | clear(doubt: Int)
 
 pub type Answer = accepted | invalid | not_found | forbidden
@@ -101,6 +102,14 @@ pub fn Model.answer(edit self, who: Who, call: Call) -> Answer {
       if doubt.found.get(grid) == finding { return :accepted }
       @doubts[number].found[grid] = finding
       @tell(who, grid, "found the {finding.name} specimen on {name(grid)}, in doubt {number}")
+    }
+    :withdraw(number, grid) => {
+      if who != :maren { return :forbidden }
+      doubt = @doubts.get(number) else return :not_found
+      if not doubt.is_open { return :invalid }
+      finding = @doubts[number].found.swap_remove(grid) else return :invalid
+      what = "the finding of the {finding.name} specimen on {name(grid)}"
+      @tell(who, grid, "withdrew {what}, in doubt {number}")
     }
     :clear(number) => {
       if who != :maren { return :forbidden }

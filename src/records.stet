@@ -28,6 +28,7 @@ pub type Deed =
   | doubted(doubt: Int, reason: SavedNote)
   | inspected(doubt: Int, finding: Finding)
   | cleared(doubt: Int, note: SavedNote)
+  | withdrew(doubt: Int, finding: Finding)
 
 // One line of the history.
 pub data Entry { at: Moment, by: Person, grid: Int, deed: Deed }

@@ -9,7 +9,7 @@ import ../share/texts { Label }
 import ./account { joined, manager }
 import ./boxes { add_box }
 import ./cards { GridCard }
-import ./doubts { inspects, on_screen, Progress }
+import ./doubts { inspects, on_screen, Progress, withdrawal }
 import ./evidence
 import ./grids
 import ./history { Happening }
@@ -54,9 +54,11 @@ fn next_call(edit rng: random.Rng, model: Model) -> (Who, Call) {
   doubt = model.doubts.size + 1 - one_up_to(edit rng, min(model.doubts.size, 3))
   slot = if rng.below(12) == 0 { Slot { box: "A", number: 5 } } else { copy slots[rng.below(8)] }
   decider = if rng.below(6) == 0 { anyone } else { :maren }
+  found = model.doubts.get(doubt)?.found.keys() else []
+  inspected = found.get(one_up_to(edit rng, found.size) - 1) else grid
   if model.grids.size < 3 { return (anyone, :register(slot)) }
 
-  match rng.below(20) {
+  match rng.below(22) {
     0 => (anyone, :register(if rng.below(2) == 0 { slot } else { none }))
     1..=2 => (anyone, :take_out(grid))
     3 => (anyone, :put_back(grid, slot))
@@ -64,6 +66,7 @@ fn next_call(edit rng: random.Rng, model: Model) -> (Who, Call) {
     5..=6 => (anyone, :report(grid))
     7..=9 => (decider, :inspect(doubt, grid, if rng.below(2) == 0 { :right } else { :wrong }))
     10 => (decider, :clear(doubt))
+    11..=12 => (decider, :withdraw(doubt, inspected))
     else => match model.grids.get(grid)?.spot {
       some(:held_by(holder)) => (holder, :put_back(grid, slot))
       else => (anyone, :take_out(grid))
@@ -98,6 +101,7 @@ fn send(client: TestClient, call: Call) {
     :add_note(grid) => client.send(Server.grids.add_note(grid, "Seen"))
     :report(grid) => _ = client.send(Server.doubts.raise(grid, "Odd"))
     :inspect(doubt, grid, finding) => inspects(client, doubt, grid, finding)
+    :withdraw(doubt, grid) => client.send(withdrawal(client, doubt, grid))
     :clear(number) => {
       shown = on_screen(client, number)
       progress = shown?.progress else Progress { number, findings: [] }

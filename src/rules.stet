@@ -4,7 +4,7 @@ import server/saved_state { Tx }
 import ../share/findings { Finding }
 import ../share/texts { has_words }
 import ./names
-import ./records { Entry, Grid, Line }
+import ./records { Deed, Entry, Grid, Line }
 import ./replay
 import ./roles
 import ./state { State }
@@ -39,7 +39,7 @@ pub fn new_texts_have_words(before: State, after: State) -> Bool {
       match entry.deed {
         :registered(label) | :relabeled(_, label) => has_words(label.specimen)
         :noted(text) | :doubted(_, text) | :cleared(_, text) => has_words(text)
-        :moved(_, _) | :inspected(_, _) => true
+        :moved(_, _) | :inspected(_, _) | :withdrew(_, _) => true
       }
     })
 }
@@ -179,7 +179,7 @@ pub fn verdicts_are_managers(before: State, after: State, tx: Tx) -> Bool {
   })
 
   writes_no_verdict = after.history.all_changes(before.history, (_, _, added) => {
-    added?.deed is not some(:inspected(_, _) | :cleared(_, _))
+    added?.deed is not some(:inspected(_, _) | :withdrew(_, _) | :cleared(_, _))
   })
 
   roles.is_manager(tx.role) or (only_raises and writes_no_verdict)
@@ -199,7 +199,11 @@ pub fn doubts_are_recorded(before: State, after: State) -> Bool {
   after.doubts.all_changes(before.doubts, (number, old_doubt, new_doubt) => {
     doubt = new_doubt else return true
     if old_doubt is some(was) {
-      if was.findings.any((grid, _) => not doubt.findings.has(grid)) { return false }
+      are_accounted_for = was.findings.all((grid, finding) => {
+        doubt.findings.has(grid) or has_new_line(before, after, grid, :withdrew(number, finding))
+      })
+
+      if not are_accounted_for { return false }
     } else {
       report = new_entry(before, after, doubt.grid, doubt.raised) else return false
       if not (report.deed is :doubted(told, _) and told == number) { return false }
@@ -211,7 +215,7 @@ pub fn doubts_are_recorded(before: State, after: State) -> Bool {
 
     doubt.findings.all((grid, finding) => {
       finding_of(before, number, grid) == finding
-        or has_new_finding(before, after, number, grid, finding)
+        or has_new_line(before, after, grid, :inspected(number, finding))
     })
   })
 }
@@ -221,21 +225,19 @@ fn finding_of(db: State, number: Int, grid: Int) -> Finding? {
   doubt.findings.get(grid)
 }
 
-fn has_new_finding(before: State, after: State, number: Int, grid: Int, finding: Finding) -> Bool {
+fn has_new_line(before: State, after: State, grid: Int, deed: Deed) -> Bool {
   for line in before.history.size() + 1..=after.history.size() {
-    if new_entry(before, after, grid, line)?.deed == some(:inspected(number, finding)) {
-      return true
-    }
+    if new_entry(before, after, grid, line)?.deed == some(deed) { return true }
   }
 
   false
 }
 
-// A line that tells of a report, a finding or a clearing is written by the change that makes it.
+// A line that tells of a change to a doubt is written by the change that makes it.
 pub fn doubt_lines_are_true(before: State, after: State) -> Bool {
   after.history.all_changes(before.history, (line, _, added) => {
     entry = added else return true
-    (:doubted(number, _) | :inspected(number, _) | :cleared(number, _)) =
+    (:doubted(number, _) | :inspected(number, _) | :withdrew(number, _) | :cleared(number, _)) =
       entry.deed else return true
     doubt = after.doubts.get(number) else return false
     was = before.doubts.get(number)
@@ -243,6 +245,8 @@ pub fn doubt_lines_are_true(before: State, after: State) -> Bool {
       :inspected(_, finding) => entry.grid != doubt.grid
         and doubt.findings.get(entry.grid) == finding
         and finding_of(before, number, entry.grid) != finding
+      :withdrew(_, finding) =>
+        finding_of(before, number, entry.grid) == finding and not doubt.findings.has(entry.grid)
       :doubted(_, _) => was is none and doubt.raised == line and doubt.grid == entry.grid
       else => was?.cleared is none and doubt.cleared == line and doubt.grid == entry.grid
     }

@@ -23,12 +23,17 @@ pub GridIndexes is store.Indexes<Int, Grid> {
   }
 }
 
-pub data HistoryIndexes { grid: store.Index<Int>, slot: store.Index<(Text, Int)> }
+pub data HistoryIndexes {
+  grid: store.Index<Int>,
+  slot: store.Index<(Text, Int)>,
+  finding: store.Index<(Int, Int)>,  // by doubt and grid
+}
 
 pub HistoryIndexes is store.Indexes<Line, Entry> {
   fn add_keys(edit self, _line: Line, entry: Entry) {
     @grid.add(entry.grid)
     if entry.deed.slot() is some(slot) { @slot.add((slot.box, slot.number)) }
+    if entry.deed is :inspected(doubt, _) { @finding.add((doubt, entry.grid)) }
   }
 }
 
@@ -174,13 +179,13 @@ pub State is saved_state.Stored {
     proved require kept_notes
 
     kept_doubt_record = tx.keeps_rule(
-      "every report, finding and clearing has its line of history",
+      "every report, finding, withdrawal and clearing has its line of history",
       rules.doubts_are_recorded(before, after),
     )
     proved require kept_doubt_record
 
     kept_doubt_lines = tx.keeps_rule(
-      "no line tells of a report, a finding or a clearing that didn't happen",
+      "no line tells of a report, a finding, a withdrawal or a clearing that didn't happen",
       rules.doubt_lines_are_true(before, after),
     )
     proved require kept_doubt_lines

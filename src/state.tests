@@ -210,8 +210,10 @@ test "a doubt is never removed, narrowed or reopened" {
   expect broken_from(start, "maren", db => db.doubts.remove(number)).contains("never removed")
 }
 
-const missing_line = "every report, finding and clearing has its line of history"
-const untrue_line = "no line tells of a report, a finding or a clearing that didn't happen"
+const missing_line = "every report, finding, withdrawal and clearing has its line of history"
+
+const untrue_line =
+  "no line tells of a report, a finding, a withdrawal or a clearing that didn't happen"
 
 test "only a manager clears a doubt, or lets a grid off" {
   start = with_doubts()
@@ -282,7 +284,7 @@ test "a finding has its own line of history" {
   }) == broken
 }
 
-test "a finding isn't withdrawn, or changed back on the strength of an old line" {
+test "a finding isn't withdrawn without a line, or changed back on the strength of an old line" {
   var start = with_doubts()
   doubt_ledger.inspect(edit start, stamp("maren"), 2, 2, :right)
   doubt_ledger.inspect(edit start, stamp("maren"), 2, 2, :wrong)
@@ -290,6 +292,25 @@ test "a finding isn't withdrawn, or changed back on the strength of an old line"
 
   withdrawn = Doubt { ..doubt_ledger.doubt(start, 2), findings: Map() }
   expect broken_from(start, "maren", db => db.doubts.put(2, withdrawn)) == missing_line
+}
+
+test "a withdrawal is a manager's, and its line says which finding it took away" {
+  var start = with_doubts()
+  doubt_ledger.inspect(edit start, stamp("maren"), 2, 2, :wrong)
+  expect broken_from(start, "bo", db => doubt_ledger.withdraw(edit db, stamp("bo"), 2, 2))
+    .contains("only a manager")
+
+  (grid, deed, broken) = each(
+    (2, Deed.withdrew(2, :wrong), ""),
+    (2, Deed.withdrew(2, :right), missing_line),
+    (2, Deed.withdrew(1, :wrong), missing_line),
+    (1, Deed.withdrew(2, :wrong), missing_line),
+  )
+
+  expect broken_from(start, "maren", db => {
+    tell(edit db, grid, deed)
+    _ = db.doubts.update(2, doubt => { doubt.findings.clear() })
+  }) == broken
 }
 
 test "a clearing's line is in the suspect's history" {
@@ -310,6 +331,7 @@ test "the history can't tell of a report, a finding or a clearing that didn't ha
     (1, Deed.doubted(number, "Odd")),
     (2, Deed.inspected(number, :right)),
     (2, Deed.inspected(number, :wrong)),
+    (2, Deed.withdrew(number, :wrong)),
     (1, Deed.cleared(number, "Fine")),
   )
 

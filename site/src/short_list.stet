@@ -3,7 +3,7 @@ import calls
 import locale
 import ../../share/findings { Finding }
 import ../../share/layouts { grid_name }
-import ../../src/doubts { Standing }
+import ../../src/doubts { Recorded, Standing }
 import ../../src/evidence { Clue, Companion, Lane }
 import ./grid_parts { GridLink, PlaceLink }
 
@@ -30,7 +30,10 @@ pub view ShortList(
           for i, clue in companion.clues key i { <p class="clue">{clue_in_words(clue)}</p> }
         </div>
         if may_inspect {
-          <FindingButtons doubt={doubt} grid={card.number} current={companion.finding}/>
+          <div class="verdict">
+            <FindingButtons doubt={doubt} grid={card.number} current={companion.finding}/>
+            if companion.finding is not none { <WithdrawButton recorded={companion.recorded}/> }
+          </div>
         } else {
           <FindingBadge finding={companion.finding}/>
         }
@@ -54,6 +57,18 @@ view FindingButtons(doubt: Int, grid: Int, current: Finding?) {
       </button>
     }
   </div>
+}
+
+view WithdrawButton(recorded: Recorded) {
+  live decision = calls.deciding_on(recorded)
+
+  <button
+    class="ghost small"
+    aria-label="Withdraw the finding on {grid_name(recorded.grid)}"
+    on.click={await Server.doubts.withdraw(@decision.seen)}
+  >
+    "Withdraw the finding"
+  </button>
 }
 
 view FindingBadge(finding: Finding?) {
