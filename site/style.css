@@ -113,6 +113,7 @@ h1 code { font-size: .75em; color: var(--primary-text) }
 .short-list > li { flex-wrap: wrap; align-items: start }
 .short-list > li > div:first-child { flex: 1 1 16rem }
 .short-list > li > .verdict { display: grid; flex: none; justify-items: end; gap: .25rem }
+.still-wrong { margin: 0; padding: .5rem .75rem; border-radius: var(--radius); background: var(--red-wash); list-style: none; font-size: .875rem }
 .clue { font-size: .875rem }
 .clue::before { content: "▸ "; color: var(--red) }
 .finding-right[aria-pressed=true] { color: var(--success) }

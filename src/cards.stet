@@ -5,6 +5,7 @@ import ../share/layouts { Slot }
 import ../share/texts { Label }
 import ./access
 import ./highlights
+import ./inspections
 import ./ledger
 import ./records { Doubt, Line, Person, Place }
 import ./state { State }
@@ -66,7 +67,7 @@ fn whereabouts(db: State, viewer: Person, place: Place) -> Whereabouts {
   }
 }
 
-// The most serious mark that the open doubts give to each grid.
+// The most serious mark that the doubts give to each grid.
 pub fn marks(db: State) -> Map<Int, Mark> {
   claim every grid: Int {
     (result.get(grid) else :unmarked) == highlights.mark_of(db, grid)
@@ -83,9 +84,23 @@ pub fn marks(db: State) -> Map<Int, Mark> {
     }
   }
 
-  // Nobody's grid is marked without an open doubt that says why.
+  // Nor does one that's known to be wrong, cleared or not, while it has the label that it had then.
+  claim every number: Int {
+    every grid: Int {
+      every found: Line {
+        if db.doubts.row(number) is some(doubt)
+            and doubt.findings.get(grid) == some(:wrong)
+            and highlights.is_finding(db, found, number, grid) {
+          result.has(grid)
+            or any line: Line { line > found and highlights.is_correction(db, line, grid) }
+        }
+      }
+    }
+  }
+
+  // Nobody's grid is marked without a doubt that says why.
   claim every grid, _ in result {
-    any number: Int {
+    highlights.is_left_wrong(db, grid) or any number: Int {
       db.doubts.row(number) is some(doubt)
         and doubt.cleared is none
         and (doubt.grid == grid
@@ -94,10 +109,14 @@ pub fn marks(db: State) -> Map<Int, Mark> {
     }
   }
 
-  var marked = Map<Int, Mark>()
+  var marked = Map.of(inspections.left_wrong(db), grid => (grid, Mark.wrong))
   open = db.open_doubts()
   for done, number in open {
     invariant every grid, mark in marked { highlights.is_given(db, grid, mark) }
+    invariant every grid: Int {
+      if highlights.is_left_wrong(db, grid) { seriousness(marked, grid) >= Int(Mark.wrong) }
+    }
+
     invariant every earlier in open[..done] {
       db.doubts.row(earlier) is some(seen) and shows(marked, seen)
     }

@@ -29,6 +29,7 @@ pub data Recorded { doubt: Int, grid: Int, line: Line? }
 pub data Progress { number: Int, findings: List<(Int, Finding)> }
 
 // `inspected` has each grid that has a finding, whether or not it's on the short list.
+// `still_wrong` has those that stay marked once the doubt is cleared.
 pub data DoubtSummary {
   key number: Int,
   suspect: GridCard,
@@ -36,6 +37,7 @@ pub data DoubtSummary {
   short_list: List<Lead>,
   covers_two_outings: Bool,
   inspected: List<Lead>,
+  still_wrong: List<Int>,
   progress: Progress,
   clearance: Statement?,
 }
@@ -208,6 +210,7 @@ fn summary(db: State, user: User, number: Int) -> DoubtSummary {
     short_list: leads(db, user, doubt, doubt.short_list),
     covers_two_outings: doubt.covers_two_outings,
     inspected: leads(db, user, doubt, doubt.findings.keys()),
+    still_wrong: inspections.still_wrong(db, number, doubt),
     progress: progress(number, doubt),
     clearance: doubt.cleared.map(line => statement(db, line)),
   }

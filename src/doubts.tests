@@ -7,7 +7,7 @@ import ./account { joined, manager }
 import ./main { play }
 import ./moves { puts, stocked, takes }
 import ./people { invited }
-import ./grids
+import ./grids { corrects }
 
 with scenarios
 
@@ -118,7 +118,7 @@ test "taking a grid over doesn't begin another outing for its short list" {
   })
 }
 
-test "the manager's latest finding decides a grid's mark, until she clears the doubt" {
+test "the manager's latest finding decides a grid's mark, and only a wrong one outlasts the doubt" {
   play(() => {
     (maren, _, _) = tangled()
     inspects(maren, 1, 2, :right)
@@ -129,11 +129,54 @@ test "the manager's latest finding decides a grid's mark, until she clears the d
     expect marks(maren) == ["suspect", "wrong specimen", "", "wrong specimen", ""]
 
     maren.send(clearing(maren))
-    expect marks(maren) == ["", "", "", "", ""]
+    expect marks(maren) == ["", "wrong specimen", "", "wrong specimen", ""]
       and maren.send(Server.doubts.open()).doubts.is_empty()
     expect newest(maren).clearance?.text == "Swapped back."
     expect inspects(maren, 1, 3, :wrong) fails e
       and e.message == "Maren has already cleared this doubt."
+  })
+}
+
+test "a grid that was found wrong stays marked through a clearing, a move and a restart" {
+  play(() => {
+    (maren, ann) = under_the_beam()
+    inspects(maren, 1, 2, :wrong)
+    maren.send(clearing(maren))
+    takes(ann, 2)
+    puts(ann, 2, 9)
+    kill()
+    start([])
+    expect marks(ann) == ["", "wrong specimen", "", "", ""]
+    corrects(maren, 2)
+    expect marks(ann) == ["", "", "", "", ""]
+  })
+}
+
+test "a correction counts only if it follows the finding that stands, and not until the clearing" {
+  play(() => {
+    (maren, _) = under_the_beam()
+    moment = each(0..=3)
+    for i, finding in [Finding.wrong, :right, :wrong] {
+      if moment == i { corrects(maren, 2) }
+      inspects(maren, 1, 2, finding)
+    }
+
+    if moment == 3 { corrects(maren, 2) }
+    expect marks(maren)[1] == "wrong specimen"
+    maren.send(clearing(maren))
+    expect marks(maren)[1] == if moment == 3 { "" } else { "wrong specimen" }
+  })
+}
+
+test "being found right in another doubt doesn't end a mark of wrong" {
+  play(() => {
+    (maren, ann) = under_the_beam()
+    inspects(maren, 1, 2, :wrong)
+    maren.send(clearing(maren))
+    inspects(maren, ann.send(Server.doubts.raise(1, "Cilia again.")), 2, :right)
+    expect marks(ann)[1] == "wrong specimen"
+    maren.send(clearing(maren))
+    expect marks(ann)[1] == "wrong specimen"
   })
 }
 
@@ -345,6 +388,28 @@ test "a report stays about its grid, even if another takes that slot meanwhile" 
     tab.click("Report as suspect")
     expect newest(maren).suspect.number == 1
     expect tab.has_text(css(".notice"), "No other grid was out during its last outing")
+  })
+}
+
+test "the clearing form names a grid that will stay marked, whose page says how to end that"
+    with test_tabs {
+  play(() => {
+    (maren, _) = under_the_beam()
+    for grid in [2, 4] { inspects(maren, 1, grid, :wrong) }
+    corrects(maren, 4)
+    tab = maren.open_tab("/doubts/1")
+    expect tab.texts(css("form li"))
+      == ["G-002 will stay marked wrong until its label is corrected."]
+    tab.type("Your note", "They were swapped.")
+    tab.click("Clear the doubt")
+
+    tab.visit("/grids/2")
+    expect tab.has_text(css(".alert"), "Doubt 1 found the wrong specimen on this grid.")
+    expect tab.has_text(css(".alert"), "has to correct its label.")
+    tab.click("Correct the label")
+    tab.type("Specimen", "Liver")
+    tab.click("Save")
+    expect tab.count(css(".alert, .flag")) == 0
   })
 }
 

@@ -203,7 +203,8 @@ test "the manager inspects the short list, and can clear the doubt only with a n
 
     expect not office.is_visible("G-003 has the right specimen")
     office.click("Boxes")
-    expect office.count(css(".notice, .slot .flag")) == 0
+    expect office.count(css(".notice")) == 0 and office.count(css(".slot .flag")) == 1
+    expect office.is_visible("Slot A1: G-002 Lung, wrong specimen")
     office.click("History")
     expect office.texts(css(".sentence"))[..3] == [
       "Maren cleared doubt 1, about G-001",

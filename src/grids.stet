@@ -6,11 +6,18 @@ import ./access
 import ./cards { GridCard }
 import ./highlights
 import ./history { Happening }
+import ./inspections
 import ./ledger
 import ./state { State }
 import ./words
 
-pub data GridRecord { card: GridCard, may_relabel: Bool, happenings: List<Happening> }
+// `found_wrong_in` has the cleared doubts that keep it marked.
+pub data GridRecord {
+  card: GridCard,
+  found_wrong_in: List<Int>,
+  may_relabel: Bool,
+  happenings: List<Happening>,
+}
 
 export query list(user: User, db: State) -> List<GridCard> {
   claim if succeeds { cards.are_marked_right(db, result) }
@@ -23,6 +30,7 @@ export query one(user: User, db: State, number: Int) -> GridRecord {
 
   GridRecord {
     card: cards.for_grid(db, user, number),
+    found_wrong_in: inspections.doubts_against(db, number),
     may_relabel: access.may_relabel(db, user, number),
     happenings: history.of_grid(db, number),
   }

@@ -10,6 +10,12 @@ fn relabels(who: TestClient, number: Int, from: Label, to: Label) {
   _ = who.send(Server.grids.relabel(number, Edit.of(from, to)))
 }
 
+// Gives a grid a label that it hasn't had before.
+pub fn corrects(who: TestClient, number: Int) {
+  label = copy who.send(Server.grids.one(number)).card.label
+  relabels(who, number, label, Label { ..label, preparation: "{label.preparation}+" })
+}
+
 test "the list says where each grid is, and a search leads to its slot" with test_tabs {
   play(() => {
     (maren, ann) = (stocked(), joined("Ann"))

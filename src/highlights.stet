@@ -1,10 +1,10 @@
 // Which grids should be highlighted, and how, from NOTES.md. This is only for proofs, which hold
-// src/cards.stet to it.
+// src/cards.stet and src/inspections.stet to it.
 import ../share/findings { Mark }
-import ./records { Doubt }
+import ./records { Doubt, Line }
 import ./state { State }
 
-// Whether a doubt gives a grid this mark.
+// Whether an open doubt gives a grid this mark.
 pub spec fn gives(doubt: Doubt, grid: Int, mark: Mark) -> Bool {
   doubt.cleared is none and match mark {
     :suspect => grid == doubt.grid
@@ -14,8 +14,43 @@ pub spec fn gives(doubt: Doubt, grid: Int, mark: Mark) -> Bool {
   }
 }
 
+pub spec fn is_finding(db: State, line: Line, doubt: Int, grid: Int) -> Bool {
+  db.history.row(line) is some(entry)
+    and entry.grid == grid
+    and entry.deed is :inspected(number, _)
+    and number == doubt
+}
+
+pub spec fn is_correction(db: State, line: Line, grid: Int) -> Bool {
+  db.history.row(line) is some(entry) and entry.grid == grid and entry.deed is :relabeled(_, _)
+}
+
+// Whether a grid's label has been corrected since this doubt's latest finding about it.
+pub spec fn is_corrected(db: State, doubt: Int, grid: Int) -> Bool {
+  (any line: Line { is_finding(db, line, doubt, grid) }) and any correction: Line {
+    is_correction(db, correction, grid) and every line: Line {
+      if is_finding(db, line, doubt, grid) { line < correction }
+    }
+  }
+}
+
+pub spec fn is_still_wrong(db: State, number: Int, doubt: Doubt, grid: Int) -> Bool {
+  doubt.findings.get(grid) == some(:wrong) and not is_corrected(db, number, grid)
+}
+
+// Whether a cleared doubt keeps a grid marked wrong.
+pub spec fn leaves_wrong(db: State, number: Int, grid: Int) -> Bool {
+  db.doubts.row(number) is some(doubt)
+    and doubt.cleared is not none
+    and is_still_wrong(db, number, doubt, grid)
+}
+
+pub spec fn is_left_wrong(db: State, grid: Int) -> Bool {
+  any number: Int { leaves_wrong(db, number, grid) }
+}
+
 pub spec fn is_given(db: State, grid: Int, mark: Mark) -> Bool {
-  any number: Int {
+  (mark is :wrong and is_left_wrong(db, grid)) or any number: Int {
     db.doubts.row(number) is some(doubt) and gives(doubt, grid, mark)
   }
 }

@@ -1,13 +1,7 @@
-// Where a doubt's findings are in the history.
-import ./records { Line }
+// Where a doubt's findings are in the history, and which labels have been corrected since.
+import ./highlights { is_finding }
+import ./records { Doubt, Line }
 import ./state { State }
-
-pub spec fn is_finding(db: State, line: Line, doubt: Int, grid: Int) -> Bool {
-  db.history.row(line) is some(entry)
-    and entry.grid == grid
-    and entry.deed is :inspected(number, _)
-    and number == doubt
-}
 
 // The line of the latest finding about a grid in this doubt, even if that has been withdrawn.
 pub fn latest_line(db: State, doubt: Int, grid: Int) -> Line? {
@@ -17,4 +11,44 @@ pub fn latest_line(db: State, doubt: Int, grid: Int) -> Line? {
   }
 
   db.history.all_with_key(it => it.finding, (doubt, grid)).keys().last()
+}
+
+fn is_corrected(db: State, doubt: Int, grid: Int) -> Bool {
+  claim result == highlights.is_corrected(db, doubt, grid)
+
+  correction = db.history.all_with_key(it => it.relabeled, grid).keys().last() else return false
+  latest_line(db, doubt, grid) is some(finding) and finding < correction
+}
+
+// The grids that a doubt has found wrong, and whose labels haven't been corrected since.
+pub fn still_wrong(db: State, number: Int, doubt: Doubt) -> List<Int> {
+  claim every grid: Int {
+    result.has(grid) == highlights.is_still_wrong(db, number, doubt, grid)
+  }
+
+  doubt.findings.keys().filter(grid => {
+    doubt.findings[grid] is :wrong and not is_corrected(db, number, grid)
+  })
+}
+
+// The cleared doubts that keep a grid marked wrong, oldest first.
+pub fn doubts_against(db: State, grid: Int) -> List<Int> {
+  claim every number: Int {
+    result.has(number) == highlights.leaves_wrong(db, number, grid)
+  }
+
+  cleared_with_wrong(db)
+    .filter(((number, doubt)) => still_wrong(db, number, doubt).has(grid))
+    .map(it => it.0)
+}
+
+// The grids that cleared doubts keep marked wrong. One that's in several is here for each.
+pub fn left_wrong(db: State) -> List<Int> {
+  claim every grid: Int { result.has(grid) == highlights.is_left_wrong(db, grid) }
+
+  cleared_with_wrong(db).flat_map(((number, doubt)) => still_wrong(db, number, doubt))
+}
+
+fn cleared_with_wrong(db: State) -> List<(Int, Doubt)> {
+  db.doubts.all_by(it => it.cleared_with_wrong).to_list()
 }

@@ -15,6 +15,7 @@ pub type Call =
   | take_out(grid: Int)
   | put_back(grid: Int, slot: Slot)
   | add_note(grid: Int)
+  | relabel(grid: Int)
   | report(grid: Int)
   | inspect(doubt: Int, grid: Int, finding: Finding)
   | withdraw(doubt: Int, grid: Int)
@@ -25,8 +26,15 @@ pub type Answer = accepted | invalid | not_found | forbidden
 pub type Spot = in_slot(Slot) | held_by(Who)
 
 // `met` has the others that have been out with it since it last came out, and `met_before` has
-// those from the time before.
-pub data Disc { spot: Spot, met: Set<Int>, met_before: Set<Int> }
+// those from the time before. `disproved_in` has the doubts that have found its present label
+// wrong.
+pub data Disc {
+  spot: Spot,
+  owner: Who,
+  met: Set<Int> = Set(),
+  met_before: Set<Int> = Set(),
+  disproved_in: Set<Int> = Set(),
+}
 
 // `met` has the grids from each outing that counts, latest first.
 pub data Case {
@@ -85,6 +93,12 @@ pub fn Model.answer(edit self, who: Who, call: Call) -> Answer {
       if not @grids.has(grid) { return :not_found }
       @tell(who, grid, "added a note to {name(grid)}")
     }
+    :relabel(grid) => {
+      disc = @grids.get(grid) else return :not_found
+      if who != :maren and who != disc.owner { return :forbidden }
+      @grids[grid].disproved_in.clear()
+      @tell(who, grid, "relabeled {name(grid)}")
+    }
     :report(grid) => {
       disc = @grids.get(grid) else return :not_found
       var met: List<Set<Int>> = [disc.met]
@@ -101,6 +115,7 @@ pub fn Model.answer(edit self, who: Who, call: Call) -> Answer {
       if not @grids.has(grid) { return :not_found }
       if doubt.found.get(grid) == finding { return :accepted }
       @doubts[number].found[grid] = finding
+      if finding is :wrong { @grids[grid].disproved_in.add(number) }
       @tell(who, grid, "found the {finding.name} specimen on {name(grid)}, in doubt {number}")
     }
     :withdraw(number, grid) => {
@@ -132,8 +147,9 @@ fn Model.tell(edit self, who: Who, grid: Int, deed: Str, slot: Slot? = none) {
 fn Model.bring_out(edit self, who: Who, grid: Int) {
   others = @grids.keys().filter(other => @grids[other].spot is :held_by(_))
   for other in others { @grids[other].met.add(grid) }
-  met_before = @grids.get(grid)?.met else Set<Int>()
-  @grids[grid] = Disc { spot: :held_by(who), met: Set.of(others), met_before }
+  edit disc = @grids.get_or_insert(grid, Disc { spot: :held_by(who), owner: who })
+  disc.spot = :held_by(who)
+  disc.met_before = replace(edit disc.met, Set.of(others))
 }
 
 fn Model.put_away(edit self, who: Who, grid: Int, slot: Slot) {
@@ -141,10 +157,15 @@ fn Model.put_away(edit self, who: Who, grid: Int, slot: Slot) {
   @tell(who, grid, "put {name(grid)} in {slot.box}{slot.number}", slot: slot)
 }
 
+pub fn Model.is_still_wrong(self, number: Int, grid: Int) -> Bool {
+  @doubts[number].found.get(grid) == some(:wrong) and @grids[grid].disproved_in.has(number)
+}
+
 pub fn Model.mark(self, grid: Int) -> Mark {
   open = @doubts.values().filter(doubt => doubt.is_open)
   if open.any(doubt => doubt.suspect == grid) { return :suspect }
   if open.any(doubt => doubt.found.get(grid) == some(:wrong)) { return :wrong }
+  if @doubts.any((number, _) => @is_still_wrong(number, grid)) { return :wrong }
   is_listed =
     open.any(doubt => doubt.short_list.has(grid) and doubt.found.get(grid) != some(:right))
   if is_listed { :to_inspect } else { :unmarked }

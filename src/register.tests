@@ -11,7 +11,7 @@ import ./boxes { add_box }
 import ./cards { GridCard }
 import ./doubts { inspects, on_screen, Progress, withdrawal }
 import ./evidence
-import ./grids
+import ./grids { corrects }
 import ./history { Happening }
 import ./main { play }
 import ./model { Answer, Call, Model, slots, Who }
@@ -58,7 +58,7 @@ fn next_call(edit rng: random.Rng, model: Model) -> (Who, Call) {
   inspected = found.get(one_up_to(edit rng, found.size) - 1) else grid
   if model.grids.size < 3 { return (anyone, :register(slot)) }
 
-  match rng.below(22) {
+  match rng.below(24) {
     0 => (anyone, :register(if rng.below(2) == 0 { slot } else { none }))
     1..=2 => (anyone, :take_out(grid))
     3 => (anyone, :put_back(grid, slot))
@@ -67,6 +67,7 @@ fn next_call(edit rng: random.Rng, model: Model) -> (Who, Call) {
     7..=9 => (decider, :inspect(doubt, grid, if rng.below(2) == 0 { :right } else { :wrong }))
     10 => (decider, :clear(doubt))
     11..=12 => (decider, :withdraw(doubt, inspected))
+    13..=14 => (decider, :relabel(inspected))
     else => match model.grids.get(grid)?.spot {
       some(:held_by(holder)) => (holder, :put_back(grid, slot))
       else => (anyone, :take_out(grid))
@@ -99,6 +100,7 @@ fn send(client: TestClient, call: Call) {
     :take_out(grid) => takes(client, grid)
     :put_back(grid, slot) => client.send(Server.moves.put_back(sighting(client, grid), slot))
     :add_note(grid) => client.send(Server.grids.add_note(grid, "Seen"))
+    :relabel(grid) => corrects(client, grid)
     :report(grid) => _ = client.send(Server.doubts.raise(grid, "Odd"))
     :inspect(doubt, grid, finding) => inspects(client, doubt, grid, finding)
     :withdraw(doubt, grid) => client.send(withdrawal(client, doubt, grid))
@@ -164,6 +166,8 @@ fn compare_doubts(client: TestClient, model: Model) {
     expect in_words(summary.suspect) == expected_words(model, doubt.suspect)
     expect summary.short_list.map(it => (in_words(it.card), it.finding)) == leads
     expect (summary.clearance is none) == doubt.is_open
+    expect summary.still_wrong.sorted()
+      == model.grids.keys().filter(it => model.is_still_wrong(number, it))
 
     ranked = client.send(Server.evidence.of_doubt(summary.number, 0)).companions
     expect ranked.sorted_by(it => it.card.number).map(it => (in_words(it.card), it.finding))
@@ -194,7 +198,10 @@ fn compare_histories(client: TestClient, model: Model, times: [Moment]) {
   }
 
   for grid, _ in model.grids {
-    expect told(client.send(Server.grids.one(grid)).happenings, times)
+    record = client.send(Server.grids.one(grid))
+    expect record.found_wrong_in == model.doubts.keys()
+      .filter(it => not model.doubts[it].is_open and model.is_still_wrong(it, grid))
+    expect told(record.happenings, times)
       == events.filter(it => it.grid == grid).map(it => (it.step, it.sentence))
   }
 }

@@ -27,6 +27,7 @@ pub data HistoryIndexes {
   grid: store.Index<Int>,
   slot: store.Index<(Text, Int)>,
   finding: store.Index<(Int, Int)>,  // by doubt and grid
+  relabeled: store.Index<Int>,       // by grid
 }
 
 pub HistoryIndexes is store.Indexes<Line, Entry> {
@@ -34,14 +35,19 @@ pub HistoryIndexes is store.Indexes<Line, Entry> {
     @grid.add(entry.grid)
     if entry.deed.slot() is some(slot) { @slot.add((slot.box, slot.number)) }
     if entry.deed is :inspected(doubt, _) { @finding.add((doubt, entry.grid)) }
+    if entry.deed is :relabeled(_, _) { @relabeled.add(entry.grid) }
   }
 }
 
-pub data DoubtIndexes { open: store.Index<Int> }
+pub data DoubtIndexes { open: store.Index<Int>, cleared_with_wrong: store.Index<Int> }
 
 pub DoubtIndexes is store.Indexes<Int, Doubt> {
   fn add_keys(edit self, number: Int, doubt: Doubt) {
-    if doubt.cleared is none { @open.add(number) }
+    if doubt.cleared is none {
+      @open.add(number)
+    } else if doubt.findings.values().has(:wrong) {
+      @cleared_with_wrong.add(number)
+    }
   }
 }
 

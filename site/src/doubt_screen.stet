@@ -3,6 +3,7 @@ import calls
 import icons { Icon }
 import locale
 import widgets/toasts
+import ../../share/layouts { grid_name }
 import ../../src/account
 import ../../src/doubts { DoubtSummary, Statement }
 import ../../src/evidence { Evidence }
@@ -154,6 +155,16 @@ view ClearForm(doubt: DoubtSummary) {
       <p class="hint">
         "Not yet inspected: {@unseen} of {doubt.short_list.size} on the short list."
       </p>
+    }
+    if not doubt.still_wrong.is_empty() {
+      <ul class="still-wrong">
+        for grid in doubt.still_wrong {
+          <li>
+            <a href="/grids/{grid}">{grid_name(grid)}</a>
+            " will stay marked wrong until its label is corrected."
+          </li>
+        }
+      </ul>
     }
     <NoteField
       label="Your note"

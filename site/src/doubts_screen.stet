@@ -42,7 +42,7 @@ view DoubtsScreen() at "/doubts" in Shell {
       </p>
     </hgroup>
   </header>
-  if @open.doubts.is_empty() { <p class="empty">"No grid is in doubt."</p> }
+  if @open.doubts.is_empty() { <p class="empty">"No doubt is open."</p> }
   for doubt in @open.doubts { <DoubtNotice doubt={doubt} cards={@open.cards}/> }
   <section>
     <h2>"Cleared"</h2>

@@ -33,6 +33,7 @@ view GridScreen(number: Int) at "/grids/{number}" in Shell {
       </button>
     }
   </header>
+  for doubt in @record.found_wrong_in { <StillWrong doubt={doubt}/> }
   for doubt in @notices.doubts if involves(doubt, number) {
     <DoubtNotice doubt={doubt} cards={@notices.cards}/>
   }
@@ -55,6 +56,16 @@ fn involves(doubt: doubts.Notice, number: Int) -> Bool {
   doubt.suspect == number
     or doubt.short_list.has(number)
     or doubt.findings.any(it => it.0 == number)
+}
+
+view StillWrong(doubt: Int) {
+  <div class="alert danger">
+    <p>
+      <a href="/doubts/{doubt}">"Doubt {doubt}"</a>
+      " found the wrong specimen on this grid. "
+      "To end the mark, whoever registered it or a manager has to correct its label."
+    </p>
+  </div>
 }
 
 view Position(card: GridCard) {
