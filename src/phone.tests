@@ -1,0 +1,92 @@
+// Every screen has to fit a phone, even if each text is as long as it may be and has no spaces.
+import calls { Edit, Seen }
+import test_tabs { BrowserTab, css }
+import server/scenarios { anonymous, checkpoint, TestClient }
+import ../share/texts { Label }
+import ./account { mailed_code, manager, signed_in }
+import ./boxes { Lid }
+import ./doubts { inspects }
+import ./grids
+import ./main { play }
+import ./moves { puts, slot, takes }
+import ./people
+import ./reset
+
+with scenarios
+
+fn wide(count: Int) -> Text { "W".repeat(count) }
+
+// Returns Maren and a manager with a long name, who has grids 1 and 3 out. Doubt 1 is cleared and
+// has left grid 2 marked wrong, and doubt 2 is open.
+fn with_long_words() -> List<TestClient> {
+  (maren, since, mailbox) = (manager(), checkpoint(), "w".repeat(64))
+  maren.send(Server.people.invite(wide(100), "{mailbox}@example.com", :manager))
+  maren.send(Server.people.invite(wide(99), "{mailbox}@example.org", :member))
+  anonymous().send(Server.reset.set_password(mailed_code(mailbox, since), "a-password"))
+
+  (walt, label) = (signed_in(mailbox), Label { specimen: wide(80), preparation: wide(160) })
+  for code in ["A", "WWW"] {
+    walt.send(Server.boxes.add(code, :tray_12, Lid { name: wide(80), location: wide(160) }))
+  }
+
+  for grid in 1..=3 {
+    takes(walt, walt.send(Server.moves.register(slot(grid), label)))
+  }
+
+  puts(walt, 2, 2)
+  _ = walt.send(Server.grids.relabel(2, Edit.of(label, Label { ..label, specimen: wide(79) })))
+  walt.send(Server.grids.add_note(2, wide(1_000)))
+  for _ in 1..=2 {
+    inspects(walt, walt.send(Server.doubts.raise(1, wide(1_000))), 2, :wrong)
+  }
+
+  inspects(walt, 2, 3, :wrong)
+  walt.send(Server.doubts.clear(Seen.of(walt.send(Server.doubts.one(1)).progress), wide(1_000)))
+  [maren, walt]
+}
+
+// A panel, a table or a dialog that scrolls by itself wouldn't widen the page.
+fn overflowing(tab: BrowserTab) -> List<Text> {
+  parts: List<Text> = [
+    "html", "main", "dialog", ".card", ".notice", "[role=tablist]", ":has(> table)",
+  ]
+  parts.filter(part => tab.count(css(part)) > 0 and tab.overflows_horizontally(css(part)))
+}
+
+const addresses: List<Text> = [
+  "/", "/?slot=1", "/?slot=2", "/?box=WWW&slot=12", "/grids", "/grids/1", "/grids/2", "/doubts",
+  "/doubts/1", "/doubts/2", "/doubts/2?back=1", "/history", "/history?box=A&slot=2", "/people",
+  "/account",
+]
+
+test "every screen fits, for the holder of the grids and for someone else" with test_tabs {
+  set_time_limit(3m)
+  play(() => {
+    tab = with_long_words()[each(0, 1)].open_tab("/")
+    tab.resize(390, 800)
+    var too_wide = List<Text>()
+    for address in addresses {
+      tab.visit(address)
+      too_wide.append(overflowing(tab).map(part => "{address} {part}"))
+    }
+
+    expect too_wide == []
+  })
+}
+
+test "every dialog that shows a label or a name fits" with test_tabs {
+  set_time_limit(3m)
+  play(() => {
+    tab = with_long_words()[0].open_tab("/")
+    tab.resize(390, 800)
+    for (address, opener) in [
+      ("/grids/1", "Report G-001 as suspect"), ("/grids/1", "Take over G-001"),
+      ("/grids/1", "Correct the label"), ("/", "Edit box A"),
+    ] {
+      tab.visit(address)
+      tab.click(opener)
+      expect tab.count(css("dialog")) == 1 and overflowing(tab) == []
+      tab.click("Cancel")
+    }
+  })
+}
