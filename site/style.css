@@ -21,6 +21,9 @@
   --amber-wash: light-dark(#fdeca6, #4d4417);
 }
 
+/* A label or a name may be one word that's wider than a phone. */
+body { overflow-wrap: anywhere }
+
 .me { display: flex; align-items: center; gap: .5rem; color: inherit; text-decoration: none }
 
 .with-aside { display: grid; grid-template-columns: minmax(0, 1fr) 19.5rem; gap: 2rem; align-items: start }
@@ -30,7 +33,7 @@ nav .badge { padding-inline: .4rem; border-radius: 1rem; background: var(--red);
 h2 { font-family: var(--font-heading); font-size: 1.25rem }
 .hint { margin: 0; font-size: .875rem; color: var(--muted-foreground) }
 code { padding: 0; background: none; font: 600 .875em var(--font-code); white-space: nowrap }
-.grid-link { color: inherit; text-decoration: none; overflow-wrap: anywhere }
+.grid-link { color: inherit; text-decoration: none }
 .grid-link code { color: var(--primary-text) }
 .grid-link:hover { text-decoration: underline }
 
@@ -40,7 +43,7 @@ code { padding: 0; background: none; font: 600 .875em var(--font-code); white-sp
 }
 
 /* Lines of history */
-.sentence, .remark { margin: 0; overflow-wrap: anywhere }
+.sentence, .remark { margin: 0 }
 .sentence b { font-weight: 600 }
 .remark { font: italic 1rem/1.35 var(--font-heading); white-space: pre-line }
 .happenings { display: grid; margin: 0; padding: 0; list-style: none; font-size: .875rem }
@@ -65,7 +68,8 @@ code { padding: 0; background: none; font: 600 .875em var(--font-code); white-sp
 /* The boxes screen */
 .shell > main { padding-top: 1.25rem }
 .shelf > [role=tablist] { flex: 1 1 24rem; flex-wrap: wrap; row-gap: 0; min-width: 0 }
-.box-code { display: inline-grid; place-items: center; min-width: 1.5em; padding-inline: .25em; border: 1px solid; font: 700 .875em/1.4 var(--font-heading) }
+.shelf [role=tab] { max-width: 100%; height: auto; white-space: normal; text-align: start }
+.box-code { display: inline-grid; flex: none; place-items: center; min-width: 1.5em; padding-inline: .25em; border: 1px solid; font: 700 .875em/1.4 var(--font-heading) }
 .no-boxes svg { width: 10rem; height: auto }
 .no-boxes .row { justify-content: center; margin-top: .75rem }
 .bench { display: grid; grid-template-columns: minmax(0, 1fr) 19.5rem; gap: 1.75rem; align-items: start }
@@ -90,7 +94,6 @@ code { padding: 0; background: none; font: 600 .875em var(--font-code); white-sp
 }
 
 /* A grid's screen */
-h1 { overflow-wrap: anywhere }
 h1 code { font-size: .75em; color: var(--primary-text) }
 .portrait { flex: none; width: 4rem }
 .position h2 { margin: 0 }

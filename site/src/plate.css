@@ -30,7 +30,7 @@ text { fill: var(--ink) }
 .slot:focus-visible .target { stroke: var(--primary-text); stroke-width: 2; stroke-dasharray: 4 3 }
 
 figcaption { display: flex; flex-wrap: wrap; gap: 1px; background: var(--ink); border-top: 1px solid var(--ink); color: var(--ink) }
-figcaption > div { display: grid; align-content: start; flex: 1 1 auto; padding: .4rem .75rem; background: var(--paper); font: 1rem var(--font-heading); overflow-wrap: anywhere }
+figcaption > div { display: grid; align-content: start; flex: 1 1 auto; padding: .4rem .75rem; background: var(--paper); font: 1rem var(--font-heading) }
 figcaption small { font: .6875rem/1.6 var(--font-code); letter-spacing: .08em; text-transform: uppercase; color: var(--soft-ink) }
 .plate-name { flex-grow: 3 }
 
