@@ -109,7 +109,7 @@ pub fn marks(db: State) -> Map<Int, Mark> {
     }
   }
 
-  var marked = Map.of(inspections.left_wrong(db), grid => (grid, Mark.wrong))
+  var marked = lasting_marks(db)
   open = db.open_doubts()
   for done, number in open {
     invariant every grid, mark in marked { highlights.is_given(db, grid, mark) }
@@ -126,6 +126,14 @@ pub fn marks(db: State) -> Map<Int, Mark> {
   }
 
   marked
+}
+
+// The marks that cleared doubts give.
+fn lasting_marks(db: State) -> Map<Int, Mark> {
+  claim every grid: Int { result.has(grid) == highlights.is_left_wrong(db, grid) }
+  claim every _, mark in result { mark is :wrong }
+
+  Map.of(inspections.left_wrong(db), grid => (grid, Mark.wrong))
 }
 
 spec fn seriousness(marked: Map<Int, Mark>, grid: Int) -> Int {

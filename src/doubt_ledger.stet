@@ -3,7 +3,7 @@ import calls
 import server/store
 import ../share/findings { Finding }
 import ../share/layouts { grid_name }
-import ../share/texts { Note }
+import ../share/texts { SavedNote }
 import ./bench
 import ./ledger { Stamp }
 import ./outings
@@ -24,7 +24,7 @@ pub inline fn open_doubt(db: State, number: Int) -> Doubt {
 }
 
 // Returns the new doubt's number.
-pub fn raise(edit db: State, stamp: Stamp, grid: Int, reason: Note) -> Int {
+pub fn raise(edit db: State, stamp: Stamp, grid: Int, reason: SavedNote) -> Int {
   // Whoever asks, and wherever the grid is, a doubt about it isn't refused.
   claim succeeds == ((old db).grids.row(grid) is not none)
   claim if succeeds {
@@ -105,7 +105,7 @@ pub fn withdraw(edit db: State, stamp: Stamp, number: Int, grid: Int) {
   db.doubts.put(number, saved)
 }
 
-pub inline fn clear(edit db: State, stamp: Stamp, number: Int, note: Note) {
+pub inline fn clear(edit db: State, stamp: Stamp, number: Int, note: SavedNote) {
   spec is_open = (old db).doubts.row(number) is some(was) and was.cleared is none
   claim if (old db).doubts_have_grids() { succeeds == is_open }
   claim if fails {
@@ -131,7 +131,7 @@ pub inline fn clear(edit db: State, stamp: Stamp, number: Int, note: Note) {
 
 // `clear`'s claims say nothing of a call that panics. This shows that it doesn't on an open doubt,
 // but for the store's own check of a key's type. Nothing calls it.
-pub fn can_always_clear(edit db: State, stamp: Stamp, number: Int, note: Note) {
+pub fn can_always_clear(edit db: State, stamp: Stamp, number: Int, note: SavedNote) {
   proved require bench.is_sound(db) and db.doubts_have_grids()
   proved require db.doubts.row(number) is some(open) and open.cleared is none
   claim never panics except [store.panic_key_has_wrong_type]

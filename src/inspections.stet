@@ -46,9 +46,29 @@ pub fn doubts_against(db: State, grid: Int) -> List<Int> {
 pub fn left_wrong(db: State) -> List<Int> {
   claim every grid: Int { result.has(grid) == highlights.is_left_wrong(db, grid) }
 
-  cleared_with_wrong(db).flat_map(((number, doubt)) => still_wrong(db, number, doubt))
+  var grids = List<Int>()
+  doubts = cleared_with_wrong(db)
+  for done, (number, doubt) in doubts {
+    invariant every grid: Int {
+      grids.has(grid) == any pair in doubts[..done] { highlights.leaves_wrong(db, pair.0, grid) }
+    }
+
+    grids.append(still_wrong(db, number, doubt))
+  }
+
+  grids
 }
 
 fn cleared_with_wrong(db: State) -> List<(Int, Doubt)> {
+  claim every pair in result {
+    db.doubts.row(pair.0) is some(doubt) and identical(doubt, pair.1) and doubt.cleared is not none
+  }
+
+  claim every number: Int {
+    every grid: Int {
+      if highlights.leaves_wrong(db, number, grid) { result.any(pair => pair.0 == number) }
+    }
+  }
+
   db.doubts.all_by(it => it.cleared_with_wrong).to_list()
 }

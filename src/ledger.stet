@@ -1,7 +1,7 @@
 // Changes to grids, each of which writes its own line of history.
 import calls
 import ../share/layouts { grid_name, Slot }
-import ../share/texts { Label, Note }
+import ../share/texts { Label, SavedNote }
 import ./records { Deed, Entry, Grid, Line, Person, Place }
 import ./state { State }
 
@@ -87,7 +87,7 @@ pub fn relabel(edit db: State, stamp: Stamp, number: Int, label: Label) {
   db.grids.put(number, Grid { ..saved, label, last_line: line })
 }
 
-pub fn add_note(edit db: State, stamp: Stamp, number: Int, note: Note) {
+pub fn add_note(edit db: State, stamp: Stamp, number: Int, note: SavedNote) {
   _ = write(edit db, stamp, number, :noted(note))
 }
 

@@ -1,7 +1,7 @@
 // The history knows people by name alone, so no two accounts may have one that reads the same.
 import calls
 import unicode
-import ../share/texts { UserName }
+import ../share/texts { has_words, UserName }
 import ./state { State }
 
 // Names that differ only in case, spacing or invisible characters have the same key.
@@ -31,6 +31,9 @@ pub fn give_or_refuse(edit db: State, id: Str, name: UserName) {
 
 // If the name is in use, they get one such as "Maren (2)".
 pub fn give_or_number(edit db: State, id: Str, name: UserName) {
+  claim db.names.row(id) is some(given) and has_words(given)
+  claim db.names.differs_only_at((old db).names, id)
+
   var choice = name, count = 1
   while not is_free_for(db, id, choice) {
     count += 1

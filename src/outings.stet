@@ -219,6 +219,7 @@ pub fn short_list(db: State, suspect: Int, line: Line) -> List<Int> {
 
   outings = of_grid(db, suspect, line)
   last = outings.first() else panic("registering a grid begins an outing")
+  proof cut_short_if_still_out(db, suspect, outings, line)
   met = last_companions(db, suspect, line)
   if not last.is_cut_short(line) { return met }
   (met + last_companions(db, suspect, last.began).filter(grid => not met.has(grid))).sorted()
@@ -238,6 +239,7 @@ fn last_companions(db: State, suspect: Int, line: Line) -> List<Int> {
   }
 
   outings = of_grid(db, suspect, line)
+  proof never_out_if_none(db, suspect, outings, line)
   last = outings.first() else return []
   proof latest_gives_companions(db, suspect, outings, line)
   others_out(db, suspect, last.as_of(line))

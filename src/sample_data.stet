@@ -1,7 +1,7 @@
 // The sample facility: three boxes, their grids, and ten days of work by made-up people.
 import ../share/findings { Finding }
 import ../share/layouts { Slot }
-import ../share/texts { Label, Note }
+import ../share/texts { Label, SavedNote }
 import ./records { GridBox }
 
 pub const boxes: List<(Text, GridBox)> = [
@@ -54,10 +54,10 @@ pub const grids: List<Stock> = [
 pub type Act =
   | takes(grid: Int)
   | puts(grid: Int, box: Text, slot: Int)
-  | notes(grid: Int, note: Note)
-  | doubts(grid: Int, reason: Note)
+  | notes(grid: Int, note: SavedNote)
+  | doubts(grid: Int, reason: SavedNote)
   | inspects(doubt: Int, grid: Int, finding: Finding)
-  | clears(doubt: Int, note: Note)
+  | clears(doubt: Int, note: SavedNote)
 
 // How long ago each thing was done, by whom, in order.
 pub const diary: List<(Duration, Text, Act)> = [

@@ -2,7 +2,7 @@
 part of outings
 
 // The grids that overlap a suspect's latest outing are those that were really out with it.
-pub proof fn latest_gives_companions(db: State, suspect: Int, outings: [Outing], report: Line) {
+proof fn latest_gives_companions(db: State, suspect: Int, outings: [Outing], report: Line) {
   require outings.size > 0 and are_all_before(db, outings, suspect, report)
   require if bench.is_sound(db) { is_latest_first(outings) }
 
@@ -16,6 +16,31 @@ pub proof fn latest_gives_companions(db: State, suspect: Int, outings: [Outing],
     none_began_later(db, suspect, outings, report)
     latest_is_last(db, outings[0], report)
     overlaps_if_out(db, grid, span)
+  }
+}
+
+// A report cuts the latest outing short just if the grid is still out.
+proof fn cut_short_if_still_out(db: State, grid: Int, outings: [Outing], report: Line) {
+  require outings.size > 0 and are_all_before(db, outings, grid, report)
+  require if bench.is_sound(db) { is_latest_first(outings) }
+  claim if bench.is_sound(db) {
+    every began: Line {
+      bench.stays_out(db, grid, began, report)
+        == (began == outings[0].began and outings[0].is_cut_short(report))
+    }
+  } by {
+    none_began_later(db, grid, outings, report)
+  }
+}
+
+proof fn never_out_if_none(db: State, grid: Int, outings: [Outing], report: Line) {
+  require are_all_before(db, outings, grid, report)
+  claim if bench.is_sound(db) and outings.is_empty() {
+    every line: Line {
+      if line < report { not bench.comes_out(db, grid, line) }
+    }
+  } by {
+    none_is_missed(db, grid, outings, report)
   }
 }
 
@@ -34,6 +59,17 @@ proof fn none_began_later(db: State, grid: Int, outings: [Outing], report: Line)
   }
 
   prove every outing in outings { outing.began <= outings[0].began }
+
+  none_is_missed(db, grid, outings, report)
+}
+
+// Each time that the grid came out before the report began one of these outings.
+proof fn none_is_missed(db: State, grid: Int, outings: [Outing], report: Line) {
+  require bench.is_sound(db) and are_all_before(db, outings, grid, report)
+  claim every line: Line {
+    if line < report and bench.comes_out(db, grid, line) { outings.any(it => it.began == line) }
+  }
+
   prove every began: Line {
     if began < report and bench.is_said_out(db, grid, began) {
       outings.has(Outing { grid, began, ended: none })
