@@ -22,9 +22,10 @@ The proofs take the store's own code on trust. Unless it says otherwise, each is
 - No grid moves or is relabeled without a line of history that says so. A new line is in its author's name, at the server's time, and people record only their own moves.
 - Only whoever registered a grid, or a manager, corrects its label.
 - History is only added to, at its end.
-- The short list that's saved with a new doubt has every other grid that was out during the suspect's last outing before the report, and no more. src/bench.stet says what that means, by the order of the history's lines alone.
-- Every report, finding and clearing has its line of history, and no line tells of one that didn't happen. A finding is never withdrawn.
-- Only a manager clears a doubt or records a finding, and a cleared doubt has its note. A doubt is never removed or reopened, and its short list never changes.
+- A new name, specimen, reason or note passes the test for words in share/texts.stet. Which characters that test counts is only tested.
+- The short list that's saved with a new doubt has every other grid that was out during the suspect's last outing before the report, and during the outing before if the suspect was still out, and no more. src/bench.stet says what that means, by the order of the history's lines alone.
+- Every report, finding, withdrawal and clearing has its line of history, and no line tells of one that didn't happen.
+- Only a manager clears a doubt, or records or withdraws a finding, and a cleared doubt has its note. A doubt is never removed, its short list never changes, and once it's cleared nothing in it does.
 - Only a manager changes a box, and none is removed or resized.
 
 The proofs about short lists and clearing rest on two facts about all the rows: that the history agrees with which grids are out and since when, and that each doubt's grid exists. Every mutation but the sample's is proved to keep them true. They're checked at run time when the sample is loaded, and when a release first starts on data that was saved without those checks. It won't start if they're false.
@@ -32,24 +33,31 @@ The proofs about short lists and clearing rest on two facts about all the rows: 
 ### Proved of the server's functions
 That the page calls them with the right arguments, and draws what they return, is only tested.
 - Putting a grid back succeeds exactly when the person has it and the slot exists and is empty. A refusal changes nothing, and a success moves no other grid.
-- Taking a grid succeeds unless it doesn't exist or the person already has it, and a doubt can be raised about any grid. A finding is accepted for any grid but the suspect, while the doubt is open. These claims, and the one above, are on the ledgers. That the page's calls succeed in just those cases, when its screen is up to date, is only tested.
-- A take or a put is refused if the grid has been moved or relabeled since the screen was drawn. A finding is refused unless the screen had that grid's current one.
+- Taking a grid succeeds unless it doesn't exist or the person already has it, and a doubt can be raised about any grid. A finding is accepted for any grid but the suspect, while the doubt is open, and can be withdrawn for as long. These claims, and the one above, are on the ledgers. That the page's calls succeed in just those cases, when its screen is up to date, is only tested.
+- A take or a put is refused if the grid has been moved or relabeled since the screen was drawn. A finding is refused unless the screen had that grid as it now stands: right, wrong or not inspected. A withdrawal is refused unless the screen had the very line of the current finding. It leaves that grid with no finding in the doubt, and the others with theirs.
 - The call that clears a doubt succeeds exactly when a manager makes it, the doubt is open and her screen had its latest findings. The page is sent a card for each of those. The call saves her note, and changes no other doubt. The ledger's part is also proved not to panic on an open doubt, apart from the store's own check of a key's type.
-- An open doubt marks its suspect, each listed grid that has no finding, and each grid that was found wrong. Nothing else marks a grid, and it has the most serious of its marks. That's proved of the cards for a box, the list of grids, one grid and the grids that are out. The cards in a doubt come from the same function, but that's only tested, as is a box's count of grids in doubt. So are which grids and doubts each list has, and where a card says that its grid is.
-- A doubt's summary has its saved short list. Its page works the last outing's list out again, and that has just the right grids too, whatever has moved since. For an earlier outing, it's proved that the outings are found latest first, and which grids overlap a stretch of history. Putting those two together is only tested.
+- An open doubt marks its suspect, each listed grid that has no finding, and each grid that was found wrong. A cleared one marks each grid that it left as wrong, unless that grid's label has been corrected since the finding. Nothing else marks a grid, and it has the most serious of its marks. That's proved of the cards for a box, the list of grids, one grid and the grids that are out. The cards in a doubt come from the same function, but that's only tested, as is a box's count of grids in doubt. So are which grids and doubts each list has, and where a card says that its grid is.
+- The functions behind the clearing form's warning and a grid's page find just the grids that a doubt leaves marked, and just the cleared doubts that keep a grid marked. That the queries pass those on is only tested.
+- A doubt's summary and its notice have its saved short list, and its page opens with just those grids, whichever release saved it. For an earlier outing, it's proved that the outings are found latest first, and which grids overlap a stretch of history. Putting those two together is only tested.
 - The lines that are found for a slot are just the moves into it and out of it, in order. Turning them into pages of sentences is only tested.
 
 ### Only tested
 That nobody is given a name that's in use is checked as each change is saved, but isn't proved.
 
-`stet test --thorough --scripts` covers the rest: the order of a short list and its clues, a grid's own history, the wording and searching of the history, that visitors see nothing and members see no email addresses, and everything on the page. src/register.tests has three people make generated calls to the real server, and compares every answer, place, mark, short list and history with a plain model. Other tests have people acting at once, stale screens, lost replies and restarts. test/busy_register.py times the screens' queries on a long history. Nothing can tell whether people record what they really did.
+`stet test --thorough --scripts` covers the rest: the order of a short list, its clues, that it has each grid once, which outings are charted and which each grid shared, a grid's own history, the wording and searching of the history, that visitors see nothing and members see no email addresses, and everything on the page. src/register.tests has three people make generated calls to the real server, and compares every answer, place, mark, short list and history with a plain model. Other tests have people acting at once, stale screens, lost replies and restarts. test/busy_register.py times the screens' queries on a long history, and weighs the Doubts screen's replies. src/phone.tests tries each screen at 390 pixels with the longest unbroken texts. Nothing can tell whether people record what they really did.
 
-By hand, with 1,900 grids and 50,000 lines of history, the server used under 80 MB, and started in half a second with its check of the rows. Raising a doubt took 5 ms, and the slowest call that was timed, a search of the history, took 40 to 60 ms.
+By hand, with 1,900 grids and 50,000 lines of history, the server used under 80 MB, and started in half a second with its check of the rows. Raising a doubt took 5 ms, and the slowest call that was timed, a search of the history, took 40 to 60 ms. That was before a short list could cover two outings. With 1,900 grids out at once, raising such a doubt takes about 25 ms.
+
+## Limits
+
+**Hundreds of open doubts are heavy.** Every screen downloads the open doubts, and the Doubts screen draws each one's whole short list. With 300 grids out and 300 open doubts, that's 0.7 MB with long labels, and 90,000 entries to draw.
+
+A cleared doubt costs only its row of the table, which is mostly its reason and its note. With 300 grids out, 20 open doubts and 280 cleared, the Doubts screen downloads about 1 MB if the labels are as long as they may be, and every reason and note is 1,000 ASCII letters. If those were all 1,000 Chinese characters, it would be 2.2 MB.
 
 ## Finding your way round
 
 - src/records.stet has the saved rows, and src/state.stet lists the rules, which src/rules.stet and src/replay.stet spell out. src/access.stet says who may do what.
-- src/ledger.stet and src/doubt_ledger.stet make the changes. src/outings.stet works out a short list, and src/evidence.stet ranks it.
+- src/ledger.stet and src/doubt_ledger.stet make the changes. src/outings.stet works out a short list, and src/evidence.stet ranks it. src/inspections.stet finds the grids that are still known to be wrong.
 - src/bench.stet and src/highlights.stet say what a short list and a mark should be, for the proofs. src/model.tests says it again for the tests.
 - site/ is the page, which starts in site/src/app.stet. The box is drawn by site/src/plate.stet. share/ is what both sides use.
 - After changing a saved type, run `stet accept`. `stet release` writes a release to out/.
