@@ -1,21 +1,21 @@
 # Notes
 
 ## Open questions
-- **How should a mark of wrong end if the label was right all along?** Say two swapped discs are simply swapped back, or the finding was a mistake that nobody saw until the doubt was cleared. Only a change to the label ends the mark, so someone has to make one. Before the clearing, the manager can withdraw the finding or change it to right.
-- **Is any change to a label a correction?** We take it to be, even if it's only to the preparation, is made by the member who registered the grid, or is later changed back.
-- **What if a corrected label turns out to be wrong too, in the same doubt?** Pressing "Wrong specimen" again records nothing, since that's already the finding, so the mark would go at the clearing. The manager has to withdraw the finding and make it afresh.
+- **Should a finding be refused if its grid has been put right since the screen was drawn?** We refuse it, though an ordinary move doesn't stop a finding. The disc that the manager looked at is by then recorded as another grid.
+- **Should a finding in another doubt stop a ring?** Only one of right does, since it settles. One of wrong that names some other grid doesn't, and putting the ring right settles it too.
+- **What if two unsettled findings name the same grid?** That can't be recorded, but it comes about if the finding of right that had settled one is withdrawn. Both then stand, and a ring that has either is still offered.
 
 ## Rules that must always hold
 Who may see and do what:
 - A visitor sees only the forms for signing in, and changes nothing.
-- A member sees every box, grid, doubt and line of history, with people's names but not their email addresses. They register grids, take them out, put them back, add notes and raise doubts.
-- A manager can do all that. Only a manager adds and edits boxes, records what an inspection found, withdraws a finding, clears doubts, loads the sample and manages people.
+- A member sees every box, grid, doubt and line of history, with people's names but not their email addresses. They register grids, take them out, put them back, add notes, and raise and widen doubts.
+- A manager can do all that. Only a manager adds and edits boxes, records what an inspection found, withdraws a finding, puts a ring right, clears doubts, loads the sample and manages people.
 
 The register:
 - A grid is always in exactly one slot, of a box that exists, or with one person.
 - No slot holds two grids. A move into an occupied slot is refused, and changes nothing.
-- People record only their own moves: a grid is taken by the person who then has it, and put back by the person who had it.
-- No grid moves or is relabeled without a line in the history that says who did it and when.
+- People record only their own moves: a grid is taken by the person who then has it, and put back by the person who had it. Only putting a ring right records a grid in another slot without a move.
+- No grid moves, is put right or is relabeled without a line in the history that says who did it and when.
 - History is added to at its end, and is never rewritten, even by a manager.
 - The history agrees with which grids are out, and since when. A new release doesn't start on saved data where it doesn't.
 - The history knows people by name, so nobody is given one that another account has, even a disabled one. Case, spacing and invisible characters don't make a name different.
@@ -25,10 +25,15 @@ The register:
 Doubts:
 - Anyone who is signed in may raise a doubt, about any grid.
 - A doubt's short list has every other grid that was out during the suspect's last outing, up to the report. If the suspect was out at the report, it also has those of the outing before, if there was one. It has no others, and it never changes afterward, so a doubt that was saved when only the last outing counted keeps that list.
-- An open doubt marks its suspect, and each listed grid that hasn't been found right. Nothing else marks a grid but a finding of wrong.
-- A grid whose finding of wrong stands is marked while that doubt is open. Once it's cleared, the grid stays marked until its label has been corrected since that finding.
-- Every report, finding, withdrawal and clearing has its line in the history, and no line tells of one that didn't happen. A finding can be changed or withdrawn only while its doubt is open, and its own line stays.
-- Only a manager clears a doubt, and never without a note. With one, she can clear any open doubt, once she has seen its latest findings. A cleared doubt stays on record, and stays cleared.
+- Anyone who is signed in may widen an open doubt, back to an outing of its suspect that it doesn't cover yet. That adds every other grid from that outing, and from the later ones up to the report. It can't be undone, and the short list doesn't change.
+- An open doubt marks its suspect, whatever is found on it, and each grid from its short list or a widening that has no finding. It also marks each grid that one of its unsettled findings names, even if that was found right. Nothing else marks a grid but an unsettled finding of wrong.
+- A grid with an unsettled finding of wrong is never unmarked, even if it was the suspect and the doubt has been cleared.
+- A finding of wrong is settled once its grid has since been put right, or had its specimen's name changed, or been found right in another doubt by a finding that still stands. It then marks nothing. That goes for saved doubts too.
+- A finding of wrong may name the grid whose specimen was found: any other grid that no other unsettled finding in the doubt names.
+- Only a manager puts a ring right, and only while its doubt is open and its grids are all in slots. That changes the whole ring or nothing, fills just the same slots, and leaves each grid where its specimen was found. It isn't an outing.
+- No finding is used to put a grid right twice.
+- Every report, widening, finding, withdrawal and clearing has its line in the history, and no line tells of one that didn't happen. A finding can be changed or withdrawn only while its doubt is open, and its own line stays.
+- Only a manager clears a doubt, and never without a note. With one, she can clear any open doubt, once she has seen its latest findings and widening. A cleared doubt stays on record, and stays cleared.
 
 ## Other rules that a user would notice
 - An outing runs from when a grid leaves a slot until it's next in one. Passing it to someone else doesn't end it.
@@ -36,13 +41,17 @@ Doubts:
 - Whether two grids were out together goes by the order of the history's lines, and not by the clock. One that was put back just before the other came out isn't listed, even in the same second.
 - A grid that came out only after a report isn't on that short list, since it can't explain what had already been seen.
 - Anyone can take over a grid that someone else has out, as when it's handed to them or its holder has left. The history names both.
-- A take or a put is refused if the grid has been moved or relabeled since the person's screen was drawn, even if it's back where it was.
+- A take or a put is refused if the grid has been moved, put right or relabeled since the person's screen was drawn, even if it's back where it was.
 - A grid can't be retired. One that's left out for good is on every later short list.
 - A grid can go back into any empty slot of any box. The slot that it came from isn't reserved.
 - A suspect or short-listed grid can still be moved, since it has to be to inspect it.
-- A grid that the manager has inspected and found right is no longer highlighted for that doubt. Her latest finding counts, but one is refused if her screen didn't show that grid's current finding.
+- The manager's latest finding on a grid counts. One is refused if her screen didn't show that grid's current finding, or whether that's settled, or if the grid has been put right since.
+- Recording the finding that a grid already has adds nothing, unless that one is settled. Naming another grid, or no longer naming one, is a new finding.
+- A settled finding is shown as such, and its grid still counts as inspected. Any change to the specimen's name settles one, even if it's changed back, but a change to the preparation alone doesn't.
+- A ring is two or more grids whose unsettled findings in one open doubt each name the next, with the last naming the first. Putting it right is refused if one of them is out, saying who has it, or if their places, labels or findings in that doubt have changed since the screen was drawn. The doubt stays open.
+- A grid that's put right keeps its number, its label, who registered it and its past outings. It gets one line, which the histories of both slots show.
 - A grid whose finding is withdrawn counts as not inspected in that doubt, whatever was found before. A withdrawal is refused if her screen didn't show the current finding, even if it showed an earlier one that said the same.
-- The clearing form names each grid that the doubt will leave marked wrong, and the manager may still clear it. That grid's page then names the doubt, and says how to end the mark. Being found right in another doubt doesn't end it.
+- The clearing form names each grid that the doubt will leave marked wrong, and the manager may still clear it. That grid's page then names the doubt, and says whose specimen was found and how to end the mark.
 - A grid can have several open doubts, and each is cleared by itself. It has the most serious of their marks: suspect, then wrong, then to inspect.
 - A grid's label can be corrected by whoever registered it, or by a manager. The history keeps the old one.
 - A box's code and kind never change, and a box is never removed.
@@ -51,5 +60,7 @@ Doubts:
 - A doubt's page opens with its whole short list, each grid once. If that covers two outings, each has a chart, and each grid says which it shared. A clue that both give counts once, and the times are added up.
 - A doubt's page puts first the grids with the most clues: someone handled both, or one went into the slot that the other came out of, before the report. Ties go to the grid that was out with the suspect longest.
 - A doubt's headings and hints describe the chart and the list that are shown. After "Earlier outing" or "Later outing", they all stay until the other outing has come.
-- The manager can record a finding for a grid from an earlier outing too, and one that's wrong is then marked. A doubt's notice and its page show all of its findings, whichever outing they came from.
+- The manager can record a finding for a grid from an earlier outing too, and one that's wrong is then marked. A doubt's notice and its page show all of its findings, whichever outing they came from, and she can change or withdraw any of them on that page.
+- A doubt's notice and its page show the grids that a widening or an unsettled finding has added. The page has one row for each grid, which says why: the latest outing that it shared, or the grid that its specimen was found on.
+- On a phone, a doubt's page begins with what was reported, and "Earlier outing" stays beside "Later outing".
 - The boxes screen shows the two newest open doubts, and links to the rest. The plates are marked for all of them.
