@@ -62,7 +62,7 @@ code { padding: 0; background: none; font: 600 .875em var(--font-code); white-sp
 .leads li { margin: 0 }
 .lead { padding: .0625rem .5rem; border-radius: var(--radius); background: var(--amber-wash); font-size: .875rem }
 .lead a { color: inherit }
-.lead-right { background: var(--muted); color: var(--muted-foreground) }
+.lead-done { background: var(--muted); color: var(--muted-foreground) }
 .lead-wrong { background: var(--red-wash) }
 
 /* The boxes screen */

@@ -75,24 +75,22 @@ pub fn marks(db: State) -> Map<Int, Mark> {
 
   claim every _, mark in result { mark != :unmarked }
 
-  // A grid that may hold the wrong specimen never looks safe, whatever other doubts have found.
+  // A grid that nobody has inspected for a doubt never looks safe, whatever others have found.
   claim every number: Int {
     if db.doubts.row(number) is some(doubt) and doubt.cleared is none {
-      result.get(doubt.grid) == some(:suspect) and every grid in doubt.short_list {
-        result.has(grid) or doubt.findings.get(grid) == some(:right)
-      }
+      result.get(doubt.grid) == some(:suspect)
+        and every grid in doubt.short_list { result.has(grid) or doubt.findings.has(grid) }
     }
   }
 
-  // Nor does one that's known to be wrong, cleared or not, while it has the label that it had then.
+  // Nor does one that's known to be wrong, cleared or not, until something has settled that.
   claim every number: Int {
     every grid: Int {
       every found: Line {
         if db.doubts.row(number) is some(doubt)
-            and doubt.findings.get(grid) == some(:wrong)
+            and highlights.is_found_wrong(doubt, grid)
             and highlights.is_finding(db, found, number, grid) {
-          result.has(grid)
-            or any line: Line { line > found and highlights.is_correction(db, line, grid) }
+          result.has(grid) or any line: Line { line > found and highlights.settles(db, line, grid) }
         }
       }
     }
@@ -104,8 +102,8 @@ pub fn marks(db: State) -> Map<Int, Mark> {
       db.doubts.row(number) is some(doubt)
         and doubt.cleared is none
         and (doubt.grid == grid
-          or doubt.findings.get(grid) == some(:wrong)
-          or (doubt.short_list.has(grid) and doubt.findings.get(grid) != some(:right)))
+          or highlights.is_still_wrong(db, number, doubt, grid)
+          or (doubt.short_list.has(grid) and not doubt.findings.has(grid)))
     }
   }
 
@@ -118,11 +116,11 @@ pub fn marks(db: State) -> Map<Int, Mark> {
     }
 
     invariant every earlier in open[..done] {
-      db.doubts.row(earlier) is some(seen) and shows(marked, seen)
+      db.doubts.row(earlier) is some(seen) and shows(db, marked, earlier, seen)
     }
 
     doubt = db.doubts.get(number) else panic("the index only has rows that exist")
-    add_marks(edit marked, doubt)
+    add_marks(db, edit marked, number, doubt)
   }
 
   marked
@@ -141,46 +139,35 @@ spec fn seriousness(marked: Map<Int, Mark>, grid: Int) -> Int {
 }
 
 // Whether each grid has the mark that this doubt gives it, or a more serious one.
-spec fn shows(marked: Map<Int, Mark>, doubt: Doubt) -> Bool {
+spec fn shows(db: State, marked: Map<Int, Mark>, number: Int, doubt: Doubt) -> Bool {
   every grid: Int {
     every mark: Mark {
-      if highlights.gives(doubt, grid, mark) { seriousness(marked, grid) >= Int(mark) }
+      if highlights.gives(db, number, doubt, grid, mark) { seriousness(marked, grid) >= Int(mark) }
     }
   }
 }
 
-fn add_marks(edit marked: Map<Int, Mark>, doubt: Doubt) {
+fn add_marks(db: State, edit marked: Map<Int, Mark>, number: Int, doubt: Doubt) {
   proved require doubt.cleared is none
-  claim shows(marked, doubt)
+  claim shows(db, marked, number, doubt)
   claim every grid: Int { seriousness(marked, grid) >= seriousness(old marked, grid) }
   claim every grid, mark in marked {
-    (old marked).get(grid) == mark or highlights.gives(doubt, grid, mark)
+    (old marked).get(grid) == mark or highlights.gives(db, number, doubt, grid, mark)
   }
 
-  add_mark(edit marked, doubt.grid, :suspect)
-  for done, grid in doubt.short_list {
-    invariant marked.get(doubt.grid) == some(:suspect)
-    invariant every earlier in doubt.short_list[..done] {
-      doubt.findings.has(earlier) or seriousness(marked, earlier) >= Int(Mark.to_inspect)
-    }
-
-    if not doubt.findings.has(grid) { add_mark(edit marked, grid, :to_inspect) }
-  }
-
-  for grid, finding in doubt.findings {
-    invariant every earlier, found in doubt.findings {
-      _rest.has(earlier) or found is :right or seriousness(marked, earlier) >= Int(Mark.wrong)
-    }
-
-    invariant marked.get(doubt.grid) == some(:suspect)
-    invariant every listed in doubt.short_list {
-      doubt.findings.has(listed) or seriousness(marked, listed) >= Int(Mark.to_inspect)
-    }
-
-    if finding is :wrong { add_mark(edit marked, grid, :wrong) }
-  }
+  mark_each(edit marked, [doubt.grid], :suspect)
+  mark_each(edit marked, inspections.still_wrong(db, number, doubt), :wrong)
+  mark_each(edit marked, inspections.to_inspect(doubt), :to_inspect)
 }
 
-fn add_mark(edit marked: Map<Int, Mark>, grid: Int, mark: Mark) {
-  if Int(mark) > Int(marked.get(grid) else :unmarked) { marked[grid] = mark }
+fn mark_each(edit marked: Map<Int, Mark>, grids: [Int], mark: Mark) {
+  claim every grid in grids { seriousness(marked, grid) >= Int(mark) }
+  claim every grid: Int { seriousness(marked, grid) >= seriousness(old marked, grid) }
+  claim every grid, given in marked {
+    (old marked).get(grid) == given or (given == mark and grids.has(grid))
+  }
+
+  for grid in grids {
+    if Int(mark) > Int(marked.get(grid) else :unmarked) { marked[grid] = mark }
+  }
 }

@@ -5,6 +5,8 @@ import ../share/findings { Finding }
 import ../share/layouts { grid_name }
 import ../share/texts { SavedNote }
 import ./bench
+import ./highlights
+import ./inspections
 import ./ledger { Stamp }
 import ./outings
 import ./records { Doubt, Entry }
@@ -61,7 +63,7 @@ pub fn inspect(edit db: State, stamp: Stamp, number: Int, grid: Int, finding: Fi
     == ((old db).doubts.row(number) is some(was)
       and was.cleared is none
       and grid != was.grid
-      and ((old db).grids.row(grid) is not none or was.findings.get(grid) == finding))
+      and ((old db).grids.row(grid) is not none or is_repeat(old db, number, was, grid, finding)))
   claim if succeeds {
     db.doubts.row(number) is some(doubt) and doubt.findings.get(grid) == finding
   }
@@ -73,10 +75,16 @@ pub fn inspect(edit db: State, stamp: Stamp, number: Int, grid: Int, finding: Fi
     fail calls.invalid("That's the suspect. To let it off, clear the doubt.")
   }
 
-  if saved.findings.get(grid) == finding { return }
+  is_settled = inspections.is_settled(db, number, saved, grid)
+  if saved.findings.get(grid) == finding and not is_settled { return }
   _ = ledger.write(edit db, stamp, grid, :inspected(number, finding))
   saved.findings[grid] = finding
   db.doubts.put(number, saved)
+}
+
+spec fn is_repeat(db: State, number: Int, doubt: Doubt, grid: Int, finding: Finding) -> Bool {
+  doubt.findings.get(grid) == finding
+    and (finding is :right or not highlights.is_settled(db, number, grid))
 }
 
 pub fn withdraw(edit db: State, stamp: Stamp, number: Int, grid: Int) {

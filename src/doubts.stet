@@ -16,17 +16,23 @@ import ./state { State }
 // What someone wrote to raise a doubt, or to clear it.
 pub data Statement { by: Text, at: Moment, text: Text }
 
-pub data Lead { card: GridCard, finding: Finding? }
+// What a doubt has found on one grid, and at which line. The manager sends it with a new finding.
+pub data Standing {
+  doubt: Int,
+  grid: Int,
+  finding: Finding?,
+  line: Line? = none,
+  is_settled: Bool = false,
+}
 
-// What had been found on one grid when the manager chose to record a finding for it.
-pub data Standing { doubt: Int, grid: Int, finding: Finding? }
+pub data Lead { card: GridCard, standing: Standing }
 
-// The finding that the manager chose to withdraw. "Wrong" wouldn't say which, since hers may have
-// been withdrawn already, and someone else may have found the same since.
+// A finding that the manager has seen. "Wrong" wouldn't say which, since hers may have been
+// withdrawn or settled already, and someone else may have found the same since.
 pub data Recorded { doubt: Int, grid: Int, line: Line? }
 
 // What had been found when the manager chose to clear a doubt.
-pub data Progress { number: Int, findings: List<(Int, Finding)> }
+pub data Progress { number: Int, findings: List<Recorded> }
 
 // `inspected` has each grid that has a finding, whether or not it's on the short list.
 // `still_wrong` has those that stay marked once the doubt is cleared.
@@ -50,6 +56,7 @@ pub data Notice {
   short_list: List<Int>,
   covers_two_outings: Bool,
   findings: List<(Int, Finding)>,
+  settled: List<Int>,
 }
 
 // The newest doubt is first. `cards` has each grid once, however many of the doubts name it.
@@ -97,6 +104,7 @@ export mutation inspect(
   claim if succeeds {
     (old db).doubts.row(seen.value.doubt) is some(was)
       and was.findings.get(seen.value.grid) == seen.value.finding
+      and seen.value == standing(old db, seen.value.doubt, was, seen.value.grid)
       and db.doubts.row(seen.value.doubt) is some(now)
       and now.findings.get(seen.value.grid) == finding
   }
@@ -104,11 +112,14 @@ export mutation inspect(
   access.check_manager(user, "record an inspection")
   (number, grid) = (seen.value.doubt, seen.value.grid)
   doubt = doubt_ledger.open_doubt(db, number)
-  seen.check_unchanged(
-    Standing { doubt: number, grid, finding: doubt.findings.get(grid) },
-    message: finding_changed(doubt, grid),
-  )
+  current = standing(db, number, doubt, grid)
+  message = if current.line == seen.value.line {
+    "The finding on {grid_name(grid)} has changed since you looked. Check it, and then try again."
+  } else {
+    finding_changed(doubt, grid)
+  }
 
+  seen.check_unchanged(current, message: message)
   doubt_ledger.inspect(edit db, access.stamp(db, tx), number, grid, finding)
 }
 
@@ -127,11 +138,7 @@ export mutation withdraw(user: User, edit db: State, edit tx: Tx, seen: Seen<Rec
   access.check_manager(user, "withdraw a finding")
   (number, grid) = (seen.value.doubt, seen.value.grid)
   doubt = doubt_ledger.open_doubt(db, number)
-  seen.check_unchanged(
-    Recorded { doubt: number, grid, line: inspections.latest_line(db, number, grid) },
-    message: finding_changed(doubt, grid),
-  )
-
+  seen.check_unchanged(recorded(db, number, grid), message: finding_changed(doubt, grid))
   doubt_ledger.withdraw(edit db, access.stamp(db, tx), number, grid)
 }
 
@@ -144,7 +151,7 @@ export mutation clear(user: User, edit db: State, edit tx: Tx, seen: Seen<Progre
   // The rules would all hold if no doubt were ever cleared, so this says exactly when one is.
   spec is_up_to_date = (old db).doubts.row(seen.value.number) is some(was)
     and was.cleared is none
-    and is_current(seen.value, was)
+    and is_current(old db, seen.value, was)
   claim if (old db).doubts_have_grids() {
     succeeds == (user.role >= Role.manager.rank() and is_up_to_date)
   }
@@ -159,7 +166,7 @@ export mutation clear(user: User, edit db: State, edit tx: Tx, seen: Seen<Progre
   access.check_manager(user, "clear a doubt")
   number = seen.value.number
   seen.check_unchanged(
-    progress(number, doubt_ledger.open_doubt(db, number)),
+    progress(db, number, doubt_ledger.open_doubt(db, number)),
     message: "A finding has been made or withdrawn since you looked. Check it, and then try again.",
   )
 
@@ -171,7 +178,7 @@ fn notice(db: State, number: Int) -> Notice {
     db.doubts.row(number) is some(saved)
       and result.suspect == saved.grid
       and result.short_list == saved.short_list
-      and is_current(Progress { number, findings: result.findings }, saved)
+      and result.findings == saved.findings.entry_list().map(it => (it.key, it.value))
   }
 
   doubt = doubt_ledger.doubt(db, number)
@@ -181,7 +188,8 @@ fn notice(db: State, number: Int) -> Notice {
     report: statement(db, doubt.raised),
     short_list: doubt.short_list,
     covers_two_outings: doubt.covers_two_outings,
-    findings: progress(number, doubt).findings,
+    findings: doubt.findings.map((grid, finding) => (grid, finding)),
+    settled: doubt.findings.keys().filter(grid => inspections.is_settled(db, number, doubt, grid)),
   }
 }
 
@@ -191,14 +199,17 @@ fn summary(db: State, user: User, number: Int) -> DoubtSummary {
       and result.suspect.number == saved.grid
       and result.short_list.map(lead => lead.card.number) == saved.short_list
       and result.progress.number == number
-      and is_current(result.progress, saved)
+      and is_current(db, result.progress, saved)
   }
 
   // The page is sent something to draw for each finding that it will say has been seen.
   claim if succeeds {
     result.inspected.size == result.progress.findings.size and every i in 0..result.inspected.size {
-      (grid, finding) = result.progress.findings[i]
-      result.inspected[i].card.number == grid and result.inspected[i].finding == finding
+      (seen, lead) = (result.progress.findings[i], result.inspected[i])
+      lead.card.number == seen.grid
+        and lead.standing.line == seen.line
+        and db.doubts.row(number) is some(saved)
+        and lead.standing.finding == saved.findings.get(seen.grid)
     }
   }
 
@@ -207,27 +218,45 @@ fn summary(db: State, user: User, number: Int) -> DoubtSummary {
     number,
     suspect: cards.for_grid(db, user, doubt.grid),
     report: statement(db, doubt.raised),
-    short_list: leads(db, user, doubt, doubt.short_list),
+    short_list: leads(db, user, number, doubt, doubt.short_list),
     covers_two_outings: doubt.covers_two_outings,
-    inspected: leads(db, user, doubt, doubt.findings.keys()),
+    inspected: leads(db, user, number, doubt, doubt.findings.keys()),
     still_wrong: inspections.still_wrong(db, number, doubt),
-    progress: progress(number, doubt),
+    progress: progress(db, number, doubt),
     clearance: doubt.cleared.map(line => statement(db, line)),
   }
 }
 
-fn leads(db: State, user: User, doubt: Doubt, grids: [Int]) -> List<Lead> {
+fn leads(db: State, user: User, number: Int, doubt: Doubt, grids: [Int]) -> List<Lead> {
   cards.for_grids(db, user, grids)
-    .map(card => Lead { card, finding: doubt.findings.get(card.number) })
+    .map(card => Lead { card, standing: standing(db, number, doubt, card.number) })
+}
+
+pub fn standing(db: State, number: Int, doubt: Doubt, grid: Int) -> Standing {
+  Standing {
+    doubt: number,
+    grid,
+    finding: doubt.findings.get(grid),
+    line: if doubt.findings.has(grid) { inspections.latest_line(db, number, grid) } else { none },
+    is_settled: inspections.is_settled(db, number, doubt, grid),
+  }
 }
 
 // Whether the manager has seen all that has been found.
-spec fn is_current(seen: Progress, doubt: Doubt) -> Bool {
-  seen.findings == doubt.findings.entry_list().map(it => (it.key, it.value))
+spec fn is_current(db: State, seen: Progress, doubt: Doubt) -> Bool {
+  seen.findings == doubt.findings.keys().map(grid => Recorded {
+    doubt: seen.number,
+    grid,
+    line: inspections.latest_line(db, seen.number, grid),
+  })
 }
 
-fn progress(number: Int, doubt: Doubt) -> Progress {
-  Progress { number, findings: doubt.findings.map((grid, finding) => (grid, finding)) }
+fn progress(db: State, number: Int, doubt: Doubt) -> Progress {
+  Progress { number, findings: doubt.findings.keys().map(grid => recorded(db, number, grid)) }
+}
+
+fn recorded(db: State, number: Int, grid: Int) -> Recorded {
+  Recorded { doubt: number, grid, line: inspections.latest_line(db, number, grid) }
 }
 
 fn statement(db: State, line: Line) -> Statement {

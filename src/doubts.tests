@@ -57,11 +57,14 @@ pub fn on_screen(who: TestClient, number: Int) -> DoubtSummary? {
 
 // Records a finding from a screen that has just been drawn.
 pub fn inspects(who: TestClient, doubt: Int, grid: Int, finding: Finding) {
+  who.send(inspection(who, doubt, grid, finding))
+}
+
+pub fn inspection(who: TestClient, doubt: Int, grid: Int, finding: Finding) -> ExportCall<()> {
   shown = on_screen(who, doubt)
   lead = (shown?.inspected else []).first_where(it => it.card.number == grid)
-  who.send(
-    Server.doubts.inspect(Seen.of(Standing { doubt, grid, finding: lead?.finding }), finding)
-  )
+  seen = lead?.standing else Standing { doubt, grid, finding: none }
+  Server.doubts.inspect(Seen.of(seen), finding)
 }
 
 // The call that withdraws a grid's latest finding, whether or not the grid is on a list.
@@ -77,11 +80,11 @@ fn newest(who: TestClient) -> DoubtSummary {
   who.send(Server.doubts.one(count))
 }
 
-fn clearing(who: TestClient) -> ExportCall<()> {
+pub fn clearing(who: TestClient) -> ExportCall<()> {
   Server.doubts.clear(Seen.of(newest(who).progress), "Swapped back.")
 }
 
-fn marks(who: TestClient) -> List<Text> {
+pub fn marks(who: TestClient) -> List<Text> {
   who.send(Server.grids.list()).map(card => Text(card.mark.words))
 }
 
@@ -152,7 +155,7 @@ test "a grid that was found wrong stays marked through a clearing, a move and a 
   })
 }
 
-test "a correction counts only if it follows the finding that stands, and not until the clearing" {
+test "a correction counts only if it follows the finding that stands" {
   play(() => {
     (maren, _) = under_the_beam()
     moment = each(0..=3)
@@ -162,21 +165,10 @@ test "a correction counts only if it follows the finding that stands, and not un
     }
 
     if moment == 3 { corrects(maren, 2) }
-    expect marks(maren)[1] == "wrong specimen"
+    mark = if moment == 3 { "" } else { "wrong specimen" }
+    expect marks(maren)[1] == mark
     maren.send(clearing(maren))
-    expect marks(maren)[1] == if moment == 3 { "" } else { "wrong specimen" }
-  })
-}
-
-test "being found right in another doubt doesn't end a mark of wrong" {
-  play(() => {
-    (maren, ann) = under_the_beam()
-    inspects(maren, 1, 2, :wrong)
-    maren.send(clearing(maren))
-    inspects(maren, ann.send(Server.doubts.raise(1, "Cilia again.")), 2, :right)
-    expect marks(ann)[1] == "wrong specimen"
-    maren.send(clearing(maren))
-    expect marks(ann)[1] == "wrong specimen"
+    expect marks(maren)[1] == mark
   })
 }
 
@@ -399,13 +391,13 @@ test "the clearing form names a grid that will stay marked, whose page says how 
     corrects(maren, 4)
     tab = maren.open_tab("/doubts/1")
     expect tab.texts(css("form li"))
-      == ["G-002 will stay marked wrong until its label is corrected."]
+      == ["G-002 will stay marked wrong until its finding is settled."]
     tab.type("Your note", "They were swapped.")
     tab.click("Clear the doubt")
 
     tab.visit("/grids/2")
     expect tab.has_text(css(".alert"), "Doubt 1 found the wrong specimen on this grid.")
-    expect tab.has_text(css(".alert"), "has to correct its label.")
+    expect tab.has_text(css(".alert"), "can change its specimen's name.")
     tab.click("Correct the label")
     tab.type("Specimen", "Liver")
     tab.click("Save")
@@ -459,7 +451,7 @@ test "a finding is saved just if that grid's is still the one that the manager s
     wait(20s)
 
     is_stale = other_grid == 2 and shown != theirs
-    expect newest(maren).short_list[0].finding == if is_stale { theirs } else { hers }
+    expect newest(maren).short_list[0].standing.finding == if is_stale { theirs } else { hers }
     expect tab.has_text(css("body"), "since you looked") == is_stale
   })
 }

@@ -2,12 +2,10 @@
 import calls
 import time
 import server/backend { User }
-import ../share/findings { Finding }
 import ../share/layouts { Slot }
 import ./cards { GridCard }
 import ./doubt_ledger
-import ./doubts { Recorded }
-import ./inspections
+import ./doubts { Standing }
 import ./outings { Outing, Span }
 import ./records { Doubt, Line, Person }
 import ./state { State }
@@ -28,8 +26,7 @@ pub data Lane { back: Int, spells: List<Spell> }
 // for each charted outing that it shared.
 pub data Companion {
   card: GridCard,
-  finding: Finding?,
-  recorded: Recorded,
+  standing: Standing,
   lanes: List<Lane>,
   together: time.Milliseconds,
   clues: List<Clue>,
@@ -123,9 +120,8 @@ fn companion(
     clues.append(found.filter(clue => not clues.has(clue)))
   }
 
-  grid = card.number
-  recorded = Recorded { doubt: number, grid, line: inspections.latest_line(db, number, grid) }
-  Companion { card, finding: doubt.findings.get(grid), recorded, lanes, together, clues }
+  standing = doubts.standing(db, number, doubt, card.number)
+  Companion { card, standing, lanes, together, clues }
 }
 
 // Each time that the grid came into someone's hands during an outing, with its line.

@@ -8,6 +8,7 @@ import ./main { play }
 import ./moves { puts, slot, stocked, takes }
 import ./outings { stamp, take_step }
 import ./sample { with_sample }
+import ../share/findings { Finding }
 
 with scenarios
 

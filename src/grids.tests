@@ -10,8 +10,13 @@ fn relabels(who: TestClient, number: Int, from: Label, to: Label) {
   _ = who.send(Server.grids.relabel(number, Edit.of(from, to)))
 }
 
-// Gives a grid a label that it hasn't had before.
+// Gives a grid's specimen a name that it hasn't had before.
 pub fn corrects(who: TestClient, number: Int) {
+  label = copy who.send(Server.grids.one(number)).card.label
+  relabels(who, number, label, Label { ..label, specimen: "{label.specimen}+" })
+}
+
+pub fn corrects_preparation(who: TestClient, number: Int) {
   label = copy who.send(Server.grids.one(number)).card.label
   relabels(who, number, label, Label { ..label, preparation: "{label.preparation}+" })
 }

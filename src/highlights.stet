@@ -5,13 +5,17 @@ import ./records { Doubt, Line }
 import ./state { State }
 
 // Whether an open doubt gives a grid this mark.
-pub spec fn gives(doubt: Doubt, grid: Int, mark: Mark) -> Bool {
+pub spec fn gives(db: State, number: Int, doubt: Doubt, grid: Int, mark: Mark) -> Bool {
   doubt.cleared is none and match mark {
     :suspect => grid == doubt.grid
-    :wrong => doubt.findings.get(grid) == some(:wrong)
-    :to_inspect => doubt.short_list.has(grid) and doubt.findings.get(grid) is none
+    :wrong => is_still_wrong(db, number, doubt, grid)
+    :to_inspect => is_to_inspect(doubt, grid)
     :unmarked => false
   }
+}
+
+pub spec fn is_to_inspect(doubt: Doubt, grid: Int) -> Bool {
+  doubt.short_list.has(grid) and doubt.findings.get(grid) is none
 }
 
 pub spec fn is_finding(db: State, line: Line, doubt: Int, grid: Int) -> Bool {
@@ -21,21 +25,31 @@ pub spec fn is_finding(db: State, line: Line, doubt: Int, grid: Int) -> Bool {
     and number == doubt
 }
 
-pub spec fn is_correction(db: State, line: Line, grid: Int) -> Bool {
-  db.history.row(line) is some(entry) and entry.grid == grid and entry.deed is :relabeled(_, _)
+// Whether this line settles any earlier finding of wrong about the grid.
+pub spec fn settles(db: State, line: Line, grid: Int) -> Bool {
+  db.history.row(line) is some(entry) and entry.grid == grid and match entry.deed {
+    :relabeled(from, to) => from.specimen != to.specimen
+    :inspected(other, :right) =>
+      db.doubts.row(other) is some(doubt) and doubt.findings.get(grid) == some(:right)
+    else => false
+  }
 }
 
-// Whether a grid's label has been corrected since this doubt's latest finding about it.
-pub spec fn is_corrected(db: State, doubt: Int, grid: Int) -> Bool {
-  (any line: Line { is_finding(db, line, doubt, grid) }) and any correction: Line {
-    is_correction(db, correction, grid) and every line: Line {
-      if is_finding(db, line, doubt, grid) { line < correction }
+// Whether such a line follows this doubt's latest finding about the grid.
+pub spec fn is_settled(db: State, doubt: Int, grid: Int) -> Bool {
+  (any line: Line { is_finding(db, line, doubt, grid) }) and any later: Line {
+    settles(db, later, grid) and every line: Line {
+      if is_finding(db, line, doubt, grid) { line < later }
     }
   }
 }
 
+pub spec fn is_found_wrong(doubt: Doubt, grid: Int) -> Bool {
+  doubt.findings.get(grid) is some(finding) and finding != :right
+}
+
 pub spec fn is_still_wrong(db: State, number: Int, doubt: Doubt, grid: Int) -> Bool {
-  doubt.findings.get(grid) == some(:wrong) and not is_corrected(db, number, grid)
+  is_found_wrong(doubt, grid) and not is_settled(db, number, grid)
 }
 
 // Whether a cleared doubt keeps a grid marked wrong.
@@ -51,7 +65,7 @@ pub spec fn is_left_wrong(db: State, grid: Int) -> Bool {
 
 pub spec fn is_given(db: State, grid: Int, mark: Mark) -> Bool {
   (mark is :wrong and is_left_wrong(db, grid)) or any number: Int {
-    db.doubts.row(number) is some(doubt) and gives(doubt, grid, mark)
+    db.doubts.row(number) is some(doubt) and gives(db, number, doubt, grid, mark)
   }
 }
 

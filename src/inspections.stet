@@ -1,4 +1,4 @@
-// Where a doubt's findings are in the history, and which labels have been corrected since.
+// Where a doubt's findings are in the history, and which have been settled since.
 import ./highlights { is_finding }
 import ./records { Doubt, Line }
 import ./state { State }
@@ -13,22 +13,39 @@ pub fn latest_line(db: State, doubt: Int, grid: Int) -> Line? {
   db.history.all_with_key(it => it.finding, (doubt, grid)).keys().last()
 }
 
-fn is_corrected(db: State, doubt: Int, grid: Int) -> Bool {
-  claim result == highlights.is_corrected(db, doubt, grid)
+// Whether a grid's finding in this doubt is one of wrong that has since been settled.
+pub fn is_settled(db: State, number: Int, doubt: Doubt, grid: Int) -> Bool {
+  claim result
+    == (highlights.is_found_wrong(doubt, grid) and highlights.is_settled(db, number, grid))
 
-  correction = db.history.all_with_key(it => it.relabeled, grid).keys().last() else return false
-  latest_line(db, doubt, grid) is some(finding) and finding < correction
+  if doubt.findings.get(grid) is (none | some(:right)) { return false }
+  found = latest_line(db, number, grid) else return false
+  db.history.all_with_key(it => it.settling, grid).after(found).keys().any(line => stands(db, line))
 }
 
-// The grids that a doubt has found wrong, and whose labels haven't been corrected since.
+// A finding can be changed or withdrawn, but no other line can be taken back.
+fn stands(db: State, line: Line) -> Bool {
+  entry = db.entry(line)
+  :inspected(number, finding) = entry.deed else return true
+  db.doubts.get(number) is some(doubt) and doubt.findings.get(entry.grid) == finding
+}
+
+// The grids that have an unsettled finding of wrong in a doubt.
 pub fn still_wrong(db: State, number: Int, doubt: Doubt) -> List<Int> {
   claim every grid: Int {
     result.has(grid) == highlights.is_still_wrong(db, number, doubt, grid)
   }
 
   doubt.findings.keys().filter(grid => {
-    doubt.findings[grid] is :wrong and not is_corrected(db, number, grid)
+    doubt.findings[grid] is not :right and not is_settled(db, number, doubt, grid)
   })
+}
+
+// The grids that a doubt wants inspected, while it's open.
+pub fn to_inspect(doubt: Doubt) -> List<Int> {
+  claim every grid: Int { result.has(grid) == highlights.is_to_inspect(doubt, grid) }
+
+  doubt.short_list.filter(grid => not doubt.findings.has(grid))
 }
 
 // The cleared doubts that keep a grid marked wrong, oldest first.

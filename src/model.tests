@@ -15,7 +15,7 @@ pub type Call =
   | take_out(grid: Int)
   | put_back(grid: Int, slot: Slot)
   | add_note(grid: Int)
-  | relabel(grid: Int)
+  | relabel(grid: Int, renames: Bool)
   | report(grid: Int)
   | inspect(doubt: Int, grid: Int, finding: Finding)
   | withdraw(doubt: Int, grid: Int)
@@ -26,14 +26,14 @@ pub type Answer = accepted | invalid | not_found | forbidden
 pub type Spot = in_slot(Slot) | held_by(Who)
 
 // `met` has the others that have been out with it since it last came out, and `met_before` has
-// those from the time before. `disproved_in` has the doubts that have found its present label
-// wrong.
+// those from the time before. `disproved_in` has the doubts that have found it wrong under its
+// present name, each with the doubts that have found it right since.
 pub data Disc {
   spot: Spot,
   owner: Who,
   met: Set<Int> = Set(),
   met_before: Set<Int> = Set(),
-  disproved_in: Set<Int> = Set(),
+  disproved_in: Map<Int, Set<Int>> = Map(),
 }
 
 // `met` has the grids from each outing that counts, latest first.
@@ -93,10 +93,10 @@ pub fn Model.answer(edit self, who: Who, call: Call) -> Answer {
       if not @grids.has(grid) { return :not_found }
       @tell(who, grid, "added a note to {name(grid)}")
     }
-    :relabel(grid) => {
+    :relabel(grid, renames) => {
       disc = @grids.get(grid) else return :not_found
       if who != :maren and who != disc.owner { return :forbidden }
-      @grids[grid].disproved_in.clear()
+      if renames { @grids[grid].disproved_in.clear() }
       @tell(who, grid, "relabeled {name(grid)}")
     }
     :report(grid) => {
@@ -113,9 +113,16 @@ pub fn Model.answer(edit self, who: Who, call: Call) -> Answer {
       doubt = @doubts.get(number) else return :not_found
       if not doubt.is_open or grid == doubt.suspect { return :invalid }
       if not @grids.has(grid) { return :not_found }
-      if doubt.found.get(grid) == finding { return :accepted }
+      if doubt.found.get(grid) == finding and not @is_settled(number, grid) { return :accepted }
+      @forget(number, grid)
       @doubts[number].found[grid] = finding
-      if finding is :wrong { @grids[grid].disproved_in.add(number) }
+      edit disproofs = @grids[grid].disproved_in
+      if finding is :right {
+        for other in disproofs.keys() { disproofs[other].add(number) }
+      } else {
+        disproofs[number] = Set()
+      }
+
       @tell(who, grid, "found the {finding.name} specimen on {name(grid)}, in doubt {number}")
     }
     :withdraw(number, grid) => {
@@ -123,6 +130,7 @@ pub fn Model.answer(edit self, who: Who, call: Call) -> Answer {
       doubt = @doubts.get(number) else return :not_found
       if not doubt.is_open { return :invalid }
       finding = @doubts[number].found.swap_remove(grid) else return :invalid
+      @forget(number, grid)
       what = "the finding of the {finding.name} specimen on {name(grid)}"
       @tell(who, grid, "withdrew {what}, in doubt {number}")
     }
@@ -157,16 +165,25 @@ fn Model.put_away(edit self, who: Who, grid: Int, slot: Slot) {
   @tell(who, grid, "put {name(grid)} in {slot.box}{slot.number}", slot: slot)
 }
 
+// A doubt's finding about a grid no longer stands.
+fn Model.forget(edit self, number: Int, grid: Int) {
+  edit disproofs = @grids[grid].disproved_in
+  _ = disproofs.swap_remove(number)
+  for other in disproofs.keys() { _ = disproofs[other].swap_remove(number) }
+}
+
 pub fn Model.is_still_wrong(self, number: Int, grid: Int) -> Bool {
-  @doubts[number].found.get(grid) == some(:wrong) and @grids[grid].disproved_in.has(number)
+  @grids[grid].disproved_in.get(number)?.size == 0
+}
+
+pub fn Model.is_settled(self, number: Int, grid: Int) -> Bool {
+  (@doubts[number].found.get(grid) else :right) != :right and not @is_still_wrong(number, grid)
 }
 
 pub fn Model.mark(self, grid: Int) -> Mark {
   open = @doubts.values().filter(doubt => doubt.is_open)
   if open.any(doubt => doubt.suspect == grid) { return :suspect }
-  if open.any(doubt => doubt.found.get(grid) == some(:wrong)) { return :wrong }
   if @doubts.any((number, _) => @is_still_wrong(number, grid)) { return :wrong }
-  is_listed =
-    open.any(doubt => doubt.short_list.has(grid) and doubt.found.get(grid) != some(:right))
+  is_listed = open.any(doubt => doubt.short_list.has(grid) and not doubt.found.has(grid))
   if is_listed { :to_inspect } else { :unmarked }
 }

@@ -4,14 +4,15 @@ import calls { Seen }
 import random
 import extra/data_table { Query }
 import server/scenarios { kill, start, TestClient, wait }
+import ../share/findings { Finding }
 import ../share/layouts { Slot }
 import ../share/texts { Label }
 import ./account { joined, manager }
 import ./boxes { add_box }
 import ./cards { GridCard }
-import ./doubts { inspects, on_screen, Progress, withdrawal }
+import ./doubts { inspects, on_screen, Progress, Standing, withdrawal }
 import ./evidence
-import ./grids { corrects }
+import ./grids { corrects, corrects_preparation }
 import ./history { Happening }
 import ./main { play }
 import ./model { Answer, Call, Model, slots, Who }
@@ -67,7 +68,7 @@ fn next_call(edit rng: random.Rng, model: Model) -> (Who, Call) {
     7..=9 => (decider, :inspect(doubt, grid, if rng.below(2) == 0 { :right } else { :wrong }))
     10 => (decider, :clear(doubt))
     11..=12 => (decider, :withdraw(doubt, inspected))
-    13..=14 => (decider, :relabel(inspected))
+    13..=14 => (decider, :relabel(inspected, rng.below(2) == 0))
     else => match model.grids.get(grid)?.spot {
       some(:held_by(holder)) => (holder, :put_back(grid, slot))
       else => (anyone, :take_out(grid))
@@ -100,7 +101,8 @@ fn send(client: TestClient, call: Call) {
     :take_out(grid) => takes(client, grid)
     :put_back(grid, slot) => client.send(Server.moves.put_back(sighting(client, grid), slot))
     :add_note(grid) => client.send(Server.grids.add_note(grid, "Seen"))
-    :relabel(grid) => corrects(client, grid)
+    :relabel(grid, true) => corrects(client, grid)
+    :relabel(grid, false) => corrects_preparation(client, grid)
     :report(grid) => _ = client.send(Server.doubts.raise(grid, "Odd"))
     :inspect(doubt, grid, finding) => inspects(client, doubt, grid, finding)
     :withdraw(doubt, grid) => client.send(withdrawal(client, doubt, grid))
@@ -130,6 +132,18 @@ fn expected_words(model: Model, grid: Int) -> Text {
   "{grid} {place} {model.mark(grid).name}"
 }
 
+fn lead(card: GridCard, standing: Standing) -> (Text, Finding?, Bool) {
+  (in_words(card), standing.finding, standing.is_settled)
+}
+
+fn expected_lead(model: Model, number: Int, grid: Int) -> (Text, Finding?, Bool) {
+  (
+    expected_words(model, grid),
+    model.doubts[number].found.get(grid),
+    model.is_settled(number, grid),
+  )
+}
+
 fn compare_grids(client: TestClient, model: Model) {
   expect client.send(Server.grids.list()).map(in_words)
     == model.grids.keys().map(grid => expected_words(model, grid))
@@ -155,6 +169,8 @@ fn compare_doubts(client: TestClient, model: Model) {
     doubt = model.doubts[notice.number]
     expect notice.suspect == doubt.suspect and notice.short_list == doubt.short_list
     expect Map.of_pairs(notice.findings) == doubt.found
+    expect notice.settled.sorted()
+      == model.grids.keys().filter(it => model.is_settled(notice.number, it))
     for grid in doubt.short_list + doubt.found.keys() + [doubt.suspect] {
       expect in_words(open.cards[grid]) == expected_words(model, grid)
     }
@@ -162,16 +178,15 @@ fn compare_doubts(client: TestClient, model: Model) {
 
   for number, doubt in model.doubts {
     summary = client.send(Server.doubts.one(number))
-    leads = doubt.short_list.map(grid => (expected_words(model, grid), doubt.found.get(grid)))
+    leads = doubt.short_list.map(grid => expected_lead(model, number, grid))
     expect in_words(summary.suspect) == expected_words(model, doubt.suspect)
-    expect summary.short_list.map(it => (in_words(it.card), it.finding)) == leads
+    expect summary.short_list.map(it => lead(it.card, it.standing)) == leads
     expect (summary.clearance is none) == doubt.is_open
     expect summary.still_wrong.sorted()
       == model.grids.keys().filter(it => model.is_still_wrong(number, it))
 
     ranked = client.send(Server.evidence.of_doubt(summary.number, 0)).companions
-    expect ranked.sorted_by(it => it.card.number).map(it => (in_words(it.card), it.finding))
-      == leads
+    expect ranked.sorted_by(it => it.card.number).map(it => lead(it.card, it.standing)) == leads
     for companion in ranked {
       expect companion.lanes.map(lane => lane.back)
         == [0, 1].filter(back => doubt.met.get(back)?.has(companion.card.number) == true)

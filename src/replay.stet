@@ -1,6 +1,7 @@
 // Checks that play the history through, as an onlooker would have seen it. Like
 // src/rules.stet, they share no code with the ledgers.
 import ./bench
+import ./highlights
 import ./records { Line }
 import ./state { State }
 
@@ -163,4 +164,22 @@ fn rewind(db: State, suspect: Int, report: Line) -> (Line, Set<Int>)? {
   }
 
   none
+}
+
+// Whether something has been done to a grid, since a doubt's latest finding about it, that settles
+// a finding of wrong.
+pub fn is_settled(db: State, number: Int, grid: Int) -> Bool {
+  claim result == highlights.is_settled(db, number, grid)
+
+  lines = db.history.all_with_key(it => it.grid, grid).keys()
+  found = lines.last_where(line => db.entry(line).deed is :inspected(doubt, _) and doubt == number)
+    else return false
+  lines.any(
+    line => line > found and match db.entry(line).deed {
+      :relabeled(from, to) => from.specimen != to.specimen
+      :inspected(other, :right) =>
+        db.doubts.get(other) is some(doubt) and doubt.findings.get(grid) == some(:right)
+      else => false
+    }
+  )
 }

@@ -243,8 +243,10 @@ pub fn doubt_lines_are_true(before: State, after: State) -> Bool {
     was = before.doubts.get(number)
     match entry.deed {
       :inspected(_, finding) => entry.grid != doubt.grid
+        and was?.cleared is none
         and doubt.findings.get(entry.grid) == finding
-        and finding_of(before, number, entry.grid) != finding
+        and (finding_of(before, number, entry.grid) != finding
+          or (finding is not :right and replay.is_settled(before, number, entry.grid)))
       :withdrew(_, finding) =>
         finding_of(before, number, entry.grid) == finding and not doubt.findings.has(entry.grid)
       :doubted(_, _) => was is none and doubt.raised == line and doubt.grid == entry.grid

@@ -27,7 +27,7 @@ pub data HistoryIndexes {
   grid: store.Index<Int>,
   slot: store.Index<(Text, Int)>,
   finding: store.Index<(Int, Int)>,  // by doubt and grid
-  relabeled: store.Index<Int>,       // by grid
+  settling: store.Index<Int>,        // by grid, the lines that may settle a finding of wrong
 }
 
 pub HistoryIndexes is store.Indexes<Line, Entry> {
@@ -35,7 +35,13 @@ pub HistoryIndexes is store.Indexes<Line, Entry> {
     @grid.add(entry.grid)
     if entry.deed.slot() is some(slot) { @slot.add((slot.box, slot.number)) }
     if entry.deed is :inspected(doubt, _) { @finding.add((doubt, entry.grid)) }
-    if entry.deed is :relabeled(_, _) { @relabeled.add(entry.grid) }
+    may_settle = match entry.deed {
+      :relabeled(from, to) => from.specimen != to.specimen
+      :inspected(_, finding) => finding is :right
+      else => false
+    }
+
+    if may_settle { @settling.add(entry.grid) }
   }
 }
 

@@ -294,6 +294,16 @@ test "a finding isn't withdrawn without a line, or changed back on the strength 
   expect broken_from(start, "maren", db => db.doubts.put(2, withdrawn)) == missing_line
 }
 
+test "the same finding gets another line only once it's settled, and while its doubt is open" {
+  var start = with_doubts()
+  doubt_ledger.inspect(edit start, stamp("maren"), 2, 2, :wrong)
+  (specimen, is_cleared, broken) =
+    each(("Lung", false, ""), ("Liver", false, untrue_line), ("Lung", true, untrue_line))
+  ledger.relabel(edit start, stamp("ann"), 2, Label { specimen, preparation: "Cu 200" })
+  if is_cleared { doubt_ledger.clear(edit start, stamp("maren"), 2, "Fine") }
+  expect broken_from(start, "maren", db => tell(edit db, 2, :inspected(2, :wrong))) == broken
+}
+
 test "a withdrawal is a manager's, and its line says which finding it took away" {
   var start = with_doubts()
   doubt_ledger.inspect(edit start, stamp("maren"), 2, 2, :wrong)

@@ -5,10 +5,11 @@ import widgets/relative_time { RelativeTime }
 import widgets/toasts
 import ../../share/layouts { grid_name }
 import ../../src/cards { GridCard }
-import ../../src/doubts { Lead, Notice }
+import ../../src/doubts { Lead, Notice, Standing }
 import ./grid_parts { GridLink, PlaceLink }
 import ./layout { FormButtons, NoteField }
 import ./slots { full_name }
+import ./verdict { finding_in_words }
 
 // The dialog keeps the grid that it was opened for, even if another then takes its slot.
 var reporting: GridCard? = none
@@ -45,8 +46,14 @@ pub view ReportDialog() {
 }
 
 fn leads_of(grids: [Int], doubt: Notice, cards: Map<Int, GridCard>) -> List<Lead> {
-  findings = Map.of_pairs(doubt.findings)
-  grids.map(grid => Lead { card: cards[grid], finding: findings.get(grid) })
+  (findings, settled) = (Map.of_pairs(doubt.findings), Set.of(doubt.settled))
+  grids.map(grid => {
+    (finding, is_settled) = (findings.get(grid), settled.has(grid))
+    Lead {
+      card: cards[grid],
+      standing: Standing { doubt: doubt.number, grid, finding, is_settled },
+    }
+  })
 }
 
 pub view DoubtNotice(doubt: Notice, cards: Map<Int, GridCard>) {
@@ -89,10 +96,18 @@ pub view Leads(heading: Str, leads: List<Lead>, ...ul) {
 }
 
 view LeadChip(lead: Lead) {
-  <li class="lead lead-{lead.finding?.name else "unseen"}" data-tip={lead.card.label.specimen}>
+  live tone: Literal = match lead.standing.finding {
+    none => "unseen"
+    some(:right) => "done"
+    else => if lead.standing.is_settled { "done" } else { "wrong" }
+  }
+
+  <li class="lead lead-{@tone}" data-tip={lead.card.label.specimen}>
     <code>{grid_name(lead.card.number)}</code>
     " "
     <PlaceLink whereabouts={lead.card.whereabouts}/>
-    if lead.finding is some(finding) { " · found {finding.name}" }
+    if lead.standing.finding is some(finding) {
+      " · {finding_in_words(finding, lead.standing.is_settled)}"
+    }
   </li>
 }

@@ -124,7 +124,6 @@ view Companions(doubt: DoubtSummary, evidence: Evidence, may_inspect: Bool) {
       </p>
     </hgroup>
     <ShortList
-      doubt={doubt.number}
       companions={evidence.companions}
       names_outings={shows_two(evidence)}
       may_inspect={may_inspect}
@@ -141,7 +140,7 @@ view Quotation(verb: Str, statement: Statement, ...blockquote) {
 
 view ClearForm(doubt: DoubtSummary) {
   live decision = calls.deciding_on(doubt.progress)
-  live unseen = doubt.short_list.count(lead => lead.finding is none)
+  live unseen = doubt.short_list.count(lead => lead.standing.finding is none)
 
   <form
     class="card"
@@ -161,7 +160,7 @@ view ClearForm(doubt: DoubtSummary) {
         for grid in doubt.still_wrong {
           <li>
             <a href="/grids/{grid}">{grid_name(grid)}</a>
-            " will stay marked wrong until its label is corrected."
+            " will stay marked wrong until its finding is settled."
           </li>
         }
       </ul>

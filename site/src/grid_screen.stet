@@ -63,7 +63,8 @@ view StillWrong(doubt: Int) {
     <p>
       <a href="/doubts/{doubt}">"Doubt {doubt}"</a>
       " found the wrong specimen on this grid. "
-      "To end the mark, whoever registered it or a manager has to correct its label."
+      "To end the mark, report it again, so that the manager can find it right or put it right. "
+      "Or whoever registered it, or a manager, can change its specimen's name."
     </p>
   </div>
 }

@@ -1,18 +1,10 @@
 // The grids to inspect for a doubt, with what points to each and what the manager has found.
-import calls
 import locale
-import ../../share/findings { Finding }
-import ../../share/layouts { grid_name }
-import ../../src/doubts { Recorded, Standing }
 import ../../src/evidence { Clue, Companion, Lane }
 import ./grid_parts { GridLink, PlaceLink }
+import ./verdict { Verdict }
 
-pub view ShortList(
-  doubt: Int,
-  companions: List<Companion>,
-  names_outings: Bool,
-  may_inspect: Bool,
-) {
+pub view ShortList(companions: List<Companion>, names_outings: Bool, may_inspect: Bool) {
   <ol class="list short-list">
     for companion in companions key companion.card.number {
       card = companion.card
@@ -29,54 +21,10 @@ pub view ShortList(
           </small>
           for i, clue in companion.clues key i { <p class="clue">{clue_in_words(clue)}</p> }
         </div>
-        if may_inspect {
-          <div class="verdict">
-            <FindingButtons doubt={doubt} grid={card.number} current={companion.finding}/>
-            if companion.finding is not none { <WithdrawButton recorded={companion.recorded}/> }
-          </div>
-        } else {
-          <FindingBadge finding={companion.finding}/>
-        }
+        <Verdict standing={companion.standing} may_inspect={may_inspect}/>
       </li>
     }
   </ol>
-}
-
-view FindingButtons(doubt: Int, grid: Int, current: Finding?) {
-  live decision = calls.deciding_on(Standing { doubt, grid, finding: current })
-
-  <div class="segmented" role="group" aria-label="What's on {grid_name(grid)}">
-    for finding in Finding.all {
-      <button
-        class="finding-{finding.name}"
-        aria-label="{grid_name(grid)} has the {finding.name} specimen"
-        aria-pressed={current == finding}
-        on.click={await Server.doubts.inspect(@decision.seen, finding)}
-      >
-        if finding is :right { "Right specimen" } else { "Wrong specimen" }
-      </button>
-    }
-  </div>
-}
-
-view WithdrawButton(recorded: Recorded) {
-  live decision = calls.deciding_on(recorded)
-
-  <button
-    class="ghost small"
-    aria-label="Withdraw the finding on {grid_name(recorded.grid)}"
-    on.click={await Server.doubts.withdraw(@decision.seen)}
-  >
-    "Withdraw the finding"
-  </button>
-}
-
-view FindingBadge(finding: Finding?) {
-  match finding {
-    some(:right) => <span class="badge success">"found right"</span>
-    some(:wrong) => <span class="badge danger">"found wrong"</span>
-    none => <span class="badge">"not inspected"</span>
-  }
 }
 
 // One of the two that a short list covers.

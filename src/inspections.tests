@@ -1,0 +1,111 @@
+import test_tabs { css }
+import server/scenarios { TestClient }
+import ../share/findings { Finding }
+import ../share/texts { Label }
+import ./account { joined, manager }
+import ./boxes { add_box }
+import ./doubts { clearing, inspection, inspects, marks, withdrawal }
+import ./grids { corrects, corrects_preparation }
+import ./main { play }
+import ./moves { puts, slot, takes }
+
+with scenarios
+
+// Ann registers G-001 to G-004 straight into A1 to A4. Returns the manager and Ann.
+pub fn four_grids() -> (TestClient, TestClient) {
+  (maren, ann) = (manager(), joined("Ann"))
+  add_box(maren, "A")
+  for i, specimen in ["Liver", "Lung", "Kidney", "Heart"] {
+    _ = ann.send(Server.moves.register(slot(i + 1), Label { specimen }))
+  }
+
+  (maren, ann)
+}
+
+// Takes them all out, and then puts each back in the slot that has its number.
+pub fn takes_together(who: TestClient, grids: [Int]) {
+  for grid in grids { takes(who, grid) }
+  for grid in grids { puts(who, grid, grid) }
+}
+
+pub fn reports(who: TestClient, grid: Int) { _ = who.send(Server.doubts.raise(grid, "Odd.")) }
+
+pub fn line_count(who: TestClient) -> Int {
+  who.send(Server.grids.list()).sum(card => who.send(Server.grids.one(card.number)).happenings.size)
+}
+
+// Doubt 1 is about G-001, and has found G-002 wrong, which is its whole short list.
+fn one_found_wrong() -> (TestClient, TestClient) {
+  (maren, ann) = four_grids()
+  takes_together(ann, [1, 2])
+  reports(ann, 1)
+  inspects(maren, 1, 2, :wrong)
+  (maren, ann)
+}
+
+test "a new name settles a finding, and finding the grid wrong again is a fresh one"
+    with test_tabs {
+  play(() => {
+    (maren, ann) = one_found_wrong()
+    corrects(maren, 2)
+    expect marks(ann) == ["suspect", "", "", ""]
+    expect ann.open_tab("/", browser: "bench").texts(css(".lead"))
+      == ["G-002 in A2 · found wrong, settled"]
+
+    (tab, lines) = (maren.open_tab("/doubts/1"), line_count(ann))
+    expect tab.texts(css(".short-list .badge")) == ["found wrong, settled"]
+    expect not tab.screen().contains("Not yet inspected") and tab.count(css("form li")) == 0
+    tab.click("G-002 has the wrong specimen")
+    expect line_count(ann) == lines + 1 and not tab.screen().contains(", settled")
+    expect marks(ann) == ["suspect", "wrong specimen", "", ""]
+    maren.send(clearing(maren))
+    expect marks(ann) == ["", "wrong specimen", "", ""]
+  })
+}
+
+test "changing only the preparation settles nothing" {
+  play(() => {
+    (maren, ann) = one_found_wrong()
+    if each(false, true) { maren.send(clearing(maren)) }
+    corrects_preparation(ann, 2)
+    expect marks(ann)[1] == "wrong specimen"
+  })
+}
+
+test "a finding of right in another doubt settles one of wrong, for as long as it stands" {
+  play(() => {
+    (maren, ann) = one_found_wrong()
+    if each(false, true) { maren.send(clearing(maren)) }
+    reports(ann, 1)
+    inspects(maren, 2, 2, :right)
+    expect marks(ann)[1] == ""
+
+    ending = each(0..3)
+    if ending == 2 { inspects(maren, 2, 2, :wrong) }
+    if ending > 0 { maren.send(withdrawal(maren, 2, 2)) }
+    maren.send(clearing(maren))
+    expect marks(ann)[1] == if ending == 0 { "" } else { "wrong specimen" }
+  })
+}
+
+test "a finding of right doesn't settle one of wrong that comes after it" {
+  play(() => {
+    (maren, ann) = one_found_wrong()
+    inspects(maren, 1, 2, :right)
+    reports(ann, 1)
+    inspects(maren, 2, 2, :wrong)
+    expect marks(ann)[1] == "wrong specimen"
+  })
+}
+
+test "a screen that missed a settling, or the fresh finding after it, decides nothing" {
+  play(() => {
+    (maren, _) = one_found_wrong()
+    (finding, cleared) = (inspection(maren, 1, 2, each(Finding.right, :wrong)), clearing(maren))
+    corrects(maren, 2)
+    expect maren.send(finding) fails e and e.message.contains("since you looked")
+    inspects(maren, 1, 2, :wrong)
+    expect maren.send(finding) fails e and e.message.contains("since you looked")
+    expect maren.send(cleared) fails e and e.message.contains("since you looked")
+  })
+}
