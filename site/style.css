@@ -113,9 +113,10 @@ h1 code { font-size: .75em; color: var(--primary-text) }
 .inquiry blockquote { display: grid; gap: .375rem; margin: 0; padding: .25rem 0 .25rem 1rem; border-inline-start: 4px solid var(--red); color: inherit }
 .inquiry blockquote.cleared { border-color: var(--success) }
 .inquiry blockquote .remark { font-size: 1.125rem }
-.short-list > li { flex-wrap: wrap; align-items: start }
-.short-list > li > div:first-child { flex: 1 1 16rem }
-.short-list > li > .verdict { display: grid; flex: none; justify-items: end; gap: .25rem }
+.inquiry > .stack > h2 { margin-top: .75rem }
+:is(.short-list, .other-grids) > li { flex-wrap: wrap; align-items: start }
+:is(.short-list, .other-grids) > li > div:first-child { flex: 1 1 16rem }
+:is(.short-list, .other-grids) > li > .verdict { display: grid; flex: none; justify-items: end; gap: .25rem }
 .still-wrong { margin: 0; padding: .5rem .75rem; border-radius: var(--radius); background: var(--red-wash); list-style: none; font-size: .875rem }
 .clue { font-size: .875rem }
 .clue::before { content: "▸ "; color: var(--red) }

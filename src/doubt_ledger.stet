@@ -57,12 +57,11 @@ pub fn raise(edit db: State, stamp: Stamp, grid: Int, reason: SavedNote) -> Int 
   number
 }
 
-// The grid needn't be on the short list, since the search may lead to an earlier outing.
+// It may be about the suspect or any other grid, since the search may lead beyond the short list.
 pub fn inspect(edit db: State, stamp: Stamp, number: Int, grid: Int, finding: Finding) {
   claim succeeds
     == ((old db).doubts.row(number) is some(was)
       and was.cleared is none
-      and grid != was.grid
       and ((old db).grids.row(grid) is not none or is_repeat(old db, number, was, grid, finding)))
   claim if succeeds {
     db.doubts.row(number) is some(doubt) and doubt.findings.get(grid) == finding
@@ -71,10 +70,6 @@ pub fn inspect(edit db: State, stamp: Stamp, number: Int, grid: Int, finding: Fi
   claim db.doubts.differs_only_at((old db).doubts, number)
 
   var saved = open_doubt(db, number)
-  if grid == saved.grid {
-    fail calls.invalid("That's the suspect. To let it off, clear the doubt.")
-  }
-
   is_settled = inspections.is_settled(db, number, saved, grid)
   if saved.findings.get(grid) == finding and not is_settled { return }
   _ = ledger.write(edit db, stamp, grid, :inspected(number, finding))

@@ -38,7 +38,7 @@ pub data Progress { number: Int, findings: List<Recorded> }
 // `still_wrong` has those that stay marked once the doubt is cleared.
 pub data DoubtSummary {
   key number: Int,
-  suspect: GridCard,
+  suspect: Lead,
   report: Statement,
   short_list: List<Lead>,
   covers_two_outings: Bool,
@@ -196,7 +196,7 @@ fn notice(db: State, number: Int) -> Notice {
 fn summary(db: State, user: User, number: Int) -> DoubtSummary {
   claim if succeeds {
     db.doubts.row(number) is some(saved)
-      and result.suspect.number == saved.grid
+      and result.suspect.card.number == saved.grid
       and result.short_list.map(lead => lead.card.number) == saved.short_list
       and result.progress.number == number
       and is_current(db, result.progress, saved)
@@ -216,7 +216,7 @@ fn summary(db: State, user: User, number: Int) -> DoubtSummary {
   doubt = doubt_ledger.doubt(db, number)
   DoubtSummary {
     number,
-    suspect: cards.for_grid(db, user, doubt.grid),
+    suspect: leads(db, user, number, doubt, [doubt.grid])[0],
     report: statement(db, doubt.raised),
     short_list: leads(db, user, number, doubt, doubt.short_list),
     covers_two_outings: doubt.covers_two_outings,

@@ -128,7 +128,7 @@ test "the manager's latest finding decides a grid's mark, and only a wrong one o
     inspects(maren, 1, 2, :wrong)
     inspects(maren, 1, 3, :right)
     inspects(maren, 1, 4, :wrong)
-    expect inspects(maren, 1, each(1, 99), :right) fails _
+    expect inspects(maren, 1, 99, :right) fails _
     expect marks(maren) == ["suspect", "wrong specimen", "", "wrong specimen", ""]
 
     maren.send(clearing(maren))
@@ -378,7 +378,7 @@ test "a report stays about its grid, even if another takes that slot meanwhile" 
     wait(20s)
     tab.type("What did you see?", "Cilia.")
     tab.click("Report as suspect")
-    expect newest(maren).suspect.number == 1
+    expect newest(maren).suspect.card.number == 1
     expect tab.has_text(css(".notice"), "No other grid was out during its last outing")
   })
 }
@@ -419,6 +419,29 @@ test "the manager withdraws a finding that she pressed by mistake" with test_tab
     expect tab.count(css("[aria-pressed=true], .lead")) == 0 and not tab.is_visible(button)
     tab.click("G-004 has the right specimen")
     expect tab.texts(css(".lead")) == ["G-004 with Ann · found right"]
+  })
+}
+
+test "a suspect that's found right stays suspect until the clearing" {
+  play(() => {
+    (maren, _, _) = tangled()
+    inspects(maren, 1, 1, :right)
+    expect marks(maren)[0] == "suspect"
+    maren.send(clearing(maren))
+    expect marks(maren)[0] == ""
+  })
+}
+
+test "a finding can be changed and withdrawn on the doubt's page, whichever outing is shown"
+    with test_tabs {
+  play(() => {
+    ((maren, _, _), grid) = (tangled(), each(1, 2, 5))
+    inspects(maren, 1, grid, :wrong)
+    tab = maren.open_tab("/doubts/1?back={each(0, 1)}")
+    tab.click("G-00{grid} has the right specimen")
+    expect newest(maren).inspected.map(it => it.standing.finding) == [some(:right)]
+    tab.click("Withdraw the finding on G-00{grid}")
+    expect newest(maren).inspected.is_empty()
   })
 }
 

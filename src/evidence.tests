@@ -228,6 +228,7 @@ test "a report from under the beam opens with both outings, and says which each 
       "G-001",
       "G-002",
       "Short list: 2 grids",
+      "The suspect",
     ]
     expect tab.texts(css(".short-list p, .short-list small")) == [
       "G-002 Lung, now in A2",
@@ -306,7 +307,6 @@ test "whichever outing is shown, a doubt's page has all its findings, and keeps 
     var rng = random.new(seed), found = Map<Int, Finding>()
     for _ in 0..6 {
       (grid, finding) = (rng.below(21) + 1, Finding.all[rng.below(2)])
-      if grid == 5 { continue }  // the suspect
       inspects(maren, 2, grid, finding)
       found[grid] = finding
     }

@@ -88,6 +88,31 @@ test "a finding of right in another doubt settles one of wrong, for as long as i
   })
 }
 
+test "a suspect that's found wrong stays marked, until it's found right in another doubt"
+    with test_tabs {
+  play(() => {
+    (maren, ann) = four_grids()
+    reports(ann, 1)
+    tab = maren.open_tab("/doubts/1")
+    tab.click("G-001 has the wrong specimen")
+    expect marks(ann)[0] == "suspect"
+    expect tab.texts(css("form li"))
+      == ["G-001 will stay marked wrong until its finding is settled."]
+    tab.type("Your note", "It isn't liver.")
+    tab.click("Clear the doubt")
+    expect marks(ann)[0] == "wrong specimen"
+    corrects_preparation(ann, 1)
+    expect marks(ann)[0] == "wrong specimen"
+
+    reports(ann, 1)
+    inspects(maren, 2, 1, :right)
+    is_withdrawn = each(false, true)
+    if is_withdrawn { maren.send(withdrawal(maren, 2, 1)) }
+    maren.send(clearing(maren))
+    expect marks(ann)[0] == if is_withdrawn { "wrong specimen" } else { "" }
+  })
+}
+
 test "a finding of right doesn't settle one of wrong that comes after it" {
   play(() => {
     (maren, ann) = one_found_wrong()

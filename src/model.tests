@@ -111,7 +111,7 @@ pub fn Model.answer(edit self, who: Who, call: Call) -> Answer {
     :inspect(number, grid, finding) => {
       if who != :maren { return :forbidden }
       doubt = @doubts.get(number) else return :not_found
-      if not doubt.is_open or grid == doubt.suspect { return :invalid }
+      if not doubt.is_open { return :invalid }
       if not @grids.has(grid) { return :not_found }
       if doubt.found.get(grid) == finding and not @is_settled(number, grid) { return :accepted }
       @forget(number, grid)

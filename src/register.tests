@@ -179,7 +179,8 @@ fn compare_doubts(client: TestClient, model: Model) {
   for number, doubt in model.doubts {
     summary = client.send(Server.doubts.one(number))
     leads = doubt.short_list.map(grid => expected_lead(model, number, grid))
-    expect in_words(summary.suspect) == expected_words(model, doubt.suspect)
+    expect lead(summary.suspect.card, summary.suspect.standing)
+      == expected_lead(model, number, doubt.suspect)
     expect summary.short_list.map(it => lead(it.card, it.standing)) == leads
     expect (summary.clearance is none) == doubt.is_open
     expect summary.still_wrong.sorted()

@@ -242,8 +242,7 @@ pub fn doubt_lines_are_true(before: State, after: State) -> Bool {
     doubt = after.doubts.get(number) else return false
     was = before.doubts.get(number)
     match entry.deed {
-      :inspected(_, finding) => entry.grid != doubt.grid
-        and was?.cleared is none
+      :inspected(_, finding) => was?.cleared is none
         and doubt.findings.get(entry.grid) == finding
         and (finding_of(before, number, entry.grid) != finding
           or (finding is not :right and replay.is_settled(before, number, entry.grid)))

@@ -366,13 +366,6 @@ test "a true line about a doubt doesn't let a false one in beside it" {
   }) == untrue_line
 }
 
-test "a suspect isn't let off by a finding" {
-  expect broken_from(with_doubts(), "maren", db => {
-    tell(edit db, 1, :inspected(2, :right))
-    force_finding(edit db, 2, 1, :right)
-  }) == untrue_line
-}
-
 test "a new doubt can't have just any short list" {
   // Grid 2 is out with the suspect. Grid 3 was put away just before the suspect came out.
   var start = starting_state()

@@ -10,6 +10,7 @@ import ../../src/evidence { Evidence }
 import ./doubt_parts { Leads }
 import ./grid_parts { GridLink, PlaceLink }
 import ./layout { NoteField, Shell }
+import ./other_grids { OtherGrids }
 import ./short_list { outing_name, ShortList }
 import ./timeline { Timeline }
 
@@ -18,6 +19,7 @@ view DoubtScreen(number: Int, edit back: Int = 0) at "/doubts/{number}" in Shell
   live me = await Server.account.me()
   live doubt = await Server.doubts.one(number)
   live evidence = await Server.evidence.of_doubt(number, @back)
+  live suspect = @doubt.suspect.card
   live may_decide = @me.is_manager and @doubt.clearance is none
 
   <title>"Doubt {number} · Grid Box Register"</title>
@@ -26,9 +28,9 @@ view DoubtScreen(number: Int, edit back: Int = 0) at "/doubts/{number}" in Shell
       <h1>"Doubt {number}"</h1>
       <p>
         "About "
-        <GridLink number={@doubt.suspect.number} specimen={@doubt.suspect.label.specimen}/>
+        <GridLink number={@suspect.number} specimen={@suspect.label.specimen}/>
         ", now "
-        <PlaceLink whereabouts={@doubt.suspect.whereabouts}/>
+        <PlaceLink whereabouts={@suspect.whereabouts}/>
       </p>
     </hgroup>
   </header>
@@ -51,6 +53,7 @@ view DoubtScreen(number: Int, edit back: Int = 0) at "/doubts/{number}" in Shell
 // This isn't told which outing was asked for, since that one's evidence may not have come yet.
 view Inquiry(doubt: DoubtSummary, evidence: Evidence, may_inspect: Bool, on.step: Int) {
   live was_out = evidence.charts.any(chart => chart.is_cut_short)
+  live shown = Set.of(evidence.companions.map(it => it.card.number))
 
   <div class="stack">
     <OutingHeader evidence={evidence} on.step={on.step(value)}/>
@@ -67,9 +70,10 @@ view Inquiry(doubt: DoubtSummary, evidence: Evidence, may_inspect: Bool, on.step
     }
     for chart in evidence.charts {
       if shows_two(evidence) { <h3>"The {outing_name(chart.back)}"</h3> }
-      <Timeline suspect={doubt.suspect} chart={chart} companions={evidence.companions}/>
+      <Timeline suspect={doubt.suspect.card} chart={chart} companions={evidence.companions}/>
     }
     <Companions doubt={doubt} evidence={evidence} may_inspect={may_inspect}/>
+    <OtherGrids doubt={doubt} shown={@shown} may_inspect={may_inspect}/>
   </div>
 }
 

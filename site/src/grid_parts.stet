@@ -28,6 +28,14 @@ pub view PlaceLink(whereabouts: Whereabouts) {
   }
 }
 
+pub view GridAndPlace(card: GridCard) {
+  <p>
+    <GridLink number={card.number} specimen={card.label.specimen}/>
+    ", now "
+    <PlaceLink whereabouts={card.whereabouts}/>
+  </p>
+}
+
 pub view TakeButton(card: GridCard) {
   live name = grid_name(card.number)
   live decision = calls.deciding_on(card.sighting)

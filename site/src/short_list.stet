@@ -1,20 +1,15 @@
 // The grids to inspect for a doubt, with what points to each and what the manager has found.
 import locale
 import ../../src/evidence { Clue, Companion, Lane }
-import ./grid_parts { GridLink, PlaceLink }
+import ./grid_parts { GridAndPlace }
 import ./verdict { Verdict }
 
 pub view ShortList(companions: List<Companion>, names_outings: Bool, may_inspect: Bool) {
   <ol class="list short-list">
     for companion in companions key companion.card.number {
-      card = companion.card
       <li>
         <div>
-          <p>
-            <GridLink number={card.number} specimen={card.label.specimen}/>
-            ", now "
-            <PlaceLink whereabouts={card.whereabouts}/>
-          </p>
+          <GridAndPlace card={companion.card}/>
           <small>
             "Out together for {time_in_words(companion.together)}"
             if names_outings { ", on {outings_in_words(companion.lanes)}" }
