@@ -9,3 +9,12 @@ pub table Mark | words: Str {
   wrong        | "wrong specimen"
   suspect      | "suspect"
 }
+
+// One of a suspect's outings, counted back from its last.
+pub fn outing_in_words(back: Int) -> Text {
+  match back {
+    0 => "its last outing"
+    1 => "the outing before last"
+    else => "the outing {back} before the last"
+  }
+}

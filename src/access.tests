@@ -95,6 +95,7 @@ fn look_for_her_address(member: TestClient) {
     _ = member.send(Server.history.search(slot(1), Query { search }))
   }
 
+  member.send(Server.doubts.widen(2, 1))
   expect puts(member, 1, 1) fails e and e.message.contains("with Ann")
 }
 

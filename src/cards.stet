@@ -79,7 +79,9 @@ pub fn marks(db: State) -> Map<Int, Mark> {
   claim every number: Int {
     if db.doubts.row(number) is some(doubt) and doubt.cleared is none {
       result.get(doubt.grid) == some(:suspect)
-        and every grid in doubt.short_list { result.has(grid) or doubt.findings.has(grid) }
+        and every grid in doubt.short_list + doubt.added.keys() {
+          result.has(grid) or doubt.findings.has(grid)
+        }
     }
   }
 
@@ -103,7 +105,8 @@ pub fn marks(db: State) -> Map<Int, Mark> {
         and doubt.cleared is none
         and (doubt.grid == grid
           or highlights.is_still_wrong(db, number, doubt, grid)
-          or (doubt.short_list.has(grid) and not doubt.findings.has(grid)))
+          or ((doubt.short_list.has(grid) or doubt.added.has(grid))
+            and not doubt.findings.has(grid)))
     }
   }
 

@@ -57,6 +57,24 @@ pub fn raise(edit db: State, stamp: Stamp, grid: Int, reason: SavedNote) -> Int 
   number
 }
 
+// `back` counts outings back from the suspect's last.
+pub fn widen(edit db: State, stamp: Stamp, number: Int, back: Int) {
+  var saved = open_doubt(db, number)
+  earlier = outings.of_grid(db, saved.grid, saved.raised)
+  if not (0 <= back < earlier.size) { fail calls.not_found("The grid had no such outing.") }
+  if back <= saved.reach() { fail calls.invalid("This doubt already covers that outing.") }
+
+  met = outings.met_during(db, saved.grid, earlier[..back + 1].map(it => it.as_of(saved.raised)))
+  listed = Set.of(saved.short_list)
+  for grid, shared in met {
+    if not listed.has(grid) and not saved.added.has(grid) { saved.added[grid] = shared }
+  }
+
+  saved.widened_to = back
+  _ = ledger.write(edit db, stamp, saved.grid, :widened(number, back))
+  db.doubts.put(number, saved)
+}
+
 // It may be about the suspect or any other grid, since the search may lead beyond the short list.
 pub fn inspect(edit db: State, stamp: Stamp, number: Int, grid: Int, finding: Finding) {
   claim succeeds

@@ -31,17 +31,24 @@ pub data Lead { card: GridCard, standing: Standing }
 // withdrawn or settled already, and someone else may have found the same since.
 pub data Recorded { doubt: Int, grid: Int, line: Line? }
 
-// What had been found when the manager chose to clear a doubt.
-pub data Progress { number: Int, findings: List<Recorded> }
+// What had been found when the manager chose to clear a doubt, and how far back it went.
+pub data Progress { number: Int, findings: List<Recorded>, widened_to: Int = 0 }
 
-// `inspected` has each grid that has a finding, whether or not it's on the short list.
-// `still_wrong` has those that stay marked once the doubt is cleared.
+// Why a doubt wants a grid inspected, other than for being on its short list.
+pub type Reason = shared_outing(back: Int)
+
+// `reach` is the earliest outing that's covered. `added` has the grids that are there only for one
+// of `reasons`, and `inspected` has each grid that has a finding. `still_wrong` has
+// those that stay marked once the doubt is cleared.
 pub data DoubtSummary {
   key number: Int,
   suspect: Lead,
   report: Statement,
   short_list: List<Lead>,
   covers_two_outings: Bool,
+  reach: Int,
+  added: List<Lead>,
+  reasons: Map<Int, List<Reason>>,
   inspected: List<Lead>,
   still_wrong: List<Int>,
   progress: Progress,
@@ -55,6 +62,7 @@ pub data Notice {
   report: Statement,
   short_list: List<Int>,
   covers_two_outings: Bool,
+  added: List<Int>,
   findings: List<(Int, Finding)>,
   settled: List<Int>,
 }
@@ -66,8 +74,11 @@ pub data ClearedDoubt { number: Int, grid: Int, specimen: Text, reason: Text, cl
 
 export query open(user: User, db: State) -> Notices {
   doubts = db.open_doubts().reversed().map(number => notice(db, number))
-  named =
-    Set.of(doubts.flat_map(it => it.short_list + [it.suspect] + it.findings.map(found => found.0)))
+  named = Set.of(
+    doubts.flat_map(
+      it => it.short_list + it.added + [it.suspect] + it.findings.map(found => found.0)
+    )
+  )
   grids = db.grids.all().keys().filter(grid => named.has(grid))
   Notices { doubts, cards: Map.of(cards.for_grids(db, user, grids), card => (card.number, card)) }
 }
@@ -91,6 +102,10 @@ export query one(user: User, db: State, number: Int) -> DoubtSummary { summary(d
 // Returns the new doubt's number.
 export mutation raise(edit db: State, edit tx: Tx, grid: Int, reason: Note) -> Int {
   doubt_ledger.raise(edit db, access.stamp(db, tx), grid, reason)
+}
+
+export mutation widen(edit db: State, edit tx: Tx, number: Int, back: Int) {
+  doubt_ledger.widen(edit db, access.stamp(db, tx), number, back)
 }
 
 export mutation inspect(
@@ -165,11 +180,14 @@ export mutation clear(user: User, edit db: State, edit tx: Tx, seen: Seen<Progre
 
   access.check_manager(user, "clear a doubt")
   number = seen.value.number
-  seen.check_unchanged(
-    progress(db, number, doubt_ledger.open_doubt(db, number)),
-    message: "A finding has been made or withdrawn since you looked. Check it, and then try again.",
-  )
+  current = progress(db, number, doubt_ledger.open_doubt(db, number))
+  change = if current.widened_to == seen.value.widened_to {
+    "A finding has been made or withdrawn"
+  } else {
+    "The doubt has been widened"
+  }
 
+  seen.check_unchanged(current, message: "{change} since you looked. Check it, and then try again.")
   doubt_ledger.clear(edit db, access.stamp(db, tx), number, note)
 }
 
@@ -188,6 +206,7 @@ fn notice(db: State, number: Int) -> Notice {
     report: statement(db, doubt.raised),
     short_list: doubt.short_list,
     covers_two_outings: doubt.covers_two_outings,
+    added: added(doubt),
     findings: doubt.findings.map((grid, finding) => (grid, finding)),
     settled: doubt.findings.keys().filter(grid => inspections.is_settled(db, number, doubt, grid)),
   }
@@ -220,11 +239,22 @@ fn summary(db: State, user: User, number: Int) -> DoubtSummary {
     report: statement(db, doubt.raised),
     short_list: leads(db, user, number, doubt, doubt.short_list),
     covers_two_outings: doubt.covers_two_outings,
+    reach: doubt.reach(),
+    added: leads(db, user, number, doubt, added(doubt)),
+    reasons: reasons(doubt),
     inspected: leads(db, user, number, doubt, doubt.findings.keys()),
     still_wrong: inspections.still_wrong(db, number, doubt),
     progress: progress(db, number, doubt),
     clearance: doubt.cleared.map(line => statement(db, line)),
   }
+}
+
+fn added(doubt: Doubt) -> List<Int> { doubt.added.keys().sorted() }
+
+fn reasons(doubt: Doubt) -> Map<Int, List<Reason>> {
+  var found = Map<Int, List<Reason>>()
+  for grid, back in doubt.added { found[grid] = [:shared_outing(back)] }
+  found
 }
 
 fn leads(db: State, user: User, number: Int, doubt: Doubt, grids: [Int]) -> List<Lead> {
@@ -242,17 +272,19 @@ pub fn standing(db: State, number: Int, doubt: Doubt, grid: Int) -> Standing {
   }
 }
 
-// Whether the manager has seen all that has been found.
+// Whether the manager has seen all that has been found, and every widening.
 spec fn is_current(db: State, seen: Progress, doubt: Doubt) -> Bool {
-  seen.findings == doubt.findings.keys().map(grid => Recorded {
-    doubt: seen.number,
-    grid,
-    line: inspections.latest_line(db, seen.number, grid),
-  })
+  seen.widened_to == doubt.widened_to
+    and seen.findings == doubt.findings.keys().map(grid => Recorded {
+      doubt: seen.number,
+      grid,
+      line: inspections.latest_line(db, seen.number, grid),
+    })
 }
 
 fn progress(db: State, number: Int, doubt: Doubt) -> Progress {
-  Progress { number, findings: doubt.findings.keys().map(grid => recorded(db, number, grid)) }
+  findings = doubt.findings.keys().map(grid => recorded(db, number, grid))
+  Progress { number, findings, widened_to: doubt.widened_to }
 }
 
 fn recorded(db: State, number: Int, grid: Int) -> Recorded {

@@ -15,7 +15,7 @@ pub spec fn gives(db: State, number: Int, doubt: Doubt, grid: Int, mark: Mark) -
 }
 
 pub spec fn is_to_inspect(doubt: Doubt, grid: Int) -> Bool {
-  doubt.short_list.has(grid) and doubt.findings.get(grid) is none
+  (doubt.short_list.has(grid) or doubt.added.has(grid)) and doubt.findings.get(grid) is none
 }
 
 pub spec fn is_finding(db: State, line: Line, doubt: Int, grid: Int) -> Bool {

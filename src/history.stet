@@ -3,6 +3,7 @@ import fields
 import text_search
 import extra/data_table { Query, ServerPage }
 import server/backend { User }
+import ../share/findings { outing_in_words }
 import ../share/layouts { grid_name, Slot }
 import ./ledger
 import ./records { Entry, Line, Place }
@@ -93,6 +94,7 @@ fn in_words(entry: Entry) -> (Text, Text) {
       ("found the {finding.name} specimen on {grid}, in doubt {doubt}", "")
     :withdrew(doubt, finding) =>
       ("withdrew the finding of the {finding.name} specimen on {grid}, in doubt {doubt}", "")
+    :widened(doubt, back) => ("widened doubt {doubt}, about {grid}, to {outing_in_words(back)}", "")
     :cleared(doubt, note) => ("cleared doubt {doubt}, about {grid}", note)
   }
 }

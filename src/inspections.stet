@@ -45,7 +45,7 @@ pub fn still_wrong(db: State, number: Int, doubt: Doubt) -> List<Int> {
 pub fn to_inspect(doubt: Doubt) -> List<Int> {
   claim every grid: Int { result.has(grid) == highlights.is_to_inspect(doubt, grid) }
 
-  doubt.short_list.filter(grid => not doubt.findings.has(grid))
+  (doubt.short_list + doubt.added.keys()).filter(grid => not doubt.findings.has(grid))
 }
 
 // The cleared doubts that keep a grid marked wrong, oldest first.

@@ -17,6 +17,7 @@ pub type Call =
   | add_note(grid: Int)
   | relabel(grid: Int, renames: Bool)
   | report(grid: Int)
+  | widen(doubt: Int, back: Int)
   | inspect(doubt: Int, grid: Int, finding: Finding)
   | withdraw(doubt: Int, grid: Int)
   | clear(doubt: Int)
@@ -25,21 +26,23 @@ pub type Answer = accepted | invalid | not_found | forbidden
 
 pub type Spot = in_slot(Slot) | held_by(Who)
 
-// `met` has the others that have been out with it since it last came out, and `met_before` has
-// those from the time before. `disproved_in` has the doubts that have found it wrong under its
-// present name, each with the doubts that have found it right since.
+// `met` has the others that were out with it each time that it came out, latest first.
+// `disproved_in` has the doubts that have found it wrong under its present name, each with the
+// doubts that have found it right since.
 pub data Disc {
   spot: Spot,
   owner: Who,
-  met: Set<Int> = Set(),
-  met_before: Set<Int> = Set(),
+  met: List<Set<Int>> = [],
   disproved_in: Map<Int, Set<Int>> = Map(),
 }
 
-// `met` has the grids from each outing that counts, latest first.
+// `met` is the suspect's, as it was at the report. The first `listed` of those outings gave the
+// short list, and the first `covered` count now.
 pub data Case {
   suspect: Int,
   met: List<Set<Int>>,
+  listed: Int,
+  covered: Int,
   short_list: List<Int>,
   found: Map<Int, Finding>,
   is_open: Bool,
@@ -101,12 +104,31 @@ pub fn Model.answer(edit self, who: Who, call: Call) -> Answer {
     }
     :report(grid) => {
       disc = @grids.get(grid) else return :not_found
-      var met: List<Set<Int>> = [disc.met]
-      if disc.spot is :held_by(_) { met.push(disc.met_before) }
+      met = copy disc.met
+      listed = if disc.spot is :held_by(_) { min(met.size, 2) } else { 1 }
       number = @doubts.size + 1
-      short_list = @grids.keys().filter(other => met.any(it => it.has(other)))
-      @doubts[number] = Case { suspect: grid, met, short_list, found: Map(), is_open: true }
+      short_list = @grids.keys().filter(other => met[..listed].any(it => it.has(other)))
+      @doubts[number] = Case {
+        suspect: grid,
+        met,
+        listed,
+        covered: listed,
+        short_list,
+        found: Map(),
+        is_open: true,
+      }
+
       @tell(who, grid, "reported {name(grid)} as suspect, in doubt {number}")
+    }
+    :widen(number, back) => {
+      doubt = copy (@doubts.get(number) else return :not_found)
+      if not doubt.is_open { return :invalid }
+      if back >= doubt.met.size { return :not_found }
+      if back < doubt.covered { return :invalid }
+      @doubts[number].covered = back + 1
+      outing = if back == 1 { "before last" } else { "{back} before the last" }
+      about = name(doubt.suspect)
+      @tell(who, doubt.suspect, "widened doubt {number}, about {about}, to the outing {outing}")
     }
     :inspect(number, grid, finding) => {
       if who != :maren { return :forbidden }
@@ -154,10 +176,10 @@ fn Model.tell(edit self, who: Who, grid: Int, deed: Str, slot: Slot? = none) {
 
 fn Model.bring_out(edit self, who: Who, grid: Int) {
   others = @grids.keys().filter(other => @grids[other].spot is :held_by(_))
-  for other in others { @grids[other].met.add(grid) }
+  for other in others { @grids[other].met[0].add(grid) }
   edit disc = @grids.get_or_insert(grid, Disc { spot: :held_by(who), owner: who })
   disc.spot = :held_by(who)
-  disc.met_before = replace(edit disc.met, Set.of(others))
+  disc.met.insert(0, Set.of(others))
 }
 
 fn Model.put_away(edit self, who: Who, grid: Int, slot: Slot) {
@@ -180,10 +202,18 @@ pub fn Model.is_settled(self, number: Int, grid: Int) -> Bool {
   (@doubts[number].found.get(grid) else :right) != :right and not @is_still_wrong(number, grid)
 }
 
+// The latest of the outings that count which a grid shared with the suspect.
+pub fn Case.shared(self, grid: Int) -> Int? { @met[..@covered].find_where(it => it.has(grid)) }
+
+pub fn Model.added(self, number: Int) -> List<Int> {
+  doubt = @doubts[number]
+  @grids.keys().filter(grid => doubt.shared(grid) is not none and not doubt.short_list.has(grid))
+}
+
 pub fn Model.mark(self, grid: Int) -> Mark {
   open = @doubts.values().filter(doubt => doubt.is_open)
   if open.any(doubt => doubt.suspect == grid) { return :suspect }
   if @doubts.any((number, _) => @is_still_wrong(number, grid)) { return :wrong }
-  is_listed = open.any(doubt => doubt.short_list.has(grid) and not doubt.found.has(grid))
+  is_listed = open.any(doubt => doubt.shared(grid) is not none and not doubt.found.has(grid))
   if is_listed { :to_inspect } else { :unmarked }
 }

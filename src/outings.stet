@@ -244,3 +244,20 @@ fn last_companions(db: State, suspect: Int, line: Line) -> List<Int> {
   proof latest_gives_companions(db, suspect, outings, line)
   others_out(db, suspect, last.as_of(line))
 }
+
+// Each other grid that was out during any of a suspect's outings, with the position of the latest
+// that it shared. A suspect may have had thousands, so this reads the history just once.
+pub fn met_during(db: State, suspect: Int, latest_first: [Span]) -> Map<Int, Int> {
+  var met = Map<Int, Int>()
+  earliest = latest_first.last() else return met
+  for outing in during(db, Span { from: earliest.from, until: latest_first[0].until }) {
+    back = latest_first.partition_point(span => outing.ended is some(ended) and ended <= span.from)
+    if outing.grid != suspect
+        and latest_first.get(back) is some(span)
+        and outing.began < span.until {
+      met[outing.grid] = min(back, met.get(outing.grid) else back)
+    }
+  }
+
+  met
+}

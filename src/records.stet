@@ -29,6 +29,7 @@ pub type Deed =
   | inspected(doubt: Int, finding: Finding)
   | cleared(doubt: Int, note: SavedNote)
   | withdrew(doubt: Int, finding: Finding)
+  | widened(doubt: Int, back: Int)
 
 // One line of the history.
 pub data Entry { at: Moment, by: Person, grid: Int, deed: Deed }
@@ -43,6 +44,16 @@ pub data Doubt {
 
   // Whether the short list takes in the outing before the last. No earlier release's does.
   covers_two_outings: Bool = false,
+
+  // Outings are counted back from the suspect's last, which is 0. `added` has each grid that a
+  // widening brought in, with the latest outing that it shared.
+  widened_to: Int = 0,
+  added: Map<Int, Int> = Map(),
+}
+
+// The earliest outing that it covers.
+pub fn Doubt.reach(self) -> Int {
+  max(@widened_to, if @covers_two_outings { 1 } else { 0 })
 }
 
 pub fn Place.slot(self) -> Slot? {

@@ -10,7 +10,7 @@ import ../share/texts { Label }
 import ./account { joined, manager }
 import ./boxes { add_box }
 import ./cards { GridCard }
-import ./doubts { inspects, on_screen, Progress, Standing, withdrawal }
+import ./doubts { inspects, on_screen, Progress, Reason, Standing, withdrawal }
 import ./evidence
 import ./grids { corrects, corrects_preparation }
 import ./history { Happening }
@@ -59,7 +59,7 @@ fn next_call(edit rng: random.Rng, model: Model) -> (Who, Call) {
   inspected = found.get(one_up_to(edit rng, found.size) - 1) else grid
   if model.grids.size < 3 { return (anyone, :register(slot)) }
 
-  match rng.below(24) {
+  match rng.below(27) {
     0 => (anyone, :register(if rng.below(2) == 0 { slot } else { none }))
     1..=2 => (anyone, :take_out(grid))
     3 => (anyone, :put_back(grid, slot))
@@ -69,6 +69,7 @@ fn next_call(edit rng: random.Rng, model: Model) -> (Who, Call) {
     10 => (decider, :clear(doubt))
     11..=12 => (decider, :withdraw(doubt, inspected))
     13..=14 => (decider, :relabel(inspected, rng.below(2) == 0))
+    15..=17 => (anyone, :widen(doubt, rng.below(4)))
     else => match model.grids.get(grid)?.spot {
       some(:held_by(holder)) => (holder, :put_back(grid, slot))
       else => (anyone, :take_out(grid))
@@ -104,6 +105,7 @@ fn send(client: TestClient, call: Call) {
     :relabel(grid, true) => corrects(client, grid)
     :relabel(grid, false) => corrects_preparation(client, grid)
     :report(grid) => _ = client.send(Server.doubts.raise(grid, "Odd"))
+    :widen(doubt, back) => client.send(Server.doubts.widen(doubt, back))
     :inspect(doubt, grid, finding) => inspects(client, doubt, grid, finding)
     :withdraw(doubt, grid) => client.send(withdrawal(client, doubt, grid))
     :clear(number) => {
@@ -144,6 +146,15 @@ fn expected_lead(model: Model, number: Int, grid: Int) -> (Text, Finding?, Bool)
   )
 }
 
+fn expected_reasons(model: Model, number: Int, grid: Int) -> List<Reason> {
+  doubt = model.doubts[number]
+  if doubt.shared(grid) is some(back) and back >= doubt.listed {
+    [:shared_outing(back)]
+  } else {
+    []
+  }
+}
+
 fn compare_grids(client: TestClient, model: Model) {
   expect client.send(Server.grids.list()).map(in_words)
     == model.grids.keys().map(grid => expected_words(model, grid))
@@ -171,7 +182,8 @@ fn compare_doubts(client: TestClient, model: Model) {
     expect Map.of_pairs(notice.findings) == doubt.found
     expect notice.settled.sorted()
       == model.grids.keys().filter(it => model.is_settled(notice.number, it))
-    for grid in doubt.short_list + doubt.found.keys() + [doubt.suspect] {
+    expect notice.added == model.added(notice.number)
+    for grid in doubt.short_list + notice.added + doubt.found.keys() + [doubt.suspect] {
       expect in_words(open.cards[grid]) == expected_words(model, grid)
     }
   }
@@ -182,6 +194,13 @@ fn compare_doubts(client: TestClient, model: Model) {
     expect lead(summary.suspect.card, summary.suspect.standing)
       == expected_lead(model, number, doubt.suspect)
     expect summary.short_list.map(it => lead(it.card, it.standing)) == leads
+    expect summary.added.map(it => lead(it.card, it.standing))
+      == model.added(number).map(grid => expected_lead(model, number, grid))
+    for grid, _ in model.grids {
+      expect (summary.reasons.get(grid) else []) == expected_reasons(model, number, grid)
+    }
+
+    expect summary.reach == doubt.covered - 1
     expect (summary.clearance is none) == doubt.is_open
     expect summary.still_wrong.sorted()
       == model.grids.keys().filter(it => model.is_still_wrong(number, it))
@@ -190,7 +209,7 @@ fn compare_doubts(client: TestClient, model: Model) {
     expect ranked.sorted_by(it => it.card.number).map(it => lead(it.card, it.standing)) == leads
     for companion in ranked {
       expect companion.lanes.map(lane => lane.back)
-        == [0, 1].filter(back => doubt.met.get(back)?.has(companion.card.number) == true)
+        == [0, 1].filter(back => back < doubt.listed and doubt.met[back].has(companion.card.number))
     }
   }
 }

@@ -39,7 +39,7 @@ pub fn new_texts_have_words(before: State, after: State) -> Bool {
       match entry.deed {
         :registered(label) | :relabeled(_, label) => has_words(label.specimen)
         :noted(text) | :doubted(_, text) | :cleared(_, text) => has_words(text)
-        :moved(_, _) | :inspected(_, _) | :withdrew(_, _) => true
+        :moved(_, _) | :inspected(_, _) | :withdrew(_, _) | :widened(_, _) => true
       }
     })
 }
@@ -168,21 +168,23 @@ pub fn doubts_stay(before: State, after: State) -> Bool {
       and now.raised == was.raised
       and now.short_list == was.short_list
       and now.covers_two_outings == was.covers_two_outings
+      and now.widened_to >= was.widened_to
+      and was.added.all((grid, back) => now.added.get(grid) == back)
   })
 }
 
-// All that a member can do about doubts is to raise one.
+// All that a member can do about doubts is to raise one, or widen it.
 pub fn verdicts_are_managers(before: State, after: State, tx: Tx) -> Bool {
-  only_raises = after.doubts.all_changes(before.doubts, (_, old_doubt, new_doubt) => {
+  decides_nothing = after.doubts.all_changes(before.doubts, (_, old_doubt, new_doubt) => {
     doubt = new_doubt else return false
-    old_doubt is none and doubt.cleared is none and doubt.findings.is_empty()
+    doubt.cleared is none and doubt.findings == (old_doubt?.findings else Map())
   })
 
   writes_no_verdict = after.history.all_changes(before.history, (_, _, added) => {
     added?.deed is not some(:inspected(_, _) | :withdrew(_, _) | :cleared(_, _))
   })
 
-  roles.is_manager(tx.role) or (only_raises and writes_no_verdict)
+  roles.is_manager(tx.role) or (decides_nothing and writes_no_verdict)
 }
 
 // `new_texts_have_words` doesn't let the note be blank.
@@ -193,8 +195,8 @@ pub fn clearing_has_note(before: State, after: State) -> Bool {
   })
 }
 
-// A new doubt, each change to its findings and its clearing all have a new line that says so.
-// `clearing_has_note` reads what the clearing's line says.
+// A new doubt, a widening, each change to its findings and its clearing all have a new line that
+// says so. `clearing_has_note` reads what the clearing's line says.
 pub fn doubts_are_recorded(before: State, after: State) -> Bool {
   after.doubts.all_changes(before.doubts, (number, old_doubt, new_doubt) => {
     doubt = new_doubt else return true
@@ -204,9 +206,14 @@ pub fn doubts_are_recorded(before: State, after: State) -> Bool {
       })
 
       if not are_accounted_for { return false }
+      if (doubt.widened_to != was.widened_to or doubt.added != was.added)
+          and not has_new_line(before, after, doubt.grid, :widened(number, doubt.widened_to)) {
+        return false
+      }
     } else {
       report = new_entry(before, after, doubt.grid, doubt.raised) else return false
       if not (report.deed is :doubted(told, _) and told == number) { return false }
+      if doubt.widened_to != 0 or not doubt.added.is_empty() { return false }
     }
 
     if doubt.cleared is some(line) and new_entry(before, after, doubt.grid, line) is none {
@@ -237,8 +244,11 @@ fn has_new_line(before: State, after: State, grid: Int, deed: Deed) -> Bool {
 pub fn doubt_lines_are_true(before: State, after: State) -> Bool {
   after.history.all_changes(before.history, (line, _, added) => {
     entry = added else return true
-    (:doubted(number, _) | :inspected(number, _) | :withdrew(number, _) | :cleared(number, _)) =
-      entry.deed else return true
+    (:doubted(number, _)
+      | :widened(number, _)
+      | :inspected(number, _)
+      | :withdrew(number, _)
+      | :cleared(number, _)) = entry.deed else return true
     doubt = after.doubts.get(number) else return false
     was = before.doubts.get(number)
     match entry.deed {
@@ -248,6 +258,10 @@ pub fn doubt_lines_are_true(before: State, after: State) -> Bool {
           or (finding is not :right and replay.is_settled(before, number, entry.grid)))
       :withdrew(_, finding) =>
         finding_of(before, number, entry.grid) == finding and not doubt.findings.has(entry.grid)
+      :widened(_, back) => was is some(narrower)
+        and back > narrower.reach()
+        and doubt.widened_to == back
+        and doubt.grid == entry.grid
       :doubted(_, _) => was is none and doubt.raised == line and doubt.grid == entry.grid
       else => was?.cleared is none and doubt.cleared == line and doubt.grid == entry.grid
     }

@@ -191,13 +191,13 @@ pub State is saved_state.Stored {
     proved require kept_notes
 
     kept_doubt_record = tx.keeps_rule(
-      "every report, finding, withdrawal and clearing has its line of history",
+      "every report, widening, finding, withdrawal and clearing has its line of history",
       rules.doubts_are_recorded(before, after),
     )
     proved require kept_doubt_record
 
     kept_doubt_lines = tx.keeps_rule(
-      "no line tells of a report, a finding, a withdrawal or a clearing that didn't happen",
+      "no line tells of a change to a doubt that didn't happen",
       rules.doubt_lines_are_true(before, after),
     )
     proved require kept_doubt_lines

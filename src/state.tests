@@ -204,16 +204,17 @@ test "a doubt is never removed, narrowed or reopened" {
     (2, Doubt { ..open, short_list: [] }),
     (2, Doubt { ..open, grid: 2 }),
     (2, Doubt { ..open, covers_two_outings: false }),
+    (2, Doubt { ..open, widened_to: -1 }),
   )
 
   expect broken_from(start, "maren", db => db.doubts.put(number, changed)).contains("narrowed")
   expect broken_from(start, "maren", db => db.doubts.remove(number)).contains("never removed")
 }
 
-const missing_line = "every report, finding, withdrawal and clearing has its line of history"
+const missing_line =
+  "every report, widening, finding, withdrawal and clearing has its line of history"
 
-const untrue_line =
-  "no line tells of a report, a finding, a withdrawal or a clearing that didn't happen"
+const untrue_line = "no line tells of a change to a doubt that didn't happen"
 
 test "only a manager clears a doubt, or lets a grid off" {
   start = with_doubts()
@@ -263,6 +264,32 @@ test "a new doubt has its own line of history" {
     tell(edit db, grid, deed)
     db.doubts.insert(3, added)
   }) == missing_line
+}
+
+// Doubt 1 is about grid 1. Its list is empty, but grid 2 was out on the outing before last.
+fn with_narrow_doubt() -> State {
+  var start = starting_state()
+  for grid in [2, 0] {
+    ledger.take_out(edit start, stamp("ann"), 1)
+    if grid > 0 { ledger.put_back(edit start, stamp("ann"), grid, slot(grid)) }
+    ledger.put_back(edit start, stamp("ann"), 1, slot(1))
+  }
+
+  _ = doubt_ledger.raise(edit start, stamp("bo"), 1, "Not liver")
+  start
+}
+
+test "a member can widen a doubt, with a line that says so, and nobody can undo that" {
+  var start = with_narrow_doubt()
+  expect broken_from(start, "bo", db => doubt_ledger.widen(edit db, stamp("bo"), 1, 1)) == ""
+  expect broken_from(start, "maren", db => tell(edit db, 1, :widened(1, each(0, 1)))) == untrue_line
+
+  narrow = doubt_ledger.doubt(start, 1)
+  wider = each(Doubt { ..narrow, widened_to: 1 }, Doubt { ..narrow, added: Map.of_pairs([(2, 1)]) })
+  expect broken_from(start, "maren", db => db.doubts.put(1, wider)) == missing_line
+
+  doubt_ledger.widen(edit start, stamp("bo"), 1, 1)
+  expect broken_from(start, "maren", db => db.doubts.put(1, wider)).contains("narrowed")
 }
 
 fn force_finding(edit db: State, number: Int, grid: Int, finding: Finding) {

@@ -1,0 +1,98 @@
+import tasks
+import server/scenarios { TestClient }
+import ./doubts { clearing, marks, under_the_beam }
+import ./inspections { four_grids, line_count, reports, takes_together }
+import ./main { play }
+import ./outings { stamp, Step, take_step }
+import ./grids
+
+with scenarios
+
+// G-001 goes out with G-002, then with G-003 and then alone, and is reported. G-004 goes out just
+// before that last time. Returns the manager and Ann.
+fn swapped_long_ago() -> (TestClient, TestClient) {
+  (maren, ann) = four_grids()
+  outings: List<List<Int>> = [[1, 2], [1, 3], [4], [1]]
+  for grids in outings { takes_together(ann, grids) }
+  reports(ann, 1)
+  (maren, ann)
+}
+
+test "a member widens a doubt to an earlier outing, which takes in the later ones too" {
+  play(() => {
+    (maren, ann) = swapped_long_ago()
+    (from_old_screen, lines) = (clearing(maren), line_count(ann))
+    ann.send(Server.doubts.widen(1, 2))
+    expect line_count(ann) == lines + 1
+    expect ann.send(Server.grids.one(1)).happenings[0].deed
+      == "widened doubt 1, about G-001, to the outing 2 before the last"
+    expect marks(ann) == ["suspect", "to inspect", "to inspect", ""]
+    expect ann.send(Server.doubts.one(1)).short_list.is_empty()
+
+    for back in 0..=2 {
+      expect ann.send(Server.doubts.widen(1, back)) fails e and e.message.contains("already covers")
+    }
+
+    expect ann.send(Server.doubts.widen(1, each(-1, 4))) fails e and e.kind is :not_found
+    expect maren.send(from_old_screen) fails e and e.message.contains("widened since you looked")
+    maren.send(clearing(maren))
+    expect marks(ann) == ["", "", "", ""]
+    expect ann.send(Server.doubts.widen(1, 3)) fails e and e.message.contains("already cleared")
+    expect line_count(ann) == lines + 2
+  })
+}
+
+test "a report from under the beam already covers the outing before" {
+  play(() => {
+    (_, ann) = under_the_beam()
+    expect ann.send(Server.doubts.widen(1, 1)) fails e and e.message.contains("already covers")
+    ann.send(Server.doubts.widen(1, 2))
+  })
+}
+
+test "a doubt that was saved when only the last outing counted can be widened to the one before" {
+  var db = outings.stocked()
+  for grid in [1, 2, 1, 2, 1, 4] { take_step(edit db, :shift(grid)) }
+  number = raise(edit db, stamp("ann"), 1, "Cilia.")
+  db.doubts.put(number, Doubt { grid: 1, raised: db.history.size(), short_list: [4] })
+  widen(edit db, stamp("bo"), number, 1)
+  expect doubt(db, number).added == Map.of_pairs([(2, 1)])
+}
+
+test "a widening adds the grids of each outing, whatever has moved since the report" (
+  steps: List<Step>,
+  later: List<Step>,
+) {
+  var db = outings.stocked()
+  for step in steps {
+    take_step(edit db, step)
+    if step is :note(_) { take_step(edit db, :shift(1)) }
+  }
+
+  number = raise(edit db, stamp("ann"), 1, "Cilia.")
+  saved = doubt(db, number)
+  for step in later { take_step(edit db, step) }
+
+  var expected = Map<Int, Int>()
+  for back, outing in outings.of_grid(db, 1, saved.raised) {
+    if back <= saved.reach() { continue }
+    for grid in outings.others_out(db, 1, outing.as_of(saved.raised)) {
+      if not saved.short_list.has(grid) and not expected.has(grid) { expected[grid] = back }
+    }
+
+    var widened = copy db
+    widen(edit widened, stamp("bo"), 1, back)
+    expect doubt(widened, 1).added == expected
+  }
+}
+
+test "a doubt is never cleared over a widening that's sent at the same time" {
+  play(() => {
+    (maren, ann) = swapped_long_ago()
+    (people, rivals) = ([maren, ann], [clearing(maren), Server.doubts.widen(1, 1)])
+    simulate(only: [], () => {
+      replies = tasks.map_index(2, i => people[i].post_call(rivals[i]))
+      expect replies.count(reply => reply.status() == 200) == 1
+    })
+  })
+}
