@@ -1,4 +1,5 @@
 import tasks
+import test_tabs { css }
 import server/scenarios { TestClient }
 import ./doubts { clearing, marks, under_the_beam }
 import ./inspections { four_grids, line_count, reports, takes_together }
@@ -94,5 +95,48 @@ test "a doubt is never cleared over a widening that's sent at the same time" {
       replies = tasks.map_index(2, i => people[i].post_call(rivals[i]))
       expect replies.count(reply => reply.status() == 200) == 1
     })
+  })
+}
+
+// ## Through the page
+
+test "a member widens a doubt from the outing that she's looking at" with test_tabs {
+  play(() => {
+    tab = swapped_long_ago().1.open_tab("/doubts/1")
+    expect not tab.is_visible("Widen to this outing")
+    for _ in 0..2 { tab.click("Earlier outing") }
+    tab.click("Widen to this outing")
+    tab.click("Widen the doubt")
+    expect tab.has_text(css(".inquiry hgroup"), "The doubt has been widened to cover this outing.")
+    expect tab.texts(css(".short-list code, .other-grids code")) == ["G-002", "G-003", "G-001"]
+    expect tab.count(css(".reason")) == 2 and not tab.is_visible("Widen to this outing")
+    tab.click("Earlier outing")
+    expect tab.is_visible("Widen to this outing")
+
+    tab.visit(each("/", "/doubts", "/grids/3"))
+    expect tab.texts(css("[aria-label=Added] .lead")) == ["G-002 in A2", "G-003 in A3"]
+  })
+}
+
+test "a doubt's page says why each grid was added, and the manager inspects them there"
+    with test_tabs {
+  play(() => {
+    (maren, ann) = swapped_long_ago()
+    ann.send(Server.doubts.widen(1, 2))
+    tab = maren.open_tab("/doubts/1")
+    expect tab.texts(css("[aria-label=Added] p")) == [
+      "G-002 Lung, now in A2",
+      "Added by widening, since it was out with the suspect on the outing 2 before the last.",
+      "G-003 Kidney, now in A3",
+      "Added by widening, since it was out with the suspect on the outing before last.",
+    ]
+
+    tab.click("G-003 has the right specimen")
+    expect marks(ann) == ["suspect", "to inspect", "", ""]
+    expect tab.is_visible("Not yet inspected: 1 of 2 added.")
+    tab.type("Your note", "Fine.")
+    tab.click("Clear the doubt")
+    tab.visit("/doubts/1?back=3")
+    expect tab.count(css(".reason")) == 2 and not tab.is_visible("Widen to this outing")
   })
 }

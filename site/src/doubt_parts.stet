@@ -59,7 +59,9 @@ fn leads_of(grids: [Int], doubt: Notice, cards: Map<Int, GridCard>) -> List<Lead
 pub view DoubtNotice(doubt: Notice, cards: Map<Int, GridCard>) {
   live suspect = cards[doubt.suspect]
   live listed = leads_of(doubt.short_list, doubt, cards)
-  live others = doubt.findings.map(found => found.0).filter(grid => not doubt.short_list.has(grid))
+  live added = leads_of(doubt.added, doubt, cards)
+  live placed = Set.of(doubt.short_list + doubt.added)
+  live others = doubt.findings.map(found => found.0).filter(grid => not @placed.has(grid))
   live unlisted = leads_of(@others, doubt, cards)
 
   <article class="notice" aria-label="Doubt {doubt.number}">
@@ -82,6 +84,7 @@ pub view DoubtNotice(doubt: Notice, cards: Map<Int, GridCard>) {
     } else {
       <Leads aria-label="Short list" heading="Out at the same time:" leads={@listed}/>
     }
+    <Leads aria-label="Added" heading="Added:" leads={@added}/>
     <Leads aria-label="Also inspected" heading="Also inspected:" leads={@unlisted}/>
     <a class="button small" href="/doubts/{doubt.number}">"Look into doubt {doubt.number}"</a>
   </article>

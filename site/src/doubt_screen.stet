@@ -2,10 +2,12 @@
 import calls
 import icons { Icon }
 import locale
+import widgets/dialog
 import widgets/toasts
+import ../../share/findings { outing_in_words }
 import ../../share/layouts { grid_name }
 import ../../src/account
-import ../../src/doubts { DoubtSummary, Statement }
+import ../../src/doubts { DoubtSummary, Lead, Statement }
 import ../../src/evidence { Evidence }
 import ./doubt_parts { Leads }
 import ./grid_parts { GridLink, PlaceLink }
@@ -68,6 +70,9 @@ view Inquiry(doubt: DoubtSummary, evidence: Evidence, may_inspect: Bool, on.step
         "If it was already wrong when it left its slot, look at the earlier outing too."
       </p>
     }
+    if evidence.back > doubt.reach and doubt.clearance is none {
+      <WidenOffer doubt={doubt.number} back={evidence.back}/>
+    }
     for chart in evidence.charts {
       if shows_two(evidence) { <h3>"The {outing_name(chart.back)}"</h3> }
       <Timeline suspect={doubt.suspect.card} chart={chart} companions={evidence.companions}/>
@@ -106,6 +111,24 @@ view OutingHeader(evidence: Evidence, on.step: Int) {
   </div>
 }
 
+view WidenOffer(doubt: Int, back: Int) {
+  fn widen() {
+    outing = back  // The page may step to another while she's being asked.
+    question = "Widen doubt {doubt} to {outing_in_words(outing)}?"
+    detail =
+      "Every other grid from that outing and the later ones will be marked. This can't be undone."
+    if await dialog.confirm(question, detail, accept: "Widen the doubt") {
+      await Server.doubts.widen(doubt, outing)
+      toasts.show("The doubt is widened, and its grids are marked for everyone.")
+    }
+  }
+
+  <div class="row">
+    <button on.click={await widen()}>"Widen to this outing"</button>
+    <p class="hint">"The doubt doesn't go this far back yet."</p>
+  </div>
+}
+
 view Companions(doubt: DoubtSummary, evidence: Evidence, may_inspect: Bool) {
   live is_last = evidence.back == 0
   live count = evidence.companions.size.with_noun("grid", "grids")
@@ -122,13 +145,16 @@ view Companions(doubt: DoubtSummary, evidence: Evidence, may_inspect: Bool) {
         "Those with the most to link them to the suspect come first. "
         if evidence.back == 1 and doubt.covers_two_outings {
           "They're all on the short list."
-        } else if not @is_last {
+        } else if evidence.back > doubt.reach {
           "Being out this far back doesn't highlight a grid on the plates."
+        } else if not @is_last {
+          "The doubt has been widened to cover this outing."
         }
       </p>
     </hgroup>
     <ShortList
       companions={evidence.companions}
+      reasons={doubt.reasons}
       names_outings={shows_two(evidence)}
       may_inspect={may_inspect}
     />
@@ -144,7 +170,6 @@ view Quotation(verb: Str, statement: Statement, ...blockquote) {
 
 view ClearForm(doubt: DoubtSummary) {
   live decision = calls.deciding_on(doubt.progress)
-  live unseen = doubt.short_list.count(lead => lead.standing.finding is none)
 
   <form
     class="card"
@@ -154,11 +179,8 @@ view ClearForm(doubt: DoubtSummary) {
     }
   >
     <h2>"Clear this doubt"</h2>
-    if @unseen > 0 {
-      <p class="hint">
-        "Not yet inspected: {@unseen} of {doubt.short_list.size} on the short list."
-      </p>
-    }
+    <Uninspected leads={doubt.short_list} which="on the short list"/>
+    <Uninspected leads={doubt.added} which="added"/>
     if not doubt.still_wrong.is_empty() {
       <ul class="still-wrong">
         for grid in doubt.still_wrong {
@@ -176,4 +198,12 @@ view ClearForm(doubt: DoubtSummary) {
     />
     <button class="primary">"Clear the doubt"</button>
   </form>
+}
+
+view Uninspected(leads: List<Lead>, which: Str) {
+  live unseen = leads.count(lead => lead.standing.finding is none)
+
+  if @unseen > 0 {
+    <p class="hint">"Not yet inspected: {@unseen} of {leads.size} {which}."</p>
+  }
 }

@@ -55,6 +55,7 @@ view GridScreen(number: Int) at "/grids/{number}" in Shell {
 fn involves(doubt: doubts.Notice, number: Int) -> Bool {
   doubt.suspect == number
     or doubt.short_list.has(number)
+    or doubt.added.has(number)
     or doubt.findings.any(it => it.0 == number)
 }
 

@@ -1,27 +1,47 @@
 // The grids in a doubt that aren't on the list of the outing that's shown.
-import ../../src/doubts { DoubtSummary, Lead }
+import ../../share/findings { outing_in_words }
+import ../../src/doubts { DoubtSummary, Lead, Reason }
 import ./grid_parts { GridAndPlace }
 import ./verdict { Verdict }
 
 // Each grid has just one row on the page, so these leave out those in `shown`.
 pub view OtherGrids(doubt: DoubtSummary, shown: Set<Int>, may_inspect: Bool) {
-  live inspected = doubt.inspected.filter(lead => {
-    lead.card.number != doubt.suspect.card.number and not shown.has(lead.card.number)
-  })
+  live added = doubt.added.filter(lead => not shown.has(lead.card.number))
+  live placed = shown.union(Set.of((@added + [doubt.suspect]).map(lead => lead.card.number)))
+  live sections: List<(Text, List<Lead>)> = [
+    (if @added.size < doubt.added.size { "Also added" } else { "Added" }, @added),
+    ("The suspect", [doubt.suspect]),
+    ("Also inspected", doubt.inspected.filter(lead => not @placed.has(lead.card.number))),
+  ]
 
-  <Rows heading="The suspect" leads={[doubt.suspect]} may_inspect={may_inspect}/>
-  <Rows heading="Also inspected" leads={@inspected} may_inspect={may_inspect}/>
+  for i, (heading, leads) in @sections key i {
+    <Rows heading={heading} leads={leads} reasons={doubt.reasons} may_inspect={may_inspect}/>
+  }
 }
 
-view Rows(heading: Str, leads: List<Lead>, may_inspect: Bool) {
+view Rows(heading: Str, leads: List<Lead>, reasons: Map<Int, List<Reason>>, may_inspect: Bool) {
   if leads.is_empty() { return }
   <h2>{heading}</h2>
   <ul class="list other-grids" aria-label={heading}>
     for lead in leads key lead.card.number {
       <li>
-        <div><GridAndPlace card={lead.card}/></div>
+        <div>
+          <GridAndPlace card={lead.card}/>
+          <Reasons reasons={reasons.get(lead.card.number) else []}/>
+        </div>
         <Verdict standing={lead.standing} may_inspect={may_inspect}/>
       </li>
     }
   </ul>
+}
+
+pub view Reasons(reasons: List<Reason>) {
+  for i, reason in reasons key i { <p class="reason">{reason_in_words(reason)}</p> }
+}
+
+fn reason_in_words(reason: Reason) -> Text {
+  match reason {
+    :shared_outing(back) =>
+      "Added by widening, since it was out with the suspect on {outing_in_words(back)}."
+  }
 }

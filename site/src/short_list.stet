@@ -1,10 +1,17 @@
 // The grids to inspect for a doubt, with what points to each and what the manager has found.
 import locale
+import ../../src/doubts { Reason }
 import ../../src/evidence { Clue, Companion, Lane }
 import ./grid_parts { GridAndPlace }
+import ./other_grids { Reasons }
 import ./verdict { Verdict }
 
-pub view ShortList(companions: List<Companion>, names_outings: Bool, may_inspect: Bool) {
+pub view ShortList(
+  companions: List<Companion>,
+  reasons: Map<Int, List<Reason>>,
+  names_outings: Bool,
+  may_inspect: Bool,
+) {
   <ol class="list short-list">
     for companion in companions key companion.card.number {
       <li>
@@ -15,6 +22,7 @@ pub view ShortList(companions: List<Companion>, names_outings: Bool, may_inspect
             if names_outings { ", on {outings_in_words(companion.lanes)}" }
           </small>
           for i, clue in companion.clues key i { <p class="clue">{clue_in_words(clue)}</p> }
+          <Reasons reasons={reasons.get(companion.card.number) else []}/>
         </div>
         <Verdict standing={companion.standing} may_inspect={may_inspect}/>
       </li>
