@@ -1,6 +1,14 @@
 // What the manager finds when she inspects a grid, and how a grid is marked while it's in doubt.
+import ./layouts { grid_name }
 
-pub type Finding = right | wrong
+// `specimen_of` is a finding of wrong that names the grid whose specimen was found.
+pub type Finding = right | wrong | specimen_of(grid: Int)
+
+pub table Finding.in_words(self) -> Text {
+  :right             => "the right specimen"
+  :wrong             => "the wrong specimen"
+  :specimen_of(grid) => "{grid_name(grid)}'s specimen"
+}
 
 // From the least serious to the most. A grid that's in several doubts has the most serious.
 pub table Mark | words: Str {

@@ -105,6 +105,7 @@ pub fn marks(db: State) -> Map<Int, Mark> {
         and doubt.cleared is none
         and (doubt.grid == grid
           or highlights.is_still_wrong(db, number, doubt, grid)
+          or (any other: Int { highlights.names(db, number, doubt, other, grid) })
           or ((doubt.short_list.has(grid) or doubt.added.has(grid))
             and not doubt.findings.has(grid)))
     }
@@ -160,7 +161,7 @@ fn add_marks(db: State, edit marked: Map<Int, Mark>, number: Int, doubt: Doubt) 
 
   mark_each(edit marked, [doubt.grid], :suspect)
   mark_each(edit marked, inspections.still_wrong(db, number, doubt), :wrong)
-  mark_each(edit marked, inspections.to_inspect(doubt), :to_inspect)
+  mark_each(edit marked, inspections.to_inspect(db, number, doubt), :to_inspect)
 }
 
 fn mark_each(edit marked: Map<Int, Mark>, grids: [Int], mark: Mark) {

@@ -80,7 +80,8 @@ pub fn inspect(edit db: State, stamp: Stamp, number: Int, grid: Int, finding: Fi
   claim succeeds
     == ((old db).doubts.row(number) is some(was)
       and was.cleared is none
-      and ((old db).grids.row(grid) is not none or is_repeat(old db, number, was, grid, finding)))
+      and (is_repeat(old db, number, was, grid, finding)
+        or ((old db).grids.row(grid) is not none and may_name(old db, number, was, grid, finding))))
   claim if succeeds {
     db.doubts.row(number) is some(doubt) and doubt.findings.get(grid) == finding
   }
@@ -90,6 +91,7 @@ pub fn inspect(edit db: State, stamp: Stamp, number: Int, grid: Int, finding: Fi
   var saved = open_doubt(db, number)
   is_settled = inspections.is_settled(db, number, saved, grid)
   if saved.findings.get(grid) == finding and not is_settled { return }
+  if finding is :specimen_of(named) { check_named(db, number, saved, grid, named) }
   _ = ledger.write(edit db, stamp, grid, :inspected(number, finding))
   saved.findings[grid] = finding
   db.doubts.put(number, saved)
@@ -98,6 +100,29 @@ pub fn inspect(edit db: State, stamp: Stamp, number: Int, grid: Int, finding: Fi
 spec fn is_repeat(db: State, number: Int, doubt: Doubt, grid: Int, finding: Finding) -> Bool {
   doubt.findings.get(grid) == finding
     and (finding is :right or not highlights.is_settled(db, number, grid))
+}
+
+spec fn may_name(db: State, number: Int, doubt: Doubt, grid: Int, finding: Finding) -> Bool {
+  :specimen_of(named) = finding else return true
+  named != grid and db.grids.row(named) is not none and every other: Int {
+    other == grid or not highlights.names(db, number, doubt, other, named)
+  }
+}
+
+fn check_named(db: State, number: Int, doubt: Doubt, grid: Int, named: Int) {
+  claim succeeds == may_name(db, number, doubt, grid, :specimen_of(named))
+
+  _ = ledger.grid(db, named)
+  if named == grid {
+    fail calls.invalid("If {grid_name(grid)} has its own specimen, record it as right.")
+  }
+
+  namings = inspections.namings(db, number, doubt)
+  if namings.keys().first_where(it => it != grid and namings[it] == named) is some(other) {
+    fail calls.invalid(
+      "{grid_name(named)}'s specimen has already been found on {grid_name(other)}."
+    )
+  }
 }
 
 pub fn withdraw(edit db: State, stamp: Stamp, number: Int, grid: Int) {

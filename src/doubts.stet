@@ -35,7 +35,7 @@ pub data Recorded { doubt: Int, grid: Int, line: Line? }
 pub data Progress { number: Int, findings: List<Recorded>, widened_to: Int = 0 }
 
 // Why a doubt wants a grid inspected, other than for being on its short list.
-pub type Reason = shared_outing(back: Int)
+pub type Reason = shared_outing(back: Int) | specimen_on(grid: Int)
 
 // `reach` is the earliest outing that's covered. `added` has the grids that are there only for one
 // of `reasons`, and `inspected` has each grid that has a finding. `still_wrong` has
@@ -206,7 +206,7 @@ fn notice(db: State, number: Int) -> Notice {
     report: statement(db, doubt.raised),
     short_list: doubt.short_list,
     covers_two_outings: doubt.covers_two_outings,
-    added: added(doubt),
+    added: added(db, number, doubt),
     findings: doubt.findings.map((grid, finding) => (grid, finding)),
     settled: doubt.findings.keys().filter(grid => inspections.is_settled(db, number, doubt, grid)),
   }
@@ -240,8 +240,8 @@ fn summary(db: State, user: User, number: Int) -> DoubtSummary {
     short_list: leads(db, user, number, doubt, doubt.short_list),
     covers_two_outings: doubt.covers_two_outings,
     reach: doubt.reach(),
-    added: leads(db, user, number, doubt, added(doubt)),
-    reasons: reasons(doubt),
+    added: leads(db, user, number, doubt, added(db, number, doubt)),
+    reasons: reasons(db, number, doubt),
     inspected: leads(db, user, number, doubt, doubt.findings.keys()),
     still_wrong: inspections.still_wrong(db, number, doubt),
     progress: progress(db, number, doubt),
@@ -249,11 +249,20 @@ fn summary(db: State, user: User, number: Int) -> DoubtSummary {
   }
 }
 
-fn added(doubt: Doubt) -> List<Int> { doubt.added.keys().sorted() }
+fn added(db: State, number: Int, doubt: Doubt) -> List<Int> {
+  reasons(db, number, doubt)
+    .keys()
+    .filter(it => it != doubt.grid and not doubt.short_list.has(it))
+    .sorted()
+}
 
-fn reasons(doubt: Doubt) -> Map<Int, List<Reason>> {
+fn reasons(db: State, number: Int, doubt: Doubt) -> Map<Int, List<Reason>> {
   var found = Map<Int, List<Reason>>()
   for grid, back in doubt.added { found[grid] = [:shared_outing(back)] }
+  for grid, named in inspections.namings(db, number, doubt) {
+    found.get_or_insert(named, []).push(:specimen_on(grid))
+  }
+
   found
 }
 

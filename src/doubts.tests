@@ -182,7 +182,13 @@ test "recording the same finding again adds nothing to the history" {
 
 test "only a manager withdraws a finding, while its doubt is open, and both lines stay" {
   play(() => {
-    ((maren, ann), finding) = (under_the_beam(), each(Finding.right, :wrong))
+    (maren, ann) = under_the_beam()
+    (finding, words) = each(
+      (Finding.right, "the right specimen"),
+      (Finding.wrong, "the wrong specimen"),
+      (Finding.specimen_of(3), "G-003's specimen"),
+    )
+
     inspects(maren, 1, 4, finding)
     expect marks(ann)[3] == if finding is :right { "" } else { "wrong specimen" }
     expect ann.send(withdrawal(ann, 1, 4)) fails e and e.kind is :forbidden
@@ -191,8 +197,8 @@ test "only a manager withdraws a finding, while its doubt is open, and both line
     expect maren.send(withdrawal(maren, 1, 4)) fails e and e.message.contains("no finding")
     expect marks(ann)[3] == "to inspect"
     expect ann.send(Server.grids.one(4)).happenings[..2].map(it => it.deed) == [
-      "withdrew the finding of the {finding.name} specimen on G-004, in doubt 1",
-      "found the {finding.name} specimen on G-004, in doubt 1",
+      "withdrew the finding of {words} on G-004, in doubt 1",
+      "found {words} on G-004, in doubt 1",
     ]
 
     inspects(maren, 1, 4, finding)
@@ -411,7 +417,9 @@ test "the manager withdraws a finding that she pressed by mistake" with test_tab
     (tab, button) = (maren.open_tab("/doubts/1"), "Withdraw the finding on G-004")
     expect not tab.is_visible(button)
     tab.click("G-004 has the wrong specimen")
+    expect tab.texts(css("[aria-pressed=true]")) == ["Wrong specimen"]
     tab.click("G-004 has the right specimen")
+    expect tab.texts(css("[aria-pressed=true]")) == ["Right specimen"]
     expect not ann.open_tab("/doubts/1", browser: "bench").is_visible(button)
 
     tab.click(button)
@@ -419,6 +427,7 @@ test "the manager withdraws a finding that she pressed by mistake" with test_tab
     expect tab.count(css("[aria-pressed=true], .lead")) == 0 and not tab.is_visible(button)
     tab.click("G-004 has the right specimen")
     expect tab.texts(css(".lead")) == ["G-004 with Ann · found right"]
+    expect tab.texts(css("[aria-pressed=true]")) == ["Right specimen"]
   })
 }
 
@@ -469,7 +478,7 @@ test "a finding is saved just if that grid's is still the one that the manager s
     if shown is some(finding) { inspects(deputy, 1, 2, finding) }
     tab = maren.open_tab("/doubts/1")
     tab.set_network(:late_request(5s))
-    tab.click("G-002 has the {hers.name} specimen")
+    tab.click("G-002 has {hers.in_words()}")
     inspects(deputy, 1, other_grid, theirs)
     wait(20s)
 

@@ -306,12 +306,14 @@ test "whichever outing is shown, a doubt's page has all its findings, and keeps 
     maren = with_sample()
     var rng = random.new(seed), found = Map<Int, Finding>()
     for _ in 0..6 {
-      (grid, finding) = (rng.below(21) + 1, Finding.all[rng.below(2)])
+      (grid, finding) = (rng.below(21) + 1, if rng.below(2) == 0 { Finding.right } else { :wrong })
       inspects(maren, 2, grid, finding)
       found[grid] = finding
     }
 
-    expected = found.map((grid, finding) => "G-{grid.zero_pad(3)} {finding.name}")
+    expected = found.map(
+      (grid, finding) => "G-{grid.zero_pad(3)} {if finding is :right { "right" } else { "wrong" }}"
+    )
     tab = maren.open_tab("/doubts/2?back={rng.below(3)}")
     expect findings_shown(tab) == expected
     tab.type("Your note", "Swapped back.")

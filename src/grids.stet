@@ -1,9 +1,11 @@
 // The catalog of grids, and what people add to one's record apart from moving it.
 import calls { Edit }
 import server/backend { Tx, User }
+import ../share/findings { Finding }
 import ../share/texts { Label, Note }
 import ./access
 import ./cards { GridCard }
+import ./doubt_ledger
 import ./highlights
 import ./history { Happening }
 import ./inspections
@@ -11,10 +13,10 @@ import ./ledger
 import ./state { State }
 import ./words
 
-// `found_wrong_in` has the cleared doubts that keep it marked.
+// `found_wrong_in` has the cleared doubts that keep it marked, each with its finding.
 pub data GridRecord {
   card: GridCard,
-  found_wrong_in: List<Int>,
+  found_wrong_in: List<(Int, Finding)>,
   may_relabel: Bool,
   happenings: List<Happening>,
 }
@@ -30,7 +32,8 @@ export query one(user: User, db: State, number: Int) -> GridRecord {
 
   GridRecord {
     card: cards.for_grid(db, user, number),
-    found_wrong_in: inspections.doubts_against(db, number),
+    found_wrong_in: inspections.doubts_against(db, number)
+      .map(doubt => (doubt, doubt_ledger.doubt(db, doubt).findings[number])),
     may_relabel: access.may_relabel(db, user, number),
     happenings: history.of_grid(db, number),
   }

@@ -9,13 +9,19 @@ pub spec fn gives(db: State, number: Int, doubt: Doubt, grid: Int, mark: Mark) -
   doubt.cleared is none and match mark {
     :suspect => grid == doubt.grid
     :wrong => is_still_wrong(db, number, doubt, grid)
-    :to_inspect => is_to_inspect(doubt, grid)
+    :to_inspect => is_to_inspect(db, number, doubt, grid)
     :unmarked => false
   }
 }
 
-pub spec fn is_to_inspect(doubt: Doubt, grid: Int) -> Bool {
-  (doubt.short_list.has(grid) or doubt.added.has(grid)) and doubt.findings.get(grid) is none
+pub spec fn is_to_inspect(db: State, number: Int, doubt: Doubt, grid: Int) -> Bool {
+  ((doubt.short_list.has(grid) or doubt.added.has(grid)) and doubt.findings.get(grid) is none)
+    or any other: Int { names(db, number, doubt, other, grid) }
+}
+
+// Whether a doubt has an unsettled finding that `grid` carries the specimen of `named`.
+pub spec fn names(db: State, number: Int, doubt: Doubt, grid: Int, named: Int) -> Bool {
+  doubt.findings.get(grid) == some(:specimen_of(named)) and not is_settled(db, number, grid)
 }
 
 pub spec fn is_finding(db: State, line: Line, doubt: Int, grid: Int) -> Bool {

@@ -90,10 +90,9 @@ fn in_words(entry: Entry) -> (Text, Text) {
     :relabeled(from, to) => ("relabeled {grid}", "From “{from.in_full()}” to “{to.in_full()}”")
     :noted(note) => ("added a note to {grid}", note)
     :doubted(doubt, reason) => ("reported {grid} as suspect, in doubt {doubt}", reason)
-    :inspected(doubt, finding) =>
-      ("found the {finding.name} specimen on {grid}, in doubt {doubt}", "")
+    :inspected(doubt, finding) => ("found {finding.in_words()} on {grid}, in doubt {doubt}", "")
     :withdrew(doubt, finding) =>
-      ("withdrew the finding of the {finding.name} specimen on {grid}, in doubt {doubt}", "")
+      ("withdrew the finding of {finding.in_words()} on {grid}, in doubt {doubt}", "")
     :widened(doubt, back) => ("widened doubt {doubt}, about {grid}, to {outing_in_words(back)}", "")
     :cleared(doubt, note) => ("cleared doubt {doubt}, about {grid}", note)
   }

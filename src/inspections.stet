@@ -41,11 +41,32 @@ pub fn still_wrong(db: State, number: Int, doubt: Doubt) -> List<Int> {
   })
 }
 
-// The grids that a doubt wants inspected, while it's open.
-pub fn to_inspect(doubt: Doubt) -> List<Int> {
-  claim every grid: Int { result.has(grid) == highlights.is_to_inspect(doubt, grid) }
+// For each grid whose unsettled finding names another, that other.
+pub fn namings(db: State, number: Int, doubt: Doubt) -> Map<Int, Int> {
+  claim every grid: Int {
+    every named: Int {
+      (result.get(grid) == named) == highlights.names(db, number, doubt, grid, named)
+    }
+  }
 
-  (doubt.short_list + doubt.added.keys()).filter(grid => not doubt.findings.has(grid))
+  var found = Map<Int, Int>()
+  for grid, finding in doubt.findings {
+    if finding is :specimen_of(named) and not is_settled(db, number, doubt, grid) {
+      found[grid] = named
+    }
+  }
+
+  found
+}
+
+// The grids that a doubt wants inspected, while it's open.
+pub fn to_inspect(db: State, number: Int, doubt: Doubt) -> List<Int> {
+  claim every grid: Int {
+    result.has(grid) == highlights.is_to_inspect(db, number, doubt, grid)
+  }
+
+  uninspected = (doubt.short_list + doubt.added.keys()).filter(grid => not doubt.findings.has(grid))
+  uninspected + namings(db, number, doubt).values()
 }
 
 // The cleared doubts that keep a grid marked wrong, oldest first.

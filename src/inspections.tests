@@ -134,3 +134,68 @@ test "a screen that missed a settling, or the fresh finding after it, decides no
     expect maren.send(cleared) fails e and e.message.contains("since you looked")
   })
 }
+
+// ## Naming whose specimen it was
+
+test "a finding may name any other grid that no other unsettled finding in its doubt names" {
+  play(() => {
+    (maren, ann) = four_grids()
+    for _ in 1..=2 { reports(ann, 1) }
+    inspects(maren, 1, 1, :specimen_of(2))
+    expect marks(ann) == ["suspect", "to inspect", "", ""]
+    expect inspects(maren, 1, 3, :specimen_of(2)) fails e
+      and e.message == "G-002's specimen has already been found on G-001."
+    expect inspects(maren, 1, 3, :specimen_of(3)) fails e and e.kind is :invalid
+    expect inspects(maren, 1, 3, :specimen_of(5)) fails e and e.kind is :not_found
+    inspects(maren, 2, 3, :specimen_of(2))
+
+    match each(0..3) {
+      0 => corrects(ann, 1)
+      1 => inspects(maren, 1, 1, :specimen_of(4))
+      else => maren.send(withdrawal(maren, 1, 1))
+    }
+
+    inspects(maren, 1, 3, :specimen_of(2))
+  })
+}
+
+test "a named grid is to be inspected even if it was found right, until the settling or clearing" {
+  play(() => {
+    (maren, ann) = one_found_wrong()
+    inspects(maren, 1, 3, :right)
+    inspects(maren, 1, 2, :specimen_of(3))
+    expect marks(ann) == ["suspect", "wrong specimen", "to inspect", ""]
+    if each(false, true) { corrects(ann, 2) } else { maren.send(clearing(maren)) }
+    expect marks(ann)[2] == ""
+  })
+}
+
+test "naming a different grid is a new finding, and naming the same one isn't" {
+  play(() => {
+    (maren, ann) = one_found_wrong()
+    for named in [3, 3, 4] { inspects(maren, 1, 2, :specimen_of(named)) }
+    expect ann.send(Server.grids.one(2)).happenings[..3].map(it => it.deed) == [
+      "found G-004's specimen on G-002, in doubt 1",
+      "found G-003's specimen on G-002, in doubt 1",
+      "found the wrong specimen on G-002, in doubt 1",
+    ]
+    expect marks(ann) == ["suspect", "wrong specimen", "", "to inspect"]
+  })
+}
+
+test "the pages say whose specimen was found, and why that grid was added" with test_tabs {
+  play(() => {
+    (maren, _) = one_found_wrong()
+    inspects(maren, 1, 2, :specimen_of(4))
+    tab = maren.open_tab(each("/grids/2", "/grids/4"))
+    expect tab.texts(css(".lead")) == ["G-002 in A2 · found with G-004's specimen", "G-004 in A4"]
+    tab.click("Look into doubt 1")
+    tab.click("G-002 has the wrong specimen")
+    expect tab.texts(css("[aria-label=Added] p"))
+      == ["G-004 Heart, now in A4", "Its specimen was found on G-002."]
+
+    maren.send(clearing(maren))
+    tab.visit("/grids/2")
+    expect tab.has_text(css(".alert"), "Doubt 1 found G-004's specimen on this grid.")
+  })
+}

@@ -136,6 +136,11 @@ pub fn Model.answer(edit self, who: Who, call: Call) -> Answer {
       if not doubt.is_open { return :invalid }
       if not @grids.has(grid) { return :not_found }
       if doubt.found.get(grid) == finding and not @is_settled(number, grid) { return :accepted }
+      if finding is :specimen_of(named) {
+        if not @grids.has(named) { return :not_found }
+        if named == grid or @namers(number, named).any(it => it != grid) { return :invalid }
+      }
+
       @forget(number, grid)
       @doubts[number].found[grid] = finding
       edit disproofs = @grids[grid].disproved_in
@@ -145,7 +150,7 @@ pub fn Model.answer(edit self, who: Who, call: Call) -> Answer {
         disproofs[number] = Set()
       }
 
-      @tell(who, grid, "found the {finding.name} specimen on {name(grid)}, in doubt {number}")
+      @tell(who, grid, "found {specimen(finding)} on {name(grid)}, in doubt {number}")
     }
     :withdraw(number, grid) => {
       if who != :maren { return :forbidden }
@@ -153,7 +158,7 @@ pub fn Model.answer(edit self, who: Who, call: Call) -> Answer {
       if not doubt.is_open { return :invalid }
       finding = @doubts[number].found.swap_remove(grid) else return :invalid
       @forget(number, grid)
-      what = "the finding of the {finding.name} specimen on {name(grid)}"
+      what = "the finding of {specimen(finding)} on {name(grid)}"
       @tell(who, grid, "withdrew {what}, in doubt {number}")
     }
     :clear(number) => {
@@ -169,6 +174,12 @@ pub fn Model.answer(edit self, who: Who, call: Call) -> Answer {
 }
 
 fn name(grid: Int) -> Text { "G-{grid.zero_pad(3)}" }
+
+table specimen(finding: Finding) -> Text {
+  :right             => "the right specimen"
+  :wrong             => "the wrong specimen"
+  :specimen_of(grid) => "{name(grid)}'s specimen"
+}
 
 fn Model.tell(edit self, who: Who, grid: Int, deed: Str, slot: Slot? = none) {
   @events.push(Event { step: @step, grid, slot, sentence: "{who.title} {deed}" })
@@ -207,7 +218,17 @@ pub fn Case.shared(self, grid: Int) -> Int? { @met[..@covered].find_where(it => 
 
 pub fn Model.added(self, number: Int) -> List<Int> {
   doubt = @doubts[number]
-  @grids.keys().filter(grid => doubt.shared(grid) is not none and not doubt.short_list.has(grid))
+  @grids.keys().filter(grid => {
+    (doubt.shared(grid) is not none or not @namers(number, grid).is_empty())
+      and grid != doubt.suspect
+      and not doubt.short_list.has(grid)
+  })
+}
+
+// The grids whose unsettled findings name this one.
+pub fn Model.namers(self, number: Int, named: Int) -> List<Int> {
+  found = @doubts[number].found
+  found.keys().filter(grid => found[grid] == :specimen_of(named) and @is_still_wrong(number, grid))
 }
 
 pub fn Model.mark(self, grid: Int) -> Mark {
@@ -215,5 +236,6 @@ pub fn Model.mark(self, grid: Int) -> Mark {
   if open.any(doubt => doubt.suspect == grid) { return :suspect }
   if @doubts.any((number, _) => @is_still_wrong(number, grid)) { return :wrong }
   is_listed = open.any(doubt => doubt.shared(grid) is not none and not doubt.found.has(grid))
-  if is_listed { :to_inspect } else { :unmarked }
+  is_named = @doubts.any((number, doubt) => doubt.is_open and not @namers(number, grid).is_empty())
+  if is_listed or is_named { :to_inspect } else { :unmarked }
 }

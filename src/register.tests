@@ -59,7 +59,7 @@ fn next_call(edit rng: random.Rng, model: Model) -> (Who, Call) {
   inspected = found.get(one_up_to(edit rng, found.size) - 1) else grid
   if model.grids.size < 3 { return (anyone, :register(slot)) }
 
-  match rng.below(27) {
+  match rng.below(30) {
     0 => (anyone, :register(if rng.below(2) == 0 { slot } else { none }))
     1..=2 => (anyone, :take_out(grid))
     3 => (anyone, :put_back(grid, slot))
@@ -70,6 +70,7 @@ fn next_call(edit rng: random.Rng, model: Model) -> (Who, Call) {
     11..=12 => (decider, :withdraw(doubt, inspected))
     13..=14 => (decider, :relabel(inspected, rng.below(2) == 0))
     15..=17 => (anyone, :widen(doubt, rng.below(4)))
+    18..=20 => (decider, :inspect(doubt, grid, :specimen_of(one_up_to(edit rng, model.grids.size))))
     else => match model.grids.get(grid)?.spot {
       some(:held_by(holder)) => (holder, :put_back(grid, slot))
       else => (anyone, :take_out(grid))
@@ -148,11 +149,12 @@ fn expected_lead(model: Model, number: Int, grid: Int) -> (Text, Finding?, Bool)
 
 fn expected_reasons(model: Model, number: Int, grid: Int) -> List<Reason> {
   doubt = model.doubts[number]
+  var reasons = model.namers(number, grid).map(other => Reason.specimen_on(other))
   if doubt.shared(grid) is some(back) and back >= doubt.listed {
-    [:shared_outing(back)]
-  } else {
-    []
+    reasons.insert(0, :shared_outing(back))
   }
+
+  reasons
 }
 
 fn compare_grids(client: TestClient, model: Model) {
@@ -234,8 +236,10 @@ fn compare_histories(client: TestClient, model: Model, times: [Moment]) {
 
   for grid, _ in model.grids {
     record = client.send(Server.grids.one(grid))
-    expect record.found_wrong_in == model.doubts.keys()
-      .filter(it => not model.doubts[it].is_open and model.is_still_wrong(it, grid))
+    expect record.found_wrong_in
+      == model.doubts.keys()
+        .filter(it => not model.doubts[it].is_open and model.is_still_wrong(it, grid))
+        .map(it => (it, model.doubts[it].found[grid]))
     expect told(record.happenings, times)
       == events.filter(it => it.grid == grid).map(it => (it.step, it.sentence))
   }

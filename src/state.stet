@@ -51,7 +51,7 @@ pub DoubtIndexes is store.Indexes<Int, Doubt> {
   fn add_keys(edit self, number: Int, doubt: Doubt) {
     if doubt.cleared is none {
       @open.add(number)
-    } else if doubt.findings.values().has(:wrong) {
+    } else if doubt.findings.values().any(finding => finding is not :right) {
       @cleared_with_wrong.add(number)
     }
   }

@@ -101,8 +101,8 @@ pub view Leads(heading: Str, leads: List<Lead>, ...ul) {
 view LeadChip(lead: Lead) {
   live tone: Literal = match lead.standing.finding {
     none => "unseen"
-    some(:right) => "done"
-    else => if lead.standing.is_settled { "done" } else { "wrong" }
+    some(:wrong | :specimen_of(_)) if not lead.standing.is_settled => "wrong"
+    else => if lead.card.mark is :to_inspect { "unseen" } else { "done" }
   }
 
   <li class="lead lead-{@tone}" data-tip={lead.card.label.specimen}>

@@ -1,5 +1,6 @@
 // One grid's record: what it carries, where it is, and all that has happened to it.
 import icons { Icon }
+import ../../share/findings { Finding }
 import ../../share/layouts { grid_name }
 import ../../src/cards { GridCard }
 import ../../src/doubts
@@ -33,7 +34,9 @@ view GridScreen(number: Int) at "/grids/{number}" in Shell {
       </button>
     }
   </header>
-  for doubt in @record.found_wrong_in { <StillWrong doubt={doubt}/> }
+  for (doubt, finding) in @record.found_wrong_in key doubt {
+    <StillWrong doubt={doubt} finding={finding}/>
+  }
   for doubt in @notices.doubts if involves(doubt, number) {
     <DoubtNotice doubt={doubt} cards={@notices.cards}/>
   }
@@ -59,11 +62,11 @@ fn involves(doubt: doubts.Notice, number: Int) -> Bool {
     or doubt.findings.any(it => it.0 == number)
 }
 
-view StillWrong(doubt: Int) {
+view StillWrong(doubt: Int, finding: Finding) {
   <div class="alert danger">
     <p>
       <a href="/doubts/{doubt}">"Doubt {doubt}"</a>
-      " found the wrong specimen on this grid. "
+      " found {finding.in_words()} on this grid. "
       "To end the mark, report it again, so that the manager can find it right or put it right. "
       "Or whoever registered it, or a manager, can change its specimen's name."
     </p>

@@ -8,7 +8,7 @@ pub view Legend() {
     <Symbol meaning="In its slot"><Disc/></Symbol>
     <Symbol meaning="Out with someone"><MissingDisc/></Symbol>
     <Symbol meaning="Suspect, or found wrong"><Disc/><Flag mark={:suspect}/></Symbol>
-    <Symbol meaning="Out at the same time: inspect"><Disc/><Flag mark={:to_inspect}/></Symbol>
+    <Symbol meaning="In doubt: inspect"><Disc/><Flag mark={:to_inspect}/></Symbol>
   </ul>
 }
 

@@ -1,5 +1,6 @@
 // The grids in a doubt that aren't on the list of the outing that's shown.
 import ../../share/findings { outing_in_words }
+import ../../share/layouts { grid_name }
 import ../../src/doubts { DoubtSummary, Lead, Reason }
 import ./grid_parts { GridAndPlace }
 import ./verdict { Verdict }
@@ -43,5 +44,6 @@ fn reason_in_words(reason: Reason) -> Text {
   match reason {
     :shared_outing(back) =>
       "Added by widening, since it was out with the suspect on {outing_in_words(back)}."
+    :specimen_on(grid) => "Its specimen was found on {grid_name(grid)}."
   }
 }

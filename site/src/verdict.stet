@@ -6,7 +6,9 @@ import ../../src/doubts { Recorded, Standing }
 
 pub view Verdict(standing: Standing, may_inspect: Bool) {
   <div class="verdict">
-    if standing.is_settled or not may_inspect { <FindingBadge standing={standing}/> }
+    if not may_inspect or standing.is_settled or standing.finding is some(:specimen_of(_)) {
+      <FindingBadge standing={standing}/>
+    }
     if may_inspect {
       <FindingButtons standing={standing}/>
       if standing.finding is not none { <WithdrawButton standing={standing}/> }
@@ -18,18 +20,34 @@ pub view Verdict(standing: Standing, may_inspect: Bool) {
 view FindingButtons(standing: Standing) {
   live decision = calls.deciding_on(standing)
   live name = grid_name(standing.grid)
+  live current: Finding? = if standing.is_settled { none } else { standing.finding }
+
+  // Pressing "Wrong specimen" again doesn't forget whose it was.
+  live wrong: Finding = if @current is some(:specimen_of(named)) {
+    :specimen_of(named)
+  } else {
+    :wrong
+  }
+
+  fn record(finding: Finding) { await Server.doubts.inspect(@decision.seen, finding) }
 
   <div class="segmented" role="group" aria-label="What's on {@name}">
-    for finding in Finding.all {
-      <button
-        class="finding-{finding.name}"
-        aria-label="{@name} has the {finding.name} specimen"
-        aria-pressed={standing.finding == finding and not standing.is_settled}
-        on.click={await Server.doubts.inspect(@decision.seen, finding)}
-      >
-        if finding is :right { "Right specimen" } else { "Wrong specimen" }
-      </button>
-    }
+    <button
+      class="finding-right"
+      aria-label="{@name} has the right specimen"
+      aria-pressed={@current is some(:right)}
+      on.click={await record(:right)}
+    >
+      "Right specimen"
+    </button>
+    <button
+      class="finding-wrong"
+      aria-label="{@name} has the wrong specimen"
+      aria-pressed={@current is some(:wrong | :specimen_of(_))}
+      on.click={await record(@wrong)}
+    >
+      "Wrong specimen"
+    </button>
   </div>
 }
 
@@ -61,6 +79,11 @@ view FindingBadge(standing: Standing) {
 }
 
 pub fn finding_in_words(finding: Finding, is_settled: Bool) -> Text {
-  found = "found {finding.name}"
+  found = match finding {
+    :right => "found right"
+    :wrong => "found wrong"
+    :specimen_of(_) => "found with {finding.in_words()}"
+  }
+
   if is_settled { "{found}, settled" } else { found }
 }
