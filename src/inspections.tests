@@ -1,4 +1,4 @@
-import test_tabs { css }
+import test_tabs { BrowserTab, css }
 import server/scenarios { TestClient }
 import ../share/findings { Finding }
 import ../share/texts { Label }
@@ -197,5 +197,32 @@ test "the pages say whose specimen was found, and why that grid was added" with 
     maren.send(clearing(maren))
     tab.visit("/grids/2")
     expect tab.has_text(css(".alert"), "Doubt 1 found G-004's specimen on this grid.")
+  })
+}
+
+pub fn names_on_page(tab: BrowserTab, grid: Str, search: Str) {
+  tab.click("Say whose specimen is on {grid}")
+  tab.type("It belongs to", search)
+  tab.click(css("[role=option]"))
+  tab.click("Record the finding")
+}
+
+test "the manager picks whose specimen she found, and can take the name off again" with test_tabs {
+  play(() => {
+    tab = one_found_wrong().0.open_tab("/doubts/1")
+    names_on_page(tab, "G-002", each("heart", "004"))
+    expect tab.texts(css(".verdict .badge")) == ["found with G-004's specimen"]
+
+    names_on_page(tab, "G-001", "heart")
+    expect tab.has_text(css("dialog"), "G-004's specimen has already been found on G-002.")
+    tab.type("It belongs to", "G-00")
+    expect tab.texts(css("[role=option]")) == ["G-002 Lung", "G-004 Heart", "G-003 Kidney"]
+    tab.press("escape")
+    tab.click("Cancel")
+
+    tab.click("Say whose specimen is on G-002")
+    tab.click("Record the finding")
+    expect tab.texts(css(".lead")) == ["G-002 in A2 · found wrong"]
+      and tab.count(css("dialog")) == 0
   })
 }

@@ -80,8 +80,11 @@ test "every dialog that shows a label or a name fits" with test_tabs {
     tab = with_long_words()[0].open_tab("/")
     tab.resize(390, 800)
     for (address, opener) in [
-      ("/grids/1", "Report G-001 as suspect"), ("/grids/1", "Take over G-001"),
-      ("/grids/1", "Correct the label"), ("/", "Edit box A"),
+      ("/grids/1", "Report G-001 as suspect"),
+      ("/grids/1", "Take over G-001"),
+      ("/grids/1", "Correct the label"),
+      ("/", "Edit box A"),
+      ("/doubts/2", "Say whose specimen is on G-002"),
     ] {
       tab.visit(address)
       tab.click(opener)

@@ -3,6 +3,7 @@ import calls
 import ../../share/findings { Finding }
 import ../../share/layouts { grid_name }
 import ../../src/doubts { Recorded, Standing }
+import ./naming_dialog { NamingDialog }
 
 pub view Verdict(standing: Standing, may_inspect: Bool) {
   <div class="verdict">
@@ -18,6 +19,7 @@ pub view Verdict(standing: Standing, may_inspect: Bool) {
 
 // A settled finding leaves its button up, since pressing that records a fresh one.
 view FindingButtons(standing: Standing) {
+  var is_naming = false
   live decision = calls.deciding_on(standing)
   live name = grid_name(standing.grid)
   live current: Finding? = if standing.is_settled { none } else { standing.finding }
@@ -49,6 +51,23 @@ view FindingButtons(standing: Standing) {
       "Wrong specimen"
     </button>
   </div>
+  <button
+    class="ghost small"
+    aria-label="Say whose specimen is on {@name}"
+    on.click={@is_naming = true}
+  >
+    "Say whose specimen it has"
+  </button>
+  if @is_naming {
+    <NamingDialog
+      grid={standing.grid}
+      on.name={
+        await record(if value is some(named) { :specimen_of(named) } else { :wrong })
+        @is_naming = false
+      }
+      on.close={@is_naming = false}
+    />
+  }
 }
 
 view WithdrawButton(standing: Standing) {
