@@ -29,6 +29,7 @@ test "each route keeps users apart" with scenarios {
     :shared("/_calls/grids/*"),
     :shared("/_calls/history/*"),
     :shared("/_calls/moves/*"),
+    :shared("/_calls/rings/*"),
     // This works only on an empty register. sample.tests checks who may call it.
     :untested("POST /_calls/sample/load"),
   ])
@@ -120,6 +121,7 @@ const only_for_managers: List<Text> = [
   "/_calls/doubts/inspect",
   "/_calls/doubts/withdraw",
   "/_calls/people/*",
+  "/_calls/rings/put_right",
 ]
 
 fn play_with_sample(scene: fn()) {

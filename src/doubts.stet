@@ -17,12 +17,14 @@ import ./state { State }
 pub data Statement { by: Text, at: Moment, text: Text }
 
 // What a doubt has found on one grid, and at which line. The manager sends it with a new finding.
+// `put_right` is the latest line to have put the grid right, after which it's another disc.
 pub data Standing {
   doubt: Int,
   grid: Int,
   finding: Finding?,
   line: Line? = none,
   is_settled: Bool = false,
+  put_right: Line? = none,
 }
 
 pub data Lead { card: GridCard, standing: Standing }
@@ -128,7 +130,9 @@ export mutation inspect(
   (number, grid) = (seen.value.doubt, seen.value.grid)
   doubt = doubt_ledger.open_doubt(db, number)
   current = standing(db, number, doubt, grid)
-  message = if current.line == seen.value.line {
+  message = if current.put_right != seen.value.put_right {
+    "{grid_name(grid)} has been put right since you looked. Check its slot, and then try again."
+  } else if current.line == seen.value.line {
     "The finding on {grid_name(grid)} has changed since you looked. Check it, and then try again."
   } else {
     finding_changed(doubt, grid)
@@ -278,6 +282,7 @@ pub fn standing(db: State, number: Int, doubt: Doubt, grid: Int) -> Standing {
     finding: doubt.findings.get(grid),
     line: if doubt.findings.has(grid) { inspections.latest_line(db, number, grid) } else { none },
     is_settled: inspections.is_settled(db, number, doubt, grid),
+    put_right: db.history.all_with_key(it => it.put_right, grid).keys().last(),
   }
 }
 

@@ -4,6 +4,7 @@ import test_tabs { css }
 import server/scenarios { becomes_true, kill, start, TestClient, wait }
 import ../share/texts { Label }
 import ./account { joined, manager }
+import ./history { Happening }
 import ./main { play }
 import ./moves { puts, stocked, takes }
 import ./people { invited }
@@ -63,16 +64,21 @@ pub fn inspects(who: TestClient, doubt: Int, grid: Int, finding: Finding) {
 pub fn inspection(who: TestClient, doubt: Int, grid: Int, finding: Finding) -> ExportCall<()> {
   shown = on_screen(who, doubt)
   lead = (shown?.inspected else []).first_where(it => it.card.number == grid)
-  seen = lead?.standing else Standing { doubt, grid, finding: none }
+  put_right = lines_of(who, grid).first_where(it => it.deed.contains("right, recording"))?.line
+  seen = lead?.standing else Standing { doubt, grid, finding: none, put_right }
   Server.doubts.inspect(Seen.of(seen), finding)
 }
 
 // The call that withdraws a grid's latest finding, whether or not the grid is on a list.
 pub fn withdrawal(who: TestClient, doubt: Int, grid: Int) -> ExportCall<()> {
-  exists = who.send(Server.grids.list()).any(it => it.number == grid)
-  lines = if exists { who.send(Server.grids.one(grid)).happenings } else { [] }
+  lines = lines_of(who, grid)
   latest = lines.first_where(it => it.deed.starts_with("found") and it.deed.ends_with(" {doubt}"))
   Server.doubts.withdraw(Seen.of(Recorded { doubt, grid, line: latest?.line }))
+}
+
+fn lines_of(who: TestClient, grid: Int) -> List<Happening> {
+  exists = who.send(Server.grids.list()).any(it => it.number == grid)
+  if exists { who.send(Server.grids.one(grid)).happenings } else { [] }
 }
 
 fn newest(who: TestClient) -> DoubtSummary {

@@ -34,6 +34,7 @@ pub spec fn is_finding(db: State, line: Line, doubt: Int, grid: Int) -> Bool {
 // Whether this line settles any earlier finding of wrong about the grid.
 pub spec fn settles(db: State, line: Line, grid: Int) -> Bool {
   db.history.row(line) is some(entry) and entry.grid == grid and match entry.deed {
+    :put_right(_, _, _) => true
     :relabeled(from, to) => from.specimen != to.specimen
     :inspected(other, :right) =>
       db.doubts.row(other) is some(doubt) and doubt.findings.get(grid) == some(:right)

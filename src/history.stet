@@ -54,12 +54,13 @@ pub fn of_grid(db: State, number: Int) -> List<Happening> {
 }
 
 fn lines_of_slot(db: State, slot: Slot) -> List<Line> {
-  // A slot's history misses no move into it or out of it, and has nothing else. The rules let no
-  // grid go straight from one slot to another.
+  // A slot's history misses no move or putting right into it or out of it, and has nothing else.
+  // The rules let no grid move straight from one slot to another.
   claim every line: Line {
     match db.history.row(line)?.deed {
       some(:moved(:in_slot(_), :in_slot(_))) => true
       some(:moved(from, to)) => result.has(line) == (from == :in_slot(slot) or to == :in_slot(slot))
+      some(:put_right(_, from, to)) => result.has(line) == (from == slot or to == slot)
       else => not result.has(line)
     }
   }
@@ -88,6 +89,10 @@ fn in_words(entry: Entry) -> (Text, Text) {
     :registered(label) => ("registered {grid}", label.in_full())
     :moved(from, to) => (move_in_words(grid, from, to), "")
     :relabeled(from, to) => ("relabeled {grid}", "From “{from.in_full()}” to “{to.in_full()}”")
+    :put_right(doubt, from, to) => (
+      "put {grid} right, recording it in {to.name()} in place of {from.name()}, in doubt {doubt}",
+      "",
+    )
     :noted(note) => ("added a note to {grid}", note)
     :doubted(doubt, reason) => ("reported {grid} as suspect, in doubt {doubt}", reason)
     :inspected(doubt, finding) => ("found {finding.in_words()} on {grid}, in doubt {doubt}", "")

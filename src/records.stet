@@ -17,7 +17,7 @@ pub data Person { id: Text?, name: Text }
 // its outing began.
 pub type Place = in_slot(slot: Slot) | out(holder: Person, since: Line)
 
-// `first_line` registered it, and `last_line` is the latest to have moved or relabeled it.
+// `first_line` registered it, and `last_line` is the latest to have changed its place or label.
 pub data Grid { label: Label, place: Place, first_line: Line, last_line: Line }
 
 pub type Deed =
@@ -30,6 +30,7 @@ pub type Deed =
   | cleared(doubt: Int, note: SavedNote)
   | withdrew(doubt: Int, finding: Finding)
   | widened(doubt: Int, back: Int)
+  | put_right(doubt: Int, from: Slot, to: Slot)
 
 // One line of the history.
 pub data Entry { at: Moment, by: Person, grid: Int, deed: Deed }

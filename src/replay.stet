@@ -176,6 +176,7 @@ pub fn is_settled(db: State, number: Int, grid: Int) -> Bool {
     else return false
   lines.any(
     line => line > found and match db.entry(line).deed {
+      :put_right(_, _, _) => true
       :relabeled(from, to) => from.specimen != to.specimen
       :inspected(other, :right) =>
         db.doubts.get(other) is some(doubt) and doubt.findings.get(grid) == some(:right)

@@ -11,6 +11,7 @@ import ./history
 import ./moves
 import ./people
 import ./reset
+import ./rings
 import ./sample
 import ./state { database }
 
@@ -32,6 +33,7 @@ pub fn add(edit router: backend.Router) {
   moves.add_routes(edit router)
   people.add_routes(edit router)
   reset.add_routes(edit router)
+  rings.add_routes(edit router)
   sample.add_routes(edit router)
   backend.add_sign_out(edit router, database)
   router.background(() => account_mail.send_codes(database))

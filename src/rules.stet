@@ -39,7 +39,8 @@ pub fn new_texts_have_words(before: State, after: State) -> Bool {
       match entry.deed {
         :registered(label) | :relabeled(_, label) => has_words(label.specimen)
         :noted(text) | :doubted(_, text) | :cleared(_, text) => has_words(text)
-        :moved(_, _) | :inspected(_, _) | :withdrew(_, _) | :widened(_, _) => true
+        :moved(_, _) | :inspected(_, _) | :withdrew(_, _) | :widened(_, _) | :put_right(_, _, _) =>
+          true
       }
     })
 }
@@ -69,7 +70,11 @@ pub fn changes_are_recorded(before: State, after: State) -> Bool {
     grid = new_grid else return true
     last = new_entry(before, after, number, grid.last_line) else return false
     was = old_grid else return is_newcomer_recorded(before, after, number, grid, last)
-    is_move = last.deed == :moved(was.place, grid.place) and grid.label == was.label
+    is_put_right = last.deed is :put_right(_, from, to)
+      and was.place == :in_slot(from)
+      and grid.place == :in_slot(to)
+    is_move =
+      (last.deed == :moved(was.place, grid.place) or is_put_right) and grid.label == was.label
     is_relabeling = last.deed == :relabeled(was.label, grid.label) and grid.place == was.place
     grid.first_line == was.first_line and (is_move or is_relabeling)
   })
@@ -141,6 +146,7 @@ fn has_happened(before: State, after: State, entry: Entry) -> Bool {
   match entry.deed {
     :registered(_) => false
     :moved(from, to) => from == was.place and to == grid.place
+    :put_right(_, from, to) => was.place == :in_slot(from) and grid.place == :in_slot(to)
     :relabeled(from, to) => from == was.label and to == grid.label
     else => true
   }
@@ -265,5 +271,30 @@ pub fn doubt_lines_are_true(before: State, after: State) -> Bool {
       :doubted(_, _) => was is none and doubt.raised == line and doubt.grid == entry.grid
       else => was?.cleared is none and doubt.cleared == line and doubt.grid == entry.grid
     }
+  })
+}
+
+// ## Rings
+
+pub fn rings_are_managers(before: State, after: State, tx: Tx) -> Bool {
+  roles.is_manager(tx.role) or after.history.all_changes(before.history, (_, _, added) => {
+    added?.deed is not some(:put_right(_, _, _))
+  })
+}
+
+// A grid is put right only on an unsettled finding, and the grid which that names is put right with
+// it, into the slot that it leaves. So that goes on round the ring, and no slot is left empty.
+pub fn rings_are_whole(before: State, after: State) -> Bool {
+  after.history.all_changes(before.history, (_, _, added) => {
+    entry = added else return true
+    :put_right(number, from, _) = entry.deed else return true
+    doubt = before.doubts.get(number) else return false
+    some(:specimen_of(named)) = doubt.findings.get(entry.grid) else return false
+    next = after.grids.get(named) else return false
+    doubt.cleared is none
+      and not replay.is_settled(before, number, entry.grid)
+      and next.place == :in_slot(from)
+      and new_entry(before, after, named, next.last_line)?.deed is some(:put_right(told, _, _))
+      and told == number
   })
 }

@@ -27,6 +27,7 @@ pub data HistoryIndexes {
   grid: store.Index<Int>,
   slot: store.Index<(Text, Int)>,
   finding: store.Index<(Int, Int)>,  // by doubt and grid
+  put_right: store.Index<Int>,       // by grid
   settling: store.Index<Int>,        // by grid, the lines that may settle a finding of wrong
 }
 
@@ -35,7 +36,14 @@ pub HistoryIndexes is store.Indexes<Line, Entry> {
     @grid.add(entry.grid)
     if entry.deed.slot() is some(slot) { @slot.add((slot.box, slot.number)) }
     if entry.deed is :inspected(doubt, _) { @finding.add((doubt, entry.grid)) }
+    if entry.deed is :put_right(_, from, to) {
+      @put_right.add(entry.grid)
+      @slot.add((from.box, from.number))
+      @slot.add((to.box, to.number))
+    }
+
     may_settle = match entry.deed {
+      :put_right(_, _, _) => true
       :relabeled(from, to) => from.specimen != to.specimen
       :inspected(_, finding) => finding is :right
       else => false
@@ -201,6 +209,16 @@ pub State is saved_state.Stored {
       rules.doubt_lines_are_true(before, after),
     )
     proved require kept_doubt_lines
+
+    kept_ring_managers =
+      tx.keeps_rule("only a manager puts a ring right", rules.rings_are_managers(before, after, tx))
+    proved require kept_ring_managers
+
+    kept_rings = tx.keeps_rule(
+      "a ring is put right whole, as its unsettled findings say",
+      rules.rings_are_whole(before, after),
+    )
+    proved require kept_rings
 
     // This one's proof rests on the invariant below.
     lists_are_right = rules.short_lists_are_right(before, after)

@@ -4,6 +4,7 @@ import ../share/findings { Finding }
 import ../share/texts { Label }
 import ./doubt_ledger
 import ./ledger { Stamp }
+import ./ring_ledger
 import ./records { Deed, Person, Place }
 
 const tray = GridBox { kind: :tray_12, name: "Tray", location: "" }
@@ -421,4 +422,68 @@ test "a doubt about a grid that's out can't leave out the outing before" {
     raised = ledger.write(edit db, stamp("maren"), 1, :doubted(1, "Odd"))
     db.doubts.insert(1, Doubt { grid: 1, raised, short_list: [] })
   }).contains("a short list has just")
+}
+
+// Grids 1 to 3 are in A1 to A3. In doubt 1, each names the next.
+fn with_ring() -> State {
+  var start = with_narrow_doubt()
+  third = ledger.register(edit start, stamp("bo"), label)
+  ledger.put_back(edit start, stamp("bo"), third, slot(3))
+  for grid in 1..=3 {
+    doubt_ledger.inspect(edit start, stamp("maren"), 1, grid, :specimen_of(grid % 3 + 1))
+  }
+
+  start
+}
+
+// Records each grid in another slot, without any of the ledger's checks.
+fn force_right(edit db: State, shifts: [(Int, Int)]) {
+  for (number, to) in shifts {
+    saved = ledger.grid(db, number)
+    deed = Deed.put_right(1, saved.place.slot() else slot(0), slot(to))
+    last_line = ledger.write(edit db, stamp("maren"), number, deed)
+    db.grids.put(number, Grid { ..saved, place: :in_slot(slot(to)), last_line })
+  }
+}
+
+test "only a manager puts a ring right" {
+  (id, broken) = each(("maren", ""), ("ann", "only a manager puts a ring right"))
+  expect broken_from(
+    with_ring(),
+    id,
+    db => ring_ledger.put_right(edit db, stamp(id), 1, each(1, 3)),
+  ) == broken
+}
+
+const bad_ring = "a ring is put right whole, as its unsettled findings say"
+
+test "a ring isn't put right in part, the wrong way round or into another slot" {
+  expect broken_from(with_ring(), "maren", db => force_right(edit db, [(1, 3), (2, 1), (3, 2)]))
+    == ""
+  attempts: List<List<(Int, Int)>> = [
+    [(1, 2), (2, 1)],
+    [(1, 2), (2, 3), (3, 1)],
+    [(1, 4), (2, 1), (3, 2)],
+    [(1, 4)],
+  ]
+  expect broken_from(with_ring(), "maren", db => force_right(edit db, attempts[each(0..4)]))
+    == bad_ring
+}
+
+test "no finding puts a grid right twice, or once its doubt is cleared" {
+  var start = with_ring()
+  if each(false, true) {
+    ring_ledger.put_right(edit start, stamp("maren"), 1, 1)
+    expect broken_from(start, "maren", db => force_right(edit db, [(1, 2), (2, 3), (3, 1)]))
+      == bad_ring
+  } else {
+    doubt_ledger.clear(edit start, stamp("maren"), 1, "Fine")
+    expect broken_from(start, "maren", db => force_right(edit db, [(1, 3), (2, 1), (3, 2)]))
+      == bad_ring
+  }
+}
+
+test "the history can't tell of a putting right that didn't happen" {
+  expect broken_from(with_ring(), "maren", db => tell(edit db, 1, :put_right(1, slot(1), slot(3))))
+    .contains("as they happen")
 }

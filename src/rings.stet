@@ -1,0 +1,66 @@
+// The rings that a doubt's findings make, which the manager puts right.
+import calls { Seen }
+import server/backend { Tx, User }
+import ./access
+import ./cards { GridCard, Sighting, Whereabouts }
+import ./doubt_ledger
+import ./inspections
+import ./ledger
+import ./records { Line }
+import ./ring_ledger
+import ./state { State }
+
+// A grid of a ring as the manager saw it, and the line of its finding.
+pub data Link { sighting: Sighting, finding: Line? }
+
+// The ring that she chose to put right.
+pub data Ring { doubt: Int, links: List<Link> }
+
+// `true_place` is where the grid's specimen is.
+pub data Correction { card: GridCard, true_place: Whereabouts }
+
+pub data Offer { key first: Int, corrections: List<Correction>, ring: Ring }
+
+export query of_doubt(user: User, db: State, number: Int) -> List<Offer> {
+  doubt = doubt_ledger.doubt(db, number)
+  if doubt.cleared is not none { return [] }
+  namings = inspections.namings(db, number, doubt)
+  if namings.is_empty() { return [] }
+
+  drawn = Map.of(cards.for_grids(db, user, namings.keys()), card => (card.number, card))
+  ring_ledger.rings_in(namings).map(grids => {
+    corrections =
+      grids.map(it => Correction { card: drawn[namings[it]], true_place: drawn[it].whereabouts })
+    Offer {
+      first: grids[0],
+      corrections: corrections.sorted_by(it => it.card.number),
+      ring: ring(db, number, grids),
+    }
+  })
+}
+
+export mutation put_right(user: User, edit db: State, edit tx: Tx, seen: Seen<Ring>) {
+  access.check_manager(user, "put a ring right")
+  number = seen.value.doubt
+  namings = inspections.namings(db, number, doubt_ledger.open_doubt(db, number))
+  first = seen.value.links.first()?.sighting.number else fail calls.invalid("That isn't a ring.")
+  grids = ring_ledger.ring_from(namings, first) else []
+
+  // Taking a grid out is a change too, but she needs to hear who has it.
+  _ = ring_ledger.slots_of(db, grids)
+  seen.check_unchanged(
+    ring(db, number, grids),
+    message: "These grids' places, labels or findings have changed since you looked. Check them.",
+  )
+
+  ring_ledger.put_right(edit db, access.stamp(db, tx), number, first)
+}
+
+fn ring(db: State, number: Int, grids: [Int]) -> Ring {
+  links = grids.map(grid => Link {
+    sighting: Sighting { number: grid, last_line: ledger.grid(db, grid).last_line },
+    finding: inspections.latest_line(db, number, grid),
+  })
+
+  Ring { doubt: number, links }
+}
