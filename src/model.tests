@@ -20,6 +20,7 @@ pub type Call =
   | widen(doubt: Int, back: Int)
   | inspect(doubt: Int, grid: Int, finding: Finding)
   | withdraw(doubt: Int, grid: Int)
+  | put_right(doubt: Int, grid: Int)
   | clear(doubt: Int)
 
 pub type Answer = accepted | invalid | not_found | forbidden
@@ -48,9 +49,9 @@ pub data Case {
   is_open: Bool,
 }
 
-// Something that was done to a grid. `step` says when, and `slot` is the one that it emptied or
+// Something that was done to a grid. `step` says when, and `slots` has any that it emptied or
 // filled.
-pub data Event { step: Int, grid: Int, slot: Slot?, sentence: Text }
+pub data Event { step: Int, grid: Int, slots: List<Slot>, sentence: Text }
 
 pub data Model {
   grids: Map<Int, Disc> = Map(),
@@ -79,7 +80,7 @@ pub fn Model.answer(edit self, who: Who, call: Call) -> Answer {
     :take_out(grid) => match copy (@grids.get(grid) else return :not_found).spot {
       :in_slot(from) => {
         @bring_out(who, grid)
-        @tell(who, grid, "took {name(grid)} out of {from.box}{from.number}", slot: from)
+        @tell(who, grid, "took {name(grid)} out of {from.box}{from.number}", touched: [from])
       }
       :held_by(holder) => {
         if holder == who { return :invalid }
@@ -161,6 +162,23 @@ pub fn Model.answer(edit self, who: Who, call: Call) -> Answer {
       what = "the finding of {specimen(finding)} on {name(grid)}"
       @tell(who, grid, "withdrew {what}, in doubt {number}")
     }
+    :put_right(number, grid) => {
+      if who != :maren { return :forbidden }
+      if not @doubts.has(number) { return :not_found }
+      ring = @ring(number, grid)
+      if ring.is_empty() or ring.any(it => @grids[it].spot is :held_by(_)) { return :invalid }
+      before = copy @grids
+      for member in ring {
+        carrier = ring.first_where(it => @doubts[number].found[it] == :specimen_of(member))
+          else panic("each is named")
+        (:in_slot(from), :in_slot(to)) = (before[member].spot, before[carrier].spot) else panic("out")
+        @grids[member].spot = :in_slot(to)
+        @grids[member].disproved_in.clear()
+        where_now = "in {to.box}{to.number} in place of {from.box}{from.number}"
+        deed = "put {name(member)} right, recording it {where_now}, in doubt {number}"
+        @tell(who, member, deed, touched: [from, to])
+      }
+    }
     :clear(number) => {
       if who != :maren { return :forbidden }
       doubt = copy (@doubts.get(number) else return :not_found)
@@ -181,8 +199,8 @@ table specimen(finding: Finding) -> Text {
   :specimen_of(grid) => "{name(grid)}'s specimen"
 }
 
-fn Model.tell(edit self, who: Who, grid: Int, deed: Str, slot: Slot? = none) {
-  @events.push(Event { step: @step, grid, slot, sentence: "{who.title} {deed}" })
+fn Model.tell(edit self, who: Who, grid: Int, deed: Str, touched: List<Slot> = []) {
+  @events.push(Event { step: @step, grid, slots: touched, sentence: "{who.title} {deed}" })
 }
 
 fn Model.bring_out(edit self, who: Who, grid: Int) {
@@ -195,7 +213,7 @@ fn Model.bring_out(edit self, who: Who, grid: Int) {
 
 fn Model.put_away(edit self, who: Who, grid: Int, slot: Slot) {
   @grids[grid].spot = :in_slot(slot)
-  @tell(who, grid, "put {name(grid)} in {slot.box}{slot.number}", slot: slot)
+  @tell(who, grid, "put {name(grid)} in {slot.box}{slot.number}", touched: [slot])
 }
 
 // A doubt's finding about a grid no longer stands.
@@ -223,6 +241,23 @@ pub fn Model.added(self, number: Int) -> List<Int> {
       and grid != doubt.suspect
       and not doubt.short_list.has(grid)
   })
+}
+
+// A grid, the one that it names, the one that that names, and so on until one would come twice.
+pub fn Model.trail(self, number: Int, first: Int) -> List<Int> {
+  var trail: List<Int> = [first]
+  while @grids.keys().first_where(it => @namers(number, it).has(trail[trail.size - 1])) is some(next) and not trail.has(next) {
+    trail.push(next)
+  }
+
+  trail
+}
+
+// The ring that a grid is in, from its lowest number, or else nothing.
+pub fn Model.ring(self, number: Int, grid: Int) -> List<Int> {
+  trail = @trail(number, grid)
+  is_ring = @doubts[number].is_open and @namers(number, grid).has(trail[trail.size - 1])
+  if is_ring { @trail(number, trail.min() else grid) } else { [] }
 }
 
 // The grids whose unsettled findings name this one.

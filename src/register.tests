@@ -17,6 +17,7 @@ import ./history { Happening }
 import ./main { play }
 import ./model { Answer, Call, Model, slots, Who }
 import ./moves { sighting, takes }
+import ./rings { offers, Ring }
 
 with scenarios
 
@@ -59,7 +60,12 @@ fn next_call(edit rng: random.Rng, model: Model) -> (Who, Call) {
   inspected = found.get(one_up_to(edit rng, found.size) - 1) else grid
   if model.grids.size < 3 { return (anyone, :register(slot)) }
 
-  match rng.below(30) {
+  if rng.below(3) == 0
+      and toward_putting_right(model, doubt, inspected, slot) is some((who, call)) {
+    return (if who == :maren and call is not :put_back(_, _) { decider } else { who }, call)
+  }
+
+  match rng.below(31) {
     0 => (anyone, :register(if rng.below(2) == 0 { slot } else { none }))
     1..=2 => (anyone, :take_out(grid))
     3 => (anyone, :put_back(grid, slot))
@@ -71,11 +77,28 @@ fn next_call(edit rng: random.Rng, model: Model) -> (Who, Call) {
     13..=14 => (decider, :relabel(inspected, rng.below(2) == 0))
     15..=17 => (anyone, :widen(doubt, rng.below(4)))
     18..=20 => (decider, :inspect(doubt, grid, :specimen_of(one_up_to(edit rng, model.grids.size))))
+    21 => (decider, :put_right(doubt, inspected))
     else => match model.grids.get(grid)?.spot {
       some(:held_by(holder)) => (holder, :put_back(grid, slot))
       else => (anyone, :take_out(grid))
     }
   }
+}
+
+// Rings would seldom come about by chance, so this closes a trail, or puts a ring away and right.
+fn toward_putting_right(model: Model, doubt: Int, grid: Int, slot: Slot) -> (Who, Call)? {
+  if not model.doubts.has(doubt) { return none }
+  trail = model.trail(doubt, grid)
+  if trail.size < 2 { return none }
+  if model.ring(doubt, grid).is_empty() {
+    return (:maren, :inspect(doubt, trail[trail.size - 1], :specimen_of(grid)))
+  }
+
+  for member in trail {
+    if model.grids[member].spot is :held_by(holder) { return (holder, :put_back(member, slot)) }
+  }
+
+  (:maren, :put_right(doubt, grid))
 }
 
 // Now and then it's one too many.
@@ -109,6 +132,11 @@ fn send(client: TestClient, call: Call) {
     :widen(doubt, back) => client.send(Server.doubts.widen(doubt, back))
     :inspect(doubt, grid, finding) => inspects(client, doubt, grid, finding)
     :withdraw(doubt, grid) => client.send(withdrawal(client, doubt, grid))
+    :put_right(doubt, grid) => {
+      shown = if on_screen(client, doubt) is none { [] } else { offers(client, doubt) }
+      offer = shown.first_where(it => it.ring.links.any(link => link.sighting.number == grid))
+      client.send(Server.rings.put_right(Seen.of(offer?.ring else Ring { doubt, links: [] })))
+    }
     :clear(number) => {
       shown = on_screen(client, number)
       progress = shown?.progress else Progress { number, findings: [] }
@@ -202,6 +230,10 @@ fn compare_doubts(client: TestClient, model: Model) {
       expect (summary.reasons.get(grid) else []) == expected_reasons(model, number, grid)
     }
 
+    expect offers(client, number).map(it => it.ring.links.map(link => link.sighting.number))
+      == model.grids.keys()
+        .filter(it => model.ring(number, it).first() == it)
+        .map(it => model.ring(number, it))
     expect summary.reach == doubt.covered - 1
     expect (summary.clearance is none) == doubt.is_open
     expect summary.still_wrong.sorted()
@@ -227,7 +259,7 @@ fn compare_histories(client: TestClient, model: Model, times: [Moment]) {
   expect told(whole_history(client, none), times) == events.map(it => (it.step, it.sentence))
 
   for slot in slots {
-    here = events.filter(it => it.slot == slot).map(it => (it.step, it.sentence))
+    here = events.filter(it => it.slots.has(slot)).map(it => (it.step, it.sentence))
     expect told(whole_history(client, slot), times) == here
 
     latest = client.send(Server.history.of_slot(slot))
