@@ -117,6 +117,7 @@ h1 code { font-size: .75em; color: var(--primary-text) }
 :is(.short-list, .other-grids) > li { flex-wrap: wrap; align-items: start }
 :is(.short-list, .other-grids) > li > div:first-child { flex: 1 1 16rem }
 :is(.short-list, .other-grids) > li > .verdict { display: grid; flex: none; justify-items: end; gap: .25rem }
+.ring { --gap: .5rem; border-top: 3px solid var(--primary-text) }
 .still-wrong { margin: 0; padding: .5rem .75rem; border-radius: var(--radius); background: var(--red-wash); list-style: none; font-size: .875rem }
 .clue, .reason { font-size: .875rem }
 .clue::before { content: "▸ "; color: var(--red) }

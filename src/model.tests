@@ -171,7 +171,8 @@ pub fn Model.answer(edit self, who: Who, call: Call) -> Answer {
       for member in ring {
         carrier = ring.first_where(it => @doubts[number].found[it] == :specimen_of(member))
           else panic("each is named")
-        (:in_slot(from), :in_slot(to)) = (before[member].spot, before[carrier].spot) else panic("out")
+        (:in_slot(from), :in_slot(to)) =
+          (before[member].spot, before[carrier].spot) else panic("out")
         @grids[member].spot = :in_slot(to)
         @grids[member].disproved_in.clear()
         where_now = "in {to.box}{to.number} in place of {from.box}{from.number}"
@@ -246,7 +247,9 @@ pub fn Model.added(self, number: Int) -> List<Int> {
 // A grid, the one that it names, the one that that names, and so on until one would come twice.
 pub fn Model.trail(self, number: Int, first: Int) -> List<Int> {
   var trail: List<Int> = [first]
-  while @grids.keys().first_where(it => @namers(number, it).has(trail[trail.size - 1])) is some(next) and not trail.has(next) {
+  while @grids.keys().first_where(it => @namers(number, it).has(trail[trail.size - 1]))
+        is some(next)
+      and not trail.has(next) {
     trail.push(next)
   }
 

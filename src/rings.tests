@@ -1,11 +1,15 @@
 import calls { ExportCall }
 import tasks
-import server/scenarios { TestClient }
+import test_tabs { css }
+import server/scenarios { becomes_true, kill, start, TestClient, wait }
+import ../share/texts { Label }
+import ./account { joined }
 import ./doubts { clearing, inspection, inspects, marks, withdrawal }
 import ./grids { corrects, corrects_preparation }
-import ./inspections { four_grids, line_count, reports, takes_together }
+import ./inspections { four_grids, line_count, names_on_page, reports, takes_together }
 import ./main { play }
 import ./moves { places, puts, slot, takes, taking }
+import ./sample { with_sample }
 
 with scenarios
 
@@ -131,5 +135,112 @@ test "of two confirmations and a take that are sent at once, just one is recorde
       expect places(ann)[..2]
         == if replies[2].status() == 200 { ["A1", "Ann"] } else { ["A2", "A1"] }
     })
+  })
+}
+
+// ## Through the page
+
+const put_it_right = "Put it right, for the ring with G-001"
+
+fn marked(who: TestClient) -> List<Text> {
+  who.send(Server.grids.list())
+    .filter(card => card.mark is not :unmarked)
+    .map(card => "{card.number} {card.mark.words}")
+}
+
+test "the manager unpicks the sample's tangle" with test_tabs {
+  set_time_limit(2m)
+  play(() => {
+    (maren, ann) = (with_sample(), joined("Ann"))
+    tab = maren.open_tab("/doubts/2")
+    names_on_page(tab, "G-005", "G-009")
+    expect tab.count(css(".ring")) == 0
+    names_on_page(tab, "G-009", "G-005")
+    expect tab.texts(css(".ring li")) == [
+      "G-005 Mouse liver, control Record it in A5, in place of A10.",
+      "G-009 Mouse kidney, cortex Record it in A10, in place of A5.",
+    ]
+
+    expect ann.open_tab("/doubts/2", browser: "bench").count(css(".ring")) == 0
+    expect ann.send(confirmation(ann, 2)) fails e and e.kind is :forbidden
+    lines = line_count(ann)
+    tab.click("Put it right, for the ring with G-005")
+    expect line_count(ann) == lines + 2 and tab.count(css(".ring")) == 0
+    expect tab.texts(css(".verdict .badge"))
+      == ["found with G-005's specimen, settled", "found with G-009's specimen, settled"]
+    expect marked(ann) == ["5 suspect", "6 to inspect", "14 to inspect", "20 to inspect"]
+
+    tab.type("Your note", "They had changed places.")
+    tab.click("Clear the doubt")
+    if each(false, true) {
+      kill()
+      start([])
+    }
+
+    expect marked(ann) == []
+    for number in [5, 10] {
+      tab.visit("/?slot={number}")
+      expect tab.is_visible("Slot A5: G-005 Mouse liver, control")
+      expect tab.texts(css(".slot-panel .sentence"))[..2] == [
+        "Maren put G-009 right, recording it in A10 in place of A5, in doubt 2",
+        "Maren put G-005 right, recording it in A5 in place of A10, in doubt 2",
+      ]
+    }
+  })
+}
+
+test "each ring is offered with its true slots, and is put right by itself" with test_tabs {
+  play(() => {
+    (maren, ann) = swapped()
+    _ = ann.send(Server.moves.register(slot(5), Label { specimen: "Skin" }))
+    for (grid, named) in [(3, 4), (4, 5), (5, 3)] { inspects(maren, 1, grid, :specimen_of(named)) }
+    tab = maren.open_tab("/doubts/1")
+    expect tab.texts(css(".ring li"))[2..] == [
+      "G-003 Kidney Record it in A5, in place of A3.",
+      "G-004 Heart Record it in A3, in place of A4.",
+      "G-005 Skin Record it in A4, in place of A5.",
+    ]
+
+    tab.click("Put it right, for the ring with G-003")
+    expect places(ann) == ["A1", "A2", "A5", "A3", "A4"]
+    tab.click(put_it_right)
+    expect places(ann) == ["A2", "A1", "A5", "A3", "A4"]
+  })
+}
+
+test "the page says who has a grid of the ring, and so does the refusal" with test_tabs {
+  play(() => {
+    (maren, ann) = swapped()
+    takes(ann, 2)
+    tab = maren.open_tab("/doubts/1")
+    expect tab.texts(css(".ring li p")) == [
+      "It's recorded in A1, but its specimen is with Ann.",
+      "It's recorded with Ann, but its specimen is in A1.",
+    ]
+    tab.click(put_it_right)
+    expect tab.has_text(css("body"), "G-002 is with Ann.")
+  })
+}
+
+test "a ring is put right once, even if the reply is lost" with test_tabs {
+  play(() => {
+    (maren, ann) = swapped()
+    (tab, lines) = (maren.open_tab("/doubts/1"), line_count(ann))
+    tab.set_network(:lost_reply(1))
+    tab.click(put_it_right)
+    wait(1m)
+    expect places(ann)[..2] == ["A2", "A1"] and line_count(ann) == lines + 2
+  })
+}
+
+test "withdrawing one finding of a ring ends the offer, and the other can be withdrawn too"
+    with test_tabs {
+  play(() => {
+    (maren, ann) = swapped()
+    tab = maren.open_tab("/doubts/1")
+    tab.click("Withdraw the finding on G-001")
+    expect tab.count(css(".ring")) == 0 and marks(ann)[1] == "wrong specimen"
+    tab.click("Withdraw the finding on G-002")
+    expect marks(ann) == ["suspect", "", "", ""]
   })
 }

@@ -9,10 +9,12 @@ import ../../share/layouts { grid_name }
 import ../../src/account
 import ../../src/doubts { DoubtSummary, Lead, Statement }
 import ../../src/evidence { Evidence }
+import ../../src/rings
 import ./doubt_parts { Leads }
 import ./grid_parts { GridLink, PlaceLink }
 import ./layout { NoteField, Shell }
 import ./other_grids { OtherGrids }
+import ./ring_offer { RingOffer }
 import ./short_list { outing_name, ShortList }
 import ./timeline { Timeline }
 
@@ -21,6 +23,7 @@ view DoubtScreen(number: Int, edit back: Int = 0) at "/doubts/{number}" in Shell
   live me = await Server.account.me()
   live doubt = await Server.doubts.one(number)
   live evidence = await Server.evidence.of_doubt(number, @back)
+  live offers = await Server.rings.of_doubt(number)
   live suspect = @doubt.suspect.card
   live may_decide = @me.is_manager and @doubt.clearance is none
 
@@ -44,6 +47,7 @@ view DoubtScreen(number: Int, edit back: Int = 0) at "/doubts/{number}" in Shell
       if @doubt.clearance is some(clearance) {
         <Quotation verb="Cleared" statement={clearance} class="cleared"/>
       } else if @may_decide {
+        for offer in @offers { <RingOffer offer={offer}/> }
         <ClearForm doubt={@doubt}/>
       } else {
         <p class="hint">"This doubt is open. Only the facility manager can clear it."</p>

@@ -1,0 +1,49 @@
+// Offers the manager a ring of swapped grids to put right.
+import calls
+import widgets/toasts
+import ../../share/layouts { grid_name }
+import ../../src/rings { Correction, Offer }
+import ./grid_parts { GridLink }
+import ./slots { place_words }
+
+pub view RingOffer(offer: Offer) {
+  live decision = calls.deciding_on(offer.ring)
+
+  <div class="card stack ring">
+    <h2>"Put this swap right"</h2>
+    <p class="hint">"No disc moves. Each grid is recorded in the slot where its specimen sits."</p>
+    <ul class="list">
+      for correction in offer.corrections key correction.card.number {
+        card = correction.card
+        <li>
+          <div>
+            <GridLink number={card.number} specimen={card.label.specimen}/>
+            <p>{correction_in_words(correction)}</p>
+          </div>
+        </li>
+      }
+    </ul>
+    if offer.corrections.any(it => it.card.whereabouts is :out(_)) {
+      <p class="alert warning">"They all have to be in slots first."</p>
+    }
+    <button
+      class="primary"
+      aria-label="Put it right, for the ring with {grid_name(offer.first)}"
+      on.click={
+        await Server.rings.put_right(@decision.seen)
+        toasts.show("The grids are now recorded where their specimens are.", kind: :success)
+      }
+    >
+      "Put it right"
+    </button>
+  </div>
+}
+
+fn correction_in_words(correction: Correction) -> Text {
+  (recorded, actual) = (correction.card.whereabouts, correction.true_place)
+  if (recorded, actual) is (:in_slot(from), :in_slot(to)) {
+    "Record it in {to.name()}, in place of {from.name()}."
+  } else {
+    "It's recorded {place_words(recorded)}, but its specimen is {place_words(actual)}."
+  }
+}
