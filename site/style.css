@@ -106,6 +106,8 @@ h1 code { font-size: .75em; color: var(--primary-text) }
 }
 
 /* A doubt's screen */
+.inquiry { row-gap: 1rem }
+.steps { flex-wrap: nowrap }
 .inquiry > .stack { min-width: 0; grid-template-columns: minmax(0, 1fr) }
 .inquiry :is(h2, h3, p) { margin: 0 }
 .inquiry h3 { font-size: 1rem }
@@ -118,11 +120,23 @@ h1 code { font-size: .75em; color: var(--primary-text) }
 :is(.short-list, .other-grids) > li > div:first-child { flex: 1 1 16rem }
 :is(.short-list, .other-grids) > li > .verdict { display: grid; flex: none; justify-items: end; gap: .25rem }
 .ring { --gap: .5rem; border-top: 3px solid var(--primary-text) }
+.verdict dialog input { width: 100% }
+.verdict [role=option] { height: auto; white-space: normal }
 .still-wrong { margin: 0; padding: .5rem .75rem; border-radius: var(--radius); background: var(--red-wash); list-style: none; font-size: .875rem }
 .clue, .reason { font-size: .875rem }
 .clue::before { content: "▸ "; color: var(--red) }
 .finding-right[aria-pressed=true] { color: var(--success) }
 .finding-wrong[aria-pressed=true] { color: var(--red) }
+
+@media (max-width: 40rem) {
+  :is(.short-list, .other-grids) > li > .verdict { flex-basis: 100%; justify-items: start }
+}
+
+/* The report comes first, and heads the side column if there's room for one. */
+@media (width > 62rem) {
+  .inquiry { grid-template-rows: auto 1fr }
+  .inquiry > div { grid-area: 1 / 1 / span 2 }
+}
 
 /* Signing in */
 .sign-in { width: 100%; max-width: 24rem; margin-inline: auto }

@@ -11,13 +11,15 @@ import ./main { play }
 import ./moves { puts, slot, takes }
 import ./people
 import ./reset
+import ./rings { finds_swap }
+import ./sample { with_sample }
 
 with scenarios
 
 fn wide(count: Int) -> Text { "W".repeat(count) }
 
 // Returns Maren and a manager with a long name, who has grids 1 and 3 out. Doubt 1 is cleared and
-// has left grid 2 marked wrong, and doubt 2 is open.
+// has left grid 2 marked wrong. Doubt 2 is open, has a ring of grids 1 and 3, and has added grid 4.
 fn with_long_words() -> List<TestClient> {
   (maren, since, mailbox) = (manager(), checkpoint(), "w".repeat(64))
   maren.send(Server.people.invite(wide(100), "{mailbox}@example.com", :manager))
@@ -40,7 +42,8 @@ fn with_long_words() -> List<TestClient> {
     inspects(walt, walt.send(Server.doubts.raise(1, wide(1_000))), 2, :wrong)
   }
 
-  inspects(walt, 2, 3, :wrong)
+  finds_swap(walt, 2, 1, 3)
+  inspects(walt, 2, 2, :specimen_of(walt.send(Server.moves.register(slot(4), label))))
   walt.send(Server.doubts.clear(Seen.of(walt.send(Server.doubts.one(1)).progress), wide(1_000)))
   [maren, walt]
 }
@@ -91,5 +94,35 @@ test "every dialog that shows a label or a name fits" with test_tabs {
       expect tab.count(css("dialog")) == 1 and overflowing(tab) == []
       tab.click("Cancel")
     }
+  })
+}
+
+test "a doubt's page begins with the report, and keeps the two outing buttons together"
+    with test_tabs {
+  set_time_limit(3m)
+  play(() => {
+    tab = with_sample().open_tab("/")
+    for width in [320, 390] {
+      tab.resize(width, 800)
+      for back in 0..3 {
+        tab.visit("/doubts/2?back={back}")
+        (earlier, later) = (tab.bounding_box("Earlier outing"), tab.bounding_box("Later outing"))
+        expect earlier.y == later.y and earlier.x < later.x
+        expect tab.bounding_box(css("blockquote")).y < tab.bounding_box(css(".inquiry > div")).y
+      }
+    }
+  })
+}
+
+test "the list of grids to name fits" with test_tabs {
+  set_time_limit(3m)
+  play(() => {
+    tab = with_long_words()[0].open_tab("/doubts/2")
+    tab.resize(390, 800)
+    tab.click("Say whose specimen is on G-002")
+    tab.type("It belongs to", "WWW")
+    list = tab.bounding_box(css("[role=listbox]"))
+    expect list.x >= 0.0 and list.x + list.width <= 390.0
+    expect not tab.overflows_horizontally(css("[role=listbox]"))
   })
 }

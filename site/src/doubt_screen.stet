@@ -40,9 +40,9 @@ view DoubtScreen(number: Int, edit back: Int = 0) at "/doubts/{number}" in Shell
     </hgroup>
   </header>
   <div class="with-aside inquiry">
+    <Quotation verb="Reported" statement={@doubt.report}/>
     <Inquiry doubt={@doubt} evidence={@evidence} may_inspect={@may_decide} on.step={@back = value}/>
     <aside class="stack" tabindex="-1">
-      <Quotation verb="Reported" statement={@doubt.report}/>
       <Leads aria-label="Findings" heading="Inspected, from any outing:" leads={@doubt.inspected}/>
       if @doubt.clearance is some(clearance) {
         <Quotation verb="Cleared" statement={clearance} class="cleared"/>
@@ -100,18 +100,20 @@ view OutingHeader(evidence: Evidence, on.step: Int) {
         else => "{@back} outings before the last"
       }
     </h2>
-    <button
-      class="ghost small end"
-      disabled={@back + 1 >= evidence.outing_count}
-      on.click={on.step(@back + 1)}
-    >
-      <Icon name={icons.chevron_left}/>
-      "Earlier outing"
-    </button>
-    <button class="ghost small" disabled={@back == 0} on.click={on.step(@back - 1)}>
-      "Later outing"
-      <Icon name={icons.chevron_right}/>
-    </button>
+    <div class="row end steps">
+      <button
+        class="ghost small"
+        disabled={@back + 1 >= evidence.outing_count}
+        on.click={on.step(@back + 1)}
+      >
+        <Icon name={icons.chevron_left}/>
+        "Earlier outing"
+      </button>
+      <button class="ghost small" disabled={@back == 0} on.click={on.step(@back - 1)}>
+        "Later outing"
+        <Icon name={icons.chevron_right}/>
+      </button>
+    </div>
   </div>
 }
 
