@@ -1,12 +1,13 @@
 #!/usr/bin/env python3
 # Gives the built server years of history, and checks that every screen still loads quickly. Then
-# gives it hundreds of doubts, and weighs what the Doubts screen downloads.
-import contextlib, http.client, json, os, subprocess, time, uuid
+# gives it hundreds of doubts, and weighs what the Doubts screen downloads. Last, it puts a huge
+# ring right.
+import contextlib, http.client, json, os, string, subprocess, time, uuid
 
 # Each answer should take a few hundredths of a second, so this leaves room for a slow machine.
 MOST_SECONDS = 2
 MOST_BYTES = 2_000_000
-OUTINGS, BYSTANDERS = 3_000, 1_900
+OUTINGS, BYSTANDERS, RING = 3_000, 1_900, 1_900
 SLOT = {"box": "A", "number": 1}
 EMAIL, PASSWORD = "maren@example.com", "a-long-password"
 
@@ -76,6 +77,7 @@ def check_doubts(maren, resident, standard):
         maren.quickly("doubts/one", number=doubt)
         maren.quickly("grids/one", number=grid)
     maren.quickly("evidence/of_doubt", number=doubt, back=OUTINGS)
+    maren.quickly("doubts/widen", number=doubt, back=OUTINGS + 1)
 
 
 def check_other_screens(maren):
@@ -103,6 +105,27 @@ def check_weight(maren):
     assert total < MOST_BYTES, f"the Doubts screen downloads {total:,} bytes"
 
 
+# Every grid has the next one's specimen.
+def check_ring(maren):
+    codes = [first + second for first in "ABCD" for second in string.ascii_uppercase]
+    slots = [{"box": code, "number": number} for code in codes for number in range(1, 25)][:RING]
+    for code in {slot["box"] for slot in slots}:
+        maren.call("boxes/add", code=code, kind="tray_24", lid={"name": "Tray", "location": ""})
+    grids = [maren.register(slot) for slot in slots]
+    doubt = maren.call("doubts/raise", grid=grids[0], reason="Odd.")
+    for grid, named in zip(grids, grids[1:] + grids[:1]):
+        seen = {"doubt": doubt, "grid": grid, "finding": None}
+        maren.quickly("doubts/inspect", seen=seen, finding={"specimen_of": named})
+
+    for path in ["boxes/list", "doubts/open", "grids/list"]:
+        maren.quickly(path)
+    maren.quickly("doubts/one", number=doubt)
+    [offer] = maren.quickly("rings/of_doubt", number=doubt)
+    maren.quickly("rings/put_right", seen=offer["ring"])
+    places = [card["whereabouts"]["in_slot"] for card in maren.quickly("grids/list")]
+    assert places == slots[-1:] + slots[:-1]
+
+
 @contextlib.contextmanager
 def new_register(folder):
     settings = dict(os.environ, DATA=folder, ADMIN_EMAIL=EMAIL, ADMIN_PASSWORD=PASSWORD)
@@ -122,3 +145,6 @@ with new_register("long-history") as maren:
 
 with new_register("many-doubts") as maren:
     check_weight(maren)
+
+with new_register("one-ring") as maren:
+    check_ring(maren)
