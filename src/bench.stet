@@ -46,6 +46,13 @@ pub spec fn belongs_on_list(db: State, grid: Int, suspect: Int, report: Line) ->
   }
 }
 
+// Whether another grid was out with the suspect at some line from `from`, and before `until`.
+pub spec fn are_out_together(db: State, grid: Int, suspect: Int, from: Line, until: Line) -> Bool {
+  grid != suspect and any line: Line {
+    from <= line < until and is_out(db, suspect, line) and is_out(db, grid, line)
+  }
+}
+
 // ## What the rows say of outings
 // A grid that's out, and each line that puts one back, say when that outing began. The code goes by
 // those, so that it needn't read the whole history.

@@ -59,20 +59,51 @@ pub fn raise(edit db: State, stamp: Stamp, grid: Int, reason: SavedNote) -> Int 
 
 // `back` counts outings back from the suspect's last.
 pub fn widen(edit db: State, stamp: Stamp, number: Int, back: Int) {
+  claim if (old db).doubts_have_grids() {
+    succeeds
+      == ((old db).doubts.row(number) is some(was)
+        and was.cleared is none
+        and was.reach() < back < outings.of_grid(old db, was.grid, was.raised).size)
+  }
+
+  // It adds just the grids that were out with the suspect since that outing began.
+  claim if succeeds and bench.is_sound(old db) {
+    (old db).doubts.row(number) is some(was)
+      and db.doubts.row(number) is some(now)
+      and outings.of_grid(old db, was.grid, was.raised).get(back) is some(earliest)
+      and every grid: Int {
+        is_met = bench.are_out_together(old db, grid, was.grid, earliest.began, was.raised)
+        now.added.has(grid) == (was.added.has(grid) or (is_met and not was.short_list.has(grid)))
+      }
+  }
+
+  claim db.doubts.differs_only_at((old db).doubts, number)
+
   var saved = open_doubt(db, number)
   earlier = outings.of_grid(db, saved.grid, saved.raised)
   if not (0 <= back < earlier.size) { fail calls.not_found("The grid had no such outing.") }
   if back <= saved.reach() { fail calls.invalid("This doubt already covers that outing.") }
 
-  met = outings.met_during(db, saved.grid, earlier[..back + 1].map(it => it.as_of(saved.raised)))
-  listed = Set.of(saved.short_list)
-  for grid, shared in met {
-    if not listed.has(grid) and not saved.added.has(grid) { saved.added[grid] = shared }
-  }
-
+  add_unlisted(
+    edit saved.added,
+    saved.short_list,
+    outings.met_since(db, saved.grid, earlier, back, saved.raised),
+  )
   saved.widened_to = back
   _ = ledger.write(edit db, stamp, saved.grid, :widened(number, back))
   db.doubts.put(number, saved)
+}
+
+fn add_unlisted(edit added: Map<Int, Int>, short_list: [Int], met: Map<Int, Int>) {
+  claim every grid, back in old added { added.get(grid) == back }
+  claim every grid: Int {
+    added.has(grid) == ((old added).has(grid) or (met.has(grid) and not short_list.has(grid)))
+  }
+
+  listed = Set.of(short_list)
+  for grid, back in met {
+    if not listed.has(grid) and not added.has(grid) { added[grid] = back }
+  }
 }
 
 // It may be about the suspect or any other grid, since the search may lead beyond the short list.

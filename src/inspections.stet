@@ -20,12 +20,28 @@ pub fn is_settled(db: State, number: Int, doubt: Doubt, grid: Int) -> Bool {
 
   if doubt.findings.get(grid) is (none | some(:right)) { return false }
   found = latest_line(db, number, grid) else return false
-  db.history.all_with_key(it => it.settling, grid).after(found).keys().any(line => stands(db, line))
+  last_settling(db, grid) is some(line) and line > found
+}
+
+// The latest line that settles a grid's findings of wrong.
+fn last_settling(db: State, grid: Int) -> Line? {
+  claim if result is some(last) { highlights.settles(db, last, grid) }
+  claim every line: Line {
+    if highlights.settles(db, line, grid) { result is some(last) and line <= last }
+  }
+
+  lines = db.history.all_with_key(it => it.settling, grid).keys()
+  prove every line in lines { highlights.settles(db, line, grid) == stands(db, line) }
+  prove every line: Line {
+    if highlights.settles(db, line, grid) { lines.has(line) }
+  }
+
+  lines.last_where(line => stands(db, line))
 }
 
 // A finding can be changed or withdrawn, but no other line can be taken back.
 fn stands(db: State, line: Line) -> Bool {
-  entry = db.entry(line)
+  entry = db.history.get(line) else return false
   :inspected(number, finding) = entry.deed else return true
   db.doubts.get(number) is some(doubt) and doubt.findings.get(entry.grid) == finding
 }
@@ -51,6 +67,13 @@ pub fn namings(db: State, number: Int, doubt: Doubt) -> Map<Int, Int> {
 
   var found = Map<Int, Int>()
   for grid, finding in doubt.findings {
+    invariant every done: Int {
+      every named: Int {
+        (found.get(done) == named)
+          == (not _rest.has(done) and highlights.names(db, number, doubt, done, named))
+      }
+    }
+
     if finding is :specimen_of(named) and not is_settled(db, number, doubt, grid) {
       found[grid] = named
     }

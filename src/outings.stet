@@ -39,7 +39,7 @@ spec fn is_said(db: State, outing: Outing) -> Bool {
   }
 }
 
-spec fn are_all_before(db: State, outings: [Outing], number: Int, line: Line) -> Bool {
+pub spec fn are_all_before(db: State, outings: [Outing], number: Int, line: Line) -> Bool {
   (every outing in outings {
     outing.grid == number and outing.began < line and is_said(db, outing)
   })
@@ -50,7 +50,7 @@ spec fn are_all_before(db: State, outings: [Outing], number: Int, line: Line) ->
     }
 }
 
-spec fn is_latest_first(outings: [Outing]) -> Bool {
+pub spec fn is_latest_first(outings: [Outing]) -> Bool {
   every j in 0..outings.size {
     every i in 0..j { outings[i].began > outings[j].began }
   }
@@ -124,6 +124,10 @@ fn finished_by(db: State, number: Int) -> List<Outing> {
 // Every outing that overlaps the span.
 pub fn during(db: State, span: Span) -> List<Outing> { finished(db, span) + unfinished(db, span) }
 
+spec fn overlaps(outing: Outing, span: Span) -> Bool {
+  outing.began < span.until and (outing.ended is none or (outing.ended else 0) > span.from)
+}
+
 // Whether a grid came out before the span's end, and was put back after its start.
 spec fn came_back(db: State, number: Int, span: Span) -> Bool {
   any line: Int {
@@ -139,6 +143,13 @@ fn finished(db: State, span: Span) -> List<Outing> {
   claim every outing in result { came_back(db, outing.grid, span) }
   claim every number: Int {
     if came_back(db, number, span) { result.any(it => it.grid == number) }
+  }
+
+  claim every outing in result { is_said(db, outing) }
+  claim every outing: Outing {
+    if outing.ended is not none and is_said(db, outing) and overlaps(outing, span) {
+      result.has(outing)
+    }
   }
 
   since_start = db.history.all().after(span.from).to_list()
@@ -166,6 +177,13 @@ fn unfinished(db: State, span: Span) -> List<Outing> {
   claim every outing in result { is_still_out(db, outing.grid, span) }
   claim every number: Int {
     if is_still_out(db, number, span) { result.any(it => it.grid == number) }
+  }
+
+  claim every outing in result { is_said(db, outing) }
+  claim every outing: Outing {
+    if outing.ended is none and is_said(db, outing) and overlaps(outing, span) {
+      result.has(outing)
+    }
   }
 
   grids = db.grids.all().to_list()
@@ -245,19 +263,82 @@ fn last_companions(db: State, suspect: Int, line: Line) -> List<Int> {
   others_out(db, suspect, last.as_of(line))
 }
 
-// Each other grid that was out during any of a suspect's outings, with the position of the latest
-// that it shared. A suspect may have had thousands, so this reads the history just once.
-pub fn met_during(db: State, suspect: Int, latest_first: [Span]) -> Map<Int, Int> {
+// Each other grid that was out during any of a suspect's `outings` before the report, as far as the
+// one at `back`, with the position of the latest that it shared.
+pub fn met_since(
+  db: State,
+  suspect: Int,
+  outings: [Outing],
+  back: Int,
+  report: Line,
+) -> Map<Int, Int> {
+  proved require 0 <= back < outings.size and are_all_before(db, outings, suspect, report)
+  proved require if bench.is_sound(db) { is_latest_first(outings) }
+  claim if bench.is_sound(db) {
+    every grid: Int {
+      result.has(grid) == bench.are_out_together(db, grid, suspect, outings[back].began, report)
+    }
+  }
+
+  // A suspect may have had thousands of outings, so this reads the history once for them all.
+  spans = outings[..back + 1].map(outing => outing.as_of(report))
+  others = during(db, Span { from: outings[back].began, until: report })
+  met = latest_overlaps(others, suspect, spans)
+  prove every grid: Int {
+    if bench.is_sound(db) {
+      met.has(grid) == bench.are_out_together(db, grid, suspect, outings[back].began, report)
+    }
+  } by {
+    if bench.is_sound(db) {
+      overlaps_give_companions(db, grid, suspect, outings, spans, others, report)
+    }
+  }
+
+  met
+}
+
+spec fn run_backward(spans: [Span]) -> Bool {
+  every j in 0..spans.size {
+    every i in 0..j {
+      spans[j].from < spans[j].until <= spans[i].from < spans[i].until
+    }
+  }
+}
+
+spec fn has_overlap(others: [Outing], grid: Int, spans: [Span]) -> Bool {
+  any outing in others {
+    outing.grid == grid and any span in spans { overlaps(outing, span) }
+  }
+}
+
+fn latest_overlaps(others: [Outing], suspect: Int, spans: [Span]) -> Map<Int, Int> {
+  claim if run_backward(spans) {
+    every grid: Int {
+      result.has(grid) == (grid != suspect and has_overlap(others, grid, spans))
+    }
+  }
+
   var met = Map<Int, Int>()
-  earliest = latest_first.last() else return met
-  for outing in during(db, Span { from: earliest.from, until: latest_first[0].until }) {
-    back = latest_first.partition_point(span => outing.ended is some(ended) and ended <= span.from)
-    if outing.grid != suspect
-        and latest_first.get(back) is some(span)
-        and outing.began < span.until {
+  for done, outing in others {
+    invariant if run_backward(spans) {
+      every grid: Int {
+        met.has(grid) == (grid != suspect and has_overlap(others[..done], grid, spans))
+      }
+    }
+
+    if outing.grid != suspect and latest_overlap(outing, spans) is some(back) {
       met[outing.grid] = min(back, met.get(outing.grid) else back)
     }
   }
 
   met
+}
+
+fn latest_overlap(outing: Outing, spans: [Span]) -> Int? {
+  claim if run_backward(spans) {
+    (result is not none) == any span in spans { overlaps(outing, span) }
+  }
+
+  back = spans.partition_point(span => outing.ended is some(ended) and ended <= span.from)
+  if spans.get(back) is some(span) and outing.began < span.until { back } else { none }
 }

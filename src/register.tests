@@ -17,7 +17,7 @@ import ./history { Happening }
 import ./main { play }
 import ./model { Answer, Call, Model, slots, Who }
 import ./moves { sighting, takes }
-import ./rings { offers, Ring }
+import ./rings { Link, offers, Ring }
 
 with scenarios
 
@@ -135,7 +135,12 @@ fn send(client: TestClient, call: Call) {
     :put_right(doubt, grid) => {
       shown = if on_screen(client, doubt) is none { [] } else { offers(client, doubt) }
       offer = shown.first_where(it => it.ring.links.any(link => link.sighting.number == grid))
-      client.send(Server.rings.put_right(Seen.of(offer?.ring else Ring { doubt, links: [] })))
+      made_up = Ring {
+        doubt,
+        links: [Link { sighting: sighting(client, grid).value, finding: none }],
+      }
+
+      client.send(Server.rings.put_right(Seen.of(offer?.ring else made_up)))
     }
     :clear(number) => {
       shown = on_screen(client, number)

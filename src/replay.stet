@@ -172,15 +172,35 @@ pub fn is_settled(db: State, number: Int, grid: Int) -> Bool {
   claim result == highlights.is_settled(db, number, grid)
 
   lines = db.history.all_with_key(it => it.grid, grid).keys()
-  found = lines.last_where(line => db.entry(line).deed is :inspected(doubt, _) and doubt == number)
-    else return false
-  lines.any(
-    line => line > found and match db.entry(line).deed {
-      :put_right(_, _, _) => true
-      :relabeled(from, to) => from.specimen != to.specimen
-      :inspected(other, :right) =>
-        db.doubts.get(other) is some(doubt) and doubt.findings.get(grid) == some(:right)
-      else => false
-    }
-  )
+  found = lines.last_where(line => is_finding(db, line, number, grid)) else return false
+  prove highlights.is_finding(db, found, number, grid)
+  prove every line: Line {
+    if highlights.is_finding(db, line, number, grid) { line <= found }
+  }
+
+  prove every line: Line {
+    if highlights.settles(db, line, grid) { lines.has(line) }
+  }
+
+  lines.any(line => line > found and settles(db, line, grid))
+}
+
+fn is_finding(db: State, line: Line, number: Int, grid: Int) -> Bool {
+  claim result == highlights.is_finding(db, line, number, grid)
+
+  entry = db.history.get(line) else return false
+  entry.grid == grid and entry.deed is :inspected(doubt, _) and doubt == number
+}
+
+fn settles(db: State, line: Line, grid: Int) -> Bool {
+  claim result == highlights.settles(db, line, grid)
+
+  entry = db.history.get(line) else return false
+  entry.grid == grid and match entry.deed {
+    :put_right(_, _, _) => true
+    :relabeled(from, to) => from.specimen != to.specimen
+    :inspected(other, :right) =>
+      db.doubts.get(other) is some(doubt) and doubt.findings.get(grid) == some(:right)
+    else => false
+  }
 }

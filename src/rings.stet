@@ -8,6 +8,7 @@ import ./inspections
 import ./ledger
 import ./records { Line }
 import ./ring_ledger
+import ./roles { Role }
 import ./state { State }
 
 // A grid of a ring as the manager saw it, and the line of its finding.
@@ -40,23 +41,38 @@ export query of_doubt(user: User, db: State, number: Int) -> List<Offer> {
 }
 
 export mutation put_right(user: User, edit db: State, edit tx: Tx, seen: Seen<Ring>) {
+  claim if succeeds { user.role >= Role.manager.rank() }
+
+  // Only grids that she saw are touched, and neither they nor their findings have changed since.
+  claim every grid: Int {
+    identical(db.grids.row(grid), (old db).grids.row(grid))
+      or seen.value.links.any(link => is_current(old db, seen.value.doubt, link, grid))
+  }
+
   access.check_manager(user, "put a ring right")
   number = seen.value.doubt
-  namings = inspections.namings(db, number, doubt_ledger.open_doubt(db, number))
-  first = seen.value.links.first()?.sighting.number else fail calls.invalid("That isn't a ring.")
-  grids = ring_ledger.ring_from(namings, first) else []
+  first = seen.value.links.first() else fail calls.invalid("That isn't a ring.")
+  changed = "These grids' places, labels or findings have changed since you looked. Check them."
+  grids = ring_ledger.ring_of(db, number, first.sighting.number) else fail calls.invalid(changed)
 
   // Taking a grid out is a change too, but she needs to hear who has it.
   _ = ring_ledger.slots_of(db, grids)
-  seen.check_unchanged(
-    ring(db, number, grids),
-    message: "These grids' places, labels or findings have changed since you looked. Check them.",
-  )
+  seen.check_unchanged(ring(db, number, grids), message: changed)
+  ring_ledger.put_right(edit db, access.stamp(db, tx), number, grids)
+}
 
-  ring_ledger.put_right(edit db, access.stamp(db, tx), number, first)
+spec fn is_current(db: State, number: Int, link: Link, grid: Int) -> Bool {
+  link.sighting.number == grid
+    and db.grids.row(grid)?.last_line == link.sighting.last_line
+    and link.finding == inspections.latest_line(db, number, grid)
 }
 
 fn ring(db: State, number: Int, grids: [Int]) -> Ring {
+  claim if succeeds {
+    result.doubt == number
+      and every grid in grids { result.links.any(link => is_current(db, number, link, grid)) }
+  }
+
   links = grids.map(grid => Link {
     sighting: Sighting { number: grid, last_line: ledger.grid(db, grid).last_line },
     finding: inspections.latest_line(db, number, grid),

@@ -448,11 +448,8 @@ fn force_right(edit db: State, shifts: [(Int, Int)]) {
 
 test "only a manager puts a ring right" {
   (id, broken) = each(("maren", ""), ("ann", "only a manager puts a ring right"))
-  expect broken_from(
-    with_ring(),
-    id,
-    db => ring_ledger.put_right(edit db, stamp(id), 1, each(1, 3)),
-  ) == broken
+  expect broken_from(with_ring(), id, db => ring_ledger.put_right(edit db, stamp(id), 1, [1, 2, 3]))
+    == broken
 }
 
 const bad_ring = "a ring is put right whole, as its unsettled findings say"
@@ -473,7 +470,7 @@ test "a ring isn't put right in part, the wrong way round or into another slot" 
 test "no finding puts a grid right twice, or once its doubt is cleared" {
   var start = with_ring()
   if each(false, true) {
-    ring_ledger.put_right(edit start, stamp("maren"), 1, 1)
+    ring_ledger.put_right(edit start, stamp("maren"), 1, [1, 2, 3])
     expect broken_from(start, "maren", db => force_right(edit db, [(1, 2), (2, 3), (3, 1)]))
       == bad_ring
   } else {

@@ -20,6 +20,7 @@ pub view NamingDialog(grid: Int, on.name: Int?, on.close) {
   fn record(named: Int?) { await on.name(named) }
 
   <dialog.Dialog aria-label={@heading} on.close={on.close()}>
+    // allow(unchecked-edit): The field starts blank, and the finding is sent with a Seen.
     <form key={grid} on.submit={await record(form)}>
       <h2>{@heading}</h2>
       <div>

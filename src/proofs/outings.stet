@@ -134,3 +134,91 @@ proof fn out_at_later_start(db: State, grid: Int, began: Line, ended: Line, span
 
   prove bench.is_out(db, grid, max(began, span.from))
 }
+
+// ## Widening
+
+// A suspect's outings, as far back as `spans` goes, are just the lines at which it was out.
+proof fn spans_are_times_out(
+  db: State,
+  suspect: Int,
+  outings: [Outing],
+  spans: [Span],
+  report: Line,
+) {
+  require bench.is_sound(db)
+    and are_all_before(db, outings, suspect, report)
+    and is_latest_first(outings)
+  require 0 < spans.size <= outings.size
+  require every i in 0..spans.size { spans[i] == outings[i].as_of(report) }
+
+  spec from = outings[spans.size - 1].began
+  claim run_backward(spans)
+  claim every span in spans { from <= span.from < span.until <= report }
+  claim every line: Line {
+    (from <= line < report and bench.is_out(db, suspect, line))
+      == any span in spans { span.from <= line < span.until }
+  }
+
+  none_is_missed(db, suspect, outings, report)
+}
+
+// So the grids whose outings overlap those are the ones that were really out with it.
+proof fn overlaps_give_companions(
+  db: State,
+  grid: Int,
+  suspect: Int,
+  outings: [Outing],
+  spans: [Span],
+  others: [Outing],
+  report: Line,
+) {
+  require bench.is_sound(db)
+    and are_all_before(db, outings, suspect, report)
+    and is_latest_first(outings)
+  require 0 < spans.size <= outings.size
+  require every i in 0..spans.size { spans[i] == outings[i].as_of(report) }
+
+  spec from = outings[spans.size - 1].began
+
+  require every outing in others { is_said(db, outing) }
+  require every outing: Outing {
+    if is_said(db, outing) and overlaps(outing, Span { from, until: report }) { others.has(outing) }
+  }
+
+  claim run_backward(spans)
+  claim (grid != suspect and has_overlap(others, grid, spans))
+    == bench.are_out_together(db, grid, suspect, from, report)
+
+  spans_are_times_out(db, suspect, outings, spans, report)
+  prove every span in spans {
+    (any outing in others { outing.grid == grid and overlaps(outing, span) })
+      == is_out_in(db, grid, span)
+  } by {
+    overlaps_if_out(db, grid, span)
+    is_among(db, grid, span, others)
+  }
+}
+
+proof fn is_among(db: State, grid: Int, span: Span, others: [Outing]) {
+  require every outing in others { is_said(db, outing) }
+  require every outing: Outing {
+    if is_said(db, outing) and overlaps(outing, span) { others.has(outing) }
+  }
+
+  claim (any outing in others { outing.grid == grid and overlaps(outing, span) })
+    == (came_back(db, grid, span) or is_still_out(db, grid, span))
+
+  if db.grids.row(grid)?.place is some(:out(_, began)) and began < span.until {
+    prove others.has(Outing { grid, began, ended: none })
+  }
+
+  prove every ended: Line {
+    if ended > span.from
+        and db.history.row(ended) is some(entry)
+        and entry.grid == grid
+        and entry.deed is :moved(:out(_, began), :in_slot(_))
+        and began < span.until {
+      others.has(Outing { grid, began, ended })
+    }
+  }
+}
