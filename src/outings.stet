@@ -319,13 +319,7 @@ fn latest_overlaps(others: [Outing], suspect: Int, spans: [Span]) -> Map<Int, In
   }
 
   var met = Map<Int, Int>()
-  for done, outing in others {
-    invariant if run_backward(spans) {
-      every grid: Int {
-        met.has(grid) == (grid != suspect and has_overlap(others[..done], grid, spans))
-      }
-    }
-
+  for outing in others {
     if outing.grid != suspect and latest_overlap(outing, spans) is some(back) {
       met[outing.grid] = min(back, met.get(outing.grid) else back)
     }

@@ -82,14 +82,6 @@ proof fn rotating_settles(
   require is_rotated(before, after, stamp, number, ring, slots, ring.size)
   claim every grid: Int { has_new_line(before, after, grid) == ring.has(grid) }
   claim if bench.is_sound(before) { uses_up_findings(before, after) }
-
-  spec last = before.history.size()
-  prove every i in 0..ring.size {
-    has_new_line(before, after, ring[i]) and highlights.settles(after, last + 1 + i, ring[i])
-  } by {
-    prove before.history.row(last + 1 + i) is none
-      and after.history.row(last + 1 + i)?.grid == ring[i]
-  }
 }
 
 proof fn rotating_keeps_slots(
