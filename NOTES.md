@@ -3,6 +3,7 @@
 ## Open questions
 - **Should a finding be refused if its grid has been put right since the screen was drawn?** We refuse it, though an ordinary move doesn't stop a finding. The disc that the manager looked at is by then recorded as another grid.
 - **Should a finding in another doubt stop a ring?** Only one of right does, since it settles. One of wrong that names some other grid doesn't, and putting the ring right settles it too.
+- **Should finding a grid right again count as fresh?** Say doubt 2 found it right, and doubt 1 then found it wrong. Pressing "Right specimen" again in doubt 2 records nothing, so it settles nothing. The manager has to withdraw that finding and make it afresh.
 - **What if two unsettled findings name the same grid?** That can't be recorded, but it comes about if the finding of right that had settled one is withdrawn. Both then stand, and a ring that has either is still offered.
 
 ## Rules that must always hold

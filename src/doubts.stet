@@ -40,8 +40,8 @@ pub data Progress { number: Int, findings: List<Recorded>, widened_to: Int = 0 }
 pub type Reason = shared_outing(back: Int) | specimen_on(grid: Int)
 
 // `reach` is the earliest outing that's covered. `added` has the grids that are there only for one
-// of `reasons`, and `inspected` has each grid that has a finding. `still_wrong` has
-// those that stay marked once the doubt is cleared.
+// of `reasons`, and `inspected` has each grid that has a finding. `still_wrong` has those that stay
+// marked once the doubt is cleared.
 pub data DoubtSummary {
   key number: Int,
   suspect: Lead,

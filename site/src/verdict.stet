@@ -33,6 +33,7 @@ view FindingButtons(standing: Standing) {
 
   fn record(finding: Finding) { await Server.doubts.inspect(@decision.seen, finding) }
 
+  // These use `is`, since on a page Stet 56 finds an empty `current` equal to `some(:right)`.
   <div class="segmented" role="group" aria-label="What's on {@name}">
     <button
       class="finding-right"
