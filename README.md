@@ -29,7 +29,7 @@ The proofs take the store's own code on trust. Unless it says otherwise, each is
 - Only a manager clears a doubt, or records or withdraws a finding, and a cleared doubt has its note. A doubt is never removed, its short list never changes, a widening is never undone, and once it's cleared nothing in it does.
 - Only a manager changes a box, and none is removed or resized.
 
-The proofs about short lists and clearing rest on two facts about all the rows: that the history agrees with which grids are out and since when, and that each doubt's grid exists. Every mutation but the sample's is proved to keep them true. They're checked at run time when the sample is loaded, and when a release first starts on data that was saved without those checks. It won't start if they're false.
+The proofs about short lists, widening, clearing and using a finding only once rest on two facts about all the rows: that the history agrees with which grids are out and since when, and that each doubt's grid exists. Every mutation but the sample's is proved to keep them true. They're checked at run time when the sample is loaded, and when a release first starts on data that was saved without those checks. It won't start if they're false.
 
 ### Proved of the server's functions
 That the page calls them with the right arguments, and draws what they return, is only tested.
@@ -37,7 +37,7 @@ That the page calls them with the right arguments, and draws what they return, i
 - Taking a grid succeeds unless it doesn't exist or the person already has it, and a doubt can be raised about any grid. A finding is accepted for any grid while the doubt is open, unless it names that grid, one that doesn't exist or one that another unsettled finding names. It can be withdrawn for as long. These claims, and the one above, are on the ledgers. That the page's calls succeed in just those cases, when its screen is up to date, is only tested.
 - A take or a put is refused if the grid has been moved, put right or relabeled since the screen was drawn. A finding is refused unless the screen had that grid's current finding, or its lack of one. That it's also refused if the screen missed a settling or a putting right is only tested. A withdrawal is refused unless the screen had the very line of the current finding. It leaves that grid with no finding in the doubt, and the others with theirs.
 - The call that clears a doubt succeeds exactly when a manager makes it, the doubt is open and her screen had its latest findings and widening. The page is sent a card for each finding. The call saves her note, and changes no other doubt. The ledger's part is also proved not to panic on an open doubt, apart from the store's own check of a key's type.
-- A widening succeeds exactly when the doubt is open and the outing is an earlier one than it covers. It adds every other grid that was out with the suspect from that outing up to the report, apart from those on the short list, and no more. Which outings count as covered, and which each added grid is said to have shared, is only tested.
+- A widening succeeds exactly when the doubt is open and the suspect had such an outing, earlier than those that are covered. It adds every other grid that was out with the suspect from that outing up to the report, apart from those on the short list, and no more. Which outings count as covered, and which each added grid is said to have shared, is only tested.
 - Given a ring of an open doubt, the ledger puts it right exactly when its grids are all in slots, and a refusal changes nothing. Each of them gets a line and ends up where its specimen was found, no other grid changes, and just the same slots are filled. Every finding of wrong on those grids is then settled, in whichever doubt, so none is used twice. The manager's call changes only grids that her screen showed, with their places, labels and findings in that doubt as they still are. That every ring is found and offered is only tested.
 - An open doubt marks its suspect, each grid from its short list or a widening that has no finding, and each grid that an unsettled finding names. Any doubt, open or cleared, marks each grid that has an unsettled finding of wrong. src/highlights.stet says what settles one. Nothing else marks a grid, and it has the most serious of its marks. That's proved of the cards for a box, the list of grids, one grid and the grids that are out. The cards in a doubt come from the same function, but that's only tested, as is a box's count of grids in doubt. So are which grids and doubts each list has, and where a card says that its grid is.
 - The functions behind the clearing form's warning and a grid's page find just the grids that a doubt leaves marked, and just the cleared doubts that keep a grid marked. That the queries pass those on is only tested.
