@@ -1,21 +1,22 @@
 # Notes
 
 ## Open questions
-- **Should a finding be refused if its grid has been put right since the screen was drawn?** We refuse it, though an ordinary move doesn't stop a finding. The disc that the manager looked at is by then recorded as another grid.
-- **Should a finding in another doubt stop a ring?** Only one of right does, since it settles. One of wrong that names some other grid doesn't, and putting the ring right settles it too.
-- **Should finding a grid right again count as fresh?** Say doubt 2 found it right, and doubt 1 then found it wrong. Pressing "Right specimen" again in doubt 2 records nothing, so it settles nothing. The manager has to withdraw that finding and make it afresh.
-- **What if two unsettled findings name the same grid?** That can't be recorded, but it comes about if the finding of right that had settled one is withdrawn. Both then stand, and a ring that has either is still offered.
+- **Should a grid that was out with a suspect, and was then thrown away, be on its short list?** We list it and mark it, as "thrown away by Ann", since the two may have been swapped and the wrong disc thrown away. It's on no list for an outing that began afterward.
+- **What should happen to a ring that has a thrown-away grid?** It can't be put right, since that grid would move. The doubt's page says so. The manager can correct the other grids' labels, which settles their findings.
+- **Can a thrown-away grid still be reported, given a finding or relabeled?** We allow all three, since none is a move, and what was seen on it may be recorded late. Throwing it away settles no finding and ends no mark.
 
 ## Rules that must always hold
 Who may see and do what:
 - A visitor sees only the forms for signing in, and changes nothing.
-- A member sees every box, grid, doubt and line of history, with people's names but not their email addresses. They register grids, take them out, put them back, add notes, and raise and widen doubts.
+- A member sees every box, grid, doubt and line of history, with people's names but not their email addresses. They register grids, take them out, put them back, throw them away, add notes, and raise and widen doubts.
 - A manager can do all that. Only a manager adds and edits boxes, records what an inspection found, withdraws a finding, puts a ring right, clears doubts, loads the sample and manages people.
 
 The register:
-- A grid is always in exactly one slot, of a box that exists, or with one person.
+- A grid is always in exactly one slot, of a box that exists, or with one person, until it's thrown away. It then stays on record against whoever did that.
 - No slot holds two grids. A move into an occupied slot is refused, and changes nothing.
 - People record only their own moves: a grid is taken by the person who then has it, and put back by the person who had it. Only putting a ring right records a grid in another slot without a move.
+- Only the person who has a grid throws it away, and the history says who, when and why. A manager is no exception.
+- A grid that's been thrown away never moves again, and its number is never reused.
 - No grid moves, is put right or is relabeled without a line in the history that says who did it and when.
 - History is added to at its end, and is never rewritten, even by a manager.
 - The history agrees with which grids are out, and since when. A new release doesn't start on saved data where it doesn't.
@@ -37,19 +38,23 @@ Doubts:
 - Only a manager clears a doubt, and never without a note. With one, she can clear any open doubt, once she has seen its latest findings and widening. A cleared doubt stays on record, and stays cleared.
 
 ## Other rules that a user would notice
-- An outing runs from when a grid leaves a slot until it's next in one. Passing it to someone else doesn't end it.
+- An outing runs from when a grid leaves a slot until it's next in one, or is thrown away. Passing it to someone else doesn't end it.
 - A new grid is in the hands of whoever registers it, so that begins its first outing, even if it goes straight into a slot.
 - Whether two grids were out together goes by the order of the history's lines, and not by the clock. One that was put back just before the other came out isn't listed, even in the same second.
 - A grid that came out only after a report isn't on that short list, since it can't explain what had already been seen.
 - Anyone can take over a grid that someone else has out, as when it's handed to them or its holder has left. The history names both.
-- A take or a put is refused if the grid has been moved, put right or relabeled since the person's screen was drawn, even if it's back where it was.
-- A grid can't be retired. One that's left out for good is on every later short list.
+- A take, a put or a throwing away is refused if the grid has been moved, put right or relabeled since the person's screen was drawn, even if it's back where it was.
+- Whoever has a grid can throw it away, from its page or from "With you". The form asks for a reason, which follows the rules for a note, and warns that it can't be undone. It stands for the grid as it was when the form was opened.
+- Throwing a grid away writes one line, which is in no slot's history. The grid leaves "With you" and "With others", and the plate no longer shows it as out of its old slot. Taking it, putting it back or throwing it away again is refused, saying who threw it away, even from an old screen.
+- Wherever a thrown-away grid's place is given, it reads "thrown away by Ann", even to Ann. The Grids screen counts such grids apart. It keeps its number, its label and its history, and can be given notes. If the disc turns up, it's registered as a new grid.
 - A grid can go back into any empty slot of any box. The slot that it came from isn't reserved.
 - A suspect or short-listed grid can still be moved, since it has to be to inspect it.
 - The manager's latest finding on a grid counts. One is refused if her screen didn't show that grid's current finding, or whether that's settled, or if the grid has been put right since.
-- Recording the finding that a grid already has adds nothing, unless that one is settled. Naming another grid, or no longer naming one, is a new finding.
+- Recording the finding that a grid already has adds nothing, unless that one is settled. So to settle a later finding of wrong in another doubt, a finding of right has to be withdrawn and made afresh. Naming another grid, or no longer naming one, is a new finding.
 - A settled finding is shown as such, and its grid still counts as inspected. Any change to the specimen's name settles one, even if it's changed back, but a change to the preparation alone doesn't.
+- Withdrawing a finding of right revives any that it had settled, so two unsettled findings may name the same grid. Both stand, and a ring that has either is still offered.
 - A ring is two or more grids whose unsettled findings in one open doubt each name the next, with the last naming the first. Putting it right is refused if one of them is out, saying who has it, or if their places, labels or findings in that doubt have changed since the screen was drawn. The doubt stays open.
+- A finding in another doubt stops a ring only if it's one of right, which settles. Putting the ring right settles those of wrong, whichever grids they name.
 - A grid that's put right keeps its number, its label, who registered it and its past outings. It gets one line, which the histories of both slots show.
 - A grid whose finding is withdrawn counts as not inspected in that doubt, whatever was found before. A withdrawal is refused if her screen didn't show the current finding, even if it showed an earlier one that said the same.
 - The clearing form names each grid that the doubt will leave marked wrong, and the manager may still clear it. That grid's page then names the doubt, and says whose specimen was found and how to end the mark.
@@ -59,6 +64,7 @@ Doubts:
 - The sample can't be removed once it's loaded, since it's history too.
 - A person's name can't be changed once they've joined. Two accounts that already share a name keep it, and a name that's spelled with lookalike letters of another alphabet counts as different.
 - A doubt's page opens with its whole short list, each grid once. If that covers two outings, each has a chart, and each grid says which it shared. A clue that both give counts once, and the times are added up.
+- A doubt's page has the suspect's row above the short list, since it's inspected first.
 - A doubt's page puts first the grids with the most clues: someone handled both, or one went into the slot that the other came out of, before the report. Ties go to the grid that was out with the suspect longest.
 - A doubt's headings and hints describe the chart and the list that are shown. After "Earlier outing" or "Later outing", they all stay until the other outing has come.
 - The manager can record a finding for a grid from an earlier outing too, and one that's wrong is then marked. A doubt's notice and its page show all of its findings, whichever outing they came from, and she can change or withdraw any of them on that page.
