@@ -122,6 +122,7 @@ pub fn inspect(edit db: State, stamp: Stamp, number: Int, grid: Int, finding: Fi
   var saved = open_doubt(db, number)
   is_settled = inspections.is_settled(db, number, saved, grid)
   if saved.findings.get(grid) == finding and not is_settled { return }
+  _ = ledger.grid(db, grid)
   if finding is :specimen_of(named) { check_named(db, number, saved, grid, named) }
   _ = ledger.write(edit db, stamp, grid, :inspected(number, finding))
   saved.findings[grid] = finding

@@ -183,6 +183,14 @@ test "naming a different grid is a new finding, and naming the same one isn't" {
   })
 }
 
+test "a finding about a grid that doesn't exist is refused as that, whichever grid it names" {
+  play(() => {
+    (maren, _) = one_found_wrong()
+    inspects(maren, 1, 1, :specimen_of(3))
+    expect inspects(maren, 1, 9, :specimen_of(each(3, 4))) fails e and e.kind is :not_found
+  })
+}
+
 test "the pages say whose specimen was found, and why that grid was added" with test_tabs {
   play(() => {
     (maren, _) = one_found_wrong()
