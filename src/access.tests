@@ -8,7 +8,7 @@ import ./account { joined, mailed_code, manager, signed_in }
 import ./boxes { add_box }
 import ./doubts { Progress }
 import ./main { play }
-import ./moves { puts, slot, takes }
+import ./moves { puts, slot, takes, throws }
 import ./people { invited }
 import ./sample { with_sample }
 import ./grids
@@ -107,6 +107,8 @@ fn try_the_rest(member: TestClient) {
   _ = member.send(Server.grids.relabel(number, Edit.of(skin, scalp)))
   takes(member, number)
   puts(member, number, 23)
+  takes(member, number)
+  throws(member, number)
 
   progress = Seen.of(Progress { number: 2, findings: [] })
   expect member.send(Server.doubts.clear(progress, "Fine")) fails _

@@ -10,17 +10,18 @@ pub spec fn comes_out(db: State, grid: Int, line: Line) -> Bool {
     and entry.deed is (:registered(_) | :moved(:in_slot(_), :out(_, _)))
 }
 
-pub spec fn goes_back(db: State, grid: Int, line: Line) -> Bool {
+// Whether this line puts the grid in a slot, or throws it away.
+pub spec fn ends_outing(db: State, grid: Int, line: Line) -> Bool {
   db.history.row(line) is some(entry)
     and entry.grid == grid
-    and entry.deed is :moved(:out(_, _), :in_slot(_))
+    and entry.deed is (:moved(:out(_, _), :in_slot(_)) | :threw_away(_, _))
 }
 
 // Whether the grid was out once this line had been written.
 pub spec fn is_out(db: State, grid: Int, line: Line) -> Bool {
   any began: Line {
     began <= line and comes_out(db, grid, began) and every later: Line {
-      if began < later <= line { not goes_back(db, grid, later) }
+      if began < later <= line { not ends_outing(db, grid, later) }
     }
   }
 }
@@ -54,25 +55,25 @@ pub spec fn are_out_together(db: State, grid: Int, suspect: Int, from: Line, unt
 }
 
 // ## What the rows say of outings
-// A grid that's out, and each line that puts one back, say when that outing began. The code goes by
-// those, so that it needn't read the whole history.
+// A grid that's out, and each line that ends an outing, say when that outing began. The code goes
+// by those, so that it needn't read the whole history.
 
 pub spec fn is_said_out(db: State, grid: Int, began: Line) -> Bool {
   db.grids.row(grid)?.place is some(:out(_, since)) and since == began
 }
 
-pub spec fn is_said_back(db: State, grid: Int, began: Line, ended: Line) -> Bool {
+pub spec fn is_said_ended(db: State, grid: Int, began: Line, ended: Line) -> Bool {
   db.history.row(ended) is some(entry)
     and entry.grid == grid
-    and entry.deed is :moved(:out(_, since), :in_slot(_))
+    and entry.deed is (:moved(:out(_, since), :in_slot(_)) | :threw_away(since, _))
     and since == began
 }
 
-// Whether a grid came out at `began`, and didn't come out again or go back before `until`.
+// Whether a grid came out at `began`, and didn't come out again or end its outing before `until`.
 pub spec fn stays_out(db: State, grid: Int, began: Line, until: Int) -> Bool {
   comes_out(db, grid, began) and began < until and every line: Line {
     if began < line < until {
-      not comes_out(db, grid, line) and not goes_back(db, grid, line)
+      not comes_out(db, grid, line) and not ends_outing(db, grid, line)
     }
   }
 }
@@ -96,7 +97,7 @@ pub spec fn said_outings_are_real(db: State) -> Bool {
     every began: Line {
       (if is_said_out(db, grid, began) { stays_out(db, grid, began, db.history.size() + 1) })
         and every ended: Line {
-          if is_said_back(db, grid, began, ended) { stays_out(db, grid, began, ended) }
+          if is_said_ended(db, grid, began, ended) { stays_out(db, grid, began, ended) }
         }
     }
   }
@@ -106,7 +107,7 @@ pub spec fn real_outings_are_said(db: State) -> Bool {
   every grid: Int {
     every began: Line {
       if comes_out(db, grid, began) {
-        is_said_out(db, grid, began) or any ended: Line { is_said_back(db, grid, began, ended) }
+        is_said_out(db, grid, began) or any ended: Line { is_said_ended(db, grid, began, ended) }
       }
     }
   }
@@ -139,10 +140,11 @@ pub proof fn places_agree(db: State, grid: Int) {
 pub proof fn comes_and_goes_by_turns(db: State, grid: Int, line: Line) {
   require line >= 1
   claim if is_sound(db) and comes_out(db, grid, line) { not is_out(db, grid, line - 1) }
-  claim if is_sound(db) and goes_back(db, grid, line) { is_out(db, grid, line - 1) }
+  claim if is_sound(db) and ends_outing(db, grid, line) { is_out(db, grid, line - 1) }
 
-  if goes_back(db, grid, line) and db.history.row(line)?.deed is some(:moved(:out(_, since), _)) {
-    prove is_said_back(db, grid, since, line)
+  if ends_outing(db, grid, line)
+      and db.history.row(line)?.deed is some(:moved(:out(_, since), _) | :threw_away(since, _)) {
+    prove is_said_ended(db, grid, since, line)
   }
 }
 
@@ -154,7 +156,7 @@ pub spec fn is_or_comes_out(db: State, grid: Int, began: Line, until: Line) -> B
 // On its last outing, a suspect meets the grids that were already out, and those that come out.
 pub proof fn who_is_met(db: State, suspect: Int, began: Line, until: Line, report: Line) {
   require stays_out(db, suspect, began, until)
-  require until == report or (until < report and goes_back(db, suspect, until))
+  require until == report or (until < report and ends_outing(db, suspect, until))
   require every line: Line {
     if began < line < report { not comes_out(db, suspect, line) }
   }

@@ -13,7 +13,7 @@ import ./state { State }
 // `from` is the slot that it came out of, which a newly registered grid doesn't have.
 pub data Loan { holder: Text, is_mine: Bool, since: Moment, from: Slot? }
 
-pub type Whereabouts = in_slot(slot: Slot) | out(loan: Loan)
+pub type Whereabouts = in_slot(slot: Slot) | out(loan: Loan) | thrown_away(by: Text)
 
 // A grid as someone saw it, which they send with a move. Its place wouldn't do, since it may have
 // left that and come back.
@@ -64,6 +64,7 @@ fn whereabouts(db: State, viewer: Person, place: Place) -> Whereabouts {
         from: start.deed.slot(),
       })
     }
+    :thrown_away(by) => :thrown_away(by.name)
   }
 }
 

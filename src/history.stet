@@ -93,6 +93,7 @@ fn in_words(entry: Entry) -> (Text, Text) {
       "put {grid} right, recording it in {to.name()} in place of {from.name()}, in doubt {doubt}",
       "",
     )
+    :threw_away(_, reason) => ("threw {grid} away", reason)
     :noted(note) => ("added a note to {grid}", note)
     :doubted(doubt, reason) => ("reported {grid} as suspect, in doubt {doubt}", reason)
     :inspected(doubt, finding) => ("found {finding.in_words()} on {grid}, in doubt {doubt}", "")
@@ -108,5 +109,6 @@ fn move_in_words(grid: Str, from: Place, to: Place) -> Text {
     (_, :in_slot(slot)) => "put {grid} in {slot.name()}"
     (:in_slot(slot), _) => "took {grid} out of {slot.name()}"
     (:out(holder, _), _) => "took {grid} over from {holder.name}"
+    (:thrown_away(_), _) => panic("a grid that's been thrown away never moves again")
   }
 }

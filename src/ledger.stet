@@ -23,6 +23,9 @@ fn no_such_grid() -> calls.CallError { calls.not_found("There's no grid with tha
 
 // Returns the new grid's number. It's in the hands of whoever registers it.
 pub fn register(edit db: State, stamp: Stamp, label: Label) -> Int {
+  // No number is given out twice, whatever became of the grid that had it.
+  claim if succeeds { (old db).grids.row(result) is none }
+
   (number, line) = (db.grids.size() + 1, next_line(db))
   place = Place.out(stamp.by, line)
   db.grids.insert(number, Grid { label, place, first_line: line, last_line: line })
@@ -32,7 +35,10 @@ pub fn register(edit db: State, stamp: Stamp, label: Label) -> Int {
 
 // Takes a grid out of its slot, or over from whoever has it, which doesn't end its outing.
 pub fn take_out(edit db: State, stamp: Stamp, number: Int) {
-  claim succeeds == ((old db).grids.row(number) is some(was) and not was.place.is_with(stamp.by))
+  claim succeeds
+    == ((old db).grids.row(number) is some(was)
+      and was.place is not :thrown_away(_)
+      and not was.place.is_with(stamp.by))
   claim if succeeds {
     db.grids.row(number)?.place is some(:out(holder, _)) and holder == stamp.by
   }
@@ -42,7 +48,13 @@ pub fn take_out(edit db: State, stamp: Stamp, number: Int) {
   saved = grid(db, number)
   if saved.place.is_with(stamp.by) { fail calls.invalid("You already have {grid_name(number)}.") }
 
-  since = if saved.place is :out(_, began) { began } else { next_line(db) }
+  since = match saved.place {
+    :in_slot(_) => next_line(db)
+    :out(_, began) => began
+    :thrown_away(_) =>
+      fail calls.invalid("You can't take {grid_name(number)}. {whereabouts(saved.place)}")
+  }
+
   move(edit db, stamp, number, saved, :out(stamp.by, since))
 }
 
@@ -63,10 +75,7 @@ pub fn put_back(edit db: State, stamp: Stamp, number: Int, slot: Slot) {
   claim db.grids.differs_only_at((old db).grids, number)
 
   saved = grid(db, number)
-  if not saved.place.is_with(stamp.by) {
-    fail calls.invalid("You don't have {grid_name(number)}. {whereabouts(saved.place)}")
-  }
-
+  if not saved.place.is_with(stamp.by) { fail not_held(number, saved.place) }
   if not db.has_slot(slot) { fail calls.invalid("There's no such slot.") }
   if db.occupant(slot) is some(other) {
     fail calls.invalid("{slot.name()} already holds {grid_name(other)}, so nothing was changed.")
@@ -78,6 +87,33 @@ pub fn put_back(edit db: State, stamp: Stamp, number: Int, slot: Slot) {
 fn move(edit db: State, stamp: Stamp, number: Int, saved: Grid, to: Place) {
   line = write(edit db, stamp, number, :moved(saved.place, to))
   db.grids.put(number, Grid { ..saved, place: to, last_line: line })
+}
+
+// Ends a grid's outing for good. Its row stays, so that its number isn't given out again.
+pub fn throw_away(edit db: State, stamp: Stamp, number: Int, reason: SavedNote) {
+  claim succeeds
+    == ((old db).grids.row(number)?.place is some(:out(holder, _)) and holder == stamp.by)
+  claim if fails {
+    identical(db, old db)
+  } else {
+    db.grids.row(number)?.place == some(:thrown_away(stamp.by))
+      and db.history.size() == (old db).history.size() + 1
+      and db.history.row(db.history.size())?.deed is some(:threw_away(_, told))
+      and told == reason
+  }
+
+  claim db.grids.differs_only_at((old db).grids, number)
+
+  saved = grid(db, number)
+  :out(holder, since) = saved.place else fail not_held(number, saved.place)
+  if holder != stamp.by { fail not_held(number, saved.place) }
+
+  line = write(edit db, stamp, number, :threw_away(since, reason))
+  db.grids.put(number, Grid { ..saved, place: :thrown_away(stamp.by), last_line: line })
+}
+
+fn not_held(number: Int, place: Place) -> calls.CallError {
+  calls.invalid("You don't have {grid_name(number)}. {whereabouts(place)}")
 }
 
 pub fn relabel(edit db: State, stamp: Stamp, number: Int, label: Label) {
@@ -96,5 +132,6 @@ pub fn whereabouts(place: Place) -> Text {
   match place {
     :in_slot(slot) => "It's in {slot.name()}."
     :out(holder, _) => "It's with {holder.name}."
+    :thrown_away(by) => "It was thrown away by {by.name}."
   }
 }

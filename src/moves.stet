@@ -1,8 +1,8 @@
-// Registering grids, taking them out and putting them back.
+// Registering grids, taking them out, putting them back and throwing them away.
 import calls { Seen }
 import server/backend { Tx, User }
 import ../share/layouts { grid_name, Slot }
-import ../share/texts { Label }
+import ../share/texts { Label, Note }
 import ./access
 import ./cards { GridCard, Sighting }
 import ./ledger
@@ -38,6 +38,20 @@ export mutation put_back(edit db: State, edit tx: Tx, seen: Seen<Sighting>, slot
   }
 
   ledger.put_back(edit db, access.stamp(db, tx), unchanged_grid(db, seen), slot)
+}
+
+export mutation throw_away(edit db: State, edit tx: Tx, seen: Seen<Sighting>, reason: Note) {
+  claim if succeeds { is_current(old db, seen.value) }
+
+  // Nobody loses a grid that's safe in its slot, or that a colleague is working on.
+  claim every number: Int {
+    identical(db.grids.row(number), (old db).grids.row(number))
+      or (number == seen.value.number
+        and (old db).grids.row(number)?.place is some(:out(holder, _))
+        and holder.id == some(tx.user_id))
+  }
+
+  ledger.throw_away(edit db, access.stamp(db, tx), unchanged_grid(db, seen), reason)
 }
 
 spec fn is_current(db: State, seen: Sighting) -> Bool {

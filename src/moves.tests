@@ -44,11 +44,19 @@ pub fn puts(who: TestClient, number: Int, to: Int) {
   who.send(Server.moves.put_back(sighting(who, number), slot(to)))
 }
 
+// The call that throws a grid away, from a screen that has just been drawn.
+pub fn throwing(who: TestClient, number: Int) -> ExportCall<()> {
+  Server.moves.throw_away(sighting(who, number), "Torn film.")
+}
+
+pub fn throws(who: TestClient, number: Int) { who.send(throwing(who, number)) }
+
 // Each grid's slot or holder, in order of their numbers.
 pub fn places(who: TestClient) -> List<Text> {
   all_cards(who).sorted_by(card => card.number).map(card => match card.whereabouts {
     :in_slot(at) => at.name()
     :out(loan) => loan.holder
+    :thrown_away(_) => panic("a grid that's been thrown away is in no box, and isn't out")
   })
 }
 

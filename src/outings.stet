@@ -19,9 +19,9 @@ pub fn Outing.as_of(self, line: Line) -> Span {
 
 pub fn Outing.is_cut_short(self, line: Line) -> Bool { @as_of(line).until == line }
 
-// The outing that a line ends, if it puts a grid in a slot.
+// The outing that a line ends, if it puts a grid in a slot or throws it away.
 fn ended_by(line: Line, entry: Entry) -> Outing? {
-  :moved(:out(_, began), :in_slot(_)) = entry.deed else return none
+  (:moved(:out(_, began), :in_slot(_)) | :threw_away(began, _)) = entry.deed else return none
   Outing { grid: entry.grid, began, ended: line }
 }
 
@@ -33,7 +33,7 @@ fn under_way(number: Int, grid: Grid) -> Outing? {
 // Whether the rows tell of this outing.
 spec fn is_said(db: State, outing: Outing) -> Bool {
   if outing.ended is some(ended) {
-    bench.is_said_back(db, outing.grid, outing.began, ended)
+    bench.is_said_ended(db, outing.grid, outing.began, ended)
   } else {
     bench.is_said_out(db, outing.grid, outing.began)
   }
@@ -65,7 +65,7 @@ pub fn of_grid(db: State, number: Int, line: Line) -> List<Outing> {
   prove every outing in outings {
     if bench.is_sound(db) {
       bench.stays_out(db, number, outing.began, outing.ended else 0)
-        and bench.goes_back(db, number, outing.ended else 0)
+        and bench.ends_outing(db, number, outing.ended else 0)
     }
   }
 
@@ -86,7 +86,7 @@ pub fn of_grid(db: State, number: Int, line: Line) -> List<Outing> {
   outings.filter(outing => outing.began < line)
 }
 
-// The outings that a grid has come back from, latest first.
+// The outings that a grid has finished, latest first.
 fn finished_by(db: State, number: Int) -> List<Outing> {
   claim every outing in result {
     outing.grid == number and outing.ended is not none and is_said(db, outing)
@@ -128,21 +128,21 @@ spec fn overlaps(outing: Outing, span: Span) -> Bool {
   outing.began < span.until and (outing.ended is none or (outing.ended else 0) > span.from)
 }
 
-// Whether a grid came out before the span's end, and was put back after its start.
-spec fn came_back(db: State, number: Int, span: Span) -> Bool {
+// Whether a grid came out before the span's end, and finished that outing after its start.
+spec fn has_finished(db: State, number: Int, span: Span) -> Bool {
   any line: Int {
     line > span.from
       and db.history.row(line) is some(entry)
       and entry.grid == number
-      and entry.deed is :moved(:out(_, began), :in_slot(_))
+      and entry.deed is (:moved(:out(_, began), :in_slot(_)) | :threw_away(began, _))
       and began < span.until
   }
 }
 
 fn finished(db: State, span: Span) -> List<Outing> {
-  claim every outing in result { came_back(db, outing.grid, span) }
+  claim every outing in result { has_finished(db, outing.grid, span) }
   claim every number: Int {
-    if came_back(db, number, span) { result.any(it => it.grid == number) }
+    if has_finished(db, number, span) { result.any(it => it.grid == number) }
   }
 
   claim every outing in result { is_said(db, outing) }
@@ -168,7 +168,7 @@ fn finished(db: State, span: Span) -> List<Outing> {
     .filter(it => it.began < span.until)
 }
 
-// Whether a grid came out before the span's end, and hasn't been put back.
+// Whether a grid came out before the span's end, and is still with someone.
 spec fn is_still_out(db: State, number: Int, span: Span) -> Bool {
   db.grids.row(number)?.place is some(:out(_, since)) and since < span.until
 }
@@ -196,7 +196,7 @@ pub fn others_out(db: State, suspect: Int, span: Span) -> List<Int> {
   // nothing.
   claim every number: Int {
     result.has(number)
-      == (number != suspect and (came_back(db, number, span) or is_still_out(db, number, span)))
+      == (number != suspect and (has_finished(db, number, span) or is_still_out(db, number, span)))
   }
 
   claim every i in 1..result.size { result[i - 1] < result[i] }

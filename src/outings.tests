@@ -62,6 +62,7 @@ fn shift(edit db: State, number: Int, wanted: Int) {
       while db.occupant(slot) is not none { slot.number = slot.number % 12 + 1 }
       ledger.put_back(edit db, stamp(holder.name), number, slot)
     }
+    :thrown_away(_) => {}
   }
 }
 

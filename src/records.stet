@@ -13,9 +13,9 @@ pub type Line = Int
 // people have no id.
 pub data Person { id: Text?, name: Text }
 
-// A grid has just one Place, so it's in one slot or with one person. `since` is the line at which
-// its outing began.
-pub type Place = in_slot(slot: Slot) | out(holder: Person, since: Line)
+// A grid has just one Place, so it's in one slot, with one person or thrown away. `since` is the
+// line at which its outing began.
+pub type Place = in_slot(slot: Slot) | out(holder: Person, since: Line) | thrown_away(by: Person)
 
 // `first_line` registered it, and `last_line` is the latest to have changed its place or label.
 pub data Grid { label: Label, place: Place, first_line: Line, last_line: Line }
@@ -31,6 +31,7 @@ pub type Deed =
   | withdrew(doubt: Int, finding: Finding)
   | widened(doubt: Int, back: Int)
   | put_right(doubt: Int, from: Slot, to: Slot)
+  | threw_away(since: Line, reason: SavedNote)
 
 // One line of the history.
 pub data Entry { at: Moment, by: Person, grid: Int, deed: Deed }

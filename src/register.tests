@@ -154,6 +154,7 @@ fn in_words(card: GridCard) -> Text {
   place = match card.whereabouts {
     :in_slot(slot) => slot.name()
     :out(loan) => loan.holder
+    :thrown_away(by) => "thrown away by {by}"
   }
 
   "{card.number} {place} {card.mark.name}"

@@ -5,7 +5,7 @@ import ./highlights
 import ./records { Line }
 import ./state { State }
 
-// Whether each grid comes out and goes back by turns, and ends up out or not as its row says.
+// Whether each grid begins and ends its outings by turns, and ends up out or not as its row says.
 pub fn adds_up(db: State) -> Bool {
   claim if result { bench.is_sound(db) }
 
@@ -22,7 +22,7 @@ pub fn adds_up(db: State) -> Bool {
     invariant every grid: Int {
       every began: Line {
         every ended: Line {
-          if ended < line and bench.is_said_back(db, grid, began, ended) {
+          if ended < line and bench.is_said_ended(db, grid, began, ended) {
             bench.stays_out(db, grid, began, ended)
           }
         }
@@ -32,7 +32,7 @@ pub fn adds_up(db: State) -> Bool {
     invariant every grid: Int {
       every began: Line {
         if began < line and bench.comes_out(db, grid, began) {
-          out.get(grid) == began or any ended: Line { bench.is_said_back(db, grid, began, ended) }
+          out.get(grid) == began or any ended: Line { bench.is_said_ended(db, grid, began, ended) }
         }
       }
     }
@@ -44,8 +44,8 @@ pub fn adds_up(db: State) -> Bool {
         if out.has(entry.grid) { return false }
         out[entry.grid] = line
       }
-      :moved(:out(_, began), :in_slot(_)) => if out.swap_remove(entry.grid) != began {
-        return false
+      :moved(:out(_, began), :in_slot(_)) | :threw_away(began, _) => {
+        if out.swap_remove(entry.grid) != began { return false }
       }
       else => {}
     }
@@ -53,7 +53,7 @@ pub fn adds_up(db: State) -> Bool {
 
   db.grids.all().to_list().all(((number, grid)) => match grid.place {
     :out(_, since) => out.get(number) == since
-    :in_slot(_) => not out.has(number)
+    :in_slot(_) | :thrown_away(_) => not out.has(number)
   })
 }
 
@@ -96,7 +96,11 @@ fn last_outing(db: State, suspect: Int, report: Line) -> (Set<Int>, Line?) {
     }
 
     if db.history.get(until) is some(entry) {
-      if entry.grid == suspect and entry.deed is :moved(:out(_, _), :in_slot(_)) { break }
+      if entry.grid == suspect
+          and entry.deed is (:moved(:out(_, _), :in_slot(_)) | :threw_away(_, _)) {
+        break
+      }
+
       if entry.deed is (:registered(_) | :moved(:in_slot(_), :out(_, _))) { met.add(entry.grid) }
     }
 
@@ -158,7 +162,7 @@ fn rewind(db: State, suspect: Int, report: Line) -> (Line, Set<Int>)? {
         if entry.grid == suspect and line < report { return (line, out) }
         _ = out.swap_remove(entry.grid)
       }
-      :moved(:out(_, _), :in_slot(_)) => out.add(entry.grid)
+      :moved(:out(_, _), :in_slot(_)) | :threw_away(_, _) => out.add(entry.grid)
       else => {}
     }
   }

@@ -23,7 +23,13 @@ fn with_one_out() -> State {
 
 test "a grid's place has to agree with its history" {
   var db = with_one_out()
-  (number, place) = each((1, in_a1), (1, out_since(1)), (1, out_since(12)), (2, out_since(3)))
+  (number, place) = each(
+    (1, in_a1),
+    (1, Place.thrown_away(stamp("ann").by)),
+    (1, out_since(1)),
+    (1, out_since(12)),
+    (2, out_since(3)),
+  )
   db.grids.put(number, Grid { ..ledger.grid(db, number), place })
   expect not adds_up(db)
 }
@@ -33,6 +39,15 @@ test "a grid goes back from the outing that it's on" {
   began = each(1, 10, 11, 12)
   last_line = ledger.write(edit db, stamp("ann"), 1, :moved(out_since(began), in_a1))
   db.grids.put(1, Grid { ..ledger.grid(db, 1), place: in_a1, last_line })
+  expect adds_up(db) == (began == 11)
+}
+
+test "a grid is thrown away from the outing that it's on" {
+  var db = with_one_out()
+  (number, began) = each((1, 11), (1, 1), (2, 3))
+  last_line = ledger.write(edit db, stamp("ann"), number, :threw_away(began, "Torn"))
+  place = Place.thrown_away(stamp("ann").by)
+  db.grids.put(number, Grid { ..ledger.grid(db, number), place, last_line })
   expect adds_up(db) == (began == 11)
 }
 

@@ -82,7 +82,7 @@ pub fn rings_in(namings: Map<Int, Int>) -> List<List<Int>> {
   rings.sorted()
 }
 
-// The slot of each of these grids. It fails if one is out.
+// The slot of each of these grids. It fails if one isn't in a slot.
 pub fn slots_of(db: State, ring: [Int]) -> List<Slot> {
   claim succeeds == every grid in ring { db.grids.row(grid)?.place is some(:in_slot(_)) }
   claim if succeeds { are_in(db, ring, result) }
@@ -91,6 +91,9 @@ pub fn slots_of(db: State, ring: [Int]) -> List<Slot> {
     :in_slot(slot) => slot
     :out(holder, _) => fail calls.invalid(
       "{grid_name(grid)} is with {holder.name}. It has to be in a slot before this is put right."
+    )
+    :thrown_away(by) => fail calls.invalid(
+      "{grid_name(grid)} was thrown away by {by.name}, so this can't be put right."
     )
   })
 }

@@ -38,7 +38,8 @@ pub fn new_texts_have_words(before: State, after: State) -> Bool {
       entry = added else return true
       match entry.deed {
         :registered(label) | :relabeled(_, label) => has_words(label.specimen)
-        :noted(text) | :doubted(_, text) | :cleared(_, text) => has_words(text)
+        :noted(text) | :doubted(_, text) | :cleared(_, text) | :threw_away(_, text) =>
+          has_words(text)
         :moved(_, _) | :inspected(_, _) | :withdrew(_, _) | :widened(_, _) | :put_right(_, _, _) =>
           true
       }
@@ -64,6 +65,12 @@ pub fn slots_fit(before: State, after: State) -> Bool {
   )
 }
 
+pub fn thrown_away_stay(before: State, after: State) -> Bool {
+  after.grids.all_changes(before.grids, (_, old_grid, new_grid) => {
+    old_grid?.place is not some(:thrown_away(_)) or new_grid?.place == old_grid?.place
+  })
+}
+
 // Each grid that has changed has a new line of history, which says just how.
 pub fn changes_are_recorded(before: State, after: State) -> Bool {
   after.grids.all_changes(before.grids, (number, old_grid, new_grid) => {
@@ -73,8 +80,9 @@ pub fn changes_are_recorded(before: State, after: State) -> Bool {
     is_put_right = last.deed is :put_right(_, from, to)
       and was.place == :in_slot(from)
       and grid.place == :in_slot(to)
-    is_move =
-      (last.deed == :moved(was.place, grid.place) or is_put_right) and grid.label == was.label
+    is_thrown_away = last.deed is :threw_away(_, _) and grid.place == :thrown_away(last.by)
+    is_move = (last.deed == :moved(was.place, grid.place) or is_put_right or is_thrown_away)
+      and grid.label == was.label
     is_relabeling = last.deed == :relabeled(was.label, grid.label) and grid.place == was.place
     grid.first_line == was.first_line and (is_move or is_relabeling)
   })
@@ -135,6 +143,7 @@ fn is_own_move(line: Line, entry: Entry) -> Bool {
     (:in_slot(_), :out(taker, since)) => taker == entry.by and since == line
     (:out(_, began), :out(taker, since)) => taker == entry.by and since == began
     (:out(holder, _), :in_slot(_)) => holder == entry.by
+    (:thrown_away(_), _) | (_, :thrown_away(_)) => false
   }
 }
 
@@ -150,6 +159,18 @@ fn has_happened(before: State, after: State, entry: Entry) -> Bool {
     :relabeled(from, to) => from == was.label and to == grid.label
     else => true
   }
+}
+
+// A line that throws a grid away is by the person who had it, and ends the outing that it was on.
+pub fn throwers_are_holders(before: State, after: State) -> Bool {
+  after.history.all_changes(before.history, (line, _, added) => {
+    entry = added else return true
+    :threw_away(since, _) = entry.deed else return true
+    grid = after.grids.get(entry.grid) else return false
+    before.grids.get(entry.grid)?.place == some(:out(entry.by, since))
+      and grid.place == :thrown_away(entry.by)
+      and grid.last_line == line
+  })
 }
 
 // ## Doubts

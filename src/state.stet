@@ -19,6 +19,7 @@ pub GridIndexes is store.Indexes<Int, Grid> {
     match grid.place {
       :in_slot(slot) => @slot.add_unique((slot.box, slot.number))
       :out(_, since) => @out.add(since)
+      :thrown_away(_) => {}
     }
   }
 }
@@ -154,6 +155,12 @@ pub State is saved_state.Stored {
     )
     proved require kept_slots
 
+    kept_thrown_away = tx.keeps_rule(
+      "a grid that's been thrown away never moves again",
+      rules.thrown_away_stay(before, after),
+    )
+    proved require kept_thrown_away
+
     kept_record = tx.keeps_rule(
       "every change to a grid has its line of history",
       rules.changes_are_recorded(before, after),
@@ -175,6 +182,12 @@ pub State is saved_state.Stored {
       rules.moves_are_true(before, after),
     )
     proved require kept_moves
+
+    kept_throwers = tx.keeps_rule(
+      "only the person who has a grid throws it away",
+      rules.throwers_are_holders(before, after),
+    )
+    proved require kept_throwers
 
     kept_labels = tx.keeps_rule(
       "only whoever registered a grid, or a manager, corrects its label",

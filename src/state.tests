@@ -77,13 +77,14 @@ test "only a manager changes a box, and none is removed or resized" {
 
 test "a new name, reason or note has words that can be seen" {
   (blank, maren) = ("\u{200b}", stamp("maren"))
-  expect broken_from(with_doubts(), "maren", db => match each(0..7) {
+  expect broken_from(with_doubts(), "maren", db => match each(0..8) {
     0 => db.names.put("cy", blank)
     1 => db.boxes.put("A", GridBox { ..tray, name: blank })
     2 => _ = ledger.register(edit db, maren, Label { specimen: blank })
     3 => ledger.relabel(edit db, maren, 1, Label { specimen: blank })
     4 => tell(edit db, 1, :noted(blank))
     5 => tell(edit db, 1, :doubted(3, blank))
+    6 => tell(edit db, 2, :threw_away(3, blank))
     else => tell(edit db, 1, :cleared(2, blank))
   }).contains("has words")
 }
@@ -172,6 +173,64 @@ test "the history can't tell of a move that didn't happen" {
   taking = Deed.moved(:in_slot(slot(1)), :out(stamp("bo").by, 4))
   expect broken_by("bo", db => { _ = ledger.write(edit db, stamp("bo"), 1, taking) })
     .contains("as they happen")
+}
+
+// Throws a grid away and writes its line, without any of the ledger's checks.
+fn force_throw(edit db: State, by: Stamp, number: Int, since: Line) {
+  last_line = ledger.write(edit db, by, number, :threw_away(since, "Torn"))
+  db.grids.put(number, Grid { ..ledger.grid(db, number), place: :thrown_away(by.by), last_line })
+}
+
+const bad_throw = "only the person who has a grid throws it away"
+
+test "only the person who has a grid throws it away" {
+  (id, number, since, broken) = each(
+    ("ann", 2, 3, ""),
+    ("bo", 2, 3, bad_throw),
+    ("maren", 2, 3, bad_throw),
+    ("ann", 1, 1, bad_throw),  // from its slot
+    ("ann", 2, 1, bad_throw),  // ending some other outing
+  )
+
+  expect broken_by(id, db => force_throw(edit db, stamp(id), number, since)) == broken
+}
+
+test "a grid is thrown away with one line that says who did it and why, or not at all" {
+  (ann, gone) = (stamp("ann"), Place.thrown_away(stamp("ann").by))
+  unrecorded = Grid { ..ledger.grid(starting_state(), 2), place: gone }
+  expect broken_by("ann", db => db.grids.put(2, unrecorded)).contains("has its line")
+  expect broken_by("ann", db => force_move(edit db, ann, 2, gone)).contains("own moves")
+  expect broken_by("ann", db => {
+    force_throw(edit db, ann, 2, 3)
+    _ = db.grids.update(2, grid => { grid.place = :thrown_away(stamp("bo").by) })
+  }).contains("has its line")
+
+  expect broken_by("ann", db => {
+    _ = ledger.write(edit db, ann, 2, :threw_away(3, "Dropped"))
+    if each(false, true) { force_throw(edit db, ann, 2, 3) }
+  }) == bad_throw
+}
+
+test "a grid that's been thrown away never moves again, and its number isn't reused" {
+  var start = starting_state()
+  (ann, maren) = (stamp("ann"), stamp("maren"))
+  ledger.throw_away(edit start, ann, 2, "Torn")
+  expect broken_from(start, "maren", db => match each(0..4) {
+    0 => force_move(edit db, maren, 2, :in_slot(slot(2)))
+    1 => force_move(edit db, maren, 2, :out(maren.by, 5))
+    2 => force_throw(edit db, maren, 2, 3)
+    else => {
+      line = ledger.write(edit db, maren, 2, :registered(label))
+      db.grids.put(2, Grid {
+        label,
+        place: :out(maren.by, line),
+        first_line: line,
+        last_line: line,
+      })
+    }
+  }).contains("never moves again")
+
+  expect broken_from(start, "maren", db => db.grids.remove(2)).contains("never leaves")
 }
 
 test "only whoever registered a grid, or a manager, corrects its label" {

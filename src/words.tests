@@ -2,6 +2,7 @@
 import json
 import test_tabs { css }
 import server/scenarios { TestClient }
+import ../share/texts { Label }
 import ./main { play }
 import ./moves { stocked }
 
@@ -12,6 +13,7 @@ const requests: List<(Text, Text)> = [
   ("doubts/raise", `{"grid": 1, "reason": TEXT}`),
   ("doubts/clear", `{"seen": {"number": 1, "findings": []}, "note": TEXT}`),
   ("grids/add_note", `{"number": 1, "note": TEXT}`),
+  ("moves/throw_away", `{"seen": {"number": 6, "last_line": 11}, "reason": TEXT}`),
   ("moves/register", `{"slot": null, "label": {"specimen": TEXT, "preparation": ""}}`),
   (
     "grids/relabel",
@@ -35,6 +37,13 @@ const ignorables = "\u{ad}\u{34f}\u{61c}\u{115f}\u{17b4}\u{180e}\u{200b}\u{200d}
 
 const blanks = spaces + controls + ignorables + "\u{2800}"
 
+// The manager has G-006, which line 11 registered.
+fn with_one_in_hand() -> TestClient {
+  maren = stocked()
+  _ = maren.send(Server.moves.register(none, Label { specimen: "Skin" }))
+  maren
+}
+
 // The status, and the message of a refusal.
 fn answer(who: TestClient, path: Str, body: Str, text: Text) -> (Int, Text) {
   reply = who.post("/_calls/{path}", body.replace("TEXT", json.encode(text)))
@@ -44,7 +53,7 @@ fn answer(who: TestClient, path: Str, body: Str, text: Text) -> (Int, Text) {
 test "no call that requires words takes blanks for them, alone or mixed" {
   set_time_limit(2m)
   play(() => {
-    maren = stocked()
+    maren = with_one_in_hand()
     for (path, body) in requests {
       refusal = answer(maren, path, body, "")
       expect refusal.0 == 400
@@ -56,7 +65,8 @@ test "no call that requires words takes blanks for them, alone or mixed" {
 
 test "words in any script are accepted, even among blanks" {
   play(() => {
-    (maren, words) = (stocked(), each("正常", "می\u{200c}شود", "⠁", "✔\u{fe0f}", "\u{200b}? "))
+    (maren, words) =
+      (with_one_in_hand(), each("正常", "می\u{200c}شود", "⠁", "✔\u{fe0f}", "\u{200b}? "))
     for (path, body) in requests { expect answer(maren, path, body, words) == (200, "") }
   })
 }

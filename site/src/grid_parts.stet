@@ -64,6 +64,7 @@ pub view TakeButton(card: GridCard) {
     >
       "Take over"
     </button>
+    :thrown_away(_) => {}
   }
 }
 

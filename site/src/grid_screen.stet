@@ -75,13 +75,17 @@ view StillWrong(doubt: Int, finding: Finding) {
 
 view Position(card: GridCard) {
   <div class="card stack position" tabindex="-1">
-    <h2>"It's " <PlaceLink whereabouts={card.whereabouts}/></h2>
+    <h2>
+      if card.whereabouts is :thrown_away(_) { "It was " } else { "It's " }
+      <PlaceLink whereabouts={card.whereabouts}/>
+    </h2>
     match card.whereabouts {
       :in_slot(_) => <TakeButton card={card}/>
       :out(loan) => {
         <LoanButton card={card}/>
         if loan.is_mine { <a href="/">"Choose a slot for it on the plate"</a> }
       }
+      :thrown_away(_) => <p class="hint">"If the disc turns up, register it as a new grid."</p>
     }
     <ReportButton card={card}>"Report as suspect"</ReportButton>
   </div>

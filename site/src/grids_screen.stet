@@ -8,6 +8,7 @@ import ../../src/grids
 import ./grid_forms { NewGridDialog }
 import ./grid_parts { MarkBadge, PlaceLink }
 import ./layout { Shell }
+import ./slots { place_words }
 
 // The table sorts and searches these texts.
 data GridRow { number: Int, name: Text, specimen: Text, preparation: Text, place: Text, mark: Text }
@@ -24,14 +25,22 @@ fn row_for(card: GridCard) -> GridRow {
     place: match card.whereabouts {
       :in_slot(slot) => slot.name()
       :out(loan) => "with {loan.holder}"
+      :thrown_away(_) => place_words(card.whereabouts)
     },
   }
+}
+
+fn tally(cards: [GridCard]) -> Text {
+  stored = cards.count(card => card.whereabouts is :in_slot(_))
+  out = cards.count(card => card.whereabouts is :out(_))
+  spent = cards.count(card => card.whereabouts is :thrown_away(_))
+  if spent == 0 { return "{stored} in slots, and {out} out" }
+  "{stored} in slots, {out} out, and {spent} thrown away"
 }
 
 view GridsScreen() at "/grids" in Shell {
   live cards = await Server.grids.list()
   live by_number = Map.of(@cards, card => (card.number, card))
-  live out_count = @cards.count(card => card.whereabouts is :out(_))
   live columns = [
     data_table.column("name", "Grid"),
     data_table.column("specimen", "Specimen", cell_class: "wrap"),
@@ -46,7 +55,7 @@ view GridsScreen() at "/grids" in Shell {
   <header>
     <hgroup>
       <h1>"Grids"</h1>
-      <p>"{@cards.size - @out_count} in slots, and {@out_count} out"</p>
+      <p>{tally(@cards)}</p>
     </hgroup>
     <div class="search"><data_table.Search table={@table} label="Search the grids"/></div>
     <button on.click={@is_registering = true}><Icon name={icons.plus}/>"Register a grid"</button>

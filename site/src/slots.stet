@@ -35,6 +35,7 @@ pub fn place_words(whereabouts: Whereabouts) -> Text {
   match whereabouts {
     :in_slot(slot) => "in {slot.name()}"
     :out(loan) => if loan.is_mine { "with you" } else { "with {loan.holder}" }
+    :thrown_away(by) => "thrown away by {by}"
   }
 }
 

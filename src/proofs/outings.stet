@@ -10,7 +10,7 @@ proof fn latest_gives_companions(db: State, suspect: Int, outings: [Outing], rep
   claim every grid: Int {
     if bench.is_sound(db) {
       bench.shares_last_outing(db, grid, suspect, report)
-        == (grid != suspect and (came_back(db, grid, span) or is_still_out(db, grid, span)))
+        == (grid != suspect and (has_finished(db, grid, span) or is_still_out(db, grid, span)))
     }
   } by {
     none_began_later(db, suspect, outings, report)
@@ -78,7 +78,7 @@ proof fn none_is_missed(db: State, grid: Int, outings: [Outing], report: Line) {
 
   prove every began: Line {
     every ended: Line {
-      if began < report and bench.is_said_back(db, grid, began, ended) {
+      if began < report and bench.is_said_ended(db, grid, began, ended) {
         outings.has(Outing { grid, began, ended })
       }
     }
@@ -98,18 +98,18 @@ proof fn latest_is_last(db: State, last: Outing, report: Line) {
 // The rows say that a grid's outing overlaps a span just if it was out at some line of that span.
 proof fn overlaps_if_out(db: State, grid: Int, span: Span) {
   require bench.is_sound(db) and span.from < span.until
-  claim (came_back(db, grid, span) or is_still_out(db, grid, span)) == is_out_in(db, grid, span)
+  claim (has_finished(db, grid, span) or is_still_out(db, grid, span)) == is_out_in(db, grid, span)
 
   prove every ended: Line {
     if ended > span.from
         and db.history.row(ended) is some(entry)
         and entry.grid == grid
-        and entry.deed is :moved(:out(_, began), :in_slot(_))
+        and entry.deed is (:moved(:out(_, began), :in_slot(_)) | :threw_away(began, _))
         and began < span.until {
       is_out_in(db, grid, span)
     }
   } by {
-    if db.history.row(ended)?.deed is some(:moved(:out(_, since), _)) {
+    if db.history.row(ended)?.deed is some(:moved(:out(_, since), _) | :threw_away(since, _)) {
       out_at_later_start(db, grid, since, ended, span)
     }
   }
@@ -206,7 +206,7 @@ proof fn is_among(db: State, grid: Int, span: Span, others: [Outing]) {
   }
 
   claim (any outing in others { outing.grid == grid and overlaps(outing, span) })
-    == (came_back(db, grid, span) or is_still_out(db, grid, span))
+    == (has_finished(db, grid, span) or is_still_out(db, grid, span))
 
   if db.grids.row(grid)?.place is some(:out(_, began)) and began < span.until {
     prove others.has(Outing { grid, began, ended: none })
@@ -216,7 +216,7 @@ proof fn is_among(db: State, grid: Int, span: Span, others: [Outing]) {
     if ended > span.from
         and db.history.row(ended) is some(entry)
         and entry.grid == grid
-        and entry.deed is :moved(:out(_, began), :in_slot(_))
+        and entry.deed is (:moved(:out(_, began), :in_slot(_)) | :threw_away(began, _))
         and began < span.until {
       others.has(Outing { grid, began, ended })
     }

@@ -61,11 +61,11 @@ proof fn rotating_is_no_outing(
   prove every grid: Int {
     every line: Line {
       bench.comes_out(after, grid, line) == bench.comes_out(before, grid, line)
-        and bench.goes_back(after, grid, line) == bench.goes_back(before, grid, line)
+        and bench.ends_outing(after, grid, line) == bench.ends_outing(before, grid, line)
         and bench.is_said_out(after, grid, line) == bench.is_said_out(before, grid, line)
         and every ended: Line {
-          bench.is_said_back(after, grid, line, ended)
-            == bench.is_said_back(before, grid, line, ended)
+          bench.is_said_ended(after, grid, line, ended)
+            == bench.is_said_ended(before, grid, line, ended)
         }
     }
   }

@@ -1,0 +1,148 @@
+// Throwing a grid away. src/moves.tests has the ledger's other changes.
+import tasks
+import test_tabs { css }
+import server/scenarios { kill, start, TestClient }
+import ./account { joined }
+import ./doubts { marks }
+import ./grids { corrects }
+import ./history
+import ./inspections { four_grids, line_count, reports, takes_together }
+import ./main { play }
+import ./moves { places, puts, sighting, slot, takes, taking, throwing, throws }
+
+with scenarios
+
+// Ann has G-001 out. Returns Maren, Ann and Bo.
+fn in_anns_hands() -> (TestClient, TestClient, TestClient) {
+  (maren, ann) = four_grids()
+  takes(ann, 1)
+  (maren, ann, joined("Bo"))
+}
+
+test "a grid that's thrown away gets one line, stays on record and frees its slot" with test_tabs {
+  play(() => {
+    (_, ann, bo) = in_anns_hands()
+    (earlier, lines) = (ann.send(Server.grids.one(1)).happenings, line_count(ann))
+    throws(ann, 1)
+    if each(false, true) {
+      kill()
+      start([])
+    }
+
+    expect line_count(ann) == lines + 1
+    expect earlier.size == 3 and ann.send(Server.grids.one(1)).happenings[1..] == earlier
+    tab = [ann, bo][each(0, 1)].open_tab("/history?search=torn")
+    expect tab.texts(css(".sentence, .remark")) == ["Ann threw G-001 away", "Torn film."]
+    tab.visit("/grids/1")
+    expect tab.texts(css("h1, .position h2")) == ["G-001 Liver", "It was thrown away by Ann"]
+    expect tab.texts(css(".position button")) == ["Report as suspect"]
+    tab.visit("/grids")
+    expect tab.texts(css("tbody tr"))[0] == "G-001 Liver thrown away by Ann"
+    expect tab.is_visible("3 in slots, 0 out, and 1 thrown away")
+    tab.visit("/")
+    expect tab.count(css(".loans li")) == 0 and tab.is_visible("Slot A1: empty")
+    expect bo.send(Server.moves.register(slot(1), Label { specimen: "Skin" })) == 5
+  })
+}
+
+test "a grid that's been thrown away isn't on a later short list or its chart" with test_tabs {
+  play(() => {
+    (_, ann, _) = in_anns_hands()
+    throws(ann, 1)
+    takes_together(ann, [2, 3])
+    reports(ann, 2)
+    expect marks(ann) == ["", "suspect", "to inspect", ""]
+    tab = ann.open_tab("/doubts/1")
+    expect tab.texts(css(".short-list code")) == ["G-003"]
+    expect tab.texts(css(".lane code")) == ["G-002", "G-003"]
+  })
+}
+
+test "only whoever has a grid can throw it away, and only with a reason" {
+  play(() => {
+    ((maren, ann), bo) = (four_grids(), joined("Bo"))
+    lines = line_count(ann)
+    expect throws(ann, 1) fails e and e.message == "You don't have G-001. It's in A1."
+    expect throws(ann, 9) fails e and e.kind is :not_found
+    takes(ann, 1)
+    for other in [bo, maren] {
+      expect throws(other, 1) fails e and e.message == "You don't have G-001. It's with Ann."
+    }
+
+    blank = `{"seen": {"number": 1, "last_line": 9}, "reason": "   "}`
+    expect ann.post("/_calls/moves/throw_away", blank).text_at("message").contains("Write a note")
+    expect line_count(ann) == lines + 1 and places(ann)[0] == "Ann"
+    takes(bo, 1)
+    throws(bo, 1)
+    expect ann.send(Server.grids.one(1)).card.whereabouts == :thrown_away("Bo")
+  })
+}
+
+test "no move follows a throwing away, from a fresh screen or an old one, but a note can" {
+  play(() => {
+    (maren, ann, bo) = in_anns_hands()
+    in_her_hands = sighting(ann, 1)
+    throws(ann, 1)
+    lines = line_count(ann)
+    for seen in [sighting(ann, 1), in_her_hands] {
+      for (who, call) in [
+        (ann, Server.moves.put_back(seen, slot(1))),
+        (ann, Server.moves.throw_away(seen, "Again.")),
+        (maren, Server.moves.take_out(seen)),
+      ] {
+        expect who.send(call) fails e and e.message.ends_with("It was thrown away by Ann.")
+      }
+    }
+
+    expect line_count(ann) == lines
+    bo.send(Server.grids.add_note(1, "It's in the sharps bin."))
+    expect line_count(ann) == lines + 1
+  })
+}
+
+test "a grid isn't thrown away from a screen that missed a relabeling or a move" {
+  play(() => {
+    (maren, ann, bo) = in_anns_hands()
+    from_old_screen = throwing(ann, 1)
+    if each(false, true) {
+      corrects(maren, 1)
+    } else {
+      for who in [bo, ann] { takes(who, 1) }
+    }
+
+    expect ann.send(from_old_screen) fails e and e.message.contains("since you looked")
+    expect places(ann)[0] == "Ann"
+    throws(ann, 1)
+  })
+}
+
+test "a grid that has never had a slot is thrown away, and its number isn't reused" {
+  play(() => {
+    ((_, ann), bo) = (four_grids(), joined("Bo"))
+    before = slot_histories(ann)
+    expect bo.send(Server.moves.register(none, Label { specimen: "Skin" })) == 5
+    throws(bo, 5)
+    expect bo.send(Server.grids.one(5)).happenings.map(it => it.deed)
+      == ["threw G-005 away", "registered G-005"]
+    expect slot_histories(ann) == before
+    expect ann.send(Server.moves.register(none, Label { specimen: "Hair" })) == 6
+  })
+}
+
+fn slot_histories(who: TestClient) -> List<history.Latest> {
+  List.filled_by(12, i => who.send(Server.history.of_slot(slot(i + 1))))
+}
+
+test "of a throwing away, a put and a taking over that are sent at once, just one is recorded" {
+  play(() => {
+    (_, ann, bo) = in_anns_hands()
+    (people, lines) = ([ann, ann, bo], line_count(ann))
+    rivals = [throwing(ann, 1), Server.moves.put_back(sighting(ann, 1), slot(1)), taking(bo, 1)]
+    simulate(only: [], () => {
+      replies = tasks.map_index(3, i => people[i].post_call(rivals[i]))
+      expect replies.count(reply => reply.status() == 200) == 1 and line_count(ann) == lines + 1
+      expect (ann.send(Server.grids.one(1)).card.whereabouts is :thrown_away(_))
+        == (replies[0].status() == 200)
+    })
+  })
+}
