@@ -14,6 +14,7 @@ pub type Call =
   | register(slot: Slot?)
   | take_out(grid: Int)
   | put_back(grid: Int, slot: Slot)
+  | throw_away(grid: Int)
   | add_note(grid: Int)
   | relabel(grid: Int, renames: Bool)
   | report(grid: Int)
@@ -25,7 +26,7 @@ pub type Call =
 
 pub type Answer = accepted | invalid | not_found | forbidden
 
-pub type Spot = in_slot(Slot) | held_by(Who)
+pub type Spot = in_slot(Slot) | held_by(Who) | binned_by(Who)
 
 // `met` has the others that were out with it each time that it came out, latest first.
 // `disproved_in` has the doubts that have found it wrong under its present name, each with the
@@ -87,11 +88,18 @@ pub fn Model.answer(edit self, who: Who, call: Call) -> Answer {
         @grids[grid].spot = :held_by(who)
         @tell(who, grid, "took {name(grid)} over from {holder.title}")
       }
+      :binned_by(_) => return :invalid
     }
     :put_back(grid, to) => {
       disc = @grids.get(grid) else return :not_found
       if disc.spot != :held_by(who) or not @is_free(to) { return :invalid }
       @put_away(who, grid, to)
+    }
+    :throw_away(grid) => {
+      disc = @grids.get(grid) else return :not_found
+      if disc.spot != :held_by(who) { return :invalid }
+      @grids[grid].spot = :binned_by(who)
+      @tell(who, grid, "threw {name(grid)} away")
     }
     :add_note(grid) => {
       if not @grids.has(grid) { return :not_found }
@@ -166,7 +174,7 @@ pub fn Model.answer(edit self, who: Who, call: Call) -> Answer {
       if who != :maren { return :forbidden }
       if not @doubts.has(number) { return :not_found }
       ring = @ring(number, grid)
-      if ring.is_empty() or ring.any(it => @grids[it].spot is :held_by(_)) { return :invalid }
+      if ring.is_empty() or ring.any(it => @grids[it].spot is not :in_slot(_)) { return :invalid }
       before = copy @grids
       for member in ring {
         carrier = ring.first_where(it => @doubts[number].found[it] == :specimen_of(member))

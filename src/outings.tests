@@ -16,6 +16,7 @@ pub type Step =
   | shift_to(GridNumber, SlotNumber)
   | hand_over(GridNumber)
   | note(GridNumber)
+  | throw_away(GridNumber)
 
 // Every line has the same time, so only their order can tell what came first.
 pub fn stamp(name: Str) -> Stamp {
@@ -34,7 +35,7 @@ pub fn stocked() -> State {
   db
 }
 
-// A step that names a grid before it's registered does nothing.
+// A step that names a grid before it's registered, or moves one that's gone, does nothing.
 pub fn take_step(edit db: State, step: Step) {
   match step {
     :register => if db.grids.size() < max_grids {
@@ -46,6 +47,11 @@ pub fn take_step(edit db: State, step: Step) {
     :hand_over(number) => {
       if db.grids.get(number)?.place is some(:out(holder, _)) {
         ledger.take_out(edit db, stamp(if holder.name == "ann" { "bo" } else { "ann" }), number)
+      }
+    }
+    :throw_away(number) => {
+      if db.grids.get(number)?.place is some(:out(holder, _)) {
+        ledger.throw_away(edit db, stamp(holder.name), number, "Torn")
       }
     }
     :shift(number) => shift(edit db, number, number)
@@ -102,6 +108,19 @@ test "a grid that has never been put away has no outing before" {
   expect covers_two(db, 2, line) and not covers_two(db, each(1, 6), line)
 }
 
+test "a grid that's thrown away is listed for the outing that it shared, and for no later one" {
+  var db = stocked()
+  for step in [Step.shift(2), :shift(3), :throw_away(3), :shift(1), :throw_away(2), :shift(1)] {
+    take_step(edit db, step)
+  }
+
+  expect short_list(db, 1, ledger.next_line(db)) == [2]
+  for number in [1, 4, 4, 1] { take_step(edit db, :shift(number)) }
+  expect short_list(db, 1, ledger.next_line(db)) == [4]
+  expect short_list(db, 2, ledger.next_line(db)) == [1, 3]
+  expect short_list(db, 3, ledger.next_line(db)) == [2]
+}
+
 test "a grid that was out twice is listed once" {
   expect short_list_after([1, 3, 3, 2, 3, 3, 1]) == [2, 3]
 }
@@ -121,17 +140,19 @@ test "the short list is what an onlooker would have noted, and later moves don't
   later: List<Step>,
 ) {
   var db = stocked(), count = 5, is_out = [false; 9], met = List.filled(9, Set<Int>())
-  var met_before = copy met
+  var met_before = copy met, gone = Set<Int>()
   for step in steps {
     take_step(edit db, step)
     if step is :register and count == max_grids { continue }
     if step is :register { count += 1 }
     number = match step {
       :register => count
-      :shift(grid) | :shift_to(grid, _) if grid <= count => grid
+      :shift(grid) | :shift_to(grid, _) if grid <= count and not gone.has(grid) => grid
+      :throw_away(grid) if is_out[grid] => grid
       else => continue
     }
 
+    if step is :throw_away(_) { gone.add(number) }
     is_out[number] = not is_out[number]
     if not is_out[number] { continue }
     met_before[number] = replace(edit met[number], Set())

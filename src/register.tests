@@ -16,7 +16,7 @@ import ./grids { corrects, corrects_preparation }
 import ./history { Happening }
 import ./main { play }
 import ./model { Answer, Call, Model, slots, Who }
-import ./moves { sighting, takes }
+import ./moves { sighting, takes, throws }
 import ./rings { Link, offers, Ring }
 
 with scenarios
@@ -58,14 +58,16 @@ fn next_call(edit rng: random.Rng, model: Model) -> (Who, Call) {
   decider = if rng.below(6) == 0 { anyone } else { :maren }
   found = model.doubts.get(doubt)?.found.keys() else []
   inspected = found.get(one_up_to(edit rng, found.size) - 1) else grid
-  if model.grids.size < 3 { return (anyone, :register(slot)) }
+  if model.grids.count((_, disc) => disc.spot is not :binned_by(_)) < 3 {
+    return (anyone, :register(slot))
+  }
 
   if rng.below(3) == 0
       and toward_putting_right(model, doubt, inspected, slot) is some((who, call)) {
     return (if who == :maren and call is not :put_back(_, _) { decider } else { who }, call)
   }
 
-  match rng.below(31) {
+  match rng.below(34) {
     0 => (anyone, :register(if rng.below(2) == 0 { slot } else { none }))
     1..=2 => (anyone, :take_out(grid))
     3 => (anyone, :put_back(grid, slot))
@@ -78,6 +80,10 @@ fn next_call(edit rng: random.Rng, model: Model) -> (Who, Call) {
     15..=17 => (anyone, :widen(doubt, rng.below(4)))
     18..=20 => (decider, :inspect(doubt, grid, :specimen_of(one_up_to(edit rng, model.grids.size))))
     21 => (decider, :put_right(doubt, inspected))
+    22..=24 => match model.grids.get(grid)?.spot {
+      some(:held_by(holder)) if rng.below(4) > 0 => (holder, :throw_away(grid))
+      else => (anyone, :throw_away(grid))
+    }
     else => match model.grids.get(grid)?.spot {
       some(:held_by(holder)) => (holder, :put_back(grid, slot))
       else => (anyone, :take_out(grid))
@@ -125,6 +131,7 @@ fn send(client: TestClient, call: Call) {
     :register(slot) => _ = client.send(Server.moves.register(slot, Label { specimen: "Liver" }))
     :take_out(grid) => takes(client, grid)
     :put_back(grid, slot) => client.send(Server.moves.put_back(sighting(client, grid), slot))
+    :throw_away(grid) => throws(client, grid)
     :add_note(grid) => client.send(Server.grids.add_note(grid, "Seen"))
     :relabel(grid, true) => corrects(client, grid)
     :relabel(grid, false) => corrects_preparation(client, grid)
@@ -164,6 +171,7 @@ fn expected_words(model: Model, grid: Int) -> Text {
   place = match model.grids[grid].spot {
     :in_slot(slot) => slot.name()
     :held_by(who) => Text(who.title)
+    :binned_by(who) => "thrown away by {who.title}"
   }
 
   "{grid} {place} {model.mark(grid).name}"
@@ -194,6 +202,9 @@ fn expected_reasons(model: Model, number: Int, grid: Int) -> List<Reason> {
 fn compare_grids(client: TestClient, model: Model) {
   expect client.send(Server.grids.list()).map(in_words)
     == model.grids.keys().map(grid => expected_words(model, grid))
+
+  expect client.send(Server.moves.grids_out()).map(card => card.number).sorted()
+    == model.grids.keys().filter(grid => model.grids[grid].spot is :held_by(_))
 
   for box in client.send(Server.boxes.list()) {
     inside = model.grids.keys().filter(grid => {
