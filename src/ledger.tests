@@ -1,7 +1,7 @@
 // Throwing a grid away. src/moves.tests has the ledger's other changes.
 import tasks
-import test_tabs { css }
-import server/scenarios { kill, start, TestClient }
+import test_tabs { BrowserTab, css }
+import server/scenarios { kill, start, TestClient, wait }
 import ./account { joined }
 import ./doubts { marks }
 import ./grids { corrects }
@@ -144,5 +144,79 @@ test "of a throwing away, a put and a taking over that are sent at once, just on
       expect (ann.send(Server.grids.one(1)).card.whereabouts is :thrown_away(_))
         == (replies[0].status() == 200)
     })
+  })
+}
+
+// ## Through the page
+
+fn fills_in_form(tab: BrowserTab, reason: Str = "Torn film.") {
+  tab.click("Throw away G-001")
+  tab.type("Reason", reason)
+}
+
+test "the holder throws a grid away from its page or from With you, once" with test_tabs {
+  play(() => {
+    (_, ann, _) = in_anns_hands()
+    (tab, lines) = (ann.open_tab(each("/", "/grids/1")), line_count(ann))
+    fills_in_form(tab, reason: "   ")
+    expect tab.has_text(css("dialog"), "This can't be undone.")
+    tab.click("Throw it away")
+    expect tab.is_visible("Write a note of up to 1,000 characters.")
+    tab.click("Cancel")
+    expect line_count(ann) == lines
+
+    fills_in_form(tab)
+    tab.set_network(each(:ok, :lost_reply(1)))
+    tab.click("Throw it away")
+    wait(1m)
+    expect tab.count(css("dialog")) == 0 and not tab.is_visible("Throw away G-001")
+    expect line_count(ann) == lines + 1
+    expect ann.send(Server.grids.one(1)).happenings[0].remark == "Torn film."
+  })
+}
+
+test "nobody is offered a grid to throw away that's in a slot or with someone else" with test_tabs {
+  play(() => {
+    tab = in_anns_hands().0.open_tab(each("/?slot=2", "/grids/1", "/grids/2"))
+    expect not tab.has_text(css("body"), "Throw away")
+  })
+}
+
+test "a form that was opened before the label was corrected is refused" with test_tabs {
+  play(() => {
+    (maren, ann, _) = in_anns_hands()
+    tab = ann.open_tab(each("/", "/grids/1"))
+    fills_in_form(tab)
+    corrects(maren, 1)
+    wait(each(0s, 20s))  // The page may have heard of it by now.
+    tab.click("Throw it away")
+    expect tab.has_text(css("dialog"), "G-001 has been moved or relabeled since you looked.")
+    expect places(ann)[0] == "Ann"
+
+    tab.click("Cancel")
+    fills_in_form(tab)
+    expect tab.texts(css("dialog h2")) == ["Throw away G-001 Liver+"]
+    tab.click("Throw it away")
+    expect ann.send(Server.grids.one(1)).card.whereabouts == :thrown_away("Ann")
+  })
+}
+
+test "a screen that still shows her holding a grid is told who threw it away" with test_tabs {
+  play(() => {
+    (maren, ann, _) = in_anns_hands()
+    (who, opener, sender) = each<(TestClient, Text?, Text)>(
+      (copy ann, none, "Put G-001 back in A1"),
+      (copy ann, some("Throw away G-001"), "Throw it away"),
+      (copy maren, some("Take over G-001"), "I have it"),
+    )
+
+    tab = who.open_tab(each("/", "/grids/1"))
+    if opener is some(button) { tab.click(button) }
+    if sender == "Throw it away" { tab.type("Reason", "Dropped.") }
+    tab.set_network(:late_request(2s))
+    tab.click(sender)
+    throws(ann, 1)
+    wait(6s)
+    expect tab.has_text(css("body"), "since you looked. It was thrown away by Ann.")
   })
 }

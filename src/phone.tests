@@ -8,7 +8,7 @@ import ./boxes { Lid }
 import ./doubts { inspects }
 import ./grids
 import ./main { play }
-import ./moves { puts, slot, takes }
+import ./moves { puts, slot, takes, throws }
 import ./people
 import ./reset
 import ./rings { finds_swap }
@@ -20,6 +20,7 @@ fn wide(count: Int) -> Text { "W".repeat(count) }
 
 // Returns Maren and a manager with a long name, who has grids 1 and 3 out. Doubt 1 is cleared and
 // has left grid 2 marked wrong. Doubt 2 is open, has a ring of grids 1 and 3, and has added grid 4.
+// He has thrown grid 5 away.
 fn with_long_words() -> List<TestClient> {
   (maren, since, mailbox) = (manager(), checkpoint(), "w".repeat(64))
   maren.send(Server.people.invite(wide(100), "{mailbox}@example.com", :manager))
@@ -45,6 +46,7 @@ fn with_long_words() -> List<TestClient> {
   finds_swap(walt, 2, 1, 3)
   inspects(walt, 2, 2, :specimen_of(walt.send(Server.moves.register(slot(4), label))))
   walt.send(Server.doubts.clear(Seen.of(walt.send(Server.doubts.one(1)).progress), wide(1_000)))
+  throws(walt, walt.send(Server.moves.register(none, label)))
   [maren, walt]
 }
 
@@ -57,9 +59,9 @@ fn overflowing(tab: BrowserTab) -> List<Text> {
 }
 
 const addresses: List<Text> = [
-  "/", "/?slot=1", "/?slot=2", "/?box=WWW&slot=12", "/grids", "/grids/1", "/grids/2", "/doubts",
-  "/doubts/1", "/doubts/2", "/doubts/2?back=1", "/history", "/history?box=A&slot=2", "/people",
-  "/account",
+  "/", "/?slot=1", "/?slot=2", "/?box=WWW&slot=12", "/grids", "/grids/1", "/grids/2", "/grids/5",
+  "/doubts", "/doubts/1", "/doubts/2", "/doubts/2?back=1", "/history", "/history?box=A&slot=2",
+  "/people", "/account",
 ]
 
 test "every screen fits, for the holder of the grids and for someone else" with test_tabs {
@@ -80,12 +82,15 @@ test "every screen fits, for the holder of the grids and for someone else" with 
 test "every dialog that shows a label or a name fits" with test_tabs {
   set_time_limit(3m)
   play(() => {
-    tab = with_long_words()[0].open_tab("/")
+    maren = with_long_words()[0]
+    takes(maren, 2)
+    tab = maren.open_tab("/")
     tab.resize(390, 800)
     for (address, opener) in [
       ("/grids/1", "Report G-001 as suspect"),
       ("/grids/1", "Take over G-001"),
       ("/grids/1", "Correct the label"),
+      ("/grids/2", "Throw away G-002"),
       ("/", "Edit box A"),
       ("/doubts/2", "Say whose specimen is on G-002"),
     ] {

@@ -11,6 +11,7 @@ import ./grid_forms { RelabelDialog }
 import ./grid_parts { LoanButton, PlaceLink, TakeButton }
 import ./happenings { Happenings }
 import ./layout { NoteField, Shell }
+import ./throw_away { ThrowAwayButton }
 
 view GridScreen(number: Int) at "/grids/{number}" in Shell {
   live record = await Server.grids.one(number)
@@ -88,6 +89,7 @@ view Position(card: GridCard) {
       :thrown_away(_) => <p class="hint">"If the disc turns up, register it as a new grid."</p>
     }
     <ReportButton card={card}>"Report as suspect"</ReportButton>
+    if card.whereabouts is :out(loan) and loan.is_mine { <ThrowAwayButton card={card}/> }
   </div>
 }
 

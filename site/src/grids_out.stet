@@ -3,6 +3,7 @@ import widgets/relative_time { RelativeTime }
 import ../../src/cards { GridCard }
 import ./doubt_parts { ReportButton }
 import ./grid_parts { GridLink, LoanButton, MarkBadge }
+import ./throw_away { ThrowAwayButton }
 
 pub view GridsOut(mine: List<GridCard>, theirs: List<GridCard>) {
   <section class="loans" aria-label="With you" tabindex="-1">
@@ -46,6 +47,7 @@ view Loans(cards: List<GridCard>) {
           <LoanButton card={card}/>
           if loan.is_mine {
             <ReportButton card={card} class="small">"Report"</ReportButton>
+            <ThrowAwayButton card={card} class="small"/>
           }
         </div>
       </li>

@@ -9,6 +9,7 @@ import ../../src/account
 import ../../src/doubts
 import ./doubt_parts { ReportDialog }
 import ./sign_in { SignInAgain }
+import ./throw_away { ThrowAwayDialog }
 
 // Goes around every screen.
 pub view Layout(children: view()) {
@@ -65,6 +66,7 @@ pub view Shell(children: view()) in Layout {
     <main class="flow">children()</main>
   </div>
   <ReportDialog/>
+  <ThrowAwayDialog/>
   <toasts.ToastList/>
   <tooltips.Tooltips/>
   <dialog.ConfirmDialog/>
@@ -83,9 +85,9 @@ pub view NoteField(label: Str, ...textarea) {
 }
 
 // The buttons at the end of a dialog's form.
-pub view FormButtons(accept: Str, on.cancel) {
+pub view FormButtons(accept: Str, is_destructive: Bool = false, on.cancel) {
   <footer>
     <button type="button" on.click={on.cancel()}>"Cancel"</button>
-    <button class="primary">{accept}</button>
+    <button class={if is_destructive { "danger" } else { "primary" }}>{accept}</button>
   </footer>
 }
