@@ -32,14 +32,11 @@ pub data Companion {
   clues: List<Clue>,
 }
 
+// What closes a chart. A report does if the suspect was still out.
+pub type Ending = put_back | thrown_away | reported
+
 // One of the suspect's outings, from `began` until it ended or was cut short by the report.
-pub data Chart {
-  key back: Int,
-  began: Moment,
-  ended: Moment,
-  is_cut_short: Bool,
-  spells: List<Spell>,
-}
+pub data Chart { key back: Int, began: Moment, ended: Moment, ending: Ending, spells: List<Spell> }
 
 // `back` is what was asked for. If that's 0, there's a chart for each outing that the short list
 // covers, latest first, and otherwise just one. The likeliest companions come first.
@@ -83,7 +80,7 @@ export query of_doubt(user: User, db: State, number: Int, back: Int) -> Evidence
     back: it.back,
     began: db.entry(it.span.from).at,
     ended: db.entry(it.span.until).at,
-    is_cut_short: it.outing.is_cut_short(doubt.raised),
+    ending: ending(db, it.outing, doubt.raised),
     spells: spells(db, it.outing),
   })
 
@@ -99,6 +96,11 @@ fn occasion(db: State, back: Int, outing: Outing, report: Line) -> Occasion {
     holders: holders(db, outing, span),
     others: outings.during(db, span),
   }
+}
+
+fn ending(db: State, outing: Outing, report: Line) -> Ending {
+  if outing.is_cut_short(report) { return :reported }
+  if went_into(db, outing, report) is none { :thrown_away } else { :put_back }
 }
 
 fn companion(

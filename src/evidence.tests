@@ -26,7 +26,7 @@ test "a grid that shared hands and slots with the suspect comes before one that 
     expect found.companions[0].clues
       == [:same_hands("Ann"), :took_suspects_slot(slot(1)), :lost_slot_to_suspect(slot(2))]
     expect found.companions[1].clues.is_empty()
-    expect found.charts.map(it => it.is_cut_short) == [false]
+    expect found.charts.map(it => it.ending) == [:put_back]
   })
 }
 
@@ -49,7 +49,7 @@ test "a report cuts an outing short, and the one before can still be looked at" 
     takes(maren, 4)
     puts(ann, 1, 1)
     takes(ann, 1)
-    expect about(ann, 0).charts.map(it => it.is_cut_short) == [true, false]
+    expect about(ann, 0).charts.map(it => it.ending) == [:reported, :put_back]
     expect about(ann, 0).outing_count == 3
     expect minutes_together(about(ann, 0)) == [(3, 20), (2, 0)]
     expect minutes_together(about(ann, 1)) == [(2, 0)]

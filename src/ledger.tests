@@ -3,7 +3,7 @@ import tasks
 import test_tabs { BrowserTab, css }
 import server/scenarios { kill, start, TestClient, wait }
 import ./account { joined }
-import ./doubts { marks }
+import ./doubts { clearing, inspects, marks }
 import ./grids { corrects }
 import ./history
 import ./inspections { four_grids, line_count, reports, takes_together }
@@ -218,5 +218,61 @@ test "a screen that still shows her holding a grid is told who threw it away" wi
     throws(ann, 1)
     wait(6s)
     expect tab.has_text(css("body"), "since you looked. It was thrown away by Ann.")
+  })
+}
+
+test "a grid that was out with the suspect is listed, for the time until it was thrown away"
+    with test_tabs {
+  play(() => {
+    (_, ann, bo) = in_anns_hands()
+    takes(bo, 2)
+    wait(10m)
+    throws(ann, 1)
+    wait(50m)
+    puts(bo, 2, 2)
+    reports(bo, 2)
+    tab = bo.open_tab("/")
+    expect tab.texts(css(".lead")) == ["G-001 thrown away by Ann"]
+    tab.click("Look into doubt 1")
+    expect tab.texts(css(".short-list p, .short-list small"))
+      == ["G-001 Liver, now thrown away by Ann", "Out together for 10m"]
+    expect tab.count(css(".bar")) == 2 and tab.count(css(".goes-on")) == 0
+  })
+}
+
+test "a suspect's chart ends where it was thrown away, unless the report came first"
+    with test_tabs {
+  play(() => {
+    (_, ann, bo) = in_anns_hands()
+    takes_together(bo, [2])
+    wait(1h)
+    reports(ann, 1)
+    wait(1h)
+    throws(ann, 1)
+    wait(1h)
+    takes(bo, 3)
+    reports(ann, 1)
+    (number, caption) =
+      each((1, "Reported Mar 1, 2027, 10:00"), (2, "Thrown away Mar 1, 2027, 11:00"))
+    tab = bo.open_tab("/doubts/{number}")
+    expect tab.texts(css("figcaption span"))[1].starts_with(caption)
+    expect tab.texts(css(".short-list code")) == ["G-002"]
+    expect tab.has_text(css("header hgroup"), "now thrown away by Ann")
+  })
+}
+
+test "throwing a grid away ends no mark, but a new name still does" with test_tabs {
+  play(() => {
+    (maren, ann, _) = in_anns_hands()
+    reports(ann, 1)
+    inspects(maren, 1, 1, :wrong)
+    throws(ann, 1)
+    expect marks(ann)[0] == "suspect"
+    maren.send(clearing(maren))
+    expect marks(ann)[0] == "wrong specimen"
+    expect ann.open_tab("/grids/1")
+      .has_text(css(".alert"), "To end the mark, whoever registered it")
+    corrects(ann, 1)
+    expect marks(ann)[0] == ""
   })
 }

@@ -8,7 +8,7 @@ import ./doubts { clearing, inspection, inspects, marks, withdrawal }
 import ./grids { corrects, corrects_preparation }
 import ./inspections { four_grids, line_count, names_on_page, reports, takes_together }
 import ./main { play }
-import ./moves { places, puts, slot, takes, taking }
+import ./moves { places, puts, slot, takes, taking, throws }
 import ./sample { with_sample }
 
 with scenarios
@@ -219,6 +219,28 @@ test "the page says who has a grid of the ring, and so does the refusal" with te
     ]
     tab.click(put_it_right)
     expect tab.has_text(css("body"), "G-002 is with Ann.")
+  })
+}
+
+test "a ring with a grid that's been thrown away is never put right, and the page says why"
+    with test_tabs {
+  play(() => {
+    (maren, ann) = swapped()
+    from_old_screen = confirmation(maren)
+    takes(ann, 2)
+    throws(ann, 2)
+    for call in [from_old_screen, confirmation(maren)] {
+      expect maren.send(call) fails e and e.message.starts_with("G-002 was thrown away by Ann")
+    }
+
+    tab = maren.open_tab("/doubts/1")
+    expect tab.texts(css(".ring li p")) == [
+      "It's recorded in A1, but its specimen was thrown away by Ann.",
+      "It was thrown away by Ann, but its specimen is in A1.",
+    ]
+    expect tab.has_text(css(".ring"), "This can't be put right") and tab.is_disabled(put_it_right)
+    corrects(maren, 1)
+    expect offers(maren, 1).is_empty() and places(ann) == ["A1", "A3", "A4"]
   })
 }
 

@@ -58,7 +58,7 @@ view DoubtScreen(number: Int, edit back: Int = 0) at "/doubts/{number}" in Shell
 
 // This isn't told which outing was asked for, since that one's evidence may not have come yet.
 view Inquiry(doubt: DoubtSummary, evidence: Evidence, may_inspect: Bool, on.step: Int) {
-  live was_out = evidence.charts.any(chart => chart.is_cut_short)
+  live was_out = evidence.charts.any(chart => chart.ending is :reported)
   live shown = Set.of(evidence.companions.map(it => it.card.number))
 
   <div class="stack">

@@ -36,7 +36,7 @@ view GridScreen(number: Int) at "/grids/{number}" in Shell {
     }
   </header>
   for (doubt, finding) in @record.found_wrong_in key doubt {
-    <StillWrong doubt={doubt} finding={finding}/>
+    <StillWrong doubt={doubt} finding={finding} is_gone={@card.whereabouts is :thrown_away(_)}/>
   }
   for doubt in @notices.doubts if involves(doubt, number) {
     <DoubtNotice doubt={doubt} cards={@notices.cards}/>
@@ -63,13 +63,17 @@ fn involves(doubt: doubts.Notice, number: Int) -> Bool {
     or doubt.findings.any(it => it.0 == number)
 }
 
-view StillWrong(doubt: Int, finding: Finding) {
+view StillWrong(doubt: Int, finding: Finding, is_gone: Bool) {
   <div class="alert danger">
     <p>
       <a href="/doubts/{doubt}">"Doubt {doubt}"</a>
       " found {finding.in_words()} on this grid. "
-      "To end the mark, report it again, so that the manager can find it right or put it right. "
-      "Or whoever registered it, or a manager, can change its specimen's name."
+      if is_gone {
+        "To end the mark, "
+      } else {
+        "To end the mark, report it again, so that the manager can find it right or put it right. Or "
+      }
+      "whoever registered it, or a manager, can change its specimen's name."
     </p>
   </div>
 }

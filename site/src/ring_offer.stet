@@ -8,6 +8,7 @@ import ./slots { place_words }
 
 pub view RingOffer(offer: Offer) {
   live decision = calls.deciding_on(offer.ring)
+  live is_broken = offer.corrections.any(it => it.card.whereabouts is :thrown_away(_))
 
   <div class="card stack ring">
     <h2>"Put this swap right"</h2>
@@ -23,11 +24,17 @@ pub view RingOffer(offer: Offer) {
         </li>
       }
     </ul>
-    if offer.corrections.any(it => it.card.whereabouts is :out(_)) {
+    if @is_broken {
+      <p class="alert warning">
+        "This can't be put right, since a grid that's been thrown away never moves again. "
+        "Correct the label of any that's left instead."
+      </p>
+    } else if offer.corrections.any(it => it.card.whereabouts is :out(_)) {
       <p class="alert warning">"They all have to be in slots first."</p>
     }
     <button
       class="primary"
+      disabled={@is_broken}
       aria-label="Put it right, for the ring with {grid_name(offer.first)}"
       on.click={
         await Server.rings.put_right(@decision.seen)
@@ -44,6 +51,8 @@ fn correction_in_words(correction: Correction) -> Text {
   if (recorded, actual) is (:in_slot(from), :in_slot(to)) {
     "Record it in {to.name()}, in place of {from.name()}."
   } else {
-    "It's recorded {place_words(recorded)}, but its specimen is {place_words(actual)}."
+    subject = if recorded is :thrown_away(_) { "It was" } else { "It's recorded" }
+    verb = if actual is :thrown_away(_) { "was" } else { "is" }
+    "{subject} {place_words(recorded)}, but its specimen {verb} {place_words(actual)}."
   }
 }

@@ -30,7 +30,11 @@ pub view Timeline(suspect: GridCard, chart: Chart, companions: List<Companion>) 
     <figcaption>
       <span>"Came out" <b>{locale.date_time(chart.began)}</b></span>
       <span>
-        if chart.is_cut_short { "Reported" } else { "Put back" }
+        match chart.ending {
+          :put_back => "Put back"
+          :thrown_away => "Thrown away"
+          :reported => "Reported"
+        }
         <b>{locale.date_time(chart.ended)}</b>
       </span>
     </figcaption>
