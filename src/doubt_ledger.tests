@@ -108,7 +108,7 @@ test "a member widens a doubt from the outing that she's looking at" with test_t
     tab.click("Widen to this outing")
     tab.click("Widen the doubt")
     expect tab.has_text(css(".inquiry hgroup"), "The doubt has been widened to cover this outing.")
-    expect tab.texts(css(".short-list code, .other-grids code")) == ["G-002", "G-003", "G-001"]
+    expect tab.texts(css(".short-list code, .other-grids code")) == ["G-001", "G-002", "G-003"]
     expect tab.count(css(".reason")) == 2 and not tab.is_visible("Widen to this outing")
     tab.click("Earlier outing")
     expect tab.is_visible("Widen to this outing")

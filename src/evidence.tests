@@ -227,8 +227,8 @@ test "a report from under the beam opens with both outings, and says which each 
       "The outing before",
       "G-001",
       "G-002",
-      "Short list: 2 grids",
       "The suspect",
+      "Short list: 2 grids",
     ]
     expect tab.texts(css(".short-list p, .short-list small")) == [
       "G-002 Lung, now in A2",

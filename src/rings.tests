@@ -167,7 +167,7 @@ test "the manager unpicks the sample's tangle" with test_tabs {
     tab.click("Put it right, for the ring with G-005")
     expect line_count(ann) == lines + 2 and tab.count(css(".ring")) == 0
     expect tab.texts(css(".verdict .badge"))
-      == ["found with G-005's specimen, settled", "found with G-009's specimen, settled"]
+      == ["found with G-009's specimen, settled", "found with G-005's specimen, settled"]
     expect marked(ann) == ["5 suspect", "6 to inspect", "14 to inspect", "20 to inspect"]
 
     tab.type("Your note", "They had changed places.")

@@ -13,7 +13,7 @@ import ../../src/rings
 import ./doubt_parts { Leads }
 import ./grid_parts { GridLink, PlaceLink }
 import ./layout { NoteField, Shell }
-import ./other_grids { OtherGrids }
+import ./other_grids { OtherGrids, SuspectRow }
 import ./ring_offer { RingOffer }
 import ./short_list { outing_name, ShortList }
 import ./timeline { Timeline }
@@ -81,6 +81,7 @@ view Inquiry(doubt: DoubtSummary, evidence: Evidence, may_inspect: Bool, on.step
       if shows_two(evidence) { <h3>"The {outing_name(chart.back)}"</h3> }
       <Timeline suspect={doubt.suspect.card} chart={chart} companions={evidence.companions}/>
     }
+    <SuspectRow doubt={doubt} may_inspect={may_inspect}/>
     <Companions doubt={doubt} evidence={evidence} may_inspect={may_inspect}/>
     <OtherGrids doubt={doubt} shown={@shown} may_inspect={may_inspect}/>
   </div>

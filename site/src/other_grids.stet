@@ -5,13 +5,16 @@ import ../../src/doubts { DoubtSummary, Lead, Reason }
 import ./grid_parts { GridAndPlace }
 import ./verdict { Verdict }
 
-// Each grid has just one row on the page, so these leave out those in `shown`.
+pub view SuspectRow(doubt: DoubtSummary, may_inspect: Bool) {
+  <Rows heading="The suspect" leads={[doubt.suspect]} reasons={doubt.reasons} may_inspect={may_inspect}/>
+}
+
+// Each grid has just one row on the page, so these leave out the suspect and those in `shown`.
 pub view OtherGrids(doubt: DoubtSummary, shown: Set<Int>, may_inspect: Bool) {
   live added = doubt.added.filter(lead => not shown.has(lead.card.number))
   live placed = shown.union(Set.of((@added + [doubt.suspect]).map(lead => lead.card.number)))
   live sections: List<(Text, List<Lead>)> = [
     (if @added.size < doubt.added.size { "Also added" } else { "Added" }, @added),
-    ("The suspect", [doubt.suspect]),
     ("Also inspected", doubt.inspected.filter(lead => not @placed.has(lead.card.number))),
   ]
 

@@ -53,7 +53,7 @@ view FindingButtons(standing: Standing) {
     </button>
   </div>
   <button
-    class="ghost small"
+    class="small"
     aria-label="Say whose specimen is on {@name}"
     on.click={@is_naming = true}
   >
@@ -76,7 +76,7 @@ view WithdrawButton(standing: Standing) {
     calls.deciding_on(Recorded { doubt: standing.doubt, grid: standing.grid, line: standing.line })
 
   <button
-    class="ghost small"
+    class="small"
     aria-label="Withdraw the finding on {grid_name(standing.grid)}"
     on.click={await Server.doubts.withdraw(@decision.seen)}
   >
