@@ -191,7 +191,7 @@ test "a form that was opened before the label was corrected is refused" with tes
     wait(each(0s, 20s))  // The page may have heard of it by now.
     tab.click("Throw it away")
     expect tab.has_text(css("dialog"), "G-001 has been moved or relabeled since you looked.")
-    expect places(ann)[0] == "Ann"
+    expect tab.has_text(css("dialog"), "Close this form") and places(ann)[0] == "Ann"
 
     tab.click("Cancel")
     fills_in_form(tab)

@@ -28,7 +28,12 @@ pub view ThrowAwayDialog() {
     <form
       key={card.number}
       on.submit={
-        await Server.moves.throw_away(Seen.of(card.sighting), form)
+        // allow(unchecked-edit): The card is a copy, which no refresh changes.
+        await Server.moves.throw_away(Seen.of(card.sighting), form) catch e {
+          if e.code != "changed_elsewhere" { fail e }
+          fail calls.invalid("{e.message} Close this form to see it as it is now.")
+        }
+
         toasts.show("{grid_name(card.number)} has been thrown away.")
         @throwing = none
       }
