@@ -1,7 +1,7 @@
 #!/usr/bin/env python3
-# Gives the built server years of history, and checks that every screen still loads quickly. Then
-# gives it hundreds of doubts, and weighs what the Doubts screen downloads. Last, it puts a huge
-# ring right.
+# Gives the built server years of history, and checks that every screen still loads quickly, also
+# once most grids are thrown away. Then gives it hundreds of doubts, and weighs what the Doubts
+# screen downloads. Last, it puts a huge ring right.
 import contextlib, http.client, json, os, string, subprocess, time, uuid
 
 # Each answer should take a few hundredths of a second, so this leaves room for a slow machine.
@@ -90,6 +90,18 @@ def check_other_screens(maren):
         assert maren.quickly("history/search", slot=slot, query=query)["total"] == OUTINGS + 1
 
 
+# Every grid that's out is thrown away, with as long a reason as there may be.
+def check_throwing_away(maren):
+    for card in maren.call("moves/grids_out"):
+        maren.quickly("moves/throw_away", seen=card["sighting"], reason="腎" * 1_000)
+
+    newcomer = maren.register(None)
+    assert newcomer == BYSTANDERS + 3
+    doubt = maren.quickly("doubts/raise", grid=newcomer, reason="Odd.")
+    assert maren.quickly("doubts/one", number=doubt)["short_list"] == []
+    assert len(maren.quickly("evidence/of_doubt", number=1, back=0)["companions"]) == BYSTANDERS + 1
+
+
 # Every grid is on every short list, and each text is as long as it may be.
 def check_weight(maren):
     label = {"specimen": "腎" * 80, "preparation": "腎" * 160}
@@ -141,6 +153,8 @@ def new_register(folder):
 
 with new_register("long-history") as maren:
     check_doubts(maren, *fill(maren))
+    check_other_screens(maren)
+    check_throwing_away(maren)
     check_other_screens(maren)
 
 with new_register("many-doubts") as maren:
