@@ -44,7 +44,7 @@ Doubts:
 - A grid that came out only after a report isn't on that short list, since it can't explain what had already been seen.
 - Anyone can take over a grid that someone else has out, as when it's handed to them or its holder has left. The history names both.
 - A take, a put or a throwing away is refused if the grid has been moved, put right or relabeled since the person's screen was drawn, even if it's back where it was.
-- Whoever has a grid can throw it away, from its page or from "With you". The form asks for a reason, which follows the rules for a note, and warns that it can't be undone. It stands for the grid as it was when the form was opened.
+- Whoever has a grid can throw it away, from its page or from "With you". The form asks for a reason, which follows the rules for a note, and warns that it can't be undone. If the grid changes while the form is open, it's refused until it has been closed and opened again.
 - Throwing a grid away writes one line, which is in no slot's history. The grid leaves "With you" and "With others", and the plate no longer shows it as out of its old slot. Taking it, putting it back or throwing it away again is refused, saying who threw it away, even from an old screen.
 - Wherever a thrown-away grid's place is given, it reads "thrown away by Ann", even to Ann. The Grids screen counts such grids apart. It keeps its number, its label and its history, and can be given notes. If the disc turns up, it's registered as a new grid.
 - A grid can go back into any empty slot of any box. The slot that it came from isn't reserved.
@@ -64,6 +64,7 @@ Doubts:
 - The sample can't be removed once it's loaded, since it's history too.
 - A person's name can't be changed once they've joined. Two accounts that already share a name keep it, and a name that's spelled with lookalike letters of another alphabet counts as different.
 - A doubt's page opens with its whole short list, each grid once. If that covers two outings, each has a chart, and each grid says which it shared. A clue that both give counts once, and the times are added up.
+- A chart of an outing that ended with the suspect being thrown away says so, in place of "Put back".
 - A doubt's page has the suspect's row above the short list, since it's inspected first.
 - A doubt's page puts first the grids with the most clues: someone handled both, or one went into the slot that the other came out of, before the report. Ties go to the grid that was out with the suspect longest.
 - A doubt's headings and hints describe the chart and the list that are shown. After "Earlier outing" or "Later outing", they all stay until the other outing has come.

@@ -1,6 +1,6 @@
 # Grid Box Register
 
-A shared record of which electron microscope grid sits in which slot. People record each grid that they take out or put back on a drawing of the box. When someone finds the wrong thing under the beam and reports it, the grids that were out at the same time are highlighted, and the facility manager gets a short list to inspect, with a chart of who had what. Anyone can widen the doubt to an earlier outing. The manager records whose specimen she finds on each grid, and once those findings make a ring, she puts it right: each grid is recorded in the slot where its specimen sits.
+A shared record of which electron microscope grid sits in which slot. People record each grid that they take out or put back on a drawing of the box, and whoever has a spent grid can throw it away. When someone finds the wrong thing under the beam and reports it, the grids that were out at the same time are highlighted, and the facility manager gets a short list to inspect, with a chart of who had what. Anyone can widen the doubt to an earlier outing. The manager records whose specimen she finds on each grid, and once those findings make a ring, she puts it right: each grid is recorded in the slot where its specimen sits.
 
 SPEC.md is the brief. NOTES.md has the rules, and the questions that it leaves open.
 
@@ -19,11 +19,12 @@ The proofs take the store's own code on trust. Unless it says otherwise, each is
 ### Proved of every change
 `stet prove --thorough` proves these of every mutation but the one that loads the sample, which calls `skip_proof`. They're also checked as each change is saved, including that one, which alone may write backdated lines by made-up people. Rows that an earlier release saved aren't checked again.
 - A grid never leaves the register, and goes only into a slot that exists and holds no other. That it has just one place is part of its type. When a ring is put right, this rests on a check of its slots that's made on every call.
+- Only the person who has a grid throws it away, with one line of history that says who, when and why. It never moves again, and its number stays its own.
 - No grid moves, is put right or is relabeled without a line of history that says so. A new line is in its author's name, at the server's time, and people record only their own moves.
 - Only whoever registered a grid, or a manager, corrects its label.
 - History is only added to, at its end.
 - A new name, specimen, reason or note passes the test for words in share/texts.stet. Which characters that test counts is only tested.
-- The short list that's saved with a new doubt has every other grid that was out during the suspect's last outing before the report, and during the outing before if the suspect was still out, and no more. src/bench.stet says what that means, by the order of the history's lines alone.
+- The short list that's saved with a new doubt has every other grid that was out during the suspect's last outing before the report, and during the outing before if the suspect was still out, and no more. src/bench.stet says what that means, by the order of the history's lines alone. A grid stops being out when it's put in a slot or thrown away.
 - Every report, widening, finding, withdrawal and clearing has its line of history, and no line tells of one that didn't happen.
 - Only a manager puts a grid right, and only on an unsettled finding in an open doubt. The grid that the finding names is put right with it, into the slot that it leaves, and so on round the ring.
 - Only a manager clears a doubt, or records or withdraws a finding, and a cleared doubt has its note. A doubt is never removed, its short list never changes, a widening is never undone, and once it's cleared nothing in it does.
@@ -34,8 +35,9 @@ The proofs about short lists, widening, clearing and using a finding only once r
 ### Proved of the server's functions
 That the page calls them with the right arguments, and draws what they return, is only tested.
 - Putting a grid back succeeds exactly when the person has it and the slot exists and is empty. A refusal changes nothing, and a success moves no other grid.
-- Taking a grid succeeds unless it doesn't exist or the person already has it, and a doubt can be raised about any grid. A finding is accepted for any grid while the doubt is open, unless it names that grid, one that doesn't exist or one that another unsettled finding names. It can be withdrawn for as long. These claims, and the one above, are on the ledgers. That the page's calls succeed in just those cases, when its screen is up to date, is only tested.
-- A take or a put is refused if the grid has been moved, put right or relabeled since the screen was drawn. A finding is refused unless the screen had that grid's current finding, or its lack of one. That it's also refused if the screen missed a settling or a putting right is only tested. A withdrawal is refused unless the screen had the very line of the current finding. It leaves that grid with no finding in the doubt, and the others with theirs.
+- Throwing a grid away succeeds exactly when the person has it. A refusal changes nothing, and a success adds one line, with their reason, and changes no other grid. That a new grid's number is unused is checked on every call.
+- Taking a grid succeeds unless it doesn't exist, has been thrown away or the person already has it, and a doubt can be raised about any grid. A finding is accepted for any grid while the doubt is open, unless it names that grid, one that doesn't exist or one that another unsettled finding names. It can be withdrawn for as long. These claims, and the two above, are on the ledgers. That the page's calls succeed in just those cases, when its screen is up to date, is only tested.
+- A take, a put or a throwing away is refused if the grid has been moved, put right or relabeled since the screen was drawn. A finding is refused unless the screen had that grid's current finding, or its lack of one. That it's also refused if the screen missed a settling or a putting right is only tested. A withdrawal is refused unless the screen had the very line of the current finding. It leaves that grid with no finding in the doubt, and the others with theirs.
 - The call that clears a doubt succeeds exactly when a manager makes it, the doubt is open and her screen had its latest findings and widening. The page is sent a card for each finding. The call saves her note, and changes no other doubt. The ledger's part is also proved not to panic on an open doubt, apart from the store's own check of a key's type.
 - A widening succeeds exactly when the doubt is open and the suspect had such an outing, earlier than those that are covered. It adds every other grid that was out with the suspect from that outing up to the report, apart from those on the short list, and no more. Which outings count as covered, and which each added grid is said to have shared, is only tested.
 - Given a ring of an open doubt, the ledger puts it right exactly when its grids are all in slots, and a refusal changes nothing. Each of them gets a line and ends up where its specimen was found, no other grid changes, and just the same slots are filled. Every finding of wrong on those grids is then settled, in whichever doubt, so none is used twice. The manager's call changes only grids that her screen showed, with their places, labels and findings in that doubt as they still are. That every ring is found and offered is only tested.
@@ -47,9 +49,9 @@ That the page calls them with the right arguments, and draws what they return, i
 ### Only tested
 That nobody is given a name that's in use is checked as each change is saved, but isn't proved.
 
-`stet test --thorough --scripts` covers the rest: the order of a short list, its clues, that it has each grid once, which outings are charted and which each grid shared, the added grids that a doubt shows and their reasons, a grid's own history, the wording and searching of the history, that visitors see nothing and members see no email addresses, and everything on the page. src/register.tests has three people make generated calls to the real server, and compares every answer, place, mark, short list and history with a plain model. Other tests have people acting at once, stale screens, lost replies and restarts. test/busy_register.py times the screens' queries on a long history, weighs the Doubts screen's replies, and puts a huge ring right. src/phone.tests tries each screen at 390 pixels with the longest unbroken texts. Nothing can tell whether people record what they really did.
+`stet test --thorough --scripts` covers the rest: the order of a short list, its clues, that it has each grid once, which outings are charted and which each grid shared, the added grids that a doubt shows and their reasons, a grid's own history, what a refusal says, the wording and searching of the history, that visitors see nothing and members see no email addresses, and everything on the page. src/register.tests has three people make generated calls to the real server, and compares every answer, place, mark, short list and history with a plain model. Other tests have people acting at once, stale screens, lost replies and restarts. test/busy_register.py times the screens' queries on a long history, throws 1,900 grids away, weighs the Doubts screen's replies, and puts a huge ring right. src/phone.tests tries each screen at 390 pixels with the longest unbroken texts. Nothing can tell whether people record what they really did.
 
-By hand, with 1,900 grids and 50,000 lines of history, the server used under 80 MB, and started in half a second with its check of the rows. Raising a doubt took 5 ms, and the slowest call that was timed, a search of the history, took 40 to 60 ms. That was before a short list could cover two outings. With 1,900 grids out at once, raising such a doubt takes about 25 ms. Widening one over 3,000 outings takes about 10 ms, and putting a ring of 1,900 grids right about 50 ms.
+By hand, with 1,900 grids and 50,000 lines of history, the server used under 80 MB, and started in half a second with its check of the rows. Raising a doubt took 5 ms, and the slowest call that was timed, a search of the history, took 40 to 60 ms. That was before a short list could cover two outings. With 1,900 grids out at once, raising such a doubt takes about 25 ms. Widening one over 3,000 outings takes about 10 ms, and putting a ring of 1,900 grids right about 50 ms. Throwing 1,900 grids away, one call after another, takes under a second in all.
 
 ## Limits
 
