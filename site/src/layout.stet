@@ -88,6 +88,8 @@ pub view NoteField(label: Str, ...textarea) {
 pub view FormButtons(accept: Str, is_destructive: Bool = false, on.cancel) {
   <footer>
     <button type="button" on.click={on.cancel()}>"Cancel"</button>
-    <button class={if is_destructive { "danger" } else { "primary" }}>{accept}</button>
+    <button class={if is_destructive { "danger" } else { "primary" }}>
+      {accept}
+    </button>
   </footer>
 }

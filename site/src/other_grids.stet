@@ -6,7 +6,12 @@ import ./grid_parts { GridAndPlace }
 import ./verdict { Verdict }
 
 pub view SuspectRow(doubt: DoubtSummary, may_inspect: Bool) {
-  <Rows heading="The suspect" leads={[doubt.suspect]} reasons={doubt.reasons} may_inspect={may_inspect}/>
+  <Rows
+    heading="The suspect"
+    leads={[doubt.suspect]}
+    reasons={doubt.reasons}
+    may_inspect={may_inspect}
+  />
 }
 
 // Each grid has just one row on the page, so these leave out the suspect and those in `shown`.

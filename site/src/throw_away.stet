@@ -42,7 +42,12 @@ pub view ThrowAwayDialog() {
       <p class="alert warning">
         "This can't be undone. The grid stays on record in your name, and can never be moved again."
       </p>
-      <NoteField label="Reason" name="reason" placeholder="Torn, dropped or finished with" autofocus/>
+      <NoteField
+        label="Reason"
+        name="reason"
+        placeholder="Torn, dropped or finished with"
+        autofocus
+      />
       <FormButtons accept="Throw it away" is_destructive={true} on.cancel={@throwing = none}/>
     </form>
   </dialog.Dialog>

@@ -52,11 +52,7 @@ view FindingButtons(standing: Standing) {
       "Wrong specimen"
     </button>
   </div>
-  <button
-    class="small"
-    aria-label="Say whose specimen is on {@name}"
-    on.click={@is_naming = true}
-  >
+  <button class="small" aria-label="Say whose specimen is on {@name}" on.click={@is_naming = true}>
     "Say whose specimen it has"
   </button>
   if @is_naming {
