@@ -14,42 +14,54 @@ Everyone else joins by invitation, from **People**. `stet run` prints the mail w
 
 ## What's proved, and what's only tested
 
-The proofs take the store's own code on trust. Unless it says otherwise, each is about calls that don't panic, and a call that panics saves nothing.
+The proofs are about the server. All of the page is only tested, including what it sends and what it draws. They take the store's own code on trust, and are about calls that don't panic. A call that panics saves nothing.
 
 ### Proved of every change
-`stet prove --thorough` proves these of every mutation but the one that loads the sample, which calls `skip_proof`. They're also checked as each change is saved, including that one, which alone may write backdated lines by made-up people. Rows that an earlier release saved aren't checked again.
-- A grid never leaves the register, and goes only into a slot that exists and holds no other. That it has just one place is part of its type. When a ring is put right, this rests on a check of its slots that's made on every call.
-- Only the person who has a grid throws it away, with one line of history that says who, when and why. It never moves again, and its number stays its own.
+`stet prove --thorough` proves these of every change but loading the sample, which calls `skip_proof`. They're also checked as each change is saved, including the sample, which alone may write backdated lines by made-up people. Rows that an earlier release saved aren't checked again.
+- A grid never leaves the register, has just one place, and goes only into a slot that exists and holds no other. When a ring is put right, its slots are checked for that on every call.
+- Only the person who has a grid throws it away, with one line of history that says who, when and why. It never moves again, and it keeps its number. Anyone can take a grid over first, and the history then says so.
 - No grid moves, is put right or is relabeled without a line of history that says so. A new line is in its author's name, at the server's time, and people record only their own moves.
 - Only whoever registered a grid, or a manager, corrects its label.
 - History is only added to, at its end.
-- A new name, specimen, reason or note passes the test for words in share/texts.stet. Which characters that test counts is only tested.
-- The short list that's saved with a new doubt has every other grid that was out during the suspect's last outing before the report, and during the outing before if the suspect was still out, and no more. src/bench.stet says what that means, by the order of the history's lines alone. A grid stops being out when it's put in a slot or thrown away.
+- A new name, specimen, reason or note isn't blank. Which characters count as blank is only tested.
+- A new doubt's short list has just the other grids that were out during the suspect's last outing before the report. If the suspect was still out, it has those of the outing before too. This goes by the order of the history's lines, and a grid is out until it's put in a slot or thrown away.
 - Every report, widening, finding, withdrawal and clearing has its line of history, and no line tells of one that didn't happen.
-- Only a manager puts a grid right, and only on an unsettled finding in an open doubt. The grid that the finding names is put right with it, into the slot that it leaves, and so on round the ring.
-- Only a manager clears a doubt, or records or withdraws a finding, and a cleared doubt has its note. A doubt is never removed, its short list never changes, a widening is never undone, and once it's cleared nothing in it does.
+- Only a manager puts a grid right, and only on an unsettled finding in an open doubt. The rest of its ring is put right with it, each grid into the slot where its specimen was found.
+- Only a manager clears a doubt, or records or withdraws a finding, and a cleared doubt has its note. But whoever registered a grid can settle a finding of wrong on it, which ends that finding's marks, by changing its specimen's name.
+- A doubt is never removed, its short list never changes, and a widening is never undone. A cleared doubt never changes.
 - Only a manager changes a box, and none is removed or resized.
 
-The proofs about short lists, widening, clearing and using a finding only once rest on two facts about all the rows: that the history agrees with which grids are out and since when, and that each doubt's grid exists. Every mutation but the sample's is proved to keep them true. They're checked at run time when the sample is loaded, and when a release first starts on data that was saved without those checks. It won't start if they're false.
+The proofs about short lists, widening, clearing and using a finding only once rest on two facts: that the history agrees with which grids are out and since when, and that each doubt's grid exists. Every change but the sample is proved to keep them true. They're checked when the sample is loaded, and when a release first starts on data that was saved without those checks. It won't start if they're false.
 
-### Proved of the server's functions
-That the page calls them with the right arguments, and draws what they return, is only tested.
-- Putting a grid back succeeds exactly when the person has it and the slot exists and is empty. A refusal changes nothing, and a success moves no other grid.
-- Throwing a grid away succeeds exactly when the person has it. A refusal changes nothing, and a success adds one line, with their reason, and changes no other grid. That a new grid's number is unused is checked on every call.
-- Taking a grid succeeds unless it doesn't exist, has been thrown away or the person already has it, and a doubt can be raised about any grid. A finding is accepted for any grid while the doubt is open, unless it names that grid, one that doesn't exist or one that another unsettled finding names. It can be withdrawn for as long. These claims, and the two above, are on the ledgers. That the page's calls succeed in just those cases, when its screen is up to date, is only tested.
-- A take, a put or a throwing away is refused if the grid has been moved, put right or relabeled since the screen was drawn. A finding is refused unless the screen had that grid's current finding, or its lack of one. That it's also refused if the screen missed a settling or a putting right is only tested. A withdrawal is refused unless the screen had the very line of the current finding. It leaves that grid with no finding in the doubt, and the others with theirs.
-- The call that clears a doubt succeeds exactly when a manager makes it, the doubt is open and her screen had its latest findings and widening. The page is sent a card for each finding. The call saves her note, and changes no other doubt. The ledger's part is also proved not to panic on an open doubt, apart from the store's own check of a key's type.
-- A widening succeeds exactly when the doubt is open and the suspect had such an outing, earlier than those that are covered. It adds every other grid that was out with the suspect from that outing up to the report, apart from those on the short list, and no more. Which outings count as covered, and which each added grid is said to have shared, is only tested.
-- Given a ring of an open doubt, the ledger puts it right exactly when its grids are all in slots, and a refusal changes nothing. Each of them gets a line and ends up where its specimen was found, no other grid changes, and just the same slots are filled. Every finding of wrong on those grids is then settled, in whichever doubt, so none is used twice. The manager's call changes only grids that her screen showed, with their places, labels and findings in that doubt as they still are. That every ring is found and offered is only tested.
-- An open doubt marks its suspect, each grid from its short list or a widening that has no finding, and each grid that an unsettled finding names. Any doubt, open or cleared, marks each grid that has an unsettled finding of wrong. src/highlights.stet says what settles one. Nothing else marks a grid, and it has the most serious of its marks. That's proved of the cards for a box, the list of grids, one grid and the grids that are out. The cards in a doubt come from the same function, but that's only tested, as is a box's count of grids in doubt. So are which grids and doubts each list has, and where a card says that its grid is.
-- The functions behind the clearing form's warning and a grid's page find just the grids that a doubt leaves marked, and just the cleared doubts that keep a grid marked. That the queries pass those on is only tested.
-- A doubt's summary and its notice have its saved short list, and its page opens with just those grids, whichever release saved it. For an earlier outing, it's proved that the outings are found latest first, and which grids overlap a stretch of history. Putting those two together is only tested.
-- The lines that are found for a slot are just the moves into it and out of it, and the puttings right, in order. Turning them into pages of sentences is only tested.
+### Proved of each action
+These are proved of the function that makes the change. That a call from an up-to-date screen reaches that function, with the grid and the words that the person gave, is only tested.
+- Taking a grid succeeds unless it doesn't exist, has been thrown away or the person already has it.
+- Putting a grid back succeeds exactly when the person has it, and the slot exists and is empty. It moves no other grid, and a refusal changes nothing.
+- Throwing a grid away succeeds exactly when the person has it. It adds one line, with their reason, and changes no other grid. A refusal changes nothing.
+- A doubt can be raised about any grid.
+- While a doubt is open, a finding can be recorded for any grid. It's refused only if the grid that it names is the same one, doesn't exist or is named by another unsettled finding in that doubt.
+- While a doubt is open, a finding can be withdrawn. That leaves its grid with none in that doubt, and the other grids with theirs.
+- Widening succeeds exactly when the doubt is open, and the suspect had that outing, earlier than those that are covered. It adds just the grids that were out with the suspect from that outing up to the report, apart from those on the short list. Which outings count as covered is only tested.
+- A ring in an open doubt is put right exactly when its grids are all in slots, and a refusal changes nothing. Each gets a line and ends up where its specimen was found, no other grid changes, and just the same slots are filled. Every finding of wrong on those grids is then settled, in every doubt, so none is used twice. That every ring is found and offered is only tested.
 
-### Only tested
-That nobody is given a name that's in use is checked as each change is saved, but isn't proved.
+### Proved about out-of-date screens
+- A take, a put or a throwing away is refused if the grid has been moved, put right or relabeled since the screen was drawn.
+- A finding is refused unless the screen had that grid's current finding, or its lack of one. That it's also refused if the screen missed a settling or a putting right is only tested.
+- A withdrawal is refused unless the screen had the current finding itself, and not an earlier one that said the same.
+- Putting a ring right changes only grids that the manager's screen had, and only if their places, labels and findings in that doubt haven't changed.
+- Clearing a doubt succeeds exactly when a manager asks, the doubt is open, and her screen had its latest findings and widening. It saves her note, and changes no other doubt. The screen is sent every finding that she'll be taken to have seen.
 
-`stet test --thorough --scripts` covers the rest: the order of a short list, its clues, that it has each grid once, which outings are charted and which each grid shared, the added grids that a doubt shows and their reasons, a grid's own history, what a refusal says, the wording and searching of the history, that visitors see nothing and members see no email addresses, and everything on the page. src/register.tests has three people make generated calls to the real server, and compares every answer, place, mark, short list and history with a plain model. Other tests have people acting at once, stale screens, lost replies and restarts. test/busy_register.py times the screens' queries on a long history, throws 1,900 grids away, weighs the Doubts screen's replies, and puts a huge ring right. src/phone.tests tries each screen at 390 pixels with the longest unbroken texts. Nothing can tell whether people record what they really did.
+### Proved of what the page is sent
+- An open doubt marks its suspect, each grid from its short list or a widening that has no finding, and each grid that an unsettled finding names. Any doubt, open or cleared, marks each grid that has an unsettled finding of wrong. NOTES.md says what settles one. Nothing else marks a grid, and it has the most serious of its marks.
+- Those marks are the ones that are sent for a box, the list of grids, one grid and the grids that are out. The marks that are sent with a doubt are only tested, as is a box's count of grids in doubt. So are which grids and doubts each list has, and where it says that a grid is.
+- A doubt's notice has its saved short list, and its page opens with just those grids, whichever release saved it. The list for an earlier outing is only tested.
+- The server finds just the grids that a doubt will leave marked, for the clearing form, and just the cleared doubts that keep a grid marked, for its page. That it sends them is only tested.
+- The server finds just the lines that filled or emptied a slot, in order. Turning them into pages of sentences is only tested.
+
+### Only checked or tested
+Two rules are checked on every call, and aren't otherwise proved: a new grid's number is unused, and nobody is given a name that's in use. Which names count as the same is only tested, and some invisible characters get past it, as REVIEWS.md shows.
+
+`stet test --thorough --scripts` covers the rest: the order of a short list, its clues, that it has each grid once, which outings are charted and which each listed or added grid shared, the added grids that a doubt shows and their reasons, a grid's own history, what a refusal says, the wording and searching of the history, that visitors see nothing and members see no email addresses, and everything on the page. src/register.tests has three people make generated calls to the real server, and compares every answer, place, mark, short list and history with a plain model. Other tests have people acting at once, stale screens, lost replies and restarts. test/busy_register.py times the screens' queries on a long history, throws 1,900 grids away, weighs the Doubts screen's replies, and puts a huge ring right. src/phone.tests tries each screen at 390 pixels with the longest unbroken texts. Nothing can tell whether people record what they really did.
 
 By hand, with 1,900 grids and 50,000 lines of history, the server used under 80 MB, and started in half a second with its check of the rows. Raising a doubt took 5 ms, and the slowest call that was timed, a search of the history, took 40 to 60 ms. That was before a short list could cover two outings. With 1,900 grids out at once, raising such a doubt takes about 25 ms. Widening one over 3,000 outings takes about 10 ms, and putting a ring of 1,900 grids right about 50 ms. Throwing 1,900 grids away, one call after another, takes under a second in all.
 
