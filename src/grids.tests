@@ -1,8 +1,11 @@
 import test_tabs { css }
-import server/scenarios { becomes_true, TestClient }
+import server/scenarios { becomes_true, kill, start, TestClient, wait }
 import ./account { joined }
+import ./doubts { clearing, inspects, marks, withdrawal }
+import ./inspections { four_grids, line_count, reports }
 import ./main { play }
 import ./moves { puts, stocked, takes }
+import ./rings { after_the_swap, finds_swap, offers }
 
 with scenarios
 
@@ -100,5 +103,85 @@ test "only whoever registered a grid, or a manager, can correct its label" with 
     expect relabels(maren, number, skin, Label { specimen: "Hair" }) fails e
       and e.code == "changed_elsewhere"
     relabels(maren, number, scalp, skin)
+  })
+}
+
+// ## Renaming a grid that's been found wrong
+
+const only_a_manager =
+  "G-002 has been found with the wrong specimen, so only a manager can change its specimen's name."
+
+test "a member can't rename a grid that's been found wrong, but can change its preparation" {
+  play(() => {
+    (maren, ann) = after_the_swap()
+    (lung, lines) = (Label { specimen: "Lung" }, line_count(ann))
+    for (specimen, preparation) in [("Lung ", ""), ("Liver", ""), ("Liver", "Cu 200")] {
+      expect relabels(ann, 2, lung, Label { specimen, preparation }) fails e
+        and e.message == only_a_manager
+    }
+
+    expect line_count(ann) == lines
+    corrects_preparation(ann, 2)
+    corrects(ann, 3)
+    expect line_count(ann) == lines + 2 and marks(ann) == ["suspect", "wrong specimen", "", ""]
+    expect offers(maren, 1).size == 1
+  })
+}
+
+test "nor can she from a form that she opened before the findings" with test_tabs {
+  play(() => {
+    (maren, ann) = four_grids()
+    tab = ann.open_tab("/grids/2")
+    tab.click("Correct the label")
+    tab.type("Specimen", "Lung ")
+    reports(ann, 1)
+    finds_swap(maren, 1)
+    lines = line_count(ann)
+    wait(20s)
+    tab.click("Save")
+    expect line_count(ann) == lines and marks(ann)[1] == "wrong specimen"
+    expect tab.texts(css("dialog [role=alert]")) == [only_a_manager]
+  })
+}
+
+test "after the clearing it still takes a manager, whose form says what a new name does"
+    with test_tabs {
+  play(() => {
+    (maren, ann) = after_the_swap()
+    maren.send(clearing(maren))
+    if each(false, true) {
+      kill()
+      start([])
+    }
+
+    expect corrects(ann, 2) fails e and e.message == only_a_manager
+    bench = ann.open_tab("/grids/2", browser: "bench")
+    expect bench.has_text(css(".alert"), "Or a manager can change its specimen's name.")
+    bench.click("Correct the label")
+    expect bench.has_text(css("dialog .alert"), "Only a manager can change its specimen's name")
+
+    office = maren.open_tab("/grids/2")
+    office.click("Correct the label")
+    expect office.has_text(css("dialog .alert"), "A new name will settle the finding")
+    office.type("Specimen", "Liver")
+    office.click("Save")
+    expect marks(ann) == ["wrong specimen", "", "", ""]
+    office.click("Correct the label")
+    expect office.count(css(".alert")) == 0
+
+    corrects(ann, 2)
+    expect corrects(ann, 1) fails e and e.kind is :forbidden
+  })
+}
+
+test "a member's new name doesn't keep a finding settled once what settled it is withdrawn" {
+  play(() => {
+    (maren, ann) = after_the_swap()
+    reports(ann, 1)
+    inspects(maren, 2, 2, :right)
+    (renamer, mark) = each((0, "to inspect"), (1, "wrong specimen"))
+    corrects([maren, ann][renamer], 2)
+    maren.send(withdrawal(maren, 2, 2))
+    expect marks(ann)[1] == mark
   })
 }

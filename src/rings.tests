@@ -34,6 +34,15 @@ fn swapped() -> (TestClient, TestClient) {
   (maren, ann)
 }
 
+// The same, but the two had been out together, so G-002 is on the short list.
+pub fn after_the_swap() -> (TestClient, TestClient) {
+  (maren, ann) = four_grids()
+  takes_together(ann, [1, 2])
+  reports(ann, 1)
+  finds_swap(maren, 1)
+  (maren, ann)
+}
+
 test "a ring of three is put right, which is a move for old screens but isn't an outing" {
   play(() => {
     (maren, ann) = four_grids()
