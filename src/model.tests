@@ -29,8 +29,8 @@ pub type Answer = accepted | invalid | not_found | forbidden
 pub type Spot = in_slot(Slot) | held_by(Who) | binned_by(Who)
 
 // `met` has the others that were out with it each time that it came out, latest first.
-// `disproved_in` has the doubts that have found it wrong under its present name, each with the
-// doubts that have found it right since.
+// `disproved_in` has the doubts that have found it wrong since the manager last renamed it or put it
+// right, each with the doubts that have found it right since.
 pub data Disc {
   spot: Spot,
   owner: Who,
@@ -108,7 +108,12 @@ pub fn Model.answer(edit self, who: Who, call: Call) -> Answer {
     :relabel(grid, renames) => {
       disc = @grids.get(grid) else return :not_found
       if who != :maren and who != disc.owner { return :forbidden }
-      if renames { @grids[grid].disproved_in.clear() }
+      if renames and who == :maren {
+        @grids[grid].disproved_in.clear()
+      } else if renames and @is_known_wrong(grid) {
+        return :forbidden
+      }
+
       @tell(who, grid, "relabeled {name(grid)}")
     }
     :report(grid) => {
@@ -236,6 +241,10 @@ pub fn Model.is_still_wrong(self, number: Int, grid: Int) -> Bool {
   @grids[grid].disproved_in.get(number)?.size == 0
 }
 
+fn Model.is_known_wrong(self, grid: Int) -> Bool {
+  @doubts.any((number, _) => @is_still_wrong(number, grid))
+}
+
 pub fn Model.is_settled(self, number: Int, grid: Int) -> Bool {
   (@doubts[number].found.get(grid) else :right) != :right and not @is_still_wrong(number, grid)
 }
@@ -280,7 +289,7 @@ pub fn Model.namers(self, number: Int, named: Int) -> List<Int> {
 pub fn Model.mark(self, grid: Int) -> Mark {
   open = @doubts.values().filter(doubt => doubt.is_open)
   if open.any(doubt => doubt.suspect == grid) { return :suspect }
-  if @doubts.any((number, _) => @is_still_wrong(number, grid)) { return :wrong }
+  if @is_known_wrong(grid) { return :wrong }
   is_listed = open.any(doubt => doubt.shared(grid) is not none and not doubt.found.has(grid))
   is_named = @doubts.any((number, doubt) => doubt.is_open and not @namers(number, grid).is_empty())
   if is_listed or is_named { :to_inspect } else { :unmarked }

@@ -67,7 +67,7 @@ fn next_call(edit rng: random.Rng, model: Model) -> (Who, Call) {
     return (if who == :maren and call is not :put_back(_, _) { decider } else { who }, call)
   }
 
-  match rng.below(34) {
+  match rng.below(36) {
     0 => (anyone, :register(if rng.below(2) == 0 { slot } else { none }))
     1..=2 => (anyone, :take_out(grid))
     3 => (anyone, :put_back(grid, slot))
@@ -84,6 +84,7 @@ fn next_call(edit rng: random.Rng, model: Model) -> (Who, Call) {
       some(:held_by(holder)) if rng.below(4) > 0 => (holder, :throw_away(grid))
       else => (anyone, :throw_away(grid))
     }
+    25..=26 => (model.grids.get(inspected)?.owner else anyone, :relabel(inspected, true))
     else => match model.grids.get(grid)?.spot {
       some(:held_by(holder)) => (holder, :put_back(grid, slot))
       else => (anyone, :take_out(grid))

@@ -196,7 +196,7 @@ fn is_finding(db: State, line: Line, number: Int, grid: Int) -> Bool {
   entry.grid == grid and entry.deed is :inspected(doubt, _) and doubt == number
 }
 
-fn settles(db: State, line: Line, grid: Int) -> Bool {
+pub fn settles(db: State, line: Line, grid: Int) -> Bool {
   claim result == highlights.settles(db, line, grid)
 
   entry = db.history.get(line) else return false

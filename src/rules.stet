@@ -214,6 +214,14 @@ pub fn verdicts_are_managers(before: State, after: State, tx: Tx) -> Bool {
   roles.is_manager(tx.role) or (decides_nothing and writes_no_verdict)
 }
 
+// This goes even for a grid that isn't marked, since a withdrawal can revive a finding of wrong.
+pub fn members_settle_nothing(before: State, after: State, tx: Tx) -> Bool {
+  roles.is_manager(tx.role) or after.history.all_changes(before.history, (line, _, added) => {
+    entry = added else return true
+    not replay.settles(after, line, entry.grid)
+  })
+}
+
 // `new_texts_have_words` doesn't let the note be blank.
 pub fn clearing_has_note(before: State, after: State) -> Bool {
   after.doubts.all_changes(before.doubts, (number, _, doubt) => {

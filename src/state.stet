@@ -207,6 +207,12 @@ pub State is saved_state.Stored {
     )
     proved require kept_verdicts
 
+    kept_findings = tx.keeps_rule(
+      "nothing that a member does settles a finding of wrong",
+      rules.members_settle_nothing(before, after, tx),
+    )
+    proved require kept_findings
+
     kept_notes =
       tx.keeps_rule("a doubt is only cleared with a note", rules.clearing_has_note(before, after))
     proved require kept_notes
