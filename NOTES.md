@@ -9,7 +9,7 @@
 Who may see and do what:
 - A visitor sees only the forms for signing in, and changes nothing.
 - A member sees every box, grid, doubt and line of history, with people's names but not their email addresses. They register grids, take them out, put them back, throw them away, add notes, and raise and widen doubts.
-- A manager can do all that. Only a manager adds and edits boxes, records what an inspection found, withdraws a finding, puts a ring right, clears doubts, loads the sample and manages people.
+- A manager can do all that. Only a manager adds and edits boxes, records what an inspection found, withdraws a finding, renames a grid that has an unsettled finding of wrong, puts a ring right, clears doubts, loads the sample and manages people.
 
 The register:
 - A grid is always in exactly one slot, of a box that exists, or with one person, until it's thrown away. It then stays on record against whoever did that.
@@ -30,7 +30,8 @@ Doubts:
 - Anyone who is signed in may widen an open doubt, back to an outing of its suspect that it doesn't cover yet. That adds every other grid from that outing, and from the later ones up to the report. It can't be undone, and the short list doesn't change.
 - An open doubt marks its suspect, whatever is found on it, and each grid from its short list or a widening that has no finding. It also marks each grid that one of its unsettled findings names, even if that was found right. Nothing else marks a grid but an unsettled finding of wrong.
 - A grid with an unsettled finding of wrong is never unmarked, even if it was the suspect and the doubt has been cleared.
-- A finding of wrong is settled once its grid has since been put right, or had its specimen's name changed, or been found right in another doubt by a finding that still stands. It then marks nothing. That goes for saved doubts too.
+- A finding of wrong is settled once its grid has since been put right, or had its specimen's name changed by a manager, or been found right in another doubt by a finding that still stands. It then marks nothing. That goes for saved doubts too.
+- Nothing that a member does settles a finding of wrong. One that a member's new name settled in an earlier release stays settled.
 - A finding of wrong may name the grid whose specimen was found: any other grid that no other unsettled finding in the doubt names.
 - Only a manager puts a ring right, and only while its doubt is open and its grids are all in slots. That changes the whole ring or nothing, fills just the same slots, and leaves each grid where its specimen was found. It isn't an outing.
 - No finding is used to put a grid right twice.
@@ -51,8 +52,8 @@ Doubts:
 - A suspect or short-listed grid can still be moved, since it has to be to inspect it.
 - The manager's latest finding on a grid counts. One is refused if her screen didn't show that grid's current finding, or whether that's settled, or if the grid has been put right since.
 - Recording the finding that a grid already has adds nothing, unless that one is settled. So to settle a later finding of wrong in another doubt, a finding of right has to be withdrawn and made afresh. Naming another grid, or no longer naming one, is a new finding.
-- A settled finding is shown as such, and its grid still counts as inspected. Any change to the specimen's name settles one, even if it's changed back, but a change to the preparation alone doesn't.
-- Withdrawing a finding of right revives any that it had settled, so two unsettled findings may name the same grid. Both stand, and a ring that has either is still offered.
+- A settled finding is shown as such, and its grid still counts as inspected. Any change that a manager makes to the specimen's name settles one, even if it's changed back, but a change to the preparation alone doesn't.
+- Withdrawing a finding of right revives any that it had settled, so two unsettled findings may name the same grid. Both stand, and a ring that has either is still offered. One is revived even if a member has renamed its grid meanwhile.
 - A ring is two or more grids whose unsettled findings in one open doubt each name the next, with the last naming the first. Putting it right is refused if one of them is out, saying who has it, or if their places, labels or findings in that doubt have changed since the screen was drawn. The doubt stays open.
 - A finding in another doubt stops a ring only if it's one of right, which settles. Putting the ring right settles those of wrong, whichever grids they name.
 - A grid that's put right keeps its number, its label, who registered it and its past outings. It gets one line, which the histories of both slots show.
@@ -60,6 +61,7 @@ Doubts:
 - The clearing form names each grid that the doubt will leave marked wrong, and the manager may still clear it. That grid's page then names the doubt, and says whose specimen was found and how to end the mark.
 - A grid can have several open doubts, and each is cleared by itself. It has the most serious of their marks: suspect, then wrong, then to inspect.
 - A grid's label can be corrected by whoever registered it, or by a manager. The history keeps the old one.
+- While a grid has an unsettled finding of wrong, in an open or a cleared doubt, a member's change to its specimen's name is refused, with the reason, and changes nothing. Whoever registered it can still change its preparation alone. Their form says so, and a manager's says that a new name will settle the finding.
 - A box's code and kind never change, and a box is never removed.
 - The sample can't be removed once it's loaded, since it's history too.
 - A person's name can't be changed once they've joined. Two accounts that already share a name keep it, and a name that's spelled with lookalike letters of another alphabet counts as different.

@@ -2,10 +2,13 @@
 // and mutations get their rows from these functions, and don't test the user themselves.
 import calls
 import server/backend { Tx, User }
+import ../share/layouts { grid_name }
 import ./account
+import ./highlights
+import ./inspections
 import ./ledger { Stamp }
 import ./records { Grid, GridBox, Person }
-import ./roles
+import ./roles { Role }
 import ./state { State }
 
 pub fn is_manager(user: User) -> Bool { roles.is_manager(user.role) }
@@ -35,9 +38,35 @@ pub fn grid_to_relabel(db: State, user: User, number: Int) -> Grid {
   ledger.grid(db, number)
 }
 
+// What comes of a new name for a grid's specimen, from someone who may correct its label.
+pub type Renaming = accepted | settles_finding | refused
+
+pub fn renaming(db: State, user: User, number: Int) -> Renaming {
+  claim result
+    == if not highlights.is_known_wrong(db, number) {
+      :accepted
+    } else if user.role >= Role.manager.rank() {
+      :settles_finding
+    } else {
+      :refused
+    }
+
+  if inspections.unsettled(db, number).is_empty() { return :accepted }
+  if is_manager(user) { :settles_finding } else { :refused }
+}
+
+pub fn check_may_rename(db: State, user: User, number: Int) {
+  if renaming(db, user, number) is :refused {
+    found = "{grid_name(number)} has been found with the wrong specimen"
+    fail calls.forbidden("{found}, so only a manager can change its specimen's name.")
+  }
+}
+
 pub fn person(db: State, user_id: Str) -> Person {
   Person { id: Text(user_id), name: account.name_of(db, user_id) }
 }
 
 // Whatever a mutation writes is in its caller's name, at the server's time.
-pub fn stamp(db: State, tx: Tx) -> Stamp { Stamp { by: person(db, tx.user_id), at: tx.now } }
+pub fn stamp(db: State, tx: Tx) -> Stamp {
+  Stamp { by: person(db, tx.user_id), at: tx.now, by_member: not roles.is_manager(tx.role) }
+}

@@ -196,6 +196,7 @@ pub inline fn clear(edit db: State, stamp: Stamp, number: Int, note: SavedNote) 
         by: stamp.by,
         grid: doubt.grid,
         deed: :cleared(number, note),
+        by_member: stamp.by_member,
       })
   }
 

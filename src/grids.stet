@@ -3,13 +3,14 @@ import calls { Edit }
 import server/backend { Tx, User }
 import ../share/findings { Finding }
 import ../share/texts { Label, Note }
-import ./access
+import ./access { Renaming }
 import ./cards { GridCard }
 import ./doubt_ledger
 import ./highlights
 import ./history { Happening }
 import ./inspections
 import ./ledger
+import ./roles { Role }
 import ./state { State }
 import ./words
 
@@ -18,6 +19,7 @@ pub data GridRecord {
   card: GridCard,
   found_wrong_in: List<(Int, Finding)>,
   may_relabel: Bool,
+  renaming: Renaming,
   happenings: List<Happening>,
 }
 
@@ -35,6 +37,7 @@ export query one(user: User, db: State, number: Int) -> GridRecord {
     found_wrong_in: inspections.doubts_against(db, number)
       .map(doubt => (doubt, doubt_ledger.doubt(db, doubt).findings[number])),
     may_relabel: access.may_relabel(db, user, number),
+    renaming: access.renaming(db, user, number),
     happenings: history.of_grid(db, number),
   }
 }
@@ -51,7 +54,14 @@ export mutation relabel(
   number: Int,
   change: Edit<Label>,
 ) -> Label {
-  label = change.over(access.grid_to_relabel(db, user, number).label)
+  // A grid that's known to be wrong keeps its name, unless a manager changes it.
+  claim if user.role < Role.manager.rank() and highlights.is_known_wrong(old db, number) {
+    db.grids.row(number)?.label.specimen == (old db).grids.row(number)?.label.specimen
+  }
+
+  saved = access.grid_to_relabel(db, user, number).label
+  label = change.over(saved)
+  if label.specimen != saved.specimen { access.check_may_rename(db, user, number) }
   words.check_title(label.specimen, "specimen")
   ledger.relabel(edit db, access.stamp(db, tx), number, label)
   label

@@ -35,7 +35,7 @@ pub spec fn is_finding(db: State, line: Line, doubt: Int, grid: Int) -> Bool {
 pub spec fn settles(db: State, line: Line, grid: Int) -> Bool {
   db.history.row(line) is some(entry) and entry.grid == grid and match entry.deed {
     :put_right(_, _, _) => true
-    :relabeled(from, to) => from.specimen != to.specimen
+    :relabeled(from, to) => from.specimen != to.specimen and not entry.by_member
     :inspected(other, :right) =>
       db.doubts.row(other) is some(doubt) and doubt.findings.get(grid) == some(:right)
     else => false
@@ -57,6 +57,43 @@ pub spec fn is_found_wrong(doubt: Doubt, grid: Int) -> Bool {
 
 pub spec fn is_still_wrong(db: State, number: Int, doubt: Doubt, grid: Int) -> Bool {
   is_found_wrong(doubt, grid) and not is_settled(db, number, grid)
+}
+
+// Whether a doubt, open or cleared, has an unsettled finding of wrong on a grid.
+pub spec fn holds_against(db: State, number: Int, grid: Int) -> Bool {
+  db.doubts.row(number) is some(doubt) and is_still_wrong(db, number, doubt, grid)
+}
+
+pub spec fn is_known_wrong(db: State, grid: Int) -> Bool {
+  any number: Int { holds_against(db, number, grid) }
+}
+
+// Whether every finding of wrong that was unsettled still is.
+pub spec fn keeps_findings(before: State, after: State) -> Bool {
+  every number: Int {
+    every grid: Int {
+      if holds_against(before, number, grid) { holds_against(after, number, grid) }
+    }
+  }
+}
+
+// A change that touches no finding and adds no settling line, such as a widening, settles nothing.
+pub proof fn only_a_line_settles(before: State, after: State) {
+  spec has_same_lines = every line: Line {
+    every grid: Int {
+      settles(after, line, grid) == settles(before, line, grid) and every number: Int {
+        is_finding(after, line, number, grid) == is_finding(before, line, number, grid)
+      }
+    }
+  }
+
+  spec has_same_findings = every number: Int {
+    if before.doubts.row(number) is some(was) {
+      after.doubts.row(number) is some(now) and identical(now.findings, was.findings)
+    }
+  }
+
+  claim if has_same_lines and has_same_findings { keeps_findings(before, after) }
 }
 
 // Whether a cleared doubt keeps a grid marked wrong.

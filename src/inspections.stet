@@ -52,9 +52,12 @@ pub fn still_wrong(db: State, number: Int, doubt: Doubt) -> List<Int> {
     result.has(grid) == highlights.is_still_wrong(db, number, doubt, grid)
   }
 
-  doubt.findings.keys().filter(grid => {
-    doubt.findings[grid] is not :right and not is_settled(db, number, doubt, grid)
-  })
+  doubt.findings.keys().filter(grid => is_still_wrong(db, number, doubt, grid))
+}
+
+fn is_still_wrong(db: State, number: Int, doubt: Doubt, grid: Int) -> Bool {
+  doubt.findings.get(grid) is some(:wrong | :specimen_of(_))
+    and not is_settled(db, number, doubt, grid)
 }
 
 // For each grid whose unsettled finding names another, that other.
@@ -90,6 +93,19 @@ pub fn to_inspect(db: State, number: Int, doubt: Doubt) -> List<Int> {
 
   uninspected = (doubt.short_list + doubt.added.keys()).filter(grid => not doubt.findings.has(grid))
   uninspected + namings(db, number, doubt).values()
+}
+
+// The doubts, open or cleared, that have an unsettled finding of wrong on a grid, oldest first.
+pub fn unsettled(db: State, grid: Int) -> List<Int> {
+  claim every number: Int {
+    result.has(number) == highlights.holds_against(db, number, grid)
+  }
+
+  open = db.open_doubts().filter(number => {
+    db.doubts.get(number) is some(doubt) and is_still_wrong(db, number, doubt, grid)
+  })
+
+  (open + doubts_against(db, grid)).sorted()
 }
 
 // The cleared doubts that keep a grid marked wrong, oldest first.

@@ -150,7 +150,7 @@ test "a finding may name any other grid that no other unsettled finding in its d
     inspects(maren, 2, 3, :specimen_of(2))
 
     match each(0..3) {
-      0 => corrects(ann, 1)
+      0 => corrects(maren, 1)
       1 => inspects(maren, 1, 1, :specimen_of(4))
       else => maren.send(withdrawal(maren, 1, 1))
     }
@@ -165,7 +165,7 @@ test "a named grid is to be inspected even if it was found right, until the sett
     inspects(maren, 1, 3, :right)
     inspects(maren, 1, 2, :specimen_of(3))
     expect marks(ann) == ["suspect", "wrong specimen", "to inspect", ""]
-    if each(false, true) { corrects(ann, 2) } else { maren.send(clearing(maren)) }
+    if each(false, true) { corrects(maren, 2) } else { maren.send(clearing(maren)) }
     expect marks(ann)[2] == ""
   })
 }

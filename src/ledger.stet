@@ -6,14 +6,21 @@ import ./records { Deed, Entry, Grid, Line, Person, Place }
 import ./state { State }
 
 // Who is acting, and when.
-pub data Stamp { by: Person, at: Moment }
+pub data Stamp { by: Person, at: Moment, by_member: Bool = false }
 
 pub fn next_line(db: State) -> Line { db.history.size() + 1 }
 
 pub inline fn write(edit db: State, stamp: Stamp, number: Int, take deed: Deed) -> Line {
   if not db.grids.has(number) { fail no_such_grid() }
   line = next_line(db)
-  db.history.insert(line, Entry { at: stamp.at, by: stamp.by, grid: number, deed })
+  db.history.insert(line, Entry {
+    at: stamp.at,
+    by: stamp.by,
+    grid: number,
+    deed,
+    by_member: stamp.by_member,
+  })
+
   line
 }
 

@@ -261,7 +261,7 @@ test "a suspect's chart ends where it was thrown away, unless the report came fi
   })
 }
 
-test "throwing a grid away ends no mark, but a new name still does" with test_tabs {
+test "throwing a grid away ends no mark, but a manager's new name does" with test_tabs {
   play(() => {
     (maren, ann, _) = in_anns_hands()
     reports(ann, 1)
@@ -270,9 +270,9 @@ test "throwing a grid away ends no mark, but a new name still does" with test_ta
     expect marks(ann)[0] == "suspect"
     maren.send(clearing(maren))
     expect marks(ann)[0] == "wrong specimen"
-    expect ann.open_tab("/grids/1")
-      .has_text(css(".alert"), "To end the mark, whoever registered it")
-    corrects(ann, 1)
+    expect ann.open_tab("/grids/1").has_text(css(".alert"), "To end the mark, a manager can change")
+    expect corrects(ann, 1) fails e and e.kind is :forbidden
+    corrects(maren, 1)
     expect marks(ann)[0] == ""
   })
 }

@@ -29,8 +29,8 @@ pub type Answer = accepted | invalid | not_found | forbidden
 pub type Spot = in_slot(Slot) | held_by(Who) | binned_by(Who)
 
 // `met` has the others that were out with it each time that it came out, latest first.
-// `disproved_in` has the doubts that have found it wrong since the manager last renamed it or put it
-// right, each with the doubts that have found it right since.
+// `disproved_in` has the doubts that have found it wrong since the manager last renamed it or put
+// it right, each with the doubts that have found it right since.
 pub data Disc {
   spot: Spot,
   owner: Who,

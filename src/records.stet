@@ -33,8 +33,9 @@ pub type Deed =
   | put_right(doubt: Int, from: Slot, to: Slot)
   | threw_away(since: Line, reason: SavedNote)
 
-// One line of the history.
-pub data Entry { at: Moment, by: Person, grid: Int, deed: Deed }
+// One line of the history. `by_member` says that its author wasn't a manager then. No earlier
+// release's line says so, and so whatever those settled stays settled.
+pub data Entry { at: Moment, by: Person, grid: Int, deed: Deed, by_member: Bool = false }
 
 // The reason and the manager's note are in the history, at the lines `raised` and `cleared`.
 pub data Doubt {

@@ -202,7 +202,7 @@ pub fn settles(db: State, line: Line, grid: Int) -> Bool {
   entry = db.history.get(line) else return false
   entry.grid == grid and match entry.deed {
     :put_right(_, _, _) => true
-    :relabeled(from, to) => from.specimen != to.specimen
+    :relabeled(from, to) => from.specimen != to.specimen and not entry.by_member
     :inspected(other, :right) =>
       db.doubts.get(other) is some(doubt) and doubt.findings.get(grid) == some(:right)
     else => false

@@ -90,7 +90,7 @@ test "a ring isn't put right if anything about it has changed, even if it change
     match each(0..5) {
       0 => takes_together(ann, [grid])
       1 => corrects_preparation(ann, grid)
-      2 => corrects(ann, grid)
+      2 => corrects(maren, grid)
       3 => maren.send(withdrawal(maren, 1, grid))
       else => maren.send(clearing(maren))
     }

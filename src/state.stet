@@ -6,6 +6,7 @@ import server/store
 import ../share/layouts { Slot }
 import ../share/texts { SavedName }
 import ./bench
+import ./highlights
 import ./records { Doubt, Entry, Grid, GridBox, Line }
 import ./replay
 import ./roles { Role }
@@ -45,7 +46,7 @@ pub HistoryIndexes is store.Indexes<Line, Entry> {
 
     may_settle = match entry.deed {
       :put_right(_, _, _) => true
-      :relabeled(from, to) => from.specimen != to.specimen
+      :relabeled(from, to) => from.specimen != to.specimen and not entry.by_member
       :inspected(_, finding) => finding is :right
       else => false
     }
@@ -207,12 +208,6 @@ pub State is saved_state.Stored {
     )
     proved require kept_verdicts
 
-    kept_findings = tx.keeps_rule(
-      "nothing that a member does settles a finding of wrong",
-      rules.members_settle_nothing(before, after, tx),
-    )
-    proved require kept_findings
-
     kept_notes =
       tx.keeps_rule("a doubt is only cleared with a note", rules.clearing_has_note(before, after))
     proved require kept_notes
@@ -238,6 +233,18 @@ pub State is saved_state.Stored {
       rules.rings_are_whole(before, after),
     )
     proved require kept_rings
+
+    kept_findings = tx.keeps_rule(
+      "nothing that a member does settles a finding of wrong",
+      rules.members_settle_nothing(before, after, tx),
+    )
+    proved require kept_findings
+
+    // So whatever a member does, a grid that's known to be wrong stays so.
+    if not tx.skips_proof {
+      proof highlights.only_a_line_settles(before, after)
+      proved require roles.is_manager(tx.role) or highlights.keeps_findings(before, after)
+    }
 
     // This one's proof rests on the invariant below.
     lists_are_right = rules.short_lists_are_right(before, after)

@@ -3,6 +3,7 @@
 import ../share/findings { Finding }
 import ../share/texts { Label }
 import ./doubt_ledger
+import ./inspections
 import ./ledger { Stamp }
 import ./ring_ledger
 import ./records { Deed, Person, Place }
@@ -12,7 +13,7 @@ const tray = GridBox { kind: :tray_12, name: "Tray", location: "" }
 const label = Label { specimen: "Liver" }
 
 fn stamp(id: Str) -> Stamp {
-  Stamp { by: Person { id: Text(id), name: id }, at: Moment.epoch() }
+  Stamp { by: Person { id: Text(id), name: id }, at: Moment.epoch(), by_member: id != "maren" }
 }
 
 fn slot(number: Int) -> Slot { Slot { box: "A", number } }
@@ -292,6 +293,26 @@ test "only a manager clears a doubt, or lets a grid off" {
     == ""
 }
 
+test "nothing that a member does settles a finding of wrong" {
+  var start = with_doubts()
+  doubt_ledger.inspect(edit start, stamp("maren"), 2, 2, :wrong)
+  (id, broken) =
+    each(("maren", ""), ("ann", "nothing that a member does settles a finding of wrong"))
+  (as_manager, lung) = (Stamp { ..stamp(id), by_member: false }, Label { specimen: "Lung" })
+  expect broken_from(start, id, db => ledger.relabel(edit db, as_manager, 2, lung)) == broken
+}
+
+test "a finding that a member's new name settled in an earlier release stays settled" {
+  var db = with_doubts()
+  doubt_ledger.inspect(edit db, stamp("maren"), 2, 2, :wrong)
+  expect inspections.unsettled(db, 2) == [2]
+  ledger.relabel(edit db, Stamp { by: stamp("ann").by, at: Moment.epoch() }, 2, Label {
+    specimen: "Lung",
+  })
+
+  expect inspections.unsettled(db, 2) == []
+}
+
 test "a doubt is only cleared with a note" {
   start = with_doubts()
 
@@ -386,7 +407,7 @@ test "the same finding gets another line only once it's settled, and while its d
   doubt_ledger.inspect(edit start, stamp("maren"), 2, 2, :wrong)
   (specimen, is_cleared, broken) =
     each(("Lung", false, ""), ("Liver", false, untrue_line), ("Lung", true, untrue_line))
-  ledger.relabel(edit start, stamp("ann"), 2, Label { specimen, preparation: "Cu 200" })
+  ledger.relabel(edit start, stamp("maren"), 2, Label { specimen, preparation: "Cu 200" })
   if is_cleared { doubt_ledger.clear(edit start, stamp("maren"), 2, "Fine") }
   expect broken_from(start, "maren", db => tell(edit db, 2, :inspected(2, :wrong))) == broken
 }

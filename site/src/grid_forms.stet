@@ -3,6 +3,7 @@ import editing { Draft }
 import widgets/dialog
 import widgets/toasts
 import ../../share/layouts { grid_name, Slot }
+import ../../src/access { Renaming }
 import ../../src/cards { GridCard }
 import ../../src/grids
 import ../../src/moves
@@ -31,7 +32,7 @@ pub view NewGridDialog(slot: Slot?, on.close) {
   </dialog.Dialog>
 }
 
-pub view RelabelDialog(card: GridCard, on.close) {
+pub view RelabelDialog(card: GridCard, renaming: Renaming, on.close) {
   var draft = Draft.of(card.label)
 
   <dialog.Dialog aria-label="Label of {grid_name(card.number)}" on.close={on.close()}>
@@ -45,6 +46,16 @@ pub view RelabelDialog(card: GridCard, on.close) {
     >
       <h2>"Label of {grid_name(card.number)}"</h2>
       <p class="muted">"The history keeps the old label, and says who changed it."</p>
+      if renaming is not :accepted {
+        <p class="alert warning">
+          "This grid has been found with the wrong specimen. "
+          if renaming is :settles_finding {
+            "A new name will settle the finding, but a change to the preparation alone won't."
+          } else {
+            "Only a manager can change its specimen's name, but you can change its preparation."
+          }
+        </p>
+      }
       <Field label="Specimen" value={edit @draft.specimen} required/>
       <Field label="Preparation" value={edit @draft.preparation}/>
       <FormButtons accept="Save" on.cancel={on.close()}/>

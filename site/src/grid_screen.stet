@@ -52,7 +52,7 @@ view GridScreen(number: Int) at "/grids/{number}" in Shell {
     </div>
   </div>
   if @is_relabeling {
-    <RelabelDialog card={@card} on.close={@is_relabeling = false}/>
+    <RelabelDialog card={@card} renaming={@record.renaming} on.close={@is_relabeling = false}/>
   }
 }
 
@@ -73,7 +73,7 @@ view StillWrong(doubt: Int, finding: Finding, is_gone: Bool) {
       } else {
         "To end the mark, report it again, so that the manager can find it right or put it right. Or "
       }
-      "whoever registered it, or a manager, can change its specimen's name."
+      "a manager can change its specimen's name."
     </p>
   </div>
 }
