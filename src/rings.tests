@@ -1,6 +1,6 @@
 import calls { ExportCall }
 import tasks
-import test_tabs { css }
+import test_tabs { BrowserTab, css }
 import server/scenarios { becomes_true, kill, start, TestClient, wait }
 import ../share/texts { Label }
 import ./account { joined }
@@ -273,5 +273,57 @@ test "withdrawing one finding of a ring ends the offer, and the other can be wit
     expect tab.count(css(".ring")) == 0 and marks(ann)[1] == "wrong specimen"
     tab.click("Withdraw the finding on G-002")
     expect marks(ann) == ["suspect", "", "", ""]
+  })
+}
+
+// ## Grids that have been out since their findings
+
+// What the offer warns of, once the page has had time to hear of any change.
+fn warnings(tab: BrowserTab) -> List<Text> {
+  wait(5s)
+  expect tab.is_visible(put_it_right)
+  tab.texts(css(".ring .alert p"))
+}
+
+fn taken(grid: Str, by: Str) -> Text { "{grid} has been taken out by {by} since its finding." }
+
+const check_first: Text = "Check the discs first. "
+  + "If they've been swapped back by hand, the record may already be right."
+
+test "the offer says who last took each grid out since its finding, and still works"
+    with test_tabs {
+  play(() => {
+    ((maren, ann), bo) = (after_the_swap(), joined("Bo"))
+    tab = maren.open_tab("/doubts/1")
+    expect warnings(tab) == []
+    takes_together(ann, [1, 2])
+    expect warnings(tab) == [taken("G-001", "Ann"), taken("G-002", "Ann"), check_first]
+    takes_together(bo, [2])
+    expect warnings(tab) == [taken("G-001", "Ann"), taken("G-002", "Bo"), check_first]
+    tab.click(put_it_right)
+    expect places(ann) == ["A2", "A1", "A3", "A4"]
+  })
+}
+
+test "an outing that was under way at the finding isn't warned of, nor one before a fresh finding"
+    with test_tabs {
+  play(() => {
+    (maren, ann) = four_grids()
+    reports(ann, 1)
+    for grid in [1, 2] { takes(maren, grid) }
+    finds_swap(maren, 1)
+    if each(false, true) {
+      for who in [ann, maren] { takes(who, 2) }  // Taking it over isn't taking it out of a slot.
+    }
+
+    for grid in [1, 2] { puts(maren, grid, grid) }
+    tab = maren.open_tab("/doubts/1")
+    expect warnings(tab) == []
+
+    takes_together(ann, [1])
+    expect warnings(tab) == [taken("G-001", "Ann"), check_first]
+    maren.send(withdrawal(maren, 1, 1))
+    inspects(maren, 1, 1, :specimen_of(2))
+    expect warnings(tab) == []
   })
 }
