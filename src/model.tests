@@ -39,7 +39,8 @@ pub data Disc {
 }
 
 // `met` is the suspect's, as it was at the report. The first `listed` of those outings gave the
-// short list, and the first `covered` count now.
+// short list, and the first `covered` count now. `takers` has whoever last took each grid from a
+// slot, unless it has had a finding since.
 pub data Case {
   suspect: Int,
   met: List<Set<Int>>,
@@ -48,6 +49,7 @@ pub data Case {
   short_list: List<Int>,
   found: Map<Int, Finding>,
   is_open: Bool,
+  takers: Map<Int, Who> = Map(),
 }
 
 // Something that was done to a grid. `step` says when, and `slots` has any that it emptied or
@@ -80,6 +82,7 @@ pub fn Model.answer(edit self, who: Who, call: Call) -> Answer {
     }
     :take_out(grid) => match copy (@grids.get(grid) else return :not_found).spot {
       :in_slot(from) => {
+        for number in @doubts.keys() { @doubts[number].takers[grid] = who }
         @bring_out(who, grid)
         @tell(who, grid, "took {name(grid)} out of {from.box}{from.number}", touched: [from])
       }
@@ -157,6 +160,7 @@ pub fn Model.answer(edit self, who: Who, call: Call) -> Answer {
 
       @forget(number, grid)
       @doubts[number].found[grid] = finding
+      _ = @doubts[number].takers.swap_remove(grid)
       edit disproofs = @grids[grid].disproved_in
       if finding is :right {
         for other in disproofs.keys() { disproofs[other].add(number) }

@@ -42,6 +42,7 @@ test "the server agrees with a plain model, through a long day's work" (seed: u3
       times.push(Clock.now())
       expect answer(people[Int(who)], call) == model.answer(who, call)
       compare_grids(people[step % 3], model)
+      compare_takers(people[0], model)
     }
 
     compare_doubts(people[1], model)
@@ -64,6 +65,7 @@ fn next_call(edit rng: random.Rng, model: Model) -> (Who, Call) {
 
   if rng.below(3) == 0
       and toward_putting_right(model, doubt, inspected, slot) is some((who, call)) {
+    if call is :put_right(_, member) and rng.below(3) == 0 { return (anyone, :take_out(member)) }
     return (if who == :maren and call is not :put_back(_, _) { decider } else { who }, call)
   }
 
@@ -214,6 +216,16 @@ fn compare_grids(client: TestClient, model: Model) {
 
     expect box.grids.sorted() == inside
     expect box.in_doubt == inside.count(grid => model.mark(grid) != :unmarked)
+  }
+}
+
+fn compare_takers(client: TestClient, model: Model) {
+  for number, doubt in model.doubts {
+    in_rings = model.grids.keys().filter(grid => not model.ring(number, grid).is_empty())
+    if in_rings.is_empty() { continue }
+    offered = offers(client, number).flat_map(it => it.corrections).sorted_by(it => it.card.number)
+    expect offered.map(it => (it.card.number, it.taken_by))
+      == in_rings.map(grid => (grid, doubt.takers.get(grid).map(who => Text(who.title))))
   }
 }
 

@@ -4,6 +4,7 @@ import server/backend { Tx, User }
 import ./access
 import ./cards { GridCard, Sighting, Whereabouts }
 import ./doubt_ledger
+import ./highlights
 import ./inspections
 import ./ledger
 import ./records { Line }
@@ -17,12 +18,19 @@ pub data Link { sighting: Sighting, finding: Line? }
 // The ring that she chose to put right.
 pub data Ring { doubt: Int, links: List<Link> }
 
-// `true_place` is where the grid's specimen is.
-pub data Correction { card: GridCard, true_place: Whereabouts }
+// `true_place` is where the grid's specimen is. `taken_by` is whoever last took the grid out of a
+// slot since its finding, and so may have swapped the discs back by hand.
+pub data Correction { card: GridCard, true_place: Whereabouts, taken_by: Text? = none }
 
 pub data Offer { key first: Int, corrections: List<Correction>, ring: Ring }
 
 export query of_doubt(user: User, db: State, number: Int) -> List<Offer> {
+  claim if succeeds {
+    every offer in result {
+      every it in offer.corrections { is_last_taker(db, number, it.card.number, it.taken_by) }
+    }
+  }
+
   doubt = doubt_ledger.doubt(db, number)
   if doubt.cleared is not none { return [] }
   namings = inspections.namings(db, number, doubt)
@@ -38,6 +46,25 @@ export query of_doubt(user: User, db: State, number: Int) -> List<Offer> {
       ring: ring(db, number, grids),
     }
   })
+}
+
+// Whether this line took a grid out of a slot, after the doubt's latest finding about it.
+spec fn is_later_take(db: State, number: Int, grid: Int, line: Line) -> Bool {
+  db.history.row(line) is some(entry)
+    and entry.grid == grid
+    and entry.deed is :moved(:in_slot(_), _)
+    and every found: Line {
+      if highlights.is_finding(db, found, number, grid) { found < line }
+    }
+}
+
+spec fn is_last_taker(db: State, number: Int, grid: Int, taker: Text?) -> Bool {
+  if taker is none { return every line: Line { not is_later_take(db, number, grid, line) } }
+  any last: Line {
+    is_later_take(db, number, grid, last)
+      and db.history.row(last)?.by.name == taker
+      and every line: Line { if is_later_take(db, number, grid, line) { line <= last } }
+  }
 }
 
 export mutation put_right(user: User, edit db: State, edit tx: Tx, seen: Seen<Ring>) {
