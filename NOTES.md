@@ -55,6 +55,7 @@ Doubts:
 - A settled finding is shown as such, and its grid still counts as inspected. Any change that a manager makes to the specimen's name settles one, even if it's changed back, but a change to the preparation alone doesn't.
 - Withdrawing a finding of right revives any that it had settled, so two unsettled findings may name the same grid. Both stand, and a ring that has either is still offered. One is revived even if a member has renamed its grid meanwhile.
 - A ring is two or more grids whose unsettled findings in one open doubt each name the next, with the last naming the first. Putting it right is refused if one of them is out, saying who has it, or if their places, labels or findings in that doubt have changed since the screen was drawn. The doubt stays open.
+- A ring's offer names each of its grids that has been taken out of a slot since its latest finding in that doubt, says who last did that, and asks the manager to check the discs first. An outing that was under way at the finding doesn't count, and nor does taking a grid over. She may still put it right.
 - A finding in another doubt stops a ring only if it's one of right, which settles. Putting the ring right settles those of wrong, whichever grids they name.
 - A grid that's put right keeps its number, its label, who registered it and its past outings. It gets one line, which the histories of both slots show.
 - A grid whose finding is withdrawn counts as not inspected in that doubt, whatever was found before. A withdrawal is refused if her screen didn't show the current finding, even if it showed an earlier one that said the same.

@@ -2,6 +2,8 @@
 
 A shared record of which electron microscope grid sits in which slot. People record each grid that they take out or put back on a drawing of the box, and whoever has a spent grid can throw it away. When someone finds the wrong thing under the beam and reports it, the grids that were out at the same time are highlighted, and the facility manager gets a short list to inspect, with a chart of who had what. Anyone can widen the doubt to an earlier outing. The manager records whose specimen she finds on each grid, and once those findings make a ring, she puts it right: each grid is recorded in the slot where its specimen sits.
 
+The register can't tell whether discs were swapped by hand. If someone has swapped them back, putting the ring right would record them in the wrong slots. So the offer names each grid that has been taken out since its finding, and asks her to check the discs first.
+
 SPEC.md is the brief. NOTES.md has the rules, and the questions that it leaves open.
 
 ## Trying it

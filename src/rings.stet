@@ -20,7 +20,7 @@ pub data Ring { doubt: Int, links: List<Link> }
 
 // `true_place` is where the grid's specimen is. `taken_by` is whoever last took the grid out of a
 // slot since its finding, and so may have swapped the discs back by hand.
-pub data Correction { card: GridCard, true_place: Whereabouts, taken_by: Text? = none }
+pub data Correction { card: GridCard, true_place: Whereabouts, taken_by: Text? }
 
 pub data Offer { key first: Int, corrections: List<Correction>, ring: Ring }
 
@@ -38,14 +38,40 @@ export query of_doubt(user: User, db: State, number: Int) -> List<Offer> {
 
   drawn = Map.of(cards.for_grids(db, user, namings.keys()), card => (card.number, card))
   ring_ledger.rings_in(namings).map(grids => {
-    corrections =
-      grids.map(it => Correction { card: drawn[namings[it]], true_place: drawn[it].whereabouts })
+    corrections = grids.map(carrier => {
+      card = drawn[namings[carrier]]
+      Correction {
+        card,
+        true_place: drawn[carrier].whereabouts,
+        taken_by: last_taker(db, number, card.number),
+      }
+    })
+
     Offer {
       first: grids[0],
       corrections: corrections.sorted_by(it => it.card.number),
       ring: ring(db, number, grids),
     }
   })
+}
+
+fn last_taker(db: State, number: Int, grid: Int) -> Text? {
+  claim is_last_taker(db, number, grid, result)
+
+  found = inspections.latest_line(db, number, grid) else panic("a ring's grids have findings")
+  lines = db.history.all_with_key(it => it.grid, grid).keys()
+  prove every line: Line {
+    if is_later_take(db, number, grid, line) { lines.has(line) }
+  }
+
+  last =
+    try lines.last_where(line => line > found and db.entry(line).deed is :moved(:in_slot(_), _))
+  prove is_later_take(db, number, grid, last)
+  prove every line: Line {
+    if is_later_take(db, number, grid, line) { line <= last }
+  }
+
+  db.entry(last).by.name
 }
 
 // Whether this line took a grid out of a slot, after the doubt's latest finding about it.
@@ -59,11 +85,16 @@ spec fn is_later_take(db: State, number: Int, grid: Int, line: Line) -> Bool {
 }
 
 spec fn is_last_taker(db: State, number: Int, grid: Int, taker: Text?) -> Bool {
-  if taker is none { return every line: Line { not is_later_take(db, number, grid, line) } }
+  if taker is none {
+    return every line: Line { not is_later_take(db, number, grid, line) }
+  }
+
   any last: Line {
     is_later_take(db, number, grid, last)
       and db.history.row(last)?.by.name == taker
-      and every line: Line { if is_later_take(db, number, grid, line) { line <= last } }
+      and every line: Line {
+        if is_later_take(db, number, grid, line) { line <= last }
+      }
   }
 }
 

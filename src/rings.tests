@@ -300,6 +300,11 @@ test "the offer says who last took each grid out since its finding, and still wo
     expect warnings(tab) == [taken("G-001", "Ann"), taken("G-002", "Ann"), check_first]
     takes_together(bo, [2])
     expect warnings(tab) == [taken("G-001", "Ann"), taken("G-002", "Bo"), check_first]
+
+    // The ring changed under her open page, so her first press is stopped.
+    tab.click(put_it_right)
+    expect tab.has_text(css("body"), "That wasn't saved, because this has changed")
+    wait(1s)
     tab.click(put_it_right)
     expect places(ann) == ["A2", "A1", "A3", "A4"]
   })

@@ -24,6 +24,18 @@ pub view RingOffer(offer: Offer) {
         </li>
       }
     </ul>
+    if offer.corrections.any(it => it.taken_by is not none) {
+      <div class="alert warning">
+        for correction in offer.corrections key correction.card.number {
+          taker = correction.taken_by else continue
+          <p>"{grid_name(correction.card.number)} has been taken out by {taker} since its finding."</p>
+        }
+        <p>
+          <strong>"Check the discs first."</strong>
+          " If they've been swapped back by hand, the record may already be right."
+        </p>
+      </div>
+    }
     if @is_broken {
       <p class="alert warning">
         "This can't be put right, since a grid that's been thrown away never moves again. "
