@@ -9,6 +9,7 @@ import ./history
 import ./inspections { four_grids, line_count, reports, takes_together }
 import ./main { play }
 import ./moves { places, puts, sighting, slot, takes, taking, throwing, throws }
+import ./rings { after_the_swap }
 
 with scenarios
 
@@ -274,5 +275,67 @@ test "throwing a grid away ends no mark, but a manager's new name does" with tes
     expect corrects(ann, 1) fails e and e.kind is :forbidden
     corrects(maren, 1)
     expect marks(ann)[0] == ""
+  })
+}
+
+// ## What the form warns of
+
+// What the form says about doubts, once the page has had time to hear of any change.
+pub fn concerns(tab: BrowserTab) -> List<Text> {
+  wait(5s)
+  expect tab.has_text(css("dialog"), "This can't be undone.")
+  tab.texts(css("dialog .alert.danger p"))
+}
+
+test "the form gives a grid's mark and what was found on it, and still throws it away"
+    with test_tabs {
+  play(() => {
+    (maren, ann) = after_the_swap()
+    takes(ann, 1)
+    tab = ann.open_tab(each("/", "/grids/1"))
+    fills_in_form(tab)
+    expect concerns(tab) == ["It's suspect.", "It was found with G-002's specimen, in doubt 1."]
+    tab.click("Throw it away")
+    expect ann.send(Server.grids.one(1)).card.whereabouts == :thrown_away("Ann")
+
+    maren.send(clearing(maren))
+    takes(ann, 2)
+    tab.visit("/")
+    tab.click("Throw away G-002")
+    expect concerns(tab)
+      == ["It's marked as the wrong specimen.", "It was found with G-001's specimen, in doubt 1."]
+  })
+}
+
+test "a doubt that arrives while the form is open is shown, and the reason is kept" with test_tabs {
+  play(() => {
+    (maren, ann) = after_the_swap()
+    takes(ann, 4)
+    tab = ann.open_tab(each("/", "/grids/4"))
+    tab.click("Throw away G-004")
+    tab.type("Reason", "Torn film.")
+    expect concerns(tab) == [] and tab.count(css("dialog .alert")) == 1
+    reports(maren, 4)
+    expect concerns(tab) == ["It's suspect."] and tab.value("Reason") == "Torn film."
+    inspects(maren, 2, 4, :wrong)
+    expect concerns(tab) == ["It's suspect.", "It was found with the wrong specimen, in doubt 2."]
+    tab.click("Throw it away")
+    expect ann.send(Server.grids.one(4)).happenings[0].remark == "Torn film."
+  })
+}
+
+test "with no connection the form still gives the mark, and waits to hear what was found"
+    with test_tabs {
+  play(() => {
+    (_, ann) = after_the_swap()
+    takes(ann, 1)
+    tab = ann.open_tab("/")
+    tab.set_network(:offline)
+    fills_in_form(tab)
+    expect concerns(tab) == ["It's suspect.", "Checking what's been found on it…"]
+    expect tab.is_disabled("Throw it away")
+    tab.set_network(:ok)
+    expect concerns(tab) == ["It's suspect.", "It was found with G-002's specimen, in doubt 1."]
+    expect tab.is_enabled("Throw it away")
   })
 }
