@@ -2,6 +2,7 @@
 // about every answer, place, mark, short list and history.
 import calls { Seen }
 import random
+import test_tabs
 import extra/data_table { Query }
 import server/scenarios { kill, start, TestClient, wait }
 import ../share/findings { Finding }
@@ -14,6 +15,7 @@ import ./doubts { inspects, on_screen, Progress, Reason, Standing, withdrawal }
 import ./evidence
 import ./grids { corrects, corrects_preparation }
 import ./history { Happening }
+import ./ledger { concerns }
 import ./main { play }
 import ./model { Answer, Call, Model, slots, Who }
 import ./moves { sighting, takes, throws }
@@ -48,6 +50,41 @@ test "the server agrees with a plain model, through a long day's work" (seed: u3
     compare_doubts(people[1], model)
     compare_histories(people[2], model, times)
   })
+}
+
+test "an open form for throwing a grid away tells all that's against it, whatever happens" (
+  seed: u32,
+) with test_tabs {
+  set_time_limit(5m)
+  play(() => {
+    people = [manager(), joined("Ann"), joined("Bo")]
+    for code in ["A", "B"] { add_box(people[0], code, :cryo_4) }
+
+    var rng = random.new(seed), model = Model {}
+    expect answer(people[1], :register(none)) == model.answer(:ann, :register(none))
+    tab = people[1].open_tab("/")
+    tab.click("Throw away G-001")
+    for _ in 0..step_count / 2 {
+      (who, call) = next_call(edit rng, model)
+      expect answer(people[Int(who)], call) == model.answer(who, call)
+      expect concerns(tab) == expected_concerns(model, 1)
+    }
+  })
+}
+
+fn expected_concerns(model: Model, grid: Int) -> List<Text> {
+  mark: Text = match model.mark(grid) {
+    :unmarked => return []
+    :to_inspect => "It's marked as one to inspect."
+    :wrong => "It's marked as the wrong specimen."
+    :suspect => "It's suspect."
+  }
+
+  [mark] + model.doubts.keys()
+    .filter(number => model.is_still_wrong(number, grid))
+    .map(
+      number => "It was found with {model.doubts[number].found[grid].in_words()}, in doubt {number}."
+    )
 }
 
 // Mostly a call that could work, and sometimes one by the wrong person or about nothing.
