@@ -45,7 +45,8 @@ Doubts:
 - A grid that came out only after a report isn't on that short list, since it can't explain what had already been seen.
 - Anyone can take over a grid that someone else has out, as when it's handed to them or its holder has left. The history names both.
 - A take, a put or a throwing away is refused if the grid has been moved, put right or relabeled since the person's screen was drawn, even if it's back where it was.
-- Whoever has a grid can throw it away, from its page or from "With you". The form asks for a reason, which follows the rules for a note, and warns that it can't be undone. If the grid changes while the form is open, it's refused until it has been closed and opened again.
+- Whoever has a grid can throw it away, from its page or from "With you". The form asks for a reason, which follows the rules for a note, and warns that it can't be undone. If the grid is moved or relabeled while the form is open, it's refused until it has been closed and opened again.
+- That form gives the grid's mark, if it has one, and each unsettled finding of wrong on it, with whose specimen was found if that's named. Any that arrive while it's open are shown too, and none stops the throwing away. For a marked grid, it can't be sent until its findings have been fetched.
 - Throwing a grid away writes one line, which is in no slot's history. The grid leaves "With you" and "With others", and the plate no longer shows it as out of its old slot. Taking it, putting it back or throwing it away again is refused, saying who threw it away, even from an old screen.
 - Wherever a thrown-away grid's place is given, it reads "thrown away by Ann", even to Ann. The Grids screen counts such grids apart. It keeps its number, its label and its history, and can be given notes. If the disc turns up, it's registered as a new grid.
 - A grid can go back into any empty slot of any box. The slot that it came from isn't reserved.

@@ -1,7 +1,7 @@
 // The catalog of grids, and what people add to one's record apart from moving it.
 import calls { Edit }
 import server/backend { Tx, User }
-import ../share/findings { Finding }
+import ../share/findings { Finding, Mark }
 import ../share/texts { Label, Note }
 import ./access { Renaming }
 import ./cards { GridCard }
@@ -23,6 +23,10 @@ pub data GridRecord {
   happenings: List<Happening>,
 }
 
+// What someone should know before they throw a grid away. `findings` has each unsettled finding of
+// wrong on it, after its doubt's number.
+pub data Concerns { mark: Mark, findings: List<(Int, Finding)> }
+
 export query list(user: User, db: State) -> List<GridCard> {
   claim if succeeds { cards.are_marked_right(db, result) }
 
@@ -34,12 +38,32 @@ export query one(user: User, db: State, number: Int) -> GridRecord {
 
   GridRecord {
     card: cards.for_grid(db, user, number),
-    found_wrong_in: inspections.doubts_against(db, number)
-      .map(doubt => (doubt, doubt_ledger.doubt(db, doubt).findings[number])),
+    found_wrong_in: findings_on(db, number, inspections.doubts_against(db, number)),
     may_relabel: access.may_relabel(db, user, number),
     renaming: access.renaming(db, user, number),
     happenings: history.of_grid(db, number),
   }
+}
+
+export query concerns(user: User, db: State, number: Int) -> Concerns {
+  claim if succeeds {
+    result.mark == highlights.mark_of(db, number)
+      and (every doubt: Int {
+        result.findings.any(it => it.0 == doubt) == highlights.holds_against(db, doubt, number)
+      })
+      and every it in result.findings {
+        db.doubts.row(it.0) is some(doubt) and doubt.findings.get(number) == it.1
+      }
+  }
+
+  Concerns {
+    mark: cards.for_grid(db, user, number).mark,
+    findings: findings_on(db, number, inspections.unsettled(db, number)),
+  }
+}
+
+fn findings_on(db: State, number: Int, doubts: [Int]) -> List<(Int, Finding)> {
+  doubts.map(doubt => (doubt, doubt_ledger.doubt(db, doubt).findings[number]))
 }
 
 // A note is how a mistake in the history gets put right, since the line itself has to stay.

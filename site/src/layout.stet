@@ -85,10 +85,10 @@ pub view NoteField(label: Str, ...textarea) {
 }
 
 // The buttons at the end of a dialog's form.
-pub view FormButtons(accept: Str, is_destructive: Bool = false, on.cancel) {
+pub view FormButtons(accept: Str, is_destructive: Bool = false, is_ready: Bool = true, on.cancel) {
   <footer>
     <button type="button" on.click={on.cancel()}>"Cancel"</button>
-    <button class={if is_destructive { "danger" } else { "primary" }}>
+    <button class={if is_destructive { "danger" } else { "primary" }} disabled={not is_ready}>
       {accept}
     </button>
   </footer>

@@ -28,7 +28,9 @@ pub view RingOffer(offer: Offer) {
       <div class="alert warning">
         for correction in offer.corrections key correction.card.number {
           taker = correction.taken_by else continue
-          <p>"{grid_name(correction.card.number)} has been taken out by {taker} since its finding."</p>
+          <p>
+            "{grid_name(correction.card.number)} has been taken out by {taker} since its finding."
+          </p>
         }
         <p>
           <strong>"Check the discs first."</strong>

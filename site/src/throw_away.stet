@@ -5,6 +5,7 @@ import widgets/dialog
 import widgets/toasts
 import ../../share/layouts { grid_name }
 import ../../src/cards { GridCard }
+import ../../src/grids { Concerns }
 import ../../src/moves
 import ./layout { FormButtons, NoteField }
 import ./slots { full_name }
@@ -22,7 +23,13 @@ pub view ThrowAwayButton(card: GridCard, ...button) {
 
 // The shell draws this once.
 pub view ThrowAwayDialog() {
-  card = @throwing else return
+  if @throwing is some(card) { <ThrowAwayForm card={card}/> }
+}
+
+view ThrowAwayForm(card: GridCard) {
+  // Unlike the card, these follow the register. An unmarked grid has no findings to wait for.
+  live latest = Server.grids.concerns(card.number)
+  live is_checking = @latest is none and card.mark is not :unmarked
 
   <dialog.Dialog aria-label="Throw a grid away" on.close={@throwing = none}>
     <form
@@ -39,6 +46,10 @@ pub view ThrowAwayDialog() {
       }
     >
       <h2>"Throw away {full_name(card)}"</h2>
+      <Warning
+        concerns={@latest else Concerns { mark: card.mark, findings: [] }}
+        is_checking={@is_checking}
+      />
       <p class="alert warning">
         "This can't be undone. The grid stays on record in your name, and can never be moved again."
       </p>
@@ -48,7 +59,29 @@ pub view ThrowAwayDialog() {
         placeholder="Torn, dropped or finished with"
         autofocus
       />
-      <FormButtons accept="Throw it away" is_destructive={true} on.cancel={@throwing = none}/>
+      <FormButtons
+        accept="Throw it away"
+        is_destructive={true}
+        is_ready={not @is_checking}
+        on.cancel={@throwing = none}
+      />
     </form>
   </dialog.Dialog>
+}
+
+view Warning(concerns: Concerns, is_checking: Bool) {
+  if concerns.mark is :unmarked { return }
+  <div class="alert danger" role="alert">
+    <p>
+      match concerns.mark {
+        :suspect => "It's suspect."
+        :wrong => "It's marked as the wrong specimen."
+        else => "It's marked as one to inspect."
+      }
+    </p>
+    for (doubt, finding) in concerns.findings key doubt {
+      <p>"It was found with {finding.in_words()}, in doubt {doubt}."</p>
+    }
+    if is_checking { <p>"Checking what's been found on it…"</p> }
+  </div>
 }
