@@ -1,9 +1,10 @@
-import test_tabs { css }
-import test_tabs { css }
+import test_tabs { BrowserTab, css }
 import server/scenarios { becomes_true, TestClient }
+import ../share/texts { Label }
 import ./account { joined, manager }
+import ./inspections { reports }
 import ./main { play }
-import ./moves { puts, stocked, takes }
+import ./moves { puts, slot, stocked, takes }
 
 with scenarios
 
@@ -77,5 +78,45 @@ test "the plate shows what's in each slot, what's out of it, and how many are oc
     tab.click(css("[role=tab]", showing: "Tray B"))
     expect tab.texts(css(".callout .specimen")) == ["empty", "empty", "empty", "empty"]
     expect tab.has_text(css("figcaption"), "0 of 4")
+  })
+}
+
+// ## Long names on the plate
+
+// How many of the callouts' lines reach beyond the drawing, at each of two widths.
+fn lines_outside(tab: BrowserTab) -> List<Int> {
+  [1_280, 1_920].map(width => {
+    tab.resize(width, 1_000)
+    frame = tab.bounding_box(css(".drawing"))
+    tab.bounding_boxes(css(".specimen, .particulars"))
+      .count(line => line.x < frame.x or line.x + line.width > frame.x + frame.width)
+  })
+}
+
+test "a long name's callout stays in the frame, and its slot's panel has it whole" with test_tabs {
+  set_time_limit(3m)
+  play(() => {
+    (maren, ann, kind) = (manager(), joined("Ann"), each(BoxKind.tray_24, :tray_12, :cryo_4))
+    add_box(maren, "A", kind)
+    numbers: List<Int> = if kind is :cryo_4 { [1, 2, 3, 4] } else { [1, 3, 5, 7] }
+    names: List<Text> = [
+      "NON-INFECTED MOUSE LIVER, DAY 14", "HEK293T WT MEMBRANE PREP NO. 12",
+      "W".repeat(32), "腎".repeat(32),
+    ]
+    for i, specimen in names {
+      _ = ann.send(Server.moves.register(slot(numbers[i]), Label { specimen }))
+    }
+
+    tab = ann.open_tab("/")
+    for i, specimen in names {
+      tab.click("Slot A{numbers[i]}: G-00{i + 1} {specimen}")
+      expect tab.has_text(css(".slot-panel"), specimen)
+    }
+
+    expect lines_outside(tab) == [0, 0]
+    for grid in 1..=4 { takes(maren, grid) }
+    reports(maren, 1)
+    tab.reload()
+    expect lines_outside(tab) == [0, 0]
   })
 }
