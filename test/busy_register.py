@@ -2,51 +2,12 @@
 # Gives the built server years of history, and checks that every screen still loads quickly, also
 # once most grids are thrown away. Then gives it hundreds of doubts, and weighs what the Doubts
 # screen downloads. Last, it puts a huge ring right.
-import contextlib, http.client, json, os, string, subprocess, time, uuid
+import string
+from built_server import served
 
-# Each answer should take a few hundredths of a second, so this leaves room for a slow machine.
-MOST_SECONDS = 2
 MOST_BYTES = 2_000_000
 OUTINGS, BYSTANDERS, RING = 3_000, 1_900, 1_900
 SLOT = {"box": "A", "number": 1}
-EMAIL, PASSWORD = "maren@example.com", "a-long-password"
-
-
-class Manager:
-    def __init__(self):
-        self.connection = http.client.HTTPConnection("127.0.0.1", int(os.environ["PORT"]))
-        self.cookie = ""
-        for _ in range(300):
-            try:
-                self.connection.connect()
-                break
-            except ConnectionRefusedError:
-                time.sleep(0.1)
-        self.call("account/sign_in", email=EMAIL, password=PASSWORD)
-
-    def call(self, path, **arguments):
-        headers = {
-            "content-type": "application/json",
-            "cookie": self.cookie,
-            "idempotency-key": str(uuid.uuid4()),
-            "origin": os.environ["URL"],
-        }
-        began = time.monotonic()
-        self.connection.request("POST", f"/_calls/{path}", json.dumps(arguments), headers)
-        reply = self.connection.getresponse()
-        body = reply.read()
-        self.seconds, self.bytes = time.monotonic() - began, len(body)
-        assert reply.status < 300, f"{path} got {reply.status}: {body}"
-        self.cookie = reply.getheader("set-cookie", self.cookie).split(";")[0]
-        return json.loads(body) if body else None
-
-    def quickly(self, path, **arguments):
-        answer = self.call(path, **arguments)
-        assert self.seconds < MOST_SECONDS, f"{path} {arguments} took {self.seconds:.1f} s"
-        return answer
-
-    def register(self, slot):
-        return self.call("moves/register", slot=slot, label={"specimen": "Liver", "preparation": ""})
 
 
 # One grid stays out while the calibration grid goes out and back thousands of times. Then many more
@@ -138,27 +99,14 @@ def check_ring(maren):
     assert places == slots[-1:] + slots[:-1]
 
 
-@contextlib.contextmanager
-def new_register(folder):
-    settings = dict(os.environ, DATA=folder, ADMIN_EMAIL=EMAIL, ADMIN_PASSWORD=PASSWORD)
-    settings["ADMIN_NAME"] = "W" * 100
-    with open(f"{folder}.log", "w") as log:
-        server = subprocess.Popen([os.environ["PROGRAM"]], env=settings, stderr=log)
-        try:
-            yield Manager()
-        finally:
-            server.terminate()
-            server.wait()
-
-
-with new_register("long-history") as maren:
+with served("long-history") as maren:
     check_doubts(maren, *fill(maren))
     check_other_screens(maren)
     check_throwing_away(maren)
     check_other_screens(maren)
 
-with new_register("many-doubts") as maren:
+with served("many-doubts") as maren:
     check_weight(maren)
 
-with new_register("one-ring") as maren:
+with served("one-ring") as maren:
     check_ring(maren)
