@@ -21,6 +21,7 @@ The register:
 - History is added to at its end, and is never rewritten, even by a manager.
 - The history agrees with which grids are out, and since when. A new release doesn't start on saved data where it doesn't.
 - The history knows people by name, so nobody is given one that another account has, even a disabled one. Case, spacing and invisible characters don't make a name different.
+- A callout stays inside the plate's frame, and never drops part of a name without showing "…". It has the whole name, or its start.
 - Nobody writes history in another's name, or backdates it. The one exception is the sample, whose people are made up, and which only a manager can load, into an empty register.
 - A new name, specimen, reason or note has words. Spaces, control characters, Unicode's default-ignorable characters and U+2800 don't count. Such text that's already saved still opens, and such a specimen or box name has to be replaced when it's next edited.
 

@@ -11,16 +11,20 @@ text { fill: var(--ink) }
 
 .balloon { fill: var(--paper); stroke: var(--ink); stroke-width: 1.2 }
 .balloon-number { font: 700 13px var(--font-heading); text-anchor: middle }
-.specimen { font: 15px var(--font-heading) }
-.particulars { font: 11px var(--font-code); fill: var(--soft-ink) }
-.left :is(.specimen, .particulars) { text-anchor: end }
+.lettering { display: flex; flex-direction: column; justify-content: center; align-items: start; height: 100% }
+.left .lettering { align-items: end }
 
-.unfilled .specimen { font-style: italic; fill: var(--soft-ink) }
+/* The padding keeps an italic's overhang from being clipped. */
+.specimen, .particulars { box-sizing: border-box; max-width: 100%; padding-inline: 3px; overflow: hidden; text-overflow: ellipsis; white-space: nowrap }
+.specimen { font: 15px/19px var(--font-heading) }
+.particulars { font: 11px/13px var(--font-code); color: var(--soft-ink) }
+
+.unfilled .specimen { font-style: italic; color: var(--soft-ink) }
 .unfilled :is(.leader, .balloon) { stroke: var(--faint-ink) }
 
 .mark-to_inspect .wash { fill: var(--amber-wash) }
 :is(.mark-suspect, .mark-wrong) .wash { fill: var(--red-wash) }
-.part:not(.mark-unmarked) .particulars { fill: var(--ink); font-weight: 700 }
+.part:not(.mark-unmarked) .particulars { color: var(--ink); font-weight: 700 }
 
 .part:is(:hover, .selected) :is(.leader, .balloon, .recess) { stroke: var(--primary-text); stroke-width: 2 }
 .selected .recess { fill: color-mix(in srgb, var(--primary-text) 28%, var(--paper)) }

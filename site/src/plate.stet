@@ -4,7 +4,7 @@ import ../../src/boxes { BoxSummary }
 import ../../src/cards { GridCard }
 import ./drawings { BoxOutline, Disc, Flag, MissingDisc }
 import ./plate_layout { Spot }
-import ./slots { Filling, place_words, shorten }
+import ./slots { Filling, place_words }
 
 pub view Plate(
   box: BoxSummary,
@@ -79,8 +79,6 @@ view Part(slot: Slot, spot: Spot, filling: Filling, is_selected: Bool, on.select
 
 // Screen readers get the same from the slot's own label.
 view Callout(number: Int, spot: Spot, filling: Filling) {
-  live x = if spot.is_left() { -20 } else { 20 }
-
   <g
     class="callout"
     class.left={spot.is_left()}
@@ -98,12 +96,18 @@ view Callout(number: Int, spot: Spot, filling: Filling) {
     />
     <circle class="balloon" r="12"/>
     <text class="balloon-number" y="4.5">"{number}"</text>
-    if filling.card() is some(card) {
-      <text class="specimen" x={@x} y="-2">{shorten(card.label.specimen, 32)}</text>
-      <text class="particulars" x={@x} y="12">{shorten(particulars(card), 34)}</text>
-    } else {
-      <text class="specimen" x={@x} y="4.5">"empty"</text>
-    }
+
+    // Only the browser knows how wide a name is in its fonts, and it can't shorten SVG's own text.
+    <foreignObject x={if spot.is_left() { -252 } else { 17 }} y="-17" width="235" height="34">
+      <div class="lettering">
+        if filling.card() is some(card) {
+          <div class="specimen" dir="auto">{card.label.specimen}</div>
+          <div class="particulars">{particulars(card)}</div>
+        } else {
+          <div class="specimen">"empty"</div>
+        }
+      </div>
+    </foreignObject>
   </g>
 }
 

@@ -38,17 +38,3 @@ pub fn place_words(whereabouts: Whereabouts) -> Text {
     :thrown_away(by) => "thrown away by {by}"
   }
 }
-
-// Text in a drawing can't wrap, so the end of a long one is left off.
-pub fn shorten(text: Str, most: Int) -> Text {
-  if text.char_count() <= most { return Text(text) }
-  var start = ""
-  for letter in text.chars {
-    if start.char_count() < most - 1 { start.push_char(letter) }
-  }
-
-  "{start.trim()}…"
-}
-
-expect shorten("Aβ fibrils", 10) == "Aβ fibrils"
-expect shorten("Aβ fibrils", 6) == "Aβ fi…"
