@@ -72,6 +72,20 @@ test "a manager can't invite a second Ann, whose lines would read as the first o
   })
 }
 
+test "nor one who differs only by U+2800 or a control character" with scenarios {
+  play(() => {
+    (maren, _) = (manager(), invited("Ann"))
+    for twin in ["Ann\u{2800}", "Ann\u{1}", "A\u{1}nn"] {
+      expect maren.send(Server.people.invite(twin, "twin@example.com", :member)) fails e
+        and e.message.starts_with("Someone already has that name")
+    }
+
+    maren.send(Server.people.invite("Anna", "anna@example.com", :member))
+    maren.send(Server.people.invite("Ann B", "b@example.com", :member))
+    expect maren.send(Server.people.list()).map(it => it.name) == ["Maren", "Ann", "Anna", "Ann B"]
+  })
+}
+
 test "a new ADMIN_EMAIL still adds a manager, but not under the old one's name" with scenarios {
   play(() => {
     start(["ADMIN_EMAIL=di@example.com"])
