@@ -20,7 +20,7 @@ The register:
 - No grid moves, is put right or is relabeled without a line in the history that says who did it and when.
 - History is added to at its end, and is never rewritten, even by a manager.
 - The history agrees with which grids are out, and since when. A new release doesn't start on saved data where it doesn't.
-- The history knows people by name, so nobody is given one that another account has, even a disabled one. Case, spacing and invisible characters don't make a name different.
+- The history knows people by name, so nobody is given one that another account has, even a disabled one. Case, spacing and invisible characters don't make a name different, wherever they come. Those include U+2800 and control characters.
 - A callout stays inside the plate's frame, and never drops part of a name without showing "…". It has the whole name, or its start.
 - Nobody writes history in another's name, or backdates it. The one exception is the sample, whose people are made up, and which only a manager can load, into an empty register.
 - A new name, specimen, reason or note has words. Spaces, control characters, Unicode's default-ignorable characters and U+2800 don't count. Such text that's already saved still opens, and such a specimen or box name has to be replaced when it's next edited.
@@ -67,7 +67,7 @@ Doubts:
 - While a grid has an unsettled finding of wrong, in an open or a cleared doubt, a member's change to its specimen's name is refused, with the reason, and changes nothing. Whoever registered it can still change its preparation alone. Their form says so, and a manager's says that a new name will settle the finding.
 - A box's code and kind never change, and a box is never removed.
 - The sample can't be removed once it's loaded, since it's history too.
-- A person's name can't be changed once they've joined. Two accounts that already share a name keep it, and a name that's spelled with lookalike letters of another alphabet counts as different.
+- A person's name can't be changed once they've joined. Two accounts that already share a name keep it, even if one is invited again. "Jo Ann" and "Joann" count as the same name, but one that's spelled with lookalike letters of another alphabet counts as different.
 - A doubt's page opens with its whole short list, each grid once. If that covers two outings, each has a chart, and each grid says which it shared. A clue that both give counts once, and the times are added up.
 - A chart of an outing that ended with the suspect being thrown away says so, in place of "Put back".
 - A doubt's page has the suspect's row above the short list, since it's inspected first.

@@ -3,7 +3,7 @@ import unicode
 
 const blank_braille = '\u{2800}'
 
-fn is_invisible(letter: Char) -> Bool {
+pub fn is_invisible(letter: Char) -> Bool {
   letter.is_space()
     or unicode.category(letter) is :control
     or unicode.is_default_ignorable(letter)

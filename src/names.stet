@@ -1,25 +1,27 @@
 // The history knows people by name alone, so no two accounts may have one that reads the same.
 import calls
 import unicode
-import ../share/texts { has_words, UserName }
+import ../share/texts { has_words, is_invisible, UserName }
 import ./state { State }
 
-// Names that differ only in case, spacing or invisible characters have the same key.
+// Names that differ only in case, spacing or invisible characters have the same key. Spaces are
+// left out too, since a tab or U+2800 may stand either for a space or for nothing.
 pub fn key_of(name: Str) -> Text {
   var visible = ""
   for letter in name.chars {
-    if not unicode.is_default_ignorable(letter) { visible.push_char(letter) }
+    if not is_invisible(letter) { visible.push_char(letter) }
   }
 
-  unicode.name_key(unicode.words(visible).join(" "))
+  unicode.name_key(visible)
 }
 
 fn is_free_for(db: State, id: Str, name: Str) -> Bool {
   db.names.all().to_list().all(((owner, theirs)) => owner == id or key_of(theirs) != key_of(name))
 }
 
+// Someone who is invited again keeps their name, even if an earlier release gave it out twice.
 pub fn give_or_refuse(edit db: State, id: Str, name: UserName) {
-  if not is_free_for(db, id, name) {
+  if db.names.get(id) != name and not is_free_for(db, id, name) {
     fail calls.invalid(
       "Someone already has that name. Add something to tell them apart.",
       field: "name",

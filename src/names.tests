@@ -34,3 +34,12 @@ test "no character that counts as blank makes a name different, wherever it come
     }
   }
 }
+
+test "someone whose name was given out twice can be invited again, but not under the other's" {
+  var db = State {}
+  db.names.put("ann", "Ann")
+  db.names.put("twin", "Ann\u{2800}")
+  give_or_refuse(edit db, "ann", "Ann")
+  give_or_refuse(edit db, "twin", "Ann\u{2800}")
+  expect give_or_refuse(edit db, "twin", "Ann") fails _
+}

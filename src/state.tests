@@ -66,6 +66,14 @@ test "two people who already share a name don't stop other changes" {
   expect broken_from(before, "maren", db => db.names.put("cy", "Cy")) == ""
 }
 
+test "two people whose saved names differ only invisibly can each take a grid" {
+  var before = starting_state()
+  before.names.put("bo", "ann\u{2800}")
+  (id, name) = each(("ann", "ann"), ("bo", "ann\u{2800}"))
+  taker = Stamp { ..stamp(id), by: Person { id: Text(id), name } }
+  expect broken_from(before, id, db => ledger.take_out(edit db, taker, 1)) == ""
+}
+
 test "only a manager changes a box, and none is removed or resized" {
   renamed = GridBox { ..tray, name: "Spares" }
   expect broken_by("maren", db => db.boxes.put(each("A", "B"), renamed)) == ""
