@@ -1,8 +1,9 @@
-import test_tabs { css }
-import server/scenarios { TestClient, wait }
+import test_tabs { BrowserTab, css }
+import server/scenarios { becomes_true, TestClient, wait }
 import ./account { joined }
 import ./main { play }
 import ./moves { puts, stocked, takes }
+import ./sample { with_sample }
 
 with scenarios
 
@@ -68,5 +69,26 @@ test "the second page starts where the first one ends" {
   play(() => {
     found = busy_morning().send(Server.history.search(none, Query { page: 2, page_size: 10 }))
     expect found.total == 15 and found.rows.map(row => row.line) == [5, 4, 3, 2, 1]
+  })
+}
+
+fn shown_lines(tab: BrowserTab) -> List<Int> {
+  tab.texts(css("tbody td:last-child")).filter_map(text => text.to_int())
+}
+
+fn descending(from: Int, to: Int) -> List<Int> { List.filled_by(from - to + 1, i => from - i) }
+
+test "with no connection, the first page isn't counted as the second" with test_tabs {
+  play(() => {
+    tab = with_sample().open_tab("/history")
+    expect shown_lines(tab) == descending(73, 49) and tab.is_visible("1–25 of 73")
+    tab.set_network(:offline)
+    tab.click("Next page")
+    wait(each(1s, 2m))
+    expect shown_lines(tab) == descending(73, 49) and tab.is_visible("1–25 of 73")
+
+    tab.set_network(:ok)
+    expect becomes_true(1m, () => shown_lines(tab) == descending(48, 24))
+    expect tab.is_visible("26–50 of 73")
   })
 }
