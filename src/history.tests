@@ -1,3 +1,4 @@
+import random
 import test_tabs { BrowserTab, css }
 import server/scenarios { becomes_true, TestClient, wait }
 import ./account { joined }
@@ -90,5 +91,41 @@ test "with no connection, the first page isn't counted as the second" with test_
     tab.set_network(:ok)
     expect becomes_true(1m, () => shown_lines(tab) == descending(48, 24))
     expect tab.is_visible("26–50 of 73")
+  })
+}
+
+test "whatever the network does, the count and the order's arrow describe the rows that are shown" (
+  seed: u32,
+) with test_tabs {
+  set_time_limit(2m)
+  play(() => {
+    maren = with_sample()
+    every_mouse = Query { search: "mouse", page_size: 100 }
+    of_mice = maren.send(Server.history.search(none, every_mouse)).rows.map(row => row.line)
+    tab = maren.open_tab("/history")
+    var rng = random.new(seed)
+    for _ in 0..12 {
+      match rng.below(8) {
+        0 => tab.set_network(:ok)
+        1 => tab.set_network(:offline, optional: true)
+        2 => tab.click("Line")
+        3 => tab.type("Rows per page", ["10", "25", "50"][rng.below(3)])
+        4 => tab.type("Search the history", ["", "mouse"][rng.below(2)])
+        else => {
+          button = if rng.below(3) == 0 { "Previous page" } else { "Next page" }
+          if tab.is_visible(button) and tab.is_enabled(button) { tab.click(button) }
+        }
+      }
+
+      wait(1s * rng.below(4))
+      shown = shown_lines(tab)
+      is_ascending = tab.count(css("[aria-sort=ascending]")) == 1
+      expect [descending(73, 1), of_mice].any(newest_first => {
+        lines = if is_ascending { newest_first.reversed() } else { newest_first }
+        at = lines.find(shown[0]) else return false
+        lines[at..min(at + shown.size, lines.size)] == shown
+          and tab.is_visible("{at + 1}–{at + shown.size} of {lines.size}")
+      })
+    }
   })
 }
