@@ -73,6 +73,7 @@ Doubts:
 - A doubt's page has the suspect's row above the short list, since it's inspected first.
 - A doubt's page puts first the grids with the most clues: someone handled both, or one went into the slot that the other came out of, before the report. Ties go to the grid that was out with the suspect longest.
 - A doubt's headings and hints describe the chart and the list that are shown. After "Earlier outing" or "Later outing", they all stay until the other outing has come.
+- History's count, page number and order describe the rows that are shown. They stay until the rows that were asked for have come.
 - The manager can record a finding for a grid from an earlier outing too, and one that's wrong is then marked. A doubt's notice and its page show all of its findings, whichever outing they came from, and she can change or withdraw any of them on that page.
 - A doubt's notice and its page show the grids that a widening or an unsettled finding has added. The page has one row for each grid, which says why: the latest outing that it shared, or the grid that its specimen was found on.
 - On a phone, a doubt's page begins with what was reported, and "Earlier outing" stays beside "Later outing".

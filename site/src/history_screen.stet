@@ -30,11 +30,14 @@ view HistoryScreen(
     data_table.column("at", "When", sortable: false),
     data_table.column("line", "Line", cell_class: "wide-only"),
   ]
+
+  // The table describes the rows that have come, which may not be those that were last asked for.
+  live shown = Query { ..@found.query, search: @search }
   live table = data_table.table(
     @found.rows,
     happening => "{happening.line}",
     @columns,
-    @query,
+    @shown,
     default_sort: "-line",
     server_total: @found.total,
     is_loading: @found.query != @query,
