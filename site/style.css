@@ -32,6 +32,7 @@ nav .badge { padding-inline: .4rem; border-radius: 1rem; background: var(--red);
 .search { flex: 0 1 18rem }
 h2 { font-family: var(--font-heading); font-size: 1.25rem }
 .hint { margin: 0; font-size: .875rem; color: var(--muted-foreground) }
+.alert:has(> p + p) { flex-direction: column; gap: .25rem }
 code { padding: 0; background: none; font: 600 .875em var(--font-code); white-space: nowrap }
 .grid-link { color: inherit; text-decoration: none }
 .grid-link code { color: var(--primary-text) }

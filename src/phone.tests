@@ -20,7 +20,7 @@ fn wide(count: Int) -> Text { "W".repeat(count) }
 
 // Returns Maren and a manager with a long name, who has grids 1 and 3 out. Doubt 1 is cleared and
 // has left grid 2 marked wrong. Doubt 2 is open, has a ring of grids 1 and 3, and has added grid 4.
-// He has thrown grid 5 away.
+// He has taken grid 3 out again since its finding, and has thrown grid 5 away.
 fn with_long_words() -> List<TestClient> {
   (maren, since, mailbox) = (manager(), checkpoint(), "w".repeat(64))
   maren.send(Server.people.invite(wide(100), "{mailbox}@example.com", :manager))
@@ -44,6 +44,8 @@ fn with_long_words() -> List<TestClient> {
   }
 
   finds_swap(walt, 2, 1, 3)
+  puts(walt, 3, 3)
+  takes(walt, 3)
   inspects(walt, 2, 2, :specimen_of(walt.send(Server.moves.register(slot(4), label))))
   walt.send(Server.doubts.clear(Seen.of(walt.send(Server.doubts.one(1)).progress), wide(1_000)))
   throws(walt, walt.send(Server.moves.register(none, label)))
