@@ -37,6 +37,7 @@ def check_doubts(maren, resident, standard):
         assert [len(lane["spells"]) for lane in lanes] == spells
         maren.quickly("doubts/one", number=doubt)
         maren.quickly("grids/one", number=grid)
+        maren.quickly("grids/concerns", number=grid)
     maren.quickly("evidence/of_doubt", number=doubt, back=OUTINGS)
     maren.quickly("doubts/widen", number=doubt, back=OUTINGS + 1)
 
@@ -90,10 +91,18 @@ def check_ring(maren):
         seen = {"doubt": doubt, "grid": grid, "finding": None}
         maren.quickly("doubts/inspect", seen=seen, finding={"specimen_of": named})
 
+    # Each is then taken out and put back, so the offer has to warn of them all.
+    for card in maren.call("grids/list"):
+        maren.call("moves/take_out", seen=card["sighting"])
+    for card, slot in zip(maren.call("moves/grids_out"), slots):
+        maren.call("moves/put_back", seen=card["sighting"], slot=slot)
+
+    assert len(maren.quickly("grids/concerns", number=grids[0])["findings"]) == 1
     for path in ["boxes/list", "doubts/open", "grids/list"]:
         maren.quickly(path)
     maren.quickly("doubts/one", number=doubt)
     [offer] = maren.quickly("rings/of_doubt", number=doubt)
+    assert all(it["taken_by"] for it in offer["corrections"])
     maren.quickly("rings/put_right", seen=offer["ring"])
     places = [card["whereabouts"]["in_slot"] for card in maren.quickly("grids/list")]
     assert places == slots[-1:] + slots[:-1]
