@@ -1,9 +1,8 @@
 # Notes
 
 ## Open questions
-- **Should a grid that was out with a suspect, and was then thrown away, be on its short list?** We list it and mark it, as "thrown away by Ann", since the two may have been swapped and the wrong disc thrown away. It's on no list for an outing that began afterward.
-- **What should happen to a ring that has a thrown-away grid?** It can't be put right, since that grid would move. The doubt's page says so. The manager can correct the other grids' labels, which settles their findings.
-- **Can a thrown-away grid still be reported, given a finding or relabeled?** We allow all three, since none is a move, and what was seen on it may be recorded late. Throwing it away settles no finding and ends no mark.
+- **Are "Jo Ann" and "Joann" the same name?** We say so, and refuse the second, since they differ only in case and spacing. A tab or U+2800 may stand for a space or for nothing, so it has to match both.
+- **May a member rename a grid whose finding of wrong is settled only by a finding of right that can still be withdrawn?** We allow it, since the grid has no unsettled finding. If the finding of right is withdrawn, the grid is marked wrong again, under its new name.
 
 ## Rules that must always hold
 Who may see and do what:
@@ -50,14 +49,17 @@ Doubts:
 - That form gives the grid's mark, if it has one, and each unsettled finding of wrong on it, with whose specimen was found if that's named. Any that arrive while it's open are shown too, and none stops the throwing away. For a marked grid, it can't be sent until its findings have been fetched.
 - Throwing a grid away writes one line, which is in no slot's history. The grid leaves "With you" and "With others", and the plate no longer shows it as out of its old slot. Taking it, putting it back or throwing it away again is refused, saying who threw it away, even from an old screen.
 - Wherever a thrown-away grid's place is given, it reads "thrown away by Ann", even to Ann. The Grids screen counts such grids apart. It keeps its number, its label and its history, and can be given notes. If the disc turns up, it's registered as a new grid.
+- A grid that was out with a suspect, and was then thrown away, is still listed and marked, since the wrong disc may have been thrown away. It's on no list for an outing that began afterward.
+- A thrown-away grid can still be reported, given a finding or relabeled, since none of those is a move. Throwing it away settles no finding and ends no mark.
 - A grid can go back into any empty slot of any box. The slot that it came from isn't reserved.
 - A suspect or short-listed grid can still be moved, since it has to be to inspect it.
 - The manager's latest finding on a grid counts. One is refused if her screen didn't show that grid's current finding, or whether that's settled, or if the grid has been put right since.
 - Recording the finding that a grid already has adds nothing, unless that one is settled. So to settle a later finding of wrong in another doubt, a finding of right has to be withdrawn and made afresh. Naming another grid, or no longer naming one, is a new finding.
 - A settled finding is shown as such, and its grid still counts as inspected. Any change that a manager makes to the specimen's name settles one, even if it's changed back, but a change to the preparation alone doesn't.
-- Withdrawing a finding of right revives any that it had settled, so two unsettled findings may name the same grid. Both stand, and a ring that has either is still offered. One is revived even if a member has renamed its grid meanwhile.
+- Withdrawing a finding of right revives any that it had settled, so two unsettled findings may name the same grid. Both stand, and a ring that has either is still offered.
 - A ring is two or more grids whose unsettled findings in one open doubt each name the next, with the last naming the first. Putting it right is refused if one of them is out, saying who has it, or if their places, labels or findings in that doubt have changed since the screen was drawn. The doubt stays open.
 - A ring's offer names each of its grids that has been taken out of a slot since its latest finding in that doubt, says who last did that, and asks the manager to check the discs first. An outing that was under way at the finding doesn't count, and nor does taking a grid over. She may still put it right.
+- A ring that has a thrown-away grid can't be put right, and the doubt's page says so. The manager can correct the other grids' names, which settles their findings.
 - A finding in another doubt stops a ring only if it's one of right, which settles. Putting the ring right settles those of wrong, whichever grids they name.
 - A grid that's put right keeps its number, its label, who registered it and its past outings. It gets one line, which the histories of both slots show.
 - A grid whose finding is withdrawn counts as not inspected in that doubt, whatever was found before. A withdrawal is refused if her screen didn't show the current finding, even if it showed an earlier one that said the same.
@@ -67,7 +69,7 @@ Doubts:
 - While a grid has an unsettled finding of wrong, in an open or a cleared doubt, a member's change to its specimen's name is refused, with the reason, and changes nothing. Whoever registered it can still change its preparation alone. Their form says so, and a manager's says that a new name will settle the finding.
 - A box's code and kind never change, and a box is never removed.
 - The sample can't be removed once it's loaded, since it's history too.
-- A person's name can't be changed once they've joined. Two accounts that already share a name keep it, even if one is invited again. "Jo Ann" and "Joann" count as the same name, but one that's spelled with lookalike letters of another alphabet counts as different.
+- A person's name can't be changed once they've joined. Two accounts that already share a name keep it, even if one is invited again. A name that's spelled with lookalike letters of another alphabet counts as different.
 - A doubt's page opens with its whole short list, each grid once. If that covers two outings, each has a chart, and each grid says which it shared. A clue that both give counts once, and the times are added up.
 - A chart of an outing that ended with the suspect being thrown away says so, in place of "Put back".
 - A doubt's page has the suspect's row above the short list, since it's inspected first.

@@ -29,7 +29,8 @@ The proofs are about the server. All of the page is only tested, including what 
 - A new doubt's short list has just the other grids that were out during the suspect's last outing before the report. If the suspect was still out, it has those of the outing before too. This goes by the order of the history's lines, and a grid is out until it's put in a slot or thrown away.
 - Every report, widening, finding, withdrawal and clearing has its line of history, and no line tells of one that didn't happen.
 - Only a manager puts a grid right, and only on an unsettled finding in an open doubt. The rest of its ring is put right with it, each grid into the slot where its specimen was found.
-- Only a manager clears a doubt, or records or withdraws a finding, and a cleared doubt has its note. But whoever registered a grid can settle a finding of wrong on it, which ends that finding's marks, by changing its specimen's name.
+- Only a manager clears a doubt, or records or withdraws a finding, and a cleared doubt has its note.
+- Nothing that a member does settles a finding of wrong, and no line that a member writes can settle one later.
 - A doubt is never removed, its short list never changes, and a widening is never undone. A cleared doubt never changes.
 - Only a manager changes a box, and none is removed or resized.
 
@@ -40,6 +41,7 @@ These are proved of the function that makes the change. That a call from an up-t
 - Taking a grid succeeds unless it doesn't exist, has been thrown away or the person already has it.
 - Putting a grid back succeeds exactly when the person has it, and the slot exists and is empty. It moves no other grid, and a refusal changes nothing.
 - Throwing a grid away succeeds exactly when the person has it. It adds one line, with their reason, and changes no other grid. A refusal changes nothing.
+- A member's correction never changes the specimen's name of a grid that has an unsettled finding of wrong. That the other corrections are accepted is only tested.
 - A doubt can be raised about any grid.
 - While a doubt is open, a finding can be recorded for any grid. It's refused only if the grid that it names is the same one, doesn't exist or is named by another unsettled finding in that doubt.
 - While a doubt is open, a finding can be withdrawn. That leaves its grid with none in that doubt, and the other grids with theirs.
@@ -56,16 +58,18 @@ These are proved of the function that makes the change. That a call from an up-t
 ### Proved of what the page is sent
 - An open doubt marks its suspect, each grid from its short list or a widening that has no finding, and each grid that an unsettled finding names. Any doubt, open or cleared, marks each grid that has an unsettled finding of wrong. NOTES.md says what settles one. Nothing else marks a grid, and it has the most serious of its marks.
 - Those marks are the ones that are sent for a box, the list of grids, one grid and the grids that are out. The marks that are sent with a doubt are only tested, as is a box's count of grids in doubt. So are which grids and doubts each list has, and where it says that a grid is.
+- The form for throwing a grid away is sent the grid's mark, and just its unsettled findings of wrong.
+- For each grid in a ring's offer, the page is sent who last took it out of a slot since its finding, or that nobody has. That the offer has all of the ring's grids is only tested.
 - A doubt's notice has its saved short list, and its page opens with just those grids, whichever release saved it. The list for an earlier outing is only tested.
 - The server finds just the grids that a doubt will leave marked, for the clearing form, and just the cleared doubts that keep a grid marked, for its page. That it sends them is only tested.
 - The server finds just the lines that filled or emptied a slot, in order. Turning them into pages of sentences is only tested.
 
 ### Only checked or tested
-Two rules are checked on every call, and aren't otherwise proved: a new grid's number is unused, and nobody is given a name that's in use. Which names count as the same is only tested, and some invisible characters get past it, as REVIEWS.md shows.
+Two rules are checked on every call, and aren't otherwise proved: a new grid's number is unused, and nobody is given a name that's in use. Which names count as the same is only tested, with every character that counts as blank.
 
-`stet test --thorough --scripts` covers the rest: the order of a short list, its clues, that it has each grid once, which outings are charted and which each listed or added grid shared, the added grids that a doubt shows and their reasons, a grid's own history, what a refusal says, the wording and searching of the history, that visitors see nothing and members see no email addresses, and everything on the page. src/register.tests has three people make generated calls to the real server, and compares every answer, place, mark, short list and history with a plain model. Other tests have people acting at once, stale screens, lost replies and restarts. test/busy_register.py times the screens' queries on a long history, throws 1,900 grids away, weighs the Doubts screen's replies, and puts a huge ring right. src/phone.tests tries each screen at 390 pixels with the longest unbroken texts. Nothing can tell whether people record what they really did.
+`stet test --thorough --scripts` covers the rest: the order of a short list, its clues, that it has each grid once, which outings are charted and which each listed or added grid shared, the added grids that a doubt shows and their reasons, a grid's own history, what a refusal says, the wording and searching of the history, that visitors see nothing and members see no email addresses, and everything on the page. src/register.tests has three people make generated calls to the real server, and compares every answer, place, mark, short list and history with a plain model. Other tests have people acting at once, stale screens, lost replies and restarts. test/busy_register.py times the screens' queries on a long history, throws 1,900 grids away, weighs the Doubts screen's replies, and puts a huge ring right. test/callouts.py asks Chromium whether each callout is inside the frame, and is whole or ends in "…". No other browser has been tried. src/phone.tests tries each screen at 390 pixels with the longest unbroken texts. Nothing can tell whether people record what they really did.
 
-By hand, with 1,900 grids and 50,000 lines of history, the server used under 80 MB, and started in half a second with its check of the rows. Raising a doubt took 5 ms, and the slowest call that was timed, a search of the history, took 40 to 60 ms. That was before a short list could cover two outings. With 1,900 grids out at once, raising such a doubt takes about 25 ms. Widening one over 3,000 outings takes about 10 ms, and putting a ring of 1,900 grids right about 50 ms. Throwing 1,900 grids away, one call after another, takes under a second in all.
+By hand, with 1,900 grids and 50,000 lines of history, the server used under 80 MB, and started in half a second with its check of the rows. Raising a doubt took 5 ms, and the slowest call that was timed, a search of the history, took 40 to 60 ms. That was before a short list could cover two outings. With 1,900 grids out at once, raising such a doubt takes about 25 ms. Widening one over 3,000 outings takes about 10 ms, offering a ring of 1,900 grids about 15 ms, and putting it right about 50 ms. Throwing 1,900 grids away, one call after another, takes under a second in all.
 
 ## Limits
 
