@@ -32,7 +32,7 @@ FAULTS = """(slot, name) => {
     text.setStart(start, 0)
     text.setEnd(start, [...start.data][0].length)
     if (!holds(box, text.getBoundingClientRect())) faults.push("has lost its start")
-    if (name == "Liver" && line.matches(".specimen") && !holds(box, whole)) faults.push("is cut short")
+    if (line.textContent == "Liver" && !holds(box, whole)) faults.push("is cut short")
   }
 
   return faults
