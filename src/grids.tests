@@ -1,7 +1,8 @@
+import tasks
 import test_tabs { css }
 import server/scenarios { becomes_true, kill, start, TestClient, wait }
 import ./account { joined }
-import ./doubts { clearing, inspects, marks, withdrawal }
+import ./doubts { clearing, inspection, inspects, marks, withdrawal }
 import ./inspections { four_grids, line_count, reports }
 import ./main { play }
 import ./moves { puts, stocked, takes }
@@ -183,5 +184,26 @@ test "a member's new name doesn't keep a finding settled once what settled it is
     corrects([maren, ann][renamer], 2)
     maren.send(withdrawal(maren, 2, 2))
     expect marks(ann)[1] == mark
+  })
+}
+
+test "a grid ends up marked if a member's new name and a finding of wrong are sent at once" {
+  play(() => {
+    (maren, ann) = four_grids()
+    reports(ann, 1)
+    renaming =
+      Server.grids.relabel(2, Edit.of(Label { specimen: "Lung" }, Label { specimen: "Lung " }))
+    finding = inspection(maren, 1, 2, :wrong)
+    simulate(only: [], () => {
+      replies = tasks.map_index(2, i => if i == 0 {
+        ann.post_call(renaming)
+      } else {
+        maren.post_call(finding)
+      })
+
+      expect replies[1].status() == 200 and marks(ann)[1] == "wrong specimen"
+      renamed_first = ann.send(Server.grids.one(2)).happenings[1].deed == "relabeled G-002"
+      expect replies[0].status() == if renamed_first { 200 } else { 403 }
+    })
   })
 }
