@@ -4,17 +4,18 @@ import server/access_test { Customer }
 import server/scenarios { anonymous, checkpoint, Reply, TestClient }
 import server/two_worlds
 import ../share/texts { Label }
-import ./account { joined, mailed_code, manager, signed_in }
-import ./boxes { add_box }
 import ./doubts { Progress }
-import ./main { play }
-import ./moves { puts, slot, takes, throws }
-import ./people { invited }
-import ./sample { with_sample }
-import ./grids
-import ./reset
-import ./history
 import ./evidence
+import ./grids
+import ./helpers {
+  add_box, invited, joined, mailed_code, manager, puts, signed_in, slot, takes, throws, with_sample,
+}
+import ./history
+import ./main { play }
+import ./moves
+import ./people
+import ./reset
+import ./sample
 
 // This fails if a member can use what's only for managers, or if someone who has signed out or left
 // can use anything. It finds each export by itself. The register is meant to be shared.

@@ -1,16 +1,11 @@
 import test_tabs { BrowserTab, css }
-import server/scenarios { becomes_true, TestClient }
+import server/scenarios { becomes_true }
 import ../share/texts { Label }
-import ./account { joined, manager }
-import ./inspections { reports }
+import ./helpers { add_box, joined, manager, puts, reports, slot, stocked, takes }
 import ./main { play }
-import ./moves { puts, slot, stocked, takes }
+import ./moves
 
 with scenarios
-
-pub fn add_box(maren: TestClient, code: BoxCode, kind: BoxKind = :tray_12) {
-  maren.send(Server.boxes.add(code, kind, Lid { name: "Tray {code}", location: "Cabinet" }))
-}
 
 test "the manager adds a box and edits it, and is told of a bad or used code" with test_tabs {
   play(() => {

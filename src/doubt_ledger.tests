@@ -1,11 +1,13 @@
 import tasks
 import test_tabs { css }
 import server/scenarios { TestClient }
-import ./doubts { clearing, marks, under_the_beam }
-import ./inspections { four_grids, line_count, reports, takes_together }
+import ./doubts
+import ./grids
+import ./helpers {
+  clearing, four_grids, line_count, marks, reports, takes_together, under_the_beam,
+}
 import ./main { play }
 import ./outings { stamp, Step, take_step }
-import ./grids
 
 with scenarios
 

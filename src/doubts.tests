@@ -1,98 +1,16 @@
-import calls { ExportCall }
 import tasks
 import test_tabs { css }
-import server/scenarios { becomes_true, kill, start, TestClient, wait }
+import server/scenarios { becomes_true, kill, start, wait }
 import ../share/texts { Label }
-import ./account { joined, manager }
-import ./history { Happening }
+import ./grids
+import ./helpers {
+  clearing, corrects, inspects, invited, joined, manager, marks, newest, puts, stocked, takes,
+  tangled, under_the_beam, withdrawal,
+}
 import ./main { play }
-import ./moves { puts, stocked, takes }
-import ./people { invited }
-import ./grids { corrects }
+import ./moves
 
 with scenarios
-
-// Ann has Liver (1) out from 10:00 to 12:00, and Lung (2) from 11:00, and puts each in the other's
-// slot. Bo takes Kidney (3) at 9:00 and keeps it. Heart (4) is back before Liver comes out. At
-// 13:00 Bo raises doubt 1, about Liver. Returns the manager, Ann and Bo.
-pub fn tangled() -> (TestClient, TestClient, TestClient) {
-  (maren, ann, bo) = (stocked(), joined("Ann"), joined("Bo"))
-  takes(bo, 3)
-  takes(bo, 4)
-  wait(1h)
-  puts(bo, 4, 4)
-  takes(ann, 1)
-  wait(1h)
-  takes(ann, 2)
-  wait(1h)
-  puts(ann, 2, 1)
-  puts(ann, 1, 2)
-  wait(1h)
-  expect bo.send(Server.doubts.raise(1, "This isn't liver.")) == 1
-  (maren, ann, bo)
-}
-
-// Ann has Liver (1) and Lung (2) out for ten minutes, and then Kidney (3) by itself. She takes
-// Liver and Heart (4), and after five minutes raises doubt 1, about Liver. Returns the manager and
-// Ann.
-pub fn under_the_beam() -> (TestClient, TestClient) {
-  (maren, ann) = (stocked(), joined("Ann"))
-  for grid in [1, 2] { takes(ann, grid) }
-  wait(10m)
-  for grid in [1, 2] { puts(ann, grid, grid) }
-  takes(ann, 3)
-  puts(ann, 3, 3)
-  for grid in [1, 4] { takes(ann, grid) }
-  wait(5m)
-  expect ann.send(Server.doubts.raise(1, "Cilia.")) == 1
-  (maren, ann)
-}
-
-// A doubt as it is now, if there is one.
-pub fn on_screen(who: TestClient, number: Int) -> DoubtSummary? {
-  who.send(Server.doubts.one(number)) catch e {
-    expect e.kind is :not_found
-    return none
-  }
-}
-
-// Records a finding from a screen that has just been drawn.
-pub fn inspects(who: TestClient, doubt: Int, grid: Int, finding: Finding) {
-  who.send(inspection(who, doubt, grid, finding))
-}
-
-pub fn inspection(who: TestClient, doubt: Int, grid: Int, finding: Finding) -> ExportCall<()> {
-  shown = on_screen(who, doubt)
-  lead = (shown?.inspected else []).first_where(it => it.card.number == grid)
-  put_right = lines_of(who, grid).first_where(it => it.deed.contains("right, recording"))?.line
-  seen = lead?.standing else Standing { doubt, grid, finding: none, put_right }
-  Server.doubts.inspect(Seen.of(seen), finding)
-}
-
-// The call that withdraws a grid's latest finding, whether or not the grid is on a list.
-pub fn withdrawal(who: TestClient, doubt: Int, grid: Int) -> ExportCall<()> {
-  lines = lines_of(who, grid)
-  latest = lines.first_where(it => it.deed.starts_with("found") and it.deed.ends_with(" {doubt}"))
-  Server.doubts.withdraw(Seen.of(Recorded { doubt, grid, line: latest?.line }))
-}
-
-fn lines_of(who: TestClient, grid: Int) -> List<Happening> {
-  exists = who.send(Server.grids.list()).any(it => it.number == grid)
-  if exists { who.send(Server.grids.one(grid)).happenings } else { [] }
-}
-
-fn newest(who: TestClient) -> DoubtSummary {
-  count = who.send(Server.doubts.open()).doubts.size + who.send(Server.doubts.cleared()).size
-  who.send(Server.doubts.one(count))
-}
-
-pub fn clearing(who: TestClient) -> ExportCall<()> {
-  Server.doubts.clear(Seen.of(newest(who).progress), "Swapped back.")
-}
-
-pub fn marks(who: TestClient) -> List<Text> {
-  who.send(Server.grids.list()).map(card => Text(card.mark.words))
-}
 
 test "a doubt marks the suspect and its short list, whatever moves or restarts come after" {
   play(() => {

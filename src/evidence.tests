@@ -2,13 +2,12 @@ import random
 import test_tabs { BrowserTab, css }
 import server/backend
 import server/scenarios { becomes_true, TestClient, wait }
-import ./account { joined }
-import ./doubts { inspects, tangled, under_the_beam }
-import ./main { play }
-import ./moves { puts, slot, stocked, takes }
-import ./outings { stamp, take_step }
-import ./sample { with_sample }
 import ../share/findings { Finding }
+import ./helpers {
+  inspects, joined, puts, slot, stocked, takes, tangled, under_the_beam, with_sample,
+}
+import ./main { play }
+import ./outings { stamp, take_step }
 
 with scenarios
 

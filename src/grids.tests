@@ -1,29 +1,14 @@
 import tasks
 import test_tabs { css }
-import server/scenarios { becomes_true, kill, start, TestClient, wait }
-import ./account { joined }
-import ./doubts { clearing, inspection, inspects, marks, withdrawal }
-import ./inspections { four_grids, line_count, reports }
+import server/scenarios { becomes_true, kill, start, wait }
+import ./helpers {
+  after_the_swap, clearing, corrects, corrects_preparation, finds_swap, four_grids, inspection,
+  inspects, joined, line_count, marks, offers, puts, relabels, reports, stocked, takes, withdrawal,
+}
 import ./main { play }
-import ./moves { puts, stocked, takes }
-import ./rings { after_the_swap, finds_swap, offers }
+import ./moves
 
 with scenarios
-
-fn relabels(who: TestClient, number: Int, from: Label, to: Label) {
-  _ = who.send(Server.grids.relabel(number, Edit.of(from, to)))
-}
-
-// Gives a grid's specimen a name that it hasn't had before.
-pub fn corrects(who: TestClient, number: Int) {
-  label = copy who.send(Server.grids.one(number)).card.label
-  relabels(who, number, label, Label { ..label, specimen: "{label.specimen}+" })
-}
-
-pub fn corrects_preparation(who: TestClient, number: Int) {
-  label = copy who.send(Server.grids.one(number)).card.label
-  relabels(who, number, label, Label { ..label, preparation: "{label.preparation}+" })
-}
 
 test "the list says where each grid is, and a search leads to its slot" with test_tabs {
   play(() => {

@@ -1,10 +1,8 @@
 import random
 import test_tabs { BrowserTab, css }
 import server/scenarios { becomes_true, TestClient, wait }
-import ./account { joined }
+import ./helpers { joined, puts, stocked, takes, with_sample }
 import ./main { play }
-import ./moves { puts, stocked, takes }
-import ./sample { with_sample }
 
 with scenarios
 

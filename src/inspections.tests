@@ -1,38 +1,14 @@
-import test_tabs { BrowserTab, css }
+import test_tabs { css }
 import server/scenarios { TestClient }
 import ../share/findings { Finding }
-import ../share/texts { Label }
-import ./account { joined, manager }
-import ./boxes { add_box }
-import ./doubts { clearing, inspection, inspects, marks, withdrawal }
-import ./grids { corrects, corrects_preparation }
+import ./grids
+import ./helpers {
+  clearing, corrects, corrects_preparation, four_grids, inspection, inspects, line_count, marks,
+  names_on_page, reports, takes_together, withdrawal,
+}
 import ./main { play }
-import ./moves { puts, slot, takes }
 
 with scenarios
-
-// Ann registers G-001 to G-004 straight into A1 to A4. Returns the manager and Ann.
-pub fn four_grids() -> (TestClient, TestClient) {
-  (maren, ann) = (manager(), joined("Ann"))
-  add_box(maren, "A")
-  for i, specimen in ["Liver", "Lung", "Kidney", "Heart"] {
-    _ = ann.send(Server.moves.register(slot(i + 1), Label { specimen }))
-  }
-
-  (maren, ann)
-}
-
-// Takes them all out, and then puts each back in the slot that has its number.
-pub fn takes_together(who: TestClient, grids: [Int]) {
-  for grid in grids { takes(who, grid) }
-  for grid in grids { puts(who, grid, grid) }
-}
-
-pub fn reports(who: TestClient, grid: Int) { _ = who.send(Server.doubts.raise(grid, "Odd.")) }
-
-pub fn line_count(who: TestClient) -> Int {
-  who.send(Server.grids.list()).sum(card => who.send(Server.grids.one(card.number)).happenings.size)
-}
 
 // Doubt 1 is about G-001, and has found G-002 wrong, which is its whole short list.
 fn one_found_wrong() -> (TestClient, TestClient) {
@@ -206,13 +182,6 @@ test "the pages say whose specimen was found, and why that grid was added" with 
     tab.visit("/grids/2")
     expect tab.has_text(css(".alert"), "Doubt 1 found G-004's specimen on this grid.")
   })
-}
-
-pub fn names_on_page(tab: BrowserTab, grid: Str, search: Str) {
-  tab.click("Say whose specimen is on {grid}")
-  tab.type("It belongs to", search)
-  tab.click(css("[role=option]"))
-  tab.click("Record the finding")
 }
 
 test "the manager picks whose specimen she found, and can take the name off again" with test_tabs {

@@ -2,14 +2,14 @@
 import tasks
 import test_tabs { BrowserTab, css }
 import server/scenarios { kill, start, TestClient, wait }
-import ./account { joined }
-import ./doubts { clearing, inspects, marks }
-import ./grids { corrects }
+import ./grids
+import ./helpers {
+  after_the_swap, clearing, concerns, corrects, four_grids, inspects, joined, line_count, marks,
+  places, puts, reports, sighting, slot, takes, takes_together, taking, throwing, throws,
+}
 import ./history
-import ./inspections { four_grids, line_count, reports, takes_together }
 import ./main { play }
-import ./moves { places, puts, sighting, slot, takes, taking, throwing, throws }
-import ./rings { after_the_swap }
+import ./moves
 
 with scenarios
 
@@ -279,13 +279,6 @@ test "throwing a grid away ends no mark, but a manager's new name does" with tes
 }
 
 // ## What the form warns of
-
-// What the form says about doubts, once the page has had time to hear of any change.
-pub fn concerns(tab: BrowserTab) -> List<Text> {
-  wait(5s)
-  expect tab.has_text(css("dialog"), "This can't be undone.")
-  tab.texts(css("dialog .alert.danger p"))
-}
 
 test "the form gives a grid's mark and what was found on it, and still throws it away"
     with test_tabs {

@@ -1,7 +1,6 @@
 // Scenes run the real main on a simulated network, disk and clock.
 import server/scenarios
-import ./account { joined, manager }  // so that stet eval has these
-import ./sample { with_sample }       // so that stet eval has it
+import ./helpers { joined, manager, with_sample }  // so that stet eval has these
 
 // Starts the server and runs a scene.
 pub fn play(scene: fn()) {

@@ -1,64 +1,10 @@
-import calls { ExportCall }
 import tasks
 import test_tabs { css }
 import server/scenarios { anonymous, becomes_true, kill, start, wait, TestClient }
-import ./account { joined, manager }
-import ./boxes { add_box }
-import ./grids
+import ./helpers { joined, manager, places, puts, sighting, slot, stocked, takes, taking }
 import ./main { play }
 
 with scenarios
-
-pub fn slot(number: Int, box: Str = "A") -> Slot { Slot { box, number } }
-
-// Sets up box A, with G-001 "Liver" in A1, G-002 "Lung" in A2, and so on. Returns the manager.
-pub fn stocked() -> TestClient {
-  maren = manager()
-  add_box(maren, "A")
-  for i, specimen in ["Liver", "Lung", "Kidney", "Heart", "Spleen"] {
-    _ = maren.send(Server.moves.register(slot(i + 1), Label { specimen }))
-  }
-
-  maren
-}
-
-// Every grid in box A or with a person.
-fn all_cards(who: TestClient) -> List<GridCard> {
-  (who.send(Server.boxes.open("A"))?.contents else []) + who.send(Server.moves.grids_out())
-}
-
-// A grid as it is now, if there is one.
-pub fn sighting(who: TestClient, number: Int) -> Seen<Sighting> {
-  card = who.send(Server.grids.list()).first_where(it => it.number == number)
-  Seen.of(card?.sighting else Sighting { number, last_line: 0 })
-}
-
-// The call that takes a grid from where it is now.
-pub fn taking(who: TestClient, number: Int) -> ExportCall<()> {
-  Server.moves.take_out(sighting(who, number))
-}
-
-pub fn takes(who: TestClient, number: Int) { who.send(taking(who, number)) }
-
-pub fn puts(who: TestClient, number: Int, to: Int) {
-  who.send(Server.moves.put_back(sighting(who, number), slot(to)))
-}
-
-// The call that throws a grid away, from a screen that has just been drawn.
-pub fn throwing(who: TestClient, number: Int) -> ExportCall<()> {
-  Server.moves.throw_away(sighting(who, number), "Torn film.")
-}
-
-pub fn throws(who: TestClient, number: Int) { who.send(throwing(who, number)) }
-
-// Each grid's slot or holder, in order of their numbers.
-pub fn places(who: TestClient) -> List<Text> {
-  all_cards(who).sorted_by(card => card.number).map(card => match card.whereabouts {
-    :in_slot(at) => at.name()
-    :out(loan) => loan.holder
-    :thrown_away(_) => panic("a grid that's been thrown away is in no box, and isn't out")
-  })
-}
 
 test "a grid goes from its slot to a person, on to another, and into any empty slot" {
   play(() => {

@@ -1,23 +1,9 @@
 import test_tabs { open_tab }
-import server/scenarios { TestClient, anonymous, checkpoint, start }
-import ./account { mailed_code, manager, signed_in }
+import server/scenarios { anonymous, checkpoint, start }
+import ./helpers { id_of, invited, mailed_code, manager, signed_in }
 import ./main { play }
 import ./people
 import ./reset
-import ./roles { Role }
-
-// Returns someone whom the manager has invited, and their account's id.
-pub fn invited(name: Str, role: Role = :member) -> (TestClient, Text) {
-  (maren, since) = (manager(), checkpoint())
-  maren.send(Server.people.invite(name, "{name.lower_ascii()}@example.com", role))
-  anonymous().send(Server.reset.set_password(mailed_code(name, since), "a-password"))
-  (signed_in(name), id_of(maren, name))
-}
-
-fn id_of(staff: TestClient, name: Str) -> Text {
-  everyone = staff.send(Server.people.list())
-  copy (everyone.first_where(it => it.name == name) else panic("not listed")).id
-}
 
 test "a manager invites another, demotes them, and disables them" with scenarios, test_tabs {
   play(() => {

@@ -3,16 +3,16 @@ import calls { Edit, Seen }
 import test_tabs { BrowserTab, css }
 import server/scenarios { anonymous, checkpoint, TestClient }
 import ../share/texts { Label }
-import ./account { mailed_code, manager, signed_in }
 import ./boxes { Lid }
-import ./doubts { inspects }
+import ./doubts
 import ./grids
+import ./helpers {
+  finds_swap, inspects, mailed_code, manager, puts, signed_in, slot, takes, throws, with_sample,
+}
 import ./main { play }
-import ./moves { puts, slot, takes, throws }
+import ./moves
 import ./people
 import ./reset
-import ./rings { finds_swap }
-import ./sample { with_sample }
 
 with scenarios
 

@@ -8,18 +8,20 @@ import server/scenarios { kill, start, TestClient, wait }
 import ../share/findings { Finding }
 import ../share/layouts { Slot }
 import ../share/texts { Label }
-import ./account { joined, manager }
-import ./boxes { add_box }
+import ./boxes
 import ./cards { GridCard }
-import ./doubts { inspects, on_screen, Progress, Reason, Standing, withdrawal }
+import ./doubts { Progress, Reason, Standing }
 import ./evidence
-import ./grids { corrects, corrects_preparation }
+import ./grids
+import ./helpers {
+  add_box, concerns, corrects, corrects_preparation, inspects, joined, manager, offers, on_screen,
+  sighting, takes, throws, withdrawal,
+}
 import ./history { Happening }
-import ./ledger { concerns }
 import ./main { play }
 import ./model { Answer, Call, Model, slots, Who }
-import ./moves { sighting, takes, throws }
-import ./rings { Link, offers, Ring }
+import ./moves
+import ./rings { Link, Ring }
 
 with scenarios
 

@@ -1,43 +1,29 @@
 import calls { ExportCall }
 import tasks
 import test_tabs { BrowserTab, css }
-import server/scenarios { becomes_true, kill, start, TestClient, wait }
+import server/scenarios { kill, start, TestClient, wait }
 import ../share/texts { Label }
-import ./account { joined }
-import ./doubts { clearing, inspection, inspects, marks, withdrawal }
-import ./grids { corrects, corrects_preparation }
-import ./inspections { four_grids, line_count, names_on_page, reports, takes_together }
+import ./doubts
+import ./grids
+import ./helpers {
+  after_the_swap, clearing, corrects, corrects_preparation, finds_swap, four_grids, inspection,
+  inspects, joined, line_count, marks, names_on_page, offers, places, puts, reports, slot, takes,
+  takes_together, taking, throws, with_sample, withdrawal,
+}
 import ./main { play }
-import ./moves { places, puts, slot, takes, taking, throws }
-import ./sample { with_sample }
+import ./moves
 
 with scenarios
-
-pub fn offers(who: TestClient, doubt: Int) -> List<Offer> { who.send(Server.rings.of_doubt(doubt)) }
 
 // The call that confirms a doubt's first ring, from a screen that has just been drawn.
 fn confirmation(who: TestClient, doubt: Int = 1) -> ExportCall<()> {
   Server.rings.put_right(Seen.of(offers(who, doubt)[0].ring))
 }
 
-pub fn finds_swap(who: TestClient, doubt: Int, one: Int = 1, other: Int = 2) {
-  inspects(who, doubt, one, :specimen_of(other))
-  inspects(who, doubt, other, :specimen_of(one))
-}
-
 // In doubt 1, about G-001, that and G-002 each have the other's specimen. Returns the manager and
 // Ann.
 fn swapped() -> (TestClient, TestClient) {
   (maren, ann) = four_grids()
-  reports(ann, 1)
-  finds_swap(maren, 1)
-  (maren, ann)
-}
-
-// The same, but the two had been out together, so G-002 is on the short list.
-pub fn after_the_swap() -> (TestClient, TestClient) {
-  (maren, ann) = four_grids()
-  takes_together(ann, [1, 2])
   reports(ann, 1)
   finds_swap(maren, 1)
   (maren, ann)

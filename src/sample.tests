@@ -1,18 +1,10 @@
 import test_tabs { css }
-import server/scenarios { TestClient }
-import ./account { joined, manager }
-import ./boxes { add_box }
+import server/scenarios
 import ./doubts
+import ./helpers { add_box, joined, manager, with_sample }
 import ./main { play }
 
 with scenarios
-
-// Returns the manager.
-pub fn with_sample() -> TestClient {
-  maren = manager()
-  maren.send(Server.sample.load())
-  maren
-}
 
 test "the manager loads the sample, which has one tangle to unpick" with test_tabs {
   play(() => {

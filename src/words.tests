@@ -3,8 +3,9 @@ import json
 import test_tabs { css }
 import server/scenarios { TestClient }
 import ../share/texts { Label }
+import ./helpers { stocked }
 import ./main { play }
-import ./moves { stocked }
+import ./moves
 
 with scenarios
 
