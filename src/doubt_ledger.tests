@@ -1,13 +1,13 @@
 import tasks
 import test_tabs { css }
 import server/scenarios { TestClient }
+import ./bare_state { five_in_slots, stamp, Step, take_step, with_one_outing_doubt }
 import ./doubts
 import ./grids
 import ./helpers {
   clearing, four_grids, line_count, marks, reports, takes_together, under_the_beam,
 }
 import ./main { play }
-import ./outings { stamp, Step, take_step }
 
 with scenarios
 
@@ -54,19 +54,16 @@ test "a report from under the beam already covers the outing before" {
 }
 
 test "a doubt that was saved when only the last outing counted can be widened to the one before" {
-  var db = outings.stocked()
-  for grid in [1, 2, 1, 2, 1, 4] { take_step(edit db, :shift(grid)) }
-  number = raise(edit db, stamp("ann"), 1, "Cilia.")
-  db.doubts.put(number, Doubt { grid: 1, raised: db.history.size(), short_list: [4] })
-  widen(edit db, stamp("bo"), number, 1)
-  expect doubt(db, number).added == Map.of_pairs([(2, 1)])
+  var db = with_one_outing_doubt()
+  widen(edit db, stamp("bo"), 1, 1)
+  expect doubt(db, 1).added == Map.of_pairs([(2, 1)])
 }
 
 test "a widening adds the grids of each outing, whatever has moved since the report" (
   steps: List<Step>,
   later: List<Step>,
 ) {
-  var db = outings.stocked()
+  var db = five_in_slots()
   for step in steps {
     take_step(edit db, step)
     if step is :note(_) { take_step(edit db, :shift(1)) }

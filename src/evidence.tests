@@ -3,11 +3,11 @@ import test_tabs { BrowserTab, css }
 import server/backend
 import server/scenarios { becomes_true, TestClient, wait }
 import ../share/findings { Finding }
+import ./bare_state { with_one_outing_doubt }
 import ./helpers {
   inspects, joined, puts, slot, stocked, takes, tangled, under_the_beam, with_sample,
 }
 import ./main { play }
-import ./outings { stamp, take_step }
 
 with scenarios
 
@@ -85,13 +85,9 @@ test "slots that were exchanged only after the report are no clue" {
 }
 
 test "a doubt that was saved when only the last outing counted opens with just its own list" {
-  var db = outings.stocked()
-  for grid in [1, 2, 1, 2, 1, 4] { take_step(edit db, :shift(grid)) }
-  number = doubt_ledger.raise(edit db, stamp("ann"), 1, "Cilia.")
-  db.doubts.put(number, Doubt { grid: 1, raised: db.history.size(), short_list: [4] })
-
+  db = with_one_outing_doubt()
   (back, grid) = each((0, 4), (1, 2))
-  found = of_doubt(backend.fake_user("ann"), db, number, back)
+  found = of_doubt(backend.fake_user("ann"), db, 1, back)
   expect found.charts.size == 1 and minutes_together(found) == [(grid, 0)]
 }
 

@@ -1,5 +1,5 @@
 import random
-import ./words { blanks }
+import ./helpers { blanks }
 
 // Scatters blanks through a name, and changes the case of some of its letters.
 fn disguised(edit rng: random.Rng, name: Str) -> Text {

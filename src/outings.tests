@@ -1,80 +1,11 @@
 import ../share/layouts { Slot }
 import ../share/texts { Label }
-import ./ledger { Stamp }
-import ./records { GridBox, Person }
-
-const max_grids = 8
-
-pub type GridNumber = Int where 1 <= it <= max_grids
-pub type SlotNumber = Int where 1 <= it <= 12
-
-// `shift` takes a grid out if it's in a slot, and otherwise puts it in the one that has its
-// number. `shift_to` names the slot.
-pub type Step =
-  | register
-  | shift(GridNumber)
-  | shift_to(GridNumber, SlotNumber)
-  | hand_over(GridNumber)
-  | note(GridNumber)
-  | throw_away(GridNumber)
-
-// Every line has the same time, so only their order can tell what came first.
-pub fn stamp(name: Str) -> Stamp {
-  Stamp { by: Person { id: Text(name), name }, at: Moment.epoch() }
-}
-
-// Grids 1 to 5 are registered one at a time, each into the slot that has its number.
-pub fn stocked() -> State {
-  var db = State {}
-  db.boxes.insert("A", GridBox { kind: :tray_12, name: "Tray", location: "" })
-  for number in 1..=5 {
-    _ = ledger.register(edit db, stamp("ann"), Label { specimen: "Liver" })
-    ledger.put_back(edit db, stamp("ann"), number, Slot { box: "A", number })
-  }
-
-  db
-}
-
-// A step that names a grid before it's registered, or moves one that's gone, does nothing.
-pub fn take_step(edit db: State, step: Step) {
-  match step {
-    :register => if db.grids.size() < max_grids {
-      _ = ledger.register(edit db, stamp("bo"), Label { specimen: "Skin" })
-    }
-    :note(number) => if db.grids.has(number) {
-      ledger.add_note(edit db, stamp("ann"), number, "Seen")
-    }
-    :hand_over(number) => {
-      if db.grids.get(number)?.place is some(:out(holder, _)) {
-        ledger.take_out(edit db, stamp(if holder.name == "ann" { "bo" } else { "ann" }), number)
-      }
-    }
-    :throw_away(number) => {
-      if db.grids.get(number)?.place is some(:out(holder, _)) {
-        ledger.throw_away(edit db, stamp(holder.name), number, "Torn")
-      }
-    }
-    :shift(number) => shift(edit db, number, number)
-    :shift_to(number, slot) => shift(edit db, number, slot)
-  }
-}
-
-// If the slot is taken, it goes in the next empty one.
-fn shift(edit db: State, number: Int, wanted: Int) {
-  match (db.grids.get(number) else return).place {
-    :in_slot(_) => ledger.take_out(edit db, stamp("ann"), number)
-    :out(holder, _) => {
-      var slot = Slot { box: "A", number: wanted }
-      while db.occupant(slot) is not none { slot.number = slot.number % 12 + 1 }
-      ledger.put_back(edit db, stamp(holder.name), number, slot)
-    }
-    :thrown_away(_) => {}
-  }
-}
+import ./bare_state { five_in_slots, GridNumber, max_grids, stamp, Step, take_step }
+import ./ledger
 
 // Grid 1's short list, after these grids have each been taken out or put back.
 fn short_list_after(shifts: [GridNumber]) -> List<Int> {
-  var db = stocked()
+  var db = five_in_slots()
   for number in shifts { take_step(edit db, :shift(number)) }
   short_list(db, 1, ledger.next_line(db))
 }
@@ -100,7 +31,7 @@ test "if it's still out, the outing before counts too, but not the time between 
 }
 
 test "a grid that has never been put away has no outing before" {
-  var db = stocked()
+  var db = five_in_slots()
   take_step(edit db, :shift(2))
   take_step(edit db, :register)
   line = ledger.next_line(db)
@@ -109,7 +40,7 @@ test "a grid that has never been put away has no outing before" {
 }
 
 test "a grid that's thrown away is listed for the outing that it shared, and for no later one" {
-  var db = stocked()
+  var db = five_in_slots()
   for step in [Step.shift(2), :shift(3), :throw_away(3), :shift(1), :throw_away(2), :shift(1)] {
     take_step(edit db, step)
   }
@@ -126,7 +57,7 @@ test "a grid that was out twice is listed once" {
 }
 
 test "a grid that's registered during an outing was out at the time, and so was the other" {
-  var db = stocked()
+  var db = five_in_slots()
   take_step(edit db, :shift(1))
   newcomer = ledger.register(edit db, stamp("bo"), Label { specimen: "Skin" })
   ledger.put_back(edit db, stamp("bo"), newcomer, Slot { box: "A", number: 6 })
@@ -139,7 +70,7 @@ test "the short list is what an onlooker would have noted, and later moves don't
   steps: List<Step>,
   later: List<Step>,
 ) {
-  var db = stocked(), count = 5, is_out = [false; 9], met = List.filled(9, Set<Int>())
+  var db = five_in_slots(), count = 5, is_out = [false; 9], met = List.filled(9, Set<Int>())
   var met_before = copy met, gone = Set<Int>()
   for step in steps {
     take_step(edit db, step)

@@ -1,22 +1,22 @@
 // The replay has to accept what the ledgers write, or a release wouldn't start.
-import ./ledger
-import ./outings { stamp, Step, stocked, take_step }
-import ./records { Deed, Entry, Grid, Place }
 import ../share/layouts { Slot }
+import ./bare_state { five_in_slots, stamp, Step, take_step }
+import ./ledger
+import ./records { Deed, Entry, Grid, Place }
 
 const in_a1 = Place.in_slot(Slot { box: "A", number: 1 })
 
 fn out_since(line: Line) -> Place { :out(stamp("ann").by, line) }
 
 test "whatever the ledgers write adds up" (steps: List<Step>) {
-  var db = stocked()
+  var db = five_in_slots()
   for step in steps { take_step(edit db, step) }
   expect adds_up(db) and adds_up(State {})
 }
 
 // Grid 1 has been out since line 11, and the others are in their slots.
 fn with_one_out() -> State {
-  var db = stocked()
+  var db = five_in_slots()
   take_step(edit db, :shift(1))
   db
 }

@@ -2,21 +2,17 @@
 // rule were weakened or removed.
 import ../share/findings { Finding }
 import ../share/texts { Label }
+import ./bare_state { stamp }
 import ./doubt_ledger
+import ./helpers { slot }
 import ./inspections
 import ./ledger { Stamp }
-import ./ring_ledger
 import ./records { Deed, Person, Place }
+import ./ring_ledger
 
 const tray = GridBox { kind: :tray_12, name: "Tray", location: "" }
 
 const label = Label { specimen: "Liver" }
-
-fn stamp(id: Str) -> Stamp {
-  Stamp { by: Person { id: Text(id), name: id }, at: Moment.epoch(), by_member: id != "maren" }
-}
-
-fn slot(number: Int) -> Slot { Slot { box: "A", number } }
 
 // Grid 1 is in slot A1, and grid 2 has been with Ann since line 3.
 fn starting_state() -> State {

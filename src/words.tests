@@ -3,7 +3,7 @@ import json
 import test_tabs { css }
 import server/scenarios { TestClient }
 import ../share/texts { Label }
-import ./helpers { stocked }
+import ./helpers { blanks, stocked }
 import ./main { play }
 import ./moves
 
@@ -29,14 +29,6 @@ const requests: List<(Text, Text)> = [
   ),
   ("people/invite", `{"name": TEXT, "email": "ann@example.com", "role": "member"}`),
 ]
-
-const spaces = " \t\n\u{85}\u{a0}\u{1680}\u{2003}\u{2028}\u{2029}\u{202f}\u{3000}"
-const controls = "\u{0}\u{7}\u{1f}\u{7f}\u{9f}"
-
-const ignorables = "\u{ad}\u{34f}\u{61c}\u{115f}\u{17b4}\u{180e}\u{200b}\u{200d}\u{202e}\u{2060}"
-  + "\u{2065}\u{3164}\u{fe0f}\u{feff}\u{ffa0}\u{1bca0}\u{1d173}\u{e0020}\u{e0fff}"
-
-pub const blanks = spaces + controls + ignorables + "\u{2800}"
 
 // The manager has G-006, which line 11 registered.
 fn with_one_in_hand() -> TestClient {
