@@ -1,7 +1,7 @@
 import test_tabs { BrowserTab, css }
 import server/scenarios { becomes_true }
 import ../share/texts { Label }
-import ./helpers { add_box, joined, manager, puts, reports, slot, stocked, takes }
+import ./helpers { add_box, joined, manager, puts, reports, slot, takes, with_marens_grids }
 import ./main { play }
 import ./moves
 
@@ -49,7 +49,7 @@ test "a member isn't offered boxes to add or edit, and the server refuses them t
 test "the plate shows what's in each slot, what's out of it, and how many are occupied"
     with test_tabs {
   play(() => {
-    (maren, ann) = (stocked(), joined("Ann"))
+    (maren, ann) = (with_marens_grids(), joined("Ann"))
     add_box(maren, "B", :cryo_4)
     takes(ann, 2)
     takes(maren, 3)

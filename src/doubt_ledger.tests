@@ -5,7 +5,7 @@ import ./bare_state { five_in_slots, stamp, Step, take_step, with_one_outing_dou
 import ./doubts
 import ./grids
 import ./helpers {
-  clearing, four_grids, line_count, marks, reports, takes_together, under_the_beam,
+  clearing, line_count, marks, reports, takes_together, under_the_beam, with_anns_grids,
 }
 import ./main { play }
 
@@ -14,7 +14,7 @@ with scenarios
 // G-001 goes out with G-002, then with G-003 and then alone, and is reported. G-004 goes out just
 // before that last time. Returns the manager and Ann.
 fn swapped_long_ago() -> (TestClient, TestClient) {
-  (maren, ann) = four_grids()
+  (maren, ann) = with_anns_grids()
   outings: List<List<Int>> = [[1, 2], [1, 3], [4], [1]]
   for grids in outings { takes_together(ann, grids) }
   reports(ann, 1)

@@ -4,8 +4,8 @@ import server/scenarios { becomes_true, kill, start, wait }
 import ../share/texts { Label }
 import ./grids
 import ./helpers {
-  clearing, corrects, inspects, invited, joined, manager, marks, newest, puts, stocked, takes,
-  tangled, under_the_beam, withdrawal,
+  clearing, corrects, inspects, invited, joined, manager, marks, newest, puts, takes, tangled,
+  under_the_beam, with_marens_grids, withdrawal,
 }
 import ./main { play }
 import ./moves
@@ -32,7 +32,7 @@ test "a report from under the beam marks the grids of that outing and the one be
 
 test "taking a grid over doesn't begin another outing for its short list" {
   play(() => {
-    (maren, ann) = (stocked(), joined("Ann"))
+    (maren, ann) = (with_marens_grids(), joined("Ann"))
     for other in [2, 3] {
       for grid in [1, other] { takes(ann, grid) }
       for grid in [1, other] { puts(ann, grid, grid) }
@@ -178,7 +178,7 @@ test "a member can't clear a doubt or let a grid off, even if they raised it" {
 
 test "a note that can't be seen doesn't clear a doubt" with test_tabs {
   play(() => {
-    (maren, ann) = (stocked(), joined("Ann"))
+    (maren, ann) = (with_marens_grids(), joined("Ann"))
     tab = maren.open_tab("/doubts/{ann.send(Server.doubts.raise(1, "Odd."))}")
     lines = maren.send(Server.grids.one(1)).happenings
     for note in ["\u{200b}", "\u{2800}", "\u{3164}", "\u{ad}", "\u{0}", "\u{200b} \u{200b}"] {
@@ -218,7 +218,7 @@ test "of two managers who clear a doubt at once, just one is recorded" {
 
 test "reporting a grid highlights the others that were out with it, for everyone" with test_tabs {
   play(() => {
-    (maren, ann, bo) = (stocked(), joined("Ann"), joined("Bo"))
+    (maren, ann, bo) = (with_marens_grids(), joined("Ann"), joined("Bo"))
     takes(bo, 4)
     puts(bo, 4, 4)
     takes(bo, 3)
@@ -299,7 +299,7 @@ test "the doubts screen is light, with 300 grids out and 280 of their doubts cle
 
 test "a report stays about its grid, even if another takes that slot meanwhile" with test_tabs {
   play(() => {
-    (maren, tab) = (stocked(), joined("Ann").open_tab("/?slot=1"))
+    (maren, tab) = (with_marens_grids(), joined("Ann").open_tab("/?slot=1"))
     tab.click("Report G-001 as suspect")
     takes(maren, 1)
     puts(maren, 1, 9)

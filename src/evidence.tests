@@ -5,7 +5,7 @@ import server/scenarios { becomes_true, TestClient, wait }
 import ../share/findings { Finding }
 import ./bare_state { with_one_outing_doubt }
 import ./helpers {
-  inspects, joined, puts, slot, stocked, takes, tangled, under_the_beam, with_sample,
+  inspects, joined, puts, slot, takes, tangled, under_the_beam, with_marens_grids, with_sample,
 }
 import ./main { play }
 
@@ -31,7 +31,7 @@ test "a grid that shared hands and slots with the suspect comes before one that 
 
 test "a report cuts an outing short, and the one before can still be looked at" {
   play(() => {
-    (maren, ann) = (stocked(), joined("Ann"))
+    (maren, ann) = (with_marens_grids(), joined("Ann"))
     takes(maren, 2)
     takes(ann, 1)
     puts(ann, 1, 1)
@@ -59,7 +59,7 @@ test "a report cuts an outing short, and the one before can still be looked at" 
 
 test "someone who had a grid only before or after the suspect's outing is no clue" {
   play(() => {
-    (maren, ann) = (stocked(), joined("Ann"))
+    (maren, ann) = (with_marens_grids(), joined("Ann"))
     takes(ann, 2)
     takes(maren, 2)
     takes(ann, 1)
@@ -74,7 +74,7 @@ test "someone who had a grid only before or after the suspect's outing is no clu
 
 test "slots that were exchanged only after the report are no clue" {
   play(() => {
-    (maren, ann) = (stocked(), joined("Ann"))
+    (maren, ann) = (with_marens_grids(), joined("Ann"))
     takes(ann, 1)
     takes(maren, 2)
     _ = ann.send(Server.doubts.raise(1, "Cilia."))
@@ -267,7 +267,7 @@ test "a grid from both outings is listed once, and the one before has its clues 
 
 test "a clue that both outings give is counted once" {
   play(() => {
-    (_, ann) = (stocked(), joined("Ann"))
+    (_, ann) = (with_marens_grids(), joined("Ann"))
     for grid in [1, 2] { takes(ann, grid) }
     puts(ann, 1, 1)
     takes(ann, 1)
@@ -279,7 +279,7 @@ test "a clue that both outings give is counted once" {
 // Liver and Lung changed places one outing before Liver was reported, so its short list is empty.
 test "a grid from an earlier outing that was found wrong is named with the doubt" with test_tabs {
   play(() => {
-    (maren, ann) = (stocked(), joined("Ann"))
+    (maren, ann) = (with_marens_grids(), joined("Ann"))
     for grid in 1..=2 { takes(ann, grid) }
     for grid in 1..=2 { puts(ann, grid, grid) }
     takes(ann, 1)

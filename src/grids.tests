@@ -2,8 +2,9 @@ import tasks
 import test_tabs { css }
 import server/scenarios { becomes_true, kill, start, wait }
 import ./helpers {
-  after_the_swap, clearing, corrects, corrects_preparation, finds_swap, four_grids, inspection,
-  inspects, joined, line_count, marks, offers, puts, relabels, reports, stocked, takes, withdrawal,
+  after_the_swap, clearing, corrects, corrects_preparation, finds_swap, inspection, inspects,
+  joined, line_count, marks, offers, puts, relabels, reports, takes, with_anns_grids,
+  with_marens_grids, withdrawal,
 }
 import ./main { play }
 import ./moves
@@ -12,7 +13,7 @@ with scenarios
 
 test "the list says where each grid is, and a search leads to its slot" with test_tabs {
   play(() => {
-    (maren, ann) = (stocked(), joined("Ann"))
+    (maren, ann) = (with_marens_grids(), joined("Ann"))
     takes(maren, 2)
     tab = ann.open_tab("/grids")
     tab.click("Register a grid")
@@ -34,7 +35,7 @@ test "the list says where each grid is, and a search leads to its slot" with tes
 
 test "a grid's page has its own history, to which anyone can add a note" with test_tabs {
   play(() => {
-    (maren, tab) = (stocked(), joined("Ann").open_tab("/grids/2"))
+    (maren, tab) = (with_marens_grids(), joined("Ann").open_tab("/grids/2"))
     takes(maren, 1)
     puts(maren, 1, 7)
     tab.click("Take out G-002")
@@ -54,7 +55,7 @@ test "a grid's page has its own history, to which anyone can add a note" with te
 
 test "a corrected label leaves the old one in the history" with test_tabs {
   play(() => {
-    tab = stocked().open_tab("/grids/2")
+    tab = with_marens_grids().open_tab("/grids/2")
     tab.click("Correct the label")
     tab.type("Specimen", "Left lung")
     tab.click("Save")
@@ -69,7 +70,7 @@ test "a corrected label leaves the old one in the history" with test_tabs {
 
 test "a grid's page fits a phone, with the longest label that has no spaces" with test_tabs {
   play(() => {
-    maren = stocked()
+    maren = with_marens_grids()
     label = Label { specimen: "W".repeat(80), preparation: "W".repeat(160) }
     tab = maren.open_tab("/grids/{maren.send(Server.moves.register(none, label))}")
     tab.resize(390, 800)
@@ -79,7 +80,7 @@ test "a grid's page fits a phone, with the longest label that has no spaces" wit
 
 test "only whoever registered a grid, or a manager, can correct its label" with test_tabs {
   play(() => {
-    (maren, ann, bo) = (stocked(), joined("Ann"), joined("Bo"))
+    (maren, ann, bo) = (with_marens_grids(), joined("Ann"), joined("Bo"))
     (skin, scalp) = (Label { specimen: "Skin" }, Label { specimen: "Scalp" })
     number = ann.send(Server.moves.register(none, skin))
     takes(bo, number)
@@ -116,7 +117,7 @@ test "a member can't rename a grid that's been found wrong, but can change its p
 
 test "nor can she from a form that she opened before the findings" with test_tabs {
   play(() => {
-    (maren, ann) = four_grids()
+    (maren, ann) = with_anns_grids()
     tab = ann.open_tab("/grids/2")
     tab.click("Correct the label")
     tab.type("Specimen", "Lung ")
@@ -174,7 +175,7 @@ test "a member's new name doesn't keep a finding settled once what settled it is
 
 test "a grid ends up marked if a member's new name and a finding of wrong are sent at once" {
   play(() => {
-    (maren, ann) = four_grids()
+    (maren, ann) = with_anns_grids()
     reports(ann, 1)
     renaming =
       Server.grids.relabel(2, Edit.of(Label { specimen: "Lung" }, Label { specimen: "Lung " }))

@@ -81,25 +81,26 @@ pub fn add_box(maren: TestClient, code: BoxCode, kind: BoxKind = :tray_12) {
   maren.send(Server.boxes.add(code, kind, Lid { name: "Tray {code}", location: "Cabinet" }))
 }
 
-// Sets up box A, with G-001 "Liver" in A1, G-002 "Lung" in A2, and so on. Returns the manager.
-pub fn stocked() -> TestClient {
-  maren = manager()
+// Adds box A, and has someone register G-001 into A1, G-002 into A2, and so on.
+fn stock(maren: TestClient, registrar: TestClient, count: Int) {
   add_box(maren, "A")
-  for i, specimen in ["Liver", "Lung", "Kidney", "Heart", "Spleen"] {
-    _ = maren.send(Server.moves.register(slot(i + 1), Label { specimen }))
+  specimens: List<Text> = ["Liver", "Lung", "Kidney", "Heart", "Spleen"]
+  for i, specimen in specimens[..count] {
+    _ = registrar.send(Server.moves.register(slot(i + 1), Label { specimen }))
   }
+}
 
+// The manager has registered five grids, and nobody else has joined. Returns her.
+pub fn with_marens_grids() -> TestClient {
+  maren = manager()
+  stock(maren, maren, 5)
   maren
 }
 
-// Ann registers G-001 to G-004 straight into A1 to A4. Returns the manager and Ann.
-pub fn four_grids() -> (TestClient, TestClient) {
+// Ann has registered four grids, so she may correct their labels. Returns the manager and Ann.
+pub fn with_anns_grids() -> (TestClient, TestClient) {
   (maren, ann) = (manager(), joined("Ann"))
-  add_box(maren, "A")
-  for i, specimen in ["Liver", "Lung", "Kidney", "Heart"] {
-    _ = ann.send(Server.moves.register(slot(i + 1), Label { specimen }))
-  }
-
+  stock(maren, ann, 4)
   (maren, ann)
 }
 
@@ -114,7 +115,7 @@ pub fn with_sample() -> TestClient {
 // slot. Bo takes Kidney (3) at 9:00 and keeps it. Heart (4) is back before Liver comes out. At
 // 13:00 Bo raises doubt 1, about Liver. Returns the manager, Ann and Bo.
 pub fn tangled() -> (TestClient, TestClient, TestClient) {
-  (maren, ann, bo) = (stocked(), joined("Ann"), joined("Bo"))
+  (maren, ann, bo) = (with_marens_grids(), joined("Ann"), joined("Bo"))
   takes(bo, 3)
   takes(bo, 4)
   wait(1h)
@@ -134,7 +135,7 @@ pub fn tangled() -> (TestClient, TestClient, TestClient) {
 // Liver and Heart (4), and after five minutes raises doubt 1, about Liver. Returns the manager and
 // Ann.
 pub fn under_the_beam() -> (TestClient, TestClient) {
-  (maren, ann) = (stocked(), joined("Ann"))
+  (maren, ann) = (with_marens_grids(), joined("Ann"))
   for grid in [1, 2] { takes(ann, grid) }
   wait(10m)
   for grid in [1, 2] { puts(ann, grid, grid) }
@@ -146,11 +147,11 @@ pub fn under_the_beam() -> (TestClient, TestClient) {
   (maren, ann)
 }
 
-// G-001 and G-002 have been out together. In doubt 1, about G-001, each has the other's specimen.
-// Returns the manager and Ann.
-pub fn after_the_swap() -> (TestClient, TestClient) {
-  (maren, ann) = four_grids()
-  takes_together(ann, [1, 2])
+// In doubt 1, about G-001, that and G-002 each have the other's specimen. If `is_listed`, the two
+// had been out together, so G-002 is on the short list. Returns the manager and Ann.
+pub fn after_the_swap(is_listed: Bool = true) -> (TestClient, TestClient) {
+  (maren, ann) = with_anns_grids()
+  if is_listed { takes_together(ann, [1, 2]) }
   reports(ann, 1)
   finds_swap(maren, 1)
   (maren, ann)

@@ -1,15 +1,15 @@
 import random
 import test_tabs { BrowserTab, css }
 import server/scenarios { becomes_true, TestClient, wait }
-import ./helpers { joined, puts, stocked, takes, with_sample }
+import ./helpers { joined, puts, takes, with_marens_grids, with_sample }
 import ./main { play }
 
 with scenarios
 
-// After `stocked` has written lines 1 to 10, Lung goes from A2 by way of Ann and Bo to A9, and then
-// Ann moves Liver into A2. Each move is an hour after the last.
+// After `with_marens_grids` has written lines 1 to 10, Lung goes from A2 by way of Ann and Bo to
+// A9, and then Ann moves Liver into A2. Each move is an hour after the last.
 fn busy_morning() -> TestClient {
-  (_, ann, bo) = (stocked(), joined("Ann"), joined("Bo"))
+  (_, ann, bo) = (with_marens_grids(), joined("Ann"), joined("Bo"))
   wait(1h)
   takes(ann, 2)
   wait(1h)
@@ -51,7 +51,7 @@ test "a slot's history has each grid that has been in it, and nothing else" with
 
 test "a busy slot shows its latest moves, and links to the rest" with test_tabs {
   play(() => {
-    maren = stocked()
+    maren = with_marens_grids()
     for _ in 0..2 {
       takes(maren, 1)
       puts(maren, 1, 1)

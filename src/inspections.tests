@@ -3,8 +3,8 @@ import server/scenarios { TestClient }
 import ../share/findings { Finding }
 import ./grids
 import ./helpers {
-  clearing, corrects, corrects_preparation, four_grids, inspection, inspects, line_count, marks,
-  names_on_page, reports, takes_together, withdrawal,
+  clearing, corrects, corrects_preparation, inspection, inspects, line_count, marks, names_on_page,
+  reports, takes_together, with_anns_grids, withdrawal,
 }
 import ./main { play }
 
@@ -12,7 +12,7 @@ with scenarios
 
 // Doubt 1 is about G-001, and has found G-002 wrong, which is its whole short list.
 fn one_found_wrong() -> (TestClient, TestClient) {
-  (maren, ann) = four_grids()
+  (maren, ann) = with_anns_grids()
   takes_together(ann, [1, 2])
   reports(ann, 1)
   inspects(maren, 1, 2, :wrong)
@@ -67,7 +67,7 @@ test "a finding of right in another doubt settles one of wrong, for as long as i
 test "a suspect that's found wrong stays marked, until it's found right in another doubt"
     with test_tabs {
   play(() => {
-    (maren, ann) = four_grids()
+    (maren, ann) = with_anns_grids()
     reports(ann, 1)
     tab = maren.open_tab("/doubts/1")
     tab.click("G-001 has the wrong specimen")
@@ -115,7 +115,7 @@ test "a screen that missed a settling, or the fresh finding after it, decides no
 
 test "a finding may name any other grid that no other unsettled finding in its doubt names" {
   play(() => {
-    (maren, ann) = four_grids()
+    (maren, ann) = with_anns_grids()
     for _ in 1..=2 { reports(ann, 1) }
     inspects(maren, 1, 1, :specimen_of(2))
     expect marks(ann) == ["suspect", "to inspect", "", ""]

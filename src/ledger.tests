@@ -4,8 +4,8 @@ import test_tabs { BrowserTab, css }
 import server/scenarios { kill, start, TestClient, wait }
 import ./grids
 import ./helpers {
-  after_the_swap, clearing, concerns, corrects, four_grids, inspects, joined, line_count, marks,
-  places, puts, reports, sighting, slot, takes, takes_together, taking, throwing, throws,
+  after_the_swap, clearing, concerns, corrects, inspects, joined, line_count, marks, places, puts,
+  reports, sighting, slot, takes, takes_together, taking, throwing, throws, with_anns_grids,
 }
 import ./history
 import ./main { play }
@@ -15,7 +15,7 @@ with scenarios
 
 // Ann has G-001 out. Returns Maren, Ann and Bo.
 fn in_anns_hands() -> (TestClient, TestClient, TestClient) {
-  (maren, ann) = four_grids()
+  (maren, ann) = with_anns_grids()
   takes(ann, 1)
   (maren, ann, joined("Bo"))
 }
@@ -61,7 +61,7 @@ test "a grid that's been thrown away isn't on a later short list or its chart" w
 
 test "only whoever has a grid can throw it away, and only with a reason" {
   play(() => {
-    ((maren, ann), bo) = (four_grids(), joined("Bo"))
+    ((maren, ann), bo) = (with_anns_grids(), joined("Bo"))
     lines = line_count(ann)
     expect throws(ann, 1) fails e and e.message == "You don't have G-001. It's in A1."
     expect throws(ann, 9) fails e and e.kind is :not_found
@@ -119,7 +119,7 @@ test "a grid isn't thrown away from a screen that missed a relabeling or a move"
 
 test "a grid that has never had a slot is thrown away, and its number isn't reused" {
   play(() => {
-    ((_, ann), bo) = (four_grids(), joined("Bo"))
+    ((_, ann), bo) = (with_anns_grids(), joined("Bo"))
     before = slot_histories(ann)
     expect bo.send(Server.moves.register(none, Label { specimen: "Skin" })) == 5
     throws(bo, 5)

@@ -1,14 +1,14 @@
 import tasks
 import test_tabs { css }
 import server/scenarios { anonymous, becomes_true, kill, start, wait, TestClient }
-import ./helpers { joined, manager, places, puts, sighting, slot, stocked, takes, taking }
+import ./helpers { joined, manager, places, puts, sighting, slot, takes, taking, with_marens_grids }
 import ./main { play }
 
 with scenarios
 
 test "a grid goes from its slot to a person, on to another, and into any empty slot" {
   play(() => {
-    (_, ann, bo) = (stocked(), joined("Ann"), joined("Bo"))
+    (_, ann, bo) = (with_marens_grids(), joined("Ann"), joined("Bo"))
     takes(ann, 2)
     expect places(bo) == ["A1", "Ann", "A3", "A4", "A5"]
     expect takes(ann, 2) fails e and e.message == "You already have G-002."
@@ -21,7 +21,7 @@ test "a grid goes from its slot to a person, on to another, and into any empty s
 
 test "a move into a slot that's occupied or isn't there is refused, and changes nothing" {
   play(() => {
-    (_, ann) = (stocked(), joined("Ann"))
+    (_, ann) = (with_marens_grids(), joined("Ann"))
     takes(ann, 2)
     expect puts(ann, 2, 3) fails e
       and e.message == "A3 already holds G-003, so nothing was changed."
@@ -35,7 +35,7 @@ test "a move into a slot that's occupied or isn't there is refused, and changes 
 
 test "a grid can't be taken from where it no longer is" {
   play(() => {
-    (_, ann, bo) = (stocked(), joined("Ann"), joined("Bo"))
+    (_, ann, bo) = (with_marens_grids(), joined("Ann"), joined("Bo"))
     from_old_screen = taking(bo, 1)
     takes(ann, 1)
     puts(ann, 1, 7)
@@ -46,7 +46,7 @@ test "a grid can't be taken from where it no longer is" {
 
 test "of four people who reach for one grid, or for one empty slot, just one gets it" {
   play(() => {
-    (maren, people) = (stocked(), ["Ann", "Bo", "Cy", "Di"].map(name => joined(name)))
+    (maren, people) = (with_marens_grids(), ["Ann", "Bo", "Cy", "Di"].map(name => joined(name)))
     for i, person in people { takes(person, i + 1) }
     reach = taking(maren, 5)
     fills = [1, 2, 3, 4].map(number => Server.moves.put_back(sighting(maren, number), slot(9)))
@@ -63,7 +63,7 @@ test "of four people who reach for one grid, or for one empty slot, just one get
 
 test "a grid is registered once, even if the call is sent again after a crash" {
   play(() => {
-    same_call = stocked().with_header("idempotency-key", "skin")
+    same_call = with_marens_grids().with_header("idempotency-key", "skin")
     registering = Server.moves.register(slot(6), Label { specimen: "Skin" })
     _ = simulate(() => same_call.post_call(registering))
     expect same_call.send(registering) == 6
@@ -75,7 +75,7 @@ test "a grid is registered once, even if the call is sent again after a crash" {
 
 test "a visitor can't see or move a grid" {
   play(() => {
-    reach = taking(stocked(), 1)
+    reach = taking(with_marens_grids(), 1)
     expect anonymous().send(reach) fails e and e.kind is :signed_out
     expect places(anonymous()) fails e and e.kind is :signed_out
   })
@@ -85,7 +85,7 @@ test "a visitor can't see or move a grid" {
 
 test "a member takes a grid out on the plate, and puts it in another slot" with test_tabs {
   play(() => {
-    (maren, tab) = (stocked(), joined("Ann").open_tab("/"))
+    (maren, tab) = (with_marens_grids(), joined("Ann").open_tab("/"))
     watching = maren.open_tab("/", browser: "office")
     tab.click("Slot A2: G-002 Lung")
     tab.click("Take out G-002")
@@ -103,7 +103,7 @@ test "a member takes a grid out on the plate, and puts it in another slot" with 
 
 test "the grids that are out are listed by who has them, to put back or take over" with test_tabs {
   play(() => {
-    (maren, ann) = (stocked(), joined("Ann"))
+    (maren, ann) = (with_marens_grids(), joined("Ann"))
     takes(ann, 3)
     takes(maren, 1)
     wait(2h)
@@ -123,7 +123,7 @@ test "the grids that are out are listed by who has them, to put back or take ove
 
 test "a slot that two absent grids came out of shows the later one" with test_tabs {
   play(() => {
-    maren = stocked()
+    maren = with_marens_grids()
     takes(maren, 2)
     takes(maren, 1)
     puts(maren, 1, 2)
@@ -134,7 +134,7 @@ test "a slot that two absent grids came out of shows the later one" with test_ta
 
 test "a grid isn't taken over if it moves while the question is on the screen" with test_tabs {
   play(() => {
-    (maren, ann, bo) = (stocked(), joined("Ann"), joined("Bo"))
+    (maren, ann, bo) = (with_marens_grids(), joined("Ann"), joined("Bo"))
     takes(maren, 1)
     tab = ann.open_tab(each("/", "/grids/1"))
     tab.click("Take over G-001")
@@ -153,7 +153,7 @@ test "a grid isn't taken over if it moves while the question is on the screen" w
 
 test "a member whose slot has just been filled is told so, and keeps their grid" with test_tabs {
   play(() => {
-    (maren, ann) = (stocked(), joined("Ann"))
+    (maren, ann) = (with_marens_grids(), joined("Ann"))
     takes(ann, 1)
     takes(maren, 2)
     tab = ann.open_tab("/?slot=8")
@@ -168,7 +168,7 @@ test "a member whose slot has just been filled is told so, and keeps their grid"
 
 test "a grid is registered once, into the chosen slot, whatever the network does" with test_tabs {
   play(() => {
-    tab = stocked().open_tab("/?slot=7")
+    tab = with_marens_grids().open_tab("/?slot=7")
     tab.click("Register a new grid here")
     tab.type("Specimen", " ")
     tab.click("Register")
@@ -184,7 +184,7 @@ test "a grid is registered once, into the chosen slot, whatever the network does
 test "a put that arrives late doesn't put away a grid that has been taken out again"
     with test_tabs {
   play(() => {
-    maren = stocked()
+    maren = with_marens_grids()
     takes(maren, 1)
     tab = maren.open_tab("/")
     tab.set_network(:late_request(20s))
@@ -202,7 +202,7 @@ test "a put that arrives late doesn't put away a grid that has been taken out ag
 test "a late move is saved only if the grid hasn't moved since it was pressed" with test_tabs {
   set_time_limit(2m)
   play(() => {
-    (maren, before, meanwhile) = (stocked(), each(0..2), each(0..4))
+    (maren, before, meanwhile) = (with_marens_grids(), each(0..2), each(0..4))
     for _ in 0..before { takes_or_puts(maren, 1) }
     tab = maren.open_tab("/grids/1")
     tab.set_network(:late_request(20s))

@@ -6,9 +6,9 @@ import ../share/texts { Label }
 import ./doubts
 import ./grids
 import ./helpers {
-  after_the_swap, clearing, corrects, corrects_preparation, finds_swap, four_grids, inspection,
-  inspects, joined, line_count, marks, names_on_page, offers, places, puts, reports, slot, takes,
-  takes_together, taking, throws, with_sample, withdrawal,
+  after_the_swap, clearing, corrects, corrects_preparation, finds_swap, inspection, inspects,
+  joined, line_count, marks, names_on_page, offers, places, puts, reports, slot, takes,
+  takes_together, taking, throws, with_anns_grids, with_sample, withdrawal,
 }
 import ./main { play }
 import ./moves
@@ -20,18 +20,9 @@ fn confirmation(who: TestClient, doubt: Int = 1) -> ExportCall<()> {
   Server.rings.put_right(Seen.of(offers(who, doubt)[0].ring))
 }
 
-// In doubt 1, about G-001, that and G-002 each have the other's specimen. Returns the manager and
-// Ann.
-fn swapped() -> (TestClient, TestClient) {
-  (maren, ann) = four_grids()
-  reports(ann, 1)
-  finds_swap(maren, 1)
-  (maren, ann)
-}
-
 test "a ring of three is put right, which is a move for old screens but isn't an outing" {
   play(() => {
-    (maren, ann) = four_grids()
+    (maren, ann) = with_anns_grids()
     reports(ann, 1)
     inspects(maren, 1, 1, :specimen_of(2))
     expect marks(ann)[1] == "to inspect"
@@ -53,7 +44,7 @@ test "a ring of three is put right, which is a move for old screens but isn't an
 
 test "a ring isn't put right while one of its grids is out, or from a screen that missed a move" {
   play(() => {
-    (maren, ann) = swapped()
+    (maren, ann) = after_the_swap(is_listed: false)
     from_old_screen = confirmation(maren)
     takes(ann, 2)
     lines = line_count(ann)
@@ -71,7 +62,7 @@ test "a ring isn't put right while one of its grids is out, or from a screen tha
 
 test "a ring isn't put right if anything about it has changed, even if it changed back" {
   play(() => {
-    (maren, ann) = swapped()
+    (maren, ann) = after_the_swap(is_listed: false)
     (from_old_screen, grid) = (confirmation(maren), each(1, 2))
     match each(0..5) {
       0 => takes_together(ann, [grid])
@@ -89,7 +80,7 @@ test "a ring isn't put right if anything about it has changed, even if it change
 
 test "a swap that two doubts have found is put right just once" {
   play(() => {
-    (maren, ann) = swapped()
+    (maren, ann) = after_the_swap(is_listed: false)
     reports(ann, 2)
     finds_swap(maren, 2)
     confirmations = [confirmation(maren, 1), confirmation(maren, 2)]
@@ -109,7 +100,7 @@ test "a swap that two doubts have found is put right just once" {
 
 test "a finding that was made before its grid was put right doesn't land on the other disc" {
   play(() => {
-    (maren, ann) = swapped()
+    (maren, ann) = after_the_swap(is_listed: false)
     reports(ann, 2)
     late = inspection(maren, each(1, 2), 1, :specimen_of(2))
     maren.send(confirmation(maren))
@@ -119,7 +110,7 @@ test "a finding that was made before its grid was put right doesn't land on the 
 
 test "of two confirmations and a take that are sent at once, just one is recorded" {
   play(() => {
-    (maren, ann) = swapped()
+    (maren, ann) = after_the_swap(is_listed: false)
     reports(ann, 2)
     finds_swap(maren, 2)
     (people, rivals) =
@@ -186,7 +177,7 @@ test "the manager unpicks the sample's tangle" with test_tabs {
 
 test "each ring is offered with its true slots, and is put right by itself" with test_tabs {
   play(() => {
-    (maren, ann) = swapped()
+    (maren, ann) = after_the_swap(is_listed: false)
     _ = ann.send(Server.moves.register(slot(5), Label { specimen: "Skin" }))
     for (grid, named) in [(3, 4), (4, 5), (5, 3)] { inspects(maren, 1, grid, :specimen_of(named)) }
     tab = maren.open_tab("/doubts/1")
@@ -205,7 +196,7 @@ test "each ring is offered with its true slots, and is put right by itself" with
 
 test "the page says who has a grid of the ring, and so does the refusal" with test_tabs {
   play(() => {
-    (maren, ann) = swapped()
+    (maren, ann) = after_the_swap(is_listed: false)
     takes(ann, 2)
     tab = maren.open_tab("/doubts/1")
     expect tab.texts(css(".ring li p")) == [
@@ -220,7 +211,7 @@ test "the page says who has a grid of the ring, and so does the refusal" with te
 test "a ring with a grid that's been thrown away is never put right, and the page says why"
     with test_tabs {
   play(() => {
-    (maren, ann) = swapped()
+    (maren, ann) = after_the_swap(is_listed: false)
     from_old_screen = confirmation(maren)
     takes(ann, 2)
     throws(ann, 2)
@@ -241,7 +232,7 @@ test "a ring with a grid that's been thrown away is never put right, and the pag
 
 test "a ring is put right once, even if the reply is lost" with test_tabs {
   play(() => {
-    (maren, ann) = swapped()
+    (maren, ann) = after_the_swap(is_listed: false)
     (tab, lines) = (maren.open_tab("/doubts/1"), line_count(ann))
     tab.set_network(:lost_reply(1))
     tab.click(put_it_right)
@@ -253,7 +244,7 @@ test "a ring is put right once, even if the reply is lost" with test_tabs {
 test "withdrawing one finding of a ring ends the offer, and the other can be withdrawn too"
     with test_tabs {
   play(() => {
-    (maren, ann) = swapped()
+    (maren, ann) = after_the_swap(is_listed: false)
     tab = maren.open_tab("/doubts/1")
     tab.click("Withdraw the finding on G-001")
     expect tab.count(css(".ring")) == 0 and marks(ann)[1] == "wrong specimen"
@@ -299,7 +290,7 @@ test "the offer says who last took each grid out since its finding, and still wo
 test "an outing that was under way at the finding isn't warned of, nor one before a fresh finding"
     with test_tabs {
   play(() => {
-    (maren, ann) = four_grids()
+    (maren, ann) = with_anns_grids()
     reports(ann, 1)
     for grid in [1, 2] { takes(maren, grid) }
     finds_swap(maren, 1)

@@ -3,7 +3,7 @@ import json
 import test_tabs { css }
 import server/scenarios { TestClient }
 import ../share/texts { Label }
-import ./helpers { blanks, stocked }
+import ./helpers { blanks, with_marens_grids }
 import ./main { play }
 import ./moves
 
@@ -32,7 +32,7 @@ const requests: List<(Text, Text)> = [
 
 // The manager has G-006, which line 11 registered.
 fn with_one_in_hand() -> TestClient {
-  maren = stocked()
+  maren = with_marens_grids()
   _ = maren.send(Server.moves.register(none, Label { specimen: "Skin" }))
   maren
 }
@@ -68,7 +68,7 @@ test "a blank specimen is refused at its field, in a new label or a corrected on
   play(() => {
     (address, opener, sender) =
       each(("/grids", "Register a grid", "Register"), ("/grids/1", "Correct the label", "Save"))
-    tab = stocked().open_tab(address)
+    tab = with_marens_grids().open_tab(address)
     tab.click(opener)
     tab.type("Specimen", "\u{200b}")
     tab.click(sender)
@@ -80,7 +80,7 @@ test "a blank specimen is refused at its field, in a new label or a corrected on
 // Only an earlier release could save such a name, so here the edit gets as far as comparing it.
 test "an edit isn't refused because the name that it replaces is blank" {
   play(() => {
-    maren = stocked()
+    maren = with_marens_grids()
     for (path, body) in requests.filter(it => it.1.contains("was")) {
       from_blank = body.replace("Liver", "\u{200b}").replace("Tray A", "\u{200b}")
       expect answer(maren, path, from_blank, "Lung").1.contains("changed")
