@@ -1,11 +1,11 @@
-import tasks
 import test_tabs { css }
 import server/scenarios { TestClient }
 import ./bare_state { five_in_slots, stamp, Step, take_step, with_one_outing_doubt }
 import ./doubts
 import ./grids
 import ./helpers {
-  clearing, line_count, marks, reports, takes_together, under_the_beam, with_anns_grids,
+  clearing, line_count, marks, reports, sole_winner, takes_together, under_the_beam,
+  with_anns_grids,
 }
 import ./main { play }
 
@@ -89,11 +89,7 @@ test "a widening adds the grids of each outing, whatever has moved since the rep
 test "a doubt is never cleared over a widening that's sent at the same time" {
   play(() => {
     (maren, ann) = swapped_long_ago()
-    (people, rivals) = ([maren, ann], [clearing(maren), Server.doubts.widen(1, 1)])
-    simulate(only: [], () => {
-      replies = tasks.map_index(2, i => people[i].post_call(rivals[i]))
-      expect replies.count(reply => reply.status() == 200) == 1
-    })
+    _ = sole_winner([maren.new_call(clearing(maren)), ann.new_call(Server.doubts.widen(1, 1))])
   })
 }
 

@@ -1,11 +1,10 @@
-import tasks
 import test_tabs { css }
 import server/scenarios { becomes_true, kill, start, wait }
 import ../share/texts { Label }
 import ./grids
 import ./helpers {
-  clearing, corrects, inspects, invited, joined, manager, marks, newest, puts, takes, tangled,
-  under_the_beam, with_marens_grids, withdrawal,
+  clearing, corrects, inspects, invited, joined, manager, marks, newest, puts, reports, sole_winner,
+  takes, takes_together, tangled, under_the_beam, with_marens_grids, withdrawal,
 }
 import ./main { play }
 import ./moves
@@ -33,14 +32,10 @@ test "a report from under the beam marks the grids of that outing and the one be
 test "taking a grid over doesn't begin another outing for its short list" {
   play(() => {
     (maren, ann) = (with_marens_grids(), joined("Ann"))
-    for other in [2, 3] {
-      for grid in [1, other] { takes(ann, grid) }
-      for grid in [1, other] { puts(ann, grid, grid) }
-    }
-
+    for other in [2, 3] { takes_together(ann, [1, other]) }
     takes(ann, 1)
     takes(maren, 1)
-    _ = maren.send(Server.doubts.raise(1, "Cilia."))
+    reports(maren, 1)
     expect newest(ann).short_list.map(lead => lead.card.number) == [3]
   })
 }
@@ -145,20 +140,16 @@ test "a late withdrawal doesn't take away a newer finding, even one that says th
 
 test "a withdrawal and a clearing that are sent at once don't both succeed" {
   play(() => {
-    managers = [tangled().0, invited("Di", :manager).0]
-    inspects(managers[0], 1, 2, :right)
-    rivals = [withdrawal(managers[0], 1, 2), clearing(managers[1])]
-    simulate(only: [], () => {
-      replies = tasks.map_index(2, i => managers[i].post_call(rivals[i]))
-      expect replies.count(reply => reply.status() == 200) == 1
-    })
+    (maren, deputy) = (tangled().0, invited("Di", :manager).0)
+    inspects(maren, 1, 2, :right)
+    _ = sole_winner([maren.new_call(withdrawal(maren, 1, 2)), deputy.new_call(clearing(deputy))])
   })
 }
 
 test "a grid that's in two doubts stays marked until both have let it off" {
   play(() => {
     (maren, ann, _) = tangled()
-    _ = ann.send(Server.doubts.raise(2, "Nor is this lung."))
+    reports(ann, 2)
     inspects(maren, 2, 3, :right)
     expect marks(ann) == ["suspect", "suspect", "to inspect", "", ""]
     maren.send(clearing(maren))
@@ -179,7 +170,8 @@ test "a member can't clear a doubt or let a grid off, even if they raised it" {
 test "a note that can't be seen doesn't clear a doubt" with test_tabs {
   play(() => {
     (maren, ann) = (with_marens_grids(), joined("Ann"))
-    tab = maren.open_tab("/doubts/{ann.send(Server.doubts.raise(1, "Odd."))}")
+    reports(ann, 1)
+    tab = maren.open_tab("/doubts/1")
     lines = maren.send(Server.grids.one(1)).happenings
     for note in ["\u{200b}", "\u{2800}", "\u{3164}", "\u{ad}", "\u{0}", "\u{200b} \u{200b}"] {
       tab.type("Your note", note)
@@ -206,11 +198,7 @@ test "a doubt isn't cleared over a finding that the manager hasn't seen" {
 test "of two managers who clear a doubt at once, just one is recorded" {
   play(() => {
     managers = [tangled().0, invited("Di", :manager).0]
-    call = clearing(manager())
-    simulate(only: [], () => {
-      replies = tasks.map_index(2, i => managers[i].post_call(call))
-      expect replies.count(reply => reply.status() == 200) == 1
-    })
+    _ = sole_winner(managers.map(who => who.new_call(clearing(who))))
   })
 }
 
@@ -219,8 +207,7 @@ test "of two managers who clear a doubt at once, just one is recorded" {
 test "reporting a grid highlights the others that were out with it, for everyone" with test_tabs {
   play(() => {
     (maren, ann, bo) = (with_marens_grids(), joined("Ann"), joined("Bo"))
-    takes(bo, 4)
-    puts(bo, 4, 4)
+    takes_together(bo, [4])
     takes(bo, 3)
     takes(ann, 1)
     puts(bo, 3, 8)
@@ -264,7 +251,7 @@ test "open doubts are counted and listed, and a cleared one stays on record" wit
   play(() => {
     (maren, ann, _) = tangled()
     maren.send(clearing(maren))
-    for grid in 3..=5 { _ = ann.send(Server.doubts.raise(grid, "Odd.")) }
+    for grid in 3..=5 { reports(ann, grid) }
     tab = ann.open_tab("/")
     expect tab.texts(css("nav .badge")) == ["3"]
     expect tab.texts(css(".notice strong")) == ["Doubt 4:", "Doubt 3:"]
@@ -284,7 +271,7 @@ test "the doubts screen is light, with 300 grids out and 280 of their doubts cle
       _ = maren.send(Server.moves.register(none, Label { specimen: "Liver" }))
     }
 
-    for grid in 1..=300 { _ = maren.send(Server.doubts.raise(grid, "Odd.")) }
+    for grid in 1..=300 { reports(maren, grid) }
     for number in 1..=280 {
       maren.send(Server.doubts.clear(Seen.of(Progress { number, findings: [] }), "Fine."))
     }

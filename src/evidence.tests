@@ -5,7 +5,8 @@ import server/scenarios { becomes_true, TestClient, wait }
 import ../share/findings { Finding }
 import ./bare_state { with_one_outing_doubt }
 import ./helpers {
-  inspects, joined, puts, slot, takes, tangled, under_the_beam, with_marens_grids, with_sample,
+  inspects, joined, puts, reports, slot, takes, takes_together, tangled, under_the_beam,
+  with_marens_grids, with_sample,
 }
 import ./main { play }
 
@@ -33,8 +34,7 @@ test "a report cuts an outing short, and the one before can still be looked at" 
   play(() => {
     (maren, ann) = (with_marens_grids(), joined("Ann"))
     takes(maren, 2)
-    takes(ann, 1)
-    puts(ann, 1, 1)
+    takes_together(ann, [1])
     puts(maren, 2, 2)
     takes(ann, 1)
     for _ in 0..2 {
@@ -44,7 +44,7 @@ test "a report cuts an outing short, and the one before can still be looked at" 
       wait(5m)
     }
 
-    _ = ann.send(Server.doubts.raise(1, "Cilia."))
+    reports(ann, 1)
     takes(maren, 4)
     puts(ann, 1, 1)
     takes(ann, 1)
@@ -62,10 +62,9 @@ test "someone who had a grid only before or after the suspect's outing is no clu
     (maren, ann) = (with_marens_grids(), joined("Ann"))
     takes(ann, 2)
     takes(maren, 2)
-    takes(ann, 1)
-    puts(ann, 1, 1)
+    takes_together(ann, [1])
     takes(ann, 2)
-    _ = ann.send(Server.doubts.raise(1, "Cilia."))
+    reports(ann, 1)
     lung = copy about(ann, 0).companions[0]
     expect lung.lanes[0].spells.map(spell => spell.holder) == ["Ann", "Maren", "Ann"]
     expect lung.clues.is_empty()
@@ -77,7 +76,7 @@ test "slots that were exchanged only after the report are no clue" {
     (maren, ann) = (with_marens_grids(), joined("Ann"))
     takes(ann, 1)
     takes(maren, 2)
-    _ = ann.send(Server.doubts.raise(1, "Cilia."))
+    reports(ann, 1)
     puts(ann, 1, 2)
     puts(maren, 2, 1)
     expect about(ann, 0).companions[0].clues.is_empty()
@@ -242,7 +241,8 @@ test "a grid from both outings is listed once, and the one before has its clues 
     (maren, ann, _) = tangled()
     takes(ann, 2)
     wait(7m)
-    tab = maren.open_tab("/doubts/{ann.send(Server.doubts.raise(2, "Hepatocytes."))}")
+    reports(ann, 2)
+    tab = maren.open_tab("/doubts/2")
     expect tab.has_text(css(".alert"), "It was still out when it was reported.")
     expect tab.texts(css(".timeline figcaption")).map(it => it.contains("Reported"))
       == [true, false]
@@ -271,7 +271,7 @@ test "a clue that both outings give is counted once" {
     for grid in [1, 2] { takes(ann, grid) }
     puts(ann, 1, 1)
     takes(ann, 1)
-    _ = ann.send(Server.doubts.raise(1, "Cilia."))
+    reports(ann, 1)
     expect about(ann, 0).companions[0].clues == [:same_hands("Ann")]
   })
 }
@@ -280,11 +280,9 @@ test "a clue that both outings give is counted once" {
 test "a grid from an earlier outing that was found wrong is named with the doubt" with test_tabs {
   play(() => {
     (maren, ann) = (with_marens_grids(), joined("Ann"))
-    for grid in 1..=2 { takes(ann, grid) }
-    for grid in 1..=2 { puts(ann, grid, grid) }
-    takes(ann, 1)
-    puts(ann, 1, 1)
-    _ = ann.send(Server.doubts.raise(1, "Cilia."))
+    takes_together(ann, [1, 2])
+    takes_together(ann, [1])
+    reports(ann, 1)
     inspects(maren, 1, 2, :wrong)
 
     tab = maren.open_tab(each("/doubts/1", "/doubts", "/"))

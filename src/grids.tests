@@ -1,9 +1,8 @@
-import tasks
 import test_tabs { css }
 import server/scenarios { becomes_true, kill, start, wait }
 import ./helpers {
   after_the_swap, clearing, corrects, corrects_preparation, finds_swap, inspection, inspects,
-  joined, line_count, marks, offers, puts, relabels, reports, takes, with_anns_grids,
+  joined, line_count, marks, offers, puts, race, relabels, reports, takes, with_anns_grids,
   with_marens_grids, withdrawal,
 }
 import ./main { play }
@@ -179,17 +178,9 @@ test "a grid ends up marked if a member's new name and a finding of wrong are se
     reports(ann, 1)
     renaming =
       Server.grids.relabel(2, Edit.of(Label { specimen: "Lung" }, Label { specimen: "Lung " }))
-    finding = inspection(maren, 1, 2, :wrong)
-    simulate(only: [], () => {
-      replies = tasks.map_index(2, i => if i == 0 {
-        ann.post_call(renaming)
-      } else {
-        maren.post_call(finding)
-      })
-
-      expect replies[1].status() == 200 and marks(ann)[1] == "wrong specimen"
-      renamed_first = ann.send(Server.grids.one(2)).happenings[1].deed == "relabeled G-002"
-      expect replies[0].status() == if renamed_first { 200 } else { 403 }
-    })
+    statuses = race([ann.new_call(renaming), maren.new_call(inspection(maren, 1, 2, :wrong))])
+    expect statuses[1] == 200 and marks(ann)[1] == "wrong specimen"
+    renamed_first = ann.send(Server.grids.one(2)).happenings[1].deed == "relabeled G-002"
+    expect statuses[0] == if renamed_first { 200 } else { 403 }
   })
 }

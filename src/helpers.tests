@@ -1,11 +1,16 @@
 // What scenes share. A helper that only one file needs stays in that file.
 //
+// `Server.FILE.NAME(…)` makes the call that the page would. A client's `send` sends it and returns
+// the result, or fails as it would on the page. `post_call` returns the whole reply.
+//
 // A verb such as `takes` or `inspects` acts from a screen that has just been drawn. A noun such as
 // `taking` or `inspection` returns that call unsent, for a scene to send late or in a race.
 import calls { Edit, ExportCall, Seen }
+import tasks
 import test_tabs { BrowserTab, css }
 import server/scenarios {
-  Checkpoint, Reply, TestClient, anonymous, as_user, becomes_true, checkpoint, last_as_reply, wait,
+  anonymous, as_user, becomes_true, Call, Checkpoint, checkpoint, last_as_reply, Reply, TestClient,
+  wait,
 }
 import ../share/findings { Finding }
 import ../share/joining { anyone_may_join }
@@ -26,8 +31,6 @@ import ./sample
 
 // ## People
 
-// `Server.FILE.NAME(…)` makes the call that the page would. A client's `send` sends it and returns
-// the result, or fails as it would on the page. `post_call` returns the whole reply.
 pub fn joined(name: Str) -> TestClient {
   if not anyone_may_join { return invited(name).0 }
   since = checkpoint()
@@ -139,8 +142,7 @@ pub fn under_the_beam() -> (TestClient, TestClient) {
   for grid in [1, 2] { takes(ann, grid) }
   wait(10m)
   for grid in [1, 2] { puts(ann, grid, grid) }
-  takes(ann, 3)
-  puts(ann, 3, 3)
+  takes_together(ann, [3])
   for grid in [1, 4] { takes(ann, grid) }
   wait(5m)
   expect ann.send(Server.doubts.raise(1, "Cilia.")) == 1
@@ -237,6 +239,21 @@ pub fn withdrawal(who: TestClient, doubt: Int, grid: Int) -> ExportCall<()> {
 
 pub fn clearing(who: TestClient) -> ExportCall<()> {
   Server.doubts.clear(Seen.of(newest(who).progress), "Swapped back.")
+}
+
+// ## Races
+
+// Sends these calls at once, and returns their replies' statuses. The whole test is run again for
+// each order that's tried.
+pub fn race(rivals: [Call]) -> List<Int> {
+  simulate(only: [], () => tasks.map_index(rivals.size, i => rivals[i].send().status()))
+}
+
+// Races calls of which just one may succeed, and returns that one's position.
+pub fn sole_winner(rivals: [Call]) -> Int {
+  statuses = race(rivals)
+  expect statuses.count(status => status == 200) == 1
+  statuses.find(200) else panic("one succeeded")
 }
 
 // ## Reading the register

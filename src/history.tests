@@ -1,7 +1,7 @@
 import random
 import test_tabs { BrowserTab, css }
 import server/scenarios { becomes_true, TestClient, wait }
-import ./helpers { joined, puts, takes, with_marens_grids, with_sample }
+import ./helpers { joined, puts, takes, takes_together, with_marens_grids, with_sample }
 import ./main { play }
 
 with scenarios
@@ -52,11 +52,7 @@ test "a slot's history has each grid that has been in it, and nothing else" with
 test "a busy slot shows its latest moves, and links to the rest" with test_tabs {
   play(() => {
     maren = with_marens_grids()
-    for _ in 0..2 {
-      takes(maren, 1)
-      puts(maren, 1, 1)
-    }
-
+    for _ in 0..2 { takes_together(maren, [1]) }
     tab = maren.open_tab("/?slot=1")
     expect tab.count(css(".slot-panel .sentence")) == 4
     tab.click("See all 5 moves")

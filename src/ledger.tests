@@ -1,11 +1,11 @@
 // Throwing a grid away. src/moves.tests has the ledger's other changes.
-import tasks
 import test_tabs { BrowserTab, css }
 import server/scenarios { kill, start, TestClient, wait }
 import ./grids
 import ./helpers {
   after_the_swap, clearing, concerns, corrects, inspects, joined, line_count, marks, places, puts,
-  reports, sighting, slot, takes, takes_together, taking, throwing, throws, with_anns_grids,
+  reports, sighting, slot, sole_winner, takes, takes_together, taking, throwing, throws,
+  with_anns_grids,
 }
 import ./history
 import ./main { play }
@@ -137,14 +137,15 @@ fn slot_histories(who: TestClient) -> List<history.Latest> {
 test "of a throwing away, a put and a taking over that are sent at once, just one is recorded" {
   play(() => {
     (_, ann, bo) = in_anns_hands()
-    (people, lines) = ([ann, ann, bo], line_count(ann))
-    rivals = [throwing(ann, 1), Server.moves.put_back(sighting(ann, 1), slot(1)), taking(bo, 1)]
-    simulate(only: [], () => {
-      replies = tasks.map_index(3, i => people[i].post_call(rivals[i]))
-      expect replies.count(reply => reply.status() == 200) == 1 and line_count(ann) == lines + 1
-      expect (ann.send(Server.grids.one(1)).card.whereabouts is :thrown_away(_))
-        == (replies[0].status() == 200)
-    })
+    lines = line_count(ann)
+    winner = sole_winner([
+      ann.new_call(throwing(ann, 1)),
+      ann.new_call(Server.moves.put_back(sighting(ann, 1), slot(1))),
+      bo.new_call(taking(bo, 1)),
+    ])
+
+    expect line_count(ann) == lines + 1
+    expect (ann.send(Server.grids.one(1)).card.whereabouts is :thrown_away(_)) == (winner == 0)
   })
 }
 

@@ -1,7 +1,8 @@
-import tasks
 import test_tabs { css }
 import server/scenarios { anonymous, becomes_true, kill, start, wait, TestClient }
-import ./helpers { joined, manager, places, puts, sighting, slot, takes, taking, with_marens_grids }
+import ./helpers {
+  joined, manager, places, puts, sighting, slot, sole_winner, takes, taking, with_marens_grids,
+}
 import ./main { play }
 
 with scenarios
@@ -50,13 +51,8 @@ test "of four people who reach for one grid, or for one empty slot, just one get
     for i, person in people { takes(person, i + 1) }
     reach = taking(maren, 5)
     fills = [1, 2, 3, 4].map(number => Server.moves.put_back(sighting(maren, number), slot(9)))
-    simulate(only: [], () => {
-      grabs = tasks.map_index(4, i => people[i].post_call(reach))
-      drops = tasks.map_index(4, i => people[i].post_call(fills[i]))
-      expect grabs.count(reply => reply.status() == 200) == 1
-      expect drops.count(reply => reply.status() == 200) == 1
-    })
-
+    _ = sole_winner(people.map(who => who.new_call(reach)))
+    _ = sole_winner(List.filled_by(4, i => people[i].new_call(fills[i])))
     expect places(maren).size == 5 and places(maren).filter(it => it == "A9").size == 1
   })
 }

@@ -15,7 +15,7 @@ import ./evidence
 import ./grids
 import ./helpers {
   add_box, concerns, corrects, corrects_preparation, inspects, joined, manager, offers, on_screen,
-  sighting, takes, throws, withdrawal,
+  reports, sighting, takes, throws, withdrawal,
 }
 import ./history { Happening }
 import ./main { play }
@@ -177,7 +177,7 @@ fn send(client: TestClient, call: Call) {
     :add_note(grid) => client.send(Server.grids.add_note(grid, "Seen"))
     :relabel(grid, true) => corrects(client, grid)
     :relabel(grid, false) => corrects_preparation(client, grid)
-    :report(grid) => _ = client.send(Server.doubts.raise(grid, "Odd"))
+    :report(grid) => reports(client, grid)
     :widen(doubt, back) => client.send(Server.doubts.widen(doubt, back))
     :inspect(doubt, grid, finding) => inspects(client, doubt, grid, finding)
     :withdraw(doubt, grid) => client.send(withdrawal(client, doubt, grid))

@@ -1,5 +1,4 @@
 import calls { ExportCall }
-import tasks
 import test_tabs { BrowserTab, css }
 import server/scenarios { kill, start, TestClient, wait }
 import ../share/texts { Label }
@@ -7,7 +6,7 @@ import ./doubts
 import ./grids
 import ./helpers {
   after_the_swap, clearing, corrects, corrects_preparation, finds_swap, inspection, inspects,
-  joined, line_count, marks, names_on_page, offers, places, puts, reports, slot, takes,
+  joined, line_count, marks, names_on_page, offers, places, puts, reports, slot, sole_winner, takes,
   takes_together, taking, throws, with_anns_grids, with_sample, withdrawal,
 }
 import ./main { play }
@@ -113,14 +112,13 @@ test "of two confirmations and a take that are sent at once, just one is recorde
     (maren, ann) = after_the_swap(is_listed: false)
     reports(ann, 2)
     finds_swap(maren, 2)
-    (people, rivals) =
-      ([maren, maren, ann], [confirmation(maren, 1), confirmation(maren, 2), taking(ann, 2)])
-    simulate(only: [], () => {
-      replies = tasks.map_index(3, i => people[i].post_call(rivals[i]))
-      expect replies.count(reply => reply.status() == 200) == 1
-      expect places(ann)[..2]
-        == if replies[2].status() == 200 { ["A1", "Ann"] } else { ["A2", "A1"] }
-    })
+    winner = sole_winner([
+      maren.new_call(confirmation(maren, 1)),
+      maren.new_call(confirmation(maren, 2)),
+      ann.new_call(taking(ann, 2)),
+    ])
+
+    expect places(ann)[..2] == if winner == 2 { ["A1", "Ann"] } else { ["A2", "A1"] }
   })
 }
 
