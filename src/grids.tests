@@ -67,16 +67,6 @@ test "a corrected label leaves the old one in the history" with test_tabs {
   })
 }
 
-test "a grid's page fits a phone, with the longest label that has no spaces" with test_tabs {
-  play(() => {
-    maren = with_marens_grids()
-    label = Label { specimen: "W".repeat(80), preparation: "W".repeat(160) }
-    tab = maren.open_tab("/grids/{maren.send(Server.moves.register(none, label))}")
-    tab.resize(390, 800)
-    expect not tab.overflows_horizontally(css("html"))
-  })
-}
-
 test "only whoever registered a grid, or a manager, can correct its label" with test_tabs {
   play(() => {
     (maren, ann, bo) = (with_marens_grids(), joined("Ann"), joined("Bo"))

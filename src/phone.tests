@@ -7,7 +7,8 @@ import ./boxes { Lid }
 import ./doubts
 import ./grids
 import ./helpers {
-  finds_swap, inspects, mailed_code, manager, puts, signed_in, slot, takes, throws, with_sample,
+  finds_swap, inspects, mailed_code, manager, puts, signed_in, slot, takes, throws,
+  with_marens_grids, with_sample,
 }
 import ./main { play }
 import ./moves
@@ -78,6 +79,30 @@ test "every screen fits, for the holder of the grids and for someone else" with 
     }
 
     expect too_wide == []
+  })
+}
+
+test "a grid's page fits a phone, with the longest label that has no spaces" with test_tabs {
+  play(() => {
+    maren = with_marens_grids()
+    label = Label { specimen: "W".repeat(80), preparation: "W".repeat(160) }
+    tab = maren.open_tab("/grids/{maren.send(Server.moves.register(none, label))}")
+    tab.resize(390, 800)
+    expect not tab.overflows_horizontally(css("html"))
+  })
+}
+
+test "the sample's screens fit a phone, where a list stands in for the callouts" with test_tabs {
+  play(() => {
+    tab = with_sample().open_tab("/?box=C")
+    tab.resize(390, 800)
+    expect tab.texts(css(".parts-list li")) == ["1 G-019 Apoferritin", "3 G-021 GroEL"]
+    for address in [
+      "/?slot=5", "/grids", "/grids/5", "/doubts", "/doubts/2", "/history", "/people",
+    ] {
+      tab.visit(address)
+      expect not tab.overflows_horizontally(css("html"))
+    }
   })
 }
 

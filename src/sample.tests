@@ -1,7 +1,7 @@
 import test_tabs { css }
 import server/scenarios
 import ./doubts
-import ./helpers { add_box, joined, manager, with_sample }
+import ./helpers { add_box, joined, manager }
 import ./main { play }
 
 with scenarios
@@ -26,20 +26,6 @@ test "a member can't load the sample, and nor can the manager once there's a box
     expect ann.send(Server.sample.load()) fails e and e.kind is :forbidden
     add_box(maren, "Z")
     expect maren.send(Server.sample.load()) fails e and e.message.contains("an empty register")
-  })
-}
-
-test "every screen fits a phone, where a list stands in for the callouts" with test_tabs {
-  play(() => {
-    tab = with_sample().open_tab("/?box=C")
-    tab.resize(390, 800)
-    expect tab.texts(css(".parts-list li")) == ["1 G-019 Apoferritin", "3 G-021 GroEL"]
-    for address in [
-      "/?slot=5", "/grids", "/grids/5", "/doubts", "/doubts/2", "/history", "/people",
-    ] {
-      tab.visit(address)
-      expect not tab.overflows_horizontally(css("html"))
-    }
   })
 }
 

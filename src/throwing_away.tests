@@ -1,6 +1,7 @@
-// Throwing a grid away. src/moves.tests has the ledger's other changes.
+// Throwing a grid away, and the form that warns of its doubts.
 import test_tabs { BrowserTab, css }
 import server/scenarios { kill, start, TestClient, wait }
+import ../share/texts
 import ./grids
 import ./helpers {
   after_the_swap, clearing, concerns, corrects, inspects, joined, line_count, marks, places, puts,
@@ -42,7 +43,7 @@ test "a grid that's thrown away gets one line, stays on record and frees its slo
     expect tab.is_visible("3 in slots, 0 out, and 1 thrown away")
     tab.visit("/")
     expect tab.count(css(".loans li")) == 0 and tab.is_visible("Slot A1: empty")
-    expect bo.send(Server.moves.register(slot(1), Label { specimen: "Skin" })) == 5
+    expect bo.send(Server.moves.register(slot(1), texts.Label { specimen: "Skin" })) == 5
   })
 }
 
@@ -121,12 +122,12 @@ test "a grid that has never had a slot is thrown away, and its number isn't reus
   play(() => {
     ((_, ann), bo) = (with_anns_grids(), joined("Bo"))
     before = slot_histories(ann)
-    expect bo.send(Server.moves.register(none, Label { specimen: "Skin" })) == 5
+    expect bo.send(Server.moves.register(none, texts.Label { specimen: "Skin" })) == 5
     throws(bo, 5)
     expect bo.send(Server.grids.one(5)).happenings.map(it => it.deed)
       == ["threw G-005 away", "registered G-005"]
     expect slot_histories(ann) == before
-    expect ann.send(Server.moves.register(none, Label { specimen: "Hair" })) == 6
+    expect ann.send(Server.moves.register(none, texts.Label { specimen: "Hair" })) == 6
   })
 }
 

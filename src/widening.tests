@@ -1,6 +1,8 @@
+// Widening a doubt to an earlier outing.
 import test_tabs { css }
 import server/scenarios { TestClient }
 import ./bare_state { five_in_slots, stamp, Step, take_step, with_one_outing_doubt }
+import ./doubt_ledger
 import ./doubts
 import ./grids
 import ./helpers {
@@ -8,6 +10,7 @@ import ./helpers {
   with_anns_grids,
 }
 import ./main { play }
+import ./outings
 
 with scenarios
 
@@ -55,8 +58,8 @@ test "a report from under the beam already covers the outing before" {
 
 test "a doubt that was saved when only the last outing counted can be widened to the one before" {
   var db = with_one_outing_doubt()
-  widen(edit db, stamp("bo"), 1, 1)
-  expect doubt(db, 1).added == Map.of_pairs([(2, 1)])
+  doubt_ledger.widen(edit db, stamp("bo"), 1, 1)
+  expect doubt_ledger.doubt(db, 1).added == Map.of_pairs([(2, 1)])
 }
 
 test "a widening adds the grids of each outing, whatever has moved since the report" (
@@ -69,8 +72,8 @@ test "a widening adds the grids of each outing, whatever has moved since the rep
     if step is :note(_) { take_step(edit db, :shift(1)) }
   }
 
-  number = raise(edit db, stamp("ann"), 1, "Cilia.")
-  saved = doubt(db, number)
+  number = doubt_ledger.raise(edit db, stamp("ann"), 1, "Cilia.")
+  saved = doubt_ledger.doubt(db, number)
   for step in later { take_step(edit db, step) }
 
   var expected = Map<Int, Int>()
@@ -81,8 +84,8 @@ test "a widening adds the grids of each outing, whatever has moved since the rep
     }
 
     var widened = copy db
-    widen(edit widened, stamp("bo"), 1, back)
-    expect doubt(widened, 1).added == expected
+    doubt_ledger.widen(edit widened, stamp("bo"), 1, back)
+    expect doubt_ledger.doubt(widened, 1).added == expected
   }
 }
 
