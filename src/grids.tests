@@ -1,12 +1,14 @@
 import test_tabs { css }
-import server/scenarios { becomes_true, kill, start, wait }
+import server/scenarios { becomes_true, kill, start, TestClient, wait }
+import ../share/texts { Title }
 import ./helpers {
-  after_the_swap, clearing, corrects, corrects_preparation, finds_swap, inspection, inspects,
-  joined, line_count, marks, offers, puts, race, relabels, reports, takes, with_anns_grids,
-  with_marens_grids, withdrawal,
+  after_the_swap, clearing, corrects, corrects_preparation, finds_swap, id_of, inspection, inspects,
+  invited, joined, line_count, marks, newest, offers, puts, race, relabels, reports, takes,
+  with_anns_grids, with_marens_grids, withdrawal,
 }
 import ./main { play }
 import ./moves
+import ./people
 
 with scenarios
 
@@ -159,6 +161,44 @@ test "a member's new name doesn't keep a finding settled once what settled it is
     corrects([maren, ann][renamer], 2)
     maren.send(withdrawal(maren, 2, 2))
     expect marks(ann)[1] == mark
+  })
+}
+
+fn renames(who: TestClient, number: Int, specimen: Title) {
+  label = copy who.send(Server.grids.one(number)).card.label
+  relabels(who, number, label, Label { ..label, specimen })
+}
+
+test "a manager's new name settles a finding for good, even if she undoes it and is demoted" {
+  play(() => {
+    ((maren, ann), (deputy, deputy_id)) = (after_the_swap(), invited("Di", :manager))
+    renames(deputy, 2, "Liver")
+    renames(deputy, 2, "Lung")
+    maren.send(Server.people.set_role(deputy_id, :member))
+    kill()
+    start([])
+
+    expect newest(maren).short_list.map(it => (it.card.number, it.standing.is_settled))
+      == [(2, true)]
+    expect offers(maren, 1).is_empty()
+    expect marks(ann) == ["suspect", "to inspect", "", ""]  // G-001's finding still names G-002.
+  })
+}
+
+test "a member's new name settles nothing once she's a manager, but her next one does" {
+  play(() => {
+    (maren, ann) = after_the_swap()
+    reports(ann, 1)
+    inspects(maren, 2, 2, :right)
+    renames(ann, 2, "Left lung")
+    maren.send(Server.people.set_role(id_of(maren, "Ann"), :manager))
+    maren.send(withdrawal(maren, 2, 2))
+    kill()
+    start([])
+
+    expect marks(ann)[1] == "wrong specimen"
+    renames(ann, 2, "Liver")
+    expect marks(ann)[1] == "to inspect"
   })
 }
 

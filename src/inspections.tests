@@ -1,10 +1,12 @@
 import test_tabs { css }
-import server/scenarios { TestClient }
+import server/scenarios { TestClient, wait }
 import ../share/findings { Finding }
+import ../share/texts { Label }
 import ./grids
 import ./helpers {
-  clearing, corrects, corrects_preparation, inspection, inspects, line_count, marks, names_on_page,
-  reports, takes_together, with_anns_grids, withdrawal,
+  after_the_swap, clearing, corrects, corrects_preparation, inspection, inspects, invited,
+  line_count, marks, names_on_page, newest, relabels, reports, takes_together, with_anns_grids,
+  withdrawal,
 }
 import ./main { play }
 
@@ -108,6 +110,52 @@ test "a screen that missed a settling, or the fresh finding after it, decides no
     inspects(maren, 1, 2, :wrong)
     expect maren.send(finding) fails e and e.message.contains("since you looked")
     expect maren.send(cleared) fails e and e.message.contains("since you looked")
+  })
+}
+
+test "a screen that missed a withdrawal and a settling is told what has changed" with test_tabs {
+  play(() => {
+    ((maren, ann), (deputy, _)) = (after_the_swap(), invited("Di", :manager))
+    (button, refusal) = each(
+      ("G-001 has the right specimen", "G-001 has had its finding withdrawn since you looked."),
+      ("G-002 has the right specimen", "The finding on G-002 has changed since you looked."),
+      ("Clear the doubt", "A finding has been made or withdrawn since you looked."),
+    )
+
+    // Her call is held up, so it's from the screen as it was before Di's changes.
+    tab = maren.open_tab("/doubts/1")
+    tab.type("Your note", "Swapped back.")
+    tab.set_network(:late_request(5s))
+    tab.click(button)
+    deputy.send(withdrawal(deputy, 1, 1))
+    relabels(deputy, 2, Label { specimen: "Lung" }, Label { specimen: "Liver" })
+    lines = line_count(ann)
+    wait(20s)
+    expect tab.has_text(css("body"), refusal) and line_count(ann) == lines
+  })
+}
+
+test "a settling doesn't stop a withdrawal or a clearing from a screen that missed it" {
+  play(() => {
+    (maren, ann) = one_found_wrong()
+    from_old_screen = if each(false, true) { withdrawal(maren, 1, 2) } else { clearing(maren) }
+    corrects(maren, 2)
+    lines = line_count(ann)
+    maren.send(from_old_screen)
+    expect line_count(ann) == lines + 1
+  })
+}
+
+test "a first press on Withdraw is stopped if the finding changed under it, but not if it settled"
+    with test_tabs {
+  play(() => {
+    (maren, _) = one_found_wrong()
+    (tab, is_changed) = (maren.open_tab("/doubts/1"), each(false, true))
+    if is_changed { inspects(maren, 1, 2, :right) } else { corrects(maren, 2) }
+    wait(20s)
+    tab.click("Withdraw the finding on G-002")
+    expect tab.has_text(css("body"), "That wasn't saved, because this has changed") == is_changed
+    expect newest(maren).inspected.size == if is_changed { 1 } else { 0 }
   })
 }
 

@@ -72,6 +72,24 @@ test "nor one who differs only by U+2800 or a control character" with scenarios 
   })
 }
 
+test "a disabled account keeps its name, and spacing makes no new one, but a lookalike letter does"
+    with scenarios {
+  play(() => {
+    (maren, (_, ann_id)) = (manager(), invited("Ann"))
+    maren.send(Server.people.set_disabled(ann_id, true))
+    maren.send(Server.people.invite("Jo Ann", "jo@example.com", :member))
+    for twin in ["ANN", "Joann"] {
+      expect maren.send(Server.people.invite(twin, "twin@example.com", :member)) fails e
+        and e.message.starts_with("Someone already has that name")
+    }
+
+    cyrillic = "\u{410}nn"
+    maren.send(Server.people.invite(cyrillic, "twin@example.com", :member))
+    expect maren.send(Server.people.list()).map(it => it.name)
+      == ["Maren", "Ann", "Jo Ann", cyrillic]
+  })
+}
+
 test "a new ADMIN_EMAIL still adds a manager, but not under the old one's name" with scenarios {
   play(() => {
     start(["ADMIN_EMAIL=di@example.com"])

@@ -2,13 +2,15 @@ import calls { ExportCall }
 import test_tabs { BrowserTab, css }
 import server/scenarios { kill, start, TestClient, wait }
 import ../share/texts { Label }
+import ./boxes
 import ./doubts
 import ./grids
 import ./helpers {
-  after_the_swap, clearing, corrects, corrects_preparation, finds_swap, inspection, inspects,
-  joined, line_count, marks, names_on_page, offers, places, puts, reports, slot, sole_winner, takes,
-  takes_together, taking, throws, with_anns_grids, with_sample, withdrawal,
+  add_box, after_the_swap, clearing, corrects, corrects_preparation, finds_swap, inspection,
+  inspects, joined, line_count, marks, names_on_page, offers, places, puts, reports, slot,
+  sole_winner, takes, takes_together, taking, throws, with_anns_grids, with_sample, withdrawal,
 }
+import ./history
 import ./main { play }
 import ./moves
 
@@ -38,6 +40,31 @@ test "a ring of three is put right, which is a move for old screens but isn't an
     reports(ann, 2)
     expect ann.send(Server.doubts.one(2)).short_list.is_empty()
     corrects(ann, 2)  // It's still hers.
+  })
+}
+
+test "a ring across two boxes is in both slots' histories, and its mark goes to the other box" {
+  play(() => {
+    (maren, ann) = with_anns_grids()
+    (a1, c3) = (slot(1), slot(3, box: "C"))
+    add_box(maren, "C", :cryo_4)
+    _ = ann.send(Server.moves.register(c3, Label { specimen: "Skin" }))
+    reports(ann, 1)
+    finds_swap(maren, 1, 1, 5)
+    maren.send(confirmation(maren))
+
+    expect [1, 5].map(grid => ann.send(Server.grids.one(grid)).card.whereabouts)
+      == [:in_slot(c3), :in_slot(a1)]
+    for either in [a1, c3] {
+      expect ann.send(Server.history.of_slot(either)).happenings[..2].map(it => it.deed) == [
+        "put G-005 right, recording it in A1 in place of C3, in doubt 1",
+        "put G-001 right, recording it in C3 in place of A1, in doubt 1",
+      ]
+    }
+
+    expect marks(ann) == ["suspect", "", "", "", ""]
+    expect ann.send(Server.boxes.list()).map(box => (box.code, box.in_doubt))
+      == [("A", 0), ("C", 1)]
   })
 }
 
@@ -189,6 +216,30 @@ test "each ring is offered with its true slots, and is put right by itself" with
     expect places(ann) == ["A1", "A2", "A5", "A3", "A4"]
     tab.click(put_it_right)
     expect places(ann) == ["A2", "A1", "A5", "A3", "A4"]
+  })
+}
+
+test "if a withdrawal leaves two findings that name one grid, both stand, and one makes a ring"
+    with test_tabs {
+  play(() => {
+    (maren, ann) = with_anns_grids()
+    for grid in [1, 4] { reports(ann, grid) }
+    inspects(maren, 1, 1, :specimen_of(2))
+    inspects(maren, 2, 1, :right)
+    inspects(maren, 1, 3, :specimen_of(2))
+    maren.send(withdrawal(maren, 2, 1))
+    tab = maren.open_tab("/doubts/1")
+    expect tab.texts(css("[aria-label=Added] p")) == [
+      "G-002 Lung, now in A2",
+      "Its specimen was found on G-001.",
+      "Its specimen was found on G-003.",
+    ]
+
+    names_on_page(tab, "G-002", "G-001")
+    expect tab.count(css(".ring")) == 1
+    tab.click(put_it_right)
+    expect places(ann) == ["A2", "A1", "A3", "A4"]
+    expect marks(ann) == ["suspect", "to inspect", "wrong specimen", "suspect"]
   })
 }
 

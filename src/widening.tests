@@ -6,7 +6,7 @@ import ./doubt_ledger
 import ./doubts
 import ./grids
 import ./helpers {
-  clearing, line_count, marks, reports, sole_winner, takes_together, under_the_beam,
+  clearing, inspects, line_count, marks, reports, sole_winner, takes_together, under_the_beam,
   with_anns_grids,
 }
 import ./main { play }
@@ -136,5 +136,48 @@ test "a doubt's page says why each grid was added, and the manager inspects them
     tab.click("Clear the doubt")
     tab.visit("/doubts/1?back=3")
     expect tab.count(css(".reason")) == 2 and not tab.is_visible("Widen to this outing")
+  })
+}
+
+test "a grid that's both widened to and named has one chip and one row, with both reasons"
+    with test_tabs {
+  play(() => {
+    (maren, ann) = with_anns_grids()
+    for other in [3, 2] { takes_together(ann, [1, other]) }
+    reports(ann, 1)
+    ann.send(Server.doubts.widen(1, 1))
+    inspects(maren, 1, 1, :specimen_of(3))
+    inspects(maren, 1, 4, :right)
+
+    tab = maren.open_tab("/")
+    expect tab.texts(css(".notice li")) == [
+      "Out at the same time:",
+      "G-002 in A2",
+      "Added:",
+      "G-003 in A3",
+      "Also inspected:",
+      "G-001 in A1 · found with G-003's specimen",
+      "G-004 in A4 · found right",
+    ]
+
+    rows = css(".inquiry > div h2, .inquiry > div li .grid-link, .reason")
+    widened = "Added by widening, since it was out with the suspect on the outing before last."
+    named = "Its specimen was found on G-001."
+    tab.click("Look into doubt 1")
+    expect tab.texts(rows) == [
+      "Its last outing",
+      "The suspect", "G-001 Liver",
+      "Short list: 1 grid", "G-002 Lung",
+      "Added", "G-003 Kidney", widened, named,
+      "Also inspected", "G-004 Heart",
+    ]
+
+    tab.click("Earlier outing")
+    expect tab.texts(rows) == [
+      "The outing before last",
+      "The suspect", "G-001 Liver",
+      "Also out then: 1 grid", "G-003 Kidney", widened, named,
+      "Also inspected", "G-004 Heart",
+    ]
   })
 }
