@@ -43,7 +43,7 @@ pub type Renaming = accepted | settles_finding | refused
 
 pub fn renaming(db: State, user: User, number: Int) -> Renaming {
   claim result
-    == if not highlights.is_known_wrong(db, number) {
+    == if not highlights.is_wrong_in_any_doubt(db, number) {
       :accepted
     } else if user.role >= Role.manager.rank() {
       :settles_finding
@@ -51,7 +51,7 @@ pub fn renaming(db: State, user: User, number: Int) -> Renaming {
       :refused
     }
 
-  if inspections.unsettled(db, number).is_empty() { return :accepted }
+  if inspections.all_doubts_against(db, number).is_empty() { return :accepted }
   if is_manager(user) { :settles_finding } else { :refused }
 }
 

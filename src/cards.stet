@@ -91,7 +91,7 @@ pub fn marks(db: State) -> Map<Int, Mark> {
     every grid: Int {
       every found: Line {
         if db.doubts.row(number) is some(doubt)
-            and highlights.is_found_wrong(doubt, grid)
+            and highlights.has_finding_of_wrong(doubt, grid)
             and highlights.is_finding(db, found, number, grid) {
           result.has(grid) or any line: Line { line > found and highlights.settles(db, line, grid) }
         }
@@ -101,11 +101,11 @@ pub fn marks(db: State) -> Map<Int, Mark> {
 
   // Nobody's grid is marked without a doubt that says why.
   claim every grid, _ in result {
-    highlights.is_left_wrong(db, grid) or any number: Int {
+    highlights.is_wrong_in_any_cleared_doubt(db, grid) or any number: Int {
       db.doubts.row(number) is some(doubt)
         and doubt.cleared is none
         and (doubt.grid == grid
-          or highlights.is_still_wrong(db, number, doubt, grid)
+          or highlights.is_wrong_in_doubt(db, number, doubt, grid)
           or (any other: Int { highlights.names(db, number, doubt, other, grid) })
           or ((doubt.short_list.has(grid) or doubt.added.has(grid))
             and not doubt.findings.has(grid)))
@@ -117,7 +117,9 @@ pub fn marks(db: State) -> Map<Int, Mark> {
   for done, number in open {
     invariant every grid, mark in marked { highlights.is_given(db, grid, mark) }
     invariant every grid: Int {
-      if highlights.is_left_wrong(db, grid) { seriousness(marked, grid) >= Int(Mark.wrong) }
+      if highlights.is_wrong_in_any_cleared_doubt(db, grid) {
+        seriousness(marked, grid) >= Int(Mark.wrong)
+      }
     }
 
     invariant every earlier in open[..done] {
@@ -133,10 +135,13 @@ pub fn marks(db: State) -> Map<Int, Mark> {
 
 // The marks that cleared doubts give.
 fn lasting_marks(db: State) -> Map<Int, Mark> {
-  claim every grid: Int { result.has(grid) == highlights.is_left_wrong(db, grid) }
+  claim every grid: Int {
+    result.has(grid) == highlights.is_wrong_in_any_cleared_doubt(db, grid)
+  }
+
   claim every _, mark in result { mark is :wrong }
 
-  Map.of(inspections.left_wrong(db), grid => (grid, Mark.wrong))
+  Map.of(inspections.wrong_grids_in_cleared_doubts(db), grid => (grid, Mark.wrong))
 }
 
 spec fn seriousness(marked: Map<Int, Mark>, grid: Int) -> Int {
@@ -161,7 +166,7 @@ fn add_marks(db: State, edit marked: Map<Int, Mark>, number: Int, doubt: Doubt) 
   }
 
   mark_each(edit marked, [doubt.grid], :suspect)
-  mark_each(edit marked, inspections.still_wrong(db, number, doubt), :wrong)
+  mark_each(edit marked, inspections.wrong_grids_in_doubt(db, number, doubt), :wrong)
   mark_each(edit marked, inspections.to_inspect(db, number, doubt), :to_inspect)
 }
 

@@ -131,7 +131,7 @@ pub fn inspect(edit db: State, stamp: Stamp, number: Int, grid: Int, finding: Fi
 
 spec fn is_repeat(db: State, number: Int, doubt: Doubt, grid: Int, finding: Finding) -> Bool {
   doubt.findings.get(grid) == finding
-    and (finding is :right or not highlights.is_settled(db, number, grid))
+    and (finding is :right or not highlights.has_settling_since_finding(db, number, grid))
 }
 
 spec fn may_name(db: State, number: Int, doubt: Doubt, grid: Int, finding: Finding) -> Bool {

@@ -247,7 +247,7 @@ fn summary(db: State, user: User, number: Int) -> DoubtSummary {
     added: leads(db, user, number, doubt, added(db, number, doubt)),
     reasons: reasons(db, number, doubt),
     inspected: leads(db, user, number, doubt, doubt.findings.keys()),
-    still_wrong: inspections.still_wrong(db, number, doubt),
+    still_wrong: inspections.wrong_grids_in_doubt(db, number, doubt),
     progress: progress(db, number, doubt),
     clearance: doubt.cleared.map(line => statement(db, line)),
   }

@@ -38,7 +38,7 @@ export query one(user: User, db: State, number: Int) -> GridRecord {
 
   GridRecord {
     card: cards.for_grid(db, user, number),
-    found_wrong_in: findings_on(db, number, inspections.doubts_against(db, number)),
+    found_wrong_in: findings_on(db, number, inspections.cleared_doubts_against(db, number)),
     may_relabel: access.may_relabel(db, user, number),
     renaming: access.renaming(db, user, number),
     happenings: history.of_grid(db, number),
@@ -49,7 +49,7 @@ export query concerns(user: User, db: State, number: Int) -> Concerns {
   claim if succeeds {
     result.mark == highlights.mark_of(db, number)
       and (every doubt: Int {
-        result.findings.any(it => it.0 == doubt) == highlights.holds_against(db, doubt, number)
+        result.findings.any(it => it.0 == doubt) == highlights.is_doubt_against(db, doubt, number)
       })
       and every it in result.findings {
         db.doubts.row(it.0) is some(doubt) and doubt.findings.get(number) == it.1
@@ -58,7 +58,7 @@ export query concerns(user: User, db: State, number: Int) -> Concerns {
 
   Concerns {
     mark: cards.for_grid(db, user, number).mark,
-    findings: findings_on(db, number, inspections.unsettled(db, number)),
+    findings: findings_on(db, number, inspections.all_doubts_against(db, number)),
   }
 }
 
@@ -79,7 +79,7 @@ export mutation relabel(
   change: Edit<Label>,
 ) -> Label {
   // A grid that's known to be wrong keeps its name, unless a manager changes it.
-  claim if user.role < Role.manager.rank() and highlights.is_known_wrong(old db, number) {
+  claim if user.role < Role.manager.rank() and highlights.is_wrong_in_any_doubt(old db, number) {
     db.grids.row(number)?.label.specimen == (old db).grids.row(number)?.label.specimen
   }
 

@@ -13,10 +13,11 @@ pub fn latest_line(db: State, doubt: Int, grid: Int) -> Line? {
   db.history.all_with_key(it => it.finding, (doubt, grid)).keys().last()
 }
 
+// ## What settles a finding
+
 // Whether a grid's finding in this doubt is one of wrong that has since been settled.
 pub fn is_settled(db: State, number: Int, doubt: Doubt, grid: Int) -> Bool {
-  claim result
-    == (highlights.is_found_wrong(doubt, grid) and highlights.is_settled(db, number, grid))
+  claim result == highlights.is_settled(db, number, doubt, grid)
 
   if doubt.findings.get(grid) is (none | some(:right)) { return false }
   found = latest_line(db, number, grid) else return false
@@ -46,18 +47,81 @@ fn stands(db: State, line: Line) -> Bool {
   db.doubts.get(number) is some(doubt) and doubt.findings.get(entry.grid) == finding
 }
 
-// The grids that have an unsettled finding of wrong in a doubt.
-pub fn still_wrong(db: State, number: Int, doubt: Doubt) -> List<Int> {
-  claim every grid: Int {
-    result.has(grid) == highlights.is_still_wrong(db, number, doubt, grid)
-  }
+// ## Unsettled findings
+// A grid is "wrong in" a doubt, and the doubt is "against" it, while the doubt has an unsettled
+// finding of wrong on it. Open and cleared doubts both count, unless the name says "cleared".
 
-  doubt.findings.keys().filter(grid => is_still_wrong(db, number, doubt, grid))
-}
-
-fn is_still_wrong(db: State, number: Int, doubt: Doubt, grid: Int) -> Bool {
+fn is_wrong_in_doubt(db: State, number: Int, doubt: Doubt, grid: Int) -> Bool {
   doubt.findings.get(grid) is some(:wrong | :specimen_of(_))
     and not is_settled(db, number, doubt, grid)
+}
+
+pub fn wrong_grids_in_doubt(db: State, number: Int, doubt: Doubt) -> List<Int> {
+  claim every grid: Int {
+    result.has(grid) == highlights.is_wrong_in_doubt(db, number, doubt, grid)
+  }
+
+  doubt.findings.keys().filter(grid => is_wrong_in_doubt(db, number, doubt, grid))
+}
+
+// A grid that's wrong in several is here for each.
+pub fn wrong_grids_in_cleared_doubts(db: State) -> List<Int> {
+  claim every grid: Int {
+    result.has(grid) == highlights.is_wrong_in_any_cleared_doubt(db, grid)
+  }
+
+  var grids = List<Int>()
+  doubts = cleared_with_wrong(db)
+  for done, (number, doubt) in doubts {
+    invariant every grid: Int {
+      grids.has(grid)
+        == any pair in doubts[..done] { highlights.is_cleared_doubt_against(db, pair.0, grid) }
+    }
+
+    grids.append(wrong_grids_in_doubt(db, number, doubt))
+  }
+
+  grids
+}
+
+// Oldest first.
+pub fn all_doubts_against(db: State, grid: Int) -> List<Int> {
+  claim every number: Int {
+    result.has(number) == highlights.is_doubt_against(db, number, grid)
+  }
+
+  open = db.open_doubts().filter(number => {
+    db.doubts.get(number) is some(doubt) and is_wrong_in_doubt(db, number, doubt, grid)
+  })
+
+  (open + cleared_doubts_against(db, grid)).sorted()
+}
+
+// Oldest first.
+pub fn cleared_doubts_against(db: State, grid: Int) -> List<Int> {
+  claim every number: Int {
+    result.has(number) == highlights.is_cleared_doubt_against(db, number, grid)
+  }
+
+  cleared_with_wrong(db)
+    .filter(((number, doubt)) => wrong_grids_in_doubt(db, number, doubt).has(grid))
+    .map(it => it.0)
+}
+
+fn cleared_with_wrong(db: State) -> List<(Int, Doubt)> {
+  claim every pair in result {
+    db.doubts.row(pair.0) is some(doubt) and identical(doubt, pair.1) and doubt.cleared is not none
+  }
+
+  claim every number: Int {
+    every grid: Int {
+      if highlights.is_cleared_doubt_against(db, number, grid) {
+        result.any(pair => pair.0 == number)
+      }
+    }
+  }
+
+  db.doubts.all_by(it => it.cleared_with_wrong).to_list()
 }
 
 // For each grid whose unsettled finding names another, that other.
@@ -93,59 +157,4 @@ pub fn to_inspect(db: State, number: Int, doubt: Doubt) -> List<Int> {
 
   uninspected = (doubt.short_list + doubt.added.keys()).filter(grid => not doubt.findings.has(grid))
   uninspected + namings(db, number, doubt).values()
-}
-
-// The doubts, open or cleared, that have an unsettled finding of wrong on a grid, oldest first.
-pub fn unsettled(db: State, grid: Int) -> List<Int> {
-  claim every number: Int {
-    result.has(number) == highlights.holds_against(db, number, grid)
-  }
-
-  open = db.open_doubts().filter(number => {
-    db.doubts.get(number) is some(doubt) and is_still_wrong(db, number, doubt, grid)
-  })
-
-  (open + doubts_against(db, grid)).sorted()
-}
-
-// The cleared doubts that keep a grid marked wrong, oldest first.
-pub fn doubts_against(db: State, grid: Int) -> List<Int> {
-  claim every number: Int {
-    result.has(number) == highlights.leaves_wrong(db, number, grid)
-  }
-
-  cleared_with_wrong(db)
-    .filter(((number, doubt)) => still_wrong(db, number, doubt).has(grid))
-    .map(it => it.0)
-}
-
-// The grids that cleared doubts keep marked wrong. One that's in several is here for each.
-pub fn left_wrong(db: State) -> List<Int> {
-  claim every grid: Int { result.has(grid) == highlights.is_left_wrong(db, grid) }
-
-  var grids = List<Int>()
-  doubts = cleared_with_wrong(db)
-  for done, (number, doubt) in doubts {
-    invariant every grid: Int {
-      grids.has(grid) == any pair in doubts[..done] { highlights.leaves_wrong(db, pair.0, grid) }
-    }
-
-    grids.append(still_wrong(db, number, doubt))
-  }
-
-  grids
-}
-
-fn cleared_with_wrong(db: State) -> List<(Int, Doubt)> {
-  claim every pair in result {
-    db.doubts.row(pair.0) is some(doubt) and identical(doubt, pair.1) and doubt.cleared is not none
-  }
-
-  claim every number: Int {
-    every grid: Int {
-      if highlights.leaves_wrong(db, number, grid) { result.any(pair => pair.0 == number) }
-    }
-  }
-
-  db.doubts.all_by(it => it.cleared_with_wrong).to_list()
 }

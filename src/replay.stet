@@ -172,8 +172,8 @@ fn rewind(db: State, suspect: Int, report: Line) -> (Line, Set<Int>)? {
 
 // Whether something has been done to a grid, since a doubt's latest finding about it, that settles
 // a finding of wrong.
-pub fn is_settled(db: State, number: Int, grid: Int) -> Bool {
-  claim result == highlights.is_settled(db, number, grid)
+pub fn has_settling_since_finding(db: State, number: Int, grid: Int) -> Bool {
+  claim result == highlights.has_settling_since_finding(db, number, grid)
 
   lines = db.history.all_with_key(it => it.grid, grid).keys()
   found = lines.last_where(line => is_finding(db, line, number, grid)) else return false

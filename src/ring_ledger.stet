@@ -8,7 +8,7 @@ import ./doubt_ledger
 import ./highlights
 import ./inspections
 import ./ledger { Stamp }
-import ./records { Entry, Grid, Line }
+import ./records { Grid, Line }
 import ./state { State }
 
 // The position before `i`, going round.
@@ -141,7 +141,7 @@ spec fn uses_up_findings(before: State, after: State) -> Bool {
     every doubt: Int {
       every found: Line {
         if has_new_line(before, after, grid) and highlights.is_finding(after, found, doubt, grid) {
-          highlights.is_settled(after, doubt, grid)
+          highlights.has_settling_since_finding(after, doubt, grid)
         }
       }
     }

@@ -290,7 +290,8 @@ pub fn doubt_lines_are_true(before: State, after: State) -> Bool {
       :inspected(_, finding) => was?.cleared is none
         and doubt.findings.get(entry.grid) == finding
         and (finding_of(before, number, entry.grid) != finding
-          or (finding is not :right and replay.is_settled(before, number, entry.grid)))
+          or (finding is not :right
+            and replay.has_settling_since_finding(before, number, entry.grid)))
       :withdrew(_, finding) =>
         finding_of(before, number, entry.grid) == finding and not doubt.findings.has(entry.grid)
       :widened(_, back) => was is some(narrower)
@@ -321,7 +322,7 @@ pub fn rings_are_whole(before: State, after: State) -> Bool {
     some(:specimen_of(named)) = doubt.findings.get(entry.grid) else return false
     next = after.grids.get(named) else return false
     doubt.cleared is none
-      and not replay.is_settled(before, number, entry.grid)
+      and not replay.has_settling_since_finding(before, number, entry.grid)
       and next.place == :in_slot(from)
       and new_entry(before, after, named, next.last_line)?.deed is some(:put_right(told, _, _))
       and told == number

@@ -309,12 +309,12 @@ test "nothing that a member does settles a finding of wrong" {
 test "a finding that a member's new name settled in an earlier release stays settled" {
   var db = with_doubts()
   doubt_ledger.inspect(edit db, stamp("maren"), 2, 2, :wrong)
-  expect inspections.unsettled(db, 2) == [2]
+  expect inspections.all_doubts_against(db, 2) == [2]
   ledger.relabel(edit db, Stamp { by: stamp("ann").by, at: Moment.epoch() }, 2, Label {
     specimen: "Lung",
   })
 
-  expect inspections.unsettled(db, 2) == []
+  expect inspections.all_doubts_against(db, 2) == []
 }
 
 test "a doubt is only cleared with a note" {

@@ -125,7 +125,7 @@ proof fn rotating_follows_findings(
         and entry.deed is :put_right(told, from, _)
         and told == number
         and doubt.findings.get(entry.grid) is some(:specimen_of(named))
-        and not highlights.is_settled(before, number, entry.grid)
+        and not highlights.has_settling_since_finding(before, number, entry.grid)
         and after.grids.row(named) is some(next)
         and next.place == :in_slot(from)
         and before.history.row(next.last_line) is none
