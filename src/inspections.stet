@@ -1,6 +1,6 @@
 // Where a doubt's findings are in the history, and which have been settled since.
 import ./highlights { is_finding }
-import ./records { Doubt, Line }
+import ./records { Doubt, Entry, Line }
 import ./state { State }
 
 // The line of the latest finding about a grid in this doubt, even if that has been withdrawn.
@@ -15,13 +15,24 @@ pub fn latest_line(db: State, doubt: Int, grid: Int) -> Line? {
 
 // ## What settles a finding
 
-// Whether a grid's finding in this doubt is one of wrong that has since been settled.
-pub fn is_settled(db: State, number: Int, doubt: Doubt, grid: Int) -> Bool {
-  claim result == highlights.is_settled(db, number, doubt, grid)
+// Whether this is the kind of line that settles the earlier findings of wrong on its grid. The
+// history's index `settling` has just these lines.
+pub fn can_settle(entry: Entry) -> Bool {
+  match entry.deed {
+    :put_right(_, _, _) => true
+    :relabeled(from, to) => from.specimen != to.specimen and not entry.by_member
+    :inspected(_, finding) => finding is :right
+    else => false
+  }
+}
 
-  if doubt.findings.get(grid) is (none | some(:right)) { return false }
-  found = latest_line(db, number, grid) else return false
-  last_settling(db, grid) is some(line) and line > found
+// Whether a line settles them now. A finding of right no longer does once it has been changed or
+// withdrawn, but no other line can be taken back.
+fn settles(db: State, line: Line) -> Bool {
+  entry = db.history.get(line) else return false
+  if not can_settle(entry) { return false }
+  :inspected(number, finding) = entry.deed else return true
+  db.doubts.get(number) is some(doubt) and doubt.findings.get(entry.grid) == finding
 }
 
 // The latest line that settles a grid's findings of wrong.
@@ -32,19 +43,21 @@ fn last_settling(db: State, grid: Int) -> Line? {
   }
 
   lines = db.history.all_with_key(it => it.settling, grid).keys()
-  prove every line in lines { highlights.settles(db, line, grid) == stands(db, line) }
+  prove every line in lines { highlights.settles(db, line, grid) == settles(db, line) }
   prove every line: Line {
     if highlights.settles(db, line, grid) { lines.has(line) }
   }
 
-  lines.last_where(line => stands(db, line))
+  lines.last_where(line => settles(db, line))
 }
 
-// A finding can be changed or withdrawn, but no other line can be taken back.
-fn stands(db: State, line: Line) -> Bool {
-  entry = db.history.get(line) else return false
-  :inspected(number, finding) = entry.deed else return true
-  db.doubts.get(number) is some(doubt) and doubt.findings.get(entry.grid) == finding
+// Whether a grid's finding in this doubt is one of wrong that has since been settled.
+pub fn is_settled(db: State, number: Int, doubt: Doubt, grid: Int) -> Bool {
+  claim result == highlights.is_settled(db, number, doubt, grid)
+
+  if doubt.findings.get(grid) is (none | some(:right)) { return false }
+  settling = last_settling(db, grid) else return false
+  latest_line(db, number, grid) is some(found) and found < settling
 }
 
 // ## Unsettled findings

@@ -5,8 +5,8 @@ import ../share/texts { Label, SavedNote }
 import ./records { Deed, Entry, Grid, Line, Person, Place }
 import ./state { State }
 
-// Who is acting, and when.
-pub data Stamp { by: Person, at: Moment, by_member: Bool = false }
+// Who is acting, and when. `by_member` has no default, since it decides what a line can settle.
+pub data Stamp { by: Person, at: Moment, by_member: Bool }
 
 pub fn next_line(db: State) -> Line { db.history.size() + 1 }
 

@@ -33,8 +33,9 @@ pub type Deed =
   | put_right(doubt: Int, from: Slot, to: Slot)
   | threw_away(since: Line, reason: SavedNote)
 
-// One line of the history. `by_member` says that its author wasn't a manager then. No earlier
-// release's line says so, and so whatever those settled stays settled.
+// One line of the history. `by_member` says that its author wasn't a manager then. It's false in
+// every line from before saved/0006 added it, when a member's new name could still settle a
+// finding, so whatever those lines settled stays settled.
 pub data Entry { at: Moment, by: Person, grid: Int, deed: Deed, by_member: Bool = false }
 
 // The reason and the manager's note are in the history, at the lines `raised` and `cleared`.
@@ -45,7 +46,8 @@ pub data Doubt {
   findings: Map<Int, Finding> = Map(),  // by grid
   cleared: Line? = none,
 
-  // Whether the short list takes in the outing before the last. No earlier release's does.
+  // Whether the short list takes in the outing before the last. It's false in every doubt from
+  // before saved/0003 added it, when only the last outing counted.
   covers_two_outings: Bool = false,
 
   // Outings are counted back from the suspect's last, which is 0. `added` has each grid that a

@@ -28,7 +28,10 @@ export mutation load(user: User, edit db: State, edit tx: Tx) {
   for (ago, name, act) in sample_data.diary { perform(edit db, made_up(name, tx.now - ago), act) }
 }
 
-fn made_up(name: Str, at: Moment) -> Stamp { Stamp { by: Person { id: none, name }, at } }
+// These people have no roles, and it's a manager who loads their lines.
+fn made_up(name: Str, at: Moment) -> Stamp {
+  Stamp { by: Person { id: none, name }, at, by_member: false }
+}
 
 fn perform(edit db: State, stamp: Stamp, act: Act) {
   match act {

@@ -7,6 +7,7 @@ import ../share/layouts { Slot }
 import ../share/texts { SavedName }
 import ./bench
 import ./highlights
+import ./inspections
 import ./records { Doubt, Entry, Grid, GridBox, Line }
 import ./replay
 import ./roles { Role }
@@ -30,7 +31,7 @@ pub data HistoryIndexes {
   slot: store.Index<(Text, Int)>,
   finding: store.Index<(Int, Int)>,  // by doubt and grid
   put_right: store.Index<Int>,       // by grid
-  settling: store.Index<Int>,        // by grid, the lines that may settle a finding of wrong
+  settling: store.Index<Int>,        // by grid
 }
 
 pub HistoryIndexes is store.Indexes<Line, Entry> {
@@ -44,14 +45,7 @@ pub HistoryIndexes is store.Indexes<Line, Entry> {
       @slot.add((to.box, to.number))
     }
 
-    may_settle = match entry.deed {
-      :put_right(_, _, _) => true
-      :relabeled(from, to) => from.specimen != to.specimen and not entry.by_member
-      :inspected(_, finding) => finding is :right
-      else => false
-    }
-
-    if may_settle { @settling.add(entry.grid) }
+    if inspections.can_settle(entry) { @settling.add(entry.grid) }
   }
 }
 

@@ -140,8 +140,10 @@ test "nobody writes history in another's name, or backdates it" {
   expect broken_by("maren", db => ledger.take_out(edit db, forged, 1)).contains("another's name")
 }
 
+const priya = Stamp { by: Person { id: none, name: "Priya" }, at: Moment.epoch(), by_member: false }
+
 test "made-up people appear only when a manager loads them into an empty register" {
-  made_up = Stamp { by: Person { id: none, name: "Priya" }, at: Moment.epoch() - 1h }
+  made_up = Stamp { ..priya, at: Moment.epoch() - 1h }
   (start, id) = each((State {}, "maren"), (State {}, "ann"), (starting_state(), "maren"))
   broken = broken_from(start, id, db => { _ = ledger.register(edit db, made_up, label) })
   expect broken.is_empty() == (id == "maren" and start.history.size() == 0)
@@ -150,11 +152,7 @@ test "made-up people appear only when a manager loads them into an empty registe
 // `run_rules` always skips the proofs, as the sample does, so this calls the rule itself.
 test "no change but the sample's writes made-up lines, even into an empty register" {
   var after = State {}, tx = saved_state.fake_tx("maren", Moment.epoch(), Role.manager.rank())
-  _ = ledger.register(
-    edit after,
-    Stamp { by: Person { id: none, name: "Priya" }, at: tx.now },
-    label,
-  )
+  _ = ledger.register(edit after, priya, label)
   expect not rules.lines_are_signed(State {}, after, tx)
   tx.skip_proof()
   expect rules.lines_are_signed(State {}, after, tx)
@@ -306,14 +304,15 @@ test "nothing that a member does settles a finding of wrong" {
   expect broken_from(start, id, db => ledger.relabel(edit db, as_manager, 2, lung)) == broken
 }
 
-test "a finding that a member's new name settled in an earlier release stays settled" {
+test "a finding that a member's new name settled before lines had `by_member` stays settled" {
   var db = with_doubts()
   doubt_ledger.inspect(edit db, stamp("maren"), 2, 2, :wrong)
   expect inspections.all_doubts_against(db, 2) == [2]
-  ledger.relabel(edit db, Stamp { by: stamp("ann").by, at: Moment.epoch() }, 2, Label {
-    specimen: "Lung",
-  })
 
+  // Her line is as it was saved then, without `by_member`.
+  renaming = Deed.relabeled(label, Label { specimen: "Lung" })
+  entry = Entry { at: Moment.epoch(), by: stamp("ann").by, grid: 2, deed: renaming }
+  db.history.insert(ledger.next_line(db), entry)
   expect inspections.all_doubts_against(db, 2) == []
 }
 
