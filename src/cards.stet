@@ -80,7 +80,7 @@ pub fn marks(db: State) -> Map<Int, Mark> {
   claim every number: Int {
     if db.doubts.row(number) is some(doubt) and doubt.cleared is none {
       result.get(doubt.grid) == some(:suspect)
-        and every grid in doubt.short_list + doubt.added.keys() {
+        and every grid in doubt.short_list + doubt.from_widening.keys() {
           result.has(grid) or doubt.findings.has(grid)
         }
     }
@@ -107,7 +107,7 @@ pub fn marks(db: State) -> Map<Int, Mark> {
         and (doubt.grid == grid
           or highlights.is_wrong_in_doubt(db, number, doubt, grid)
           or (any other: Int { highlights.names(db, number, doubt, other, grid) })
-          or ((doubt.short_list.has(grid) or doubt.added.has(grid))
+          or ((doubt.short_list.has(grid) or doubt.from_widening.has(grid))
             and not doubt.findings.has(grid)))
     }
   }

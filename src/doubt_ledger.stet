@@ -73,7 +73,8 @@ pub fn widen(edit db: State, stamp: Stamp, number: Int, back: Int) {
       and outings.of_grid(old db, was.grid, was.raised).get(back) is some(earliest)
       and every grid: Int {
         is_met = bench.are_out_together(old db, grid, was.grid, earliest.began, was.raised)
-        now.added.has(grid) == (was.added.has(grid) or (is_met and not was.short_list.has(grid)))
+        now.from_widening.has(grid)
+          == (was.from_widening.has(grid) or (is_met and not was.short_list.has(grid)))
       }
   }
 
@@ -85,7 +86,7 @@ pub fn widen(edit db: State, stamp: Stamp, number: Int, back: Int) {
   if back <= saved.reach() { fail calls.invalid("This doubt already covers that outing.") }
 
   add_unlisted(
-    edit saved.added,
+    edit saved.from_widening,
     saved.short_list,
     outings.met_since(db, saved.grid, earlier, back, saved.raised),
   )
@@ -94,15 +95,15 @@ pub fn widen(edit db: State, stamp: Stamp, number: Int, back: Int) {
   db.doubts.put(number, saved)
 }
 
-fn add_unlisted(edit added: Map<Int, Int>, short_list: [Int], met: Map<Int, Int>) {
-  claim every grid, back in old added { added.get(grid) == back }
+fn add_unlisted(edit widened: Map<Int, Int>, short_list: [Int], met: Map<Int, Int>) {
+  claim every grid, back in old widened { widened.get(grid) == back }
   claim every grid: Int {
-    added.has(grid) == ((old added).has(grid) or (met.has(grid) and not short_list.has(grid)))
+    widened.has(grid) == ((old widened).has(grid) or (met.has(grid) and not short_list.has(grid)))
   }
 
   listed = Set.of(short_list)
   for grid, back in met {
-    if not listed.has(grid) and not added.has(grid) { added[grid] = back }
+    if not listed.has(grid) and not widened.has(grid) { widened[grid] = back }
   }
 }
 

@@ -262,7 +262,7 @@ fn added(db: State, number: Int, doubt: Doubt) -> List<Int> {
 
 fn reasons(db: State, number: Int, doubt: Doubt) -> Map<Int, List<Reason>> {
   var found = Map<Int, List<Reason>>()
-  for grid, back in doubt.added { found[grid] = [:shared_outing(back)] }
+  for grid, back in doubt.from_widening { found[grid] = [:shared_outing(back)] }
   for grid, named in inspections.namings(db, number, doubt) {
     found.get_or_insert(named, []).push(:specimen_on(grid))
   }

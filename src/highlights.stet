@@ -116,7 +116,8 @@ pub spec fn gives(db: State, number: Int, doubt: Doubt, grid: Int, mark: Mark) -
 }
 
 pub spec fn is_to_inspect(db: State, number: Int, doubt: Doubt, grid: Int) -> Bool {
-  ((doubt.short_list.has(grid) or doubt.added.has(grid)) and doubt.findings.get(grid) is none)
+  ((doubt.short_list.has(grid) or doubt.from_widening.has(grid))
+      and doubt.findings.get(grid) is none)
     or any other: Int { names(db, number, doubt, other, grid) }
 }
 

@@ -168,6 +168,7 @@ pub fn to_inspect(db: State, number: Int, doubt: Doubt) -> List<Int> {
     result.has(grid) == highlights.is_to_inspect(db, number, doubt, grid)
   }
 
-  uninspected = (doubt.short_list + doubt.added.keys()).filter(grid => not doubt.findings.has(grid))
+  uninspected =
+    (doubt.short_list + doubt.from_widening.keys()).filter(grid => not doubt.findings.has(grid))
   uninspected + namings(db, number, doubt).values()
 }

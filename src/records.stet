@@ -1,4 +1,5 @@
 // The rows that the server saves.
+import server/store
 import ../share/findings { Finding }
 import ../share/layouts { BoxKind, Slot }
 import ../share/texts { Detail, Label, SavedNote, Title }
@@ -50,11 +51,13 @@ pub data Doubt {
   // before saved/0003 added it, when only the last outing counted.
   covers_two_outings: Bool = false,
 
-  // Outings are counted back from the suspect's last, which is 0. `added` has each grid that a
-  // widening brought in, with the latest outing that it shared.
+  // Outings are counted back from the suspect's last, which is 0. `from_widening` has each grid
+  // that a widening brought in, with the latest outing that it shared.
   widened_to: Int = 0,
-  added: Map<Int, Int> = Map(),
+  from_widening: Map<Int, Int> = Map(),
 }
+
+pub Doubt is store.Row { from_widening as "added" }
 
 // The earliest outing that it covers.
 pub fn Doubt.reach(self) -> Int {

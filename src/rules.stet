@@ -196,7 +196,7 @@ pub fn doubts_stay(before: State, after: State) -> Bool {
       and now.short_list == was.short_list
       and now.covers_two_outings == was.covers_two_outings
       and now.widened_to >= was.widened_to
-      and was.added.all((grid, back) => now.added.get(grid) == back)
+      and was.from_widening.all((grid, back) => now.from_widening.get(grid) == back)
   })
 }
 
@@ -241,14 +241,14 @@ pub fn doubts_are_recorded(before: State, after: State) -> Bool {
       })
 
       if not are_accounted_for { return false }
-      if (doubt.widened_to != was.widened_to or doubt.added != was.added)
+      if (doubt.widened_to != was.widened_to or doubt.from_widening != was.from_widening)
           and not has_new_line(before, after, doubt.grid, :widened(number, doubt.widened_to)) {
         return false
       }
     } else {
       report = new_entry(before, after, doubt.grid, doubt.raised) else return false
       if not (report.deed is :doubted(told, _) and told == number) { return false }
-      if doubt.widened_to != 0 or not doubt.added.is_empty() { return false }
+      if doubt.widened_to != 0 or not doubt.from_widening.is_empty() { return false }
     }
 
     if doubt.cleared is some(line) and new_entry(before, after, doubt.grid, line) is none {

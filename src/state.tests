@@ -369,7 +369,10 @@ test "a member can widen a doubt, with a line that says so, and nobody can undo 
   expect broken_from(start, "maren", db => tell(edit db, 1, :widened(1, each(0, 1)))) == untrue_line
 
   narrow = doubt_ledger.doubt(start, 1)
-  wider = each(Doubt { ..narrow, widened_to: 1 }, Doubt { ..narrow, added: Map.of_pairs([(2, 1)]) })
+  wider = each(
+    Doubt { ..narrow, widened_to: 1 },
+    Doubt { ..narrow, from_widening: Map.of_pairs([(2, 1)]) },
+  )
   expect broken_from(start, "maren", db => db.doubts.put(1, wider)) == missing_line
 
   doubt_ledger.widen(edit start, stamp("bo"), 1, 1)

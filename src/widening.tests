@@ -59,7 +59,7 @@ test "a report from under the beam already covers the outing before" {
 test "a doubt that was saved when only the last outing counted can be widened to the one before" {
   var db = with_one_outing_doubt()
   doubt_ledger.widen(edit db, stamp("bo"), 1, 1)
-  expect doubt_ledger.doubt(db, 1).added == Map.of_pairs([(2, 1)])
+  expect doubt_ledger.doubt(db, 1).from_widening == Map.of_pairs([(2, 1)])
 }
 
 test "a widening adds the grids of each outing, whatever has moved since the report" (
@@ -85,7 +85,7 @@ test "a widening adds the grids of each outing, whatever has moved since the rep
 
     var widened = copy db
     doubt_ledger.widen(edit widened, stamp("bo"), 1, back)
-    expect doubt_ledger.doubt(widened, 1).added == expected
+    expect doubt_ledger.doubt(widened, 1).from_widening == expected
   }
 }
 
