@@ -4,7 +4,7 @@ import server/access_test { Customer }
 import server/scenarios { anonymous, checkpoint, Reply, TestClient }
 import server/two_worlds
 import ../share/texts { Label }
-import ./doubts { Progress }
+import ./doubts
 import ./evidence
 import ./grids
 import ./helpers {
@@ -16,6 +16,7 @@ import ./moves
 import ./people
 import ./reset
 import ./sample
+import ./standings { Progress }
 
 // This fails if a member can use what's only for managers, or if someone who has signed out or left
 // can use anything. It finds each export by itself. The register is meant to be shared.

@@ -5,9 +5,9 @@ import server/backend { User }
 import ../share/layouts { Slot }
 import ./cards { GridCard }
 import ./doubt_ledger
-import ./doubts { Standing }
 import ./outings { Outing, Span }
 import ./records { Doubt, Line, Person }
+import ./standings { Standing }
 import ./state { State }
 
 // The part of an outing that one person had the grid for. `until` is none if they still do.
@@ -122,7 +122,7 @@ fn companion(
     clues.append(found.filter(clue => not clues.has(clue)))
   }
 
-  standing = doubts.standing(db, number, doubt, card.number)
+  standing = standings.standing(db, number, doubt, card.number)
   Companion { card, standing, lanes, together, clues }
 }
 

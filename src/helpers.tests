@@ -19,7 +19,7 @@ import ../share/texts { Label }
 import ./account
 import ./boxes { Lid }
 import ./cards { GridCard, Sighting }
-import ./doubts { DoubtSummary, Recorded, Standing }
+import ./doubts
 import ./grids
 import ./history { Happening }
 import ./moves
@@ -28,6 +28,8 @@ import ./reset
 import ./rings { Offer }
 import ./roles { Role }
 import ./sample
+import ./standings { Recorded, Standing }
+import ./summaries { DoubtSummary }
 
 // ## People
 

@@ -10,7 +10,7 @@ import ../share/layouts { Slot }
 import ../share/texts { Label }
 import ./boxes
 import ./cards { GridCard }
-import ./doubts { Progress, Reason, Standing }
+import ./doubts
 import ./evidence
 import ./grids
 import ./helpers {
@@ -22,6 +22,8 @@ import ./main { play }
 import ./model { Answer, Call, Model, slots, Who }
 import ./moves
 import ./rings { Link, Ring }
+import ./standings { Progress, Standing }
+import ./summaries { Reason }
 
 with scenarios
 

@@ -5,7 +5,10 @@ import widgets/relative_time { RelativeTime }
 import widgets/toasts
 import ../../share/layouts { grid_name }
 import ../../src/cards { GridCard }
-import ../../src/doubts { Lead, Notice, Standing }
+import ../../src/doubts
+import ../../src/notices { Notice }
+import ../../src/standings { Standing }
+import ../../src/summaries { Lead }
 import ./grid_parts { GridLink, PlaceLink }
 import ./layout { FormButtons, NoteField }
 import ./slots { full_name }

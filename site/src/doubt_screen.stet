@@ -7,9 +7,10 @@ import widgets/toasts
 import ../../share/findings { outing_in_words }
 import ../../share/layouts { grid_name }
 import ../../src/account
-import ../../src/doubts { DoubtSummary, Lead, Statement }
+import ../../src/doubts
 import ../../src/evidence { Evidence }
 import ../../src/rings
+import ../../src/summaries { DoubtSummary, Lead, Statement }
 import ./doubt_parts { Leads }
 import ./grid_parts { GridLink, PlaceLink }
 import ./layout { NoteField, Shell }

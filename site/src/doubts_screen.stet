@@ -3,7 +3,8 @@ import fields
 import locale
 import extra/data_table
 import ../../share/layouts { grid_name }
-import ../../src/doubts { ClearedDoubt }
+import ../../src/doubts
+import ../../src/notices { ClearedDoubt }
 import ./doubt_parts { DoubtNotice }
 import ./layout { Shell }
 

@@ -5,6 +5,7 @@ import ../../share/layouts { grid_name }
 import ../../src/cards { GridCard }
 import ../../src/doubts
 import ../../src/grids
+import ../../src/notices { Notice }
 import ./doubt_parts { DoubtNotice, ReportButton }
 import ./drawings { Disc, Flag }
 import ./grid_forms { RelabelDialog }
@@ -56,7 +57,7 @@ view GridScreen(number: Int) at "/grids/{number}" in Shell {
   }
 }
 
-fn involves(doubt: doubts.Notice, number: Int) -> Bool {
+fn involves(doubt: Notice, number: Int) -> Bool {
   doubt.suspect == number
     or doubt.short_list.has(number)
     or doubt.added.has(number)

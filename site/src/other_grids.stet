@@ -1,7 +1,7 @@
 // The grids in a doubt that aren't on the list of the outing that's shown.
 import ../../share/findings { outing_in_words }
 import ../../share/layouts { grid_name }
-import ../../src/doubts { DoubtSummary, Lead, Reason }
+import ../../src/summaries { DoubtSummary, Lead, Reason }
 import ./grid_parts { GridAndPlace }
 import ./verdict { Verdict }
 

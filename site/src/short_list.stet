@@ -1,7 +1,7 @@
 // The grids to inspect for a doubt, with what points to each and what the manager has found.
 import locale
-import ../../src/doubts { Reason }
 import ../../src/evidence { Clue, Companion, Lane }
+import ../../src/summaries { Reason }
 import ./grid_parts { GridAndPlace }
 import ./other_grids { Reasons }
 import ./verdict { Verdict }

@@ -2,7 +2,8 @@
 import calls
 import ../../share/findings { Finding }
 import ../../share/layouts { grid_name }
-import ../../src/doubts { Recorded, Standing }
+import ../../src/doubts
+import ../../src/standings { Recorded, Standing }
 import ./naming_dialog { NamingDialog }
 
 pub view Verdict(standing: Standing, may_inspect: Bool) {

@@ -1,0 +1,54 @@
+// What the page is told of a doubt's findings. The manager sends that back with each decision, to
+// show what she has seen.
+import ../share/findings { Finding }
+import ./inspections
+import ./records { Doubt, Line }
+import ./state { State }
+
+// What a doubt has found on one grid, and at which line. The manager sends it with a new finding.
+// `put_right` is the latest line to have put the grid right, after which it's another disc.
+pub data Standing {
+  doubt: Int,
+  grid: Int,
+  finding: Finding?,
+  line: Line? = none,
+  is_settled: Bool = false,
+  put_right: Line? = none,
+}
+
+// A finding that the manager has seen. "Wrong" wouldn't say which, since hers may have been
+// withdrawn or settled already, and someone else may have found the same since.
+pub data Recorded { doubt: Int, grid: Int, line: Line? }
+
+// What had been found when the manager chose to clear a doubt, and how far back it went.
+pub data Progress { number: Int, findings: List<Recorded>, widened_to: Int = 0 }
+
+pub fn standing(db: State, number: Int, doubt: Doubt, grid: Int) -> Standing {
+  Standing {
+    doubt: number,
+    grid,
+    finding: doubt.findings.get(grid),
+    line: if doubt.findings.has(grid) { inspections.latest_line(db, number, grid) } else { none },
+    is_settled: inspections.is_settled(db, number, doubt, grid),
+    put_right: db.history.all_with_key(it => it.put_right, grid).keys().last(),
+  }
+}
+
+pub fn recorded(db: State, number: Int, grid: Int) -> Recorded {
+  Recorded { doubt: number, grid, line: inspections.latest_line(db, number, grid) }
+}
+
+pub fn progress(db: State, number: Int, doubt: Doubt) -> Progress {
+  findings = doubt.findings.keys().map(grid => recorded(db, number, grid))
+  Progress { number, findings, widened_to: doubt.widened_to }
+}
+
+// Whether the manager has seen all that has been found, and every widening.
+pub spec fn is_current(db: State, seen: Progress, doubt: Doubt) -> Bool {
+  seen.widened_to == doubt.widened_to
+    and seen.findings == doubt.findings.keys().map(grid => Recorded {
+      doubt: seen.number,
+      grid,
+      line: inspections.latest_line(db, seen.number, grid),
+    })
+}
