@@ -9,6 +9,7 @@ import ./evidence
 import ./grids
 import ./helpers {
   add_box, invited, joined, mailed_code, manager, puts, signed_in, slot, takes, throws, with_sample,
+  withdrawal,
 }
 import ./history
 import ./main { play }
@@ -114,6 +115,7 @@ fn try_the_rest(member: TestClient) {
 
   progress = Seen.of(Progress { number: 2, findings: [] })
   expect member.send(Server.doubts.clear(progress, "Fine")) fails _
+  expect member.send(withdrawal(member, 1, 17)) fails e and e.kind is :forbidden
   expect member.send(Server.sample.load()) fails _
   expect add_box(member, "Z") fails _
 }

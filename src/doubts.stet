@@ -9,9 +9,9 @@ import ./access
 import ./doubt_ledger
 import ./inspections
 import ./notices { ClearedDoubt, Notices }
-import ./records { Doubt }
+import ./records { Doubt, Line }
 import ./roles { Role }
-import ./standings { Progress, Recorded, Standing }
+import ./standings { Progress, Standing }
 import ./state { State }
 import ./summaries { DoubtSummary }
 
@@ -64,22 +64,27 @@ export mutation inspect(
   doubt_ledger.inspect(edit db, access.stamp(db, tx), number, grid, finding)
 }
 
-export mutation withdraw(user: User, edit db: State, edit tx: Tx, seen: Seen<Recorded>) {
+// `seen` is the line of the finding that she means.
+export mutation withdraw(
+  user: User,
+  edit db: State,
+  edit tx: Tx,
+  number: Int,
+  grid: Int,
+  seen: Seen<Line?>,
+) {
   claim if succeeds {
     user.role >= Role.manager.rank()
-      and db.doubts.row(seen.value.doubt) is some(now)
-      and not now.findings.has(seen.value.grid)
+      and db.doubts.row(number) is some(now)
+      and not now.findings.has(grid)
   }
 
   // Nobody withdraws a finding that they haven't seen.
-  claim if succeeds {
-    seen.value.line == inspections.latest_line(old db, seen.value.doubt, seen.value.grid)
-  }
+  claim if succeeds { seen.value == inspections.latest_line(old db, number, grid) }
 
   access.check_manager(user, "withdraw a finding")
-  (number, grid) = (seen.value.doubt, seen.value.grid)
-  doubt = doubt_ledger.open_doubt(db, number)
-  seen.check_unchanged(standings.recorded(db, number, grid), message: finding_changed(doubt, grid))
+  message = finding_changed(doubt_ledger.open_doubt(db, number), grid)
+  seen.check_unchanged(inspections.latest_line(db, number, grid), message: message)
   doubt_ledger.withdraw(edit db, access.stamp(db, tx), number, grid)
 }
 

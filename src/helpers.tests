@@ -28,7 +28,7 @@ import ./reset
 import ./rings { Offer }
 import ./roles { Role }
 import ./sample
-import ./standings { Recorded, Standing }
+import ./standings { Standing }
 import ./summaries { DoubtSummary }
 
 // ## People
@@ -236,7 +236,7 @@ pub fn finds_swap(who: TestClient, doubt: Int, one: Int = 1, other: Int = 2) {
 pub fn withdrawal(who: TestClient, doubt: Int, grid: Int) -> ExportCall<()> {
   lines = lines_of(who, grid)
   latest = lines.first_where(it => it.deed.starts_with("found") and it.deed.ends_with(" {doubt}"))
-  Server.doubts.withdraw(Seen.of(Recorded { doubt, grid, line: latest?.line }))
+  Server.doubts.withdraw(doubt, grid, Seen.of(latest?.line))
 }
 
 pub fn clearing(who: TestClient) -> ExportCall<()> {

@@ -5,8 +5,10 @@ import ./inspections
 import ./records { Doubt, Line }
 import ./state { State }
 
-// What a doubt has found on one grid, and at which line. The manager sends it with a new finding.
-// `put_right` is the latest line to have put the grid right, after which it's another disc.
+// What a doubt has found on one grid, if anything. The manager sends it with a new finding.
+// `line` says which finding it is, as "wrong" wouldn't, since someone else may have withdrawn hers
+// and found the same since. `put_right` is the latest line to have put the grid right, after which
+// it's another disc.
 pub data Standing {
   doubt: Int,
   grid: Int,
@@ -16,12 +18,9 @@ pub data Standing {
   put_right: Line? = none,
 }
 
-// A finding that the manager has seen. "Wrong" wouldn't say which, since hers may have been
-// withdrawn or settled already, and someone else may have found the same since.
-pub data Recorded { doubt: Int, grid: Int, line: Line? }
-
-// What had been found when the manager chose to clear a doubt, and how far back it went.
-pub data Progress { number: Int, findings: List<Recorded>, widened_to: Int = 0 }
+// The line of each finding that there was when the manager chose to clear a doubt, and how far back
+// it went.
+pub data Progress { number: Int, findings: List<Line?>, widened_to: Int = 0 }
 
 pub fn standing(db: State, number: Int, doubt: Doubt, grid: Int) -> Standing {
   Standing {
@@ -34,21 +33,14 @@ pub fn standing(db: State, number: Int, doubt: Doubt, grid: Int) -> Standing {
   }
 }
 
-pub fn recorded(db: State, number: Int, grid: Int) -> Recorded {
-  Recorded { doubt: number, grid, line: inspections.latest_line(db, number, grid) }
-}
-
 pub fn progress(db: State, number: Int, doubt: Doubt) -> Progress {
-  findings = doubt.findings.keys().map(grid => recorded(db, number, grid))
+  findings = doubt.findings.keys().map(grid => inspections.latest_line(db, number, grid))
   Progress { number, findings, widened_to: doubt.widened_to }
 }
 
 // Whether the manager has seen all that has been found, and every widening.
 pub spec fn is_current(db: State, seen: Progress, doubt: Doubt) -> Bool {
   seen.widened_to == doubt.widened_to
-    and seen.findings == doubt.findings.keys().map(grid => Recorded {
-      doubt: seen.number,
-      grid,
-      line: inspections.latest_line(db, seen.number, grid),
-    })
+    and seen.findings
+      == doubt.findings.keys().map(grid => inspections.latest_line(db, seen.number, grid))
 }

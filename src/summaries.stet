@@ -44,13 +44,12 @@ pub fn of_doubt(db: State, user: User, number: Int) -> DoubtSummary {
 
   // The page is sent something to draw for each finding that it will say has been seen.
   claim if succeeds {
-    result.inspected.size == result.progress.findings.size and every i in 0..result.inspected.size {
-      (seen, lead) = (result.progress.findings[i], result.inspected[i])
-      lead.card.number == seen.grid
-        and lead.standing.line == seen.line
-        and db.doubts.row(number) is some(saved)
-        and lead.standing.finding == saved.findings.get(seen.grid)
-    }
+    db.doubts.row(number) is some(saved)
+      and result.inspected.map(lead => lead.card.number) == saved.findings.keys()
+      and result.inspected.map(lead => lead.standing.line) == result.progress.findings
+      and every lead in result.inspected {
+        lead.standing.finding == saved.findings.get(lead.card.number)
+      }
   }
 
   doubt = doubt_ledger.doubt(db, number)

@@ -3,7 +3,7 @@ import calls
 import ../../share/findings { Finding }
 import ../../share/layouts { grid_name }
 import ../../src/doubts
-import ../../src/standings { Recorded, Standing }
+import ../../src/standings { Standing }
 import ./naming_dialog { NamingDialog }
 
 pub view Verdict(standing: Standing, may_inspect: Bool) {
@@ -69,13 +69,12 @@ view FindingButtons(standing: Standing) {
 }
 
 view WithdrawButton(standing: Standing) {
-  live decision =
-    calls.deciding_on(Recorded { doubt: standing.doubt, grid: standing.grid, line: standing.line })
+  live decision = calls.deciding_on(standing.line)
 
   <button
     class="small"
     aria-label="Withdraw the finding on {grid_name(standing.grid)}"
-    on.click={await Server.doubts.withdraw(@decision.seen)}
+    on.click={await Server.doubts.withdraw(standing.doubt, standing.grid, @decision.seen)}
   >
     "Withdraw the finding"
   </button>
