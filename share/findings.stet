@@ -10,6 +10,14 @@ pub table Finding.in_words(self) -> Text {
   :specimen_of(grid) => "{grid_name(grid)}'s specimen"
 }
 
+// What one doubt has to say of one grid. The page is told of a doubt's findings in this shape.
+pub type Outcome = uninspected | found(finding: Finding) | settled(finding: Finding)
+
+pub table Outcome.finding(self) -> Finding? {
+  :uninspected                         => none
+  :found(finding) or :settled(finding) => finding
+}
+
 // From the least serious to the most. A grid that's in several doubts has the most serious.
 pub table Mark | words: Str {
   unmarked     | ""

@@ -42,7 +42,7 @@ export mutation inspect(
   // Nobody overrules a finding that they haven't seen.
   claim if succeeds {
     (old db).doubts.row(seen.value.doubt) is some(was)
-      and was.findings.get(seen.value.grid) == seen.value.finding
+      and was.findings.get(seen.value.grid) == seen.value.outcome.finding()
       and seen.value == standings.standing(old db, seen.value.doubt, was, seen.value.grid)
       and db.doubts.row(seen.value.doubt) is some(now)
       and now.findings.get(seen.value.grid) == finding

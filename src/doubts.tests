@@ -359,7 +359,7 @@ test "a finding can be changed and withdrawn on the doubt's page, whichever outi
     inspects(maren, 1, grid, :wrong)
     tab = maren.open_tab("/doubts/1?back={each(0, 1)}")
     tab.click("G-00{grid} has the right specimen")
-    expect newest(maren).inspected.map(it => it.standing.finding) == [some(:right)]
+    expect newest(maren).inspected.map(it => it.standing.outcome) == [:found(:right)]
     tab.click("Withdraw the finding on G-00{grid}")
     expect newest(maren).inspected.is_empty()
   })
@@ -394,7 +394,8 @@ test "a finding is saved just if that grid's is still the one that the manager s
     wait(20s)
 
     is_stale = other_grid == 2 and shown != theirs
-    expect newest(maren).short_list[0].standing.finding == if is_stale { theirs } else { hers }
+    expect newest(maren).short_list[0].standing.outcome
+      == :found(if is_stale { theirs } else { hers })
     expect tab.has_text(css("body"), "since you looked") == is_stale
   })
 }

@@ -178,8 +178,8 @@ test "a manager's new name settles a finding for good, even if she undoes it and
     kill()
     start([])
 
-    expect newest(maren).short_list.map(it => (it.card.number, it.standing.is_settled))
-      == [(2, true)]
+    expect newest(maren).short_list.map(it => (it.card.number, it.standing.outcome))
+      == [(2, :settled(:specimen_of(1)))]
     expect offers(maren, 1).is_empty()
     expect marks(ann) == ["suspect", "to inspect", "", ""]  // G-001's finding still names G-002.
   })

@@ -218,7 +218,7 @@ pub fn inspection(who: TestClient, doubt: Int, grid: Int, finding: Finding) -> E
   shown = on_screen(who, doubt)
   lead = (shown?.inspected else []).first_where(it => it.card.number == grid)
   put_right = lines_of(who, grid).first_where(it => it.deed.contains("right, recording"))?.line
-  seen = lead?.standing else Standing { doubt, grid, finding: none, put_right }
+  seen = lead?.standing else Standing { doubt, grid, put_right }
   Server.doubts.inspect(Seen.of(seen), finding)
 }
 

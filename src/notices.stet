@@ -1,15 +1,15 @@
 // What the screens that list doubts are told: a notice for each open one, and a row for each that's
 // cleared. Every screen downloads the notices, so they're kept small.
 import server/backend { User }
-import ../share/findings { Finding }
+import ../share/findings { Outcome }
 import ./cards { GridCard }
 import ./doubt_ledger
-import ./inspections
 import ./ledger
+import ./standings
 import ./state { State }
 import ./summaries { Statement }
 
-// An open doubt, with its grids by number.
+// An open doubt, with its grids by number. `findings` leaves out the grids that have none.
 pub data Notice {
   key number: Int,
   suspect: Int,
@@ -17,8 +17,7 @@ pub data Notice {
   short_list: List<Int>,
   covers_two_outings: Bool,
   added: List<Int>,
-  findings: List<(Int, Finding)>,
-  settled: List<Int>,
+  findings: List<(Int, Outcome)>,
 }
 
 // The newest doubt is first. `cards` has each grid once, however many of the doubts name it.
@@ -42,7 +41,8 @@ fn notice(db: State, number: Int) -> Notice {
     db.doubts.row(number) is some(saved)
       and result.suspect == saved.grid
       and result.short_list == saved.short_list
-      and result.findings == saved.findings.entry_list().map(it => (it.key, it.value))
+      and result.findings.map(it => it.0) == saved.findings.keys()
+      and every it in result.findings { it.1.finding() == saved.findings.get(it.0) }
   }
 
   doubt = doubt_ledger.doubt(db, number)
@@ -53,8 +53,7 @@ fn notice(db: State, number: Int) -> Notice {
     short_list: doubt.short_list,
     covers_two_outings: doubt.covers_two_outings,
     added: summaries.added(db, number, doubt),
-    findings: doubt.findings.map((grid, finding) => (grid, finding)),
-    settled: doubt.findings.keys().filter(grid => inspections.is_settled(db, number, doubt, grid)),
+    findings: doubt.findings.keys().map(grid => (grid, standings.outcome(db, number, doubt, grid))),
   }
 }
 

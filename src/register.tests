@@ -5,7 +5,7 @@ import random
 import test_tabs
 import extra/data_table { Query }
 import server/scenarios { kill, start, TestClient, wait }
-import ../share/findings { Finding }
+import ../share/findings { Outcome }
 import ../share/layouts { Slot }
 import ../share/texts { Label }
 import ./boxes
@@ -221,16 +221,17 @@ fn expected_words(model: Model, grid: Int) -> Text {
   "{grid} {place} {model.mark(grid).name}"
 }
 
-fn lead(card: GridCard, standing: Standing) -> (Text, Finding?, Bool) {
-  (in_words(card), standing.finding, standing.is_settled)
+fn lead(card: GridCard, standing: Standing) -> (Text, Outcome) {
+  (in_words(card), standing.outcome)
 }
 
-fn expected_lead(model: Model, number: Int, grid: Int) -> (Text, Finding?, Bool) {
-  (
-    expected_words(model, grid),
-    model.doubts[number].found.get(grid),
-    model.is_settled(number, grid),
-  )
+fn expected_lead(model: Model, number: Int, grid: Int) -> (Text, Outcome) {
+  (expected_words(model, grid), expected_outcome(model, number, grid))
+}
+
+fn expected_outcome(model: Model, number: Int, grid: Int) -> Outcome {
+  finding = model.doubts[number].found.get(grid) else return :uninspected
+  if model.is_settled(number, grid) { :settled(finding) } else { :found(finding) }
 }
 
 fn expected_reasons(model: Model, number: Int, grid: Int) -> List<Reason> {
@@ -280,9 +281,8 @@ fn compare_doubts(client: TestClient, model: Model) {
   for notice in open.doubts {
     doubt = model.doubts[notice.number]
     expect notice.suspect == doubt.suspect and notice.short_list == doubt.short_list
-    expect Map.of_pairs(notice.findings) == doubt.found
-    expect notice.settled.sorted()
-      == model.grids.keys().filter(it => model.is_settled(notice.number, it))
+    expect notice.findings.sorted_by(it => it.0)
+      == doubt.found.keys().sorted().map(it => (it, expected_outcome(model, notice.number, it)))
     expect notice.added == model.added(notice.number)
     for grid in doubt.short_list + notice.added + doubt.found.keys() + [doubt.suspect] {
       expect in_words(open.cards[grid]) == expected_words(model, grid)

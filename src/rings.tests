@@ -111,7 +111,7 @@ test "a swap that two doubts have found is put right just once" {
     finds_swap(maren, 2)
     confirmations = [confirmation(maren, 1), confirmation(maren, 2)]
     maren.send(confirmations[0])
-    expect maren.send(Server.doubts.one(2)).inspected.all(it => it.standing.is_settled)
+    expect maren.send(Server.doubts.one(2)).inspected.all(it => it.standing.outcome is :settled(_))
     expect offers(maren, 1).is_empty() and offers(maren, 2).is_empty()
     for call in confirmations { expect maren.send(call) fails _ }
     expect places(ann) == ["A2", "A1", "A3", "A4"]

@@ -1,20 +1,18 @@
 // What the page is told of a doubt's findings. The manager sends that back with each decision, to
 // show what she has seen.
-import ../share/findings { Finding }
+import ../share/findings { Outcome }
 import ./inspections
 import ./records { Doubt, Line }
 import ./state { State }
 
-// What a doubt has found on one grid, if anything. The manager sends it with a new finding.
-// `line` says which finding it is, as "wrong" wouldn't, since someone else may have withdrawn hers
-// and found the same since. `put_right` is the latest line to have put the grid right, after which
-// it's another disc.
+// Where one grid stands in a doubt, which the manager sends with a new finding. `line` says which
+// finding she saw. "Wrong" wouldn't, since someone may have withdrawn that and found the same
+// again. `put_right` is the latest line to have put the grid right, after which it's another disc.
 pub data Standing {
   doubt: Int,
   grid: Int,
-  finding: Finding?,
+  outcome: Outcome = :uninspected,
   line: Line? = none,
-  is_settled: Bool = false,
   put_right: Line? = none,
 }
 
@@ -22,13 +20,17 @@ pub data Standing {
 // it went.
 pub data Progress { number: Int, findings: List<Line?>, widened_to: Int = 0 }
 
+pub fn outcome(db: State, number: Int, doubt: Doubt, grid: Int) -> Outcome {
+  finding = doubt.findings.get(grid) else return :uninspected
+  if inspections.is_settled(db, number, doubt, grid) { :settled(finding) } else { :found(finding) }
+}
+
 pub fn standing(db: State, number: Int, doubt: Doubt, grid: Int) -> Standing {
   Standing {
     doubt: number,
     grid,
-    finding: doubt.findings.get(grid),
+    outcome: outcome(db, number, doubt, grid),
     line: if doubt.findings.has(grid) { inspections.latest_line(db, number, grid) } else { none },
-    is_settled: inspections.is_settled(db, number, doubt, grid),
     put_right: db.history.all_with_key(it => it.put_right, grid).keys().last(),
   }
 }

@@ -48,7 +48,7 @@ pub fn of_doubt(db: State, user: User, number: Int) -> DoubtSummary {
       and result.inspected.map(lead => lead.card.number) == saved.findings.keys()
       and result.inspected.map(lead => lead.standing.line) == result.progress.findings
       and every lead in result.inspected {
-        lead.standing.finding == saved.findings.get(lead.card.number)
+        lead.standing.outcome.finding() == saved.findings.get(lead.card.number)
       }
   }
 

@@ -88,7 +88,7 @@ def check_ring(maren):
     grids = [maren.register(slot) for slot in slots]
     doubt = maren.call("doubts/raise", grid=grids[0], reason="Odd.")
     for grid, named in zip(grids, grids[1:] + grids[:1]):
-        seen = {"doubt": doubt, "grid": grid, "finding": None}
+        seen = {"doubt": doubt, "grid": grid, "outcome": "uninspected"}
         maren.quickly("doubts/inspect", seen=seen, finding={"specimen_of": named})
 
     # Each is then taken out and put back, so the offer has to warn of them all.

@@ -3,16 +3,15 @@ import icons { Icon }
 import widgets/dialog
 import widgets/relative_time { RelativeTime }
 import widgets/toasts
+import ../../share/findings { Outcome }
 import ../../share/layouts { grid_name }
 import ../../src/cards { GridCard }
 import ../../src/doubts
 import ../../src/notices { Notice }
-import ../../src/standings { Standing }
-import ../../src/summaries { Lead }
 import ./grid_parts { GridLink, PlaceLink }
 import ./layout { FormButtons, NoteField }
 import ./slots { full_name }
-import ./verdict { finding_in_words }
+import ./verdict { outcome_in_words }
 
 // The dialog keeps the grid that it was opened for, even if another then takes its slot.
 var reporting: GridCard? = none
@@ -48,24 +47,13 @@ pub view ReportDialog() {
   </dialog.Dialog>
 }
 
-fn leads_of(grids: [Int], doubt: Notice, cards: Map<Int, GridCard>) -> List<Lead> {
-  (findings, settled) = (Map.of_pairs(doubt.findings), Set.of(doubt.settled))
-  grids.map(grid => {
-    (finding, is_settled) = (findings.get(grid), settled.has(grid))
-    Lead {
-      card: cards[grid],
-      standing: Standing { doubt: doubt.number, grid, finding, is_settled },
-    }
-  })
-}
-
 pub view DoubtNotice(doubt: Notice, cards: Map<Int, GridCard>) {
   live suspect = cards[doubt.suspect]
-  live listed = leads_of(doubt.short_list, doubt, cards)
-  live added = leads_of(doubt.added, doubt, cards)
+  live listed = doubt.short_list.map(grid => cards[grid])
+  live added = doubt.added.map(grid => cards[grid])
   live placed = Set.of(doubt.short_list + doubt.added)
-  live others = doubt.findings.map(found => found.0).filter(grid => not @placed.has(grid))
-  live unlisted = leads_of(@others, doubt, cards)
+  live unlisted = doubt.findings.filter(it => not @placed.has(it.0)).map(it => cards[it.0])
+  live outcomes = Map.of_pairs(doubt.findings)
 
   <article class="notice" aria-label="Doubt {doubt.number}">
     <p>
@@ -85,35 +73,46 @@ pub view DoubtNotice(doubt: Notice, cards: Map<Int, GridCard>) {
         "No other grid was out during its last {outings}, but an earlier one may show more."
       </p>
     } else {
-      <Leads aria-label="Short list" heading="Out at the same time:" leads={@listed}/>
+      <Chips
+        aria-label="Short list"
+        heading="Out at the same time:"
+        cards={@listed}
+        outcomes={@outcomes}
+      />
     }
-    <Leads aria-label="Added" heading="Added:" leads={@added}/>
-    <Leads aria-label="Also inspected" heading="Also inspected:" leads={@unlisted}/>
+    <Chips aria-label="Added" heading="Added:" cards={@added} outcomes={@outcomes}/>
+    <Chips
+      aria-label="Also inspected"
+      heading="Also inspected:"
+      cards={@unlisted}
+      outcomes={@outcomes}
+    />
     <a class="button small" href="/doubts/{doubt.number}">"Look into doubt {doubt.number}"</a>
   </article>
 }
 
-pub view Leads(heading: Str, leads: List<Lead>, ...ul) {
-  if leads.is_empty() { return }
+// A chip for each of these grids. One that isn't in `outcomes` hasn't been inspected.
+pub view Chips(heading: Str, cards: List<GridCard>, outcomes: Map<Int, Outcome>, ...ul) {
+  if cards.is_empty() { return }
   <ul class="leads" ...>
     <li class="hint">{heading}</li>
-    for lead in leads key lead.card.number { <LeadChip lead={lead}/> }
+    for card in cards {
+      <Chip card={card} outcome={outcomes.get(card.number) else :uninspected}/>
+    }
   </ul>
 }
 
-view LeadChip(lead: Lead) {
-  live tone: Literal = match lead.standing.finding {
-    none => "unseen"
-    some(:wrong | :specimen_of(_)) if not lead.standing.is_settled => "wrong"
-    else => if lead.card.mark is :to_inspect { "unseen" } else { "done" }
+view Chip(card: GridCard, outcome: Outcome) {
+  live tone: Literal = match outcome {
+    :uninspected => "unseen"
+    :found(:wrong | :specimen_of(_)) => "wrong"
+    else => if card.mark is :to_inspect { "unseen" } else { "done" }
   }
 
-  <li class="lead lead-{@tone}" data-tip={lead.card.label.specimen}>
-    <code>{grid_name(lead.card.number)}</code>
+  <li class="lead lead-{@tone}" data-tip={card.label.specimen}>
+    <code>{grid_name(card.number)}</code>
     " "
-    <PlaceLink whereabouts={lead.card.whereabouts}/>
-    if lead.standing.finding is some(finding) {
-      " · {finding_in_words(finding, lead.standing.is_settled)}"
-    }
+    <PlaceLink whereabouts={card.whereabouts}/>
+    if outcome is not :uninspected { " · {outcome_in_words(outcome)}" }
   </li>
 }

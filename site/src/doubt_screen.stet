@@ -11,7 +11,7 @@ import ../../src/doubts
 import ../../src/evidence { Evidence }
 import ../../src/rings
 import ../../src/summaries { DoubtSummary, Lead, Statement }
-import ./doubt_parts { Leads }
+import ./doubt_parts { Chips }
 import ./grid_parts { GridLink, PlaceLink }
 import ./layout { NoteField, Shell }
 import ./other_grids { OtherGrids, SuspectRow }
@@ -44,7 +44,12 @@ view DoubtScreen(number: Int, edit back: Int = 0) at "/doubts/{number}" in Shell
     <Quotation verb="Reported" statement={@doubt.report}/>
     <Inquiry doubt={@doubt} evidence={@evidence} may_inspect={@may_decide} on.step={@back = value}/>
     <aside class="stack" tabindex="-1">
-      <Leads aria-label="Findings" heading="Inspected, from any outing:" leads={@doubt.inspected}/>
+      <Chips
+        aria-label="Findings"
+        heading="Inspected, from any outing:"
+        cards={@doubt.inspected.map(lead => lead.card)}
+        outcomes={Map.of(@doubt.inspected, lead => (lead.card.number, lead.standing.outcome))}
+      />
       if @doubt.clearance is some(clearance) {
         <Quotation verb="Cleared" statement={clearance} class="cleared"/>
       } else if @may_decide {
@@ -209,7 +214,7 @@ view ClearForm(doubt: DoubtSummary) {
 }
 
 view Uninspected(leads: List<Lead>, which: Str) {
-  live unseen = leads.count(lead => lead.standing.finding is none)
+  live unseen = leads.count(lead => lead.standing.outcome is :uninspected)
 
   if @unseen > 0 {
     <p class="hint">"Not yet inspected: {@unseen} of {leads.size} {which}."</p>

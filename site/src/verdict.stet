@@ -1,6 +1,6 @@
 // What has been found on one grid, and the buttons with which the manager changes that.
 import calls
-import ../../share/findings { Finding }
+import ../../share/findings { Finding, Outcome }
 import ../../share/layouts { grid_name }
 import ../../src/doubts
 import ../../src/standings { Standing }
@@ -8,12 +8,12 @@ import ./naming_dialog { NamingDialog }
 
 pub view Verdict(standing: Standing, may_inspect: Bool) {
   <div class="verdict">
-    if not may_inspect or standing.is_settled or standing.finding is some(:specimen_of(_)) {
-      <FindingBadge standing={standing}/>
+    if not may_inspect or standing.outcome is (:settled(_) | :found(:specimen_of(_))) {
+      <FindingBadge outcome={standing.outcome}/>
     }
     if may_inspect {
       <FindingButtons standing={standing}/>
-      if standing.finding is not none { <WithdrawButton standing={standing}/> }
+      if standing.outcome is not :uninspected { <WithdrawButton standing={standing}/> }
     }
   </div>
 }
@@ -23,10 +23,9 @@ view FindingButtons(standing: Standing) {
   var is_naming = false
   live decision = calls.deciding_on(standing)
   live name = grid_name(standing.grid)
-  live current: Finding? = if standing.is_settled { none } else { standing.finding }
 
   // Pressing "Wrong specimen" again doesn't forget whose it was.
-  live wrong: Finding = if @current is some(:specimen_of(named)) {
+  live wrong: Finding = if standing.outcome is :found(:specimen_of(named)) {
     :specimen_of(named)
   } else {
     :wrong
@@ -34,12 +33,11 @@ view FindingButtons(standing: Standing) {
 
   fn record(finding: Finding) { await Server.doubts.inspect(@decision.seen, finding) }
 
-  // These use `is`, since on a page Stet 56 finds an empty `current` equal to `some(:right)`.
   <div class="segmented" role="group" aria-label="What's on {@name}">
     <button
       class="finding-right"
       aria-label="{@name} has the right specimen"
-      aria-pressed={@current is some(:right)}
+      aria-pressed={standing.outcome is :found(:right)}
       on.click={await record(:right)}
     >
       "Right specimen"
@@ -47,7 +45,7 @@ view FindingButtons(standing: Standing) {
     <button
       class="finding-wrong"
       aria-label="{@name} has the wrong specimen"
-      aria-pressed={@current is some(:wrong | :specimen_of(_))}
+      aria-pressed={standing.outcome is :found(:wrong | :specimen_of(_))}
       on.click={await record(@wrong)}
     >
       "Wrong specimen"
@@ -80,26 +78,23 @@ view WithdrawButton(standing: Standing) {
   </button>
 }
 
-view FindingBadge(standing: Standing) {
-  if standing.finding is some(finding) {
-    <span
-      class="badge"
-      class.success={finding is :right}
-      class.danger={finding is not :right and not standing.is_settled}
-    >
-      {finding_in_words(finding, standing.is_settled)}
-    </span>
-  } else {
-    <span class="badge">"not inspected"</span>
-  }
+view FindingBadge(outcome: Outcome) {
+  <span
+    class="badge"
+    class.success={outcome is :found(:right)}
+    class.danger={outcome is :found(:wrong | :specimen_of(_))}
+  >
+    {outcome_in_words(outcome)}
+  </span>
 }
 
-pub fn finding_in_words(finding: Finding, is_settled: Bool) -> Text {
+pub fn outcome_in_words(outcome: Outcome) -> Text {
+  finding = outcome.finding() else return "not inspected"
   found = match finding {
     :right => "found right"
     :wrong => "found wrong"
     :specimen_of(_) => "found with {finding.in_words()}"
   }
 
-  if is_settled { "{found}, settled" } else { found }
+  if outcome is :settled(_) { "{found}, settled" } else { found }
 }
