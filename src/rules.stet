@@ -4,7 +4,7 @@ import server/saved_state { Tx }
 import ../share/findings { Finding }
 import ../share/texts { has_words }
 import ./names
-import ./records { Deed, Entry, Grid, Line }
+import ./records { Deed, Doubt, Entry, Grid, Line }
 import ./replay
 import ./roles
 import ./state { State }
@@ -77,15 +77,21 @@ pub fn changes_are_recorded(before: State, after: State) -> Bool {
     grid = new_grid else return true
     last = new_entry(before, after, number, grid.last_line) else return false
     was = old_grid else return is_newcomer_recorded(before, after, number, grid, last)
-    is_put_right = last.deed is :put_right(_, from, to)
-      and was.place == :in_slot(from)
-      and grid.place == :in_slot(to)
-    is_thrown_away = last.deed is :threw_away(_, _) and grid.place == :thrown_away(last.by)
-    is_move = (last.deed == :moved(was.place, grid.place) or is_put_right or is_thrown_away)
-      and grid.label == was.label
-    is_relabeling = last.deed == :relabeled(was.label, grid.label) and grid.place == was.place
-    grid.first_line == was.first_line and (is_move or is_relabeling)
+    grid.first_line == was.first_line and tells_of_change(last, was, grid)
   })
+}
+
+// A line changes a grid's place or its label, and never both.
+fn tells_of_change(entry: Entry, was: Grid, now: Grid) -> Bool {
+  has_same_label = now.label == was.label
+  match entry.deed {
+    :moved(from, to) => was.place == from and now.place == to and has_same_label
+    :put_right(_, from, to) =>
+      was.place == :in_slot(from) and now.place == :in_slot(to) and has_same_label
+    :threw_away(_, _) => now.place == :thrown_away(entry.by) and has_same_label
+    :relabeled(from, to) => was.label == from and now.label == to and now.place == was.place
+    else => false
+  }
 }
 
 // A grid may be registered and put away in one change, so this looks at its first and last lines.
@@ -230,36 +236,60 @@ pub fn clearing_has_note(before: State, after: State) -> Bool {
   })
 }
 
-// A new doubt, a widening, each change to its findings and its clearing all have a new line that
-// says so. `clearing_has_note` reads what the clearing's line says.
+// Each kind of change to a doubt has a new line that says so.
 pub fn doubts_are_recorded(before: State, after: State) -> Bool {
   after.doubts.all_changes(before.doubts, (number, old_doubt, new_doubt) => {
     doubt = new_doubt else return true
-    if old_doubt is some(was) {
-      are_accounted_for = was.findings.all((grid, finding) => {
-        doubt.findings.has(grid) or has_new_line(before, after, grid, :withdrew(number, finding))
-      })
-
-      if not are_accounted_for { return false }
-      if (doubt.widened_to != was.widened_to or doubt.from_widening != was.from_widening)
-          and not has_new_line(before, after, doubt.grid, :widened(number, doubt.widened_to)) {
-        return false
-      }
+    is_accounted_for = if old_doubt is some(was) {
+      is_widening_recorded(before, after, number, was, doubt)
+        and are_withdrawals_recorded(before, after, number, was, doubt)
     } else {
-      report = new_entry(before, after, doubt.grid, doubt.raised) else return false
-      if not (report.deed is :doubted(told, _) and told == number) { return false }
-      if doubt.widened_to != 0 or not doubt.from_widening.is_empty() { return false }
+      is_report_recorded(before, after, number, doubt)
     }
 
-    if doubt.cleared is some(line) and new_entry(before, after, doubt.grid, line) is none {
-      return false
-    }
-
-    doubt.findings.all((grid, finding) => {
-      finding_of(before, number, grid) == finding
-        or has_new_line(before, after, grid, :inspected(number, finding))
-    })
+    is_accounted_for
+      and are_findings_recorded(before, after, number, doubt)
+      and is_clearing_recorded(before, after, doubt)
   })
+}
+
+// A new doubt can't have been widened yet, since its report doesn't say so.
+fn is_report_recorded(before: State, after: State, number: Int, doubt: Doubt) -> Bool {
+  report = new_entry(before, after, doubt.grid, doubt.raised) else return false
+  report.deed is :doubted(told, _)
+    and told == number
+    and doubt.widened_to == 0
+    and doubt.from_widening.is_empty()
+}
+
+fn is_widening_recorded(before: State, after: State, number: Int, was: Doubt, now: Doubt) -> Bool {
+  (now.widened_to == was.widened_to and now.from_widening == was.from_widening)
+    or has_new_line(before, after, now.grid, :widened(number, now.widened_to))
+}
+
+fn are_findings_recorded(before: State, after: State, number: Int, doubt: Doubt) -> Bool {
+  doubt.findings.all((grid, finding) => {
+    finding_of(before, number, grid) == finding
+      or has_new_line(before, after, grid, :inspected(number, finding))
+  })
+}
+
+fn are_withdrawals_recorded(
+  before: State,
+  after: State,
+  number: Int,
+  was: Doubt,
+  now: Doubt,
+) -> Bool {
+  was.findings.all((grid, finding) => {
+    now.findings.has(grid) or has_new_line(before, after, grid, :withdrew(number, finding))
+  })
+}
+
+// `clearing_has_note` reads what this line says.
+fn is_clearing_recorded(before: State, after: State, doubt: Doubt) -> Bool {
+  line = doubt.cleared else return true
+  new_entry(before, after, doubt.grid, line) is not none
 }
 
 fn finding_of(db: State, number: Int, grid: Int) -> Finding? {
@@ -279,29 +309,37 @@ fn has_new_line(before: State, after: State, grid: Int, deed: Deed) -> Bool {
 pub fn doubt_lines_are_true(before: State, after: State) -> Bool {
   after.history.all_changes(before.history, (line, _, added) => {
     entry = added else return true
-    (:doubted(number, _)
-      | :widened(number, _)
-      | :inspected(number, _)
-      | :withdrew(number, _)
-      | :cleared(number, _)) = entry.deed else return true
-    doubt = after.doubts.get(number) else return false
-    was = before.doubts.get(number)
+    grid = entry.grid
     match entry.deed {
-      :inspected(_, finding) => was?.cleared is none
-        and doubt.findings.get(entry.grid) == finding
-        and (finding_of(before, number, entry.grid) != finding
-          or (finding is not :right
-            and replay.has_settling_since_finding(before, number, entry.grid)))
-      :withdrew(_, finding) =>
-        finding_of(before, number, entry.grid) == finding and not doubt.findings.has(entry.grid)
-      :widened(_, back) => was is some(narrower)
-        and back > narrower.reach()
-        and doubt.widened_to == back
-        and doubt.grid == entry.grid
-      :doubted(_, _) => was is none and doubt.raised == line and doubt.grid == entry.grid
-      else => was?.cleared is none and doubt.cleared == line and doubt.grid == entry.grid
+      :doubted(number, _) => not before.doubts.has(number)
+        and after.doubts.get(number) is some(now)
+        and now.raised == line
+        and now.grid == grid
+      :widened(number, back) => before.doubts.get(number) is some(was)
+        and back > was.reach()
+        and after.doubts.get(number) is some(now)
+        and now.widened_to == back
+        and now.grid == grid
+      :inspected(number, finding) => before.doubts.get(number)?.cleared is none
+        and is_news(before, number, grid, finding)
+        and finding_of(after, number, grid) == finding
+      :withdrew(number, finding) => finding_of(before, number, grid) == finding
+        and after.doubts.get(number) is some(now)
+        and not now.findings.has(grid)
+      :cleared(number, _) => before.doubts.get(number)?.cleared is none
+        and after.doubts.get(number) is some(now)
+        and now.cleared == line
+        and now.grid == grid
+      :registered(_) | :moved(_, _) | :relabeled(_, _) | :noted(_) => true
+      :put_right(_, _, _) | :threw_away(_, _) => true
     }
   })
+}
+
+// The finding that a grid already has is made again only once it's settled.
+fn is_news(db: State, number: Int, grid: Int, finding: Finding) -> Bool {
+  finding_of(db, number, grid) != finding
+    or (finding is not :right and replay.has_settling_since_finding(db, number, grid))
 }
 
 // ## Rings
