@@ -101,11 +101,6 @@ fn is_newcomer_recorded(before: State, after: State, number: Int, grid: Grid, la
   first.deed == :registered(grid.label) and grid.place == place
 }
 
-fn new_entry(before: State, after: State, number: Int, line: Line) -> Entry? {
-  entry = try after.history.get(line)
-  if entry.grid == number and not before.history.has(line) { entry } else { none }
-}
-
 pub fn labels_are_owners(before: State, after: State, tx: Tx) -> Bool {
   roles.is_manager(tx.role) or after.grids.all_changes(before.grids, (_, old_grid, new_grid) => {
     was = old_grid else return true
@@ -181,17 +176,6 @@ pub fn throwers_are_holders(before: State, after: State) -> Bool {
 
 // ## Doubts
 
-// A new doubt lists every other grid that was out during its suspect's last outing, or during the
-// one before if the suspect is still out, and no more.
-pub fn short_lists_are_right(before: State, after: State) -> Bool {
-  after.doubts.all_changes(before.doubts, (_, old_doubt, new_doubt) => {
-    doubt = new_doubt else return true
-    if old_doubt is not none { return true }
-    met = replay.companions(after, doubt.grid, doubt.raised)
-    doubt.short_list.all(grid => met.has(grid)) and met.all(grid => doubt.short_list.has(grid))
-  })
-}
-
 pub fn doubts_stay(before: State, after: State) -> Bool {
   after.doubts.all_changes(before.doubts, (_, old_doubt, new_doubt) => {
     was = old_doubt else return true
@@ -218,14 +202,6 @@ pub fn verdicts_are_managers(before: State, after: State, tx: Tx) -> Bool {
   })
 
   roles.is_manager(tx.role) or (decides_nothing and writes_no_verdict)
-}
-
-// This goes even for a grid that isn't marked, since a withdrawal can revive a finding of wrong.
-pub fn members_settle_nothing(before: State, after: State, tx: Tx) -> Bool {
-  roles.is_manager(tx.role) or after.history.all_changes(before.history, (line, _, added) => {
-    entry = added else return true
-    not replay.settles(after, line, entry.grid)
-  })
 }
 
 // `new_texts_have_words` doesn't let the note be blank.
@@ -292,19 +268,6 @@ fn is_clearing_recorded(before: State, after: State, doubt: Doubt) -> Bool {
   new_entry(before, after, doubt.grid, line) is not none
 }
 
-fn finding_of(db: State, number: Int, grid: Int) -> Finding? {
-  doubt = try db.doubts.get(number)
-  doubt.findings.get(grid)
-}
-
-fn has_new_line(before: State, after: State, grid: Int, deed: Deed) -> Bool {
-  for line in before.history.size() + 1..=after.history.size() {
-    if new_entry(before, after, grid, line)?.deed == some(deed) { return true }
-  }
-
-  false
-}
-
 // A line that tells of a change to a doubt is written by the change that makes it.
 pub fn doubt_lines_are_true(before: State, after: State) -> Bool {
   after.history.all_changes(before.history, (line, _, added) => {
@@ -342,6 +305,17 @@ fn is_news(db: State, number: Int, grid: Int, finding: Finding) -> Bool {
     or (finding is not :right and replay.has_settling_since_finding(db, number, grid))
 }
 
+// A new doubt lists every other grid that was out during its suspect's last outing, or during the
+// one before if the suspect is still out, and no more.
+pub fn short_lists_are_right(before: State, after: State) -> Bool {
+  after.doubts.all_changes(before.doubts, (_, old_doubt, new_doubt) => {
+    doubt = new_doubt else return true
+    if old_doubt is not none { return true }
+    met = replay.companions(after, doubt.grid, doubt.raised)
+    doubt.short_list.all(grid => met.has(grid)) and met.all(grid => doubt.short_list.has(grid))
+  })
+}
+
 // ## Rings
 
 pub fn rings_are_managers(before: State, after: State, tx: Tx) -> Bool {
@@ -365,4 +339,35 @@ pub fn rings_are_whole(before: State, after: State) -> Bool {
       and new_entry(before, after, named, next.last_line)?.deed is some(:put_right(told, _, _))
       and told == number
   })
+}
+
+// ## Settling
+
+// This goes even for a grid that isn't marked, since a withdrawal can revive a finding of wrong.
+pub fn members_settle_nothing(before: State, after: State, tx: Tx) -> Bool {
+  roles.is_manager(tx.role) or after.history.all_changes(before.history, (line, _, added) => {
+    entry = added else return true
+    not replay.settles(after, line, entry.grid)
+  })
+}
+
+// ## Lookups that several rules share
+
+// The entry at this line, if this change wrote it and it's about this grid.
+fn new_entry(before: State, after: State, number: Int, line: Line) -> Entry? {
+  entry = try after.history.get(line)
+  if entry.grid == number and not before.history.has(line) { entry } else { none }
+}
+
+fn has_new_line(before: State, after: State, grid: Int, deed: Deed) -> Bool {
+  for line in before.history.size() + 1..=after.history.size() {
+    if new_entry(before, after, grid, line)?.deed == some(deed) { return true }
+  }
+
+  false
+}
+
+fn finding_of(db: State, number: Int, grid: Int) -> Finding? {
+  doubt = try db.doubts.get(number)
+  doubt.findings.get(grid)
 }

@@ -113,9 +113,12 @@ pub State is saved_state.Stored {
 
   // This runs after every change, whichever mutation made it. If a rule is broken, nothing is
   // saved. Where a `proved require` follows, `stet prove` shows that no mutation can break it.
+  // src/rules.stet has the rules in this order, and src/state.tests has the same groups.
   fn rules(before: State, after: State, edit tx: saved_state.Tx) {
     // A new table won't compile until it's listed here, as a reminder to give it rules.
     State { names: _, boxes: _, grids: _, history: _, doubts: _ } = after
+
+    // ## People and boxes
 
     kept_names = tx.keeps_rule(
       "only a manager can set someone else's name",
@@ -129,17 +132,21 @@ pub State is saved_state.Stored {
       rules.names_are_distinct(before, after),
     )
 
+    kept_boxes = tx.keeps_rule(
+      "only a manager changes a box, and none is removed or resized",
+      rules.boxes_stay(before, after, tx),
+    )
+    proved require kept_boxes
+
+    // ## Words
+
     kept_words = tx.keeps_rule(
       "a new name, reason or note has words that can be seen",
       rules.new_texts_have_words(before, after),
     )
     proved require kept_words
 
-    kept_boxes = tx.keeps_rule(
-      "only a manager changes a box, and none is removed or resized",
-      rules.boxes_stay(before, after, tx),
-    )
-    proved require kept_boxes
+    // ## Grids
 
     kept_grids = tx.keeps_rule("a grid never leaves the register", rules.grids_stay(before, after))
     proved require kept_grids
@@ -161,6 +168,14 @@ pub State is saved_state.Stored {
       rules.changes_are_recorded(before, after),
     )
     proved require kept_record
+
+    kept_labels = tx.keeps_rule(
+      "only whoever registered a grid, or a manager, corrects its label",
+      rules.labels_are_owners(before, after, tx),
+    )
+    proved require kept_labels
+
+    // ## History
 
     kept_history =
       tx.keeps_rule("history is only added to, at its end", rules.history_only_grows(before, after))
@@ -184,11 +199,7 @@ pub State is saved_state.Stored {
     )
     proved require kept_throwers
 
-    kept_labels = tx.keeps_rule(
-      "only whoever registered a grid, or a manager, corrects its label",
-      rules.labels_are_owners(before, after, tx),
-    )
-    proved require kept_labels
+    // ## Doubts
 
     kept_doubts = tx.keeps_rule(
       "a doubt is never removed, narrowed or reopened",
@@ -218,6 +229,15 @@ pub State is saved_state.Stored {
     )
     proved require kept_doubt_lines
 
+    // This one's proof rests on the invariant below.
+    lists_are_right = rules.short_lists_are_right(before, after)
+    tx.guard_rule("a short list has just the grids that were out with the suspect", lists_are_right)
+    if not tx.skips_proof {
+      proved require if bench.is_sound(before) { lists_are_right }
+    }
+
+    // ## Rings
+
     kept_ring_managers =
       tx.keeps_rule("only a manager puts a ring right", rules.rings_are_managers(before, after, tx))
     proved require kept_ring_managers
@@ -227,6 +247,8 @@ pub State is saved_state.Stored {
       rules.rings_are_whole(before, after),
     )
     proved require kept_rings
+
+    // ## Settling
 
     kept_findings = tx.keeps_rule(
       "nothing that a member does settles a finding of wrong",
@@ -238,13 +260,6 @@ pub State is saved_state.Stored {
     if not tx.skips_proof {
       proof highlights.only_a_line_settles(before, after)
       proved require roles.is_manager(tx.role) or highlights.keeps_findings(before, after)
-    }
-
-    // This one's proof rests on the invariant below.
-    lists_are_right = rules.short_lists_are_right(before, after)
-    tx.guard_rule("a short list has just the grids that were out with the suspect", lists_are_right)
-    if not tx.skips_proof {
-      proved require if bench.is_sound(before) { lists_are_right }
     }
   }
 

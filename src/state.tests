@@ -42,6 +42,38 @@ fn broken_from(before: State, user_id: Str, make_edit: fn(edit State)) -> Text {
   if tx.broken_rule is some(rule) { "{rule.text()}" } else { "" }
 }
 
+// Moves a grid and writes its line, without any of the ledger's checks.
+fn force_move(edit db: State, by: Stamp, number: Int, to: Place) {
+  saved = ledger.grid(db, number)
+  line = ledger.write(edit db, by, number, :moved(saved.place, to))
+  db.grids.put(number, Grid { ..saved, place: to, last_line: line })
+}
+
+// Throws a grid away and writes its line, without any of the ledger's checks.
+fn force_throw(edit db: State, by: Stamp, number: Int, since: Line) {
+  last_line = ledger.write(edit db, by, number, :threw_away(since, "Torn"))
+  db.grids.put(number, Grid { ..ledger.grid(db, number), place: :thrown_away(by.by), last_line })
+}
+
+// Writes a line in the manager's name, and does nothing else.
+fn tell(edit db: State, grid: Int, deed: Deed) {
+  _ = ledger.write(edit db, stamp("maren"), grid, deed)
+}
+
+// Doubt 1 has been cleared, and doubt 2 is open. Both are about grid 1, and list grid 2.
+fn with_doubts() -> State {
+  var start = starting_state()
+  ledger.take_out(edit start, stamp("bo"), 1)
+  for _ in 0..2 {
+    _ = doubt_ledger.raise(edit start, stamp("bo"), 1, "Not liver")
+  }
+
+  doubt_ledger.clear(edit start, stamp("maren"), 1, "It was liver")
+  start
+}
+
+// ## People and boxes
+
 test "only a manager can set someone else's name" {
   expect broken_by(each("ann", "maren"), db => db.names.put("ann", "Ann")) == ""
   expect broken_by("bo", db => db.names.put("ann", "Ann")).contains("someone else's name")
@@ -80,6 +112,8 @@ test "only a manager changes a box, and none is removed or resized" {
   expect broken_by("maren", db => db.boxes.remove("A")).contains("removed")
 }
 
+// ## Words
+
 test "a new name, reason or note has words that can be seen" {
   (blank, maren) = ("\u{200b}", stamp("maren"))
   expect broken_from(with_doubts(), "maren", db => match each(0..8) {
@@ -94,12 +128,7 @@ test "a new name, reason or note has words that can be seen" {
   }).contains("has words")
 }
 
-// Moves a grid and writes its line, without any of the ledger's checks.
-fn force_move(edit db: State, by: Stamp, number: Int, to: Place) {
-  saved = ledger.grid(db, number)
-  line = ledger.write(edit db, by, number, :moved(saved.place, to))
-  db.grids.put(number, Grid { ..saved, place: to, last_line: line })
-}
+// ## Grids
 
 test "a grid never leaves the register" {
   expect broken_by("maren", db => db.grids.remove(1)).contains("never leaves")
@@ -113,6 +142,28 @@ test "a grid goes only into a slot that exists and is empty" {
     .contains("exists and is empty")
 }
 
+test "a grid that's been thrown away never moves again, and its number isn't reused" {
+  var start = starting_state()
+  (ann, maren) = (stamp("ann"), stamp("maren"))
+  ledger.throw_away(edit start, ann, 2, "Torn")
+  expect broken_from(start, "maren", db => match each(0..4) {
+    0 => force_move(edit db, maren, 2, :in_slot(slot(2)))
+    1 => force_move(edit db, maren, 2, :out(maren.by, 5))
+    2 => force_throw(edit db, maren, 2, 3)
+    else => {
+      line = ledger.write(edit db, maren, 2, :registered(label))
+      db.grids.put(2, Grid {
+        label,
+        place: :out(maren.by, line),
+        first_line: line,
+        last_line: line,
+      })
+    }
+  }).contains("never moves again")
+
+  expect broken_from(start, "maren", db => db.grids.remove(2)).contains("never leaves")
+}
+
 test "every change to a grid has its line of history" {
   start = ledger.grid(starting_state(), 1)
   (number, changed) = each(
@@ -123,6 +174,19 @@ test "every change to a grid has its line of history" {
 
   expect broken_by("maren", db => db.grids.put(number, changed)).contains("has its line")
 }
+
+test "only whoever registered a grid, or a manager, corrects its label" {
+  rule = "only whoever registered a grid, or a manager, corrects its label"
+  (id, broken) = each(("ann", ""), ("maren", ""), ("bo", rule))
+
+  // Having the grid in hand doesn't make it Bo's.
+  var start = starting_state()
+  ledger.take_out(edit start, stamp("bo"), 1)
+  lung = Label { specimen: "Lung" }
+  expect broken_from(start, id, db => ledger.relabel(edit db, stamp(id), 1, lung)) == broken
+}
+
+// ## History
 
 test "history is only added to, at its end" {
   first = Entry { ..starting_state().entry(1), by: stamp("maren").by }
@@ -178,12 +242,6 @@ test "the history can't tell of a move that didn't happen" {
     .contains("as they happen")
 }
 
-// Throws a grid away and writes its line, without any of the ledger's checks.
-fn force_throw(edit db: State, by: Stamp, number: Int, since: Line) {
-  last_line = ledger.write(edit db, by, number, :threw_away(since, "Torn"))
-  db.grids.put(number, Grid { ..ledger.grid(db, number), place: :thrown_away(by.by), last_line })
-}
-
 const bad_throw = "only the person who has a grid throws it away"
 
 test "only the person who has a grid throws it away" {
@@ -214,50 +272,7 @@ test "a grid is thrown away with one line that says who did it and why, or not a
   }) == bad_throw
 }
 
-test "a grid that's been thrown away never moves again, and its number isn't reused" {
-  var start = starting_state()
-  (ann, maren) = (stamp("ann"), stamp("maren"))
-  ledger.throw_away(edit start, ann, 2, "Torn")
-  expect broken_from(start, "maren", db => match each(0..4) {
-    0 => force_move(edit db, maren, 2, :in_slot(slot(2)))
-    1 => force_move(edit db, maren, 2, :out(maren.by, 5))
-    2 => force_throw(edit db, maren, 2, 3)
-    else => {
-      line = ledger.write(edit db, maren, 2, :registered(label))
-      db.grids.put(2, Grid {
-        label,
-        place: :out(maren.by, line),
-        first_line: line,
-        last_line: line,
-      })
-    }
-  }).contains("never moves again")
-
-  expect broken_from(start, "maren", db => db.grids.remove(2)).contains("never leaves")
-}
-
-test "only whoever registered a grid, or a manager, corrects its label" {
-  rule = "only whoever registered a grid, or a manager, corrects its label"
-  (id, broken) = each(("ann", ""), ("maren", ""), ("bo", rule))
-
-  // Having the grid in hand doesn't make it Bo's.
-  var start = starting_state()
-  ledger.take_out(edit start, stamp("bo"), 1)
-  lung = Label { specimen: "Lung" }
-  expect broken_from(start, id, db => ledger.relabel(edit db, stamp(id), 1, lung)) == broken
-}
-
-// Doubt 1 has been cleared, and doubt 2 is open. Both are about grid 1, and list grid 2.
-fn with_doubts() -> State {
-  var start = starting_state()
-  ledger.take_out(edit start, stamp("bo"), 1)
-  for _ in 0..2 {
-    _ = doubt_ledger.raise(edit start, stamp("bo"), 1, "Not liver")
-  }
-
-  doubt_ledger.clear(edit start, stamp("maren"), 1, "It was liver")
-  start
-}
+// ## Doubts
 
 test "a doubt is never removed, narrowed or reopened" {
   start = with_doubts()
@@ -295,38 +310,12 @@ test "only a manager clears a doubt, or lets a grid off" {
     == ""
 }
 
-test "nothing that a member does settles a finding of wrong" {
-  var start = with_doubts()
-  doubt_ledger.inspect(edit start, stamp("maren"), 2, 2, :wrong)
-  (id, broken) =
-    each(("maren", ""), ("ann", "nothing that a member does settles a finding of wrong"))
-  (as_manager, lung) = (Stamp { ..stamp(id), by_member: false }, Label { specimen: "Lung" })
-  expect broken_from(start, id, db => ledger.relabel(edit db, as_manager, 2, lung)) == broken
-}
-
-test "a finding that a member's new name settled before lines had `by_member` stays settled" {
-  var db = with_doubts()
-  doubt_ledger.inspect(edit db, stamp("maren"), 2, 2, :wrong)
-  expect inspections.all_doubts_against(db, 2) == [2]
-
-  // Her line is as it was saved then, without `by_member`.
-  renaming = Deed.relabeled(label, Label { specimen: "Lung" })
-  entry = Entry { at: Moment.epoch(), by: stamp("ann").by, grid: 2, deed: renaming }
-  db.history.insert(ledger.next_line(db), entry)
-  expect inspections.all_doubts_against(db, 2) == []
-}
-
 test "a doubt is only cleared with a note" {
   start = with_doubts()
 
   // Line 1 is no note, line 99 isn't there, and the last line cleared the other doubt.
   cleared = Doubt { ..doubt_ledger.doubt(start, 2), cleared: each(1, 99, start.history.size()) }
   expect broken_from(start, "maren", db => db.doubts.put(2, cleared)).contains("with a note")
-}
-
-// Writes a line in the manager's name, and does nothing else.
-fn tell(edit db: State, grid: Int, deed: Deed) {
-  _ = ledger.write(edit db, stamp("maren"), grid, deed)
 }
 
 test "a new doubt has its own line of history" {
@@ -510,6 +499,8 @@ test "a doubt about a grid that's out can't leave out the outing before" {
   }).contains("a short list has just")
 }
 
+// ## Rings
+
 // Grids 1 to 3 are in A1 to A3. In doubt 1, each names the next.
 fn with_ring() -> State {
   var start = with_narrow_doubt()
@@ -569,4 +560,27 @@ test "no finding puts a grid right twice, or once its doubt is cleared" {
 test "the history can't tell of a putting right that didn't happen" {
   expect broken_from(with_ring(), "maren", db => tell(edit db, 1, :put_right(1, slot(1), slot(3))))
     .contains("as they happen")
+}
+
+// ## Settling
+
+test "nothing that a member does settles a finding of wrong" {
+  var start = with_doubts()
+  doubt_ledger.inspect(edit start, stamp("maren"), 2, 2, :wrong)
+  (id, broken) =
+    each(("maren", ""), ("ann", "nothing that a member does settles a finding of wrong"))
+  (as_manager, lung) = (Stamp { ..stamp(id), by_member: false }, Label { specimen: "Lung" })
+  expect broken_from(start, id, db => ledger.relabel(edit db, as_manager, 2, lung)) == broken
+}
+
+test "a finding that a member's new name settled before lines had `by_member` stays settled" {
+  var db = with_doubts()
+  doubt_ledger.inspect(edit db, stamp("maren"), 2, 2, :wrong)
+  expect inspections.all_doubts_against(db, 2) == [2]
+
+  // Her line is as it was saved then, without `by_member`.
+  renaming = Deed.relabeled(label, Label { specimen: "Lung" })
+  entry = Entry { at: Moment.epoch(), by: stamp("ann").by, grid: 2, deed: renaming }
+  db.history.insert(ledger.next_line(db), entry)
+  expect inspections.all_doubts_against(db, 2) == []
 }
