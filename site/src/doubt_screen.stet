@@ -12,9 +12,9 @@ import ../../src/evidence { Evidence }
 import ../../src/rings
 import ../../src/summaries { DoubtSummary, Lead, Statement }
 import ./doubt_parts { Chips }
+import ./doubt_rows { OtherGrids, SuspectRow }
 import ./grid_parts { GridLink, PlaceLink }
 import ./layout { NoteField, Shell }
-import ./other_grids { OtherGrids, SuspectRow }
 import ./ring_offer { RingOffer }
 import ./short_list { outing_name, ShortList }
 import ./timeline { Timeline }

@@ -2,9 +2,7 @@
 import locale
 import ../../src/evidence { Clue, Companion, Lane }
 import ../../src/summaries { Reason }
-import ./grid_parts { GridAndPlace }
-import ./other_grids { Reasons }
-import ./verdict { Verdict }
+import ./doubt_rows { DoubtRow }
 
 pub view ShortList(
   companions: List<Companion>,
@@ -14,18 +12,18 @@ pub view ShortList(
 ) {
   <ol class="list short-list">
     for companion in companions key companion.card.number {
-      <li>
-        <div>
-          <GridAndPlace card={companion.card}/>
-          <small>
-            "Out together for {time_in_words(companion.together)}"
-            if names_outings { ", on {outings_in_words(companion.lanes)}" }
-          </small>
-          for i, clue in companion.clues key i { <p class="clue">{clue_in_words(clue)}</p> }
-          <Reasons reasons={reasons.get(companion.card.number) else []}/>
-        </div>
-        <Verdict standing={companion.standing} may_inspect={may_inspect}/>
-      </li>
+      <DoubtRow
+        card={companion.card}
+        standing={companion.standing}
+        reasons={reasons.get(companion.card.number) else []}
+        may_inspect={may_inspect}
+      >
+        <small>
+          "Out together for {time_in_words(companion.together)}"
+          if names_outings { ", on {outings_in_words(companion.lanes)}" }
+        </small>
+        for i, clue in companion.clues key i { <p class="clue">{clue_in_words(clue)}</p> }
+      </DoubtRow>
     }
   </ol>
 }
