@@ -8,7 +8,7 @@ import ../../src/cards { GridCard }
 import ../../src/doubts
 import ../../src/moves
 import ./box_forms { EditBoxDialog, NewBoxDialog }
-import ./doubt_parts { DoubtNotice }
+import ./doubt_notice { DoubtNotice }
 import ./grids_out { GridsOut }
 import ./layout { Shell }
 import ./legend { Legend, PartsList }

@@ -11,7 +11,7 @@ import ../../src/doubts
 import ../../src/evidence { Evidence }
 import ../../src/rings
 import ../../src/summaries { DoubtSummary, Lead, Statement }
-import ./doubt_parts { Chips }
+import ./doubt_notice { Chips }
 import ./doubt_rows { OtherGrids, SuspectRow }
 import ./grid_parts { GridLink, PlaceLink }
 import ./layout { NoteField, Shell }

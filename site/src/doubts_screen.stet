@@ -5,7 +5,7 @@ import extra/data_table
 import ../../share/layouts { grid_name }
 import ../../src/doubts
 import ../../src/notices { ClearedDoubt }
-import ./doubt_parts { DoubtNotice }
+import ./doubt_notice { DoubtNotice }
 import ./layout { Shell }
 
 data ClearedRow { number: Int, suspect: Text, reason: Text, note: Text, by: Text, at: Moment }

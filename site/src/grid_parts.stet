@@ -7,7 +7,7 @@ import ../../share/findings { Mark }
 import ../../share/layouts { grid_name, Slot }
 import ../../src/cards { GridCard, Whereabouts }
 import ../../src/moves
-import ./slots { place_words }
+import ./grid_words { place_words }
 
 pub view GridLink(number: Int, specimen: Str) {
   <a class="grid-link" href="/grids/{number}"><code>{grid_name(number)}</code>" {specimen}"</a>

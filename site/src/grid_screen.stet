@@ -6,12 +6,13 @@ import ../../src/cards { GridCard }
 import ../../src/doubts
 import ../../src/grids
 import ../../src/notices { Notice }
-import ./doubt_parts { DoubtNotice, ReportButton }
+import ./doubt_notice { DoubtNotice }
 import ./drawings { Disc, Flag }
 import ./grid_forms { RelabelDialog }
 import ./grid_parts { LoanButton, PlaceLink, TakeButton }
 import ./happenings { Happenings }
 import ./layout { NoteField, Shell }
+import ./report { ReportButton }
 import ./throw_away { ThrowAwayButton }
 
 view GridScreen(number: Int) at "/grids/{number}" in Shell {

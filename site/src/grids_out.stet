@@ -1,8 +1,8 @@
 // The grids that are out of their boxes, and who has them.
 import widgets/relative_time { RelativeTime }
 import ../../src/cards { GridCard }
-import ./doubt_parts { ReportButton }
 import ./grid_parts { GridLink, LoanButton, MarkBadge }
+import ./report { ReportButton }
 import ./throw_away { ThrowAwayButton }
 
 pub view GridsOut(mine: List<GridCard>, theirs: List<GridCard>) {

@@ -7,8 +7,8 @@ import ../../src/cards { GridCard }
 import ../../src/grids
 import ./grid_forms { NewGridDialog }
 import ./grid_parts { MarkBadge, PlaceLink }
+import ./grid_words { place_words }
 import ./layout { Shell }
-import ./slots { place_words }
 
 // The table sorts and searches these texts.
 data GridRow { number: Int, name: Text, specimen: Text, preparation: Text, place: Text, mark: Text }

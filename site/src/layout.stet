@@ -7,7 +7,7 @@ import widgets/toasts
 import widgets/tooltips
 import ../../src/account
 import ../../src/doubts
-import ./doubt_parts { ReportDialog }
+import ./report { ReportDialog }
 import ./sign_in { SignInAgain }
 import ./throw_away { ThrowAwayDialog }
 

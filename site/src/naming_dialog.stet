@@ -5,8 +5,8 @@ import widgets/dialog
 import ../../share/layouts { grid_name }
 import ../../src/cards { GridCard }
 import ../../src/grids
+import ./grid_words { full_name }
 import ./layout { FormButtons }
-import ./slots { full_name }
 
 // Typing finds the rest.
 const most_options = 30

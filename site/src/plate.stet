@@ -3,8 +3,9 @@ import ../../share/layouts { grid_name, Slot }
 import ../../src/boxes { BoxSummary }
 import ../../src/cards { GridCard }
 import ./drawings { BoxOutline, Disc, Flag, MissingDisc }
+import ./grid_words { place_words }
 import ./plate_layout { Spot }
-import ./slots { Filling, place_words }
+import ./slots { Filling }
 
 pub view Plate(
   box: BoxSummary,

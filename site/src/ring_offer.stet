@@ -4,7 +4,7 @@ import widgets/toasts
 import ../../share/layouts { grid_name }
 import ../../src/rings { Correction, Offer }
 import ./grid_parts { GridLink }
-import ./slots { place_words }
+import ./grid_words { place_words }
 
 pub view RingOffer(offer: Offer) {
   live decision = calls.deciding_on(offer.ring)

@@ -3,11 +3,12 @@ import icons { Icon }
 import ../../share/layouts { grid_name, Slot }
 import ../../src/cards { GridCard }
 import ../../src/history
-import ./doubt_parts { ReportButton }
 import ./grid_forms { NewGridDialog }
 import ./grid_parts { GridLink, MarkBadge, PutButton, TakeButton }
+import ./grid_words { place_words }
 import ./happenings { Happenings }
-import ./slots { Filling, place_words }
+import ./report { ReportButton }
+import ./slots { Filling }
 
 // `mine` is the grids that the person has out.
 pub view SlotPanel(slot: Slot, filling: Filling, mine: List<GridCard>, on.close) {

@@ -1,6 +1,7 @@
-// What's known about each slot of a box, and the words for it.
+// What's known about each slot of a box.
 import ../../share/layouts { grid_name, Slot }
-import ../../src/cards { GridCard, Whereabouts }
+import ../../src/cards { GridCard }
+import ./grid_words { full_name, place_words }
 
 // A slot is `vacated` while a grid that came out of it is still with someone.
 pub type Filling = empty | holds(card: GridCard) | vacated(card: GridCard)
@@ -27,14 +28,4 @@ pub fn Filling.describe(self) -> Text {
   away = "empty, {grid_name(card.number)} is {place_words(card.whereabouts)}"
   state = if self is :holds(_) { full_name(card) } else { away }
   if card.mark is :unmarked { state } else { "{state}, {card.mark.words}" }
-}
-
-pub fn full_name(card: GridCard) -> Text { "{grid_name(card.number)} {card.label.specimen}" }
-
-pub fn place_words(whereabouts: Whereabouts) -> Text {
-  match whereabouts {
-    :in_slot(slot) => "in {slot.name()}"
-    :out(loan) => if loan.is_mine { "with you" } else { "with {loan.holder}" }
-    :thrown_away(by) => "thrown away by {by}"
-  }
 }

@@ -7,8 +7,8 @@ import ../../share/layouts { grid_name }
 import ../../src/cards { GridCard }
 import ../../src/grids { Concerns }
 import ../../src/moves
+import ./grid_words { full_name }
 import ./layout { FormButtons, NoteField }
-import ./slots { full_name }
 
 // The form keeps the grid as it was when it was opened, so the server refuses it after any change.
 // It outlasts its button, so that the refusal can say where the grid has gone.
