@@ -15,14 +15,11 @@ view HistoryScreen(
   edit page: Int = 1,
   edit page_size: Int = 25,
 ) at "/history" in Shell {
-  live only = slot.map(number => Slot { box, number })
-  live query = Query { search: @search, sort: @sort, page: @page, page_size: @page_size }
-  live found = await Server.history.search(slot.map(number => Slot { box, number }), Query {
-    search: @search,
-    sort: @sort,
-    page: @page,
-    page_size: @page_size,
-  })
+  // An awaited query runs before its view is drawn, so it can't use the two live values below.
+  live found =
+    await Server.history.search(slot_of(box, slot), query_of(@search, @sort, @page, @page_size))
+  live only = slot_of(box, slot)
+  live query = query_of(@search, @sort, @page, @page_size)
 
   live columns = [
     data_table.column("deed", "What happened", sortable: false, cell_class: "wrap"),
@@ -64,4 +61,10 @@ view HistoryScreen(
     }
   </data_table.Table>
   <data_table.Footer table={@table}/>
+}
+
+fn slot_of(box: Str, slot: Int?) -> Slot? { slot.map(number => Slot { box, number }) }
+
+fn query_of(search: Str, sort: Str, page: Int, page_size: Int) -> Query {
+  Query { search, sort, page, page_size }
 }
