@@ -46,11 +46,12 @@ pub fn raise(edit db: State, stamp: Stamp, grid: Int, reason: SavedNote) -> Int 
   raised = ledger.write(edit db, stamp, grid, :doubted(number, reason))
   prove if bench.is_sound(old db) { bench.is_sound(db) }
   spec reported = db
+  list = outings.short_list(db, grid, raised)
   db.doubts.insert(number, Doubt {
     grid,
     raised,
-    short_list: outings.short_list(db, grid, raised),
-    covers_two_outings: outings.covers_two(db, grid, raised),
+    short_list: list.grids,
+    covers_two_outings: list.covers_two_outings,
   })
 
   proof bench.later_lines_change_no_list(reported, db, grid, raised)

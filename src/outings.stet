@@ -121,35 +121,30 @@ fn finished_by(db: State, number: Int) -> List<Outing> {
   lines.filter_map(((at, entry)) => ended_by(at, entry))
 }
 
-// Every outing that overlaps the span.
-pub fn during(db: State, span: Span) -> List<Outing> { finished(db, span) + unfinished(db, span) }
-
 spec fn overlaps(outing: Outing, span: Span) -> Bool {
   outing.began < span.until and (outing.ended is none or (outing.ended else 0) > span.from)
 }
 
-// Whether a grid came out before the span's end, and finished that outing after its start.
-spec fn has_finished(db: State, number: Int, span: Span) -> Bool {
-  any line: Int {
-    line > span.from
-      and db.history.row(line) is some(entry)
-      and entry.grid == number
-      and entry.deed is (:moved(:out(_, began), :in_slot(_)) | :threw_away(began, _))
-      and began < span.until
+// Whether the rows tell of an outing of this grid that overlaps the span.
+spec fn is_said_out_in(db: State, grid: Int, span: Span) -> Bool {
+  any outing: Outing {
+    outing.grid == grid and is_said(db, outing) and overlaps(outing, span)
   }
 }
 
-fn finished(db: State, span: Span) -> List<Outing> {
-  claim every outing in result { has_finished(db, outing.grid, span) }
-  claim every number: Int {
-    if has_finished(db, number, span) { result.any(it => it.grid == number) }
+// Every outing that overlaps the span.
+pub fn during(db: State, span: Span) -> List<Outing> {
+  claim every outing: Outing {
+    result.has(outing) == (is_said(db, outing) and overlaps(outing, span))
   }
 
-  claim every outing in result { is_said(db, outing) }
+  finished(db, span) + unfinished(db, span)
+}
+
+fn finished(db: State, span: Span) -> List<Outing> {
   claim every outing: Outing {
-    if outing.ended is not none and is_said(db, outing) and overlaps(outing, span) {
-      result.has(outing)
-    }
+    result.has(outing)
+      == (outing.ended is not none and is_said(db, outing) and overlaps(outing, span))
   }
 
   since_start = db.history.all().after(span.from).to_list()
@@ -168,25 +163,18 @@ fn finished(db: State, span: Span) -> List<Outing> {
     .filter(it => it.began < span.until)
 }
 
-// Whether a grid came out before the span's end, and is still with someone.
-spec fn is_still_out(db: State, number: Int, span: Span) -> Bool {
-  db.grids.row(number)?.place is some(:out(_, since)) and since < span.until
-}
-
 fn unfinished(db: State, span: Span) -> List<Outing> {
-  claim every outing in result { is_still_out(db, outing.grid, span) }
-  claim every number: Int {
-    if is_still_out(db, number, span) { result.any(it => it.grid == number) }
-  }
-
-  claim every outing in result { is_said(db, outing) }
   claim every outing: Outing {
-    if outing.ended is none and is_said(db, outing) and overlaps(outing, span) {
-      result.has(outing)
-    }
+    result.has(outing) == (outing.ended is none and is_said(db, outing) and overlaps(outing, span))
   }
 
   grids = db.grids.all().to_list()
+  prove every number: Int {
+    if db.grids.row(number) is some(grid) {
+      grids.any(pair => pair.0 == number and identical(pair.1, grid))
+    }
+  }
+
   grids.filter_map(((number, grid)) => under_way(number, grid)).filter(it => it.began < span.until)
 }
 
@@ -195,8 +183,7 @@ pub fn others_out(db: State, suspect: Int, span: Span) -> List<Int> {
   // No grid that could have been swapped with the suspect is missed, and none is listed for
   // nothing.
   claim every number: Int {
-    result.has(number)
-      == (number != suspect and (has_finished(db, number, span) or is_still_out(db, number, span)))
+    result.has(number) == (number != suspect and is_said_out_in(db, number, span))
   }
 
   claim every i in 1..result.size { result[i - 1] < result[i] }
@@ -218,34 +205,41 @@ pub fn others_out(db: State, suspect: Int, span: Span) -> List<Int> {
   others.sorted()
 }
 
+pub data ShortList { grids: List<Int>, covers_two_outings: Bool }
+
 // For a doubt that's raised at `line`, the other grids that were out during the suspect's last
 // outing, and during the one before if the last is still under way.
-pub fn short_list(db: State, suspect: Int, line: Line) -> List<Int> {
+pub fn short_list(db: State, suspect: Int, line: Line) -> ShortList {
   claim if bench.is_sound(db) {
     every grid: Int {
-      result.has(grid) == bench.belongs_on_list(db, grid, suspect, line)
+      result.grids.has(grid) == bench.belongs_on_list(db, grid, suspect, line)
     }
   }
 
   // Someone who reports the grid under the beam is never left unwarned of another on the bench.
-  spec now = Span { from: line, until: line }
-  claim if is_still_out(db, suspect, now) {
-    every other: Int {
-      if other != suspect and is_still_out(db, other, now) { result.has(other) }
+  claim if db.grids.row(suspect)?.place is some(:out(_, began)) and began < line {
+    every other: Outing {
+      if other.grid != suspect
+          and other.ended is none
+          and is_said(db, other)
+          and other.began < line {
+        result.grids.has(other.grid)
+      }
     }
   }
 
   outings = of_grid(db, suspect, line)
   last = outings.first() else panic("registering a grid begins an outing")
+  covers_two_outings = outings.size > 1 and last.is_cut_short(line)
   proof cut_short_if_still_out(db, suspect, outings, line)
-  met = last_companions(db, suspect, line)
-  if not last.is_cut_short(line) { return met }
-  (met + last_companions(db, suspect, last.began).filter(grid => not met.has(grid))).sorted()
-}
+  proof none_before_the_first(db, suspect, outings, line)
 
-// Whether that list is from two outings.
-pub fn covers_two(db: State, suspect: Int, line: Line) -> Bool {
-  of_grid(db, suspect, line) is [last, _, ..] and last.is_cut_short(line)
+  met = last_companions(db, suspect, line)
+  earlier = if covers_two_outings { last_companions(db, suspect, last.began) } else { [] }
+  ShortList {
+    grids: (met + earlier.filter(grid => not met.has(grid))).sorted(),
+    covers_two_outings,
+  }
 }
 
 // The other grids that were out during the last outing that the suspect began before `line`.

@@ -7,7 +7,7 @@ import ./ledger
 fn short_list_after(shifts: [GridNumber]) -> List<Int> {
   var db = five_in_slots()
   for number in shifts { take_step(edit db, :shift(number)) }
-  short_list(db, 1, ledger.next_line(db))
+  short_list(db, 1, ledger.next_line(db)).grids
 }
 
 test "a grid is listed if it was out at either end of the outing, within it or all through it" {
@@ -35,8 +35,9 @@ test "a grid that has never been put away has no outing before" {
   take_step(edit db, :shift(2))
   take_step(edit db, :register)
   line = ledger.next_line(db)
-  expect short_list(db, 6, line) == [2]
-  expect covers_two(db, 2, line) and not covers_two(db, each(1, 6), line)
+  expect short_list(db, 6, line).grids == [2]
+  expect short_list(db, 2, line).covers_two_outings
+  expect not short_list(db, each(1, 6), line).covers_two_outings
 }
 
 test "a grid that's thrown away is listed for the outing that it shared, and for no later one" {
@@ -45,11 +46,11 @@ test "a grid that's thrown away is listed for the outing that it shared, and for
     take_step(edit db, step)
   }
 
-  expect short_list(db, 1, ledger.next_line(db)) == [2]
+  expect short_list(db, 1, ledger.next_line(db)).grids == [2]
   for number in [1, 4, 4, 1] { take_step(edit db, :shift(number)) }
-  expect short_list(db, 1, ledger.next_line(db)) == [4]
-  expect short_list(db, 2, ledger.next_line(db)) == [1, 3]
-  expect short_list(db, 3, ledger.next_line(db)) == [2]
+  expect short_list(db, 1, ledger.next_line(db)).grids == [4]
+  expect short_list(db, 2, ledger.next_line(db)).grids == [1, 3]
+  expect short_list(db, 3, ledger.next_line(db)).grids == [2]
 }
 
 test "a grid that was out twice is listed once" {
@@ -61,8 +62,8 @@ test "a grid that's registered during an outing was out at the time, and so was 
   take_step(edit db, :shift(1))
   newcomer = ledger.register(edit db, stamp("bo"), Label { specimen: "Skin" })
   ledger.put_back(edit db, stamp("bo"), newcomer, Slot { box: "A", number: 6 })
-  expect short_list(db, 1, ledger.next_line(db)) == [6]
-  expect short_list(db, 6, ledger.next_line(db)) == [1]
+  expect short_list(db, 1, ledger.next_line(db)).grids == [6]
+  expect short_list(db, 6, ledger.next_line(db)).grids == [1]
 }
 
 // The model knows nothing of lines. It watches the bench, and notes who each grid meets there.
@@ -97,7 +98,7 @@ test "the short list is what an onlooker would have noted, and later moves don't
   line = ledger.next_line(db)
   for step in later { take_step(edit db, step) }
   for suspect in 1..=count {
-    expect short_list(db, suspect, line) == [1, 2, 3, 4, 5, 6, 7, 8].filter(
+    expect short_list(db, suspect, line).grids == [1, 2, 3, 4, 5, 6, 7, 8].filter(
       it => met[suspect].has(it) or (is_out[suspect] and met_before[suspect].has(it))
     )
   }

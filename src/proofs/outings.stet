@@ -10,7 +10,7 @@ proof fn latest_gives_companions(db: State, suspect: Int, outings: [Outing], rep
   claim every grid: Int {
     if bench.is_sound(db) {
       bench.shares_last_outing(db, grid, suspect, report)
-        == (grid != suspect and (has_finished(db, grid, span) or is_still_out(db, grid, span)))
+        == (grid != suspect and is_said_out_in(db, grid, span))
     }
   } by {
     none_began_later(db, suspect, outings, report)
@@ -38,6 +38,18 @@ proof fn never_out_if_none(db: State, grid: Int, outings: [Outing], report: Line
   claim if bench.is_sound(db) and outings.is_empty() {
     every line: Line {
       if line < report { not bench.comes_out(db, grid, line) }
+    }
+  } by {
+    none_is_missed(db, grid, outings, report)
+  }
+}
+
+// A grid that has had just one outing didn't come out before that.
+proof fn none_before_the_first(db: State, grid: Int, outings: [Outing], report: Line) {
+  require are_all_before(db, outings, grid, report)
+  claim if bench.is_sound(db) and outings.size == 1 {
+    every line: Line {
+      if line < outings[0].began { not bench.comes_out(db, grid, line) }
     }
   } by {
     none_is_missed(db, grid, outings, report)
@@ -98,25 +110,28 @@ proof fn latest_is_last(db: State, last: Outing, report: Line) {
 // The rows say that a grid's outing overlaps a span just if it was out at some line of that span.
 proof fn overlaps_if_out(db: State, grid: Int, span: Span) {
   require bench.is_sound(db) and span.from < span.until
-  claim (has_finished(db, grid, span) or is_still_out(db, grid, span)) == is_out_in(db, grid, span)
+  claim is_said_out_in(db, grid, span) == is_out_in(db, grid, span)
 
-  prove every ended: Line {
-    if ended > span.from
-        and db.history.row(ended) is some(entry)
-        and entry.grid == grid
-        and entry.deed is (:moved(:out(_, began), :in_slot(_)) | :threw_away(began, _))
-        and began < span.until {
-      is_out_in(db, grid, span)
-    }
-  } by {
-    if db.history.row(ended)?.deed is some(:moved(:out(_, since), _) | :threw_away(since, _)) {
-      out_at_later_start(db, grid, since, ended, span)
+  prove every outing: Outing {
+    if outing.grid == grid and is_said(db, outing) and overlaps(outing, span) {
+      bench.is_out(db, grid, max(outing.began, span.from))
     }
   }
 
-  if db.grids.row(grid)?.place is some(:out(_, since)) and since < span.until {
-    prove bench.is_said_out(db, grid, since)
-    prove bench.is_out(db, grid, max(since, span.from))
+  prove every began: Line {
+    if began < span.until and bench.is_said_out(db, grid, began) {
+      outing = Outing { grid, began, ended: none }
+      is_said(db, outing) and overlaps(outing, span)
+    }
+  }
+
+  prove every began: Line {
+    every ended: Line {
+      if began < span.until and ended > span.from and bench.is_said_ended(db, grid, began, ended) {
+        outing = Outing { grid, began, ended }
+        is_said(db, outing) and overlaps(outing, span)
+      }
+    }
   }
 }
 
@@ -124,15 +139,6 @@ spec fn is_out_in(db: State, grid: Int, span: Span) -> Bool {
   any line: Line {
     span.from <= line < span.until and bench.is_out(db, grid, line)
   }
-}
-
-// If an outing overlaps a span, it does at the later of their starts.
-proof fn out_at_later_start(db: State, grid: Int, began: Line, ended: Line, span: Span) {
-  require bench.stays_out(db, grid, began, ended)
-  require span.from < span.until and began < span.until and ended > span.from
-  claim is_out_in(db, grid, span)
-
-  prove bench.is_out(db, grid, max(began, span.from))
 }
 
 // ## Widening
@@ -195,30 +201,5 @@ proof fn overlaps_give_companions(
       == is_out_in(db, grid, span)
   } by {
     overlaps_if_out(db, grid, span)
-    is_among(db, grid, span, others)
-  }
-}
-
-proof fn is_among(db: State, grid: Int, span: Span, others: [Outing]) {
-  require every outing in others { is_said(db, outing) }
-  require every outing: Outing {
-    if is_said(db, outing) and overlaps(outing, span) { others.has(outing) }
-  }
-
-  claim (any outing in others { outing.grid == grid and overlaps(outing, span) })
-    == (has_finished(db, grid, span) or is_still_out(db, grid, span))
-
-  if db.grids.row(grid)?.place is some(:out(_, began)) and began < span.until {
-    prove others.has(Outing { grid, began, ended: none })
-  }
-
-  prove every ended: Line {
-    if ended > span.from
-        and db.history.row(ended) is some(entry)
-        and entry.grid == grid
-        and entry.deed is (:moved(:out(_, began), :in_slot(_)) | :threw_away(began, _))
-        and began < span.until {
-      others.has(Outing { grid, began, ended })
-    }
   }
 }
