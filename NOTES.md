@@ -4,6 +4,7 @@
 There are none.
 
 ## Rules that must always hold
+README.md explains outing, finding, settled and ring.
 
 ### Who may do what
 - A visitor sees only the forms for signing in, and changes nothing.
@@ -47,10 +48,9 @@ There are none.
 ### People and boxes
 - A person's name can't be changed once they've joined. A name that's spelled with lookalike letters of another alphabet counts as different. Two accounts that already share a name keep it, even if one is invited again.
 - A blank specimen or box name that's already saved has to be replaced when it's next edited.
-- A box's code and kind never change, and a box is never removed. Nor can the sample be, since it's history too.
+- A box's code and kind never change, and a box is never removed.
 
 ### Moves and outings
-- An outing runs from when a grid leaves a slot until it's next in one, or is thrown away. Passing it to someone else doesn't end it.
 - A new grid is in the hands of whoever registers it, so that begins its first outing, even if it goes straight into a slot.
 - Anyone can take over a grid that someone else has out, and the history names both. A marked grid moves like any other, and any grid can go back into any empty slot of any box, since the slot that it came from isn't reserved.
 - Whether two grids were out together goes by the order of the history's lines, and not by the clock. One that was put back just before the other came out isn't listed, even in the same second.
@@ -71,7 +71,6 @@ There are none.
 - The clearing form names each grid that the doubt will leave marked wrong. That grid's page then names the doubt, and says whose specimen was found and how to end the mark.
 
 ### Rings
-- A ring is two or more grids whose unsettled findings in one open doubt each name the next, with the last naming the first.
 - A ring's offer names each of its grids that has been taken out of a slot since its latest finding in that doubt, says who last did that, and asks the manager to check the discs first. An outing that was under way at the finding doesn't count, and nor does taking a grid over. She may still put it right.
 - If one of its grids is out, the refusal says who has it. If one has been thrown away, the doubt's page says that the ring can't be put right, and to correct the other grids' labels instead.
 - A grid that's put right keeps its number, its label, who registered it and its past outings. It gets one line, which the histories of both slots show, and the doubt stays open.

@@ -7,7 +7,7 @@ import ./doubts
 import ./grids
 import ./helpers {
   add_box, after_the_swap, clearing, corrects, corrects_preparation, finds_swap, inspection,
-  inspects, joined, line_count, marks, names_on_page, offers, places, puts, reports, slot,
+  inspects, joined, line_count, manager, marks, names_on_page, offers, places, puts, reports, slot,
   sole_winner, takes, takes_together, taking, throws, with_anns_grids, with_sample, withdrawal,
 }
 import ./history
@@ -197,6 +197,28 @@ test "the manager unpicks the sample's tangle" with test_tabs {
         "Maren put G-005 right, recording it in A5 in place of A10, in doubt 2",
       ]
     }
+  })
+}
+
+test "the example in README.md goes as it says" with test_tabs {
+  set_time_limit(2m)
+  play(() => {
+    tab = manager().open_tab("/")
+    for button in ["Load the sample", "Load it", "Look into doubt 2"] { tab.click(button) }
+    expect tab.texts(css(".short-list code")) == ["G-009", "G-006", "G-020", "G-014"]
+    names_on_page(tab, "G-005", "G-009")
+    names_on_page(tab, "G-009", "G-005")
+    tab.click("Put it right, for the ring with G-005")
+    for grid in ["G-006", "G-020", "G-014"] { tab.click("{grid} has the right specimen") }
+    tab.type("Your note", "They had changed places.")
+    tab.click("Clear the doubt")
+
+    tab.click("Boxes")
+    expect tab.is_visible("Slot A5: G-005 Mouse liver, control")
+    expect tab.is_visible("Slot A10: G-009 Mouse kidney, cortex")
+    expect tab.count(css(".notice, .slot .flag, [role=tab] .badge")) == 0
+    tab.click("History")
+    expect tab.texts(css(".sentence")).count(it => it.starts_with("Maren")) == 8
   })
 }
 
