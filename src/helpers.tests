@@ -239,6 +239,7 @@ pub fn withdrawal(who: TestClient, doubt: Int, grid: Int) -> ExportCall<()> {
   Server.doubts.withdraw(doubt, grid, Seen.of(latest?.line))
 }
 
+// The call that clears the newest doubt.
 pub fn clearing(who: TestClient) -> ExportCall<()> {
   Server.doubts.clear(Seen.of(newest(who).progress), "Swapped back.")
 }
@@ -295,6 +296,7 @@ pub fn on_screen(who: TestClient, number: Int) -> DoubtSummary? {
   }
 }
 
+// The doubt that was raised last.
 pub fn newest(who: TestClient) -> DoubtSummary {
   count = who.send(Server.doubts.open()).doubts.size + who.send(Server.doubts.cleared()).size
   who.send(Server.doubts.one(count))
@@ -311,7 +313,7 @@ pub fn names_on_page(tab: BrowserTab, grid: Str, search: Str) {
   tab.click("Record the finding")
 }
 
-// What the form says about doubts, once the page has had time to hear of any change.
+// What the form for throwing away warns of, once the page has had time to hear of any change.
 pub fn concerns(tab: BrowserTab) -> List<Text> {
   wait(5s)
   expect tab.has_text(css("dialog"), "This can't be undone.")
